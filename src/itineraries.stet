@@ -1,0 +1,89 @@
+// Checks the two itineraries, and finds what's left to fly of each journey.
+import json { Json }
+import ./names { Code, Id }
+import ./problems { Problem }
+
+pub type Minutes = Int where it > 0
+
+pub data Flight {
+  id: Id,
+  carrier: Code,  // The airline that operates it, whoever sold it.
+  from: Code,
+  to: Code,
+  minutes: Minutes,                     // The scheduled flying time.
+  after_ground_transfer: Bool = false,  // The flight before it lands at another airport.
+}
+
+// One direction of a trip, with its flights in order. A canceled journey has none.
+pub data Journey { id: Id, flights: List<Flight> }
+
+pub Journey is Json
+
+// A journey before and after the rerouting.
+pub data Change {
+  journey: Id,
+  flown: List<Flight>,
+  before: List<Flight>,  // The old flights that weren't flown.
+  after: List<Flight>,   // The flights that are now to be flown.
+}
+
+pub fn Flight.is_same_leg(self, other: Flight) -> Bool {
+  @id == other.id and @from == other.from and @to == other.to
+}
+
+// Returns a Change for each old journey, and then one for each journey that was added. The new
+// itinerary may repeat the flown flights or leave them out.
+pub fn compare(before: [Journey], after: [Journey], flown: [Id]) -> List<Change> {
+  check_itinerary(before)
+  check_itinerary(after)
+
+  flown_ids = Set.of(flown)
+  var changes = Map.of(before, journey => (journey.id, split_at_flown(journey, flown_ids)))
+  found = Set.of(changes.values().flat_map(change => change.flown.map(flight => flight.id)))
+  if flown.first_where(id => not found.has(id)) is some(id) {
+    fail Problem.unknown_flown_flight(id)
+  }
+
+  // A journey that the app merely forgot mustn't be taken as canceled, and refunded.
+  listed = Set.of(after.map(journey => journey.id))
+  for id, change in changes {
+    if not change.before.is_empty() and not listed.has(id) { fail Problem.missing_journey(id) }
+  }
+
+  for journey in after {
+    added = Change { journey: journey.id, flown: [], before: [], after: [] }
+    edit change = changes.get_or_insert(journey.id, added)
+    for flight in journey.flights {
+      if not flown_ids.has(flight.id) {
+        change.after.push(flight)
+      } else if not change.flown.any(each => each.is_same_leg(flight)) {
+        fail Problem.flown_flight_changed(flight.id)
+      }
+    }
+  }
+
+  changes.values()
+}
+
+fn check_itinerary(journeys: [Journey]) {
+  var ids = Set<Id>()
+  for journey in journeys {
+    if not ids.add(journey.id) { fail Problem.repeated_id(journey.id) }
+    for at, flight in journey.flights {
+      if not ids.add(flight.id) { fail Problem.repeated_id(flight.id) }
+      if at > 0 and journey.flights[at - 1].to != flight.from and not flight.after_ground_transfer {
+        fail Problem.broken_journey(flight.id)
+      }
+    }
+  }
+}
+
+fn split_at_flown(journey: Journey, flown: Set<Id>) -> Change {
+  flights = journey.flights
+  next = flights.find_where(flight => not flown.has(flight.id)) else flights.size
+  if flights[next..].first_where(flight => flown.has(flight.id)) is some(flight) {
+    fail Problem.flown_out_of_order(flight.id)
+  }
+
+  Change { journey: journey.id, flown: flights[..next], before: flights[next..], after: [] }
+}

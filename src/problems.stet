@@ -1,0 +1,23 @@
+import ./names { Id }
+
+// Why a request was refused. Each is a mistake that could otherwise lead to a wrong refund.
+pub type Problem =
+  | repeated_id(id: Id)
+  | broken_journey(flight: Id)
+  | unknown_flown_flight(flight: Id)
+  | flown_out_of_order(flight: Id)
+  | flown_flight_changed(flight: Id)
+  | missing_journey(journey: Id)
+
+pub Problem is Shown {
+  fn text(self) -> LogLine {
+    match self {
+      :repeated_id(id) => "an itinerary has two flights or journeys named {id}"
+      :broken_journey(flight) => "flight {flight} doesn't leave from where the one before it lands"
+      :unknown_flown_flight(flight) => "flown flight {flight} isn't in the old itinerary"
+      :flown_out_of_order(flight) => "flight {flight} is flown, but an earlier one isn't"
+      :flown_flight_changed(flight) => "flight {flight} is flown, but the new itinerary changes it"
+      :missing_journey(journey) => "the new itinerary has no journey {journey}"
+    }
+  }
+}
