@@ -1,0 +1,113 @@
+// Works out which new flights take the place of each old one.
+import diff
+import ./itineraries { Change, Flight }
+import ./names { Code }
+
+// An old flight that wasn't flown, and what takes its place.
+pub type Leg {
+  pub readonly flight: Flight,
+  pub readonly replacements: List<Flight>,
+  stand_ins: Span,  // The new flights whose departure airports play the part that this one's did.
+}
+
+// Positions in a list of flights, from `start` up to but not including `end`.
+data Span { start: Size, end: Size }
+
+// Old and new flights that cover the same part of a journey. One side may be empty.
+data Stretch { before: Span, after: Span }
+
+// Returns a Leg for each of `change.before`, in order.
+pub fn legs(change: Change) -> List<Leg> {
+  stretches(change).flat_map(stretch => stretch.legs(change))
+}
+
+// Returns the new flights that an airport extra could move to, best first. It stays at its airport
+// if the passenger still leaves from there, and otherwise follows the origin or the connection.
+pub fn Leg.departures(self, change: Change) -> List<Flight> {
+  stand_ins = @stand_ins.of(change.after)
+  nearby = stand_ins.filter(flight => flight.from == @flight.from)
+  if not nearby.is_empty() { return nearby }
+
+  elsewhere = change.after.filter(flight => flight.from == @flight.from)
+  if elsewhere.is_empty() { stand_ins } else { elsewhere }
+}
+
+fn Span.of(self, flights: [Flight]) -> [Flight] { flights[@start..@end] }
+
+// Each flight that was kept is a stretch by itself. The runs between them are cut at shared
+// airports.
+fn stretches(change: Change) -> List<Stretch> {
+  var found = List<Stretch>(), old_start = 0, new_start = 0
+  for old_at, flight in change.before {
+    skipped = change.after[new_start..].find_where(each => each.is_same_leg(flight)) else continue
+    new_at = new_start + skipped
+    found.append(stretch(old_start, old_at, new_start, new_at).cut_at_airports(change))
+    found.push(stretch(old_at, old_at + 1, new_at, new_at + 1))
+    old_start = old_at + 1
+    new_start = new_at + 1
+  }
+
+  found
+    + stretch(old_start, change.before.size, new_start, change.after.size).cut_at_airports(change)
+}
+
+fn stretch(old_start: Size, old_end: Size, new_start: Size, new_end: Size) -> Stretch {
+  Stretch {
+    before: Span { start: old_start, end: old_end },
+    after: Span { start: new_start, end: new_end },
+  }
+}
+
+// Cuts at as many airports as both sides pass through in the same order.
+fn Stretch.cut_at_airports(self, change: Change) -> List<Stretch> {
+  var found = List<Stretch>(), old_start = @before.start, new_start = @after.start
+  for step in diff.items(stops(@before.of(change.before)), stops(@after.of(change.after))) {
+    :same(old_stop, new_stop) = step else continue
+    found.push(stretch(old_start, @before.start + old_stop, new_start, @after.start + new_stop))
+    old_start = @before.start + old_stop
+    new_start = @after.start + new_stop
+  }
+
+  found.push(stretch(old_start, @before.end, new_start, @after.end))
+  found
+}
+
+fn stops(flights: [Flight]) -> List<Code> {
+  last = flights.last() else return []
+  flights.map(flight => flight.from) + [last.to]
+}
+
+// Pairs the flights by length, so that an extra for the long haul stays on the long haul. On the
+// side with fewer flights, the shortest is paired with all that are left over.
+fn Stretch.legs(self, change: Change) -> List<Leg> {
+  before = @before.of(change.before)
+  after = @after.of(change.after)
+  old_ranks = ranks_by_length(before)
+  new_ranks = ranks_by_length(after)
+  last_rank = min(before.size, after.size) - 1
+  first_connection = min(@after.start + 1, @after.end)
+
+  List.filled_by(before.size, at => {
+    var replacements = List<Flight>()
+    for new_at, flight in after {
+      is_paired = min(old_ranks[at], last_rank) == min(new_ranks[new_at], last_rank)
+      if is_paired { replacements.push(flight) }
+    }
+
+    stand_ins = if at == 0 {
+      Span { start: @after.start, end: first_connection }
+    } else {
+      Span { start: first_connection, end: @after.end }
+    }
+
+    Leg { flight: before[at], replacements, stand_ins }
+  })
+}
+
+// The longest flight has rank 0. Of two that are as long, the earlier comes first.
+fn ranks_by_length(flights: [Flight]) -> List<Int> {
+  longest_first = List.filled_by(flights.size, at => at).sorted_by(at => -flights[at].minutes)
+  var ranks = List.filled(flights.size, 0)
+  for rank, at in longest_first { ranks[at] = rank }
+  ranks
+}

@@ -1,0 +1,99 @@
+import ./samples { flights, ids }
+
+fn change_of(before: Str, after: Str) -> Change {
+  Change { journey: "out", flown: [], before: flights(before), after: flights(after) }
+}
+
+// For each old flight, the flights that replace it.
+fn replaced(before: Str, after: Str) -> List<Text> {
+  legs(change_of(before, after)).map(leg => ids(leg.replacements))
+}
+
+// For each old flight, the flights that its lounge visit could move to.
+fn departures(before: Str, after: Str) -> List<Text> {
+  change = change_of(before, after)
+  legs(change).map(leg => ids(leg.departures(change)))
+}
+
+const direct = "AA1 JFK-FCO 500"
+const via_london = "AA2 JFK-LHR 420, BA3 LHR-FCO 150"
+
+test "a direct flight becomes connections, and the reverse" {
+  expect replaced(direct, via_london) == ["AA2 BA3"]
+  expect replaced(via_london, direct) == ["AA1", "AA1"]
+}
+
+test "a journey is cut at the airports that it still passes through" {
+  expect replaced(via_london, "AA4 JFK-BOS 60, AA5 BOS-LHR 390, BA6 LHR-FCO 150")
+    == ["AA4 AA5", "BA6"]
+}
+
+test "the long haul is paired with the long haul" {
+  expect replaced(via_london, "AA4 JFK-BOS 60, AA5 BOS-FCO 470") == ["AA5", "AA4"]
+  expect replaced(via_london, "AA4 JFK-BOS 60, IB5 BOS-MAD 430, IB6 MAD-FCO 140")
+    == ["IB5", "AA4 IB6"]
+}
+
+test "a journey may begin or end at another airport" {
+  expect replaced(direct, "UA4 EWR-CIA 510") == ["UA4"]
+}
+
+test "a flight that's dropped has no replacement" {
+  expect replaced(via_london, "AA4 JFK-LHR 420") == ["AA4", ""]
+  expect replaced(via_london, "BA4 LHR-FCO 150") == ["", "BA4"]
+  expect replaced(via_london, "") == ["", ""]
+}
+
+test "a journey may pass through an airport twice" {
+  expect replaced("AA1 JFK-BOS 60, AA2 BOS-JFK 60", "AA3 BOS-JFK 60") == ["", "AA3"]
+  expect replaced("AA1 JFK-BOS 60, AA2 BOS-JFK 60, AA3 JFK-BOS 60", "AA3 JFK-BOS 60")
+    == ["", "", "AA3"]
+}
+
+test "an airport extra stays at its airport if it can" {
+  expect departures(direct, via_london) == ["AA2"]
+  expect departures(
+    "AA1 JFK-BOS 60, AA2 BOS-ORD 150, AA3 ORD-LAX 240",
+    "AA4 JFK-ORD 140, AA5 ORD-BOS 130, AA6 BOS-LAX 380",
+  ) == ["AA4", "AA6", "AA5"]
+}
+
+test "otherwise an origin stands in for the origin, and a connection for a connection" {
+  expect departures(via_london, "UA4 EWR-BOS 60, IB5 BOS-MAD 430, IB6 MAD-FCO 140")
+    == ["UA4", "IB5 IB6"]
+  expect departures(via_london, direct) == ["AA1", ""]
+}
+
+// With four airports, generated routes often cross and double back.
+type Airport = jfk | lhr | mad | fco
+data Hop { to: Airport, minutes: u8 }
+
+fn route(carrier: Str, hops: [Hop]) -> List<Flight> {
+  List.filled_by(hops.size, at => Flight {
+    id: "{carrier}{at}",
+    carrier,
+    from: if at == 0 { "JFK" } else { hops[at - 1].to.name.upper_ascii() },
+    to: hops[at].to.name.upper_ascii(),
+    minutes: Int(hops[at].minutes) + 1,
+  })
+}
+
+test "every old flight is mapped, and no two are split over the same flight" (
+  old_hops: List<Hop>,
+  new_hops: List<Hop>,
+) {
+  before = route("AA", old_hops)
+  found = legs(Change { journey: "out", flown: [], before, after: route("BA", new_hops) })
+  expect found.map(leg => leg.flight) == before
+  for leg in found.filter(each => each.replacements.size > 1) {
+    expect found.count(other => other.replacements.any(flight => leg.replacements.has(flight))) == 1
+  }
+}
+
+test "on the same route, each flight is replaced by its counterpart" (hops: List<Hop>) {
+  after = route(each("AA", "BA"), hops)
+  change = Change { journey: "out", flown: [], before: route("AA", hops), after }
+  for at, leg in legs(change) {
+    expect leg.replacements == [after[at]] and leg.departures(change) == [after[at]]
+  }
+}
