@@ -1,0 +1,33 @@
+// Where each extra applies, and who can honor it.
+import json { Json }
+import ./itineraries { Flight }
+import ./names { Code, Id }
+
+// What one purchased portion is good for. An airport is the one that its flight leaves from.
+pub type Scope = flight | airport | journey
+
+// A carrier honors the extra, on the flights that meet every condition that's given.
+pub data Offer {
+  carrier: Code,
+  airports: List<Code>? = none,  // Only when leaving from one of these.
+  flights: List<Id>? = none,     // Only on one of these.
+  limit: Size? = none,           // The most that one passenger may have on a flight.
+}
+
+pub data Rule { per: Scope, offers: List<Offer> }
+
+pub Rule is Json
+
+// The rule for each extra.
+pub type Rules = Map<Id, Rule>
+
+// Whether the passenger may have `count` of this extra on the flight.
+pub fn Rule.honors(self, flight: Flight, count: Int) -> Bool {
+  @offers.any(offer => offer.covers(flight) and (offer.limit is not some(limit) or count <= limit))
+}
+
+fn Offer.covers(self, flight: Flight) -> Bool {
+  if @airports is some(airports) and not airports.has(flight.from) { return false }
+  if @flights is some(ids) and not ids.has(flight.id) { return false }
+  @carrier == flight.carrier
+}
