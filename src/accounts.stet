@@ -1,5 +1,6 @@
 // What the passenger paid for, and what has become of each cent.
 import json { Json }
+import ./fates { Part, Plan, Reason }
 import ./money { Cents, is_share }
 import ./names { Id }
 
@@ -72,4 +73,93 @@ fn Portion.new(item: Item, cents: Cents) -> Portion {
   var held = Map<Id, Cents>()
   held[item.on] = cents
   Portion { extra: item.extra, cents, used_cents: 0, refunded_cents: 0, held }
+}
+
+// One part that can't be delivered. `was_on` is its old flight or journey, and `flight` is the new
+// flight that can't deliver it, if there is one.
+pub data RefundLine { extra: Id, was_on: Id, cents: Cents, reason: Reason, flight: Id? }
+
+// What one rerouting refunds of one purchase.
+pub data Refund { purchase: Id, cents: Cents, lines: List<RefundLine> }
+
+pub Refund is Json
+
+// Carries out a plan for each portion. Whatever the plans say, no cent is made, lost or paid twice.
+pub fn Account.settle(self, plans: [Plan]) -> (Account, Refund) {
+  require plans.size == @portions.size
+  claim is_settlement(self, result.0, result.1)
+
+  var portions = List<Portion>(), lines = List<RefundLine>()
+  for at, portion in @portions {
+    invariant portions.sum(each => each.refunded_cents)
+      == @portions[..at].sum(each => each.refunded_cents) + lines.sum(line => line.cents)
+
+    (settled, refunded) = portion.settle(plans[at])
+    portions.push(settled)
+    lines.append(refunded)
+  }
+
+  refund = Refund { purchase: @purchase, cents: lines.sum(line => line.cents), lines }
+  (Account { purchase: @purchase, paid_cents: @paid_cents, portions }, refund)
+}
+
+// All that has been refunded of this purchase, over every rerouting.
+pub spec fn refunded_so_far(account: Account) -> Int {
+  account.portions.sum(portion => portion.refunded_cents)
+}
+
+// Whether `after` is the same purchase at the same prices, and `refund` is what it newly refunds.
+pub spec fn is_settlement(before: Account, after: Account, refund: Refund) -> Bool {
+  after.purchase == before.purchase
+    and after.paid_cents == before.paid_cents
+    and after.portions.size == before.portions.size
+    and every i in 0..before.portions.size { follows(before.portions[i], after.portions[i]) }
+    and refund.purchase == before.purchase
+    and refund.cents == refund.lines.sum(line => line.cents)
+    and refunded_so_far(after) == refunded_so_far(before) + refund.cents
+}
+
+// The price never changes, and what was used or refunded stays that way.
+pub spec fn follows(before: Portion, after: Portion) -> Bool {
+  after.extra == before.extra
+    and after.cents == before.cents
+    and after.used_cents >= before.used_cents
+    and after.refunded_cents >= before.refunded_cents
+}
+
+fn Portion.settle(self, plan: Plan) -> (Portion, List<RefundLine>) {
+  claim follows(self, result.0)
+  claim result.0.refunded_cents == @refunded_cents + result.1.sum(line => line.cents)
+
+  var used_cents = @used_cents, held = Map<Id, Cents>(), lines = List<RefundLine>()
+  totals = @held.values()
+  for position, total in totals {
+    invariant used_cents + held.values().sum() + lines.sum(line => line.cents)
+      == @used_cents + totals[..position].sum()
+
+    was_on = @held.key_at(position)
+    parts = plan.get(was_on) else panic("a plan covers all that its portion holds")
+    shares = money.split(total, parts.map(part => part.weight))
+    for at, cents in shares {
+      invariant used_cents + held.values().sum() + lines.sum(line => line.cents)
+        == @used_cents + totals[..position].sum() + shares[..at].sum()
+
+      match parts[at].fate {
+        :used => used_cents += cents
+        :transferred(to) => held.get_or_insert(to, 0) += cents
+        :refunded(why) => {
+          lines.push(RefundLine {
+            extra: @extra,
+            was_on,
+            cents,
+            reason: why.reason,
+            flight: why.flight,
+          })
+        }
+      }
+    }
+  }
+
+  refunded_cents = @refunded_cents + lines.sum(line => line.cents)
+  (Portion { extra: @extra, cents: @cents, used_cents, refunded_cents, held }, lines)
 }

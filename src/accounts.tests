@@ -1,3 +1,5 @@
+import ./fates { Fate, Obstacle, Part }
+
 fn package(paid_cents: Cents, list_prices: [Cents]) -> Account {
   items = list_prices.map(list_cents => Item { extra: "meal", on: "direct", list_cents })
   Account.open(Purchase { id: "package", paid_cents, items })
@@ -35,4 +37,43 @@ test "an account whose cents don't add up can't be read" {
     expect saved.contains(right)
     expect json.decode_strict<Account>(saved.replace(right, wrong)) fails json.Error { .. }
   }
+}
+
+fn lost() -> Fate {
+  :refunded(Obstacle { reason: :not_offered, flight: "second" })
+}
+
+// Divides what's held on the direct flight between two fates, one part to three.
+fn quarters(first: Fate, second: Fate) -> Plan {
+  var plan = Plan()
+  plan["direct"] = [Part { weight: 1, fate: first }, Part { weight: 3, fate: second }]
+  plan
+}
+
+test "a part is refunded at the package's price, and the rest stays held" {
+  (account, refund) = package(1600, [2000]).settle([quarters(:transferred("first"), lost())])
+  line = RefundLine {
+    extra: "meal",
+    was_on: "direct",
+    cents: 1200,
+    reason: :not_offered,
+    flight: "second",
+  }
+
+  expect refund == Refund { purchase: "package", cents: 1200, lines: [line] }
+  expect account.portions[0].refunded_cents == 1200
+  expect account.portions[0].held == Map.of_pairs([("first", 400)])
+}
+
+test "parts that go to the same place are joined" {
+  plan = quarters(:transferred("new"), :transferred("new"))
+  (account, refund) = package(1001, [2000]).settle([plan])
+  expect account.portions[0].held == Map.of_pairs([("new", 1001)]) and refund.lines.is_empty()
+}
+
+test "what was used or refunded can't be refunded later" {
+  (account, first) = package(1600, [2000]).settle([quarters(:used, lost())])
+  (again, second) = account.settle([quarters(lost(), lost())])
+  expect (account.portions[0].used_cents, first.cents, second.cents) == (400, 1200, 0)
+  expect again == account
 }

@@ -1,0 +1,28 @@
+// What can become of a portion that's still to be delivered.
+import ./names { Id }
+
+// Why a part can't be delivered.
+pub table Reason | words: Str {
+  not_offered    | "the carrier doesn't offer it"
+  over_limit     | "the carrier's limit is reached"
+  combined       | "flights were combined, and it's already on the new one"
+  no_replacement | "nothing in the new itinerary takes its place"
+}
+
+// `flight` is the new flight that can't deliver it, if there is one.
+pub data Obstacle { reason: Reason, flight: Id? = none }
+
+// A transfer names the new flight or journey, which may be the same as the old one.
+pub type Fate = used | transferred(to: Id) | refunded(Obstacle)
+
+pub type Weight = Int where it > 0
+
+// A part of what was held on one flight or journey. Its cents are in proportion to its weight.
+pub data Part { weight: Weight, fate: Fate }
+
+pub type Parts = List<Part> where not it.is_empty()
+
+// For one portion, the parts of each thing that it holds, by the old flight or journey.
+pub type Plan = Map<Id, Parts>
+
+pub fn whole(take fate: Fate) -> Parts { [Part { weight: 1, fate }] }
