@@ -8,6 +8,10 @@ pub type Problem =
   | flown_out_of_order(flight: Id)
   | flown_flight_changed(flight: Id)
   | missing_journey(journey: Id)
+  | repeated_purchase(purchase: Id)
+  | missing_rule(extra: Id)
+  | unknown_flight(extra: Id, on: Id)
+  | refund_too_large
 
 pub Problem is Shown {
   fn text(self) -> LogLine {
@@ -18,6 +22,10 @@ pub Problem is Shown {
       :flown_out_of_order(flight) => "flight {flight} is flown, but an earlier one isn't"
       :flown_flight_changed(flight) => "flight {flight} is flown, but the new itinerary changes it"
       :missing_journey(journey) => "the new itinerary has no journey {journey}"
+      :repeated_purchase(purchase) => "purchase {purchase} is given twice"
+      :missing_rule(extra) => "there's no rule for {extra}"
+      :unknown_flight(extra, on) => "{extra} is on {on}, which isn't a flight of the old itinerary"
+      :refund_too_large => "the total refund doesn't fit in 63 bits"
     }
   }
 }

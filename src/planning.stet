@@ -1,0 +1,118 @@
+// Decides where each portion goes. The money is left to accounts.stet.
+import ./accounts { Account, Portion }
+import ./fates { Fate, Obstacle, Part, Parts, Plan, whole }
+import ./itineraries { Change, Flight }
+import ./mapping { Leg }
+import ./names { Id }
+import ./problems { Problem }
+import ./rules { Rule, Rules }
+
+// What an id of the old itinerary names.
+type Place = flown | leg(Leg)
+
+// How many portions there are of each extra on each flight or journey.
+type Counts = Map<(Id, Id), Int>
+
+// One portion that's looking for room, from one old flight or journey.
+data Seeker {
+  extra: Id,
+  rule: read Rule,
+  bought: Int,  // How many of this extra the passenger had there.
+}
+
+// The room that has been given out on the new itinerary.
+type Bookings { counts: Counts = Map(), of_this_portion: Set<Id> = Set() }
+
+// Returns a Plan for each portion of each account.
+pub fn plan(accounts: [Account], changes: [Change], rules: Rules) -> List<List<Plan>> {
+  places = places_in(changes)
+  var plans = accounts.map(account => List.filled(account.portions.size, Plan()))
+  var bought = Counts(), bookings = Bookings {}
+  for account in accounts {
+    for portion in account.portions {
+      for on, _ in portion.held { bought.increment((portion.extra, on)) }
+    }
+  }
+
+  for (account_at, portion_at) in cheapest_first(accounts) {
+    portion = accounts[account_at].portions[portion_at]
+    extra = portion.extra
+    bookings.of_this_portion.clear()
+    for on, _ in portion.held {
+      rule = rules.get(extra) else fail Problem.missing_rule(extra)
+      seeker = Seeker { extra, rule, bought: bought[(extra, on)] }
+      plans[account_at][portion_at][on] = match places.get(on) {
+        some(:flown) => whole(:used)
+        some(:leg(leg)) => bookings.spread_over(leg.replacements, seeker)
+        none => fail Problem.unknown_flight(extra, on)
+      }
+    }
+  }
+
+  plans
+}
+
+fn places_in(changes: [Change]) -> Map<Id, Place> {
+  var places = Map<Id, Place>()
+  for change in changes {
+    for flight in change.flown { places[flight.id] = :flown }
+    for leg in mapping.legs(change) { places[leg.flight.id] = :leg(leg) }
+  }
+
+  places
+}
+
+// If there's room for only some, the cheapest stay and the dearest are refunded. Otherwise a
+// passenger who is left with one bag could be paying a second bag's price for it.
+fn cheapest_first(accounts: [Account]) -> List<(Size, Size)> {
+  var positions = List<(Size, Size)>()
+  for account_at, account in accounts {
+    for portion_at in 0..account.portions.size { positions.push((account_at, portion_at)) }
+  }
+
+  positions.sort_by_int(
+    ((account_at, portion_at)) => accounts[account_at].portions[portion_at].cents
+  )
+  positions
+}
+
+// A flight's extra goes on every flight that replaces it, and its price is divided by flying time.
+fn Bookings.spread_over(edit self, flights: [Flight], seeker: Seeker) -> Parts {
+  if flights.is_empty() {
+    return whole(:refunded(Obstacle { reason: :no_replacement }))
+  }
+
+  flights.map(flight => {
+    fate: Fate = if @obstacle(flight, flight.id, seeker) is some(obstacle) {
+      :refunded(obstacle)
+    } else {
+      @book(flight.id, seeker)
+    }
+
+    Part { weight: flight.minutes, fate }
+  })
+}
+
+// Says why `flight` can't deliver one more of the extra that's booked under `place`.
+fn Bookings.obstacle(self, flight: Flight, place: Id, seeker: Seeker) -> Obstacle? {
+  // The parts of a portion that an earlier rerouting split count as one when they meet again.
+  if @of_this_portion.has(place) { return none }
+
+  count = (@counts.get((seeker.extra, place)) else 0) + 1
+  reason: fates.Reason = if not seeker.rule.honors(flight, 1) {
+    :not_offered
+  } else if count > seeker.bought {
+    :combined
+  } else if not seeker.rule.honors(flight, count) {
+    :over_limit
+  } else {
+    return none
+  }
+
+  Obstacle { reason, flight: flight.id }
+}
+
+fn Bookings.book(edit self, place: Id, seeker: Seeker) -> Fate {
+  if @of_this_portion.add(place) { @counts.increment((seeker.extra, place)) }
+  :transferred(place)
+}

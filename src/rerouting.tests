@@ -1,0 +1,121 @@
+import ./accounts { Item }
+import ./rules { Offer, Rule }
+import ./samples { journey }
+
+const direct = "AA1 JFK-FCO 500"
+const via_london = "AA2 JFK-LHR 420, BA3 LHR-FCO 140"
+const via_madrid = "AA4 JFK-MAD 450, IB5 MAD-FCO 150"
+
+// AA and BA serve meals, though BA only serves one to each passenger. IB offers nothing.
+fn usual_rules() -> Rules {
+  var all = Rules()
+  all["meal"] = Rule {
+    per: :flight,
+    offers: [Offer { carrier: "AA" }, Offer { carrier: "BA", limit: 1 }],
+  }
+
+  all
+}
+
+fn buy(extra: Str, on: Str, cents: Cents) -> Purchase {
+  Purchase {
+    id: "{extra} {on} {cents}",
+    paid_cents: cents,
+    items: [Item { extra, on, list_cents: cents }],
+  }
+}
+
+fn trip(before: Str, after: Str, purchases: List<Purchase> = []) -> Request {
+  Request {
+    old_itinerary: [journey("out", before)],
+    new_itinerary: [journey("out", after)],
+    rules: usual_rules(),
+    purchases,
+  }
+}
+
+// Reroutes the passenger again, from where `first` left them.
+fn then(first: Request, after: Str, flown: List<Id> = []) -> Request {
+  Request {
+    old_itinerary: first.new_itinerary,
+    new_itinerary: [journey("out", after)],
+    flown,
+    rules: first.rules,
+    accounts: reroute(first).accounts,
+  }
+}
+
+// What's still held, and then what's refunded now.
+fn fates_of(request: Request) -> List<Text> {
+  outcome = reroute(request)
+  held = outcome.accounts.flat_map(account => account.portions).flat_map(portion => {
+    portion.held.map((on, cents) => "{portion.extra} {cents} on {on}")
+  })
+
+  held + outcome.refunds.flat_map(refund => refund.lines).map(line => {
+    "{line.extra} {line.cents} back: {line.reason.name} {line.flight else "-"}"
+  })
+}
+
+test "a meal goes on both new flights for the same price" {
+  request = trip(direct, via_london, [buy("meal", "AA1", 2000)])
+  expect fates_of(request) == ["meal 1500 on AA2", "meal 500 on BA3"]
+  expect reroute(request).mapping == [Replacement { flight: "AA1", replaced_by: ["AA2", "BA3"] }]
+}
+
+test "only the part that the partner can't deliver is refunded" {
+  request = trip(direct, via_madrid, [buy("meal", "AA1", 2000)])
+  expect fates_of(request) == ["meal 1500 on AA4", "meal 500 back: not_offered IB5"]
+  expect reroute(request).refund_cents == 500
+}
+
+test "over a carrier's limit, the dearest is refunded" {
+  meals: List<Purchase> = [buy("meal", "AA1", 3000), buy("meal", "AA1", 2000)]
+  expect fates_of(trip(direct, "BA7 JFK-FCO 500", meals))
+    == ["meal 2000 on BA7", "meal 3000 back: over_limit BA7"]
+}
+
+test "two flights' meals don't pile up on one flight" {
+  meals: List<Purchase> = [buy("meal", "AA2", 2000), buy("meal", "BA3", 900)]
+  expect fates_of(trip(via_london, direct, meals))
+    == ["meal 900 on AA1", "meal 2000 back: combined AA1"]
+}
+
+test "a flown flight's meal is used, and a canceled one's is refunded" {
+  meals: List<Purchase> = [buy("meal", "AA2", 2000), buy("meal", "BA3", 900)]
+  request = Request { ..trip(via_london, "", meals), flown: ["AA2"] }
+  expect fates_of(request) == ["meal 900 back: no_replacement -"]
+  expect reroute(request).accounts[0].portions[0].used_cents == 2000
+}
+
+test "a meal that was split is one meal again on a direct flight" {
+  first = trip(direct, via_london, [buy("meal", "AA1", 2000)])
+  expect fates_of(then(first, "BA7 JFK-FCO 500")) == ["meal 2000 on BA7"]
+}
+
+test "a second rerouting refunds only what the first one left" {
+  first = trip(direct, via_madrid, [buy("meal", "AA1", 2000)])
+  expect fates_of(then(first, "")) == ["meal 1500 back: no_replacement -"]
+  expect fates_of(then(first, "", flown: ["AA4"])).is_empty()
+}
+
+test "a purchase can't come twice, even beside its own account" {
+  meal = buy("meal", "AA1", 2000)
+  expect reroute(trip(direct, "", [meal, meal])) fails :repeated_purchase("meal AA1 2000")
+  again = Request { ..then(trip(direct, direct, [meal]), ""), purchases: [meal] }
+  expect reroute(again) fails :repeated_purchase("meal AA1 2000")
+}
+
+test "an extra needs a rule, and a flight of the old itinerary" {
+  expect reroute(trip(direct, "", [buy("wine", "AA1", 900)])) fails :missing_rule("wine")
+  expect reroute(trip(direct, via_london, [buy("meal", "AA2", 900)])) fails :unknown_flight(
+    "meal",
+    "AA2",
+  )
+}
+
+test "the largest amount is refunded exactly, and a larger total is refused" {
+  most = buy("meal", "AA1", Int.max_value())
+  expect reroute(trip(direct, "", [most])).refund_cents == Int.max_value()
+  expect reroute(trip(direct, "", [most, buy("meal", "AA1", 1)])) fails :refund_too_large
+}
