@@ -27,6 +27,13 @@ pub data Change {
   after: List<Flight>,   // The flights that are now to be flown.
 }
 
+// Whether the old itinerary had no flights for this journey.
+pub fn Change.is_added(self) -> Bool { @flown.is_empty() and @before.is_empty() }
+
+pub fn Change.is_finished(self) -> Bool {
+  not @flown.is_empty() and @before.is_empty() and @after.is_empty()
+}
+
 pub fn Flight.is_same_leg(self, other: Flight) -> Bool {
   @id == other.id and @from == other.from and @to == other.to
 }

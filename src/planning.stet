@@ -8,7 +8,7 @@ import ./problems { Problem }
 import ./rules { Rule, Rules }
 
 // What an id of the old itinerary names.
-type Place = flown | leg(Leg)
+type Place = flown | leg(Leg, read Change) | journey(read Change)
 
 // How many portions there are of each extra on each flight or journey.
 type Counts = Map<(Id, Id), Int>
@@ -22,6 +22,8 @@ data Seeker {
 
 // The room that has been given out on the new itinerary.
 type Bookings { counts: Counts = Map(), of_this_portion: Set<Id> = Set() }
+
+const no_replacement = Obstacle { reason: :no_replacement }
 
 // Returns a Plan for each portion of each account.
 pub fn plan(accounts: [Account], changes: [Change], rules: Rules) -> List<List<Plan>> {
@@ -41,10 +43,13 @@ pub fn plan(accounts: [Account], changes: [Change], rules: Rules) -> List<List<P
     for on, _ in portion.held {
       rule = rules.get(extra) else fail Problem.missing_rule(extra)
       seeker = Seeker { extra, rule, bought: bought[(extra, on)] }
-      plans[account_at][portion_at][on] = match places.get(on) {
-        some(:flown) => whole(:used)
-        some(:leg(leg)) => bookings.spread_over(leg.replacements, seeker)
-        none => fail Problem.unknown_flight(extra, on)
+      plans[account_at][portion_at][on] = match (rule.per, places.get(on)) {
+        (:flight | :airport, some(:flown)) => whole(:used)
+        (:flight, some(:leg(leg, _))) => bookings.spread_over(leg.replacements, seeker)
+        (:airport, some(:leg(leg, change))) => whole(bookings.visit(leg.departures(change), seeker))
+        (:journey, some(:journey(change))) => whole(bookings.carry_through(change, seeker))
+        (:flight | :airport, _) => fail Problem.unknown_flight(extra, on)
+        (:journey, _) => fail Problem.unknown_journey(extra, on)
       }
     }
   }
@@ -55,8 +60,9 @@ pub fn plan(accounts: [Account], changes: [Change], rules: Rules) -> List<List<P
 fn places_in(changes: [Change]) -> Map<Id, Place> {
   var places = Map<Id, Place>()
   for change in changes {
+    if not change.is_added() { places[change.journey] = :journey(change) }
     for flight in change.flown { places[flight.id] = :flown }
-    for leg in mapping.legs(change) { places[leg.flight.id] = :leg(leg) }
+    for leg in mapping.legs(change) { places[leg.flight.id] = :leg(leg, change) }
   }
 
   places
@@ -78,9 +84,7 @@ fn cheapest_first(accounts: [Account]) -> List<(Size, Size)> {
 
 // A flight's extra goes on every flight that replaces it, and its price is divided by flying time.
 fn Bookings.spread_over(edit self, flights: [Flight], seeker: Seeker) -> Parts {
-  if flights.is_empty() {
-    return whole(:refunded(Obstacle { reason: :no_replacement }))
-  }
+  if flights.is_empty() { return whole(:refunded(no_replacement)) }
 
   flights.map(flight => {
     fate: Fate = if @obstacle(flight, flight.id, seeker) is some(obstacle) {
@@ -91,6 +95,29 @@ fn Bookings.spread_over(edit self, flights: [Flight], seeker: Seeker) -> Parts {
 
     Part { weight: flight.minutes, fate }
   })
+}
+
+// An airport's extra is one visit, before the first of these flights that has room for it.
+fn Bookings.visit(edit self, departures: [Flight], seeker: Seeker) -> Fate {
+  var first_obstacle: Obstacle? = none
+  for flight in departures {
+    obstacle = @obstacle(flight, flight.id, seeker) else return @book(flight.id, seeker)
+    if first_obstacle is none { first_obstacle = obstacle }
+  }
+
+  :refunded(first_obstacle else no_replacement)
+}
+
+// A journey's extra is all or nothing, since a bag has to go the whole way.
+fn Bookings.carry_through(edit self, change: Change, seeker: Seeker) -> Fate {
+  if change.is_finished() { return :used }
+  if change.after.is_empty() { return :refunded(no_replacement) }
+
+  for flight in change.after {
+    if @obstacle(flight, change.journey, seeker) is some(obstacle) { return :refunded(obstacle) }
+  }
+
+  @book(change.journey, seeker)
 }
 
 // Says why `flight` can't deliver one more of the extra that's booked under `place`.

@@ -11,6 +11,7 @@ pub type Problem =
   | repeated_purchase(purchase: Id)
   | missing_rule(extra: Id)
   | unknown_flight(extra: Id, on: Id)
+  | unknown_journey(extra: Id, on: Id)
   | refund_too_large
 
 pub Problem is Shown {
@@ -25,6 +26,8 @@ pub Problem is Shown {
       :repeated_purchase(purchase) => "purchase {purchase} is given twice"
       :missing_rule(extra) => "there's no rule for {extra}"
       :unknown_flight(extra, on) => "{extra} is on {on}, which isn't a flight of the old itinerary"
+      :unknown_journey(extra, on) =>
+        "{extra} is on {on}, which isn't a journey of the old itinerary"
       :refund_too_large => "the total refund doesn't fit in 63 bits"
     }
   }

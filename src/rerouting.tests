@@ -6,12 +6,18 @@ const direct = "AA1 JFK-FCO 500"
 const via_london = "AA2 JFK-LHR 420, BA3 LHR-FCO 140"
 const via_madrid = "AA4 JFK-MAD 450, IB5 MAD-FCO 150"
 
-// AA and BA serve meals, though BA only serves one to each passenger. IB offers nothing.
+// BA only gives each passenger one meal and one bag. IB offers nothing.
 fn usual_rules() -> Rules {
   var all = Rules()
   all["meal"] = Rule {
     per: :flight,
     offers: [Offer { carrier: "AA" }, Offer { carrier: "BA", limit: 1 }],
+  }
+
+  all["bag"] = Rule { ..all["meal"], per: :journey }
+  all["lounge"] = Rule {
+    per: :airport,
+    offers: [Offer { carrier: "AA", airports: ["JFK", "EWR", "ORD"] }, Offer { carrier: "BA" }],
   }
 
   all
@@ -118,4 +124,65 @@ test "the largest amount is refunded exactly, and a larger total is refused" {
   most = buy("meal", "AA1", Int.max_value())
   expect reroute(trip(direct, "", [most])).refund_cents == Int.max_value()
   expect reroute(trip(direct, "", [most, buy("meal", "AA1", 1)])) fails :refund_too_large
+}
+
+test "a bag goes the whole way, or is refunded whole" {
+  bag: List<Purchase> = [buy("bag", "out", 4000)]
+  expect fates_of(trip(direct, via_london, bag)) == ["bag 4000 on out"]
+  expect fates_of(trip(direct, via_madrid, bag)) == ["bag 4000 back: not_offered IB5"]
+  expect fates_of(trip(direct, "", bag)) == ["bag 4000 back: no_replacement -"]
+}
+
+test "the strictest carrier limits the bags" {
+  bags: List<Purchase> = [buy("bag", "out", 6500), buy("bag", "out", 4000)]
+  expect fates_of(trip(direct, via_london, bags))
+    == ["bag 4000 on out", "bag 6500 back: over_limit BA3"]
+}
+
+test "a bag isn't used until its journey is over" {
+  started = Request { ..trip(via_london, "", [buy("bag", "out", 4000)]), flown: ["AA2"] }
+  onward = Request { ..started, new_itinerary: [journey("out", "BA8 LHR-FCO 140")] }
+  finished = Request { ..started, flown: ["AA2", "BA3"] }
+  expect fates_of(started) == ["bag 4000 back: no_replacement -"]
+  expect fates_of(onward) == ["bag 4000 on out"]
+  expect fates_of(finished).is_empty()
+  expect reroute(finished).accounts[0].portions[0].used_cents == 4000
+}
+
+test "a bag is bought for a journey, and a meal for a flight" {
+  expect reroute(trip(direct, "", [buy("bag", "AA1", 900)])) fails :unknown_journey("bag", "AA1")
+  expect reroute(trip(direct, "", [buy("meal", "out", 900)])) fails :unknown_flight("meal", "out")
+}
+
+test "a lounge pass is still one visit, at its own airport" {
+  lounge: List<Purchase> = [buy("lounge", "AA1", 5000)]
+  expect fates_of(trip(direct, via_london, lounge)) == ["lounge 5000 on AA2"]
+  expect fates_of(trip(direct, "IB6 JFK-LHR 420, BA3 LHR-FCO 140", lounge))
+    == ["lounge 5000 back: not_offered IB6"]
+}
+
+test "a visit at a connection moves to the first new connection with a lounge" {
+  lounge: List<Purchase> = [buy("lounge", "BA3", 5000)]
+  after = "AA6 JFK-BOS 60, AA7 BOS-ORD 150, AA8 ORD-FCO 560"
+  expect fates_of(trip(via_london, after, lounge)) == ["lounge 5000 on AA8"]
+  expect fates_of(trip(via_london, via_madrid, lounge)) == ["lounge 5000 back: not_offered IB5"]
+  expect fates_of(trip(via_london, direct, lounge)) == ["lounge 5000 back: no_replacement -"]
+}
+
+test "a guest's pass moves too, but two connections' passes don't pile up at one" {
+  after = "AA6 JFK-ORD 150, AA8 ORD-FCO 560"
+  pair: List<Purchase> = [buy("lounge", "BA3", 5000), buy("lounge", "BA3", 3000)]
+  expect fates_of(trip(via_london, after, pair)) == ["lounge 5000 on AA8", "lounge 3000 on AA8"]
+
+  apart: List<Purchase> = [buy("lounge", "BA3", 5000), buy("lounge", "BA4", 3000)]
+  expect fates_of(trip("AA2 JFK-LHR 420, BA3 LHR-MAD 140, BA4 MAD-FCO 150", after, apart))
+    == ["lounge 3000 on AA8", "lounge 5000 back: combined AA8"]
+}
+
+test "a change to the way out leaves the way back alone" {
+  back = journey("back", "AA9 FCO-JFK 560")
+  var request = trip(direct, via_madrid, [buy("bag", "back", 4000), buy("meal", "AA9", 2000)])
+  request.old_itinerary.push(back)
+  request.new_itinerary.push(back)
+  expect fates_of(request) == ["bag 4000 on back", "meal 2000 on AA9"]
 }
