@@ -5,6 +5,7 @@ import ./itineraries { Journey }
 import ./mapping
 import ./money { Cents }
 import ./names { Id }
+import ./passes { BoardingPass }
 import ./planning
 import ./problems { Problem }
 import ./rules { Rules }
@@ -24,6 +25,7 @@ pub data Replacement { flight: Id, replaced_by: List<Id> }
 
 pub data Outcome {
   mapping: List<Replacement>,
+  boarding_passes: List<BoardingPass>,
   refund_cents: Cents,
   refunds: List<Refund>,    // One for each account, in the same order.
   accounts: List<Account>,  // The request's accounts, and then one for each of its purchases.
@@ -49,6 +51,7 @@ pub fn reroute(request: Request) -> Outcome {
 
   Outcome {
     mapping: changes.flat_map(change => replacements(change)),
+    boarding_passes: passes.issue(changes, accounts, request.rules),
     refund_cents,
     refunds,
     accounts,

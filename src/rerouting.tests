@@ -186,3 +186,31 @@ test "a change to the way out leaves the way back alone" {
   request.new_itinerary.push(back)
   expect fates_of(request) == ["bag 4000 on back", "meal 2000 on AA9"]
 }
+
+fn passes_of(request: Request) -> List<Text> {
+  reroute(request).boarding_passes.map(pass => {
+    pass.flight + pass.extras.map(each => ", {each.count} {each.extra}").join("")
+  })
+}
+
+test "each boarding pass shows what its flight delivers" {
+  extras: List<Purchase> = [
+    buy("meal", "AA1", 2000),
+    buy("meal", "AA1", 2500),
+    buy("lounge", "AA1", 5000),
+    buy("bag", "out", 4000),
+  ]
+  expect passes_of(trip(direct, via_london, extras))
+    == ["AA2, 1 bag, 2 meal, 1 lounge", "BA3, 1 bag, 1 meal"]
+  expect passes_of(trip(direct, via_madrid, extras)) == ["AA4, 2 meal, 1 lounge", "IB5"]
+}
+
+test "a flown flight gets no boarding pass" {
+  request = Request { ..trip(via_london, via_london, [buy("bag", "out", 4000)]), flown: ["AA2"] }
+  expect passes_of(request) == ["BA3, 1 bag"]
+}
+
+test "a free extra is carried over like any other" {
+  expect passes_of(trip(direct, via_london, [buy("meal", "AA1", 0)]))
+    == ["AA2, 1 meal", "BA3, 1 meal"]
+}
