@@ -7,6 +7,10 @@ import ./names { Id }
 import ./problems { Problem }
 import ./rules { Rule, Rules }
 
+// One portion was delivered in full although its flight wasn't flown, such as a lounge visit before
+// the flight was canceled. `on` is its flight or journey in the old itinerary.
+pub data Use { purchase: Id, extra: Id, on: Id }
+
 // What an id of the old itinerary names.
 type Place = flown | leg(Leg, read Change) | journey(read Change)
 
@@ -17,7 +21,7 @@ type Counts = Map<(Id, Id), Int>
 data Seeker {
   extra: Id,
   rule: read Rule,
-  bought: Int,  // How many of this extra the passenger had there.
+  bought: Int,  // How many of this extra the passenger had left there.
 }
 
 // The room that has been given out on the new itinerary.
@@ -26,21 +30,24 @@ type Bookings { counts: Counts = Map(), of_this_portion: Set<Id> = Set() }
 const no_replacement = Obstacle { reason: :no_replacement }
 
 // Returns a Plan for each portion of each account.
-pub fn plan(accounts: [Account], changes: [Change], rules: Rules) -> List<List<Plan>> {
+pub fn plan(accounts: [Account], changes: [Change], rules: Rules, used: [Use]) -> List<List<Plan>> {
   places = places_in(changes)
-  var plans = accounts.map(account => List.filled(account.portions.size, Plan()))
+  order = cheapest_first(accounts)
+  var plans = plan_uses(accounts, order, used)
   var bought = Counts(), bookings = Bookings {}
-  for account in accounts {
-    for portion in account.portions {
-      for on, _ in portion.held { bought.increment((portion.extra, on)) }
+  for (account_at, portion_at) in order {
+    portion = accounts[account_at].portions[portion_at]
+    for on, _ in portion.held {
+      if not plans[account_at][portion_at].has(on) { bought.increment((portion.extra, on)) }
     }
   }
 
-  for (account_at, portion_at) in cheapest_first(accounts) {
+  for (account_at, portion_at) in order {
     portion = accounts[account_at].portions[portion_at]
     extra = portion.extra
     bookings.of_this_portion.clear()
     for on, _ in portion.held {
+      if plans[account_at][portion_at].has(on) { continue }
       rule = rules.get(extra) else fail Problem.missing_rule(extra)
       seeker = Seeker { extra, rule, bought: bought[(extra, on)] }
       plans[account_at][portion_at][on] = match (rule.per, places.get(on)) {
@@ -52,6 +59,31 @@ pub fn plan(accounts: [Account], changes: [Change], rules: Rules) -> List<List<P
         (:journey, _) => fail Problem.unknown_journey(extra, on)
       }
     }
+  }
+
+  plans
+}
+
+// Returns plans that cover only what the app reports as used.
+fn plan_uses(accounts: [Account], order: [(Size, Size)], used: [Use]) -> List<List<Plan>> {
+  var unmatched = Map<Use, Int>()
+  for use in used { unmatched.increment(use) }
+
+  var plans = accounts.map(account => List.filled(account.portions.size, Plan()))
+  for (account_at, portion_at) in order {
+    account = accounts[account_at]
+    portion = account.portions[portion_at]
+    for on, _ in portion.held {
+      use = Use { purchase: account.purchase, extra: portion.extra, on }
+      if edit unmatched.get(use) is some(left) and left > 0 {
+        left -= 1
+        plans[account_at][portion_at][on] = whole(:used)
+      }
+    }
+  }
+
+  for use, left in unmatched {
+    if left > 0 { fail Problem.nothing_to_use(use.purchase, use.extra, use.on) }
   }
 
   plans

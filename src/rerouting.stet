@@ -6,7 +6,7 @@ import ./mapping
 import ./money { Cents }
 import ./names { Id }
 import ./passes { BoardingPass }
-import ./planning
+import ./planning { Use }
 import ./problems { Problem }
 import ./rules { Rules }
 
@@ -15,6 +15,7 @@ pub data Request {
   old_itinerary: List<Journey>,
   new_itinerary: List<Journey>,
   flown: List<Id> = [],  // The old flights that the passenger has already taken.
+  used: List<Use> = [],  // Since the last rerouting. A flown flight's extras needn't be listed.
   rules: Rules,
   accounts: List<Account> = [],    // From the last Outcome, if there was an earlier rerouting.
   purchases: List<Purchase> = [],  // Those that have no account yet.
@@ -39,7 +40,7 @@ pub fn reroute(request: Request) -> Outcome {
   changes = itineraries.compare(request.old_itinerary, request.new_itinerary, request.flown)
   opened = request.accounts + request.purchases.map(purchase => Account.open(purchase))
   check_each_once(opened)
-  plans = planning.plan(opened, changes, request.rules)
+  plans = planning.plan(opened, changes, request.rules, request.used)
 
   var accounts = List<Account>(), refunds = List<Refund>(), refund_cents: Cents = 0
   for at, account in opened {

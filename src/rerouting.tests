@@ -214,3 +214,33 @@ test "a free extra is carried over like any other" {
   expect passes_of(trip(direct, via_london, [buy("meal", "AA1", 0)]))
     == ["AA2, 1 meal", "BA3, 1 meal"]
 }
+
+const visit = Use { purchase: "passes", extra: "lounge", on: "AA1" }
+
+fn two_passes(after: Str, used: List<Use>) -> Request {
+  items = [6000, 4000].map(list_cents => Item { extra: "lounge", on: "AA1", list_cents })
+  Request { ..trip(direct, after, [Purchase { id: "passes", paid_cents: 5000, items }]), used }
+}
+
+test "a visit before the cancellation is neither transferred nor refunded" {
+  expect fates_of(two_passes(via_london, [visit])) == ["lounge 3000 on AA2"]
+  expect fates_of(two_passes("", [visit])) == ["lounge 3000 back: no_replacement -"]
+  expect fates_of(two_passes("", [visit, visit])).is_empty()
+}
+
+test "nothing can be used twice, or once it's refunded" {
+  expect reroute(two_passes("", [visit, visit, visit])) fails :nothing_to_use(
+    "passes",
+    "lounge",
+    "AA1",
+  )
+  expect reroute(Request { ..then(two_passes("", []), ""), used: [visit] }) fails :nothing_to_use(
+    "passes",
+    "lounge",
+    "AA1",
+  )
+}
+
+test "what was used on a flown flight may be listed too" {
+  expect fates_of(Request { ..two_passes("", [visit]), flown: ["AA1"] }).is_empty()
+}
