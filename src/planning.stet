@@ -50,7 +50,8 @@ pub fn plan(accounts: [Account], changes: [Change], rules: Rules, used: [Use]) -
       if plans[account_at][portion_at].has(on) { continue }
       rule = rules.get(extra) else fail Problem.missing_rule(extra)
       seeker = Seeker { extra, rule, bought: bought[(extra, on)] }
-      plans[account_at][portion_at][on] = match (rule.per, places.get(on)) {
+      place: read Place? = places.get(on)
+      plans[account_at][portion_at][on] = match (rule.per, place) {
         (:flight | :airport, some(:flown)) => whole(:used)
         (:flight, some(:leg(leg, _))) => bookings.spread_over(leg.replacements, seeker)
         (:airport, some(:leg(leg, change))) => whole(bookings.visit(leg.departures(change), seeker))

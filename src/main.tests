@@ -1,0 +1,66 @@
+// These tests run the real main on a simulated machine.
+import server/scenarios { CommandResult, run_command, write_file }
+import ./rerouting { Outcome }
+
+const example: [u8] = embed "../examples/canceled.json"
+
+fn with_tool(scene: fn()) { scenarios.run(main, autostart: false, scene) }
+
+fn edited(from: Str, to: Str) -> Text { example.utf8_lossy().replace(from, to) }
+
+test "a direct flight becomes two, one on a partner" with scenarios {
+  expected = """
+    Boarding passes
+      AA100 JFK-LHR: 1 x bag, 1 x meal, 1 x lounge at JFK
+      BA548 LHR-FCO: 1 x bag
+    Refund: 95.00
+      5.00 for meal on BA548 (comfort-pack): the carrier doesn't offer it
+      90.00 for bag on BA548 (second-bag): the carrier's limit is reached
+
+    """
+  with_tool(() => {
+    write_file("in.json", example)
+    expect run_command("in.json --text") == CommandResult { stdout: expected }
+  })
+}
+
+test "the printed accounts can be given to the next rerouting" with scenarios {
+  with_tool(() => {
+    first = json.decode_strict<Outcome>(run_command("", input: example).stdout)
+    var next = json.decode<Request>(example)
+    next.old_itinerary = next.new_itinerary
+    next.new_itinerary[0].flights.clear()
+    next.purchases.clear()
+    next.accounts = first.accounts
+    second = json.decode_strict<Outcome>(run_command("", input: json.encode(next)).stdout)
+    expect (first.refund_cents, second.refund_cents) == (9500, 11_500)
+  })
+}
+
+fn refusal(message: Str) -> CommandResult {
+  CommandResult { exit_code: 1, stderr: "extras: {message}\n" }
+}
+
+test "a bad request is refused, with no output" with scenarios {
+  with_tool(() => {
+    expect run_command("", input: edited(`"meal": `, `"wine": `))
+      == refusal("there's no rule for meal")
+    expect run_command("", input: edited("12000", "-1"))
+      == refusal(`"purchases[0].paid_cents": must be at least 0`)
+    expect run_command("", input: edited(`"LHR"`, `"lhr"`))
+      == refusal(`"new_itinerary[0].flights[0].to": must be capital letters and digits`)
+    expect run_command("", input: edited("limit", "limits"))
+      == refusal(`"rules.*.offers[1]": line 14: limits isn't allowed here. Did you mean limit?`)
+    expect run_command("", input: edited("420", "0"))
+      == refusal(`"new_itinerary[0].flights[0].minutes": must be at least 1`)
+    expect run_command("x")
+      == CommandResult { exit_code: 2, stderr: "extras: \"x\": no such file or folder\n" }
+  })
+}
+
+test "an id can't add a line to the summary" with scenarios {
+  with_tool(() => {
+    output = run_command("--text", input: edited("second-bag", `a\nRefund: 1\u001b`)).stdout
+    expect output.lines().size == 6 and not output.contains("\u{1b}")
+  })
+}
