@@ -40,33 +40,54 @@ pub Account is Json
 
 // Shares the payment among the items by their list prices, so each gets the same discount.
 pub fn Account.open(purchase: Purchase) -> Account {
-  claim result.purchase == purchase.id and result.paid_cents == purchase.paid_cents
-  claim result.portions.size == purchase.items.size
-  claim every i, portion in result.portions { is_as_sold(portion, purchase, purchase.items[i]) }
+  claim is_opening(purchase, result)
 
-  prices = money.split(purchase.paid_cents, purchase.weights())
+  prices = purchase.discounted_prices()
   portions = List.filled_by(prices.size, i => Portion.new(purchase.items[i], prices[i]))
   Account { purchase: purchase.id, paid_cents: purchase.paid_cents, portions }
 }
 
-// Whether `portion` is the item, still to be delivered, at the purchase's discount.
-pub spec fn is_as_sold(portion: Portion, purchase: Purchase, item: Item) -> Bool {
-  list_total = purchase.items.sum(each => each.list_cents)
-  portion.extra == item.extra
-    and portion.held.get(item.on) == portion.cents
-    and portion.used_cents == 0
-    and portion.refunded_cents == 0
-    and if list_total > 0 {
-      is_share(portion.cents, purchase.paid_cents, item.list_cents, list_total)
-    } else {
-      is_share(portion.cents, purchase.paid_cents, 1, purchase.items.size)
+// Whether `account` is the purchase, with all of it still to be delivered.
+pub spec fn is_opening(purchase: Purchase, account: Account) -> Bool {
+  is_priced_as_sold(purchase, account)
+    and every i, item in purchase.items {
+      account.portions[i].held.get(item.on) == account.portions[i].cents
+    }
+    and every portion in account.portions {
+      portion.used_cents == 0 and portion.refunded_cents == 0
     }
 }
 
-// If nothing has a list price, the items count equally.
-fn Purchase.weights(self) -> List<Int> {
-  has_prices = @items.any(item => item.list_cents > 0)
-  @items.map(item => if has_prices { item.list_cents } else { 1 })
+// Whether `account` has a portion for each item, within a cent of its discounted price.
+pub spec fn is_priced_as_sold(purchase: Purchase, account: Account) -> Bool {
+  account.purchase == purchase.id
+    and account.paid_cents == purchase.paid_cents
+    and account.portions.size == purchase.items.size
+    and every i, item in purchase.items {
+      account.portions[i].extra == item.extra
+        and is_discounted(account.portions[i].cents, item, purchase)
+    }
+}
+
+spec fn is_discounted(cents: Int, item: Item, purchase: Purchase) -> Bool {
+  list_total = purchase.items.sum(each => each.list_cents)
+  if list_total > 0 {
+    is_share(cents, purchase.paid_cents, item.list_cents, list_total)
+  } else {
+    is_share(cents, purchase.paid_cents, 1, purchase.items.size)
+  }
+}
+
+fn Purchase.discounted_prices(self) -> List<Cents> {
+  claim result.size == @items.size and result.sum() == @paid_cents
+  claim every i, item in @items { is_discounted(result[i], item, self) }
+
+  // If nothing has a list price, the items count equally.
+  if @items.all(item => item.list_cents == 0) {
+    return money.split(@paid_cents, List.filled(@items.size, 1))
+  }
+
+  money.split(@paid_cents, @items.map(item => item.list_cents))
 }
 
 fn Portion.new(item: Item, cents: Cents) -> Portion {
@@ -117,6 +138,14 @@ pub spec fn is_settlement(before: Account, after: Account, refund: Refund) -> Bo
     and refund.purchase == before.purchase
     and refund.cents == refund.lines.sum(line => line.cents)
     and refunded_so_far(after) == refunded_so_far(before) + refund.cents
+}
+
+// The same, for a purchase that hadn't been rerouted before.
+pub spec fn is_first_settlement(purchase: Purchase, after: Account, refund: Refund) -> Bool {
+  is_priced_as_sold(purchase, after)
+    and refund.purchase == purchase.id
+    and refund.cents == refund.lines.sum(line => line.cents)
+    and refunded_so_far(after) == refund.cents
 }
 
 // The price never changes, and what was used or refunded stays that way.

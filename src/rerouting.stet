@@ -1,6 +1,9 @@
 // The library's entry point: carries prepaid extras onto a changed itinerary.
 import json { Json }
-import ./accounts { Account, Purchase, Refund }
+import ./accounts {
+  Account, Purchase, Refund, is_first_settlement, is_opening, is_settlement, refunded_so_far,
+}
+import ./fates { Plan }
 import ./itineraries { Journey }
 import ./mapping
 import ./money { Cents }
@@ -37,30 +40,98 @@ pub Outcome is Json
 
 // Fails with a Problem if the request contradicts itself.
 pub fn reroute(request: Request) -> Outcome {
+  // Each account and each purchase is settled once, at the prices that it was bought for.
+  claim if succeeds {
+    is_settled(request, result) and are_distinct(result.accounts)
+  }
+
+  claim if succeeds {
+    result.refund_cents == result.refunds.sum(refund => refund.cents)
+  }
+
+  // Counting the earlier reroutings too, no purchase's refunds come to more than was paid for it.
+  claim if succeeds {
+    every i, account in request.accounts {
+      0 <= result.refunds[i].cents <= account.paid_cents - refunded_so_far(account)
+    }
+  }
+
+  claim if succeeds {
+    every i, purchase in request.purchases {
+      0 <= result.refunds[request.accounts.size + i].cents <= purchase.paid_cents
+    }
+  }
+
   changes = itineraries.compare(request.old_itinerary, request.new_itinerary, request.flown)
-  opened = request.accounts + request.purchases.map(purchase => Account.open(purchase))
+  opened = request.all_accounts()
   check_each_once(opened)
   plans = planning.plan(opened, changes, request.rules, request.used)
-
-  var accounts = List<Account>(), refunds = List<Refund>(), refund_cents: Cents = 0
-  for at, account in opened {
-    (settled, refund) = account.settle(plans[at])
-    refund_cents = refund_cents.checked_add(refund.cents) else fail Problem.refund_too_large
-    accounts.push(settled)
-    refunds.push(refund)
-  }
+  (accounts, refunds) = settle_all(opened, plans)
 
   Outcome {
     mapping: changes.flat_map(change => replacements(change)),
     boarding_passes: passes.issue(changes, accounts, request.rules),
-    refund_cents,
+    refund_cents: total(refunds),
     refunds,
     accounts,
   }
 }
 
+spec fn is_settled(request: Request, outcome: Outcome) -> Bool {
+  earlier = request.accounts.size
+  outcome.accounts.size == earlier + request.purchases.size
+    and outcome.refunds.size == outcome.accounts.size
+    and every i, account in request.accounts {
+      is_settlement(account, outcome.accounts[i], outcome.refunds[i])
+    }
+    and every i, purchase in request.purchases {
+      is_first_settlement(purchase, outcome.accounts[earlier + i], outcome.refunds[earlier + i])
+    }
+}
+
+spec fn are_distinct(accounts: [Account]) -> Bool {
+  every i in 0..accounts.size {
+    every j in 0..i { accounts[i].purchase != accounts[j].purchase }
+  }
+}
+
+fn Request.all_accounts(self) -> List<Account> {
+  claim result.size == @accounts.size + @purchases.size
+  claim every i, account in @accounts { identical(result[i], account) }
+  claim every i, purchase in @purchases { is_opening(purchase, result[@accounts.size + i]) }
+
+  @accounts + @purchases.map(purchase => Account.open(purchase))
+}
+
+fn settle_all(opened: [Account], plans: [List<Plan>]) -> (List<Account>, List<Refund>) {
+  claim result.0.size == opened.size and result.1.size == opened.size
+  claim every i, account in opened { is_settlement(account, result.0[i], result.1[i]) }
+
+  var accounts = List<Account>(), refunds = List<Refund>()
+  for at, account in opened {
+    (settled, refund) = account.settle(plans[at])
+    accounts.push(settled)
+    refunds.push(refund)
+  }
+
+  (accounts, refunds)
+}
+
+fn total(refunds: [Refund]) -> Cents {
+  claim if succeeds { result == refunds.sum(refund => refund.cents) }
+
+  var cents: Cents = 0
+  for refund in refunds {
+    cents = cents.checked_add(refund.cents) else fail Problem.refund_too_large
+  }
+
+  cents
+}
+
 // A purchase that came again beside its account would be refunded twice.
 fn check_each_once(accounts: [Account]) {
+  claim if succeeds { are_distinct(accounts) }
+
   var seen = Set<Id>()
   for account in accounts {
     if not seen.add(account.purchase) { fail Problem.repeated_purchase(account.purchase) }
