@@ -25,8 +25,8 @@ data Pick { extra: Extra, flight: Few, list_cents: u16 }
 data Package { paid_cents: u16, first: Pick, others: List<Pick> } where others.size <= 4
 type Packages = List<Package> where it.size <= 4
 
-// The passenger takes some flights, and is then given a new route from there.
-data Disruption { flown: Few, route: Route, limits: Limits }
+// The passenger buys some extras and takes some flights, and is then given a new route from there.
+data Disruption { packages: Packages, flown: Few, route: Route, limits: Limits }
 type Disruptions = List<Disruption> where it.size <= 4
 
 fn Limits.of(self, carrier: Str, extra: Extra) -> Int {
@@ -52,6 +52,7 @@ fn fly(prefix: Str, origin: Str, route: [Hop]) -> List<Flight> {
 }
 
 fn buy(packages: [Package], flights: [Flight]) -> List<Purchase> {
+  if flights.is_empty() { return [] }
   List.filled_by(packages.size, at => {
     items = ([packages[at].first] + packages[at].others).map(pick => Item {
       extra: pick.extra.name,
@@ -59,7 +60,7 @@ fn buy(packages: [Package], flights: [Flight]) -> List<Purchase> {
       list_cents: pick.list_cents,
     })
 
-    Purchase { id: "p{at}", paid_cents: packages[at].paid_cents, items }
+    Purchase { id: "{flights[0].id}/{at}", paid_cents: packages[at].paid_cents, items }
   })
 }
 
@@ -126,13 +127,20 @@ test "a direct flight's extras move as a plain model says" (
   expect outcome.refund_cents == purchases.sum(purchase => purchase.paid_cents) - kept_cents
 }
 
-fn check_passes(outcome: Outcome, flights: [Flight], limits: Limits, purchases: [Purchase]) {
+fn most_on_one_flight(purchases: [Purchase], extra: Extra) -> Int {
+  items = items_of(purchases, extra)
+  items.map(item => items.count(other => other.on == item.on)).max() else 0
+}
+
+// `sales` has what was bought before each rerouting so far.
+fn check_passes(outcome: Outcome, flights: [Flight], limits: Limits, sales: [List<Purchase>]) {
   expect outcome.boarding_passes.map(pass => pass.flight) == flights.map(flight => flight.id)
   for extra in Extra.all {
-    bought = items_of(purchases, extra).size
+    bought = sales.sum(purchases => items_of(purchases, extra).size)
+    most_at_once = sales.sum(purchases => most_on_one_flight(purchases, extra))
     counts = List.filled_by(flights.size, at => shown(outcome, at, extra))
     for at, flight in flights {
-      expect counts[at] <= min(bought, limits.of(flight.carrier, extra))
+      expect counts[at] <= min(most_at_once, limits.of(flight.carrier, extra))
     }
 
     if extra == :lounge { expect counts.sum() <= bought }
@@ -159,17 +167,30 @@ fn check_reasons(outcome: Outcome, flights: [Flight], limits: Limits) {
   }
 }
 
+// An extra isn't refunded for a flight on which it's delivered after all.
+fn check_not_both(outcome: Outcome) {
+  for at, refund in outcome.refunds {
+    for line in refund.lines {
+      portions = outcome.accounts[at].portions.filter(portion => portion.extra == line.extra)
+      if line.flight is some(flight) {
+        expect portions.any(portion => not portion.held.has(flight))
+      }
+    }
+  }
+}
+
 test "however often a trip is rerouted, nobody is cheated" (
   first: Hop,
   rest: Route,
-  packages: Packages,
   disruptions: Disruptions,
 ) {
   var flights = fly("old", "JFK", [first] + rest), origin: Text = "JFK"
-  purchases = buy(packages, flights)
-  var accounts = purchases.map(purchase => Account.open(purchase))
-  var repaid = List.filled(purchases.size, 0), has_flown = false
+  var sales = List<List<Purchase>>(), accounts = List<Account>()
+  var repaid = List<Int>(), has_flown = false
   for round, disruption in disruptions {
+    purchases = buy(disruption.packages, flights)
+    sales.push(purchases)
+    repaid.grow_by(purchases.size, 0)
     flown = flights.first_items(disruption.flown)
     if flown.last() is some(last) {
       origin = last.to
@@ -182,10 +203,12 @@ test "however often a trip is rerouted, nobody is cheated" (
       ..request(flights, after, limits),
       flown: flown.map(flight => flight.id),
       accounts,
+      purchases,
     })
 
-    check_passes(outcome, after, limits, purchases)
+    check_passes(outcome, after, limits, sales)
     check_reasons(outcome, after, limits)
+    check_not_both(outcome)
     for at, refund in outcome.refunds { repaid[at] += refund.lines.sum(line => line.cents) }
 
     // If nothing changes, nothing more is refunded and the passes stay as they are.
@@ -197,7 +220,7 @@ test "however often a trip is rerouted, nobody is cheated" (
 
   // Canceling the rest repays every cent that wasn't used.
   last = reroute(Request { ..request(flights, [], Limits { by_carrier: [[3; 3]; 2] }), accounts })
-  for at, purchase in purchases {
+  for at, purchase in sales.flat_map(purchases => purchases) {
     used = last.accounts[at].portions.sum(portion => portion.used_cents)
     expect repaid[at] + last.refunds[at].cents + used == purchase.paid_cents
     expect has_flown or used == 0

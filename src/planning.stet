@@ -46,8 +46,11 @@ pub fn plan(accounts: [Account], changes: [Change], rules: Rules, used: [Use]) -
     portion = accounts[account_at].portions[portion_at]
     extra = portion.extra
     bookings.of_this_portion.clear()
-    for on, _ in portion.held {
-      if plans[account_at][portion_at].has(on) { continue }
+
+    // The part with the best right to room goes first, so that others bound for the same flight can
+    // join it. Otherwise one could be refunded for a flight that then delivers the portion anyway.
+    unused = portion.held.keys().filter(on => not plans[account_at][portion_at].has(on))
+    for on in unused.sorted_by(on => -bought[(extra, on)]) {
       rule = rules.get(extra) else fail Problem.missing_rule(extra)
       seeker = Seeker { extra, rule, bought: bought[(extra, on)] }
       place: read Place? = places.get(on)

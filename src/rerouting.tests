@@ -99,6 +99,12 @@ test "a meal that was split is one meal again on a direct flight" {
   expect fates_of(then(first, "BA7 JFK-FCO 500")) == ["meal 2000 on BA7"]
 }
 
+test "a split meal is joined whole, even beside one that was bought later" {
+  first = trip(direct, via_london, [buy("meal", "AA1", 2000)])
+  second = Request { ..then(first, direct), purchases: [buy("meal", each("AA2", "BA3"), 400)] }
+  expect fates_of(second) == ["meal 2000 on AA1", "meal 400 on AA1"]
+}
+
 test "a second rerouting refunds only what the first one left" {
   first = trip(direct, via_madrid, [buy("meal", "AA1", 2000)])
   expect fates_of(then(first, "")) == ["meal 1500 back: no_replacement -"]
