@@ -12,3 +12,17 @@
 3. A refund from a package is at the package's discounted price, and my refunds never total more than I paid.
 4. I keep every extra that can still be delivered, and only the rest is refunded.
 5. My boarding pass never shows an extra that its carrier won't honor, or more of one than I bought.
+
+## Other rules
+- A request is for one passenger, and all of its amounts are in one currency.
+- Journeys are matched by id. A flight with the same id and route in both itineraries replaces itself. The rest of a journey is cut at the airports that both routes pass through in order.
+- Between two such airports, flights are paired longest with longest. On the side with fewer flights, the shortest is paired with all that are left over.
+- A per-flight extra goes on every flight that replaces its own, and the share of each flight that can't deliver it is refunded.
+- A per-airport extra is one visit. It stays at its airport if the journey still leaves from there. Otherwise it moves from an origin to the new origin, or from a connection to the first replacing connection that honors it.
+- A per-journey extra is on every pass of its journey, and is used once the whole journey is flown.
+- When flights are combined, the new one gets no more of an extra than the passenger had on any one of the old. The rest are refunded. The parts of an extra that an earlier rerouting split count as one.
+- When there's room for only some of an extra, the cheapest stay and the dearest are refunded. Likewise, a reported use takes the cheapest that matches.
+- The rules apply to unchanged flights too, so they have to list every carrier that honors an extra. If several offers fit a flight, the most generous counts.
+- A refund is final, even if a later rerouting could have delivered the extra.
+- Odd cents go to the shares that lost the most by rounding, and on a tie to the earlier. If no item of a purchase has a list price, they count equally.
+- A request is refused whole if it has an unknown field, a repeated id or purchase, a code that isn't capitals and digits, flights that don't connect, or an extra with no rule or no place in the old itinerary. So is one that omits an unfinished journey, changes a flown flight, skips a flight before a flown one, reports a use of something that isn't held, or whose total refund is over 2^63 - 1 cents.
