@@ -20,7 +20,7 @@
 - A per-flight extra goes on every flight that replaces its own, and the share of each flight that can't deliver it is refunded.
 - A per-airport extra is one visit. It stays at its airport if the journey still leaves from there. Otherwise it moves from an origin to the new origin, or from a connection to the first replacing connection that honors it.
 - A per-journey extra is on every pass of its journey, and is used once the whole journey is flown.
-- When flights are combined, the new one gets no more of an extra than the passenger had on any one of the old. The rest are refunded. The parts of an extra that an earlier rerouting split count as one.
+- When flights are combined, the new one gets no more of an extra than the most that the passenger had on one of the old. The rest are refunded. The parts of an extra that an earlier rerouting split count as one.
 - When there's room for only some of an extra, the cheapest stay and the dearest are refunded. Likewise, a reported use takes the cheapest that matches.
 - The rules apply to unchanged flights too, so they have to list every carrier that honors an extra. If several offers fit a flight, the most generous counts.
 - A refund is final, even if a later rerouting could have delivered the extra.
