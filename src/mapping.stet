@@ -1,13 +1,13 @@
 // Works out which new flights take the place of each old one.
 import diff
 import ./itineraries { Change, Flight }
-import ./names { Code }
+import ./names { Code, Id }
 
 // An old flight that wasn't flown, and what takes its place.
 pub type Leg {
-  pub readonly flight: Flight,
-  pub readonly replacements: List<Flight>,
-  stand_ins: Span,  // The new flights whose departure airports play the part that this one's did.
+  pub readonly flight: read Flight,
+  pub readonly replacements: List<read Flight>,
+  pub readonly departures: List<read Flight>,  // Those that an airport extra can go to, best first.
 }
 
 // Positions in a list of flights, from `start` up to but not including `end`.
@@ -16,23 +16,60 @@ data Span { start: Size, end: Size }
 // Old and new flights that cover the same part of a journey. One side may be empty.
 data Stretch { before: Span, after: Span }
 
-// Returns a Leg for each of `change.before`, in order.
-pub fn legs(change: Change) -> List<Leg> {
-  stretches(change).flat_map(stretch => stretch.legs(change))
+// Returns a Leg for each old flight that wasn't flown, in order.
+pub fn legs(changes: [Change]) -> List<Leg> {
+  var upcoming = Map<Id, read Flight>(), found = List<Leg>()
+  for change in changes {
+    for flight in change.after { upcoming[flight.id] = flight }
+  }
+
+  for change in changes {
+    for leg in take stretches(change).flat_map(stretch => stretch.legs(change)) {
+      // A flight that's kept replaces itself, even out of order or in another journey.
+      same: read Flight? = upcoming.get(leg.flight.id)
+      if same is some(kept) and kept.is_same_leg(leg.flight) {
+        found.push(Leg { flight: leg.flight, replacements: [kept], departures: [kept] })
+      } else {
+        found.push(leg)
+      }
+    }
+  }
+
+  found
 }
 
-// Returns the new flights that an airport extra could move to, best first. It stays at its airport
-// if the passenger still leaves from there, and otherwise follows the origin or the connection.
-pub fn Leg.departures(self, change: Change) -> List<Flight> {
-  stand_ins = @stand_ins.of(change.after)
-  nearby = stand_ins.filter(flight => flight.from == @flight.from)
+// An airport extra stays at its airport if the passenger still leaves from there. Otherwise it goes
+// to `stand_ins`, the new flights whose airports play the part that its own did.
+fn departures_for(airport: Code, stand_ins: [Flight], journey: [Flight]) -> List<read Flight> {
+  from stand_ins, journey
+
+  nearby = leaving(airport, stand_ins)
   if not nearby.is_empty() { return nearby }
 
-  elsewhere = change.after.filter(flight => flight.from == @flight.from)
-  if elsewhere.is_empty() { stand_ins } else { elsewhere }
+  var found = leaving(airport, journey)
+  if found.is_empty() {
+    for flight in stand_ins { found.push(flight) }
+  }
+
+  found
 }
 
-fn Span.of(self, flights: [Flight]) -> [Flight] { flights[@start..@end] }
+fn leaving(airport: Code, flights: [Flight]) -> List<read Flight> {
+  from flights
+
+  var found = List<read Flight>()
+  for flight in flights {
+    if flight.from == airport { found.push(flight) }
+  }
+
+  found
+}
+
+fn Span.of(self, flights: [Flight]) -> [Flight] {
+  from flights
+
+  flights[@start..@end]
+}
 
 // Each flight that was kept is a stretch by itself. The runs between them are cut at shared
 // airports.
@@ -80,6 +117,8 @@ fn stops(flights: [Flight]) -> List<Code> {
 // Pairs the flights by length, so that an extra for the long haul stays on the long haul. On the
 // side with fewer flights, the shortest is paired with all that are left over.
 fn Stretch.legs(self, change: Change) -> List<Leg> {
+  from change
+
   before = @before.of(change.before)
   after = @after.of(change.after)
   old_ranks = ranks_by_length(before)
@@ -88,7 +127,7 @@ fn Stretch.legs(self, change: Change) -> List<Leg> {
   first_connection = min(@after.start + 1, @after.end)
 
   List.filled_by(before.size, at => {
-    var replacements = List<Flight>()
+    var replacements = List<read Flight>()
     for new_at, flight in after {
       is_paired = min(old_ranks[at], last_rank) == min(new_ranks[new_at], last_rank)
       if is_paired { replacements.push(flight) }
@@ -100,7 +139,8 @@ fn Stretch.legs(self, change: Change) -> List<Leg> {
       Span { start: first_connection, end: @after.end }
     }
 
-    Leg { flight: before[at], replacements, stand_ins }
+    departures = departures_for(before[at].from, stand_ins.of(change.after), change.after)
+    Leg { flight: before[at], replacements, departures }
   })
 }
 

@@ -4,15 +4,18 @@ fn change_of(before: Str, after: Str) -> Change {
   Change { journey: "out", flown: [], before: flights(before), after: flights(after) }
 }
 
+fn owned(borrowed: [read Flight]) -> List<Flight> { borrowed.map(flight => copy flight) }
+
 // For each old flight, the flights that replace it.
 fn replaced(before: Str, after: Str) -> List<Text> {
-  legs(change_of(before, after)).map(leg => ids(leg.replacements))
+  changes = [change_of(before, after)]
+  legs(changes).map(leg => ids(owned(leg.replacements)))
 }
 
 // For each old flight, the flights that its lounge visit could move to.
 fn departures(before: Str, after: Str) -> List<Text> {
-  change = change_of(before, after)
-  legs(change).map(leg => ids(leg.departures(change)))
+  changes = [change_of(before, after)]
+  legs(changes).map(leg => ids(owned(leg.departures)))
 }
 
 const direct = "AA1 JFK-FCO 500"
@@ -50,6 +53,11 @@ test "a journey may pass through an airport twice" {
     == ["", "", "AA3"]
 }
 
+test "flights that are kept replace themselves, in any order" {
+  expect replaced("AA1 JFK-BOS 60, AA2 BOS-JFK 60", "AA2 BOS-JFK 60, AA1 JFK-BOS 60")
+    == ["AA1", "AA2"]
+}
+
 test "an airport extra stays at its airport if it can" {
   expect departures(direct, via_london) == ["AA2"]
   expect departures(
@@ -83,8 +91,9 @@ test "every old flight is mapped, and no two are split over the same flight" (
   new_hops: List<Hop>,
 ) {
   before = route("AA", old_hops)
-  found = legs(Change { journey: "out", flown: [], before, after: route("BA", new_hops) })
-  expect found.map(leg => leg.flight) == before
+  changes = [Change { journey: "out", flown: [], before, after: route("BA", new_hops) }]
+  found = legs(changes)
+  expect found.map(leg => copy leg.flight) == before
   for leg in found.filter(each => each.replacements.size > 1) {
     expect found.count(other => other.replacements.any(flight => leg.replacements.has(flight))) == 1
   }
@@ -92,8 +101,8 @@ test "every old flight is mapped, and no two are split over the same flight" (
 
 test "on the same route, each flight is replaced by its counterpart" (hops: List<Hop>) {
   after = route(each("AA", "BA"), hops)
-  change = Change { journey: "out", flown: [], before: route("AA", hops), after }
-  for at, leg in legs(change) {
-    expect leg.replacements == [after[at]] and leg.departures(change) == [after[at]]
+  changes = [Change { journey: "out", flown: [], before: route("AA", hops), after }]
+  for at, leg in legs(changes) {
+    expect owned(leg.replacements) == [after[at]] and owned(leg.departures) == [after[at]]
   }
 }

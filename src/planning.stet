@@ -12,7 +12,7 @@ import ./rules { Rule, Rules }
 pub data Use { purchase: Id, extra: Id, on: Id }
 
 // What an id of the old itinerary names.
-type Place = flown | leg(Leg, read Change) | journey(read Change)
+type Place = flown | leg(read Leg) | journey(read Change)
 
 // How many portions there are of each extra on each flight or journey.
 type Counts = Map<(Id, Id), Int>
@@ -30,8 +30,14 @@ type Bookings { counts: Counts = Map(), of_this_portion: Set<Id> = Set() }
 const no_replacement = Obstacle { reason: :no_replacement }
 
 // Returns a Plan for each portion of each account.
-pub fn plan(accounts: [Account], changes: [Change], rules: Rules, used: [Use]) -> List<List<Plan>> {
-  places = places_in(changes)
+pub fn plan(
+  accounts: [Account],
+  changes: [Change],
+  legs: [Leg],
+  rules: Rules,
+  used: [Use],
+) -> List<List<Plan>> {
+  places = places_in(changes, legs)
   order = cheapest_first(accounts)
   var plans = plan_uses(accounts, order, used)
   var bought = Counts(), bookings = Bookings {}
@@ -56,8 +62,8 @@ pub fn plan(accounts: [Account], changes: [Change], rules: Rules, used: [Use]) -
       place: read Place? = places.get(on)
       plans[account_at][portion_at][on] = match (rule.per, place) {
         (:flight | :airport, some(:flown)) => whole(:used)
-        (:flight, some(:leg(leg, _))) => bookings.spread_over(leg.replacements, seeker)
-        (:airport, some(:leg(leg, change))) => whole(bookings.visit(leg.departures(change), seeker))
+        (:flight, some(:leg(leg))) => bookings.spread_over(leg.replacements, seeker)
+        (:airport, some(:leg(leg))) => whole(bookings.visit(leg.departures, seeker))
         (:journey, some(:journey(change))) => whole(bookings.carry_through(change, seeker))
         (:flight | :airport, _) => fail Problem.unknown_flight(extra, on)
         (:journey, _) => fail Problem.unknown_journey(extra, on)
@@ -93,13 +99,14 @@ fn plan_uses(accounts: [Account], order: [(Size, Size)], used: [Use]) -> List<Li
   plans
 }
 
-fn places_in(changes: [Change]) -> Map<Id, Place> {
+fn places_in(changes: [Change], legs: [Leg]) -> Map<Id, Place> {
   var places = Map<Id, Place>()
   for change in changes {
     if not change.is_added() { places[change.journey] = :journey(change) }
     for flight in change.flown { places[flight.id] = :flown }
-    for leg in mapping.legs(change) { places[leg.flight.id] = :leg(leg, change) }
   }
+
+  for leg in legs { places[leg.flight.id] = :leg(leg) }
 
   places
 }
@@ -119,7 +126,7 @@ fn cheapest_first(accounts: [Account]) -> List<(Size, Size)> {
 }
 
 // A flight's extra goes on every flight that replaces it, and its price is divided by flying time.
-fn Bookings.spread_over(edit self, flights: [Flight], seeker: Seeker) -> Parts {
+fn Bookings.spread_over(edit self, flights: [read Flight], seeker: Seeker) -> Parts {
   if flights.is_empty() { return whole(:refunded(no_replacement)) }
 
   flights.map(flight => {
@@ -134,7 +141,7 @@ fn Bookings.spread_over(edit self, flights: [Flight], seeker: Seeker) -> Parts {
 }
 
 // An airport's extra is one visit, before the first of these flights that has room for it.
-fn Bookings.visit(edit self, departures: [Flight], seeker: Seeker) -> Fate {
+fn Bookings.visit(edit self, departures: [read Flight], seeker: Seeker) -> Fate {
   var first_obstacle: Obstacle? = none
   for flight in departures {
     obstacle = @obstacle(flight, flight.id, seeker) else return @book(flight.id, seeker)

@@ -5,7 +5,7 @@ import ./accounts {
 }
 import ./fates { Plan }
 import ./itineraries { Journey }
-import ./mapping
+import ./mapping { Leg }
 import ./money { Cents }
 import ./names { Id }
 import ./passes { BoardingPass }
@@ -63,13 +63,14 @@ pub fn reroute(request: Request) -> Outcome {
   }
 
   changes = itineraries.compare(request.old_itinerary, request.new_itinerary, request.flown)
+  legs = mapping.legs(changes)
   opened = request.all_accounts()
   check_each_once(opened)
-  plans = planning.plan(opened, changes, request.rules, request.used)
+  plans = planning.plan(opened, changes, legs, request.rules, request.used)
   (accounts, refunds) = settle_all(opened, plans)
 
   Outcome {
-    mapping: changes.flat_map(change => replacements(change)),
+    mapping: legs.map(Replacement.of),
     boarding_passes: passes.issue(changes, accounts, request.rules),
     refund_cents: total(refunds),
     refunds,
@@ -138,9 +139,6 @@ fn check_each_once(accounts: [Account]) {
   }
 }
 
-fn replacements(change: itineraries.Change) -> List<Replacement> {
-  mapping.legs(change).map(leg => Replacement {
-    flight: leg.flight.id,
-    replaced_by: leg.replacements.map(flight => flight.id),
-  })
+fn Replacement.of(leg: Leg) -> Replacement {
+  Replacement { flight: leg.flight.id, replaced_by: leg.replacements.map(flight => flight.id) }
 }

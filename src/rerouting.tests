@@ -193,6 +193,13 @@ test "a change to the way out leaves the way back alone" {
   expect fates_of(request) == ["bag 4000 on back", "meal 2000 on AA9"]
 }
 
+test "a flight that becomes a journey of its own keeps its extras" {
+  var request =
+    trip(via_london, "AA2 JFK-LHR 420", [buy("meal", "BA3", 900), buy("lounge", "BA3", 5000)])
+  request.new_itinerary.push(journey("next day", "BA3 LHR-FCO 140"))
+  expect fates_of(request) == ["meal 900 on BA3", "lounge 5000 on BA3"]
+}
+
 fn passes_of(request: Request) -> List<Text> {
   reroute(request).boarding_passes.map(pass => {
     pass.flight + pass.extras.map(each => ", {each.count} {each.extra}").join("")
