@@ -15,7 +15,7 @@
 
 ## Other rules
 - A request is for one passenger, and all of its amounts are in one currency.
-- Journeys are matched by id. A flight with the same id and route in both itineraries replaces itself, even out of order or in another journey. The rest of a journey is cut at the airports that both routes pass through in order.
+- Journeys are matched by id. A flight with the same id and route in both itineraries replaces itself, even out of order or in another journey. The rest of a journey is cut at the airports that both routes pass through in order, including both ends of a ground transfer.
 - Between two such airports, flights are paired longest with longest. On the side with fewer flights, the shortest is paired with all that are left over.
 - A per-flight extra goes on every flight that replaces its own, and the share of each flight that can't deliver it is refunded.
 - A per-airport extra is one visit. It stays at its airport if the journey still leaves from there. Otherwise it moves from an origin to the new origin, or from a connection to the first replacing connection that honors it.

@@ -16,6 +16,9 @@ data Span { start: Size, end: Size }
 // Old and new flights that cover the same part of a journey. One side may be empty.
 data Stretch { before: Span, after: Span }
 
+// An airport on a route, and the position of the flight that comes after it.
+data Stop { airport: Code, next: Size }
+
 // Returns a Leg for each old flight that wasn't flown, in order.
 pub fn legs(changes: [Change]) -> List<Leg> {
   var upcoming = Map<Id, read Flight>(), found = List<Leg>()
@@ -98,20 +101,29 @@ fn stretch(old_start: Size, old_end: Size, new_start: Size, new_end: Size) -> St
 // Cuts at as many airports as both sides pass through in the same order.
 fn Stretch.cut_at_airports(self, change: Change) -> List<Stretch> {
   var found = List<Stretch>(), old_start = @before.start, new_start = @after.start
-  for step in diff.items(stops(@before.of(change.before)), stops(@after.of(change.after))) {
-    :same(old_stop, new_stop) = step else continue
-    found.push(stretch(old_start, @before.start + old_stop, new_start, @after.start + new_stop))
-    old_start = @before.start + old_stop
-    new_start = @after.start + new_stop
+  old_stops = stops(@before, change.before)
+  new_stops = stops(@after, change.after)
+  for step in diff.items(old_stops.map(stop => stop.airport), new_stops.map(stop => stop.airport)) {
+    :same(old_at, new_at) = step else continue
+    found.push(stretch(old_start, old_stops[old_at].next, new_start, new_stops[new_at].next))
+    old_start = old_stops[old_at].next
+    new_start = new_stops[new_at].next
   }
 
   found.push(stretch(old_start, @before.end, new_start, @after.end))
   found
 }
 
-fn stops(flights: [Flight]) -> List<Code> {
-  last = flights.last() else return []
-  flights.map(flight => flight.from) + [last.to]
+// A ground transfer passes through two airports between the same two flights.
+fn stops(span: Span, flights: [Flight]) -> List<Stop> {
+  var found = List<Stop>()
+  for at in span.start..span.end {
+    flight = flights[at]
+    if found.last()?.airport != flight.from { found.push(Stop { airport: flight.from, next: at }) }
+    found.push(Stop { airport: flight.to, next: at + 1 })
+  }
+
+  found
 }
 
 // Pairs the flights by length, so that an extra for the long haul stays on the long haul. On the

@@ -47,6 +47,14 @@ test "a flight that's dropped has no replacement" {
   expect replaced(via_london, "") == ["", ""]
 }
 
+test "a route also passes through the airport where a ground transfer begins" {
+  across_london = "AA2 JFK-LHR 420, BA3 LGW-FCO 150"
+  expect replaced(across_london, "AA4 JFK-LHR 420") == ["AA4", ""]
+  expect replaced(across_london, "AA4 JFK-BOS 60, AA5 BOS-LHR 390, BA6 LHR-FCO 150")
+    == ["AA4 AA5", "BA6"]
+  expect replaced("AA4 JFK-LHR 420", across_london) == ["AA2"]
+}
+
 test "a journey may pass through an airport twice" {
   expect replaced("AA1 JFK-BOS 60, AA2 BOS-JFK 60", "AA3 BOS-JFK 60") == ["", "AA3"]
   expect replaced("AA1 JFK-BOS 60, AA2 BOS-JFK 60, AA3 JFK-BOS 60", "AA3 JFK-BOS 60")
