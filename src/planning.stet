@@ -1,18 +1,15 @@
 // Decides where each portion goes. The money is left to accounts.stet.
 import ./accounts { Account, Portion }
 import ./fates { Fate, Obstacle, Part, Parts, Plan, whole }
-import ./itineraries { Change, Flight }
-import ./mapping { Leg }
+import ./itineraries { Flight }
 import ./names { Id }
 import ./problems { Problem }
+import ./prospects { Prospects }
 import ./rules { Rule, Rules }
 
 // One portion was delivered in full although its flight wasn't flown, such as a lounge visit before
 // the flight was canceled. `on` is its flight or journey in the old itinerary.
 pub data Use { purchase: Id, extra: Id, on: Id }
-
-// What an id of the old itinerary names.
-type Place = flown | leg(read Leg) | journey(read Change)
 
 // How many portions there are of each extra on each flight or journey.
 type Counts = Map<(Id, Id), Int>
@@ -32,12 +29,11 @@ const no_replacement = Obstacle { reason: :no_replacement }
 // Returns a Plan for each portion of each account.
 pub fn plan(
   accounts: [Account],
-  changes: [Change],
-  legs: [Leg],
+  prospects: Prospects,
   rules: Rules,
   used: [Use],
 ) -> List<List<Plan>> {
-  places = places_in(changes, legs)
+  check_held(accounts, prospects, rules)
   order = cheapest_first(accounts)
   var plans = plan_uses(accounts, order, used)
   var bought = Counts(), bookings = Bookings {}
@@ -57,21 +53,32 @@ pub fn plan(
     // join it. Otherwise one could be refunded for a flight that then delivers the portion anyway.
     unused = portion.held.keys().filter(on => not plans[account_at][portion_at].has(on))
     for on in unused.sorted_by(on => -bought[(extra, on)]) {
-      rule = rules.get(extra) else fail Problem.missing_rule(extra)
+      rule = rules[extra]
       seeker = Seeker { extra, rule, bought: bought[(extra, on)] }
-      place: read Place? = places.get(on)
-      plans[account_at][portion_at][on] = match (rule.per, place) {
-        (:flight | :airport, some(:flown)) => whole(:used)
-        (:flight, some(:leg(leg))) => bookings.spread_over(leg.replacements, seeker)
-        (:airport, some(:leg(leg))) => whole(bookings.visit(leg.departures, seeker))
-        (:journey, some(:journey(change))) => whole(bookings.carry_through(change, seeker))
-        (:flight | :airport, _) => fail Problem.unknown_flight(extra, on)
-        (:journey, _) => fail Problem.unknown_journey(extra, on)
+      plans[account_at][portion_at][on] = match prospects[(rule.per, on)] {
+        :delivered => whole(:used)
+        :each_of(flights) => bookings.spread_over(flights, seeker)
+        :one_of(flights) => whole(bookings.visit(flights, seeker))
+        :all_of(journey, flights) => whole(bookings.carry_through(journey, flights, seeker))
       }
     }
   }
 
   plans
+}
+
+// All that's held needs a rule and a place in the old itinerary, even if it's reported as used.
+fn check_held(accounts: [Account], prospects: Prospects, rules: Rules) {
+  for account in accounts {
+    for portion in account.portions {
+      for on, _ in portion.held {
+        rule = rules.get(portion.extra) else fail Problem.missing_rule(portion.extra)
+        if prospects.has((rule.per, on)) { continue }
+        if rule.per == :journey { fail Problem.unknown_journey(portion.extra, on) }
+        fail Problem.unknown_flight(portion.extra, on)
+      }
+    }
+  }
 }
 
 // Returns plans that cover only what the app reports as used.
@@ -97,18 +104,6 @@ fn plan_uses(accounts: [Account], order: [(Size, Size)], used: [Use]) -> List<Li
   }
 
   plans
-}
-
-fn places_in(changes: [Change], legs: [Leg]) -> Map<Id, Place> {
-  var places = Map<Id, Place>()
-  for change in changes {
-    if not change.is_added() { places[change.journey] = :journey(change) }
-    for flight in change.flown { places[flight.id] = :flown }
-  }
-
-  for leg in legs { places[leg.flight.id] = :leg(leg) }
-
-  places
 }
 
 // If there's room for only some, the cheapest stay and the dearest are refunded. Otherwise a
@@ -152,15 +147,14 @@ fn Bookings.visit(edit self, departures: [read Flight], seeker: Seeker) -> Fate 
 }
 
 // A journey's extra is all or nothing, since a bag has to go the whole way.
-fn Bookings.carry_through(edit self, change: Change, seeker: Seeker) -> Fate {
-  if change.is_finished() { return :used }
-  if change.after.is_empty() { return :refunded(no_replacement) }
+fn Bookings.carry_through(edit self, journey: Id, flights: [Flight], seeker: Seeker) -> Fate {
+  if flights.is_empty() { return :refunded(no_replacement) }
 
-  for flight in change.after {
-    if @obstacle(flight, change.journey, seeker) is some(obstacle) { return :refunded(obstacle) }
+  for flight in flights {
+    if @obstacle(flight, journey, seeker) is some(obstacle) { return :refunded(obstacle) }
   }
 
-  @book(change.journey, seeker)
+  @book(journey, seeker)
 }
 
 // Says why `flight` can't deliver one more of the extra that's booked under `place`.

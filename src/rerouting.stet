@@ -11,6 +11,7 @@ import ./names { Id }
 import ./passes { BoardingPass }
 import ./planning { Use }
 import ./problems { Problem }
+import ./prospects
 import ./rules { Rules }
 
 // One rerouting of one passenger.
@@ -66,7 +67,7 @@ pub fn reroute(request: Request) -> Outcome {
   legs = mapping.legs(changes)
   opened = request.all_accounts()
   check_each_once(opened)
-  plans = planning.plan(opened, changes, legs, request.rules, request.used)
+  plans = planning.plan(opened, prospects.find(changes, legs), request.rules, request.used)
   (accounts, refunds) = settle_all(opened, plans)
 
   Outcome {

@@ -257,3 +257,17 @@ test "nothing can be used twice, or once it's refunded" {
 test "what was used on a flown flight may be listed too" {
   expect fates_of(Request { ..two_passes("", [visit]), flown: ["AA1"] }).is_empty()
 }
+
+test "an extra that's reported as used still needs a rule and a flight" {
+  wine = Use { purchase: "wine AA1 900", extra: "wine", on: "AA1" }
+  expect reroute(Request {
+    ..trip(direct, "", [buy("wine", "AA1", 900)]),
+    used: [wine],
+  }) fails :missing_rule("wine")
+
+  meal = Use { purchase: "meal AA7 900", extra: "meal", on: "AA7" }
+  expect reroute(Request {
+    ..trip(direct, "", [buy("meal", "AA7", 900)]),
+    used: [meal],
+  }) fails :unknown_flight("meal", "AA7")
+}

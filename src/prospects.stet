@@ -1,0 +1,37 @@
+// Where an extra can go, from each flight and journey of the old itinerary.
+import ./itineraries { Change, Flight }
+import ./mapping { Leg }
+import ./names { Id }
+import ./rules { Scope }
+
+pub type Prospect =
+  | delivered                               // Its flight or its whole journey was flown.
+  | each_of(flights: [read Flight])         // It's divided among these.
+  | one_of(flights: [read Flight])          // It's one visit, before the first that has room.
+  | all_of(journey: Id, flights: [Flight])  // It goes the whole way, or not at all.
+
+// By what an extra is sold for, and the old flight or journey that it's on.
+pub type Prospects = Map<(Scope, Id), Prospect>
+
+pub fn find(changes: [Change], legs: [Leg]) -> Prospects {
+  var found = Prospects()
+  for change in changes {
+    if change.is_finished() {
+      found[(:journey, change.journey)] = :delivered
+    } else if not change.is_added() {
+      found[(:journey, change.journey)] = :all_of(change.journey, change.after)
+    }
+
+    for flight in change.flown {
+      found[(:flight, flight.id)] = :delivered
+      found[(:airport, flight.id)] = :delivered
+    }
+  }
+
+  for leg in legs {
+    found[(:flight, leg.flight.id)] = :each_of(leg.replacements)
+    found[(:airport, leg.flight.id)] = :one_of(leg.departures)
+  }
+
+  found
+}
