@@ -96,6 +96,18 @@ fn Portion.new(item: Item, cents: Cents) -> Portion {
   Portion { extra: item.extra, cents, used_cents: 0, refunded_cents: 0, held }
 }
 
+// For each flight or journey, how many portions of each extra are held on it.
+pub fn count_held(accounts: [Account]) -> Map<Id, Map<Id, Int>> {
+  var counts = Map<Id, Map<Id, Int>>()
+  for account in accounts {
+    for portion in account.portions {
+      for on, _ in portion.held { counts.get_or_insert(on, Map()).increment(portion.extra) }
+    }
+  }
+
+  counts
+}
+
 // One part that can't be delivered. `was_on` is its old flight or journey, and `flight` is the new
 // flight that can't deliver it, if there is one.
 pub data RefundLine { extra: Id, was_on: Id, cents: Cents, reason: Reason, flight: Id? }

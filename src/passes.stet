@@ -1,5 +1,5 @@
 // What to print on each boarding pass.
-import ./accounts { Account }
+import ./accounts { Account, count_held }
 import ./itineraries { Change, Flight }
 import ./names { Code, Id }
 import ./rules { Rules, Scope }
@@ -12,15 +12,7 @@ pub data BoardingPass { flight: Id, carrier: Code, from: Code, to: Code, extras:
 // Returns a pass for each flight that's still to be flown. The passes are read off the settled
 // accounts, so they can't show an extra that was refunded.
 pub fn issue(changes: [Change], settled: [Account], rules: Rules) -> List<BoardingPass> {
-  var counts_by_place = Map<Id, Map<Id, Int>>()
-  for account in settled {
-    for portion in account.portions {
-      for on, _ in portion.held {
-        counts_by_place.get_or_insert(on, Map()).increment(portion.extra)
-      }
-    }
-  }
-
+  counts_by_place = count_held(settled)
   changes.flat_map(change => change.after.map(flight => {
     var extras = List<Entitlement>()
     for place in [change.journey, flight.id] {

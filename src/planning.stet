@@ -1,30 +1,15 @@
 // Decides where each portion goes. The money is left to accounts.stet.
-import ./accounts { Account, Portion }
-import ./fates { Fate, Obstacle, Part, Parts, Plan, whole }
-import ./itineraries { Flight }
+import ./accounts { Account, count_held }
+import ./fates { Plan, whole }
 import ./names { Id }
 import ./problems { Problem }
 import ./prospects { Prospects }
-import ./rules { Rule, Rules }
+import ./room { Counts, Room, Seeker }
+import ./rules { Rules }
 
 // One portion was delivered in full although its flight wasn't flown, such as a lounge visit before
 // the flight was canceled. `on` is its flight or journey in the old itinerary.
 pub data Use { purchase: Id, extra: Id, on: Id }
-
-// How many portions there are of each extra on each flight or journey.
-type Counts = Map<(Id, Id), Int>
-
-// One portion that's looking for room, from one old flight or journey.
-data Seeker {
-  extra: Id,
-  rule: read Rule,
-  bought: Int,  // How many of this extra the passenger had left there.
-}
-
-// The room that has been given out on the new itinerary.
-type Bookings { counts: Counts = Map(), of_this_portion: Set<Id> = Set() }
-
-const no_replacement = Obstacle { reason: :no_replacement }
 
 // Returns a Plan for each portion of each account.
 pub fn plan(
@@ -36,32 +21,17 @@ pub fn plan(
   check_held(accounts, prospects, rules)
   order = cheapest_first(accounts)
   var plans = plan_uses(accounts, order, used)
-  var bought = Counts(), bookings = Bookings {}
+  var room = Room.new(most_at_once(accounts, prospects, rules, used))
   for (account_at, portion_at) in order {
     portion = accounts[account_at].portions[portion_at]
+    edit plan = plans[account_at][portion_at]
     for on, _ in portion.held {
-      if not plans[account_at][portion_at].has(on) { bought.increment((portion.extra, on)) }
+      if plan.has(on) { continue }
+      rule = rules[portion.extra]
+      plan[on] = room.parts(prospects[(rule.per, on)], Seeker { extra: portion.extra, rule })
     }
-  }
 
-  for (account_at, portion_at) in order {
-    portion = accounts[account_at].portions[portion_at]
-    extra = portion.extra
-    bookings.of_this_portion.clear()
-
-    // The part with the best right to room goes first, so that others bound for the same flight can
-    // join it. Otherwise one could be refunded for a flight that then delivers the portion anyway.
-    unused = portion.held.keys().filter(on => not plans[account_at][portion_at].has(on))
-    for on in unused.sorted_by(on => -bought[(extra, on)]) {
-      rule = rules[extra]
-      seeker = Seeker { extra, rule, bought: bought[(extra, on)] }
-      plans[account_at][portion_at][on] = match prospects[(rule.per, on)] {
-        :delivered => whole(:used)
-        :each_of(flights) => bookings.spread_over(flights, seeker)
-        :one_of(flights) => whole(bookings.visit(flights, seeker))
-        :all_of(journey, flights) => whole(bookings.carry_through(journey, flights, seeker))
-      }
-    }
+    room.book(portion.extra, plan)
   }
 
   plans
@@ -120,63 +90,21 @@ fn cheapest_first(accounts: [Account]) -> List<(Size, Size)> {
   positions
 }
 
-// A flight's extra goes on every flight that replaces it, and its price is divided by flying time.
-fn Bookings.spread_over(edit self, flights: [read Flight], seeker: Seeker) -> Parts {
-  if flights.is_empty() { return whole(:refunded(no_replacement)) }
+// When flights are combined, the new one gets no more of an extra than the most that the passenger
+// had left on one of the old.
+fn most_at_once(accounts: [Account], prospects: Prospects, rules: Rules, used: [Use]) -> Counts {
+  var reported = Counts(), most = Counts()
+  for use in used { reported.increment((use.extra, use.on)) }
 
-  flights.map(flight => {
-    fate: Fate = if @obstacle(flight, flight.id, seeker) is some(obstacle) {
-      :refunded(obstacle)
-    } else {
-      @book(flight.id, seeker)
+  for on, counts in count_held(accounts) {
+    for extra, count in counts {
+      left = count - (reported.get((extra, on)) else 0)
+      for place in prospects[(rules[extra].per, on)].places() {
+        edit so_far = most.get_or_insert((extra, place), 0)
+        so_far = max(so_far, left)
+      }
     }
-
-    Part { weight: flight.minutes, fate }
-  })
-}
-
-// An airport's extra is one visit, before the first of these flights that has room for it.
-fn Bookings.visit(edit self, departures: [read Flight], seeker: Seeker) -> Fate {
-  var first_obstacle: Obstacle? = none
-  for flight in departures {
-    obstacle = @obstacle(flight, flight.id, seeker) else return @book(flight.id, seeker)
-    if first_obstacle is none { first_obstacle = obstacle }
   }
 
-  :refunded(first_obstacle else no_replacement)
-}
-
-// A journey's extra is all or nothing, since a bag has to go the whole way.
-fn Bookings.carry_through(edit self, journey: Id, flights: [Flight], seeker: Seeker) -> Fate {
-  if flights.is_empty() { return :refunded(no_replacement) }
-
-  for flight in flights {
-    if @obstacle(flight, journey, seeker) is some(obstacle) { return :refunded(obstacle) }
-  }
-
-  @book(journey, seeker)
-}
-
-// Says why `flight` can't deliver one more of the extra that's booked under `place`.
-fn Bookings.obstacle(self, flight: Flight, place: Id, seeker: Seeker) -> Obstacle? {
-  // The parts of a portion that an earlier rerouting split count as one when they meet again.
-  if @of_this_portion.has(place) { return none }
-
-  count = (@counts.get((seeker.extra, place)) else 0) + 1
-  reason: fates.Reason = if not seeker.rule.honors(flight, 1) {
-    :not_offered
-  } else if count > seeker.bought {
-    :combined
-  } else if not seeker.rule.honors(flight, count) {
-    :over_limit
-  } else {
-    return none
-  }
-
-  Obstacle { reason, flight: flight.id }
-}
-
-fn Bookings.book(edit self, place: Id, seeker: Seeker) -> Fate {
-  if @of_this_portion.add(place) { @counts.increment((seeker.extra, place)) }
-  :transferred(place)
+  most
 }

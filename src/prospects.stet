@@ -35,3 +35,12 @@ pub fn find(changes: [Change], legs: [Leg]) -> Prospects {
 
   found
 }
+
+// The new flights, or the journey, that the extra could be booked under.
+pub fn Prospect.places(self) -> List<Id> {
+  match self {
+    :delivered => []
+    :each_of(flights) | :one_of(flights) => flights.map(flight => flight.id)
+    :all_of(journey, _) => [journey]
+  }
+}

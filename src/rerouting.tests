@@ -87,6 +87,16 @@ test "two flights' meals don't pile up on one flight" {
     == ["meal 900 on AA1", "meal 2000 back: combined AA1"]
 }
 
+test "when flights are combined the cheapest stay, whichever flight they were on" {
+  meals: List<Purchase> = [
+    buy("meal", "AA2", 500),
+    buy("meal", "BA3", 100),
+    buy("meal", "BA3", 900),
+  ]
+  expect fates_of(trip(via_london, direct, meals))
+    == ["meal 500 on AA1", "meal 100 on AA1", "meal 900 back: combined AA1"]
+}
+
 test "a flown flight's meal is used, and a canceled one's is refunded" {
   meals: List<Purchase> = [buy("meal", "AA2", 2000), buy("meal", "BA3", 900)]
   request = Request { ..trip(via_london, "", meals), flown: ["AA2"] }

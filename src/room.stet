@@ -1,0 +1,97 @@
+// Gives out the room that the new itinerary has for each extra.
+import ./fates { Fate, Obstacle, Part, Parts, Plan, Reason, whole }
+import ./itineraries { Flight }
+import ./names { Id }
+import ./prospects { Prospect }
+import ./rules { Rule }
+
+// How many portions there are of each extra on each flight or journey.
+pub type Counts = Map<(Id, Id), Int>
+
+pub type Room {
+  most: Counts,  // The most that the passenger had on one of the old flights that lead there.
+  booked: Counts,
+}
+
+// The extra that a portion is looking for room for.
+pub data Seeker { extra: read Id, rule: read Rule }
+
+const no_replacement = Obstacle { reason: :no_replacement }
+
+pub fn Room.new(take most: Counts) -> Room { Room { most, booked: Counts() } }
+
+// Decides what becomes of one thing that a portion holds.
+pub fn Room.parts(self, prospect: Prospect, seeker: Seeker) -> Parts {
+  match prospect {
+    :delivered => whole(:used)
+    :each_of(flights) => @spread_over(flights, seeker)
+    :one_of(flights) => whole(@visit(flights, seeker))
+    :all_of(journey, flights) => whole(@carry_through(journey, flights, seeker))
+  }
+}
+
+// The parts of a portion that an earlier rerouting split count as one when they meet again.
+pub fn Room.book(edit self, extra: Id, plan: Plan) {
+  var places = Set<Id>()
+  for _, parts in plan {
+    for part in parts {
+      if part.fate is :transferred(to) { places.add(to) }
+    }
+  }
+
+  for place in places { @booked.increment((extra, place)) }
+}
+
+// A flight's extra goes on every flight that replaces it, and its price is divided by flying time.
+fn Room.spread_over(self, flights: [read Flight], seeker: Seeker) -> Parts {
+  if flights.is_empty() { return whole(:refunded(no_replacement)) }
+
+  flights.map(flight => {
+    fate: Fate = if @obstacle(flight, flight.id, seeker) is some(obstacle) {
+      :refunded(obstacle)
+    } else {
+      :transferred(flight.id)
+    }
+
+    Part { weight: flight.minutes, fate }
+  })
+}
+
+// An airport's extra is one visit, before the first of these flights that has room for it.
+fn Room.visit(self, departures: [read Flight], seeker: Seeker) -> Fate {
+  var first_obstacle: Obstacle? = none
+  for flight in departures {
+    obstacle = @obstacle(flight, flight.id, seeker) else return :transferred(flight.id)
+    if first_obstacle is none { first_obstacle = obstacle }
+  }
+
+  :refunded(first_obstacle else no_replacement)
+}
+
+// A journey's extra is all or nothing, since a bag has to go the whole way.
+fn Room.carry_through(self, journey: Id, flights: [Flight], seeker: Seeker) -> Fate {
+  if flights.is_empty() { return :refunded(no_replacement) }
+
+  for flight in flights {
+    if @obstacle(flight, journey, seeker) is some(obstacle) { return :refunded(obstacle) }
+  }
+
+  :transferred(journey)
+}
+
+// Says why `flight` can't deliver one more of the extra that's booked under `place`.
+fn Room.obstacle(self, flight: Flight, place: Id, seeker: Seeker) -> Obstacle? {
+  key = (copy seeker.extra, copy place)
+  count = (@booked.get(key) else 0) + 1
+  reason: Reason = if not seeker.rule.honors(flight, 1) {
+    :not_offered
+  } else if count > @most[key] {
+    :combined
+  } else if not seeker.rule.honors(flight, count) {
+    :over_limit
+  } else {
+    return none
+  }
+
+  Obstacle { reason, flight: flight.id }
+}
