@@ -18,7 +18,7 @@
 - Journeys are matched by id. A flight with the same id and route in both itineraries replaces itself, even out of order or in another journey. The rest of a journey is cut at the airports that both routes pass through in order, including both ends of a ground transfer.
 - Between two such airports, flights are paired longest with longest. On the side with fewer flights, the shortest is paired with all that are left over.
 - A per-flight extra goes on every flight that replaces its own, and the share of each flight that can't deliver it is refunded.
-- A per-airport extra is one visit. It stays at its airport if the journey still leaves from there. Otherwise it moves from an origin to the new origin, or from a connection to the first replacing connection that honors it.
+- A per-airport extra is one visit. It stays at its airport if the journey still leaves from there. Otherwise it moves from an origin to the new origin, or from a connection to the first replacing connection that has room for it, after the visits that were bought for that airport.
 - A per-journey extra is on every pass of its journey, and is used once the whole journey is flown.
 - When flights are combined, the new one gets no more of an extra than the most that the passenger had on one of the old. The rest are refunded. The parts of an extra that an earlier rerouting split count as one.
 - When there's room for only some of an extra, the cheapest stay and the dearest are refunded. Likewise, a reported use takes the cheapest that matches.

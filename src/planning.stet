@@ -1,5 +1,5 @@
 // Decides where each portion goes. The money is left to accounts.stet.
-import ./accounts { Account, count_held }
+import ./accounts { Account, Portion, count_held }
 import ./fates { Plan, whole }
 import ./names { Id }
 import ./problems { Problem }
@@ -19,8 +19,14 @@ pub fn plan(
   used: [Use],
 ) -> List<List<Plan>> {
   check_held(accounts, prospects, rules)
-  order = cheapest_first(accounts)
+  var order = cheapest_first(accounts)
   var plans = plan_uses(accounts, order, used)
+
+  // A visit that has to move only gets the room that's left by those which were bought there.
+  order.sort_by_int(((account_at, portion_at)) => {
+    Int(changes_airport(accounts[account_at].portions[portion_at], prospects, rules))
+  })
+
   var room = Room.new(most_at_once(accounts, prospects, rules, used))
   for (account_at, portion_at) in order {
     portion = accounts[account_at].portions[portion_at]
@@ -88,6 +94,10 @@ fn cheapest_first(accounts: [Account]) -> List<(Size, Size)> {
     ((account_at, portion_at)) => accounts[account_at].portions[portion_at].cents
   )
   positions
+}
+
+fn changes_airport(portion: Portion, prospects: Prospects, rules: Rules) -> Bool {
+  portion.held.any((on, _) => prospects[(rules[portion.extra].per, on)] is :one_of(_, true))
 }
 
 // When flights are combined, the new one gets no more of an extra than the most that the passenger

@@ -5,10 +5,14 @@ import ./names { Id }
 import ./rules { Scope }
 
 pub type Prospect =
-  | delivered                               // Its flight or its whole journey was flown.
-  | each_of(flights: [read Flight])         // It's divided among these.
-  | one_of(flights: [read Flight])          // It's one visit, before the first that has room.
-  | all_of(journey: Id, flights: [Flight])  // It goes the whole way, or not at all.
+  // Its flight or its whole journey was flown.
+  | delivered
+  // It's divided among these flights.
+  | each_of(flights: [read Flight])
+  // It's one visit, before the first that has room. They may all leave from other airports.
+  | one_of(flights: [read Flight], is_elsewhere: Bool)
+  // It goes the whole way, or not at all.
+  | all_of(journey: Id, flights: [Flight])
 
 // By what an extra is sold for, and the old flight or journey that it's on.
 pub type Prospects = Map<(Scope, Id), Prospect>
@@ -30,7 +34,8 @@ pub fn find(changes: [Change], legs: [Leg]) -> Prospects {
 
   for leg in legs {
     found[(:flight, leg.flight.id)] = :each_of(leg.replacements)
-    found[(:airport, leg.flight.id)] = :one_of(leg.departures)
+    is_elsewhere = leg.departures.all(flight => flight.from != leg.flight.from)
+    found[(:airport, leg.flight.id)] = :one_of(leg.departures, is_elsewhere)
   }
 
   found
@@ -40,7 +45,7 @@ pub fn find(changes: [Change], legs: [Leg]) -> Prospects {
 pub fn Prospect.places(self) -> List<Id> {
   match self {
     :delivered => []
-    :each_of(flights) | :one_of(flights) => flights.map(flight => flight.id)
+    :each_of(flights) | :one_of(flights, _) => flights.map(flight => flight.id)
     :all_of(journey, _) => [journey]
   }
 }

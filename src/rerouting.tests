@@ -195,6 +195,13 @@ test "a guest's pass moves too, but two connections' passes don't pile up at one
     == ["lounge 3000 on AA8", "lounge 5000 back: combined AA8"]
 }
 
+test "a visit that moves doesn't push out one that was bought for that airport" {
+  before = "BA1 JFK-BOS 60, BA2 BOS-YUL 60, BA3 YUL-DUB 300, BA4 DUB-LHR 60, BA5 LHR-FCO 140"
+  after = "BA6 JFK-LHR 400, BA7 LHR-KEF 180, BA8 KEF-YUL 300, BA3 YUL-DUB 300, BA9 DUB-FCO 180"
+  passes: List<Purchase> = [buy("lounge", "BA2", 3000), buy("lounge", "BA5", 5000)]
+  expect fates_of(trip(before, after, passes)) == ["lounge 3000 on BA8", "lounge 5000 on BA7"]
+}
+
 test "a change to the way out leaves the way back alone" {
   back = journey("back", "AA9 FCO-JFK 560")
   var request = trip(direct, via_madrid, [buy("bag", "back", 4000), buy("meal", "AA9", 2000)])

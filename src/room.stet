@@ -25,7 +25,7 @@ pub fn Room.parts(self, prospect: Prospect, seeker: Seeker) -> Parts {
   match prospect {
     :delivered => whole(:used)
     :each_of(flights) => @spread_over(flights, seeker)
-    :one_of(flights) => whole(@visit(flights, seeker))
+    :one_of(flights, _) => whole(@visit(flights, seeker))
     :all_of(journey, flights) => whole(@carry_through(journey, flights, seeker))
   }
 }
