@@ -1,0 +1,127 @@
+// What must never happen to a passenger, whatever their history. None of it depends on how flights
+// are paired, or on which extras get the room.
+import ./accounts { Account, Portion }
+import ./histories { flights_of, limit_on, requests }
+import ./itineraries { Flight, Journey }
+import ./rerouting { Outcome, Request, reroute }
+import ./rules { Offer }
+
+fn portions_of(accounts: [Account]) -> List<Portion> {
+  accounts.flat_map(account => account.portions)
+}
+
+fn shown(outcome: Outcome, flight: Str, extra: Str) -> Int {
+  outcome.boarding_passes
+    .filter(pass => pass.flight == flight)
+    .sum(pass => pass.extras.sum(each => if each.extra == extra { each.count } else { 0 }))
+}
+
+// How many of an extra were on an old flight or journey, and not reported as used.
+fn had(request: Request, extra: Str, on: Str) -> Int {
+  portions_of(request.accounts).count(portion => portion.extra == extra and portion.held.has(on))
+    + request.purchases.sum(
+      purchase => purchase.items.count(item => item.extra == extra and item.on == on)
+    )
+    - request.used.count(use => use.extra == extra and use.on == on)
+}
+
+fn to_fly(request: Request, flights: [Flight]) -> List<Flight> {
+  flights.filter(flight => not request.flown.has(flight.id))
+}
+
+// The same passenger, later, with nothing more flown or bought.
+fn next(request: Request, itinerary: List<Journey>) -> Request {
+  Request {
+    old_itinerary: request.new_itinerary,
+    new_itinerary: itinerary,
+    flown: request.flown.filter(
+      id => flights_of(request.new_itinerary).any(flight => flight.id == id)
+    ),
+    rules: request.rules,
+    accounts: reroute(request).accounts,
+  }
+}
+
+test "a pass never shows more than its carrier honors, or than I had on any flight" (seed: u64) {
+  for request in requests(seed) {
+    outcome = reroute(request)
+    flights = to_fly(request, flights_of(request.new_itinerary))
+    places = flights_of(request.old_itinerary).map(flight => flight.id)
+      + request.old_itinerary.map(journey => journey.id)
+    expect outcome.boarding_passes.map(pass => pass.flight).sorted()
+      == flights.map(flight => flight.id).sorted()
+    for extra, rule in request.rules {
+      most = places.map(on => had(request, extra, on)).max() else 0
+      for flight in flights {
+        expect shown(outcome, flight.id, extra) <= min(most, limit_on(flight, rule))
+      }
+    }
+  }
+}
+
+test "a flight that I keep delivers all that I had on it, up to its carrier's limit" (seed: u64) {
+  for request in requests(seed) {
+    outcome = reroute(request)
+    before = flights_of(request.old_itinerary)
+    for flight in to_fly(request, flights_of(request.new_itinerary)) {
+      if not before.any(
+        each => (each.id, each.from, each.to) == (flight.id, flight.from, flight.to)
+      ) {
+        continue
+      }
+
+      for extra, rule in request.rules {
+        expect shown(outcome, flight.id, extra)
+          >= min(had(request, extra, flight.id), limit_on(flight, rule))
+      }
+    }
+  }
+}
+
+test "if every carrier honors everything, only dropped or combined flights cause a refund" (
+  seed: u64,
+) {
+  for drawn in requests(seed) {
+    var request = copy drawn
+    for _, edit rule in request.rules {
+      rule.offers = flights_of(drawn.new_itinerary).map(flight => Offer { carrier: flight.carrier })
+    }
+
+    outcome = reroute(request)
+    for line in outcome.refunds.flat_map(refund => refund.lines) {
+      expect not request.flown.has(line.was_on)
+      if line.flight is some(flight) {
+        expect line.reason == :combined
+        expect shown(outcome, flight, line.extra) >= had(request, line.extra, line.was_on)
+      } else {
+        expect line.reason == :no_replacement
+      }
+    }
+  }
+}
+
+test "a rerouting that changes nothing refunds nothing, and leaves my passes alone" (seed: u64) {
+  for request in requests(seed) {
+    (first, again) = (reroute(request), reroute(next(request, request.new_itinerary)))
+    expect again.accounts == first.accounts
+    expect again.refunds.all(refund => refund.lines.is_empty())
+    expect Map.of(again.boarding_passes, pass => (pass.flight, pass.extras))
+      == Map.of(first.boarding_passes, pass => (pass.flight, pass.extras))
+  }
+}
+
+test "once the rest is canceled, I've had back every cent that I didn't use" (seed: u64) {
+  var history = requests(seed)
+  last = history[history.size - 1]
+  history.push(next(last, last.new_itinerary.map(journey => Journey { ..journey, flights: [] })))
+
+  refunds = history.flat_map(request => reroute(request).refunds)
+  accounts = reroute(history[history.size - 1]).accounts
+  for at, purchase in history.flat_map(request => request.purchases) {
+    lines =
+      refunds.filter(refund => refund.purchase == purchase.id).flat_map(refund => refund.lines)
+    used = accounts[at].portions.sum(portion => portion.used_cents)
+    expect lines.sum(line => line.cents) + used == purchase.paid_cents
+    expect used == 0 or history.any(request => request.flown.size + request.used.size > 0)
+  }
+}

@@ -1,0 +1,207 @@
+// Draws a passenger's whole history from a seed: several journeys, rerouted up to three times. The
+// world is small, so that routes cross, prices tie and extras compete for room.
+import random { Rng }
+import ./accounts { Account, Item, Purchase }
+import ./itineraries { Flight, Journey }
+import ./names { Code, Id }
+import ./planning { Use }
+import ./rerouting { Request, reroute }
+import ./rules { Offer, Rule, Rules, Scope }
+
+const airports: List<Code> = ["JFK", "BOS", "LHR", "LGW", "MAD", "FCO"]
+const carriers: List<Code> = ["AA", "BA", "IB"]
+
+const extras: List<(Id, Scope)> = [
+  ("meal", :flight),
+  ("seat", :flight),
+  ("lounge", :airport),
+  ("bag", :journey),
+]
+
+type Dice { rng: Rng, ids_made: Int = 0 }
+
+// Each request starts from the last one's new itinerary and its outcome's accounts.
+pub fn requests(seed: u64) -> List<Request> {
+  var dice = Dice { rng: random.new(seed) }
+  var itinerary = List.filled_by(1 + dice.below(3), _ => dice.journey())
+  var found = List<Request>(), accounts = List<Account>(), flown = List<Id>()
+  for _ in 0..=dice.below(3) {
+    flown = dice.fly(itinerary, flown)
+    after = dice.disrupt(itinerary, flown)
+    purchases = dice.purchases(itinerary)
+    request = Request {
+      old_itinerary: itinerary,
+      new_itinerary: after,
+      flown,
+      used: dice.uses(accounts, purchases),
+      rules: dice.rules(after),
+      accounts,
+      purchases,
+    }
+
+    itinerary = after
+    accounts = reroute(request).accounts
+    found.push(request)
+  }
+
+  found
+}
+
+pub fn flights_of(itinerary: [Journey]) -> List<Flight> {
+  itinerary.flat_map(journey => journey.flights)
+}
+
+fn Dice.below(edit self, count: Int) -> Int { @rng.below(count) }
+fn Dice.one_in(edit self, count: Int) -> Bool { @below(count) == 0 }
+fn Dice.pick<T: Copy + Owned>(edit self, choices: [T]) -> T { choices[@below(choices.size)] }
+
+fn Dice.id(edit self, prefix: Str) -> Id {
+  @ids_made += 1
+  "{prefix}{@ids_made}"
+}
+
+// Half of the flying times and prices are round, so that they often tie.
+fn Dice.amount(edit self, step: Int) -> Int {
+  if @one_in(2) { @below(3) * step } else { @below(4 * step) }
+}
+
+// Each flight usually leaves from where the one before it lands.
+fn Dice.route(edit self, from: Code, to: Code, count: Int) -> List<Flight> {
+  var flights = List<Flight>()
+  for at in 0..count {
+    flights.push(Flight {
+      id: @id("F"),
+      carrier: @pick(carriers),
+      from: if @one_in(8) { @pick(airports) } else { flights.last()?.to else from },
+      to: if at == count - 1 { to } else { @pick(airports) },
+      minutes: 1 + @amount(150),
+    })
+  }
+
+  flights
+}
+
+fn Dice.journey(edit self) -> Journey {
+  (from, to, count) = (@pick(airports), @pick(airports), 1 + @below(5))
+  connected(@id("J"), @route(from, to, count))
+}
+
+// Puts a ground transfer wherever the flights don't meet.
+fn connected(id: Id, take flights: List<Flight>) -> Journey {
+  for at in 0..flights.size {
+    flights[at].after_ground_transfer = at > 0 and flights[at - 1].to != flights[at].from
+  }
+
+  Journey { id, flights }
+}
+
+// The flights that were flown before the last rerouting stay so.
+fn Dice.fly(edit self, itinerary: [Journey], earlier: [Id]) -> List<Id> {
+  itinerary.flat_map(journey => {
+    ids = journey.flights.map(flight => flight.id)
+    more = if @one_in(3) { 1 + @below(2) } else { 0 }
+    copy ids.first_items(ids.count(id => earlier.has(id)) + more)
+  })
+}
+
+fn Dice.disrupt(edit self, itinerary: [Journey], flown: [Id]) -> List<Journey> {
+  var found = List<Journey>()
+  for journey in itinerary {
+    left = journey.flights.filter(flight => not flown.has(flight.id))
+    if left.is_empty() and @one_in(2) { continue }
+
+    var rest: List<Flight> = match @below(8) {
+      0 => []
+      1 => left
+      2..=4 => @replace_some(left)
+      else => @replace_all(left)
+    }
+
+    if @one_in(10) { @rng.shuffle(edit rest) }
+    if rest.size > 1 and @one_in(10) { found.push(connected(@id("J"), rest.split_off(1))) }
+    repeated = if @one_in(2) { journey.flights.filter(flight => flown.has(flight.id)) } else { [] }
+    found.push(connected(journey.id, repeated + rest))
+  }
+
+  if @one_in(10) { found.push(@journey()) }
+  found
+}
+
+fn Dice.replace_all(edit self, flights: [Flight]) -> List<Flight> {
+  from = flights.first()?.from else @pick(airports)
+  to = flights.last()?.to else @pick(airports)
+  count = 1 + @below(4)
+  @route(from, to, count)
+}
+
+// A flight may also keep its id, but get another carrier or destination.
+fn Dice.replace_some(edit self, flights: [Flight]) -> List<Flight> {
+  flights.flat_map(flight => match @below(8) {
+    0 => List<Flight>()
+    1 => [Flight { ..flight, carrier: @pick(carriers) }]
+    2 => [Flight { ..flight, to: @pick(airports) }]
+    3 | 4 => @replace_all([flight])
+    else => [flight]
+  })
+}
+
+fn Dice.rules(edit self, itinerary: [Journey]) -> Rules {
+  ids = flights_of(itinerary).map(flight => flight.id)
+  Map.of(extras, ((extra, per)) => {
+    var offers = List<Offer>()
+    for carrier in carriers {
+      for _ in 0..@pick([0, 1, 1, 1, 2]) { offers.push(@offer(carrier, ids)) }
+    }
+
+    (copy extra, Rule { per, offers })
+  })
+}
+
+fn Dice.offer(edit self, carrier: Code, flights: [Id]) -> Offer {
+  var offer = Offer { carrier }
+  if @one_in(5) { offer.airports = airports.filter(_ => @one_in(2)) }
+  if @one_in(5) { offer.flights = flights.filter(_ => @one_in(2)) }
+  if @one_in(2) { offer.limit = @pick([0, 1, 1, 2, 3]) }
+  offer
+}
+
+// Most items are the same extra on the same journey, so that they compete.
+fn Dice.purchases(edit self, itinerary: [Journey]) -> List<Purchase> {
+  journeys = itinerary.filter(journey => not journey.flights.is_empty())
+  if journeys.is_empty() { return [] }
+
+  favorite = @pick(extras)
+  List.filled_by(@below(6), _ => {
+    items = List.filled_by(1 + @below(4), _ => {
+      (extra, per) = if @one_in(3) { @pick(extras) } else { favorite }
+      journey = if @one_in(3) { @pick(journeys) } else { journeys[0] }
+      on = if per == :journey { journey.id } else { @pick(journey.flights).id }
+      Item { extra, on, list_cents: @amount(1000) }
+    })
+
+    Purchase { id: @id("P"), paid_cents: @amount(3000), items }
+  })
+}
+
+fn Dice.uses(edit self, accounts: [Account], purchases: [Purchase]) -> List<Use> {
+  held = accounts.flat_map(account => account.portions.flat_map(portion => {
+    portion.held.map((on, _) => Use { purchase: account.purchase, extra: portion.extra, on })
+  }))
+
+  bought = purchases.flat_map(purchase => {
+    purchase.items.map(item => Use { purchase: purchase.id, extra: item.extra, on: item.on })
+  })
+
+  if @one_in(2) { [] } else { (held + bought).filter(_ => @one_in(4)) }
+}
+
+// The most of an extra that a flight delivers, read from the offers without the library's help.
+pub fn limit_on(flight: Flight, rule: Rule) -> Int {
+  fitting = rule.offers.filter(offer => {
+    offer.carrier == flight.carrier
+      and (offer.airports else [flight.from]).has(flight.from)
+      and (offer.flights else [flight.id]).has(flight.id)
+  })
+
+  fitting.map(offer => offer.limit else Int.max_value()).max() else 0
+}
