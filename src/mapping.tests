@@ -1,3 +1,6 @@
+import ./histories
+import ./itineraries
+import ./plain_mapping { Pairing }
 import ./samples { flights, ids }
 
 fn change_of(before: Str, after: Str) -> Change {
@@ -112,5 +115,19 @@ test "on the same route, each flight is replaced by its counterpart" (hops: List
   changes = [Change { journey: "out", flown: [], before: route("AA", hops), after }]
   for at, leg in legs(changes) {
     expect owned(leg.replacements) == [after[at]] and owned(leg.departures) == [after[at]]
+  }
+}
+
+test "generated histories are mapped as the plain model allows" (seed: u64) {
+  for request in histories.requests(seed) {
+    changes = itineraries.compare(request.old_itinerary, request.new_itinerary, request.flown)
+    found = legs(changes).map(leg => Pairing {
+      flight: leg.flight,
+      replaced_by: owned(leg.replacements),
+      visit_before: owned(leg.departures),
+    })
+
+    allowed = plain_mapping.layouts(request)
+    expect found == (allowed.first_where(layout => layout == found) else allowed[0])
   }
 }

@@ -1,0 +1,129 @@
+// A slow model of which flights replace which, written from NOTES.md. It calls none of the library.
+import ./itineraries { Flight }
+import ./names { Code }
+import ./rerouting { Request }
+
+pub data Pairing { flight: Flight, replaced_by: List<Flight>, visit_before: List<Flight> }
+
+// A Pairing for each old flight that wasn't flown.
+pub type Layout = List<Pairing>
+
+// Two routes can share airports in several ways that are equally good, and NOTES.md doesn't choose
+// among them. So this returns every layout that it allows.
+pub fn layouts(request: Request) -> List<Layout> {
+  var found: List<Layout> = [[]]
+  for journey in request.old_itinerary {
+    before = journey.flights.filter(flight => not request.flown.has(flight.id))
+    after = upcoming(request, journey.id)
+    found = joined(found, around_kept(before, after, after))
+  }
+
+  all_new = request.new_itinerary.flat_map(journey => journey.flights)
+  found.map(layout => layout.map(pairing => {
+    kept = all_new.filter(flight => is_kept(pairing.flight, flight))
+    if kept.is_empty() {
+      pairing
+    } else {
+      Pairing { ..pairing, replaced_by: kept, visit_before: kept }
+    }
+  }))
+}
+
+// The flights of a journey that are now to be flown.
+pub fn upcoming(request: Request, journey: Str) -> List<Flight> {
+  request.new_itinerary
+    .filter(each => each.id == journey)
+    .flat_map(each => each.flights.filter(flight => not request.flown.has(flight.id)))
+}
+
+fn is_kept(a: Flight, b: Flight) -> Bool { (a.id, a.from, a.to) == (b.id, b.from, b.to) }
+
+fn joined(firsts: [Layout], seconds: [Layout]) -> List<Layout> {
+  var found = List<Layout>()
+  for first in firsts {
+    for second in seconds { found.push_unique(first + second) }
+  }
+
+  found
+}
+
+fn around_kept(before: [Flight], after: [Flight], whole: [Flight]) -> List<Layout> {
+  for i, flight in before {
+    j = after.find_where(each => is_kept(flight, each)) else continue
+    kept = pair(before[i..i + 1], after[j..j + 1], whole)
+    earlier = joined(by_airports(before[..i], after[..j], whole), [kept])
+    return joined(earlier, around_kept(before[i + 1..], after[j + 1..], whole))
+  }
+
+  by_airports(before, after, whole)
+}
+
+fn by_airports(before: [Flight], after: [Flight], whole: [Flight]) -> List<Layout> {
+  ways = shared_stops(stops(before), stops(after))
+  most = ways.map(cuts => cuts.size).max() else 0
+  ways.filter(cuts => cuts.size == most).map(cuts => {
+    var layout = Layout(), i = 0, j = 0
+    for (next_i, next_j) in cuts + [(before.size, after.size)] {
+      layout += pair(before[i..next_i], after[j..next_j], whole)
+      (i, j) = (next_i, next_j)
+    }
+
+    layout
+  })
+}
+
+// Each airport on a route, with the number of flights before it.
+fn stops(flights: [Flight]) -> List<(Code, Int)> {
+  var found = List<(Code, Int)>()
+  for at, flight in flights {
+    found.push_unique((flight.from, at))
+    found.push((flight.to, at + 1))
+  }
+
+  found
+}
+
+// Every way to pick airports that both routes pass through in order.
+fn shared_stops(before: [(Code, Int)], after: [(Code, Int)]) -> List<List<(Int, Int)>> {
+  var ways: List<List<(Int, Int)>> = [[]]
+  for i, (old_airport, old_at) in before {
+    for j, (new_airport, new_at) in after {
+      if old_airport != new_airport { continue }
+      for rest in take shared_stops(before[i + 1..], after[j + 1..]) {
+        ways.push([(old_at, new_at)] + rest)
+      }
+    }
+  }
+
+  ways
+}
+
+// Pairs off the longest of each side, until one side is down to its shortest.
+fn pair(before: [Flight], after: [Flight], whole: [Flight]) -> Layout {
+  var olds = before.sorted_by(flight => -flight.minutes)
+  var news = after.sorted_by(flight => -flight.minutes)
+  var partners = Map<Text, Flight>()
+  while olds.size > 1 and news.size > 1 { partners[olds.remove(0).id] = news.remove(0) }
+
+  List.filled_by(before.size, at => {
+    flight = before[at]
+    replaced_by: List<Flight> = if partners.get(flight.id) is some(partner) {
+      [partner]
+    } else {
+      after.filter(each => news.has(each))
+    }
+
+    stand_ins = after.filter(each => (each == after[0]) == (at == 0))
+    choices = [
+      stand_ins.filter(each => each.from == flight.from),
+      whole.filter(each => each.from == flight.from),
+      stand_ins,
+    ]
+
+    Pairing {
+      flight,
+      replaced_by,
+      visit_before: choices.first_where(each => each.size > 0) else [],
+    }
+  })
+}
