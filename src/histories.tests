@@ -205,3 +205,41 @@ pub fn limit_on(flight: Flight, rule: Rule) -> Int {
 
   fitting.map(offer => offer.limit else Int.max_value()).max() else 0
 }
+
+// The cases that the tests of these histories rely on meeting.
+fn cases_in(request: Request) -> List<(Str, Bool)> {
+  outcome = reroute(request)
+  lines = outcome.refunds.flat_map(refund => refund.lines)
+  offers = request.rules.values().flat_map(rule => rule.offers)
+  kept = outcome.mapping.count(each => each.replaced_by == [each.flight])
+  earlier = request.accounts.flat_map(account => account.portions)
+  [
+    ("several journeys", request.old_itinerary.size > 1),
+    ("a flown flight", not request.flown.is_empty()),
+    ("a reported use", not request.used.is_empty()),
+    ("some flights kept", 0 < kept < outcome.mapping.size),
+    ("a flight divided", outcome.mapping.any(each => each.replaced_by.size > 1)),
+    (
+      "a ground transfer",
+      flights_of(request.new_itinerary).any(each => each.after_ground_transfer),
+    ),
+    ("an offer for some airports", offers.any(offer => offer.airports is not none)),
+    ("an offer for some flights", offers.any(offer => offer.flights is not none)),
+    ("an extra split earlier", earlier.any(portion => portion.held.size > 1)),
+    ("a carrier with no offer", lines.any(line => line.reason == :not_offered)),
+    ("a limit reached", lines.any(line => line.reason == :over_limit)),
+    ("flights combined", lines.any(line => line.reason == :combined)),
+    ("a flight dropped", lines.any(line => line.reason == :no_replacement)),
+  ]
+}
+
+test "each case comes up at least ten times in 200 histories" {
+  var counts = Map<Text, Int>()
+  for seed in 0..200 {
+    for request in requests(u64(seed)) {
+      for (name, is_met) in cases_in(request) { counts.get_or_insert(name, 0) += Int(is_met) }
+    }
+  }
+
+  expect counts.filter((_, count) => count < 10).keys() == []
+}
