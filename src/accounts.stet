@@ -121,15 +121,20 @@ pub Refund is Json
 pub fn Account.settle(self, plans: [Plan]) -> (Account, Refund) {
   require plans.size == @portions.size
   claim is_settlement(self, result.0, result.1)
+  claim is_itemized(self, result.0, result.1)
 
   var portions = List<Portion>(), lines = List<RefundLine>()
+  spec var index = Index { starts: [0] }
   for at, portion in @portions {
     invariant portions.sum(each => each.refunded_cents)
       == @portions[..at].sum(each => each.refunded_cents) + lines.sum(line => line.cents)
+    invariant portions.size == at
+    invariant are_listed_from(index.starts, @portions, portions, lines)
 
     (settled, refunded) = portion.settle(plans[at])
     portions.push(settled)
     lines.append(refunded)
+    spec index = Index { starts: index.starts + [lines.size] }
   }
 
   refund = Refund { purchase: @purchase, cents: lines.sum(line => line.cents), lines }
@@ -138,6 +143,10 @@ pub fn Account.settle(self, plans: [Plan]) -> (Account, Refund) {
 
 // All that has been refunded of this purchase, over every rerouting.
 pub spec fn refunded_so_far(account: Account) -> Int {
+  claim 0 <= result <= account.paid_cents
+
+  prove every portion in account.portions { portion.refunded_cents <= portion.cents }
+
   account.portions.sum(portion => portion.refunded_cents)
 }
 
@@ -152,7 +161,43 @@ pub spec fn is_settlement(before: Account, after: Account, refund: Refund) -> Bo
     and refunded_so_far(after) == refunded_so_far(before) + refund.cents
 }
 
-// The same, for a purchase that hadn't been rerouted before.
+// Whether the lines go through the items in order, and each item's lines are its own.
+pub spec fn is_itemized(before: Account, after: Account, refund: Refund) -> Bool {
+  any index: Index {
+    are_listed_from(index.starts, before.portions, after.portions, refund.lines)
+  }
+}
+
+spec data Index { starts: List<Int> }
+
+// The lines of item `i` are those from `starts[i]` up to `starts[i + 1]`.
+spec fn are_listed_from(
+  starts: [Int],
+  before: [Portion],
+  after: [Portion],
+  lines: [RefundLine],
+) -> Bool {
+  after.size <= before.size
+    and starts.size == after.size + 1
+    and starts[0] == 0
+    and starts[after.size] == lines.size
+    and every i in 0..after.size {
+      0 <= starts[i] <= starts[i + 1] <= lines.size
+        and are_lines_of(before[i], after[i], lines[starts[i]..starts[i + 1]])
+    }
+}
+
+// They name its extra and where it was held, and come to just what it's newly refunded.
+spec fn are_lines_of(before: Portion, after: Portion, lines: [RefundLine]) -> Bool {
+  after.refunded_cents == before.refunded_cents + lines.sum(line => line.cents)
+    and every line in lines {
+      line.extra == before.extra
+        and before.held.get(line.was_on) is some(cents)
+        and line.cents <= cents
+    }
+}
+
+// The same as is_settlement, for a purchase that hadn't been rerouted before.
 pub spec fn is_first_settlement(purchase: Purchase, after: Account, refund: Refund) -> Bool {
   is_priced_as_sold(purchase, after)
     and refund.purchase == purchase.id
@@ -170,7 +215,7 @@ pub spec fn follows(before: Portion, after: Portion) -> Bool {
 
 fn Portion.settle(self, plan: Plan) -> (Portion, List<RefundLine>) {
   claim follows(self, result.0)
-  claim result.0.refunded_cents == @refunded_cents + result.1.sum(line => line.cents)
+  claim are_lines_of(self, result.0, result.1)
 
   var used_cents = @used_cents, held = Map<Id, Cents>(), lines = List<RefundLine>()
   totals = @held.values()

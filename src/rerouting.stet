@@ -1,7 +1,8 @@
 // The library's entry point: carries prepaid extras onto a changed itinerary.
 import json { Json }
 import ./accounts {
-  Account, Purchase, Refund, is_first_settlement, is_opening, is_settlement, refunded_so_far,
+  Account, Purchase, Refund, is_first_settlement, is_itemized, is_opening, is_settlement,
+  refunded_so_far,
 }
 import ./fates { Plan }
 import ./itineraries { Journey }
@@ -48,6 +49,13 @@ pub fn reroute(request: Request) -> Outcome {
 
   claim if succeeds {
     result.refund_cents == result.refunds.sum(refund => refund.cents)
+  }
+
+  // Each line of a refund names the item that its cents came from.
+  claim if succeeds {
+    every i, account in request.all_accounts() {
+      is_itemized(account, result.accounts[i], result.refunds[i])
+    }
   }
 
   // Counting the earlier reroutings too, no purchase's refunds come to more than was paid for it.
@@ -108,6 +116,7 @@ fn Request.all_accounts(self) -> List<Account> {
 fn settle_all(opened: [Account], plans: [List<Plan>]) -> (List<Account>, List<Refund>) {
   claim result.0.size == opened.size and result.1.size == opened.size
   claim every i, account in opened { is_settlement(account, result.0[i], result.1[i]) }
+  claim every i, account in opened { is_itemized(account, result.0[i], result.1[i]) }
 
   var accounts = List<Account>(), refunds = List<Refund>()
   for at, account in opened {
