@@ -96,16 +96,78 @@ fn Portion.new(item: Item, cents: Cents) -> Portion {
   Portion { extra: item.extra, cents, used_cents: 0, refunded_cents: 0, held }
 }
 
-// For each flight or journey, how many portions of each extra are held on it.
-pub fn count_held(accounts: [Account]) -> Map<Id, Map<Id, Int>> {
-  var counts = Map<Id, Map<Id, Int>>()
-  for account in accounts {
-    for portion in account.portions {
-      for on, _ in portion.held { counts.get_or_insert(on, Map()).increment(portion.extra) }
+// How many portions of an extra are still to be delivered on a flight or journey.
+pub spec fn holders(accounts: [Account], extra: Id, on: Id) -> Int {
+  accounts.sum(account => holders_among(account.portions, extra, on))
+}
+
+pub spec fn holders_among(portions: [Portion], extra: Id, on: Id) -> Int {
+  portions.count(portion => portion.extra == extra and portion.held.has(on))
+}
+
+// By flight or journey, and then by extra.
+pub type Tally = Map<Id, Map<Id, Int>>
+
+pub spec fn tallied(tally: Tally, extra: Id, on: Id) -> Int {
+  if tally.get(on) is some(counts) { counts.get(extra) else 0 } else { 0 }
+}
+
+pub spec fn is_positive(tally: Tally) -> Bool {
+  every _, counts in tally {
+    every _, count in counts { count > 0 }
+  }
+}
+
+pub fn count_held(accounts: [Account]) -> Tally {
+  claim is_positive(result)
+  claim every extra: Id {
+    every on: Id { tallied(result, extra, on) == holders(accounts, extra, on) }
+  }
+
+  var tally = Tally()
+  for at, account in accounts {
+    invariant every extra: Id {
+      every on: Id {
+        tallied(tally, extra, on) == holders(accounts[..at], extra, on)
+      }
+    }
+
+    for done, portion in account.portions {
+      invariant every extra: Id {
+        every on: Id {
+          tallied(tally, extra, on)
+            == holders(accounts[..at], extra, on)
+              + holders_among(account.portions[..done], extra, on)
+        }
+      }
+
+      portion.add_to(edit tally)
     }
   }
 
-  counts
+  tally
+}
+
+fn Portion.add_to(self, edit tally: Tally) {
+  claim if is_positive(old tally) { is_positive(tally) }
+  claim every extra: Id {
+    every on: Id {
+      tallied(tally, extra, on)
+        == tallied(old tally, extra, on) + Int(extra == @extra and @held.has(on))
+    }
+  }
+
+  for on, _ in @held {
+    invariant every extra: Id {
+      every place: Id {
+        tallied(tally, extra, place)
+          == tallied(old tally, extra, place)
+            + Int(extra == @extra and @held.has(place) and not _rest.has(place))
+      }
+    }
+
+    tally.get_or_insert(on, Map()).get_or_insert(@extra, 0) += 1
+  }
 }
 
 // One part that can't be delivered. `was_on` is its old flight or journey, and `flight` is the new

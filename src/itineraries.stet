@@ -38,18 +38,39 @@ pub fn Flight.is_same_leg(self, other: Flight) -> Bool {
   @id == other.id and @from == other.from and @to == other.to
 }
 
+// Whether `flight` is on this journey of the itinerary, and is still to be flown.
+pub spec fn is_to_fly(itinerary: [Journey], flown: [Id], journey: Id, flight: Flight) -> Bool {
+  not flown.has(flight.id)
+    and any each in itinerary { each.id == journey and each.flights.has(flight) }
+}
+
+// Whether the changes have all that's still to be flown of the new itinerary, and nothing else.
+pub spec fn lead_to(changes: [Change], itinerary: [Journey], flown: [Id]) -> Bool {
+  every change in changes {
+    every flight in change.after { is_to_fly(itinerary, flown, change.journey, flight) }
+  }
+    and every journey in itinerary {
+      any change in changes {
+        change.journey == journey.id and has_rest_of(change, journey, flown)
+      }
+    }
+}
+
+spec fn has_rest_of(change: Change, journey: Journey, flown: [Id]) -> Bool {
+  every flight in journey.flights { flown.has(flight.id) or change.after.has(flight) }
+}
+
 // Returns a Change for each old journey, and then one for each journey that was added. The new
 // itinerary may repeat the flown flights or leave them out.
 pub fn compare(before: [Journey], after: [Journey], flown: [Id]) -> List<Change> {
+  claim if succeeds { lead_to(result, after, flown) }
+
   check_itinerary(before)
   check_itinerary(after)
 
   flown_ids = Set.of(flown)
-  var changes = Map.of(before, journey => (journey.id, split_at_flown(journey, flown_ids)))
-  found = Set.of(changes.values().flat_map(change => change.flown.map(flight => flight.id)))
-  if flown.first_where(id => not found.has(id)) is some(id) {
-    fail Problem.unknown_flown_flight(id)
-  }
+  var changes = split_all(before, flown_ids)
+  check_flown(changes.values(), flown)
 
   // A journey that the app merely forgot mustn't be taken as canceled, and refunded.
   listed = Set.of(after.map(journey => journey.id))
@@ -57,19 +78,56 @@ pub fn compare(before: [Journey], after: [Journey], flown: [Id]) -> List<Change>
     if not change.before.is_empty() and not listed.has(id) { fail Problem.missing_journey(id) }
   }
 
-  for journey in after {
+  for at, journey in after {
+    invariant every id, change in changes {
+      change.journey == id and every flight in change.after { is_to_fly(after, flown, id, flight) }
+    }
+
+    invariant every done in after[..at] {
+      changes.get(done.id) is some(change) and has_rest_of(change, done, flown)
+    }
+
     added = Change { journey: journey.id, flown: [], before: [], after: [] }
     edit change = changes.get_or_insert(journey.id, added)
-    for flight in journey.flights {
-      if not flown_ids.has(flight.id) {
-        change.after.push(flight)
-      } else if not change.flown.any(each => each.is_same_leg(flight)) {
-        fail Problem.flown_flight_changed(flight.id)
-      }
-    }
+    change.after += left_to_fly(journey, change.flown, flown_ids)
+    prove has_rest_of(change, journey, flown)
   }
 
   changes.values()
+}
+
+fn split_all(journeys: [Journey], flown: Set<Id>) -> Map<Id, Change> {
+  claim if succeeds {
+    every id, change in result { change.journey == id and change.after.is_empty() }
+  }
+
+  var changes = Map<Id, Change>()
+  for journey in journeys { changes[journey.id] = split_at_flown(journey, flown) }
+  changes
+}
+
+fn check_flown(changes: [Change], flown: [Id]) {
+  found = Set.of(changes.flat_map(change => change.flown.map(flight => flight.id)))
+  if flown.first_where(id => not found.has(id)) is some(id) {
+    fail Problem.unknown_flown_flight(id)
+  }
+}
+
+// `taken` is the flights of this journey that were flown.
+fn left_to_fly(journey: Journey, taken: [Flight], flown: Set<Id>) -> List<Flight> {
+  claim if succeeds {
+    every flight: Flight {
+      result.has(flight) == (journey.flights.has(flight) and not flown.has(flight.id))
+    }
+  }
+
+  for flight in journey.flights {
+    if flown.has(flight.id) and not taken.any(each => each.is_same_leg(flight)) {
+      fail Problem.flown_flight_changed(flight.id)
+    }
+  }
+
+  journey.flights.filter(flight => not flown.has(flight.id))
 }
 
 fn check_itinerary(journeys: [Journey]) {

@@ -1,5 +1,5 @@
 // What to print on each boarding pass.
-import ./accounts { Account, count_held }
+import ./accounts { Account, Tally, count_held, holders, is_positive, tallied }
 import ./itineraries { Change, Flight }
 import ./names { Code, Id }
 import ./rules { Rules, Scope }
@@ -9,25 +9,77 @@ pub data Entitlement { extra: Id, count: Int, per: Scope }
 
 pub data BoardingPass { flight: Id, carrier: Code, from: Code, to: Code, extras: List<Entitlement> }
 
+// How many of an extra these entitlements come to.
+pub spec fn shown(extras: [Entitlement], extra: Id) -> Int {
+  extras.sum(each => if each.extra == extra { each.count } else { 0 })
+}
+
+// Whether `pass` is this flight's, and shows just what's still held on it or on its journey.
+pub spec fn is_pass_for(
+  pass: BoardingPass,
+  journey: Id,
+  flight: Flight,
+  accounts: [Account],
+  rules: Rules,
+) -> Bool {
+  (pass.flight, pass.carrier, pass.from, pass.to)
+      == (flight.id, flight.carrier, flight.from, flight.to)
+    and are_sound(pass.extras, rules)
+    and every extra: Id {
+      shown(pass.extras, extra)
+        == holders(accounts, extra, journey) + holders(accounts, extra, flight.id)
+    }
+}
+
+spec fn are_sound(extras: [Entitlement], rules: Rules) -> Bool {
+  every each in extras {
+    each.count > 0 and rules.get(each.extra) is some(rule) and each.per == rule.per
+  }
+}
+
 // Returns a pass for each flight that's still to be flown. The passes are read off the settled
 // accounts, so they can't show an extra that was refunded.
 pub fn issue(changes: [Change], settled: [Account], rules: Rules) -> List<BoardingPass> {
-  counts_by_place = count_held(settled)
-  changes.flat_map(change => change.after.map(flight => {
-    var extras = List<Entitlement>()
-    for place in [change.journey, flight.id] {
-      counts = counts_by_place.get(place) else continue
-      for extra, count in counts {
-        extras.push(Entitlement { extra, count, per: rules[extra].per })
-      }
+  claim every pass in result {
+    any change in changes {
+      any flight in change.after { is_pass_for(pass, change.journey, flight, settled, rules) }
     }
+  }
 
-    BoardingPass {
-      flight: flight.id,
-      carrier: flight.carrier,
-      from: flight.from,
-      to: flight.to,
-      extras,
+  claim every change in changes {
+    every flight in change.after { result.any(pass => pass.flight == flight.id) }
+  }
+
+  tally = count_held(settled)
+  var passes = List<BoardingPass>()
+  for change in changes {
+    for flight in change.after {
+      pass = BoardingPass {
+        flight: flight.id,
+        carrier: flight.carrier,
+        from: flight.from,
+        to: flight.to,
+        extras: entitlements(tally, change.journey, rules) + entitlements(tally, flight.id, rules),
+      }
+
+      prove is_pass_for(pass, change.journey, flight, settled, rules)
+      passes.push(pass)
     }
-  }))
+  }
+
+  passes
+}
+
+fn entitlements(tally: Tally, place: Id, rules: Rules) -> List<Entitlement> {
+  proved require is_positive(tally)
+  claim are_sound(result, rules)
+  claim every extra: Id { shown(result, extra) == tallied(tally, extra, place) }
+
+  var extras = List<Entitlement>()
+  counts = tally.get(place) else return extras
+  for extra, count in counts {
+    extras.push(Entitlement { extra, count, per: rules[extra].per })
+  }
+
+  extras
 }

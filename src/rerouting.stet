@@ -9,7 +9,7 @@ import ./itineraries { Journey }
 import ./mapping { Leg }
 import ./money { Cents }
 import ./names { Id }
-import ./passes { BoardingPass }
+import ./passes { BoardingPass, is_pass_for }
 import ./planning { Use }
 import ./problems { Problem }
 import ./prospects
@@ -68,6 +68,26 @@ pub fn reroute(request: Request) -> Outcome {
   claim if succeeds {
     every i, purchase in request.purchases {
       0 <= result.refunds[request.accounts.size + i].cents <= purchase.paid_cents
+    }
+  }
+
+  // Each flight that's still to be flown has a pass, which shows just what's still held for it.
+  claim if succeeds {
+    every journey in request.new_itinerary {
+      every flight in journey.flights {
+        request.flown.has(flight.id) or result.boarding_passes.any(pass => pass.flight == flight.id)
+      }
+    }
+  }
+
+  claim if succeeds {
+    every pass in result.boarding_passes {
+      any journey in request.new_itinerary {
+        any flight in journey.flights {
+          not request.flown.has(flight.id)
+            and is_pass_for(pass, journey.id, flight, result.accounts, request.rules)
+        }
+      }
     }
   }
 
