@@ -1,6 +1,6 @@
 // What the passenger paid for, and what has become of each cent.
 import json { Json }
-import ./fates { Part, Plan, Reason }
+import ./fates { Part, Plan, Reason, go_to }
 import ./money { Cents, is_share }
 import ./names { Id }
 
@@ -184,6 +184,7 @@ pub fn Account.settle(self, plans: [Plan]) -> (Account, Refund) {
   require plans.size == @portions.size
   claim is_settlement(self, result.0, result.1)
   claim is_itemized(self, result.0, result.1)
+  claim is_carried_out(self, plans, result.0)
 
   var portions = List<Portion>(), lines = List<RefundLine>()
   spec var index = Index { starts: [0] }
@@ -191,6 +192,7 @@ pub fn Account.settle(self, plans: [Plan]) -> (Account, Refund) {
     invariant portions.sum(each => each.refunded_cents)
       == @portions[..at].sum(each => each.refunded_cents) + lines.sum(line => line.cents)
     invariant portions.size == at
+    invariant every i in 0..at { holds_as_planned(@portions[i], plans[i], portions[i]) }
     invariant are_listed_from(index.starts, @portions, portions, lines)
 
     (settled, refunded) = portion.settle(plans[at])
@@ -275,7 +277,26 @@ pub spec fn follows(before: Portion, after: Portion) -> Bool {
     and after.refunded_cents >= before.refunded_cents
 }
 
+// Whether the plan puts some of the portion on this new flight or journey.
+pub spec fn sends_to(portion: Portion, plan: Plan, place: Id) -> Bool {
+  any on, _ in portion.held { plan.get(on) is some(parts) and go_to(parts, place) }
+}
+
+pub spec fn is_carried_out(before: Account, plans: [Plan], after: Account) -> Bool {
+  plans.size == before.portions.size
+    and after.portions.size == before.portions.size
+    and every i, portion in before.portions {
+      holds_as_planned(portion, plans[i], after.portions[i])
+    }
+}
+
+pub spec fn holds_as_planned(before: Portion, plan: Plan, after: Portion) -> Bool {
+  after.extra == before.extra
+    and every place: Id { after.held.has(place) == sends_to(before, plan, place) }
+}
+
 fn Portion.settle(self, plan: Plan) -> (Portion, List<RefundLine>) {
+  claim holds_as_planned(self, plan, result.0)
   claim follows(self, result.0)
   claim are_lines_of(self, result.0, result.1)
 
@@ -284,11 +305,21 @@ fn Portion.settle(self, plan: Plan) -> (Portion, List<RefundLine>) {
   for position, total in totals {
     invariant used_cents + held.values().sum() + lines.sum(line => line.cents)
       == @used_cents + totals[..position].sum()
+    invariant every place: Id {
+      held.has(place) == any k in 0..position {
+        plan.get(@held.key_at(k)) is some(done) and go_to(done, place)
+      }
+    }
 
     was_on = @held.key_at(position)
     parts = plan.get(was_on) else panic("a plan covers all that its portion holds")
     shares = money.split(total, parts.map(part => part.weight))
+    spec earlier = held
     for at, cents in shares {
+      invariant every place: Id {
+        held.has(place) == (earlier.has(place) or go_to(parts[..at], place))
+      }
+
       invariant used_cents + held.values().sum() + lines.sum(line => line.cents)
         == @used_cents + totals[..position].sum() + shares[..at].sum()
 

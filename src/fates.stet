@@ -26,3 +26,7 @@ pub type Parts = List<Part> where not it.is_empty()
 pub type Plan = Map<Id, Parts>
 
 pub fn whole(take fate: Fate) -> Parts { [Part { weight: 1, fate }] }
+
+pub spec fn go_to(parts: [Part], place: Id) -> Bool {
+  any part in parts { part.fate is :transferred(to) and to == place }
+}

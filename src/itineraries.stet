@@ -50,8 +50,8 @@ pub spec fn lead_to(changes: [Change], itinerary: [Journey], flown: [Id]) -> Boo
     every flight in change.after { is_to_fly(itinerary, flown, change.journey, flight) }
   }
     and every journey in itinerary {
-      any change in changes {
-        change.journey == journey.id and has_rest_of(change, journey, flown)
+      any change in changes { change.journey == journey.id } and every change in changes {
+        if change.journey == journey.id { has_rest_of(change, journey, flown) }
       }
     }
 }
@@ -63,7 +63,7 @@ spec fn has_rest_of(change: Change, journey: Journey, flown: [Id]) -> Bool {
 // Returns a Change for each old journey, and then one for each journey that was added. The new
 // itinerary may repeat the flown flights or leave them out.
 pub fn compare(before: [Journey], after: [Journey], flown: [Id]) -> List<Change> {
-  claim if succeeds { lead_to(result, after, flown) }
+  claim if succeeds { lead_to(result, after, flown) and has_unique_ids(after) }
 
   check_itinerary(before)
   check_itinerary(after)
@@ -130,11 +130,42 @@ fn left_to_fly(journey: Journey, taken: [Flight], flown: Set<Id>) -> List<Flight
   journey.flights.filter(flight => not flown.has(flight.id))
 }
 
+// Whether an id names just one flight or one journey.
+pub spec fn has_unique_ids(journeys: [Journey]) -> Bool {
+  every a in journeys {
+    every b in journeys {
+      (if a.id == b.id { a == b })
+        and every flight in a.flights { is_alone(flight, b.id, b.flights) }
+    }
+  }
+}
+
+spec fn is_alone(flight: Flight, journey: Id, flights: [Flight]) -> Bool {
+  flight.id != journey and every other in flights {
+    if other.id == flight.id { other == flight }
+  }
+}
+
 fn check_itinerary(journeys: [Journey]) {
+  claim if succeeds { has_unique_ids(journeys) }
+
   var ids = Set<Id>()
-  for journey in journeys {
+  for done, journey in journeys {
+    invariant has_unique_ids(journeys[..done])
+    invariant every each in journeys[..done] {
+      ids.has(each.id) and every flight in each.flights { ids.has(flight.id) }
+    }
+
+    spec earlier = ids
     if not ids.add(journey.id) { fail Problem.repeated_id(journey.id) }
     for at, flight in journey.flights {
+      invariant ids.has(journey.id) and every id in earlier { ids.has(id) }
+      invariant every each in journey.flights[..at] {
+        ids.has(each.id)
+          and not earlier.has(each.id)
+          and is_alone(each, journey.id, journey.flights[..at])
+      }
+
       if not ids.add(flight.id) { fail Problem.repeated_id(flight.id) }
       if at > 0 and journey.flights[at - 1].to != flight.from and not flight.after_ground_transfer {
         fail Problem.broken_journey(flight.id)

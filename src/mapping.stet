@@ -19,15 +19,32 @@ data Stretch { before: Span, after: Span }
 // An airport on a route, and the position of the flight that comes after it.
 data Stop { airport: Code, next: Size }
 
+pub spec fn are_upcoming(flights: [read Flight], changes: [Change]) -> Bool {
+  every flight in flights {
+    any change in changes { change.after.has(flight) }
+  }
+}
+
+pub spec fn is_within(leg: Leg, changes: [Change]) -> Bool {
+  are_upcoming(leg.replacements, changes) and are_upcoming(leg.departures, changes)
+}
+
+spec fn are_among(flights: [read Flight], all: [Flight]) -> Bool {
+  every flight in flights { all.has(flight) }
+}
+
 // Returns a Leg for each old flight that wasn't flown, in order.
 pub fn legs(changes: [Change]) -> List<Leg> {
-  var upcoming = Map<Id, read Flight>(), found = List<Leg>()
-  for change in changes {
-    for flight in change.after { upcoming[flight.id] = flight }
-  }
+  claim every leg in result { is_within(leg, changes) }
 
+  upcoming = upcoming_flights(changes)
+  var found = List<Leg>()
   for change in changes {
-    for leg in take stretches(change).flat_map(stretch => stretch.legs(change)) {
+    invariant every leg in found { is_within(leg, changes) }
+
+    for leg in take legs_within(change) {
+      invariant every each in found { is_within(each, changes) }
+
       // A flight that's kept replaces itself, even out of order or in another journey.
       same: read Flight? = upcoming.get(leg.flight.id)
       if same is some(kept) and kept.is_same_leg(leg.flight) {
@@ -41,10 +58,34 @@ pub fn legs(changes: [Change]) -> List<Leg> {
   found
 }
 
+fn upcoming_flights(changes: [Change]) -> Map<Id, read Flight> {
+  claim every _, flight in result {
+    any change in changes { change.after.has(flight) }
+  }
+
+  var upcoming = Map<Id, read Flight>()
+  for change in changes {
+    for flight in change.after { upcoming[flight.id] = flight }
+  }
+
+  upcoming
+}
+
+fn legs_within(change: Change) -> List<Leg> {
+  claim every leg in result {
+    are_among(leg.replacements, change.after) and are_among(leg.departures, change.after)
+  }
+
+  var found = List<Leg>()
+  for stretch in stretches(change) { found.append(stretch.legs(change)) }
+  found
+}
+
 // An airport extra stays at its airport if the passenger still leaves from there. Otherwise it goes
 // to `stand_ins`, the new flights whose airports play the part that its own did.
 fn departures_for(airport: Code, stand_ins: [Flight], journey: [Flight]) -> List<read Flight> {
   from stand_ins, journey
+  claim every flight in result { stand_ins.has(flight) or journey.has(flight) }
 
   nearby = leaving(airport, stand_ins)
   if not nearby.is_empty() { return nearby }
@@ -59,6 +100,7 @@ fn departures_for(airport: Code, stand_ins: [Flight], journey: [Flight]) -> List
 
 fn leaving(airport: Code, flights: [Flight]) -> List<read Flight> {
   from flights
+  claim are_among(result, flights)
 
   var found = List<read Flight>()
   for flight in flights {
@@ -130,6 +172,9 @@ fn stops(span: Span, flights: [Flight]) -> List<Stop> {
 // side with fewer flights, the shortest is paired with all that are left over.
 fn Stretch.legs(self, change: Change) -> List<Leg> {
   from change
+  claim every leg in result {
+    are_among(leg.replacements, change.after) and are_among(leg.departures, change.after)
+  }
 
   before = @before.of(change.before)
   after = @after.of(change.after)

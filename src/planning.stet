@@ -1,15 +1,60 @@
 // Decides where each portion goes. The money is left to accounts.stet.
-import ./accounts { Account, Portion, count_held }
-import ./fates { Plan, whole }
+part proofs/planning
+
+import ./accounts { Account, Portion, count_held, sends_to }
+import ./fates { Plan, go_to, whole }
 import ./names { Id }
 import ./problems { Problem }
-import ./prospects { Prospects }
-import ./room { Counts, Room, Seeker }
+import ./prospects { Prospects, takes }
+import ./room { Counts, Room, Seeker, booked }
 import ./rules { Rules }
 
 // One portion was delivered in full although its flight wasn't flown, such as a lounge visit before
 // the flight was canceled. `on` is its flight or journey in the old itinerary.
 pub data Use { purchase: Id, extra: Id, on: Id }
+
+type Position = (Size, Size)  // Of an account, and of a portion in it.
+
+// Whether there's a plan for each portion.
+pub spec fn line_up(accounts: [Account], plans: [List<Plan>]) -> Bool {
+  plans.size == accounts.size
+    and every a, account in accounts { plans[a].size == account.portions.size }
+}
+
+// How many portions of an extra the plans put on a new flight or journey.
+pub spec fn planned(accounts: [Account], plans: [List<Plan>], extra: Id, place: Id) -> Int {
+  range_list(0, accounts.size).sum(a => planned_at(accounts, plans, a, extra, place))
+}
+
+spec fn planned_at(accounts: [Account], plans: [List<Plan>], a: Int, extra: Id, place: Id) -> Int {
+  account = accounts.get(a) else return 0
+  row = plans.get(a) else return 0
+  planned_among(account.portions, row, extra, place)
+}
+
+pub spec fn planned_among(portions: [Portion], plans: [Plan], extra: Id, place: Id) -> Int {
+  range_list(0, portions.size).count(p => is_sent(portions, plans, p, extra, place))
+}
+
+spec fn is_sent(portions: [Portion], plans: [Plan], p: Int, extra: Id, place: Id) -> Bool {
+  portion = portions.get(p) else return false
+  plan = plans.get(p) else return false
+  portion.extra == extra and sends_to(portion, plan, place)
+}
+
+// Whether `count` of an extra can be delivered on a new flight or journey.
+pub spec fn is_honored(
+  prospects: Prospects,
+  rules: Rules,
+  extra: Id,
+  place: Id,
+  count: Int,
+) -> Bool {
+  count == 0
+    or (rules.get(extra) is some(rule) and any key, prospect in prospects {
+      key.0 == rule.per and takes(prospect, rule, place, count)
+    })
+}
 
 // Returns a Plan for each portion of each account.
 pub fn plan(
@@ -18,29 +63,129 @@ pub fn plan(
   rules: Rules,
   used: [Use],
 ) -> List<List<Plan>> {
-  check_held(accounts, prospects, rules)
-  var order = cheapest_first(accounts)
-  var plans = plan_uses(accounts, order, used)
+  claim if succeeds { line_up(accounts, result) }
+  claim if succeeds {
+    every extra: Id {
+      every place: Id {
+        is_honored(prospects, rules, extra, place, planned(accounts, result, extra, place))
+      }
+    }
+  }
 
-  // A visit that has to move only gets the room that's left by those which were bought there.
+  check_held(accounts, prospects, rules)
+  by_price = cheapest_first(accounts)
+  var plans = plan_uses(accounts, by_price, used)
+  var room = Room.new(most_at_once(accounts, prospects, rules, used))
+  order = movers_last(by_price, accounts, prospects, rules)
+  spec uses = plans
+  prove every extra: Id {
+    every place: Id { planned(accounts, plans, extra, place) == 0 }
+  } by {
+    uses_take_no_room(accounts, plans, extra, place)
+  }
+
+  for done, (account_at, portion_at) in order {
+    invariant line_up(accounts, plans)
+    invariant every k in done..order.size {
+      identical(plans[order[k].0][order[k].1], uses[order[k].0][order[k].1])
+    }
+
+    invariant every extra: Id {
+      every place: Id {
+        booked(room, extra, place) == planned(accounts, plans, extra, place)
+      }
+    }
+
+    invariant is_all_honored(room, prospects, rules)
+
+    spec earlier = plans
+    portion = accounts[account_at].portions[portion_at]
+    complete(edit plans[account_at][portion_at], portion, edit room, prospects, rules)
+    proof one_plan_changes(accounts, earlier, plans, account_at, portion_at)
+  }
+
+  plans
+}
+
+spec fn is_all_honored(room: Room, prospects: Prospects, rules: Rules) -> Bool {
+  every extra: Id {
+    every place: Id {
+      is_honored(prospects, rules, extra, place, booked(room, extra, place))
+    }
+  }
+}
+
+// Plans what the portion holds and wasn't reported as used, and books the room that it takes.
+fn complete(
+  edit plan: Plan,
+  portion: Portion,
+  edit room: Room,
+  prospects: Prospects,
+  rules: Rules,
+) {
+  proved require has_only_uses(plan)
+  claim if is_all_honored(old room, prospects, rules) { is_all_honored(room, prospects, rules) }
+  claim every extra: Id {
+    every place: Id {
+      booked(room, extra, place)
+        == booked(old room, extra, place)
+          + Int(extra == portion.extra and sends_to(portion, plan, place))
+    }
+  }
+
+  for on, _ in portion.held {
+    invariant every _, parts in plan {
+      every place: Id {
+        if go_to(parts, place) {
+          is_honored(prospects, rules, portion.extra, place, booked(room, portion.extra, place) + 1)
+        }
+      }
+    }
+
+    if plan.has(on) { continue }
+    rule = rules[portion.extra]
+    plan[on] = room.parts(prospects[(rule.per, on)], Seeker { extra: portion.extra, rule })
+  }
+
+  room.book(portion, plan)
+}
+
+spec fn are_only_uses(plans: [List<Plan>]) -> Bool {
+  every row in plans {
+    every plan in row { has_only_uses(plan) }
+  }
+}
+
+spec fn has_only_uses(plan: Plan) -> Bool {
+  every _, parts in plan {
+    every part in parts { part.fate is :used }
+  }
+}
+
+// Whether `order` has no position twice, and none that's out of range.
+spec fn is_order_of(order: [Position], accounts: [Account]) -> Bool {
+  every position in order {
+    position.0 < accounts.size and position.1 < accounts[position.0].portions.size
+  }
+    and every i in 0..order.size {
+      every j in 0..i { order[i] != order[j] }
+    }
+}
+
+// A visit that has to move only gets the room that's left by those which were bought there.
+fn movers_last(
+  take order: List<Position>,
+  accounts: [Account],
+  prospects: Prospects,
+  rules: Rules,
+) -> List<Position> {
+  claim if is_order_of(old order, accounts) { is_order_of(result, accounts) }
+
   order.sort_by_int(((account_at, portion_at)) => {
     Int(changes_airport(accounts[account_at].portions[portion_at], prospects, rules))
   })
 
-  var room = Room.new(most_at_once(accounts, prospects, rules, used))
-  for (account_at, portion_at) in order {
-    portion = accounts[account_at].portions[portion_at]
-    edit plan = plans[account_at][portion_at]
-    for on, _ in portion.held {
-      if plan.has(on) { continue }
-      rule = rules[portion.extra]
-      plan[on] = room.parts(prospects[(rule.per, on)], Seeker { extra: portion.extra, rule })
-    }
-
-    room.book(portion.extra, plan)
-  }
-
-  plans
+  order
 }
 
 // All that's held needs a rule and a place in the old itinerary, even if it's reported as used.
@@ -58,15 +203,22 @@ fn check_held(accounts: [Account], prospects: Prospects, rules: Rules) {
 }
 
 // Returns plans that cover only what the app reports as used.
-fn plan_uses(accounts: [Account], order: [(Size, Size)], used: [Use]) -> List<List<Plan>> {
+fn plan_uses(accounts: [Account], order: [Position], used: [Use]) -> List<List<Plan>> {
+  claim if succeeds { line_up(accounts, result) }
+  claim if succeeds { are_only_uses(result) }
+
   var unmatched = Map<Use, Int>()
   for use in used { unmatched.increment(use) }
 
   var plans = accounts.map(account => List.filled(account.portions.size, Plan()))
   for (account_at, portion_at) in order {
+    invariant are_only_uses(plans)
+
     account = accounts[account_at]
     portion = account.portions[portion_at]
     for on, _ in portion.held {
+      invariant are_only_uses(plans)
+
       use = Use { purchase: account.purchase, extra: portion.extra, on }
       if edit unmatched.get(use) is some(left) and left > 0 {
         left -= 1
@@ -84,10 +236,21 @@ fn plan_uses(accounts: [Account], order: [(Size, Size)], used: [Use]) -> List<Li
 
 // If there's room for only some, the cheapest stay and the dearest are refunded. Otherwise a
 // passenger who is left with one bag could be paying a second bag's price for it.
-fn cheapest_first(accounts: [Account]) -> List<(Size, Size)> {
-  var positions = List<(Size, Size)>()
+fn cheapest_first(accounts: [Account]) -> List<Position> {
+  claim is_order_of(result, accounts)
+
+  var positions = List<Position>()
   for account_at, account in accounts {
-    for portion_at in 0..account.portions.size { positions.push((account_at, portion_at)) }
+    invariant is_order_of(positions, accounts) and every each in positions { each.0 < account_at }
+
+    for portion_at in 0..account.portions.size {
+      invariant is_order_of(positions, accounts)
+      invariant every each in positions {
+        each.0 < account_at or (each.0 == account_at and each.1 < portion_at)
+      }
+
+      positions.push((account_at, portion_at))
+    }
   }
 
   positions.sort_by_int(

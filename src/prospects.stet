@@ -1,8 +1,8 @@
 // Where an extra can go, from each flight and journey of the old itinerary.
 import ./itineraries { Change, Flight }
-import ./mapping { Leg }
+import ./mapping { Leg, are_upcoming, is_within }
 import ./names { Id }
-import ./rules { Scope }
+import ./rules { Rule, Scope, allows }
 
 pub type Prospect =
   // Its flight or its whole journey was flown.
@@ -17,7 +17,34 @@ pub type Prospect =
 // By what an extra is sold for, and the old flight or journey that it's on.
 pub type Prospects = Map<(Scope, Id), Prospect>
 
+// Whether the prospect leads to `place`, and each flight there honors `count` of the extra.
+pub spec fn takes(prospect: Prospect, rule: Rule, place: Id, count: Int) -> Bool {
+  match prospect {
+    :delivered => false
+    :each_of(flights) | :one_of(flights, _) => any flight in flights {
+      flight.id == place and allows(rule, flight, count)
+    }
+    :all_of(journey, flights) => journey == place
+      and flights.size > 0
+      and every flight in flights { allows(rule, flight, count) }
+  }
+}
+
+// Whether it's the right kind of prospect for `scope`, and has only flights that are to be flown.
+pub spec fn fits(prospect: Prospect, scope: Scope, changes: [Change]) -> Bool {
+  match prospect {
+    :delivered => true
+    :each_of(flights) => scope == :flight and are_upcoming(flights, changes)
+    :one_of(flights, _) => scope == :airport and are_upcoming(flights, changes)
+    :all_of(journey, flights) => scope == :journey
+      and any change in changes { change.journey == journey and change.after == flights }
+  }
+}
+
 pub fn find(changes: [Change], legs: [Leg]) -> Prospects {
+  proved require every leg in legs { is_within(leg, changes) }
+  claim every key, prospect in result { fits(prospect, key.0, changes) }
+
   var found = Prospects()
   for change in changes {
     if change.is_finished() {

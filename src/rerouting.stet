@@ -1,19 +1,24 @@
 // The library's entry point: carries prepaid extras onto a changed itinerary.
+part proofs/rerouting
+
 import json { Json }
 import ./accounts {
-  Account, Purchase, Refund, is_first_settlement, is_itemized, is_opening, is_settlement,
-  refunded_so_far,
+  Account, Purchase, Refund, holders, holders_among, is_carried_out, is_first_settlement,
+  is_itemized, is_opening, is_settlement, refunded_so_far,
 }
 import ./fates { Plan }
-import ./itineraries { Journey }
+import ./itineraries { Change, Flight, Journey, has_unique_ids, is_to_fly, lead_to }
 import ./mapping { Leg }
 import ./money { Cents }
 import ./names { Id }
 import ./passes { BoardingPass, is_pass_for }
-import ./planning { Use }
+import ./planning { Use, is_honored, line_up, planned, planned_among }
 import ./problems { Problem }
-import ./prospects
-import ./rules { Rules }
+import ./promises {
+  can_all_be_delivered, delivers, is_true_pass, shows_only_bought, shows_only_honored,
+}
+import ./prospects { Prospect, Prospects, fits, takes }
+import ./rules { Rule, Rules }
 
 // One rerouting of one passenger.
 pub data Request {
@@ -81,26 +86,34 @@ pub fn reroute(request: Request) -> Outcome {
   }
 
   claim if succeeds {
-    every pass in result.boarding_passes {
-      any journey in request.new_itinerary {
-        any flight in journey.flights {
-          not request.flown.has(flight.id)
-            and is_pass_for(pass, journey.id, flight, result.accounts, request.rules)
-        }
-      }
-    }
+    every pass in result.boarding_passes { is_true_pass(pass, request, result.accounts) }
   }
+
+  claim if succeeds { can_all_be_delivered(request, result.accounts) }
 
   changes = itineraries.compare(request.old_itinerary, request.new_itinerary, request.flown)
   legs = mapping.legs(changes)
+  options = prospects.find(changes, legs)
   opened = request.all_accounts()
   check_each_once(opened)
-  plans = planning.plan(opened, prospects.find(changes, legs), request.rules, request.used)
+  plans = planning.plan(opened, options, request.rules, request.used)
   (accounts, refunds) = settle_all(opened, plans)
+  boarding_passes = passes.issue(changes, accounts, request.rules)
+
+  prove every extra: Id {
+    every place: Id {
+      holders(accounts, extra, place) == planned(opened, plans, extra, place)
+    }
+  } by {
+    held_as_planned(opened, plans, accounts, extra, place)
+  }
+
+  proof honored_is_deliverable(request, changes, options, accounts)
+  proof passes_are_true(request, changes, accounts, boarding_passes)
 
   Outcome {
     mapping: legs.map(Replacement.of),
-    boarding_passes: passes.issue(changes, accounts, request.rules),
+    boarding_passes,
     refund_cents: total(refunds),
     refunds,
     accounts,
@@ -134,6 +147,8 @@ fn Request.all_accounts(self) -> List<Account> {
 }
 
 fn settle_all(opened: [Account], plans: [List<Plan>]) -> (List<Account>, List<Refund>) {
+  proved require line_up(opened, plans)
+  claim are_carried_out(opened, plans, result.0)
   claim result.0.size == opened.size and result.1.size == opened.size
   claim every i, account in opened { is_settlement(account, result.0[i], result.1[i]) }
   claim every i, account in opened { is_itemized(account, result.0[i], result.1[i]) }

@@ -1,9 +1,10 @@
 // Gives out the room that the new itinerary has for each extra.
-import ./fates { Fate, Obstacle, Part, Parts, Plan, Reason, whole }
+import ./accounts { Portion, sends_to }
+import ./fates { Fate, Obstacle, Part, Parts, Plan, Reason, go_to, whole }
 import ./itineraries { Flight }
 import ./names { Id }
-import ./prospects { Prospect }
-import ./rules { Rule }
+import ./prospects { Prospect, takes }
+import ./rules { Rule, allows }
 
 // How many portions there are of each extra on each flight or journey.
 pub type Counts = Map<(Id, Id), Int>
@@ -20,8 +21,18 @@ const no_replacement = Obstacle { reason: :no_replacement }
 
 pub fn Room.new(take most: Counts) -> Room { Room { most, booked: Counts() } }
 
+pub spec fn booked(room: Room, extra: Id, place: Id) -> Int {
+  room.booked.get((extra, place)) else 0
+}
+
 // Decides what becomes of one thing that a portion holds.
 pub fn Room.parts(self, prospect: Prospect, seeker: Seeker) -> Parts {
+  claim every place: Id {
+    if go_to(result, place) {
+      takes(prospect, seeker.rule, place, booked(self, seeker.extra, place) + 1)
+    }
+  }
+
   match prospect {
     :delivered => whole(:used)
     :each_of(flights) => @spread_over(flights, seeker)
@@ -31,15 +42,51 @@ pub fn Room.parts(self, prospect: Prospect, seeker: Seeker) -> Parts {
 }
 
 // The parts of a portion that an earlier rerouting split count as one when they meet again.
-pub fn Room.book(edit self, extra: Id, plan: Plan) {
+pub fn Room.book(edit self, portion: Portion, plan: Plan) {
+  claim every extra: Id {
+    every place: Id {
+      booked(self, extra, place)
+        == booked(old self, extra, place)
+          + Int(extra == portion.extra and sends_to(portion, plan, place))
+    }
+  }
+
+  places = destinations(portion, plan)
+  for place in places {
+    invariant every extra: Id {
+      every other: Id {
+        booked(self, extra, other)
+          == booked(old self, extra, other)
+            + Int(extra == portion.extra and places.has(other) and not _rest.has(other))
+      }
+    }
+
+    @booked.get_or_insert((portion.extra, place), 0) += 1
+  }
+}
+
+fn destinations(portion: Portion, plan: Plan) -> Set<Id> {
+  claim every place: Id { result.has(place) == sends_to(portion, plan, place) }
+
   var places = Set<Id>()
-  for _, parts in plan {
-    for part in parts {
+  for on, _ in portion.held {
+    invariant every place: Id {
+      places.has(place) == any done, _ in portion.held {
+        not _rest.has(done) and plan.get(done) is some(parts) and go_to(parts, place)
+      }
+    }
+
+    spec earlier = places
+    for at, part in plan[on] {
+      invariant every place: Id {
+        places.has(place) == (earlier.has(place) or go_to(plan[on][..at], place))
+      }
+
       if part.fate is :transferred(to) { places.add(to) }
     }
   }
 
-  for place in places { @booked.increment((extra, place)) }
+  places
 }
 
 // A flight's extra goes on every flight that replaces it, and its price is divided by flying time.
@@ -81,6 +128,10 @@ fn Room.carry_through(self, journey: Id, flights: [Flight], seeker: Seeker) -> F
 
 // Says why `flight` can't deliver one more of the extra that's booked under `place`.
 fn Room.obstacle(self, flight: Flight, place: Id, seeker: Seeker) -> Obstacle? {
+  claim if result is none {
+    allows(seeker.rule, flight, booked(self, seeker.extra, place) + 1)
+  }
+
   key = (copy seeker.extra, copy place)
   count = (@booked.get(key) else 0) + 1
   reason: Reason = if not seeker.rule.honors(flight, 1) {

@@ -22,7 +22,18 @@ pub Rule is Json
 pub type Rules = Map<Id, Rule>
 
 // Whether the passenger may have `count` of this extra on the flight.
+pub spec fn allows(rule: Rule, flight: Flight, count: Int) -> Bool {
+  any offer in rule.offers {
+    offer.carrier == flight.carrier
+      and (if offer.airports is some(airports) { airports.has(flight.from) })
+      and (if offer.flights is some(ids) { ids.has(flight.id) })
+      and (if offer.limit is some(limit) { count <= limit })
+  }
+}
+
 pub fn Rule.honors(self, flight: Flight, count: Int) -> Bool {
+  claim result == allows(self, flight, count)
+
   @offers.any(offer => offer.covers(flight) and (offer.limit is not some(limit) or count <= limit))
 }
 
