@@ -60,16 +60,29 @@ spec fn has_rest_of(change: Change, journey: Journey, flown: [Id]) -> Bool {
   every flight in journey.flights { flown.has(flight.id) or change.after.has(flight) }
 }
 
+// Whether the change has an old journey's flights, divided into those flown and the rest.
+pub spec fn comes_from(change: Change, itinerary: [Journey], flown: [Id]) -> Bool {
+  change.is_added()
+    or (every flight in change.flown { flown.has(flight.id) }
+      and every flight in change.before { not flown.has(flight.id) }
+      and any journey in itinerary {
+        journey.id == change.journey and journey.flights == change.flown + change.before
+      })
+}
+
 // Returns a Change for each old journey, and then one for each journey that was added. The new
 // itinerary may repeat the flown flights or leave them out.
 pub fn compare(before: [Journey], after: [Journey], flown: [Id]) -> List<Change> {
   claim if succeeds { lead_to(result, after, flown) and has_unique_ids(after) }
+  claim if succeeds {
+    has_unique_ids(before) and every change in result { comes_from(change, before, flown) }
+  }
 
   check_itinerary(before)
   check_itinerary(after)
 
   flown_ids = Set.of(flown)
-  var changes = split_all(before, flown_ids)
+  var changes = split_all(before, flown)
   check_flown(changes.values(), flown)
 
   // A journey that the app merely forgot mustn't be taken as canceled, and refunded.
@@ -83,6 +96,7 @@ pub fn compare(before: [Journey], after: [Journey], flown: [Id]) -> List<Change>
       change.journey == id and every flight in change.after { is_to_fly(after, flown, id, flight) }
     }
 
+    invariant every _, change in changes { comes_from(change, before, flown) }
     invariant every done in after[..at] {
       changes.get(done.id) is some(change) and has_rest_of(change, done, flown)
     }
@@ -96,13 +110,16 @@ pub fn compare(before: [Journey], after: [Journey], flown: [Id]) -> List<Change>
   changes.values()
 }
 
-fn split_all(journeys: [Journey], flown: Set<Id>) -> Map<Id, Change> {
+fn split_all(journeys: [Journey], flown: [Id]) -> Map<Id, Change> {
   claim if succeeds {
-    every id, change in result { change.journey == id and change.after.is_empty() }
+    every id, change in result {
+      change.journey == id and change.after.is_empty() and comes_from(change, journeys, flown)
+    }
   }
 
+  flown_ids = Set.of(flown)
   var changes = Map<Id, Change>()
-  for journey in journeys { changes[journey.id] = split_at_flown(journey, flown) }
+  for journey in journeys { changes[journey.id] = split_at_flown(journey, flown_ids) }
   changes
 }
 
@@ -175,6 +192,14 @@ fn check_itinerary(journeys: [Journey]) {
 }
 
 fn split_at_flown(journey: Journey, flown: Set<Id>) -> Change {
+  claim if succeeds {
+    result.journey == journey.id
+      and result.after.is_empty()
+      and journey.flights == result.flown + result.before
+      and every flight in result.flown { flown.has(flight.id) }
+      and every flight in result.before { not flown.has(flight.id) }
+  }
+
   flights = journey.flights
   next = flights.find_where(flight => not flown.has(flight.id)) else flights.size
   if flights[next..].first_where(flight => flown.has(flight.id)) is some(flight) {

@@ -26,7 +26,36 @@ pub spec fn are_upcoming(flights: [read Flight], changes: [Change]) -> Bool {
 }
 
 pub spec fn is_within(leg: Leg, changes: [Change]) -> Bool {
-  are_upcoming(leg.replacements, changes) and are_upcoming(leg.departures, changes)
+  any change in changes { change.before.has(leg.flight) }
+    and are_upcoming(leg.replacements, changes)
+    and are_upcoming(leg.departures, changes)
+}
+
+// Whether the new itinerary has this flight's id, and only on the same route.
+pub spec fn is_kept(flight: Flight, changes: [Change]) -> Bool {
+  any change in changes { change.after.any(each => each.id == flight.id) }
+    and every change in changes {
+      every each in change.after {
+        if each.id == flight.id { each.from == flight.from and each.to == flight.to }
+      }
+    }
+}
+
+pub spec fn are_just(flights: [read Flight], id: Id) -> Bool {
+  flights.size == 1 and flights[0].id == id
+}
+
+pub spec fn is_sound(leg: Leg, changes: [Change]) -> Bool {
+  is_within(leg, changes)
+    and if is_kept(leg.flight, changes) {
+      are_just(leg.replacements, leg.flight.id) and are_just(leg.departures, leg.flight.id)
+    }
+}
+
+spec fn is_part_of(leg: Leg, change: Change) -> Bool {
+  change.before.has(leg.flight)
+    and are_among(leg.replacements, change.after)
+    and are_among(leg.departures, change.after)
 }
 
 spec fn are_among(flights: [read Flight], all: [Flight]) -> Bool {
@@ -35,15 +64,15 @@ spec fn are_among(flights: [read Flight], all: [Flight]) -> Bool {
 
 // Returns a Leg for each old flight that wasn't flown, in order.
 pub fn legs(changes: [Change]) -> List<Leg> {
-  claim every leg in result { is_within(leg, changes) }
+  claim every leg in result { is_sound(leg, changes) }
 
   upcoming = upcoming_flights(changes)
   var found = List<Leg>()
   for change in changes {
-    invariant every leg in found { is_within(leg, changes) }
+    invariant every leg in found { is_sound(leg, changes) }
 
     for leg in take legs_within(change) {
-      invariant every each in found { is_within(each, changes) }
+      invariant every each in found { is_sound(each, changes) }
 
       // A flight that's kept replaces itself, even out of order or in another journey.
       same: read Flight? = upcoming.get(leg.flight.id)
@@ -59,8 +88,12 @@ pub fn legs(changes: [Change]) -> List<Leg> {
 }
 
 fn upcoming_flights(changes: [Change]) -> Map<Id, read Flight> {
-  claim every _, flight in result {
-    any change in changes { change.after.has(flight) }
+  claim every id, flight in result {
+    flight.id == id and any change in changes { change.after.has(flight) }
+  }
+
+  claim every change in changes {
+    every flight in change.after { result.has(flight.id) }
   }
 
   var upcoming = Map<Id, read Flight>()
@@ -72,9 +105,7 @@ fn upcoming_flights(changes: [Change]) -> Map<Id, read Flight> {
 }
 
 fn legs_within(change: Change) -> List<Leg> {
-  claim every leg in result {
-    are_among(leg.replacements, change.after) and are_among(leg.departures, change.after)
-  }
+  claim every leg in result { is_part_of(leg, change) }
 
   var found = List<Leg>()
   for stretch in stretches(change) { found.append(stretch.legs(change)) }
@@ -172,9 +203,7 @@ fn stops(span: Span, flights: [Flight]) -> List<Stop> {
 // side with fewer flights, the shortest is paired with all that are left over.
 fn Stretch.legs(self, change: Change) -> List<Leg> {
   from change
-  claim every leg in result {
-    are_among(leg.replacements, change.after) and are_among(leg.departures, change.after)
-  }
+  claim every leg in result { is_part_of(leg, change) }
 
   before = @before.of(change.before)
   after = @after.of(change.after)

@@ -1,10 +1,12 @@
 // The terms in which `reroute` states what a passenger can rely on. None of this runs.
 import ./accounts { Account, holders }
-import ./itineraries { Flight, Journey }
+import ./itineraries { Flight, Journey, is_to_fly }
+import ./mapping { are_just }
 import ./names { Id }
 import ./passes { BoardingPass, is_pass_for, shown }
-import ./rerouting { Request }
-import ./rules { Rule, allows }
+import ./prospects { Prospect, Prospects }
+import ./rerouting { Replacement, Request }
+import ./rules { Rule, Scope, allows }
 
 // Whether each extra that's still held is on a flight or a journey that's still to be flown, and
 // the carriers there honor that many of it.
@@ -58,4 +60,65 @@ pub spec fn shows_only_bought(pass: BoardingPass, accounts: [Account]) -> Bool {
     shown(pass.extras, extra)
       <= accounts.sum(account => account.portions.count(portion => portion.extra == extra))
   }
+}
+
+// Whether the prospects agree with the request, and with the mapping that's returned. This leaves
+// open which flights replace one that isn't kept.
+pub spec fn are_true(options: Prospects, request: Request, mapping: [Replacement]) -> Bool {
+  every key, prospect in options { is_true_prospect(prospect, key.0, key.1, request, mapping) }
+}
+
+pub spec fn is_true_prospect(
+  prospect: Prospect,
+  scope: Scope,
+  on: Id,
+  request: Request,
+  mapping: [Replacement],
+) -> Bool {
+  (prospect is :delivered) == was_flown(request, scope, on) and match prospect {
+    :delivered => true
+    :each_of(flights) => scope == :flight
+      and (if is_still_flown(request, on) { are_just(flights, on) })
+      and any each in mapping {
+        each.flight == on and each.replaced_by == flights.map(flight => flight.id)
+      }
+    :one_of(flights, _) => scope == :airport
+      and if is_still_flown(request, on) { are_just(flights, on) }
+    :all_of(journey, flights) => scope == :journey and journey == on and every flight: Flight {
+      flights.has(flight) == is_to_fly(request.new_itinerary, request.flown, on, flight)
+    }
+  }
+}
+
+// A journey is flown once neither itinerary has any of it left.
+pub spec fn was_flown(request: Request, scope: Scope, on: Id) -> Bool {
+  if scope != :journey { return request.flown.has(on) }
+  is_all_flown(request.old_itinerary, request.flown, on)
+    and is_all_flown(request.new_itinerary, request.flown, on)
+}
+
+pub spec fn is_all_flown(itinerary: [Journey], flown: [Id], id: Id) -> Bool {
+  every journey in itinerary {
+    if journey.id == id {
+      every flight in journey.flights { flown.has(flight.id) }
+    }
+  }
+}
+
+// Whether both itineraries have this flight, on the same route.
+pub spec fn is_still_flown(request: Request, id: Id) -> Bool {
+  any before: Flight {
+    any after: Flight {
+      has_flight(request.old_itinerary, before)
+        and has_flight(request.new_itinerary, after)
+        and before.id == id
+        and after.id == id
+        and before.from == after.from
+        and before.to == after.to
+    }
+  }
+}
+
+pub spec fn has_flight(itinerary: [Journey], flight: Flight) -> Bool {
+  any journey in itinerary { journey.flights.has(flight) }
 }

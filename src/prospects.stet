@@ -41,9 +41,36 @@ pub spec fn fits(prospect: Prospect, scope: Scope, changes: [Change]) -> Bool {
   }
 }
 
+pub spec fn is_drawn_from(
+  prospect: Prospect,
+  scope: Scope,
+  on: Id,
+  changes: [Change],
+  legs: [Leg],
+) -> Bool {
+  match prospect {
+    :delivered => any change in changes {
+      if scope == :journey {
+        change.journey == on and change.is_finished()
+      } else {
+        change.flown.any(flight => flight.id == on)
+      }
+    }
+    :each_of(flights) => any leg in legs { leg.flight.id == on and leg.replacements == flights }
+    :one_of(flights, _) => any leg in legs { leg.flight.id == on and leg.departures == flights }
+    :all_of(journey, flights) => journey == on and any change in changes {
+      change.journey == on
+        and change.after == flights
+        and not change.is_finished()
+        and not change.is_added()
+    }
+  }
+}
+
 pub fn find(changes: [Change], legs: [Leg]) -> Prospects {
   proved require every leg in legs { is_within(leg, changes) }
   claim every key, prospect in result { fits(prospect, key.0, changes) }
+  claim every key, prospect in result { is_drawn_from(prospect, key.0, key.1, changes, legs) }
 
   var found = Prospects()
   for change in changes {

@@ -7,18 +7,19 @@ import ./accounts {
   is_itemized, is_opening, is_settlement, refunded_so_far,
 }
 import ./fates { Plan }
-import ./itineraries { Change, Flight, Journey, has_unique_ids, is_to_fly, lead_to }
-import ./mapping { Leg }
+import ./itineraries { Change, Flight, Journey, comes_from, has_unique_ids, is_to_fly, lead_to }
+import ./mapping { Leg, is_kept, is_sound }
 import ./money { Cents }
 import ./names { Id }
 import ./passes { BoardingPass, is_pass_for }
 import ./planning { Use, is_honored, line_up, planned, planned_among }
 import ./problems { Problem }
 import ./promises {
-  can_all_be_delivered, delivers, is_true_pass, shows_only_bought, shows_only_honored,
+  are_true, can_all_be_delivered, delivers, has_flight, is_all_flown, is_still_flown,
+  is_true_prospect, was_flown, is_true_pass, shows_only_bought, shows_only_honored,
 }
-import ./prospects { Prospect, Prospects, fits, takes }
-import ./rules { Rule, Rules }
+import ./prospects { Prospect, Prospects, fits, is_drawn_from, takes }
+import ./rules { Rule, Rules, Scope }
 
 // One rerouting of one passenger.
 pub data Request {
@@ -91,6 +92,13 @@ pub fn reroute(request: Request) -> Outcome {
 
   claim if succeeds { can_all_be_delivered(request, result.accounts) }
 
+  // A flight that's kept replaces itself, and only what was flown counts as delivered.
+  claim if succeeds {
+    compared = itineraries.compare(request.old_itinerary, request.new_itinerary, request.flown)
+    found = prospects.find(compared, mapping.legs(compared))
+    are_true(found, request, result.mapping)
+  }
+
   changes = itineraries.compare(request.old_itinerary, request.new_itinerary, request.flown)
   legs = mapping.legs(changes)
   options = prospects.find(changes, legs)
@@ -111,8 +119,15 @@ pub fn reroute(request: Request) -> Outcome {
   proof honored_is_deliverable(request, changes, options, accounts)
   proof passes_are_true(request, changes, accounts, boarding_passes)
 
+  replacements = legs.map(Replacement.of)
+  prove every key, prospect in options {
+    is_true_prospect(prospect, key.0, key.1, request, replacements)
+  } by {
+    prospect_is_true(request, changes, legs, replacements, prospect, key.0, key.1)
+  }
+
   Outcome {
-    mapping: legs.map(Replacement.of),
+    mapping: replacements,
     boarding_passes,
     refund_cents: total(refunds),
     refunds,

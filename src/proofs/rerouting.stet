@@ -128,3 +128,71 @@ proof fn passes_are_true(
     pass_is_honored(request, settled, pass, journey, flight)
   }
 }
+
+spec fn are_compared(request: Request, changes: [Change]) -> Bool {
+  has_unique_ids(request.old_itinerary)
+    and has_unique_ids(request.new_itinerary)
+    and lead_to(changes, request.new_itinerary, request.flown)
+    and every change in changes { comes_from(change, request.old_itinerary, request.flown) }
+}
+
+proof fn prospect_is_true(
+  request: Request,
+  changes: [Change],
+  legs: [Leg],
+  listed: [Replacement],
+  prospect: Prospect,
+  scope: Scope,
+  on: Id,
+) {
+  require are_compared(request, changes), every leg in legs { is_sound(leg, changes) }
+  require listed.size == legs.size,
+    every i, leg in legs {
+      listed[i].flight == leg.flight.id
+        and listed[i].replaced_by == leg.replacements.map(flight => flight.id)
+    }
+
+  require fits(prospect, scope, changes), is_drawn_from(prospect, scope, on, changes, legs)
+  claim is_true_prospect(prospect, scope, on, request, listed)
+
+  prove every change in changes {
+    if not change.is_added() {
+      change.is_finished() == was_flown(request, :journey, change.journey)
+    }
+  } by {
+    finished_is_flown(request, changes, change)
+  }
+
+  prove every leg in legs {
+    not request.flown.has(leg.flight.id)
+      and if is_still_flown(request, leg.flight.id) { is_kept(leg.flight, changes) }
+  } by {
+    still_flown_is_kept(request, changes, leg.flight)
+  }
+}
+
+proof fn finished_is_flown(request: Request, changes: [Change], change: Change) {
+  require are_compared(request, changes), changes.has(change), not change.is_added()
+  claim change.is_finished() == was_flown(request, :journey, change.journey)
+
+  if change.before.first() is some(next) {
+    prove (change.flown + change.before)[change.flown.size] == next
+  }
+
+  if change.after.first() is some(next) {
+    prove is_to_fly(request.new_itinerary, request.flown, change.journey, next)
+  }
+
+  prove change.before.is_empty()
+    == is_all_flown(request.old_itinerary, request.flown, change.journey)
+  prove change.after.is_empty()
+    == is_all_flown(request.new_itinerary, request.flown, change.journey)
+}
+
+proof fn still_flown_is_kept(request: Request, changes: [Change], flight: Flight) {
+  require are_compared(request, changes), any change in changes { change.before.has(flight) }
+  claim not request.flown.has(flight.id)
+  claim if is_still_flown(request, flight.id) { is_kept(flight, changes) }
+
+  prove has_flight(request.old_itinerary, flight)
+}
