@@ -1,6 +1,6 @@
 // What the passenger paid for, and what has become of each cent.
 import json { Json }
-import ./fates { Part, Plan, Reason, go_to }
+import ./fates { Part, Plan, Reason, are_unused, are_used, go_to, uses_up, uses_whole }
 import ./money { Cents, is_share }
 import ./names { Id }
 
@@ -193,6 +193,7 @@ pub fn Account.settle(self, plans: [Plan]) -> (Account, Refund) {
       == @portions[..at].sum(each => each.refunded_cents) + lines.sum(line => line.cents)
     invariant portions.size == at
     invariant every i in 0..at { holds_as_planned(@portions[i], plans[i], portions[i]) }
+    invariant every i in 0..at { uses_as_planned(@portions[i], plans[i], portions[i]) }
     invariant are_listed_from(index.starts, @portions, portions, lines)
 
     (settled, refunded) = portion.settle(plans[at])
@@ -287,6 +288,7 @@ pub spec fn is_carried_out(before: Account, plans: [Plan], after: Account) -> Bo
     and after.portions.size == before.portions.size
     and every i, portion in before.portions {
       holds_as_planned(portion, plans[i], after.portions[i])
+        and uses_as_planned(portion, plans[i], after.portions[i])
     }
 }
 
@@ -295,8 +297,19 @@ pub spec fn holds_as_planned(before: Portion, plan: Plan, after: Portion) -> Boo
     and every place: Id { after.held.has(place) == sends_to(before, plan, place) }
 }
 
+pub spec fn uses_as_planned(before: Portion, plan: Plan, after: Portion) -> Bool {
+  if uses_whole(plan) {
+    after.used_cents == before.used_cents + used_by(plan, before.held.entry_list())
+  }
+}
+
+pub spec fn used_by(plan: Plan, held: [MapEntry<Id, Cents>]) -> Int {
+  held.sum(each => if uses_up(plan, each.key) { each.value } else { 0 })
+}
+
 fn Portion.settle(self, plan: Plan) -> (Portion, List<RefundLine>) {
   claim holds_as_planned(self, plan, result.0)
+  claim uses_as_planned(self, plan, result.0)
   claim follows(self, result.0)
   claim are_lines_of(self, result.0, result.1)
 
@@ -311,11 +324,18 @@ fn Portion.settle(self, plan: Plan) -> (Portion, List<RefundLine>) {
       }
     }
 
+    invariant if uses_whole(plan) {
+      used_cents == @used_cents + used_by(plan, @held.entry_list()[..position])
+    }
+
     was_on = @held.key_at(position)
     parts = plan.get(was_on) else panic("a plan covers all that its portion holds")
     shares = money.split(total, parts.map(part => part.weight))
     spec earlier = held
+    spec used_earlier = used_cents
     for at, cents in shares {
+      invariant if are_used(parts) { used_cents == used_earlier + shares[..at].sum() }
+      invariant if are_unused(parts) { used_cents == used_earlier }
       invariant every place: Id {
         held.has(place) == (earlier.has(place) or go_to(parts[..at], place))
       }

@@ -30,3 +30,19 @@ pub fn whole(take fate: Fate) -> Parts { [Part { weight: 1, fate }] }
 pub spec fn go_to(parts: [Part], place: Id) -> Bool {
   any part in parts { part.fate is :transferred(to) and to == place }
 }
+
+pub spec fn are_used(parts: [Part]) -> Bool {
+  every part in parts { part.fate is :used }
+}
+
+pub spec fn are_unused(parts: [Part]) -> Bool {
+  every part in parts { part.fate is not :used }
+}
+
+// Whether the plan marks all that's held on an old flight or journey as used.
+pub spec fn uses_up(plan: Plan, on: Id) -> Bool { plan.get(on) is some(parts) and are_used(parts) }
+
+// Whether the plan uses each thing whole, or not at all.
+pub spec fn uses_whole(plan: Plan) -> Bool {
+  every _, parts in plan { are_used(parts) or are_unused(parts) }
+}

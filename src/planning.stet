@@ -2,7 +2,7 @@
 part proofs/planning
 
 import ./accounts { Account, Portion, count_held, sends_to }
-import ./fates { Plan, go_to, whole }
+import ./fates { Plan, are_used, go_to, uses_up, uses_whole, whole }
 import ./names { Id }
 import ./problems { Problem }
 import ./prospects { Prospects, takes }
@@ -14,47 +14,6 @@ import ./rules { Rules }
 pub data Use { purchase: Id, extra: Id, on: Id }
 
 type Position = (Size, Size)  // Of an account, and of a portion in it.
-
-// Whether there's a plan for each portion.
-pub spec fn line_up(accounts: [Account], plans: [List<Plan>]) -> Bool {
-  plans.size == accounts.size
-    and every a, account in accounts { plans[a].size == account.portions.size }
-}
-
-// How many portions of an extra the plans put on a new flight or journey.
-pub spec fn planned(accounts: [Account], plans: [List<Plan>], extra: Id, place: Id) -> Int {
-  range_list(0, accounts.size).sum(a => planned_at(accounts, plans, a, extra, place))
-}
-
-spec fn planned_at(accounts: [Account], plans: [List<Plan>], a: Int, extra: Id, place: Id) -> Int {
-  account = accounts.get(a) else return 0
-  row = plans.get(a) else return 0
-  planned_among(account.portions, row, extra, place)
-}
-
-pub spec fn planned_among(portions: [Portion], plans: [Plan], extra: Id, place: Id) -> Int {
-  range_list(0, portions.size).count(p => is_sent(portions, plans, p, extra, place))
-}
-
-spec fn is_sent(portions: [Portion], plans: [Plan], p: Int, extra: Id, place: Id) -> Bool {
-  portion = portions.get(p) else return false
-  plan = plans.get(p) else return false
-  portion.extra == extra and sends_to(portion, plan, place)
-}
-
-// Whether `count` of an extra can be delivered on a new flight or journey.
-pub spec fn is_honored(
-  prospects: Prospects,
-  rules: Rules,
-  extra: Id,
-  place: Id,
-  count: Int,
-) -> Bool {
-  count == 0
-    or (rules.get(extra) is some(rule) and any key, prospect in prospects {
-      key.0 == rule.per and takes(prospect, rule, place, count)
-    })
-}
 
 // Returns a Plan for each portion of each account.
 pub fn plan(
@@ -69,6 +28,13 @@ pub fn plan(
       every place: Id {
         is_honored(prospects, rules, extra, place, planned(accounts, result, extra, place))
       }
+    }
+  }
+
+  // `marks` stands for the holdings that the reports of use were matched with.
+  claim if succeeds {
+    any marks: List<List<Plan>> {
+      match_reports(marks, accounts, used) and all_extend(result, marks, accounts, prospects, rules)
     }
   }
 
@@ -97,6 +63,15 @@ pub fn plan(
     }
 
     invariant is_all_honored(room, prospects, rules)
+    invariant every each in order[..done] {
+      extends(
+        plans[each.0][each.1],
+        uses[each.0][each.1],
+        accounts[each.0].portions[each.1],
+        prospects,
+        rules,
+      )
+    }
 
     spec earlier = plans
     portion = accounts[account_at].portions[portion_at]
@@ -104,15 +79,8 @@ pub fn plan(
     proof one_plan_changes(accounts, earlier, plans, account_at, portion_at)
   }
 
+  prove all_extend(plans, uses, accounts, prospects, rules)
   plans
-}
-
-spec fn is_all_honored(room: Room, prospects: Prospects, rules: Rules) -> Bool {
-  every extra: Id {
-    every place: Id {
-      is_honored(prospects, rules, extra, place, booked(room, extra, place))
-    }
-  }
 }
 
 // Plans what the portion holds and wasn't reported as used, and books the room that it takes.
@@ -123,7 +91,8 @@ fn complete(
   prospects: Prospects,
   rules: Rules,
 ) {
-  proved require has_only_uses(plan)
+  proved require has_only_uses(plan), is_known(portion, prospects, rules)
+  claim extends(plan, old plan, portion, prospects, rules)
   claim if is_all_honored(old room, prospects, rules) { is_all_honored(room, prospects, rules) }
   claim every extra: Id {
     every place: Id {
@@ -142,34 +111,23 @@ fn complete(
       }
     }
 
+    invariant uses_whole(plan)
+    invariant every each, _ in portion.held {
+      if _rest.has(each) {
+        identical(plan.get(each), (old plan).get(each))
+      } else {
+        plan.has(each)
+          and uses_up(plan, each)
+            == ((old plan).has(each) or prospects[(rules[portion.extra].per, each)] is :delivered)
+      }
+    }
+
     if plan.has(on) { continue }
     rule = rules[portion.extra]
     plan[on] = room.parts(prospects[(rule.per, on)], Seeker { extra: portion.extra, rule })
   }
 
   room.book(portion, plan)
-}
-
-spec fn are_only_uses(plans: [List<Plan>]) -> Bool {
-  every row in plans {
-    every plan in row { has_only_uses(plan) }
-  }
-}
-
-spec fn has_only_uses(plan: Plan) -> Bool {
-  every _, parts in plan {
-    every part in parts { part.fate is :used }
-  }
-}
-
-// Whether `order` has no position twice, and none that's out of range.
-spec fn is_order_of(order: [Position], accounts: [Account]) -> Bool {
-  every position in order {
-    position.0 < accounts.size and position.1 < accounts[position.0].portions.size
-  }
-    and every i in 0..order.size {
-      every j in 0..i { order[i] != order[j] }
-    }
 }
 
 // A visit that has to move only gets the room that's left by those which were bought there.
@@ -180,6 +138,7 @@ fn movers_last(
   rules: Rules,
 ) -> List<Position> {
   claim if is_order_of(old order, accounts) { is_order_of(result, accounts) }
+  claim if covers(old order, accounts) { covers(result, accounts) }
 
   order.sort_by_int(((account_at, portion_at)) => {
     Int(changes_airport(accounts[account_at].portions[portion_at], prospects, rules))
@@ -190,6 +149,12 @@ fn movers_last(
 
 // All that's held needs a rule and a place in the old itinerary, even if it's reported as used.
 fn check_held(accounts: [Account], prospects: Prospects, rules: Rules) {
+  claim if succeeds {
+    every account in accounts {
+      every portion in account.portions { is_known(portion, prospects, rules) }
+    }
+  }
+
   for account in accounts {
     for portion in account.portions {
       for on, _ in portion.held {
@@ -204,20 +169,29 @@ fn check_held(accounts: [Account], prospects: Prospects, rules: Rules) {
 
 // Returns plans that cover only what the app reports as used.
 fn plan_uses(accounts: [Account], order: [Position], used: [Use]) -> List<List<Plan>> {
-  claim if succeeds { line_up(accounts, result) }
-  claim if succeeds { are_only_uses(result) }
+  claim if succeeds {
+    are_only_uses(result) and match_reports(result, accounts, used)
+  }
 
   var unmatched = Map<Use, Int>()
   for use in used { unmatched.increment(use) }
 
   var plans = accounts.map(account => List.filled(account.portions.size, Plan()))
   for (account_at, portion_at) in order {
-    invariant are_only_uses(plans)
+    invariant are_only_uses(plans) and are_reported(plans, accounts, used)
+    invariant every each, _ in unmatched { used.has(each) }
+    invariant every each in used {
+      unmatched.get(each) is some(count) and (count > 0 or is_marked(plans, accounts, each))
+    }
 
     account = accounts[account_at]
     portion = account.portions[portion_at]
     for on, _ in portion.held {
-      invariant are_only_uses(plans)
+      invariant are_only_uses(plans) and are_reported(plans, accounts, used)
+      invariant every each, _ in unmatched { used.has(each) }
+      invariant every each in used {
+        unmatched.get(each) is some(count) and (count > 0 or is_marked(plans, accounts, each))
+      }
 
       use = Use { purchase: account.purchase, extra: portion.extra, on }
       if edit unmatched.get(use) is some(left) and left > 0 {
@@ -237,14 +211,16 @@ fn plan_uses(accounts: [Account], order: [Position], used: [Use]) -> List<List<P
 // If there's room for only some, the cheapest stay and the dearest are refunded. Otherwise a
 // passenger who is left with one bag could be paying a second bag's price for it.
 fn cheapest_first(accounts: [Account]) -> List<Position> {
-  claim is_order_of(result, accounts)
+  claim is_order_of(result, accounts) and covers(result, accounts)
 
   var positions = List<Position>()
   for account_at, account in accounts {
     invariant is_order_of(positions, accounts) and every each in positions { each.0 < account_at }
+    invariant covers(positions, accounts[..account_at])
 
     for portion_at in 0..account.portions.size {
-      invariant is_order_of(positions, accounts)
+      invariant is_order_of(positions, accounts) and covers(positions, accounts[..account_at])
+      invariant every p in 0..portion_at { has_position(positions, account_at, p) }
       invariant every each in positions {
         each.0 < account_at or (each.0 == account_at and each.1 < portion_at)
       }

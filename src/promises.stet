@@ -1,9 +1,10 @@
 // The terms in which `reroute` states what a passenger can rely on. None of this runs.
-import ./accounts { Account, holders }
+import ./accounts { Account, Portion, holders }
 import ./itineraries { Flight, Journey, is_to_fly }
 import ./mapping { are_just }
 import ./names { Id }
 import ./passes { BoardingPass, is_pass_for, shown }
+import ./planning { Use, is_reported }
 import ./prospects { Prospect, Prospects }
 import ./rerouting { Replacement, Request }
 import ./rules { Rule, Scope, allows }
@@ -121,4 +122,51 @@ pub spec fn is_still_flown(request: Request, id: Id) -> Bool {
 
 pub spec fn has_flight(itinerary: [Journey], flight: Flight) -> Bool {
   any journey in itinerary { journey.flights.has(flight) }
+}
+
+// Whether all that was flown is now used, and nothing else is, unless it was reported.
+pub spec fn is_used_rightly(
+  request: Request,
+  purchase: Id,
+  before: Portion,
+  after: Portion,
+) -> Bool {
+  held = before.held.entry_list()
+  flown = held.sum(each => if is_over(request, before.extra, each.key) { each.value } else { 0 })
+  flown_or_reported = held.sum(each => if may_be_used(request, purchase, before.extra, each.key) {
+    each.value
+  } else {
+    0
+  })
+
+  flown <= after.used_cents - before.used_cents <= flown_or_reported
+}
+
+pub spec fn is_over(request: Request, extra: Id, on: Id) -> Bool {
+  request.rules.get(extra) is some(rule) and was_flown(request, rule.per, on)
+}
+
+pub spec fn may_be_used(request: Request, purchase: Id, extra: Id, on: Id) -> Bool {
+  is_over(request, extra, on) or is_reported(request.used, purchase, extra, on)
+}
+
+// Whether an item that matches the report now has that much more used.
+pub spec fn is_recorded(use: Use, before: [Account], after: [Account]) -> Bool {
+  any a, account in before {
+    account.purchase == use.purchase and any p, portion in account.portions {
+      portion.extra == use.extra
+        and portion.held.get(use.on) is some(cents)
+        and after.get(a)?.portions.get(p) is some(later)
+        and later.used_cents >= portion.used_cents + cents
+    }
+  }
+}
+
+pub spec fn are_used_rightly(request: Request, before: [Account], after: [Account]) -> Bool {
+  every use in request.used { is_recorded(use, before, after) } and every a, account in before {
+    every p, portion in account.portions {
+      after.get(a)?.portions.get(p) is some(later)
+        and is_used_rightly(request, account.purchase, portion, later)
+    }
+  }
 }

@@ -3,20 +3,23 @@ part proofs/rerouting
 
 import json { Json }
 import ./accounts {
-  Account, Purchase, Refund, holders, holders_among, is_carried_out, is_first_settlement,
-  is_itemized, is_opening, is_settlement, refunded_so_far,
+  Account, Portion, Purchase, Refund, used_by, uses_as_planned, holders, holders_among,
+  is_carried_out, is_first_settlement, is_itemized, is_opening, is_settlement, refunded_so_far,
 }
-import ./fates { Plan }
+import ./fates { Plan, uses_up }
 import ./itineraries { Change, Flight, Journey, comes_from, has_unique_ids, is_to_fly, lead_to }
 import ./mapping { Leg, is_kept, is_sound }
 import ./money { Cents }
 import ./names { Id }
 import ./passes { BoardingPass, is_pass_for }
-import ./planning { Use, is_honored, line_up, planned, planned_among }
+import ./planning {
+  Use, all_extend, extends, is_honored, is_reported, line_up, match_reports, planned, planned_among,
+}
 import ./problems { Problem }
 import ./promises {
-  are_true, can_all_be_delivered, delivers, has_flight, is_all_flown, is_still_flown,
-  is_true_prospect, was_flown, is_true_pass, shows_only_bought, shows_only_honored,
+  are_true, are_used_rightly, is_over, is_recorded, is_used_rightly, may_be_used,
+  can_all_be_delivered, delivers, has_flight, is_all_flown, is_still_flown, is_true_prospect,
+  was_flown, is_true_pass, shows_only_bought, shows_only_honored,
 }
 import ./prospects { Prospect, Prospects, fits, is_drawn_from, takes }
 import ./rules { Rule, Rules, Scope }
@@ -92,6 +95,11 @@ pub fn reroute(request: Request) -> Outcome {
 
   claim if succeeds { can_all_be_delivered(request, result.accounts) }
 
+  // Cents are marked as used for a flight that was flown or a use that was reported, and only so.
+  claim if succeeds {
+    are_used_rightly(request, request.all_accounts(), result.accounts)
+  }
+
   // A flight that's kept replaces itself, and only what was flown counts as delivered.
   claim if succeeds {
     compared = itineraries.compare(request.old_itinerary, request.new_itinerary, request.flown)
@@ -124,6 +132,15 @@ pub fn reroute(request: Request) -> Outcome {
     is_true_prospect(prospect, key.0, key.1, request, replacements)
   } by {
     prospect_is_true(request, changes, legs, replacements, prospect, key.0, key.1)
+  }
+
+  prove every marks: List<List<Plan>> {
+    if match_reports(marks, opened, request.used)
+        and all_extend(plans, marks, opened, options, request.rules) {
+      are_used_rightly(request, opened, accounts)
+    }
+  } by {
+    uses_are_right(request, options, replacements, opened, marks, plans, accounts)
   }
 
   Outcome {

@@ -1,6 +1,6 @@
 // Gives out the room that the new itinerary has for each extra.
 import ./accounts { Portion, sends_to }
-import ./fates { Fate, Obstacle, Part, Parts, Plan, Reason, go_to, whole }
+import ./fates { Fate, Obstacle, Part, Parts, Plan, Reason, are_unused, are_used, go_to, whole }
 import ./itineraries { Flight }
 import ./names { Id }
 import ./prospects { Prospect, takes }
@@ -27,6 +27,7 @@ pub spec fn booked(room: Room, extra: Id, place: Id) -> Int {
 
 // Decides what becomes of one thing that a portion holds.
 pub fn Room.parts(self, prospect: Prospect, seeker: Seeker) -> Parts {
+  claim if prospect is :delivered { are_used(result) } else { are_unused(result) }
   claim every place: Id {
     if go_to(result, place) {
       takes(prospect, seeker.rule, place, booked(self, seeker.extra, place) + 1)

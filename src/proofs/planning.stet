@@ -1,5 +1,150 @@
-// Lemmas about how the plans change as they're filled in.
+// The terms in which planning.stet's claims are stated, and the lemmas that they need.
 part of planning
+
+// Whether there's a plan for each portion.
+pub spec fn line_up(accounts: [Account], plans: [List<Plan>]) -> Bool {
+  plans.size == accounts.size
+    and every a, account in accounts { plans[a].size == account.portions.size }
+}
+
+// How many portions of an extra the plans put on a new flight or journey.
+pub spec fn planned(accounts: [Account], plans: [List<Plan>], extra: Id, place: Id) -> Int {
+  range_list(0, accounts.size).sum(a => planned_at(accounts, plans, a, extra, place))
+}
+
+spec fn planned_at(accounts: [Account], plans: [List<Plan>], a: Int, extra: Id, place: Id) -> Int {
+  account = accounts.get(a) else return 0
+  row = plans.get(a) else return 0
+  planned_among(account.portions, row, extra, place)
+}
+
+pub spec fn planned_among(portions: [Portion], plans: [Plan], extra: Id, place: Id) -> Int {
+  range_list(0, portions.size).count(p => is_sent(portions, plans, p, extra, place))
+}
+
+spec fn is_sent(portions: [Portion], plans: [Plan], p: Int, extra: Id, place: Id) -> Bool {
+  portion = portions.get(p) else return false
+  plan = plans.get(p) else return false
+  portion.extra == extra and sends_to(portion, plan, place)
+}
+
+// Whether `count` of an extra can be delivered on a new flight or journey.
+pub spec fn is_honored(
+  prospects: Prospects,
+  rules: Rules,
+  extra: Id,
+  place: Id,
+  count: Int,
+) -> Bool {
+  count == 0
+    or (rules.get(extra) is some(rule) and any key, prospect in prospects {
+      key.0 == rule.per and takes(prospect, rule, place, count)
+    })
+}
+
+spec fn is_all_honored(room: Room, prospects: Prospects, rules: Rules) -> Bool {
+  every extra: Id {
+    every place: Id {
+      is_honored(prospects, rules, extra, place, booked(room, extra, place))
+    }
+  }
+}
+
+spec fn are_only_uses(plans: [List<Plan>]) -> Bool {
+  every row in plans {
+    every plan in row { has_only_uses(plan) }
+  }
+}
+
+spec fn has_only_uses(plan: Plan) -> Bool {
+  every _, parts in plan { are_used(parts) }
+}
+
+// Whether `order` has no position twice, and none that's out of range.
+spec fn is_order_of(order: [Position], accounts: [Account]) -> Bool {
+  every position in order {
+    position.0 < accounts.size and position.1 < accounts[position.0].portions.size
+  }
+    and every i in 0..order.size {
+      every j in 0..i { order[i] != order[j] }
+    }
+}
+
+pub spec fn is_reported(used: [Use], purchase: Id, extra: Id, on: Id) -> Bool {
+  any use in used {
+    use.purchase == purchase and use.extra == extra and use.on == on
+  }
+}
+
+// Whether the plan uses up what was flown, and otherwise only what `marked` already did.
+pub spec fn extends(
+  plan: Plan,
+  marked: Plan,
+  portion: Portion,
+  prospects: Prospects,
+  rules: Rules,
+) -> Bool {
+  uses_whole(plan) and every on, _ in portion.held {
+    plan.has(on)
+      and rules.get(portion.extra) is some(rule)
+      and prospects.get((rule.per, on)) is some(prospect)
+      and uses_up(plan, on) == (marked.has(on) or prospect is :delivered)
+  }
+}
+
+// Whether `marks` has only what was reported, and something for each report.
+pub spec fn match_reports(marks: [List<Plan>], accounts: [Account], used: [Use]) -> Bool {
+  are_reported(marks, accounts, used) and every use in used { is_marked(marks, accounts, use) }
+}
+
+spec fn are_reported(marks: [List<Plan>], accounts: [Account], used: [Use]) -> Bool {
+  line_up(accounts, marks) and every a, account in accounts {
+    every p, portion in account.portions {
+      every on, _ in marks[a][p] {
+        portion.held.has(on) and is_reported(used, account.purchase, portion.extra, on)
+      }
+    }
+  }
+}
+
+spec fn is_marked(marks: [List<Plan>], accounts: [Account], use: Use) -> Bool {
+  line_up(accounts, marks) and any a, account in accounts {
+    account.purchase == use.purchase and any p, portion in account.portions {
+      portion.extra == use.extra and marks[a][p].has(use.on)
+    }
+  }
+}
+
+pub spec fn all_extend(
+  plans: [List<Plan>],
+  marks: [List<Plan>],
+  accounts: [Account],
+  prospects: Prospects,
+  rules: Rules,
+) -> Bool {
+  line_up(accounts, plans) and line_up(accounts, marks) and every a, account in accounts {
+    every p, portion in account.portions {
+      extends(plans[a][p], marks[a][p], portion, prospects, rules)
+    }
+  }
+}
+
+// Whether each portion's position is in `order`.
+spec fn covers(order: [Position], accounts: [Account]) -> Bool {
+  every a, account in accounts {
+    every p in 0..account.portions.size { has_position(order, a, p) }
+  }
+}
+
+spec fn has_position(order: [Position], a: Int, p: Int) -> Bool {
+  any each in order { each.0 == a and each.1 == p }
+}
+
+spec fn is_known(portion: Portion, prospects: Prospects, rules: Rules) -> Bool {
+  every on, _ in portion.held {
+    rules.get(portion.extra) is some(rule) and prospects.has((rule.per, on))
+  }
+}
 
 proof fn uses_take_no_room(accounts: [Account], plans: [List<Plan>], extra: Id, place: Id) {
   require are_only_uses(plans)

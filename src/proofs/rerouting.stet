@@ -196,3 +196,65 @@ proof fn still_flown_is_kept(request: Request, changes: [Change], flight: Flight
 
   prove has_flight(request.old_itinerary, flight)
 }
+
+proof fn uses_are_right(
+  request: Request,
+  options: Prospects,
+  listed: [Replacement],
+  opened: [Account],
+  marks: [List<Plan>],
+  plans: [List<Plan>],
+  settled: [Account],
+) {
+  require are_true(options, request, listed), are_carried_out(opened, plans, settled)
+  require match_reports(marks, opened, request.used),
+    all_extend(plans, marks, opened, options, request.rules)
+  claim are_used_rightly(request, opened, settled)
+
+  prove every a, account in opened {
+    every p, portion in account.portions {
+      is_used_rightly(request, account.purchase, portion, settled[a].portions[p])
+        and every on, _ in marks[a][p] {
+          portion.held.get(on) is some(cents)
+            and settled[a].portions[p].used_cents >= portion.used_cents + cents
+        }
+    }
+  } by {
+    use_is_right(
+      request,
+      options,
+      listed,
+      account.purchase,
+      portion,
+      marks[a][p],
+      plans[a][p],
+      settled[a].portions[p],
+    )
+  }
+}
+
+proof fn use_is_right(
+  request: Request,
+  options: Prospects,
+  listed: [Replacement],
+  purchase: Id,
+  before: Portion,
+  marked: Plan,
+  plan: Plan,
+  after: Portion,
+) {
+  require are_true(options, request, listed), uses_as_planned(before, plan, after)
+  require extends(plan, marked, before, options, request.rules)
+  require every on, _ in marked {
+    before.held.has(on) and is_reported(request.used, purchase, before.extra, on)
+  }
+
+  claim is_used_rightly(request, purchase, before, after)
+  claim every on, _ in marked {
+    before.held.get(on) is some(cents) and after.used_cents >= before.used_cents + cents
+  }
+
+  prove every each in before.held.entry_list() {
+    uses_up(plan, each.key) == (marked.has(each.key) or is_over(request, before.extra, each.key))
+  }
+}
