@@ -185,13 +185,14 @@ pub fn Account.settle(self, plans: [Plan]) -> (Account, Refund) {
   claim is_settlement(self, result.0, result.1)
   claim is_itemized(self, result.0, result.1)
   claim is_carried_out(self, plans, result.0)
+  claim are_refunded_by(result.1.lines, self, plans)
 
   var portions = List<Portion>(), lines = List<RefundLine>()
   spec var index = Index { starts: [0] }
   for at, portion in @portions {
     invariant portions.sum(each => each.refunded_cents)
       == @portions[..at].sum(each => each.refunded_cents) + lines.sum(line => line.cents)
-    invariant portions.size == at
+    invariant portions.size == at and are_refunded_by(lines, self, plans)
     invariant every i in 0..at { holds_as_planned(@portions[i], plans[i], portions[i]) }
     invariant every i in 0..at { uses_as_planned(@portions[i], plans[i], portions[i]) }
     invariant are_listed_from(index.starts, @portions, portions, lines)
@@ -307,7 +308,31 @@ pub spec fn used_by(plan: Plan, held: [MapEntry<Id, Cents>]) -> Int {
   held.sum(each => if uses_up(plan, each.key) { each.value } else { 0 })
 }
 
+pub spec fn are_refunded_by(lines: [RefundLine], account: Account, plans: [Plan]) -> Bool {
+  plans.size == account.portions.size and every line in lines {
+    any p, portion in account.portions { is_refunded_by(line, portion, plans[p]) }
+  }
+}
+
+// Whether the line is one of the parts that the plan refunds, at that part's share of the price.
+pub spec fn is_refunded_by(line: RefundLine, portion: Portion, plan: Plan) -> Bool {
+  line.extra == portion.extra
+    and portion.held.get(line.was_on) is some(cents)
+    and plan.get(line.was_on) is some(parts)
+    and is_one_of(line, cents, parts)
+}
+
+pub spec fn is_one_of(line: RefundLine, cents: Int, parts: [Part]) -> Bool {
+  any part in parts {
+    part.fate is :refunded(why)
+      and why.reason == line.reason
+      and why.flight == line.flight
+      and is_share(line.cents, cents, part.weight, parts.sum(each => each.weight))
+  }
+}
+
 fn Portion.settle(self, plan: Plan) -> (Portion, List<RefundLine>) {
+  claim every line in result.1 { is_refunded_by(line, self, plan) }
   claim holds_as_planned(self, plan, result.0)
   claim uses_as_planned(self, plan, result.0)
   claim follows(self, result.0)
@@ -316,6 +341,7 @@ fn Portion.settle(self, plan: Plan) -> (Portion, List<RefundLine>) {
   var used_cents = @used_cents, held = Map<Id, Cents>(), lines = List<RefundLine>()
   totals = @held.values()
   for position, total in totals {
+    invariant every line in lines { is_refunded_by(line, self, plan) }
     invariant used_cents + held.values().sum() + lines.sum(line => line.cents)
       == @used_cents + totals[..position].sum()
     invariant every place: Id {
@@ -334,6 +360,7 @@ fn Portion.settle(self, plan: Plan) -> (Portion, List<RefundLine>) {
     spec earlier = held
     spec used_earlier = used_cents
     for at, cents in shares {
+      invariant every line in lines { is_refunded_by(line, self, plan) }
       invariant if are_used(parts) { used_cents == used_earlier + shares[..at].sum() }
       invariant if are_unused(parts) { used_cents == used_earlier }
       invariant every place: Id {

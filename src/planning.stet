@@ -1,12 +1,13 @@
 // Decides where each portion goes. The money is left to accounts.stet.
 part proofs/planning
 
-import ./accounts { Account, Portion, count_held, sends_to }
+import ./accounts { Account, Portion, count_held, holders, sends_to, tallied }
 import ./fates { Plan, are_used, go_to, uses_up, uses_whole, whole }
 import ./names { Id }
 import ./problems { Problem }
-import ./prospects { Prospects, takes }
-import ./room { Counts, Room, Seeker, booked }
+import ./promises { left_on }
+import ./prospects { Prospects, leads_to, takes }
+import ./room { Counts, Room, Seeker, are_fair, booked, count_in, fills, most, stay_fair }
 import ./rules { Rules }
 
 // One portion was delivered in full although its flight wasn't flown, such as a lounge visit before
@@ -38,12 +39,18 @@ pub fn plan(
     }
   }
 
+  // `full` stands for the room once all is booked.
+  claim if succeeds {
+    any full: Room { is_final(full, result, accounts, prospects, rules, used) }
+  }
+
   check_held(accounts, prospects, rules)
   by_price = cheapest_first(accounts)
   var plans = plan_uses(accounts, by_price, used)
   var room = Room.new(most_at_once(accounts, prospects, rules, used))
   order = movers_last(by_price, accounts, prospects, rules)
   spec uses = plans
+  spec empty = room
   prove every extra: Id {
     every place: Id { planned(accounts, plans, extra, place) == 0 }
   } by {
@@ -62,7 +69,11 @@ pub fn plan(
       }
     }
 
-    invariant is_all_honored(room, prospects, rules)
+    invariant is_all_honored(room, prospects, rules) and fills(empty, room)
+    invariant every each in order[..done] {
+      is_fair(plans[each.0][each.1], accounts[each.0].portions[each.1], room, prospects, rules)
+    }
+
     invariant every each in order[..done] {
       extends(
         plans[each.0][each.1],
@@ -74,11 +85,25 @@ pub fn plan(
     }
 
     spec earlier = plans
+    spec roomier = room
     portion = accounts[account_at].portions[portion_at]
     complete(edit plans[account_at][portion_at], portion, edit room, prospects, rules)
     proof one_plan_changes(accounts, earlier, plans, account_at, portion_at)
+    prove every each in order[..done] {
+      is_fair(earlier[each.0][each.1], accounts[each.0].portions[each.1], room, prospects, rules)
+    } by {
+      stays_fair(
+        earlier[each.0][each.1],
+        accounts[each.0].portions[each.1],
+        roomier,
+        room,
+        prospects,
+        rules,
+      )
+    }
   }
 
+  prove is_final(room, plans, accounts, prospects, rules, used)
   prove all_extend(plans, uses, accounts, prospects, rules)
   plans
 }
@@ -92,6 +117,7 @@ fn complete(
   rules: Rules,
 ) {
   proved require has_only_uses(plan), is_known(portion, prospects, rules)
+  claim fills(old room, room) and is_fair(plan, portion, room, prospects, rules)
   claim extends(plan, old plan, portion, prospects, rules)
   claim if is_all_honored(old room, prospects, rules) { is_all_honored(room, prospects, rules) }
   claim every extra: Id {
@@ -111,7 +137,7 @@ fn complete(
       }
     }
 
-    invariant uses_whole(plan)
+    invariant uses_whole(plan) and is_fair(plan, portion, room, prospects, rules)
     invariant every each, _ in portion.held {
       if _rest.has(each) {
         identical(plan.get(each), (old plan).get(each))
@@ -128,6 +154,7 @@ fn complete(
   }
 
   room.book(portion, plan)
+  proof stays_fair(plan, portion, old room, room, prospects, rules)
 }
 
 // A visit that has to move only gets the room that's left by those which were bought there.
@@ -242,18 +269,60 @@ fn changes_airport(portion: Portion, prospects: Prospects, rules: Rules) -> Bool
 // When flights are combined, the new one gets no more of an extra than the most that the passenger
 // had left on one of the old.
 fn most_at_once(accounts: [Account], prospects: Prospects, rules: Rules, used: [Use]) -> Counts {
-  var reported = Counts(), most = Counts()
-  for use in used { reported.increment((use.extra, use.on)) }
-
-  for on, counts in count_held(accounts) {
-    for extra, count in counts {
-      left = count - (reported.get((extra, on)) else 0)
-      for place in prospects[(rules[extra].per, on)].places() {
-        edit so_far = most.get_or_insert((extra, place), 0)
-        so_far = max(so_far, left)
+  claim every extra: Id {
+    every on: Id {
+      if holders(accounts, extra, on) > 0 {
+        has_room_for(result, extra, on, left_on(accounts, used, extra, on), prospects, rules)
       }
     }
   }
 
-  most
+  reported = count_uses(used)
+  tally = count_held(accounts)
+  var highest = Counts()
+  for on, counts in tally {
+    invariant every extra: Id {
+      every done: Id {
+        if tallied(tally, extra, done) > 0 and not _rest.has(done) {
+          has_room_for(highest, extra, done, left_on(accounts, used, extra, done), prospects, rules)
+        }
+      }
+    }
+
+    spec earlier = highest
+    for extra, count in counts {
+      invariant rises(earlier, highest)
+      invariant every done, _ in counts {
+        _rest.has(done)
+          or has_room_for(highest, done, on, left_on(accounts, used, done, on), prospects, rules)
+      }
+
+      left = count - (reported.get((extra, on)) else 0)
+      raise(edit highest, extra, prospects[(rules[extra].per, on)].places(), left)
+    }
+  }
+
+  highest
+}
+
+fn count_uses(used: [Use]) -> Counts {
+  claim every extra: Id {
+    every on: Id {
+      count_in(result, extra, on) == used.count(use => use.extra == extra and use.on == on)
+    }
+  }
+
+  var counts = Counts()
+  for use in used { counts.get_or_insert((use.extra, use.on), 0) += 1 }
+  counts
+}
+
+fn raise(edit counts: Counts, extra: Id, places: [Id], least: Int) {
+  claim rises(old counts, counts)
+    and every place in places { count_in(counts, extra, place) >= least }
+
+  for place in places {
+    edit count = counts.get_or_insert((extra, place), 0)
+    count = max(count, least)
+  }
 }

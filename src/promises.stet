@@ -1,7 +1,9 @@
 // The terms in which `reroute` states what a passenger can rely on. None of this runs.
-import ./accounts { Account, Portion, holders }
+import ./accounts { Account, Portion, Refund, RefundLine, holders }
+import ./fates { Reason }
 import ./itineraries { Flight, Journey, is_to_fly }
 import ./mapping { are_just }
+import ./money { is_share }
 import ./names { Id }
 import ./passes { BoardingPass, is_pass_for, shown }
 import ./planning { Use, is_reported }
@@ -169,4 +171,152 @@ pub spec fn are_used_rightly(request: Request, before: [Account], after: [Accoun
         and is_used_rightly(request, account.purchase, portion, later)
     }
   }
+}
+
+// How many of an extra were on an old flight or journey, and weren't reported as used.
+pub spec fn left_on(accounts: [Account], used: [Use], extra: Id, on: Id) -> Int {
+  holders(accounts, extra, on) - used.count(use => use.extra == extra and use.on == on)
+}
+
+// Whether a flight that delivers `count` of an extra has no room for one more, for a passenger who
+// `had` that many on the old flight.
+pub spec fn is_full(rule: Rule, flight: Flight, count: Int, had: Int) -> Bool {
+  count >= had or not allows(rule, flight, count + 1)
+}
+
+// Whether a refund's reason is true of such a flight.
+pub spec fn is_so(reason: Reason, rule: Rule, flight: Flight, count: Int, had: Int) -> Bool {
+  match reason {
+    :not_offered => not allows(rule, flight, 1)
+    :over_limit => allows(rule, flight, 1) and not allows(rule, flight, count + 1)
+    :combined => count >= had
+    :no_replacement => false
+  }
+}
+
+// Whether each thing that was held, and wasn't reported as used, is kept wherever there's room.
+pub spec fn keep_all_they_can(
+  request: Request,
+  options: Prospects,
+  before: [Account],
+  after: [Account],
+) -> Bool {
+  every a, account in before {
+    every p, portion in account.portions {
+      every on, _ in portion.held {
+        is_reported(request.used, account.purchase, portion.extra, on)
+          or (request.rules.get(portion.extra) is some(rule)
+            and options.get((rule.per, on)) is some(prospect)
+            and after.get(a)?.portions.get(p) is some(later)
+            and is_kept_if_possible(
+              later,
+              prospect,
+              rule,
+              left_on(before, request.used, portion.extra, on),
+              after,
+            ))
+      }
+    }
+  }
+}
+
+pub spec fn is_kept_if_possible(
+  later: Portion,
+  prospect: Prospect,
+  rule: Rule,
+  had: Int,
+  after: [Account],
+) -> Bool {
+  extra = later.extra
+  match prospect {
+    :delivered => true
+    :each_of(flights) => every flight in flights {
+      later.held.has(flight.id) or is_full(rule, flight, holders(after, extra, flight.id), had)
+    }
+    :one_of(flights, _) => any flight in flights { later.held.has(flight.id) }
+      or every flight in flights { is_full(rule, flight, holders(after, extra, flight.id), had) }
+    :all_of(journey, flights) => flights.size == 0
+      or later.held.has(journey)
+      or any flight in flights { is_full(rule, flight, holders(after, extra, journey), had) }
+  }
+}
+
+// Whether each line is for something that can't be delivered, and is just that part of its price.
+pub spec fn are_all_owed(
+  refunds: [Refund],
+  request: Request,
+  options: Prospects,
+  before: [Account],
+  after: [Account],
+) -> Bool {
+  refunds.size == before.size and every a, account in before {
+    every line in refunds[a].lines {
+      any portion in account.portions {
+        portion.extra == line.extra
+          and portion.held.get(line.was_on) is some(cents)
+          and request.rules.get(line.extra) is some(rule)
+          and options.get((rule.per, line.was_on)) is some(prospect)
+          and is_owed(
+            line,
+            cents,
+            prospect,
+            rule,
+            left_on(before, request.used, line.extra, line.was_on),
+            after,
+          )
+      }
+    }
+  }
+}
+
+// `cents` is what the item held on the old flight or journey.
+pub spec fn is_owed(
+  line: RefundLine,
+  cents: Int,
+  prospect: Prospect,
+  rule: Rule,
+  had: Int,
+  after: [Account],
+) -> Bool {
+  is_for_nothing_left =
+    line.reason == :no_replacement and line.flight is none and line.cents == cents
+  match prospect {
+    :delivered => false
+    :each_of(flights) => if flights.size == 0 {
+      is_for_nothing_left
+    } else {
+      any flight in flights {
+        blames(line, flight, flight.id, rule, had, after)
+          and is_share(line.cents, cents, flight.minutes, flights.sum(each => each.minutes))
+      }
+    }
+    :one_of(flights, _) => if flights.size == 0 {
+      is_for_nothing_left
+    } else {
+      line.cents == cents
+        and blames(line, flights[0], flights[0].id, rule, had, after)
+        and every flight in flights {
+          is_full(rule, flight, holders(after, line.extra, flight.id), had)
+        }
+    }
+    :all_of(journey, flights) => if flights.size == 0 {
+      is_for_nothing_left
+    } else {
+      line.cents == cents
+        and any flight in flights { blames(line, flight, journey, rule, had, after) }
+    }
+  }
+}
+
+// Whether the line names this flight, for a reason that's true once the rerouting is done.
+spec fn blames(
+  line: RefundLine,
+  flight: Flight,
+  place: Id,
+  rule: Rule,
+  had: Int,
+  after: [Account],
+) -> Bool {
+  line.flight == flight.id
+    and is_so(line.reason, rule, flight, holders(after, line.extra, place), had)
 }

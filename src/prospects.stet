@@ -17,6 +17,14 @@ pub type Prospect =
 // By what an extra is sold for, and the old flight or journey that it's on.
 pub type Prospects = Map<(Scope, Id), Prospect>
 
+pub spec fn leads_to(prospect: Prospect, place: Id) -> Bool {
+  match prospect {
+    :delivered => false
+    :each_of(flights) | :one_of(flights, _) => any flight in flights { flight.id == place }
+    :all_of(journey, _) => journey == place
+  }
+}
+
 // Whether the prospect leads to `place`, and each flight there honors `count` of the extra.
 pub spec fn takes(prospect: Prospect, rule: Rule, place: Id, count: Int) -> Bool {
   match prospect {
@@ -97,6 +105,8 @@ pub fn find(changes: [Change], legs: [Leg]) -> Prospects {
 
 // The new flights, or the journey, that the extra could be booked under.
 pub fn Prospect.places(self) -> List<Id> {
+  claim every place: Id { result.has(place) == leads_to(self, place) }
+
   match self {
     :delivered => []
     :each_of(flights) | :one_of(flights, _) => flights.map(flight => flight.id)

@@ -3,25 +3,29 @@ part proofs/rerouting
 
 import json { Json }
 import ./accounts {
-  Account, Portion, Purchase, Refund, used_by, uses_as_planned, holders, holders_among,
-  is_carried_out, is_first_settlement, is_itemized, is_opening, is_settlement, refunded_so_far,
+  Account, Portion, Purchase, Refund, RefundLine, are_refunded_by, holds_as_planned, is_one_of,
+  is_refunded_by, used_by, uses_as_planned, holders, holders_among, is_carried_out,
+  is_first_settlement, is_itemized, is_opening, is_settlement, refunded_so_far,
 }
-import ./fates { Plan, uses_up }
+import ./fates { Part, Plan, go_to, uses_up }
 import ./itineraries { Change, Flight, Journey, comes_from, has_unique_ids, is_to_fly, lead_to }
 import ./mapping { Leg, is_kept, is_sound }
 import ./money { Cents }
 import ./names { Id }
 import ./passes { BoardingPass, is_pass_for }
 import ./planning {
-  Use, all_extend, extends, is_honored, is_reported, line_up, match_reports, planned, planned_among,
+  Use, all_extend, is_fair, is_final, extends, is_honored, is_reported, line_up, match_reports,
+  planned, planned_among,
 }
 import ./problems { Problem }
 import ./promises {
-  are_true, are_used_rightly, is_over, is_recorded, is_used_rightly, may_be_used,
-  can_all_be_delivered, delivers, has_flight, is_all_flown, is_still_flown, is_true_prospect,
-  was_flown, is_true_pass, shows_only_bought, shows_only_honored,
+  are_all_owed, is_kept_if_possible, is_owed, keep_all_they_can, left_on, are_true,
+  are_used_rightly, is_over, is_recorded, is_used_rightly, may_be_used, can_all_be_delivered,
+  delivers, has_flight, is_all_flown, is_still_flown, is_true_prospect, was_flown, is_true_pass,
+  shows_only_bought, shows_only_honored,
 }
-import ./prospects { Prospect, Prospects, fits, is_drawn_from, takes }
+import ./prospects { Prospect, Prospects, fits, is_drawn_from, leads_to, takes }
+import ./room { Room, are_fair, booked, most }
 import ./rules { Rule, Rules, Scope }
 
 // One rerouting of one passenger.
@@ -100,11 +104,14 @@ pub fn reroute(request: Request) -> Outcome {
     are_used_rightly(request, request.all_accounts(), result.accounts)
   }
 
-  // A flight that's kept replaces itself, and only what was flown counts as delivered.
+  // All that can still be delivered is kept, and only the rest is refunded. Where an extra can go
+  // is taken from the mapping, of which only `are_true` is proved.
   claim if succeeds {
     compared = itineraries.compare(request.old_itinerary, request.new_itinerary, request.flown)
     found = prospects.find(compared, mapping.legs(compared))
     are_true(found, request, result.mapping)
+      and keep_all_they_can(request, found, request.all_accounts(), result.accounts)
+      and are_all_owed(result.refunds, request, found, request.all_accounts(), result.accounts)
   }
 
   changes = itineraries.compare(request.old_itinerary, request.new_itinerary, request.flown)
@@ -141,6 +148,19 @@ pub fn reroute(request: Request) -> Outcome {
     }
   } by {
     uses_are_right(request, options, replacements, opened, marks, plans, accounts)
+  }
+
+  prove every marks: List<List<Plan>> {
+    every full: Room {
+      if match_reports(marks, opened, request.used)
+          and all_extend(plans, marks, opened, options, request.rules)
+          and is_final(full, plans, opened, options, request.rules, request.used) {
+        keep_all_they_can(request, options, opened, accounts)
+          and are_all_owed(refunds, request, options, opened, accounts)
+      }
+    }
+  } by {
+    plans_are_fair(request, options, opened, marks, plans, full, accounts, refunds)
   }
 
   Outcome {
@@ -181,6 +201,8 @@ fn Request.all_accounts(self) -> List<Account> {
 fn settle_all(opened: [Account], plans: [List<Plan>]) -> (List<Account>, List<Refund>) {
   proved require line_up(opened, plans)
   claim are_carried_out(opened, plans, result.0)
+  claim result.1.size == opened.size
+    and every i, account in opened { are_refunded_by(result.1[i].lines, account, plans[i]) }
   claim result.0.size == opened.size and result.1.size == opened.size
   claim every i, account in opened { is_settlement(account, result.0[i], result.1[i]) }
   claim every i, account in opened { is_itemized(account, result.0[i], result.1[i]) }

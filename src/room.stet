@@ -1,8 +1,11 @@
 // Gives out the room that the new itinerary has for each extra.
+part proofs/room
+
 import ./accounts { Portion, sends_to }
 import ./fates { Fate, Obstacle, Part, Parts, Plan, Reason, are_unused, are_used, go_to, whole }
 import ./itineraries { Flight }
 import ./names { Id }
+import ./promises { is_full, is_so }
 import ./prospects { Prospect, takes }
 import ./rules { Rule, allows }
 
@@ -21,12 +24,9 @@ const no_replacement = Obstacle { reason: :no_replacement }
 
 pub fn Room.new(take most: Counts) -> Room { Room { most, booked: Counts() } }
 
-pub spec fn booked(room: Room, extra: Id, place: Id) -> Int {
-  room.booked.get((extra, place)) else 0
-}
-
 // Decides what becomes of one thing that a portion holds.
 pub fn Room.parts(self, prospect: Prospect, seeker: Seeker) -> Parts {
+  claim are_fair(result, prospect, self, seeker.extra, seeker.rule)
   claim if prospect is :delivered { are_used(result) } else { are_unused(result) }
   claim every place: Id {
     if go_to(result, place) {
@@ -44,6 +44,7 @@ pub fn Room.parts(self, prospect: Prospect, seeker: Seeker) -> Parts {
 
 // The parts of a portion that an earlier rerouting split count as one when they meet again.
 pub fn Room.book(edit self, portion: Portion, plan: Plan) {
+  claim fills(old self, self)
   claim every extra: Id {
     every place: Id {
       booked(self, extra, place)
@@ -108,7 +109,12 @@ fn Room.spread_over(self, flights: [read Flight], seeker: Seeker) -> Parts {
 // An airport's extra is one visit, before the first of these flights that has room for it.
 fn Room.visit(self, departures: [read Flight], seeker: Seeker) -> Fate {
   var first_obstacle: Obstacle? = none
-  for flight in departures {
+  for at, flight in departures {
+    invariant (first_obstacle is none) == (at == 0)
+    invariant if first_obstacle is some(why) {
+      blocks(why, departures[0], departures[0].id, self, seeker.extra, seeker.rule)
+    }
+
     obstacle = @obstacle(flight, flight.id, seeker) else return :transferred(flight.id)
     if first_obstacle is none { first_obstacle = obstacle }
   }
@@ -129,6 +135,7 @@ fn Room.carry_through(self, journey: Id, flights: [Flight], seeker: Seeker) -> F
 
 // Says why `flight` can't deliver one more of the extra that's booked under `place`.
 fn Room.obstacle(self, flight: Flight, place: Id, seeker: Seeker) -> Obstacle? {
+  claim if result is some(why) { blocks(why, flight, place, self, seeker.extra, seeker.rule) }
   claim if result is none {
     allows(seeker.rule, flight, booked(self, seeker.extra, place) + 1)
   }

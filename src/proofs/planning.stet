@@ -188,3 +188,97 @@ proof fn one_plan_changes(
     )
   }
 }
+
+spec fn rises(counts: Counts, later: Counts) -> Bool {
+  every extra: Id {
+    every place: Id {
+      count_in(counts, extra, place) <= count_in(later, extra, place)
+    }
+  }
+}
+
+// Whether each place that an extra could go to from `on` may have `had` of it.
+spec fn has_room_for(
+  counts: Counts,
+  extra: Id,
+  on: Id,
+  had: Int,
+  prospects: Prospects,
+  rules: Rules,
+) -> Bool {
+  if rules.get(extra) is some(rule) and prospects.get((rule.per, on)) is some(prospect) {
+    every place: Id {
+      if leads_to(prospect, place) { count_in(counts, extra, place) >= had }
+    }
+  }
+}
+
+pub spec fn is_fair(
+  plan: Plan,
+  portion: Portion,
+  room: Room,
+  prospects: Prospects,
+  rules: Rules,
+) -> Bool {
+  every on, parts in plan {
+    if rules.get(portion.extra) is some(rule) and prospects.get((rule.per, on)) is some(prospect) {
+      are_used(parts) or are_fair(parts, prospect, room, portion.extra, rule)
+    }
+  }
+}
+
+// Whether the room has just what the plans put in it, isn't smaller than the passenger's old
+// flights were, and leaves each plan fair.
+pub spec fn is_final(
+  room: Room,
+  plans: [List<Plan>],
+  accounts: [Account],
+  prospects: Prospects,
+  rules: Rules,
+  used: [Use],
+) -> Bool {
+  line_up(accounts, plans)
+    and every extra: Id {
+      every place: Id {
+        booked(room, extra, place) == planned(accounts, plans, extra, place)
+      }
+    }
+    and every extra: Id {
+      every on: Id {
+        if holders(accounts, extra, on) > 0
+            and rules.get(extra) is some(rule)
+            and prospects.get((rule.per, on)) is some(prospect) {
+          every place: Id {
+            if leads_to(prospect, place) {
+              most(room, extra, place) >= left_on(accounts, used, extra, on)
+            }
+          }
+        }
+      }
+    }
+    and every a, account in accounts {
+      every p, portion in account.portions { is_fair(plans[a][p], portion, room, prospects, rules) }
+    }
+}
+
+proof fn stays_fair(
+  plan: Plan,
+  portion: Portion,
+  room: Room,
+  later: Room,
+  prospects: Prospects,
+  rules: Rules,
+) {
+  require fills(room, later), is_fair(plan, portion, room, prospects, rules)
+  claim is_fair(plan, portion, later, prospects, rules)
+
+  prove every on, parts in plan {
+    if rules.get(portion.extra) is some(rule) and prospects.get((rule.per, on)) is some(prospect) {
+      are_used(parts) or are_fair(parts, prospect, later, portion.extra, rule)
+    }
+  } by {
+    if rules.get(portion.extra) is some(found) and prospects.get((found.per, on)) is some(option) {
+      stay_fair(parts, option, room, later, portion.extra, found)
+    }
+  }
+}

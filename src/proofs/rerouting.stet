@@ -258,3 +258,119 @@ proof fn use_is_right(
     uses_up(plan, each.key) == (marked.has(each.key) or is_over(request, before.extra, each.key))
   }
 }
+
+// Whether the room, as it concerns one thing that was held, agrees with the settled accounts.
+spec fn agrees(room: Room, settled: [Account], prospect: Prospect, extra: Id, had: Int) -> Bool {
+  every place: Id {
+    booked(room, extra, place) == holders(settled, extra, place)
+      and if leads_to(prospect, place) { most(room, extra, place) >= had }
+  }
+}
+
+proof fn plans_are_fair(
+  request: Request,
+  options: Prospects,
+  opened: [Account],
+  marks: [List<Plan>],
+  plans: [List<Plan>],
+  room: Room,
+  settled: [Account],
+  refunds: [Refund],
+) {
+  require are_carried_out(opened, plans, settled), refunds.size == opened.size
+  require every a, account in opened { are_refunded_by(refunds[a].lines, account, plans[a]) }
+  require match_reports(marks, opened, request.used),
+    all_extend(plans, marks, opened, options, request.rules)
+  require is_final(room, plans, opened, options, request.rules, request.used)
+  claim keep_all_they_can(request, options, opened, settled)
+  claim are_all_owed(refunds, request, options, opened, settled)
+
+  prove every extra: Id {
+    every place: Id { booked(room, extra, place) == holders(settled, extra, place) }
+  } by {
+    held_as_planned(opened, plans, settled, extra, place)
+  }
+
+  prove every a, account in opened {
+    every p, portion in account.portions {
+      every on, cents in portion.held {
+        had = left_on(opened, request.used, portion.extra, on)
+        request.rules.get(portion.extra) is some(rule)
+          and options.get((rule.per, on)) is some(prospect)
+          and (marks[a][p].has(on)
+            or is_kept_if_possible(settled[a].portions[p], prospect, rule, had, settled))
+          and every line in refunds[a].lines {
+            if line.was_on == on and is_refunded_by(line, portion, plans[a][p]) {
+              is_owed(line, cents, prospect, rule, had, settled)
+            }
+          }
+      }
+    }
+  } by {
+    holder_counts(opened, a, p, on)
+    if request.rules.get(portion.extra) is some(found)
+        and options.get((found.per, on)) is some(option)
+        and plans[a][p].get(on) is some(parts) {
+      if not uses_up(plans[a][p], on) {
+        left = left_on(opened, request.used, portion.extra, on)
+        fair_is_kept(parts, option, room, found, left, settled[a].portions[p], settled)
+        fair_is_owed(parts, option, room, portion.extra, found, left, cents, settled)
+      }
+    }
+  }
+}
+
+proof fn holder_counts(accounts: [Account], a: Int, p: Int, on: Id) {
+  require 0 <= a < accounts.size,
+    0 <= p < accounts[a].portions.size,
+    accounts[a].portions[p].held.has(on)
+  claim holders(accounts, accounts[a].portions[p].extra, on) > 0
+
+  prove holders_among(accounts[a].portions, accounts[a].portions[p].extra, on) > 0
+}
+
+proof fn fair_is_kept(
+  parts: [Part],
+  prospect: Prospect,
+  room: Room,
+  rule: Rule,
+  had: Int,
+  later: Portion,
+  settled: [Account],
+) {
+  require are_fair(parts, prospect, room, later.extra, rule),
+    agrees(room, settled, prospect, later.extra, had)
+  require every place: Id {
+    if go_to(parts, place) { later.held.has(place) }
+  }
+
+  claim is_kept_if_possible(later, prospect, rule, had, settled)
+
+  prove every place: Id { holders(settled, later.extra, place) >= 0 }
+}
+
+proof fn fair_is_owed(
+  parts: [Part],
+  prospect: Prospect,
+  room: Room,
+  extra: Id,
+  rule: Rule,
+  had: Int,
+  cents: Int,
+  settled: [Account],
+) {
+  require are_fair(parts, prospect, room, extra, rule),
+    agrees(room, settled, prospect, extra, had),
+    prospect is not :delivered
+  claim every line: RefundLine {
+    if line.extra == extra and is_one_of(line, cents, parts) {
+      is_owed(line, cents, prospect, rule, had, settled)
+    }
+  }
+
+  prove every place: Id { holders(settled, extra, place) >= 0 }
+
+  if prospect is :each_of(flights) and flights.size > 0 {
+    prove parts.sum(each => each.weight) == flights.sum(each => each.minutes)
+  }
+}

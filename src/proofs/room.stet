@@ -1,0 +1,110 @@
+// The terms in which room.stet's claims are stated.
+part of room
+
+pub spec fn count_in(counts: Counts, extra: Id, place: Id) -> Int {
+  counts.get((extra, place)) else 0
+}
+
+pub spec fn booked(room: Room, extra: Id, place: Id) -> Int { count_in(room.booked, extra, place) }
+pub spec fn most(room: Room, extra: Id, place: Id) -> Int { count_in(room.most, extra, place) }
+
+// Whether `later` is the same room, with more of it booked.
+pub spec fn fills(room: Room, later: Room) -> Bool {
+  every extra: Id {
+    every place: Id {
+      booked(room, extra, place) <= booked(later, extra, place)
+        and most(room, extra, place) == most(later, extra, place)
+    }
+  }
+}
+
+// Whether the parts go wherever the prospect has room, and each refund has a true reason.
+pub spec fn are_fair(parts: [Part], prospect: Prospect, room: Room, extra: Id, rule: Rule) -> Bool {
+  match prospect {
+    :delivered => true
+    :each_of(flights) => are_spread(parts, flights, room, extra, rule)
+    :one_of(flights, _) => is_whole(parts) and is_visit(parts[0].fate, flights, room, extra, rule)
+    :all_of(journey, flights) =>
+      is_whole(parts) and is_carried(parts[0].fate, journey, flights, room, extra, rule)
+  }
+}
+
+spec fn is_whole(parts: [Part]) -> Bool { parts.size == 1 and parts[0].weight == 1 }
+
+spec fn is_dropped(fate: Fate) -> Bool {
+  fate is :refunded(why) and why.reason == :no_replacement and why.flight is none
+}
+
+spec fn are_spread(
+  parts: [Part],
+  flights: [read Flight],
+  room: Room,
+  extra: Id,
+  rule: Rule,
+) -> Bool {
+  if flights.size == 0 { return is_whole(parts) and is_dropped(parts[0].fate) }
+  parts.size == flights.size and every i, flight in flights {
+    parts[i].weight == flight.minutes and match parts[i].fate {
+      :used => false
+      :transferred(to) => to == flight.id
+      :refunded(why) => blocks(why, flight, flight.id, room, extra, rule)
+    }
+  }
+}
+
+spec fn is_visit(fate: Fate, flights: [read Flight], room: Room, extra: Id, rule: Rule) -> Bool {
+  if flights.size == 0 { return is_dropped(fate) }
+  match fate {
+    :used => false
+    :transferred(to) => any flight in flights { flight.id == to }
+    :refunded(why) => blocks(why, flights[0], flights[0].id, room, extra, rule)
+      and every flight in flights { lacks_room(flight, room, extra, rule) }
+  }
+}
+
+spec fn is_carried(
+  fate: Fate,
+  journey: Id,
+  flights: [Flight],
+  room: Room,
+  extra: Id,
+  rule: Rule,
+) -> Bool {
+  if flights.size == 0 { return is_dropped(fate) }
+  match fate {
+    :used => false
+    :transferred(to) => to == journey
+    :refunded(why) => any flight in flights { blocks(why, flight, journey, room, extra, rule) }
+  }
+}
+
+spec fn blocks(
+  why: Obstacle,
+  flight: Flight,
+  place: Id,
+  room: Room,
+  extra: Id,
+  rule: Rule,
+) -> Bool {
+  why.flight == flight.id
+    and is_so(why.reason, rule, flight, booked(room, extra, place), most(room, extra, place))
+}
+
+spec fn lacks_room(flight: Flight, room: Room, extra: Id, rule: Rule) -> Bool {
+  not allows(rule, flight, 1)
+    or is_full(rule, flight, booked(room, extra, flight.id), most(room, extra, flight.id))
+}
+
+pub proof fn stay_fair(
+  parts: [Part],
+  prospect: Prospect,
+  room: Room,
+  later: Room,
+  extra: Id,
+  rule: Rule,
+) {
+  require fills(room, later)
+  claim if are_fair(parts, prospect, room, extra, rule) {
+    are_fair(parts, prospect, later, extra, rule)
+  }
+}
