@@ -37,15 +37,23 @@ spec fn are_sound(extras: [Entitlement], rules: Rules) -> Bool {
   }
 }
 
+pub spec fn are_issued(
+  passes: [BoardingPass],
+  changes: [Change],
+  accounts: [Account],
+  rules: Rules,
+) -> Bool {
+  every pass in passes {
+    any change in changes {
+      any flight in change.after { is_pass_for(pass, change.journey, flight, accounts, rules) }
+    }
+  }
+}
+
 // Returns a pass for each flight that's still to be flown. The passes are read off the settled
 // accounts, so they can't show an extra that was refunded.
 pub fn issue(changes: [Change], settled: [Account], rules: Rules) -> List<BoardingPass> {
-  claim every pass in result {
-    any change in changes {
-      any flight in change.after { is_pass_for(pass, change.journey, flight, settled, rules) }
-    }
-  }
-
+  claim are_issued(result, changes, settled, rules)
   claim every change in changes {
     every flight in change.after { result.any(pass => pass.flight == flight.id) }
   }

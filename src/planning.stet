@@ -23,26 +23,7 @@ pub fn plan(
   rules: Rules,
   used: [Use],
 ) -> List<List<Plan>> {
-  claim if succeeds { line_up(accounts, result) }
-  claim if succeeds {
-    every extra: Id {
-      every place: Id {
-        is_honored(prospects, rules, extra, place, planned(accounts, result, extra, place))
-      }
-    }
-  }
-
-  // `marks` stands for the holdings that the reports of use were matched with.
-  claim if succeeds {
-    any marks: List<List<Plan>> {
-      match_reports(marks, accounts, used) and all_extend(result, marks, accounts, prospects, rules)
-    }
-  }
-
-  // `full` stands for the room once all is booked.
-  claim if succeeds {
-    any full: Room { is_final(full, result, accounts, prospects, rules, used) }
-  }
+  claim if succeeds { are_sound(result, accounts, prospects, rules, used) }
 
   check_held(accounts, prospects, rules)
   by_price = cheapest_first(accounts)

@@ -1,32 +1,23 @@
 // The library's entry point: carries prepaid extras onto a changed itinerary.
-part proofs/rerouting
-
 import json { Json }
 import ./accounts {
-  Account, Portion, Purchase, Refund, RefundLine, are_refunded_by, holds_as_planned, is_one_of,
-  is_refunded_by, used_by, uses_as_planned, holders, holders_among, is_carried_out,
-  is_first_settlement, is_itemized, is_opening, is_settlement, refunded_so_far,
+  Account, Purchase, Refund, is_first_settlement, is_itemized, is_opening, is_settlement,
+  refunded_so_far,
 }
-import ./fates { Part, Plan, go_to, uses_up }
-import ./itineraries { Change, Flight, Journey, comes_from, has_unique_ids, is_to_fly, lead_to }
-import ./mapping { Leg, is_kept, is_sound }
+import ./fates { Plan }
+import ./itineraries { Journey }
+import ./mapping { Leg }
 import ./money { Cents }
 import ./names { Id }
-import ./passes { BoardingPass, is_pass_for }
-import ./planning {
-  Use, all_extend, is_fair, is_final, extends, is_honored, is_reported, line_up, match_reports,
-  planned, planned_among,
-}
+import ./passes { BoardingPass }
+import ./planning { Use, line_up }
 import ./problems { Problem }
 import ./promises {
-  are_all_owed, is_kept_if_possible, is_owed, keep_all_they_can, left_on, are_true,
-  are_used_rightly, is_over, is_recorded, is_used_rightly, may_be_used, can_all_be_delivered,
-  delivers, has_flight, is_all_flown, is_still_flown, is_true_prospect, was_flown, is_true_pass,
-  shows_only_bought, shows_only_honored,
+  are_all_owed, are_true, are_used_rightly, can_all_be_delivered, is_true_pass, keep_all_they_can,
 }
-import ./prospects { Prospect, Prospects, fits, is_drawn_from, leads_to, takes }
-import ./room { Room, are_fair, booked, most }
-import ./rules { Rule, Rules, Scope }
+import ./proofs/outcome { are_carried_out, are_refunded, promises_are_kept }
+import ./prospects
+import ./rules { Rules }
 
 // One rerouting of one passenger.
 pub data Request {
@@ -84,7 +75,7 @@ pub fn reroute(request: Request) -> Outcome {
     }
   }
 
-  // Each flight that's still to be flown has a pass, which shows just what's still held for it.
+  // Each flight that's still to be flown has a pass.
   claim if succeeds {
     every journey in request.new_itinerary {
       every flight in journey.flights {
@@ -93,10 +84,12 @@ pub fn reroute(request: Request) -> Outcome {
     }
   }
 
+  // A pass shows just what's still held for its flight, which its carrier honors.
   claim if succeeds {
     every pass in result.boarding_passes { is_true_pass(pass, request, result.accounts) }
   }
 
+  // All that's still held is on a flight or journey that's still to be flown, and is honored there.
   claim if succeeds { can_all_be_delivered(request, result.accounts) }
 
   // Cents are marked as used for a flight that was flown or a use that was reported, and only so.
@@ -121,55 +114,16 @@ pub fn reroute(request: Request) -> Outcome {
   check_each_once(opened)
   plans = planning.plan(opened, options, request.rules, request.used)
   (accounts, refunds) = settle_all(opened, plans)
-  boarding_passes = passes.issue(changes, accounts, request.rules)
-
-  prove every extra: Id {
-    every place: Id {
-      holders(accounts, extra, place) == planned(opened, plans, extra, place)
-    }
-  } by {
-    held_as_planned(opened, plans, accounts, extra, place)
-  }
-
-  proof honored_is_deliverable(request, changes, options, accounts)
-  proof passes_are_true(request, changes, accounts, boarding_passes)
-
-  replacements = legs.map(Replacement.of)
-  prove every key, prospect in options {
-    is_true_prospect(prospect, key.0, key.1, request, replacements)
-  } by {
-    prospect_is_true(request, changes, legs, replacements, prospect, key.0, key.1)
-  }
-
-  prove every marks: List<List<Plan>> {
-    if match_reports(marks, opened, request.used)
-        and all_extend(plans, marks, opened, options, request.rules) {
-      are_used_rightly(request, opened, accounts)
-    }
-  } by {
-    uses_are_right(request, options, replacements, opened, marks, plans, accounts)
-  }
-
-  prove every marks: List<List<Plan>> {
-    every full: Room {
-      if match_reports(marks, opened, request.used)
-          and all_extend(plans, marks, opened, options, request.rules)
-          and is_final(full, plans, opened, options, request.rules, request.used) {
-        keep_all_they_can(request, options, opened, accounts)
-          and are_all_owed(refunds, request, options, opened, accounts)
-      }
-    }
-  } by {
-    plans_are_fair(request, options, opened, marks, plans, full, accounts, refunds)
-  }
-
-  Outcome {
-    mapping: replacements,
-    boarding_passes,
+  rerouted = Outcome {
+    mapping: legs.map(Replacement.of),
+    boarding_passes: passes.issue(changes, accounts, request.rules),
     refund_cents: total(refunds),
     refunds,
     accounts,
   }
+
+  proof promises_are_kept(request, changes, legs, options, opened, plans, rerouted)
+  rerouted
 }
 
 spec fn is_settled(request: Request, outcome: Outcome) -> Bool {
@@ -200,10 +154,7 @@ fn Request.all_accounts(self) -> List<Account> {
 
 fn settle_all(opened: [Account], plans: [List<Plan>]) -> (List<Account>, List<Refund>) {
   proved require line_up(opened, plans)
-  claim are_carried_out(opened, plans, result.0)
-  claim result.1.size == opened.size
-    and every i, account in opened { are_refunded_by(result.1[i].lines, account, plans[i]) }
-  claim result.0.size == opened.size and result.1.size == opened.size
+  claim are_carried_out(opened, plans, result.0) and are_refunded(opened, plans, result.1)
   claim every i, account in opened { is_settlement(account, result.0[i], result.1[i]) }
   claim every i, account in opened { is_itemized(account, result.0[i], result.1[i]) }
 

@@ -1,6 +1,27 @@
 // The terms in which planning.stet's claims are stated, and the lemmas that they need.
 part of planning
 
+// `marks` stands for the holdings that the reports of use were matched with, and `room` for the
+// room once all is booked.
+pub spec fn are_sound(
+  plans: [List<Plan>],
+  accounts: [Account],
+  prospects: Prospects,
+  rules: Rules,
+  used: [Use],
+) -> Bool {
+  line_up(accounts, plans)
+    and every extra: Id {
+      every place: Id {
+        is_honored(prospects, rules, extra, place, planned(accounts, plans, extra, place))
+      }
+    }
+    and any marks: List<List<Plan>> {
+      match_reports(marks, accounts, used) and all_extend(plans, marks, accounts, prospects, rules)
+    }
+    and any room: Room { is_final(room, plans, accounts, prospects, rules, used) }
+}
+
 // Whether there's a plan for each portion.
 pub spec fn line_up(accounts: [Account], plans: [List<Plan>]) -> Bool {
   plans.size == accounts.size

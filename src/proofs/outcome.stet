@@ -1,7 +1,101 @@
-// Lemmas that carry what's known of the plans over to the outcome.
-part of rerouting
+// Lemmas that carry what's known of each stage of `reroute` over to its outcome.
+import ../accounts {
+  Account, Portion, Refund, RefundLine, are_refunded_by, holders, holders_among, is_carried_out,
+  is_one_of, is_refunded_by, uses_as_planned,
+}
+import ../fates { Part, Plan, go_to, uses_up }
+import ../itineraries { Change, Flight, Journey, comes_from, has_unique_ids, is_to_fly, lead_to }
+import ../mapping { Leg, is_kept, is_sound }
+import ../names { Id }
+import ../passes { BoardingPass, are_issued, is_pass_for }
+import ../planning {
+  all_extend, are_sound, extends, is_final, is_honored, is_reported, line_up, match_reports,
+  planned, planned_among,
+}
+import ../promises {
+  are_all_owed, are_true, are_used_rightly, can_all_be_delivered, delivers, has_flight,
+  is_all_flown, is_kept_if_possible, is_over, is_owed, is_still_flown, is_true_pass,
+  is_true_prospect, is_used_rightly, keep_all_they_can, left_on, shows_only_bought,
+  shows_only_honored, was_flown,
+}
+import ../prospects { Prospect, Prospects, fits, is_drawn_from, leads_to, takes }
+import ../rerouting { Outcome, Replacement, Request }
+import ../room { Room, are_fair, booked, most }
+import ../rules { Rule, Scope }
 
-spec fn are_carried_out(opened: [Account], plans: [List<Plan>], settled: [Account]) -> Bool {
+pub proof fn promises_are_kept(
+  request: Request,
+  changes: [Change],
+  legs: [Leg],
+  options: Prospects,
+  opened: [Account],
+  plans: [List<Plan>],
+  outcome: Outcome,
+) {
+  require are_compared(request, changes), every leg in legs { is_sound(leg, changes) }
+  require are_listed(legs, outcome.mapping)
+  require every key, prospect in options {
+    fits(prospect, key.0, changes) and is_drawn_from(prospect, key.0, key.1, changes, legs)
+  }
+
+  require are_sound(plans, opened, options, request.rules, request.used)
+  require are_carried_out(opened, plans, outcome.accounts),
+    are_refunded(opened, plans, outcome.refunds)
+  require are_issued(outcome.boarding_passes, changes, outcome.accounts, request.rules)
+  claim can_all_be_delivered(request, outcome.accounts)
+  claim every pass in outcome.boarding_passes { is_true_pass(pass, request, outcome.accounts) }
+  claim are_true(options, request, outcome.mapping)
+  claim are_used_rightly(request, opened, outcome.accounts)
+  claim keep_all_they_can(request, options, opened, outcome.accounts)
+  claim are_all_owed(outcome.refunds, request, options, opened, outcome.accounts)
+
+  settled = outcome.accounts
+  prove every extra: Id {
+    every place: Id {
+      holders(settled, extra, place) == planned(opened, plans, extra, place)
+    }
+  } by {
+    held_as_planned(opened, plans, settled, extra, place)
+  }
+
+  honored_is_deliverable(request, changes, options, settled)
+  passes_are_true(request, changes, settled, outcome.boarding_passes)
+  prove every key, prospect in options {
+    is_true_prospect(prospect, key.0, key.1, request, outcome.mapping)
+  } by {
+    prospect_is_true(request, changes, legs, outcome.mapping, prospect, key.0, key.1)
+  }
+
+  prove every marks: List<List<Plan>> {
+    every room: Room {
+      if match_reports(marks, opened, request.used)
+          and all_extend(plans, marks, opened, options, request.rules)
+          and is_final(room, plans, opened, options, request.rules, request.used) {
+        are_used_rightly(request, opened, settled)
+          and keep_all_they_can(request, options, opened, settled)
+          and are_all_owed(outcome.refunds, request, options, opened, settled)
+      }
+    }
+  } by {
+    uses_are_right(request, options, outcome.mapping, opened, marks, plans, settled)
+    plans_are_fair(request, options, opened, marks, plans, room, settled, outcome.refunds)
+  }
+}
+
+spec fn are_listed(legs: [Leg], listed: [Replacement]) -> Bool {
+  listed.size == legs.size and every i, leg in legs {
+    listed[i].flight == leg.flight.id
+      and listed[i].replaced_by == leg.replacements.map(flight => flight.id)
+  }
+}
+
+pub spec fn are_refunded(opened: [Account], plans: [List<Plan>], refunds: [Refund]) -> Bool {
+  refunds.size == opened.size
+    and plans.size == opened.size
+    and every a, account in opened { are_refunded_by(refunds[a].lines, account, plans[a]) }
+}
+
+pub spec fn are_carried_out(opened: [Account], plans: [List<Plan>], settled: [Account]) -> Bool {
   settled.size == opened.size
     and line_up(opened, plans)
     and every a, account in opened { is_carried_out(account, plans[a], settled[a]) }
@@ -105,14 +199,7 @@ proof fn passes_are_true(
 ) {
   require has_unique_ids(request.new_itinerary), can_all_be_delivered(request, settled)
   require lead_to(changes, request.new_itinerary, request.flown)
-  require every pass in issued {
-    any change in changes {
-      any flight in change.after {
-        is_pass_for(pass, change.journey, flight, settled, request.rules)
-      }
-    }
-  }
-
+  require are_issued(issued, changes, settled, request.rules)
   claim every pass in issued { is_true_pass(pass, request, settled) }
 
   prove every pass in issued {
@@ -146,12 +233,7 @@ proof fn prospect_is_true(
   on: Id,
 ) {
   require are_compared(request, changes), every leg in legs { is_sound(leg, changes) }
-  require listed.size == legs.size,
-    every i, leg in legs {
-      listed[i].flight == leg.flight.id
-        and listed[i].replaced_by == leg.replacements.map(flight => flight.id)
-    }
-
+  require are_listed(legs, listed)
   require fits(prospect, scope, changes), is_drawn_from(prospect, scope, on, changes, legs)
   claim is_true_prospect(prospect, scope, on, request, listed)
 
@@ -277,8 +359,7 @@ proof fn plans_are_fair(
   settled: [Account],
   refunds: [Refund],
 ) {
-  require are_carried_out(opened, plans, settled), refunds.size == opened.size
-  require every a, account in opened { are_refunded_by(refunds[a].lines, account, plans[a]) }
+  require are_carried_out(opened, plans, settled), are_refunded(opened, plans, refunds)
   require match_reports(marks, opened, request.used),
     all_extend(plans, marks, opened, options, request.rules)
   require is_final(room, plans, opened, options, request.rules, request.used)

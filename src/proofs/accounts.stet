@@ -1,0 +1,54 @@
+// What it means for an account to be settled as its plans say.
+part of accounts
+
+// Whether the plan puts some of the portion on this new flight or journey.
+pub spec fn sends_to(portion: Portion, plan: Plan, place: Id) -> Bool {
+  any on, _ in portion.held { plan.get(on) is some(parts) and go_to(parts, place) }
+}
+
+pub spec fn is_carried_out(before: Account, plans: [Plan], after: Account) -> Bool {
+  plans.size == before.portions.size
+    and after.portions.size == before.portions.size
+    and every i, portion in before.portions {
+      holds_as_planned(portion, plans[i], after.portions[i])
+        and uses_as_planned(portion, plans[i], after.portions[i])
+    }
+}
+
+pub spec fn holds_as_planned(before: Portion, plan: Plan, after: Portion) -> Bool {
+  after.extra == before.extra
+    and every place: Id { after.held.has(place) == sends_to(before, plan, place) }
+}
+
+pub spec fn uses_as_planned(before: Portion, plan: Plan, after: Portion) -> Bool {
+  if uses_whole(plan) {
+    after.used_cents == before.used_cents + used_by(plan, before.held.entry_list())
+  }
+}
+
+pub spec fn used_by(plan: Plan, held: [MapEntry<Id, Cents>]) -> Int {
+  held.sum(each => if uses_up(plan, each.key) { each.value } else { 0 })
+}
+
+pub spec fn are_refunded_by(lines: [RefundLine], account: Account, plans: [Plan]) -> Bool {
+  plans.size == account.portions.size and every line in lines {
+    any p, portion in account.portions { is_refunded_by(line, portion, plans[p]) }
+  }
+}
+
+// Whether the line is one of the parts that the plan refunds, at that part's share of the price.
+pub spec fn is_refunded_by(line: RefundLine, portion: Portion, plan: Plan) -> Bool {
+  line.extra == portion.extra
+    and portion.held.get(line.was_on) is some(cents)
+    and plan.get(line.was_on) is some(parts)
+    and is_one_of(line, cents, parts)
+}
+
+pub spec fn is_one_of(line: RefundLine, cents: Int, parts: [Part]) -> Bool {
+  any part in parts {
+    part.fate is :refunded(why)
+      and why.reason == line.reason
+      and why.flight == line.flight
+      and is_share(line.cents, cents, part.weight, parts.sum(each => each.weight))
+  }
+}
