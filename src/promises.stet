@@ -7,9 +7,9 @@ import ./money { is_share }
 import ./names { Id }
 import ./passes { BoardingPass, is_pass_for, shown }
 import ./planning { Use, is_reported }
-import ./prospects { Prospect, Prospects }
+import ./prospects { Prospect, Prospects, leads_to }
 import ./rerouting { Replacement, Request }
-import ./rules { Rule, Scope, allows }
+import ./rules { Rule, Rules, Scope, allows }
 
 // Whether each extra that's still held is on a flight or a journey that's still to be flown, and
 // the carriers there honor that many of it.
@@ -319,4 +319,36 @@ spec fn blames(
 ) -> Bool {
   line.flight == flight.id
     and is_so(line.reason, rule, flight, holders(after, line.extra, place), had)
+}
+
+// Whether each item is now held only where what it held could go, and a visit is still one visit.
+pub spec fn gain_nothing(
+  request: Request,
+  options: Prospects,
+  before: [Account],
+  after: [Account],
+) -> Bool {
+  every a, account in before {
+    every p, portion in account.portions {
+      after.get(a)?.portions.get(p) is some(later)
+        and gains_nothing(portion, later, request.rules, options)
+    }
+  }
+}
+
+pub spec fn gains_nothing(
+  portion: Portion,
+  later: Portion,
+  rules: Rules,
+  options: Prospects,
+) -> Bool {
+  every place, _ in later.held {
+    rules.get(portion.extra) is some(rule)
+      and any on, _ in portion.held {
+        options.get((rule.per, on)) is some(prospect) and leads_to(prospect, place)
+      }
+      and if rule.per == :airport and portion.held.size == 1 {
+        every other, _ in later.held { other == place }
+      }
+  }
 }

@@ -13,7 +13,8 @@ import ./passes { BoardingPass }
 import ./planning { Use, line_up }
 import ./problems { Problem }
 import ./promises {
-  are_all_owed, are_true, are_used_rightly, can_all_be_delivered, is_true_pass, keep_all_they_can,
+  are_all_owed, are_true, are_used_rightly, can_all_be_delivered, gain_nothing, is_true_pass,
+  keep_all_they_can,
 }
 import ./proofs/outcome { are_carried_out, are_refunded, promises_are_kept }
 import ./prospects
@@ -104,6 +105,7 @@ pub fn reroute(request: Request) -> Outcome {
     found = prospects.find(compared, mapping.legs(compared))
     are_true(found, request, result.mapping)
       and keep_all_they_can(request, found, request.all_accounts(), result.accounts)
+      and gain_nothing(request, found, request.all_accounts(), result.accounts)
       and are_all_owed(result.refunds, request, found, request.all_accounts(), result.accounts)
   }
 

@@ -1,7 +1,7 @@
 // Lemmas that carry what's known of each stage of `reroute` over to its outcome.
 import ../accounts {
-  Account, Portion, Refund, RefundLine, are_refunded_by, holders, holders_among, is_carried_out,
-  is_one_of, is_refunded_by, uses_as_planned,
+  Account, Portion, Refund, RefundLine, are_refunded_by, holders, holders_among, holds_as_planned,
+  is_carried_out, is_one_of, is_refunded_by, uses_as_planned,
 }
 import ../fates { Part, Plan, go_to, uses_up }
 import ../itineraries { Change, Flight, Journey, comes_from, has_unique_ids, is_to_fly, lead_to }
@@ -9,13 +9,13 @@ import ../mapping { Leg, is_kept, is_sound }
 import ../names { Id }
 import ../passes { BoardingPass, are_issued, is_pass_for }
 import ../planning {
-  all_extend, are_sound, extends, is_final, is_honored, is_reported, line_up, match_reports,
-  planned, planned_among,
+  all_extend, are_sound, extends, is_fair, is_final, is_honored, is_reported, line_up,
+  match_reports, planned, planned_among,
 }
 import ../promises {
-  are_all_owed, are_true, are_used_rightly, can_all_be_delivered, delivers, has_flight,
-  is_all_flown, is_kept_if_possible, is_over, is_owed, is_still_flown, is_true_pass,
-  is_true_prospect, is_used_rightly, keep_all_they_can, left_on, shows_only_bought,
+  are_all_owed, are_true, are_used_rightly, can_all_be_delivered, delivers, gain_nothing,
+  gains_nothing, has_flight, is_all_flown, is_kept_if_possible, is_over, is_owed, is_still_flown,
+  is_true_pass, is_true_prospect, is_used_rightly, keep_all_they_can, left_on, shows_only_bought,
   shows_only_honored, was_flown,
 }
 import ../prospects { Prospect, Prospects, fits, is_drawn_from, leads_to, takes }
@@ -47,6 +47,7 @@ pub proof fn promises_are_kept(
   claim are_true(options, request, outcome.mapping)
   claim are_used_rightly(request, opened, outcome.accounts)
   claim keep_all_they_can(request, options, opened, outcome.accounts)
+  claim gain_nothing(request, options, opened, outcome.accounts)
   claim are_all_owed(outcome.refunds, request, options, opened, outcome.accounts)
 
   settled = outcome.accounts
@@ -73,12 +74,14 @@ pub proof fn promises_are_kept(
           and is_final(room, plans, opened, options, request.rules, request.used) {
         are_used_rightly(request, opened, settled)
           and keep_all_they_can(request, options, opened, settled)
+          and gain_nothing(request, options, opened, settled)
           and are_all_owed(outcome.refunds, request, options, opened, settled)
       }
     }
   } by {
     uses_are_right(request, options, outcome.mapping, opened, marks, plans, settled)
     plans_are_fair(request, options, opened, marks, plans, room, settled, outcome.refunds)
+    nothing_is_gained(request, options, outcome.mapping, opened, marks, plans, room, settled)
   }
 }
 
@@ -453,5 +456,64 @@ proof fn fair_is_owed(
 
   if prospect is :each_of(flights) and flights.size > 0 {
     prove parts.sum(each => each.weight) == flights.sum(each => each.minutes)
+  }
+}
+
+proof fn nothing_is_gained(
+  request: Request,
+  options: Prospects,
+  listed: [Replacement],
+  opened: [Account],
+  marks: [List<Plan>],
+  plans: [List<Plan>],
+  room: Room,
+  settled: [Account],
+) {
+  require are_true(options, request, listed), are_carried_out(opened, plans, settled)
+  require all_extend(plans, marks, opened, options, request.rules)
+  require is_final(room, plans, opened, options, request.rules, request.used)
+  claim gain_nothing(request, options, opened, settled)
+
+  prove every a, account in opened {
+    every p, portion in account.portions {
+      gains_nothing(portion, settled[a].portions[p], request.rules, options)
+    }
+  } by {
+    portion_gains_nothing(
+      request,
+      options,
+      listed,
+      portion,
+      marks[a][p],
+      plans[a][p],
+      room,
+      settled[a].portions[p],
+    )
+  }
+}
+
+proof fn portion_gains_nothing(
+  request: Request,
+  options: Prospects,
+  listed: [Replacement],
+  portion: Portion,
+  marked: Plan,
+  plan: Plan,
+  room: Room,
+  later: Portion,
+) {
+  require are_true(options, request, listed), holds_as_planned(portion, plan, later)
+  require extends(plan, marked, portion, options, request.rules),
+    is_fair(plan, portion, room, options, request.rules)
+  claim gains_nothing(portion, later, request.rules, options)
+
+  prove every on, _ in portion.held {
+    every place: Id {
+      if go_to(plan[on], place) {
+        prospect = options[(request.rules[portion.extra].per, on)]
+        leads_to(prospect, place)
+          and if request.rules[portion.extra].per == :airport { plan[on].size == 1 }
+      }
+    }
   }
 }
