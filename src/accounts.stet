@@ -128,12 +128,6 @@ pub fn count_held(accounts: [Account]) -> Tally {
 
   var tally = Tally()
   for at, account in accounts {
-    invariant every extra: Id {
-      every on: Id {
-        tallied(tally, extra, on) == holders(accounts[..at], extra, on)
-      }
-    }
-
     for done, portion in account.portions {
       invariant every extra: Id {
         every on: Id {

@@ -72,8 +72,6 @@ pub fn legs(changes: [Change]) -> List<Leg> {
     invariant every leg in found { is_sound(leg, changes) }
 
     for leg in take legs_within(change) {
-      invariant every each in found { is_sound(each, changes) }
-
       // A flight that's kept replaces itself, even out of order or in another journey.
       same: read Flight? = upcoming.get(leg.flight.id)
       if same is some(kept) and kept.is_same_leg(leg.flight) {

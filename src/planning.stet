@@ -7,7 +7,7 @@ import ./names { Id }
 import ./problems { Problem }
 import ./promises { left_on }
 import ./prospects { Prospects, leads_to, takes }
-import ./room { Counts, Room, Seeker, are_fair, booked, count_in, fills, most, stay_fair }
+import ./room { Counts, Room, Seeker, are_fair, booked, count_in, fills, most }
 import ./rules { Rules }
 
 // One portion was delivered in full although its flight wasn't flown, such as a lounge visit before
@@ -31,7 +31,6 @@ pub fn plan(
   var room = Room.new(most_at_once(accounts, prospects, rules, used))
   order = movers_last(by_price, accounts, prospects, rules)
   spec uses = plans
-  spec empty = room
   prove every extra: Id {
     every place: Id { planned(accounts, plans, extra, place) == 0 }
   } by {
@@ -50,7 +49,10 @@ pub fn plan(
       }
     }
 
-    invariant is_all_honored(room, prospects, rules) and fills(empty, room)
+    // Room is only booked where it's honored, so the counts above are all deliverable.
+    invariant is_all_honored(room, prospects, rules)
+
+    // Room only fills up, so a reason for an earlier refund stays true.
     invariant every each in order[..done] {
       is_fair(plans[each.0][each.1], accounts[each.0].portions[each.1], room, prospects, rules)
     }
@@ -223,9 +225,6 @@ fn cheapest_first(accounts: [Account]) -> List<Position> {
 
   var positions = List<Position>()
   for account_at, account in accounts {
-    invariant is_order_of(positions, accounts) and every each in positions { each.0 < account_at }
-    invariant covers(positions, accounts[..account_at])
-
     for portion_at in 0..account.portions.size {
       invariant is_order_of(positions, accounts) and covers(positions, accounts[..account_at])
       invariant every p in 0..portion_at { has_position(positions, account_at, p) }

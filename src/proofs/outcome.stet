@@ -4,7 +4,7 @@ import ../accounts {
   is_carried_out, is_one_of, is_refunded_by, uses_as_planned,
 }
 import ../fates { Part, Plan, go_to, uses_up }
-import ../itineraries { Change, Flight, Journey, comes_from, has_unique_ids, is_to_fly, lead_to }
+import ../itineraries { Change, Flight, Journey, comes_from, has_unique_ids, lead_to }
 import ../mapping { Leg, is_kept, is_sound }
 import ../names { Id }
 import ../passes { BoardingPass, are_issued, is_pass_for }
@@ -14,9 +14,9 @@ import ../planning {
 }
 import ../promises {
   are_all_owed, are_true, are_used_rightly, can_all_be_delivered, delivers, gain_nothing,
-  gains_nothing, has_flight, is_all_flown, is_kept_if_possible, is_over, is_owed, is_still_flown,
-  is_true_pass, is_true_prospect, is_used_rightly, keep_all_they_can, left_on, shows_only_bought,
-  shows_only_honored, was_flown,
+  gains_nothing, is_kept_if_possible, is_over, is_owed, is_still_flown, is_true_pass,
+  is_true_prospect, is_used_rightly, keep_all_they_can, left_on, shows_only_bought,
+  shows_only_honored,
 }
 import ../prospects { Prospect, Prospects, fits, is_drawn_from, leads_to, takes }
 import ../rerouting { Outcome, Replacement, Request }
@@ -168,10 +168,6 @@ proof fn taken_is_delivered(
   claim if fits(prospect, rule.per, changes) and takes(prospect, rule, place, count) {
     any journey in request.new_itinerary { delivers(journey, request.flown, rule, place, count) }
   }
-
-  if prospect is :all_of(id, flights) and fits(prospect, rule.per, changes) and flights.size > 0 {
-    prove is_to_fly(request.new_itinerary, request.flown, id, flights[0])
-  }
 }
 
 proof fn pass_is_honored(
@@ -240,14 +236,6 @@ proof fn prospect_is_true(
   require fits(prospect, scope, changes), is_drawn_from(prospect, scope, on, changes, legs)
   claim is_true_prospect(prospect, scope, on, request, listed)
 
-  prove every change in changes {
-    if not change.is_added() {
-      change.is_finished() == was_flown(request, :journey, change.journey)
-    }
-  } by {
-    finished_is_flown(request, changes, change)
-  }
-
   prove every leg in legs {
     not request.flown.has(leg.flight.id)
       and if is_still_flown(request, leg.flight.id) { is_kept(leg.flight, changes) }
@@ -256,30 +244,10 @@ proof fn prospect_is_true(
   }
 }
 
-proof fn finished_is_flown(request: Request, changes: [Change], change: Change) {
-  require are_compared(request, changes), changes.has(change), not change.is_added()
-  claim change.is_finished() == was_flown(request, :journey, change.journey)
-
-  if change.before.first() is some(next) {
-    prove (change.flown + change.before)[change.flown.size] == next
-  }
-
-  if change.after.first() is some(next) {
-    prove is_to_fly(request.new_itinerary, request.flown, change.journey, next)
-  }
-
-  prove change.before.is_empty()
-    == is_all_flown(request.old_itinerary, request.flown, change.journey)
-  prove change.after.is_empty()
-    == is_all_flown(request.new_itinerary, request.flown, change.journey)
-}
-
 proof fn still_flown_is_kept(request: Request, changes: [Change], flight: Flight) {
   require are_compared(request, changes), any change in changes { change.before.has(flight) }
   claim not request.flown.has(flight.id)
   claim if is_still_flown(request, flight.id) { is_kept(flight, changes) }
-
-  prove has_flight(request.old_itinerary, flight)
 }
 
 proof fn uses_are_right(
@@ -409,8 +377,6 @@ proof fn holder_counts(accounts: [Account], a: Int, p: Int, on: Id) {
     0 <= p < accounts[a].portions.size,
     accounts[a].portions[p].held.has(on)
   claim holders(accounts, accounts[a].portions[p].extra, on) > 0
-
-  prove holders_among(accounts[a].portions, accounts[a].portions[p].extra, on) > 0
 }
 
 proof fn fair_is_kept(
@@ -429,8 +395,6 @@ proof fn fair_is_kept(
   }
 
   claim is_kept_if_possible(later, prospect, rule, had, settled)
-
-  prove every place: Id { holders(settled, later.extra, place) >= 0 }
 }
 
 proof fn fair_is_owed(
@@ -450,12 +414,6 @@ proof fn fair_is_owed(
     if line.extra == extra and is_one_of(line, cents, parts) {
       is_owed(line, cents, prospect, rule, had, settled)
     }
-  }
-
-  prove every place: Id { holders(settled, extra, place) >= 0 }
-
-  if prospect is :each_of(flights) and flights.size > 0 {
-    prove parts.sum(each => each.weight) == flights.sum(each => each.minutes)
   }
 }
 

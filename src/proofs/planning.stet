@@ -292,14 +292,4 @@ proof fn stays_fair(
 ) {
   require fills(room, later), is_fair(plan, portion, room, prospects, rules)
   claim is_fair(plan, portion, later, prospects, rules)
-
-  prove every on, parts in plan {
-    if rules.get(portion.extra) is some(rule) and prospects.get((rule.per, on)) is some(prospect) {
-      are_used(parts) or are_fair(parts, prospect, later, portion.extra, rule)
-    }
-  } by {
-    if rules.get(portion.extra) is some(found) and prospects.get((found.per, on)) is some(option) {
-      stay_fair(parts, option, room, later, portion.extra, found)
-    }
-  }
 }

@@ -94,17 +94,3 @@ spec fn lacks_room(flight: Flight, room: Room, extra: Id, rule: Rule) -> Bool {
   not allows(rule, flight, 1)
     or is_full(rule, flight, booked(room, extra, flight.id), most(room, extra, flight.id))
 }
-
-pub proof fn stay_fair(
-  parts: [Part],
-  prospect: Prospect,
-  room: Room,
-  later: Room,
-  extra: Id,
-  rule: Rule,
-) {
-  require fills(room, later)
-  claim if are_fair(parts, prospect, room, extra, rule) {
-    are_fair(parts, prospect, later, extra, rule)
-  }
-}
