@@ -47,6 +47,20 @@ pub fn requests(seed: u64) -> List<Request> {
   found
 }
 
+// Two routes through the same airports in different orders, with only lounge visits bought. Here a
+// visit that moves often meets one that stays, which hardly happens in `requests`.
+pub fn crossing(seed: u64) -> Request {
+  var dice = Dice { rng: random.new(seed) }
+  before = dice.tour()
+  after = dice.tour()
+  purchases = List.filled_by(1 + dice.below(5), _ => {
+    item = Item { extra: "lounge", on: dice.pick(before.flights).id, list_cents: 1 }
+    Purchase { id: dice.id("P"), paid_cents: dice.amount(1000), items: [item] }
+  })
+
+  Request { old_itinerary: [before], new_itinerary: [after], rules: dice.rules([after]), purchases }
+}
+
 pub fn flights_of(itinerary: [Journey]) -> List<Flight> {
   itinerary.flat_map(journey => journey.flights)
 }
@@ -84,6 +98,20 @@ fn Dice.route(edit self, from: Code, to: Code, count: Int) -> List<Flight> {
 fn Dice.journey(edit self) -> Journey {
   (from, to, count) = (@pick(airports), @pick(airports), 1 + @below(5))
   connected(@id("J"), @route(from, to, count))
+}
+
+fn Dice.tour(edit self) -> Journey {
+  var stops = copy airports
+  @rng.shuffle(edit stops[1..])
+  connected("out", List.filled_by(stops.size - 1, at => {
+    Flight {
+      id: @id("F"),
+      carrier: @pick(carriers),
+      from: stops[at],
+      to: stops[at + 1],
+      minutes: 60,
+    }
+  }))
 }
 
 // Puts a ground transfer wherever the flights don't meet.

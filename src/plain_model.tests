@@ -2,7 +2,7 @@
 // library gives out room a portion at a time, this asks of each new flight who gets its room.
 import ./accounts { Account, Purchase }
 import ./fates { Reason }
-import ./histories { limit_on, requests }
+import ./histories { crossing, limit_on, requests }
 import ./itineraries { Flight }
 import ./money { Cents }
 import ./names { Id }
@@ -238,10 +238,16 @@ fn Answer.of(outcome: Outcome) -> Answer {
   }
 }
 
+fn check(request: Request) {
+  found = Answer.of(reroute(request))
+  allowed = layouts(request).map(layout => predict(request, layout))
+  expect found == (allowed.first_where(answer => answer == found) else allowed[0])
+}
+
 test "every rerouting of a generated history comes out as the plain model says" (seed: u64) {
-  for request in requests(seed) {
-    found = Answer.of(reroute(request))
-    allowed = layouts(request).map(layout => predict(request, layout))
-    expect found == (allowed.first_where(answer => answer == found) else allowed[0])
-  }
+  for request in requests(seed) { check(request) }
+}
+
+test "where two routes cross, lounge visits go where the plain model says" (seed: u64) {
+  check(crossing(seed))
 }
