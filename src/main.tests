@@ -1,5 +1,6 @@
 // These tests run the real main on a simulated machine.
 import server/scenarios { CommandResult, run_command, write_file }
+import ./itineraries { Journey }
 import ./rerouting { Outcome }
 
 const example: [u8] = embed "../examples/canceled.json"
@@ -34,6 +35,34 @@ test "the printed accounts can be given to the next rerouting" with scenarios {
     next.accounts = first.accounts
     second = json.decode_strict<Outcome>(run_command("", input: json.encode(next)).stdout)
     expect (first.refund_cents, second.refund_cents) == (9500, 11_500)
+  })
+}
+
+test "the summary shows a pass with no extras, and a refund that names no new flight"
+    with scenarios {
+  var request = json.decode<Request>(example)
+  request.purchases.truncate(1)
+  request.new_itinerary.push(Journey { ..request.new_itinerary[0], id: "later" })
+  request.new_itinerary[0].flights.clear()
+  expected = """
+    Boarding passes
+      AA100 JFK-LHR: no extras
+      BA548 LHR-FCO: no extras
+    Refund: 120.00
+      48.00 for bag (comfort-pack): nothing in the new itinerary takes its place
+      20.00 for meal (comfort-pack): nothing in the new itinerary takes its place
+      52.00 for lounge (comfort-pack): nothing in the new itinerary takes its place
+
+    """
+  with_tool(() => {
+    expect run_command("--text", input: json.encode(request)) == CommandResult { stdout: expected }
+  })
+}
+
+test "a wrong option exits with 2, and prints no outcome" with scenarios {
+  with_tool(() => {
+    run = run_command("--txet", input: example)
+    expect (run.exit_code, run.stdout) == (2, "")
   })
 }
 
