@@ -65,16 +65,38 @@ An outcome has the `mapping` of old flights to new, the `boarding_passes`, the t
 
 ## What's proved, and what's tested
 
-Proved of `reroute`, for every request that it accepts:
+These are proved of `reroute`, for every request that it accepts. The claims are at its top, and their terms are in src/promises.stet and src/accounts.stet.
+
+The money:
 - Each item is priced within a cent of its share of what was paid, by list price. The prices add up to the payment, and no rerouting changes one.
 - Each cent of an item is used, still held or refunded, and only one of those. What's used or refunded stays so.
-- Each purchase is settled once. Its refund is the sum of its lines, and is exactly what its account newly records as refunded. The total is the sum of those refunds.
+- Each purchase is settled once. Its refund is the sum of its lines, and the total is the sum of those refunds. An item's lines name its extra and where it was held, and come to exactly what that item is newly refunded.
 - No refund is negative, and a purchase's refunds, with those already in its account, never come to more than was paid.
 
-Only tested, by examples, a plain model and generated trips that are rerouted several times:
-- which flights replace which, and which parts are used, transferred or refunded
-- that an item's price is divided among new flights by flying time
-- what the boarding passes show
+What's used:
+- An item's newly used cents are at least what it held on flown flights or finished journeys, and at most that plus what it held where a use was reported. Each report is recorded against an item that matches it.
+
+What's kept and refunded:
+- An extra that wasn't flown or reported as used is kept wherever it can go and there's room: on each replacing flight, before one of the departures that are open to a visit, or on its whole journey. It goes nowhere else, and a visit stays one visit.
+- A flight has no room only if its carrier honors no more, or it already delivers as many as the passenger had left on the old flight.
+- Each refund line is for something that has nowhere to go, or for a flight that has no room for the reason that the line gives. Its cents are that flight's share by flying time, within a cent, or else all that was held there. Nothing that was flown is refunded.
+- A flight that's in both itineraries on the same route replaces itself.
+
+The boarding passes:
+- Each flight that's still to be flown has a pass, and no other does. It shows exactly what's still held on that flight and its journey, and all that's held is on some pass.
+- It never shows more of an extra than its carrier honors there, or than was bought.
+
+**Where the proofs stop.** They take the mapping as given for a flight that isn't kept: which flights replace it, and which departures are open to its visit. A mapping that wrongly offered none would cause a refund, and break no claim. They also don't show that a request is accepted, or that a call returns and doesn't panic.
+
+Only tested:
+- that mapping
+- which extras get the room when there's too little, and which of several departures a visit takes
+- that a combined flight gets no more than the passenger had on one of the old
+- that each report uses up exactly one item, the cheapest
+- that a share which a flight delivers stays on that flight at its price by flying time, and isn't refunded as well
+- that the mapping and the passes list each flight just once
 - which requests are accepted, and the command's input and output
+
+Beside the examples, the tests draw histories of several journeys that are rerouted up to three times (src/histories.tests). Each outcome has to match a plain model that shares no code with the library (src/plain_model.tests), and avoid a list of harms (src/harms.tests).
 
 An account that's read from JSON is checked at run time, and refused if its cents don't add up.
