@@ -41,3 +41,8 @@ test "the flown flights have to fit both itineraries" {
     "AA1"
   )
 }
+
+test "the new itinerary can't put a flown flight after one that's still to be flown" {
+  sent_back = journey("out", "AA3 ORD-JFK 120, AA1 JFK-ORD 120, AA4 ORD-LAX 240")
+  expect compare([via_chicago()], [sent_back], ["AA1"]) fails :flown_out_of_order("AA1")
+}
