@@ -44,6 +44,15 @@ pub spec fn is_to_fly(itinerary: [Journey], flown: [Id], journey: Id, flight: Fl
     and any each in itinerary { each.id == journey and each.flights.has(flight) }
 }
 
+// Whether each flight before a flown one was flown too.
+pub spec fn is_flown_in_order(journey: Journey, flown: [Id]) -> Bool {
+  every at, flight in journey.flights {
+    if flown.has(flight.id) {
+      every earlier in 0..at { flown.has(journey.flights[earlier].id) }
+    }
+  }
+}
+
 // Whether the changes have all that's still to be flown of the new itinerary, and nothing else.
 pub spec fn lead_to(changes: [Change], itinerary: [Journey], flown: [Id]) -> Bool {
   every change in changes {
@@ -76,6 +85,10 @@ pub fn compare(before: [Journey], after: [Journey], flown: [Id]) -> List<Change>
   claim if succeeds { lead_to(result, after, flown) and has_unique_ids(after) }
   claim if succeeds {
     has_unique_ids(before) and every change in result { comes_from(change, before, flown) }
+  }
+
+  claim if succeeds {
+    every journey in after { is_flown_in_order(journey, flown) }
   }
 
   check_itinerary(before)

@@ -5,7 +5,7 @@ import ./accounts {
   refunded_so_far,
 }
 import ./fates { Plan }
-import ./itineraries { Journey }
+import ./itineraries { Journey, is_flown_in_order }
 import ./mapping { Leg }
 import ./money { Cents }
 import ./names { Id }
@@ -74,6 +74,11 @@ pub fn reroute(request: Request) -> Outcome {
     every i, purchase in request.purchases {
       0 <= result.refunds[request.accounts.size + i].cents <= purchase.paid_cents
     }
+  }
+
+  // What was flown comes first in each journey, so no flight that lies ahead is taken as flown.
+  claim if succeeds {
+    every journey in request.new_itinerary { is_flown_in_order(journey, request.flown) }
   }
 
   // Each flight that's still to be flown has a pass.
