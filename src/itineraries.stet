@@ -110,6 +110,7 @@ pub fn compare(before: [Journey], after: [Journey], flown: [Id]) -> List<Change>
     }
 
     invariant every _, change in changes { comes_from(change, before, flown) }
+    invariant every done in after[..at] { is_flown_in_order(done, flown) }
     invariant every done in after[..at] {
       changes.get(done.id) is some(change) and has_rest_of(change, done, flown)
     }
@@ -151,13 +152,15 @@ fn left_to_fly(journey: Journey, taken: [Flight], flown: Set<Id>) -> List<Flight
     }
   }
 
+  claim if succeeds { is_flown_in_order(journey, flown.keys()) }
+
   for flight in journey.flights {
     if flown.has(flight.id) and not taken.any(each => each.is_same_leg(flight)) {
       fail Problem.flown_flight_changed(flight.id)
     }
   }
 
-  journey.flights.filter(flight => not flown.has(flight.id))
+  journey.flights[count_flown(journey.flights, flown)..]
 }
 
 // Whether an id names just one flight or one journey.
@@ -214,10 +217,16 @@ fn split_at_flown(journey: Journey, flown: Set<Id>) -> Change {
   }
 
   flights = journey.flights
+  next = count_flown(flights, flown)
+  Change { journey: journey.id, flown: flights[..next], before: flights[next..], after: [] }
+}
+
+// Fails unless the flown flights come first.
+fn count_flown(flights: [Flight], flown: Set<Id>) -> Size {
   next = flights.find_where(flight => not flown.has(flight.id)) else flights.size
   if flights[next..].first_where(flight => flown.has(flight.id)) is some(flight) {
     fail Problem.flown_out_of_order(flight.id)
   }
 
-  Change { journey: journey.id, flown: flights[..next], before: flights[next..], after: [] }
+  next
 }
