@@ -217,6 +217,22 @@ test "a flight that becomes a journey of its own keeps its extras" {
   expect fates_of(request) == ["meal 900 on BA3", "lounge 5000 on BA3"]
 }
 
+test "a flight that leaves its journey doesn't take another flight's replacement with it" {
+  var request = trip("AA1 JFK-LHR 420, BA3 LHR-SIN 780", "IB4 JFK-BOS 60, AA5 BOS-LGW 340", [
+    buy("meal", "AA1", 2000),
+  ])
+  request.new_itinerary.push(journey("next day", "BA3 LHR-SIN 780"))
+  expect fates_of(request) == ["meal 1700 on AA5", "meal 300 back: not_offered IB4"]
+}
+
+test "a flight that joins a journey doesn't replace another one there" {
+  meals: List<Purchase> = [buy("meal", "AA1", 2000), buy("meal", "BA3", 2500)]
+  var request = trip("AA1 JFK-LHR 420", "AA4 JFK-LGW 420, BA3 LGW-FCO 140", meals)
+  request.old_itinerary.push(journey("onward", "BA3 LGW-FCO 140"))
+  request.new_itinerary.push(journey("onward", ""))
+  expect fates_of(request) == ["meal 2000 on AA4", "meal 2500 on BA3"]
+}
+
 fn passes_of(request: Request) -> List<Text> {
   reroute(request).boarding_passes.map(pass => {
     pass.flight + pass.extras.map(each => ", {each.count} {each.extra}").join("")
