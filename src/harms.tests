@@ -78,6 +78,26 @@ test "a flight that I keep delivers all that I had on it, up to its carrier's li
   }
 }
 
+test "moving a flight that I keep to another journey doesn't change what replaces the rest" (
+  seed: u64,
+) {
+  for request in requests(seed) {
+    for at, journey in request.new_itinerary {
+      last = to_fly(request, journey.flights).last() else continue
+      if not request.old_itinerary.any(
+        each => each.id == journey.id and each.flights.last() == last
+      ) {
+        continue
+      }
+
+      var moved = copy request
+      _ = moved.new_itinerary[at].flights.pop()
+      moved.new_itinerary.push(Journey { id: "later", flights: [last] })
+      expect reroute(moved).mapping == reroute(request).mapping
+    }
+  }
+}
+
 test "if every carrier honors everything, only dropped or combined flights cause a refund" (
   seed: u64,
 ) {

@@ -152,7 +152,21 @@ fn Dice.disrupt(edit self, itinerary: [Journey], flown: [Id]) -> List<Journey> {
   }
 
   if @one_in(10) { found.push(@journey()) }
+  if found.size > 1 and @one_in(4) {
+    @move_one_of(flights_of(itinerary).filter(flight => not flown.has(flight.id)), edit found)
+  }
+
   found
+}
+
+// If one journey still has some of these flights, one of them goes to the end of another journey.
+fn Dice.move_one_of(edit self, flights: [Flight], edit itinerary: List<Journey>) {
+  from = @below(itinerary.size)
+  to = (from + 1) % itinerary.size
+  var rest = copy itinerary[from].flights
+  flight = rest.remove(rest.find_where(each => flights.has(each)) else return)
+  itinerary[from] = connected(itinerary[from].id, rest)
+  itinerary[to] = connected(itinerary[to].id, itinerary[to].flights + [flight])
 }
 
 fn Dice.replace_all(edit self, flights: [Flight]) -> List<Flight> {
@@ -234,6 +248,14 @@ pub fn limit_on(flight: Flight, rule: Rule) -> Int {
   fitting.map(offer => offer.limit else Int.max_value()).max() else 0
 }
 
+fn moves_between_journeys(request: Request) -> Bool {
+  request.old_itinerary.any(from => request.new_itinerary.any(to => {
+    to.id != from.id
+      and request.old_itinerary.any(journey => journey.id == to.id)
+      and to.flights.any(flight => from.flights.has(flight))
+  }))
+}
+
 // The cases that the tests of these histories rely on meeting.
 fn cases_in(request: Request) -> List<(Str, Bool)> {
   outcome = reroute(request)
@@ -246,6 +268,7 @@ fn cases_in(request: Request) -> List<(Str, Bool)> {
     ("a flown flight", not request.flown.is_empty()),
     ("a reported use", not request.used.is_empty()),
     ("some flights kept", 0 < kept < outcome.mapping.size),
+    ("a flight moved between two old journeys", moves_between_journeys(request)),
     ("a flight divided", outcome.mapping.any(each => each.replaced_by.size > 1)),
     (
       "a ground transfer",

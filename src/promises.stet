@@ -122,6 +122,15 @@ pub spec fn is_still_flown(request: Request, id: Id) -> Bool {
   }
 }
 
+// Whether a kept flight is replaced by just itself, and any other flight only by new ones.
+pub spec fn leaves_kept_alone(each: Replacement, request: Request) -> Bool {
+  if is_still_flown(request, each.flight) {
+    each.replaced_by.size == 1 and each.replaced_by[0] == each.flight
+  } else {
+    every id in each.replaced_by { not is_still_flown(request, id) }
+  }
+}
+
 pub spec fn has_flight(itinerary: [Journey], flight: Flight) -> Bool {
   any journey in itinerary { journey.flights.has(flight) }
 }

@@ -14,7 +14,7 @@ import ./planning { Use, line_up }
 import ./problems { Problem }
 import ./promises {
   are_all_owed, are_true, are_used_rightly, can_all_be_delivered, gain_nothing, is_true_pass,
-  keep_all_they_can,
+  keep_all_they_can, leaves_kept_alone,
 }
 import ./proofs/outcome { are_carried_out, are_refunded, promises_are_kept }
 import ./prospects
@@ -103,8 +103,13 @@ pub fn reroute(request: Request) -> Outcome {
     are_used_rightly(request, request.all_accounts(), result.accounts)
   }
 
+  // A flight that's in both itineraries replaces itself, and no other.
+  claim if succeeds {
+    every each in result.mapping { leaves_kept_alone(each, request) }
+  }
+
   // All that can still be delivered is kept, and only the rest is refunded. Where an extra can go
-  // is taken from the mapping, of which only `are_true` is proved.
+  // is taken from the mapping, of which only `are_true` and the claim above are proved.
   claim if succeeds {
     compared = itineraries.compare(request.old_itinerary, request.new_itinerary, request.flown)
     found = prospects.find(compared, mapping.legs(compared))
