@@ -16,7 +16,7 @@
 
 ## Other rules
 - A request is for one passenger, and all of its amounts are in one currency.
-- Journeys are matched by id. A flight with the same id and route in both itineraries replaces itself, even out of order or in another journey. The rest of a journey is cut at the airports that both routes pass through in order, including both ends of a ground transfer.
+- Journeys are matched by id. A flight with the same id and route in both itineraries replaces itself and no other, even out of order or in another journey. The rest of a journey is taken without those flights, and cut at the airports that both routes pass through in order, including both ends of a ground transfer.
 - If the two routes share airports in different orders, as many are used as can be, and which ones is left open.
 - Between two such airports, flights are paired longest with longest. On the side with fewer flights, the shortest is paired with all that are left over.
 - A per-flight extra goes on every flight that replaces its own, and the share of each flight that can't deliver it is refunded.

@@ -79,6 +79,17 @@ pub spec fn comes_from(change: Change, itinerary: [Journey], flown: [Id]) -> Boo
       })
 }
 
+// Whether each old flight that wasn't flown is in one of the changes.
+pub spec fn start_from(changes: [Change], itinerary: [Journey], flown: [Id]) -> Bool {
+  every journey in itinerary {
+    any change in changes { has_unflown(change, journey, flown) }
+  }
+}
+
+spec fn has_unflown(change: Change, journey: Journey, flown: [Id]) -> Bool {
+  every flight in journey.flights { flown.has(flight.id) or change.before.has(flight) }
+}
+
 // Returns a Change for each old journey, and then one for each journey that was added. The new
 // itinerary may repeat the flown flights or leave them out.
 pub fn compare(before: [Journey], after: [Journey], flown: [Id]) -> List<Change> {
@@ -87,6 +98,7 @@ pub fn compare(before: [Journey], after: [Journey], flown: [Id]) -> List<Change>
     has_unique_ids(before) and every change in result { comes_from(change, before, flown) }
   }
 
+  claim if succeeds { start_from(result, before, flown) }
   claim if succeeds {
     every journey in after { is_flown_in_order(journey, flown) }
   }
@@ -110,6 +122,10 @@ pub fn compare(before: [Journey], after: [Journey], flown: [Id]) -> List<Change>
     }
 
     invariant every _, change in changes { comes_from(change, before, flown) }
+    invariant every each in before {
+      changes.get(each.id) is some(change) and has_unflown(change, each, flown)
+    }
+
     invariant every done in after[..at] { is_flown_in_order(done, flown) }
     invariant every done in after[..at] {
       changes.get(done.id) is some(change) and has_rest_of(change, done, flown)
@@ -125,6 +141,13 @@ pub fn compare(before: [Journey], after: [Journey], flown: [Id]) -> List<Change>
 }
 
 fn split_all(journeys: [Journey], flown: [Id]) -> Map<Id, Change> {
+  proved require has_unique_ids(journeys)
+  claim if succeeds {
+    every each in journeys {
+      result.get(each.id) is some(change) and has_unflown(change, each, flown)
+    }
+  }
+
   claim if succeeds {
     every id, change in result {
       change.journey == id and change.after.is_empty() and comes_from(change, journeys, flown)

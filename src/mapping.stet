@@ -10,11 +10,15 @@ pub type Leg {
   pub readonly departures: List<read Flight>,  // Those that an airport extra can go to, best first.
 }
 
-// Positions in a list of flights, from `start` up to but not including `end`.
-data Span { start: Size, end: Size }
+type Route = List<read Flight>
 
-// Old and new flights that cover the same part of a journey. One side may be empty.
-data Stretch { before: Span, after: Span }
+// The new flights that the old itinerary had too, by id.
+type Kept = Map<Id, read Flight>
+
+type Booking = (Id, Code, Code)  // A flight's id and route.
+
+// Old and new flights that cover the same part of a journey, and aren't kept. A side may be empty.
+data Stretch { before: Route, after: Route }
 
 // An airport on a route, and the position of the flight that comes after it.
 data Stop { airport: Code, next: Size }
@@ -31,14 +35,19 @@ pub spec fn is_within(leg: Leg, changes: [Change]) -> Bool {
     and are_upcoming(leg.departures, changes)
 }
 
-// Whether the new itinerary has this flight's id, and only on the same route.
-pub spec fn is_kept(flight: Flight, changes: [Change]) -> Bool {
-  any change in changes { change.after.any(each => each.id == flight.id) }
-    and every change in changes {
-      every each in change.after {
-        if each.id == flight.id { each.from == flight.from and each.to == flight.to }
-      }
+// Whether a flight with this id is still to be flown in both itineraries, on the same route.
+pub spec fn is_kept(id: Id, changes: [Change]) -> Bool {
+  any change in changes {
+    any flight in change.after {
+      flight.id == id and was_booked((id, flight.from, flight.to), changes)
     }
+  }
+}
+
+spec fn was_booked(booking: Booking, changes: [Change]) -> Bool {
+  any change in changes {
+    any flight in change.before { (flight.id, flight.from, flight.to) == booking }
+  }
 }
 
 pub spec fn are_just(flights: [read Flight], id: Id) -> Bool {
@@ -47,15 +56,28 @@ pub spec fn are_just(flights: [read Flight], id: Id) -> Bool {
 
 pub spec fn is_sound(leg: Leg, changes: [Change]) -> Bool {
   is_within(leg, changes)
-    and if is_kept(leg.flight, changes) {
+    and if is_kept(leg.flight.id, changes) {
       are_just(leg.replacements, leg.flight.id) and are_just(leg.departures, leg.flight.id)
+    } else {
+      every flight in leg.replacements { not is_kept(flight.id, changes) }
     }
 }
 
-spec fn is_part_of(leg: Leg, change: Change) -> Bool {
-  change.before.has(leg.flight)
-    and are_among(leg.replacements, change.after)
-    and are_among(leg.departures, change.after)
+spec fn are_new(flights: [read Flight], change: Change, kept: Kept) -> Bool {
+  every flight in flights { change.after.has(flight) and not kept.has(flight.id) }
+}
+
+spec fn is_part_of(stretch: Stretch, change: Change, kept: Kept) -> Bool {
+  are_among(stretch.before, change.before) and are_new(stretch.after, change, kept)
+}
+
+spec fn are_paired(legs: Map<Id, Leg>, change: Change, kept: Kept) -> Bool {
+  every id, leg in legs {
+    leg.flight.id == id
+      and change.before.has(leg.flight)
+      and are_new(leg.replacements, change, kept)
+      and are_among(leg.departures, change.after)
+  }
 }
 
 spec fn are_among(flights: [read Flight], all: [Flight]) -> Bool {
@@ -66,18 +88,21 @@ spec fn are_among(flights: [read Flight], all: [Flight]) -> Bool {
 pub fn legs(changes: [Change]) -> List<Leg> {
   claim every leg in result { is_sound(leg, changes) }
 
-  upcoming = upcoming_flights(changes)
+  kept = kept_flights(changes)
   var found = List<Leg>()
   for change in changes {
     invariant every leg in found { is_sound(leg, changes) }
 
-    for leg in take legs_within(change) {
+    var paired = pair_up(change, kept)
+    for flight in change.before {
+      invariant are_paired(paired, change, kept) and every leg in found { is_sound(leg, changes) }
+
       // A flight that's kept replaces itself, even out of order or in another journey.
-      same: read Flight? = upcoming.get(leg.flight.id)
-      if same is some(kept) and kept.is_same_leg(leg.flight) {
-        found.push(Leg { flight: leg.flight, replacements: [kept], departures: [kept] })
+      same: read Flight? = kept.get(flight.id)
+      if same is some(itself) {
+        found.push(Leg { flight, replacements: [itself], departures: [itself] })
       } else {
-        found.push(leg)
+        found.push(paired.swap_remove(flight.id) else panic("it's in one of the stretches"))
       }
     }
   }
@@ -85,111 +110,143 @@ pub fn legs(changes: [Change]) -> List<Leg> {
   found
 }
 
-fn upcoming_flights(changes: [Change]) -> Map<Id, read Flight> {
+fn kept_flights(changes: [Change]) -> Kept {
+  claim every id: Id { result.has(id) == is_kept(id, changes) }
   claim every id, flight in result {
     flight.id == id and any change in changes { change.after.has(flight) }
   }
 
-  claim every change in changes {
-    every flight in change.after { result.has(flight.id) }
+  booked = old_bookings(changes)
+  var kept = Kept()
+  for done, change in changes {
+    invariant every id, _ in kept { is_kept(id, changes) }
+    invariant every each in changes[..done] {
+      every flight in each.after {
+        if booked.has((flight.id, flight.from, flight.to)) { kept.has(flight.id) }
+      }
+    }
+
+    for flight in change.after {
+      if booked.has((flight.id, flight.from, flight.to)) { kept[flight.id] = flight }
+    }
   }
 
-  var upcoming = Map<Id, read Flight>()
-  for change in changes {
-    for flight in change.after { upcoming[flight.id] = flight }
-  }
-
-  upcoming
+  kept
 }
 
-fn legs_within(change: Change) -> List<Leg> {
-  claim every leg in result { is_part_of(leg, change) }
+fn old_bookings(changes: [Change]) -> Set<Booking> {
+  claim every booking: Booking { result.has(booking) == was_booked(booking, changes) }
 
-  var found = List<Leg>()
-  for stretch in stretches(change) { found.append(stretch.legs(change)) }
+  var booked = Set<Booking>()
+  for change in changes {
+    for flight in change.before { booked.add((flight.id, flight.from, flight.to)) }
+  }
+
+  booked
+}
+
+// Returns a Leg for each of the journey's old flights that isn't kept, by its id.
+fn pair_up(change: Change, kept: Kept) -> Map<Id, Leg> {
+  from change
+  claim are_paired(result, change, kept)
+
+  var found = Map<Id, Leg>()
+  for run in take runs(change, kept) {
+    invariant are_paired(found, change, kept)
+
+    for stretch in take run.cut_at_airports() {
+      invariant are_paired(found, change, kept)
+
+      for leg in take stretch.legs(change.after) {
+        invariant are_paired(found, change, kept)
+
+        found[leg.flight.id] = leg
+      }
+    }
+  }
+
   found
 }
 
 // An airport extra stays at its airport if the passenger still leaves from there. Otherwise it goes
 // to `stand_ins`, the new flights whose airports play the part that its own did.
-fn departures_for(airport: Code, stand_ins: [Flight], journey: [Flight]) -> List<read Flight> {
+fn departures_for(airport: Code, take stand_ins: Route, journey: [Flight]) -> Route {
   from stand_ins, journey
   claim every flight in result { stand_ins.has(flight) or journey.has(flight) }
 
-  nearby = leaving(airport, stand_ins)
+  nearby = stand_ins.filter(flight => flight.from == airport)
   if not nearby.is_empty() { return nearby }
 
-  var found = leaving(airport, journey)
-  if found.is_empty() {
-    for flight in stand_ins { found.push(flight) }
-  }
-
-  found
+  elsewhere = picked(journey, flight => flight.from == airport)
+  if elsewhere.is_empty() { stand_ins } else { elsewhere }
 }
 
-fn leaving(airport: Code, flights: [Flight]) -> List<read Flight> {
+fn picked(flights: [Flight], is_wanted: pure fn(Flight) -> Bool) -> Route {
   from flights
-  claim are_among(result, flights)
 
-  var found = List<read Flight>()
+  var found = Route()
   for flight in flights {
-    if flight.from == airport { found.push(flight) }
+    if is_wanted(flight) { found.push(flight) }
   }
 
   found
 }
 
-fn Span.of(self, flights: [Flight]) -> [Flight] {
-  from flights
+// What lies between the flights that are kept in their places.
+fn runs(change: Change, kept: Kept) -> List<Stretch> {
+  from change
+  claim every run in result { is_part_of(run, change, kept) }
 
-  flights[@start..@end]
-}
-
-// Each flight that was kept is a stretch by itself. The runs between them are cut at shared
-// airports.
-fn stretches(change: Change) -> List<Stretch> {
   var found = List<Stretch>(), old_start = 0, new_start = 0
   for old_at, flight in change.before {
     skipped = change.after[new_start..].find_where(each => each.is_same_leg(flight)) else continue
     new_at = new_start + skipped
-    found.append(stretch(old_start, old_at, new_start, new_at).cut_at_airports(change))
-    found.push(stretch(old_at, old_at + 1, new_at, new_at + 1))
+    found.push(not_kept(change.before[old_start..old_at], change.after[new_start..new_at], kept))
     old_start = old_at + 1
     new_start = new_at + 1
   }
 
+  found.push(not_kept(change.before[old_start..], change.after[new_start..], kept))
   found
-    + stretch(old_start, change.before.size, new_start, change.after.size).cut_at_airports(change)
 }
 
-fn stretch(old_start: Size, old_end: Size, new_start: Size, new_end: Size) -> Stretch {
+fn not_kept(before: [Flight], after: [Flight], kept: Kept) -> Stretch {
+  from before, after
+  claim are_among(result.before, before)
+  claim every flight in result.after { after.has(flight) and not kept.has(flight.id) }
+
   Stretch {
-    before: Span { start: old_start, end: old_end },
-    after: Span { start: new_start, end: new_end },
+    before: picked(before, flight => not kept.has(flight.id)),
+    after: picked(after, flight => not kept.has(flight.id)),
   }
 }
 
 // Cuts at as many airports as both sides pass through in the same order.
-fn Stretch.cut_at_airports(self, change: Change) -> List<Stretch> {
-  var found = List<Stretch>(), old_start = @before.start, new_start = @after.start
-  old_stops = stops(@before, change.before)
-  new_stops = stops(@after, change.after)
-  for step in diff.items(old_stops.map(stop => stop.airport), new_stops.map(stop => stop.airport)) {
-    :same(old_at, new_at) = step else continue
-    found.push(stretch(old_start, old_stops[old_at].next, new_start, new_stops[new_at].next))
-    old_start = old_stops[old_at].next
-    new_start = new_stops[new_at].next
+fn Stretch.cut_at_airports(take self) -> List<Stretch> {
+  claim every stretch in result {
+    every flight in stretch.before { @before.has(flight) }
+      and every flight in stretch.after { @after.has(flight) }
   }
 
-  found.push(stretch(old_start, @before.end, new_start, @after.end))
+  var found = List<Stretch>(), old_start = 0, new_start = 0
+  old_stops = stops(@before)
+  new_stops = stops(@after)
+  for step in diff.items(old_stops.map(stop => stop.airport), new_stops.map(stop => stop.airport)) {
+    :same(old_at, new_at) = step else continue
+    (old_end, new_end) = (old_stops[old_at].next, new_stops[new_at].next)
+    found.push(Stretch { before: @before[old_start..old_end], after: @after[new_start..new_end] })
+    old_start = old_end
+    new_start = new_end
+  }
+
+  found.push(Stretch { before: @before[old_start..], after: @after[new_start..] })
   found
 }
 
 // A ground transfer passes through two airports between the same two flights.
-fn stops(span: Span, flights: [Flight]) -> List<Stop> {
+fn stops(flights: [read Flight]) -> List<Stop> {
   var found = List<Stop>()
-  for at in span.start..span.end {
-    flight = flights[at]
+  for at, flight in flights {
     if found.last()?.airport != flight.from { found.push(Stop { airport: flight.from, next: at }) }
     found.push(Stop { airport: flight.to, next: at + 1 })
   }
@@ -199,37 +256,33 @@ fn stops(span: Span, flights: [Flight]) -> List<Stop> {
 
 // Pairs the flights by length, so that an extra for the long haul stays on the long haul. On the
 // side with fewer flights, the shortest is paired with all that are left over.
-fn Stretch.legs(self, change: Change) -> List<Leg> {
-  from change
-  claim every leg in result { is_part_of(leg, change) }
+fn Stretch.legs(take self, journey: [Flight]) -> List<Leg> {
+  claim every leg in result {
+    @before.has(leg.flight)
+      and every flight in leg.replacements { @after.has(flight) }
+      and every flight in leg.departures { @after.has(flight) or journey.has(flight) }
+  }
 
-  before = @before.of(change.before)
-  after = @after.of(change.after)
-  old_ranks = ranks_by_length(before)
-  new_ranks = ranks_by_length(after)
-  last_rank = min(before.size, after.size) - 1
-  first_connection = min(@after.start + 1, @after.end)
+  old_ranks = ranks_by_length(@before)
+  new_ranks = ranks_by_length(@after)
+  last_rank = min(@before.size, @after.size) - 1
+  first_connection = min(1, @after.size)
 
-  List.filled_by(before.size, at => {
-    var replacements = List<read Flight>()
-    for new_at, flight in after {
+  List.filled_by(@before.size, at => {
+    var replacements = Route()
+    for new_at, flight in @after {
       is_paired = min(old_ranks[at], last_rank) == min(new_ranks[new_at], last_rank)
       if is_paired { replacements.push(flight) }
     }
 
-    stand_ins = if at == 0 {
-      Span { start: @after.start, end: first_connection }
-    } else {
-      Span { start: first_connection, end: @after.end }
-    }
-
-    departures = departures_for(before[at].from, stand_ins.of(change.after), change.after)
-    Leg { flight: before[at], replacements, departures }
+    stand_ins = if at == 0 { @after[..first_connection] } else { @after[first_connection..] }
+    departures = departures_for(@before[at].from, stand_ins, journey)
+    Leg { flight: @before[at], replacements, departures }
   })
 }
 
 // The longest flight has rank 0. Of two that are as long, the earlier comes first.
-fn ranks_by_length(flights: [Flight]) -> List<Int> {
+fn ranks_by_length(flights: [read Flight]) -> List<Int> {
   longest_first = List.filled_by(flights.size, at => at).sorted_by(at => -flights[at].minutes)
   var ranks = List.filled(flights.size, 0)
   for rank, at in longest_first { ranks[at] = rank }

@@ -1,4 +1,5 @@
 // A slow model of which flights replace which, written from NOTES.md. It calls none of the library.
+import ./histories { flights_of }
 import ./itineraries { Flight }
 import ./names { Code }
 import ./rerouting { Request }
@@ -13,19 +14,15 @@ pub type Layout = List<Pairing>
 pub fn layouts(request: Request) -> List<Layout> {
   var found: List<Layout> = [[]]
   for journey in request.old_itinerary {
-    before = journey.flights.filter(flight => not request.flown.has(flight.id))
     after = upcoming(request, journey.id)
-    found = joined(found, around_kept(before, after, after))
+    found = joined(found, around_kept(request, journey.flights, after, after))
   }
 
-  all_new = request.new_itinerary.flat_map(journey => journey.flights)
-  found.map(layout => layout.map(pairing => {
-    kept = all_new.filter(flight => is_kept(pairing.flight, flight))
-    if kept.is_empty() {
-      pairing
-    } else {
-      Pairing { ..pairing, replaced_by: kept, visit_before: kept }
-    }
+  olds = flights_of(request.old_itinerary).filter(flight => not request.flown.has(flight.id))
+  found.map(layout => olds.map(flight => {
+    kept = flights_of(request.new_itinerary).filter(each => is_kept(flight, each))
+    layout.first_where(pairing => pairing.flight == flight)
+      else Pairing { flight, replaced_by: kept, visit_before: kept }
   }))
 }
 
@@ -47,15 +44,25 @@ fn joined(firsts: [Layout], seconds: [Layout]) -> List<Layout> {
   found
 }
 
-fn around_kept(before: [Flight], after: [Flight], whole: [Flight]) -> List<Layout> {
+// Pairs only the flights that aren't kept anywhere.
+fn around_kept(
+  request: Request,
+  before: [Flight],
+  after: [Flight],
+  whole: [Flight],
+) -> List<Layout> {
   for i, flight in before {
     j = after.find_where(each => is_kept(flight, each)) else continue
-    kept = pair(before[i..i + 1], after[j..j + 1], whole)
-    earlier = joined(by_airports(before[..i], after[..j], whole), [kept])
-    return joined(earlier, around_kept(before[i + 1..], after[j + 1..], whole))
+    earlier = around_kept(request, before[..i], after[..j], whole)
+    return joined(earlier, around_kept(request, before[i + 1..], after[j + 1..], whole))
   }
 
-  by_airports(before, after, whole)
+  (olds, news) = (flights_of(request.old_itinerary), flights_of(request.new_itinerary))
+  dropped = before.filter(flight => {
+    not request.flown.has(flight.id) and not news.any(each => is_kept(flight, each))
+  })
+
+  by_airports(dropped, after.filter(flight => not olds.any(each => is_kept(flight, each))), whole)
 }
 
 fn by_airports(before: [Flight], after: [Flight], whole: [Flight]) -> List<Layout> {

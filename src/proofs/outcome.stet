@@ -4,7 +4,7 @@ import ../accounts {
   is_carried_out, is_one_of, is_refunded_by, uses_as_planned,
 }
 import ../fates { Part, Plan, go_to, uses_up }
-import ../itineraries { Change, Flight, Journey, comes_from, has_unique_ids, lead_to }
+import ../itineraries { Change, Flight, Journey, comes_from, has_unique_ids, lead_to, start_from }
 import ../mapping { Leg, is_kept, is_sound }
 import ../names { Id }
 import ../passes { BoardingPass, are_issued, is_pass_for }
@@ -15,8 +15,8 @@ import ../planning {
 import ../promises {
   are_all_owed, are_true, are_used_rightly, can_all_be_delivered, delivers, gain_nothing,
   gains_nothing, is_kept_if_possible, is_over, is_owed, is_still_flown, is_true_pass,
-  is_true_prospect, is_used_rightly, keep_all_they_can, left_on, shows_only_bought,
-  shows_only_honored,
+  is_true_prospect, is_used_rightly, keep_all_they_can, leaves_kept_alone, left_on,
+  shows_only_bought, shows_only_honored,
 }
 import ../prospects { Prospect, Prospects, fits, is_drawn_from, leads_to, takes }
 import ../rerouting { Outcome, Replacement, Request }
@@ -44,6 +44,7 @@ pub proof fn promises_are_kept(
   require are_issued(outcome.boarding_passes, changes, outcome.accounts, request.rules)
   claim can_all_be_delivered(request, outcome.accounts)
   claim every pass in outcome.boarding_passes { is_true_pass(pass, request, outcome.accounts) }
+  claim every each in outcome.mapping { leaves_kept_alone(each, request) }
   claim are_true(options, request, outcome.mapping)
   claim are_used_rightly(request, opened, outcome.accounts)
   claim keep_all_they_can(request, options, opened, outcome.accounts)
@@ -59,6 +60,7 @@ pub proof fn promises_are_kept(
     held_as_planned(opened, plans, settled, extra, place)
   }
 
+  kept_are_left_alone(request, changes, legs, outcome.mapping)
   honored_is_deliverable(request, changes, options, settled)
   passes_are_true(request, changes, settled, outcome.boarding_passes)
   prove every key, prospect in options {
@@ -218,6 +220,7 @@ proof fn passes_are_true(
 spec fn are_compared(request: Request, changes: [Change]) -> Bool {
   has_unique_ids(request.old_itinerary)
     and has_unique_ids(request.new_itinerary)
+    and start_from(changes, request.old_itinerary, request.flown)
     and lead_to(changes, request.new_itinerary, request.flown)
     and every change in changes { comes_from(change, request.old_itinerary, request.flown) }
 }
@@ -236,18 +239,36 @@ proof fn prospect_is_true(
   require fits(prospect, scope, changes), is_drawn_from(prospect, scope, on, changes, legs)
   claim is_true_prospect(prospect, scope, on, request, listed)
 
-  prove every leg in legs {
-    not request.flown.has(leg.flight.id)
-      and if is_still_flown(request, leg.flight.id) { is_kept(leg.flight, changes) }
-  } by {
-    still_flown_is_kept(request, changes, leg.flight)
-  }
+  prove every leg in legs { not request.flown.has(leg.flight.id) }
+
+  kept_is_still_flown(request, changes, on)
 }
 
-proof fn still_flown_is_kept(request: Request, changes: [Change], flight: Flight) {
-  require are_compared(request, changes), any change in changes { change.before.has(flight) }
-  claim not request.flown.has(flight.id)
-  claim if is_still_flown(request, flight.id) { is_kept(flight, changes) }
+proof fn kept_is_still_flown(request: Request, changes: [Change], id: Id) {
+  require are_compared(request, changes)
+  claim is_kept(id, changes) == (is_still_flown(request, id) and not request.flown.has(id))
+}
+
+proof fn kept_are_left_alone(
+  request: Request,
+  changes: [Change],
+  legs: [Leg],
+  listed: [Replacement],
+) {
+  require are_compared(request, changes), every leg in legs { is_sound(leg, changes) }
+  require are_listed(legs, listed)
+  claim every each in listed { leaves_kept_alone(each, request) }
+
+  prove every id: Id {
+    is_kept(id, changes) == (is_still_flown(request, id) and not request.flown.has(id))
+  } by {
+    kept_is_still_flown(request, changes, id)
+  }
+
+  prove every leg in legs {
+    not request.flown.has(leg.flight.id)
+      and every flight in leg.replacements { not request.flown.has(flight.id) }
+  }
 }
 
 proof fn uses_are_right(
