@@ -217,6 +217,19 @@ test "a flight that becomes a journey of its own keeps its extras" {
   expect fates_of(request) == ["meal 900 on BA3", "lounge 5000 on BA3"]
 }
 
+// The flight to Rome is kept, but on a journey of its own.
+fn with_stopover(first: Str, purchases: List<Purchase>) -> Request {
+  var request = trip(via_london, first, purchases)
+  request.new_itinerary.push(journey("next day", "BA3 LHR-FCO 140"))
+  request
+}
+
+test "a bag follows a flight that becomes a journey of its own" {
+  bag: List<Purchase> = [buy("bag", "out", 4000)]
+  expect passes_of(with_stopover("AA2 JFK-LHR 420", bag)) == ["AA2, 1 bag", "BA3, 1 bag"]
+  expect fates_of(Request { ..with_stopover("", bag), flown: ["AA2"] }) == ["bag 4000 on next day"]
+}
+
 test "a flight that leaves its journey doesn't take another flight's replacement with it" {
   var request = trip("AA1 JFK-LHR 420, BA3 LHR-SIN 780", "IB4 JFK-BOS 60, AA5 BOS-LGW 340", [
     buy("meal", "AA1", 2000),
