@@ -78,6 +78,26 @@ test "a flight that I keep delivers all that I had on it, up to its carrier's li
   }
 }
 
+test "a flight that I keep has its old journey's extras, up to its new journey's limits" (
+  seed: u64,
+) {
+  for request in requests(seed) {
+    outcome = reroute(request)
+    for journey in request.new_itinerary {
+      flights = to_fly(request, journey.flights)
+      for flight in flights {
+        was_on = request.old_itinerary.first_where(
+          each => each.flights.any(other => other.is_same_leg(flight))
+        ) else continue
+        for extra, rule in request.rules {
+          limit = flights.map(each => limit_on(each, rule)).min() else panic("there's this flight")
+          expect shown(outcome, flight.id, extra) >= min(had(request, extra, was_on.id), limit)
+        }
+      }
+    }
+  }
+}
+
 test "moving a flight that I keep to another journey doesn't change what replaces the rest" (
   seed: u64,
 ) {
