@@ -2,9 +2,9 @@
 
 ## Open questions about the spec
 - **What may a change that the passenger asked for cost?** The spec only rules out a higher cost when the airline is the cause, and gives no prices. The library doesn't ask for the cause, and never charges.
-- **Can a per-journey extra be delivered in part?** We say no, since a bag that goes halfway is of no use. It's refunded whole unless every flight still to be flown honors it, even if the journey has begun. Sell an extra per flight if it's useful on its own on each one.
-- **Does a per-journey extra follow flights that leave its journey?** We say no. It goes by the journey's id, so it's kept unrefunded on a journey that now stops short, and doesn't cover a flight that the app moves to another journey.
-- **What is a part of a flight worth?** When one flight becomes several, we divide its extra's price by their flying time.
+- **Can a per-journey extra be delivered in part?** We say no, since a bag that goes halfway is of no use. It's refunded whole unless every flight still to be flown on its journey honors it, even if the journey has begun. Sell an extra per flight if it's useful on its own on each one.
+- **Is a per-journey extra owed a refund when its journey stops short?** We say no, since we can't tell that from a journey that ends at a nearby airport. If JFK-LHR-FCO becomes JFK-LHR, the bag stays on that flight and nothing is refunded. That's so even if another journey goes on to FCO on a new flight, where the passenger would pay for the bag again. Yet if LHR-FCO is canceled after JFK-LHR was flown, all of it is refunded. The alternative is to refund the dropped flights' share by flying time.
+- **What is a part of a flight or a journey worth?** When one flight becomes several, we divide its extra's price by their flying time. When one journey becomes several, we divide it equally.
 - **Is a lounge at another airport the same extra?** We say yes, if that airport takes the place of the one that was dropped.
 
 ## Rules that must always hold
@@ -22,8 +22,8 @@
 - A per-flight extra goes on every flight that replaces its own, and the share of each flight that can't deliver it is refunded.
 - A per-airport extra is one visit. It stays at its airport if the journey still leaves from there. Otherwise it moves from an origin to the new origin, or from a connection to the first replacing connection that has room for it, after the visits that were bought for that airport.
 - If a journey leaves from a visit's airport twice, the visit goes with the departure that takes the place of its own, and is refunded if that has no room. If neither does, it takes the first with room.
-- A per-journey extra is on every pass of its journey, and is used once the whole journey is flown.
-- When flights are combined, the new one gets no more of an extra than the most that the passenger had on one of the old. The rest are refunded. The parts of an extra that an earlier rerouting split count as one.
+- A per-journey extra is on every pass of its journey, and is used once the whole journey is flown. If a kept flight moves to another journey, the extra goes on all of that journey too, and each journey's share is kept or refunded by itself.
+- When flights or journeys are combined, the new one gets no more of an extra than the most that the passenger had on one of the old. The rest are refunded. The parts of an extra that an earlier rerouting split count as one.
 - When there's room for only some of an extra, the cheapest stay and the dearest are refunded, whichever old flight they were on. An item goes by its whole discounted price, even if it was split since, and on a tie the earlier stays. Likewise, a reported use takes the cheapest that matches.
 - The rules apply to unchanged flights too, so they have to list every carrier that honors an extra. If several offers fit a flight, the most generous counts.
 - A refund is final, even if a later rerouting could have delivered the extra.

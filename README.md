@@ -77,10 +77,10 @@ What's used:
 - An item's newly used cents are at least what it held on flown flights or finished journeys, and at most that plus what it held where a use was reported. Each report is recorded against an item that matches it.
 
 What's kept and refunded:
-- An extra that wasn't flown or reported as used is kept wherever it can go and there's room: on each replacing flight, before one of the departures that are open to a visit, or on its whole journey. It goes nowhere else, and a visit stays one visit.
+- An extra that wasn't flown or reported as used is kept wherever it can go and there's room: on each replacing flight, before one of the departures that are open to a visit, or on its whole journey and each journey that one of its flights moved to. It goes nowhere else, and a visit stays one visit.
 - A flight has no room only if its carrier honors no more, or it already delivers as many as the passenger had left on the old flight.
-- Each refund line is for something that has nowhere to go, or for a flight that has no room for the reason that the line gives. Its cents are that flight's share by flying time, within a cent, or else all that was held there. Nothing that was flown is refunded.
-- A flight that's in both itineraries on the same route replaces itself.
+- Each refund line is for something that has nowhere to go, or for a flight that has no room for the reason that the line gives. Its cents are that flight's share by flying time or that journey's equal share, within a cent, or else all that was held there. Nothing that was flown is refunded.
+- A flight that's in both itineraries on the same route replaces itself, and no other.
 
 The boarding passes:
 - Each flight that's still to be flown has a pass, and no other does. It shows exactly what's still held on that flight and its journey, and all that's held is on some pass.

@@ -34,6 +34,14 @@ pub fn Change.is_finished(self) -> Bool {
   not @flown.is_empty() and @before.is_empty() and @after.is_empty()
 }
 
+// Whether this journey's new flights carry on the other's: it's the same one, or has a flight of
+// it.
+pub fn Change.continues(self, other: Change) -> Bool {
+  @after.any(
+    flight => @journey == other.journey or other.before.any(each => each.is_same_leg(flight))
+  )
+}
+
 pub fn Flight.is_same_leg(self, other: Flight) -> Bool {
   @id == other.id and @from == other.from and @to == other.to
 }

@@ -33,7 +33,7 @@ pub fn upcoming(request: Request, journey: Str) -> List<Flight> {
     .flat_map(each => each.flights.filter(flight => not request.flown.has(flight.id)))
 }
 
-fn is_kept(a: Flight, b: Flight) -> Bool { (a.id, a.from, a.to) == (b.id, b.from, b.to) }
+pub fn is_kept(a: Flight, b: Flight) -> Bool { (a.id, a.from, a.to) == (b.id, b.from, b.to) }
 
 fn joined(firsts: [Layout], seconds: [Layout]) -> List<Layout> {
   var found = List<Layout>()

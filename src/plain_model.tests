@@ -6,7 +6,7 @@ import ./histories { crossing, limit_on, requests }
 import ./itineraries { Flight }
 import ./money { Cents }
 import ./names { Id }
-import ./plain_mapping { Layout, Pairing, layouts, upcoming }
+import ./plain_mapping { Layout, Pairing, is_kept, layouts, upcoming }
 import ./rerouting { Outcome, Request, reroute }
 import ./rules { Rule }
 
@@ -144,18 +144,36 @@ fn Answer.per_airport(edit self, wishes: [Wish], layout: Layout, rule: Rule) {
   }
 }
 
+// The journeys that an extra for this old one goes to. Those that were added come last.
+fn journeys_after(request: Request, on: Str) -> List<Id> {
+  flights = request.old_itinerary.filter(each => each.id == on).flat_map(each => each.flights)
+  ids = Set.of((request.old_itinerary + request.new_itinerary).map(journey => journey.id)).keys()
+  ids.filter(id => {
+    upcoming(request, id).any(flight => id == on or flights.any(each => is_kept(each, flight)))
+  })
+}
+
 fn Answer.per_journey(edit self, wishes: [Wish], request: Request, rule: Rule) {
-  for at, wish in wishes {
-    strictest = upcoming(request, wish.on).min_by(flight => limit_on(flight, rule)) else {
+  for wish in wishes {
+    journeys = journeys_after(request, wish.on)
+    if journeys.is_empty() {
       @refund(wish, wish.cents, :no_replacement)
       continue
     }
 
-    limit = limit_on(strictest, rule)
-    if wishes[..at].count(other => other.on == wish.on) < limit {
-      @keep(wish, wish.on, wish.cents)
-    } else {
-      @refund(wish, wish.cents, if limit == 0 { :not_offered } else { :over_limit }, strictest.id)
+    for at, cents in divide(wish.cents, journeys.map(_ => 1)) {
+      rivals = wishes.filter(each => journeys_after(request, each.on).has(journeys[at]))
+      queue = Set.of(rivals.map(each => each.ticket)).keys()
+      most = most_together(rivals)
+      flights = upcoming(request, journeys[at])
+      strictest =
+        flights.min_by(each => min(limit_on(each, rule), most)) else panic("it has flights")
+      limit = limit_on(strictest, rule)
+      if queue.first_items(min(limit, most)).has(wish.ticket) {
+        @keep(wish, journeys[at], cents)
+      } else {
+        @refund(wish, cents, why_full(limit, most), strictest.id)
+      }
     }
   }
 }

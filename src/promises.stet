@@ -1,7 +1,7 @@
 // The terms in which `reroute` states what a passenger can rely on. None of this runs.
 import ./accounts { Account, Portion, Refund, RefundLine, holders }
 import ./fates { Reason }
-import ./itineraries { Flight, Journey, is_to_fly }
+import ./itineraries { Change, Flight, Journey, is_to_fly }
 import ./mapping { are_just }
 import ./money { is_share }
 import ./names { Id }
@@ -87,9 +87,35 @@ pub spec fn is_true_prospect(
       }
     :one_of(flights, _) => scope == :airport
       and if is_still_flown(request, on) { are_just(flights, on) }
-    :all_of(journey, flights) => scope == :journey and journey == on and every flight: Flight {
-      flights.has(flight) == is_to_fly(request.new_itinerary, request.flown, on, flight)
+    :all_of(journeys) => scope == :journey and are_all_that_continue(journeys, on, request)
+  }
+}
+
+// Whether these are just the journeys that continue an old one, with all that's left to fly of
+// each.
+pub spec fn are_all_that_continue(journeys: [read Change], on: Id, request: Request) -> Bool {
+  every change in journeys {
+    continues(request, change.journey, on) and every flight: Flight {
+      change.after.has(flight)
+        == is_to_fly(request.new_itinerary, request.flown, change.journey, flight)
     }
+  }
+    and every journey in request.new_itinerary {
+      if continues(request, journey.id, on) {
+        any change in journeys { change.journey == journey.id }
+      }
+    }
+}
+
+// Whether a new journey has a flight to fly, and is the old journey or has kept that flight from
+// it.
+pub spec fn continues(request: Request, journey: Id, on: Id) -> Bool {
+  any after: Flight {
+    is_to_fly(request.new_itinerary, request.flown, journey, after)
+      and (journey == on or any before: Flight {
+        is_to_fly(request.old_itinerary, request.flown, on, before)
+          and (before.id, before.from, before.to) == (after.id, after.from, after.to)
+      })
   }
 }
 
@@ -244,9 +270,11 @@ pub spec fn is_kept_if_possible(
     }
     :one_of(flights, _) => any flight in flights { later.held.has(flight.id) }
       or every flight in flights { is_full(rule, flight, holders(after, extra, flight.id), had) }
-    :all_of(journey, flights) => flights.size == 0
-      or later.held.has(journey)
-      or any flight in flights { is_full(rule, flight, holders(after, extra, journey), had) }
+    :all_of(journeys) => every change in journeys {
+      later.held.has(change.journey) or any flight in change.after {
+        is_full(rule, flight, holders(after, extra, change.journey), had)
+      }
+    }
   }
 }
 
@@ -308,11 +336,12 @@ pub spec fn is_owed(
           is_full(rule, flight, holders(after, line.extra, flight.id), had)
         }
     }
-    :all_of(journey, flights) => if flights.size == 0 {
+    :all_of(journeys) => if journeys.size == 0 {
       is_for_nothing_left
     } else {
-      line.cents == cents
-        and any flight in flights { blames(line, flight, journey, rule, had, after) }
+      is_share(line.cents, cents, 1, journeys.size) and any change in journeys {
+        any flight in change.after { blames(line, flight, change.journey, rule, had, after) }
+      }
     }
   }
 }

@@ -11,8 +11,8 @@ pub type Prospect =
   | each_of(flights: [read Flight])
   // It's one visit, before the first that has room. They may all leave from other airports.
   | one_of(flights: [read Flight], is_elsewhere: Bool)
-  // It goes the whole way, or not at all.
-  | all_of(journey: Id, flights: [Flight])
+  // It's divided among these journeys, and each share goes the whole way or not at all.
+  | all_of(journeys: List<read Change>)
 
 // By what an extra is sold for, and the old flight or journey that it's on.
 pub type Prospects = Map<(Scope, Id), Prospect>
@@ -21,7 +21,7 @@ pub spec fn leads_to(prospect: Prospect, place: Id) -> Bool {
   match prospect {
     :delivered => false
     :each_of(flights) | :one_of(flights, _) => any flight in flights { flight.id == place }
-    :all_of(journey, _) => journey == place
+    :all_of(journeys) => any change in journeys { change.journey == place }
   }
 }
 
@@ -32,9 +32,9 @@ pub spec fn takes(prospect: Prospect, rule: Rule, place: Id, count: Int) -> Bool
     :each_of(flights) | :one_of(flights, _) => any flight in flights {
       flight.id == place and allows(rule, flight, count)
     }
-    :all_of(journey, flights) => journey == place
-      and flights.size > 0
-      and every flight in flights { allows(rule, flight, count) }
+    :all_of(journeys) => any change in journeys {
+      change.journey == place and every flight in change.after { allows(rule, flight, count) }
+    }
   }
 }
 
@@ -44,8 +44,8 @@ pub spec fn fits(prospect: Prospect, scope: Scope, changes: [Change]) -> Bool {
     :delivered => true
     :each_of(flights) => scope == :flight and are_upcoming(flights, changes)
     :one_of(flights, _) => scope == :airport and are_upcoming(flights, changes)
-    :all_of(journey, flights) => scope == :journey
-      and any change in changes { change.journey == journey and change.after == flights }
+    :all_of(journeys) => scope == :journey
+      and every change in journeys { changes.has(change) and not change.after.is_empty() }
   }
 }
 
@@ -66,12 +66,18 @@ pub spec fn is_drawn_from(
     }
     :each_of(flights) => any leg in legs { leg.flight.id == on and leg.replacements == flights }
     :one_of(flights, _) => any leg in legs { leg.flight.id == on and leg.departures == flights }
-    :all_of(journey, flights) => journey == on and any change in changes {
+    :all_of(journeys) => any change in changes {
       change.journey == on
-        and change.after == flights
         and not change.is_finished()
         and not change.is_added()
+        and are_successors(journeys, change, changes)
     }
+  }
+}
+
+pub spec fn are_successors(journeys: [read Change], from: Change, changes: [Change]) -> Bool {
+  every each in journeys { changes.has(each) and each.continues(from) } and every each in changes {
+    if each.continues(from) { journeys.has(each) }
   }
 }
 
@@ -85,7 +91,7 @@ pub fn find(changes: [Change], legs: [Leg]) -> Prospects {
     if change.is_finished() {
       found[(:journey, change.journey)] = :delivered
     } else if not change.is_added() {
-      found[(:journey, change.journey)] = :all_of(change.journey, change.after)
+      found[(:journey, change.journey)] = :all_of(successors(change, changes))
     }
 
     for flight in change.flown {
@@ -103,13 +109,25 @@ pub fn find(changes: [Change], legs: [Leg]) -> Prospects {
   found
 }
 
-// The new flights, or the journey, that the extra could be booked under.
+fn successors(change: Change, changes: [Change]) -> List<read Change> {
+  from changes
+  claim are_successors(result, change, changes)
+
+  var found = List<read Change>()
+  for each in changes {
+    if each.continues(change) { found.push(each) }
+  }
+
+  found
+}
+
+// The new flights or journeys that the extra could be booked under.
 pub fn Prospect.places(self) -> List<Id> {
   claim every place: Id { result.has(place) == leads_to(self, place) }
 
   match self {
     :delivered => []
     :each_of(flights) | :one_of(flights, _) => flights.map(flight => flight.id)
-    :all_of(journey, _) => [journey]
+    :all_of(journeys) => journeys.map(change => change.journey)
   }
 }

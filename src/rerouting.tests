@@ -230,6 +230,26 @@ test "a bag follows a flight that becomes a journey of its own" {
   expect fates_of(Request { ..with_stopover("", bag), flown: ["AA2"] }) == ["bag 4000 on next day"]
 }
 
+test "a divided journey's bag is refunded in equal shares" {
+  first = with_stopover("IB4 JFK-LHR 420", [buy("bag", "out", 4001)])
+  expect fates_of(first) == ["bag 2000 on next day", "bag 2001 back: not_offered IB4"]
+}
+
+test "a divided journey's bag is one bag again when the journeys are joined" {
+  var again = then(with_stopover("AA2 JFK-LHR 420", [buy("bag", "out", 4000)]), via_london)
+  again.new_itinerary.push(journey("next day", ""))
+  expect fates_of(again) == ["bag 4000 on out"]
+  expect passes_of(again) == ["AA2, 1 bag", "BA3, 1 bag"]
+}
+
+test "two journeys' bags don't pile up on one" {
+  var request =
+    trip("AA2 JFK-LHR 420", via_london, [buy("bag", "out", 4000), buy("bag", "onward", 3000)])
+  request.old_itinerary.push(journey("onward", "BA3 LHR-FCO 140"))
+  request.new_itinerary.push(journey("onward", ""))
+  expect fates_of(request) == ["bag 3000 on out", "bag 4000 back: combined AA2"]
+}
+
 test "a flight that leaves its journey doesn't take another flight's replacement with it" {
   var request = trip("AA1 JFK-LHR 420, BA3 LHR-SIN 780", "IB4 JFK-BOS 60, AA5 BOS-LGW 340", [
     buy("meal", "AA1", 2000),

@@ -3,7 +3,7 @@ part proofs/room
 
 import ./accounts { Portion, sends_to }
 import ./fates { Fate, Obstacle, Part, Parts, Plan, Reason, are_unused, are_used, go_to, whole }
-import ./itineraries { Flight }
+import ./itineraries { Change, Flight }
 import ./names { Id }
 import ./promises { is_full, is_so }
 import ./prospects { Prospect, takes }
@@ -38,7 +38,7 @@ pub fn Room.parts(self, prospect: Prospect, seeker: Seeker) -> Parts {
     :delivered => whole(:used)
     :each_of(flights) => @spread_over(flights, seeker)
     :one_of(flights, _) => whole(@visit(flights, seeker))
-    :all_of(journey, flights) => whole(@carry_through(journey, flights, seeker))
+    :all_of(journeys) => @spread_over_journeys(journeys, seeker)
   }
 }
 
@@ -122,15 +122,27 @@ fn Room.visit(self, departures: [read Flight], seeker: Seeker) -> Fate {
   :refunded(first_obstacle else no_replacement)
 }
 
-// A journey's extra is all or nothing, since a bag has to go the whole way.
-fn Room.carry_through(self, journey: Id, flights: [Flight], seeker: Seeker) -> Fate {
-  if flights.is_empty() { return :refunded(no_replacement) }
+// A journey's extra goes on every journey that continues its own, and its price is divided equally.
+fn Room.spread_over_journeys(self, journeys: [read Change], seeker: Seeker) -> Parts {
+  if journeys.is_empty() { return whole(:refunded(no_replacement)) }
 
-  for flight in flights {
-    if @obstacle(flight, journey, seeker) is some(obstacle) { return :refunded(obstacle) }
+  journeys.map(change => Part { weight: 1, fate: @carry_through(change, seeker) })
+}
+
+// On one journey it's all or nothing, since a bag has to go the whole way.
+fn Room.carry_through(self, change: Change, seeker: Seeker) -> Fate {
+  claim is_carried(result, change, self, seeker.extra, seeker.rule)
+  claim if result is :transferred(_) {
+    every flight in change.after {
+      allows(seeker.rule, flight, booked(self, seeker.extra, change.journey) + 1)
+    }
   }
 
-  :transferred(journey)
+  for flight in change.after {
+    if @obstacle(flight, change.journey, seeker) is some(obstacle) { return :refunded(obstacle) }
+  }
+
+  :transferred(change.journey)
 }
 
 // Says why `flight` can't deliver one more of the extra that's booked under `place`.

@@ -24,8 +24,7 @@ pub spec fn are_fair(parts: [Part], prospect: Prospect, room: Room, extra: Id, r
     :delivered => true
     :each_of(flights) => are_spread(parts, flights, room, extra, rule)
     :one_of(flights, _) => is_whole(parts) and is_visit(parts[0].fate, flights, room, extra, rule)
-    :all_of(journey, flights) =>
-      is_whole(parts) and is_carried(parts[0].fate, journey, flights, room, extra, rule)
+    :all_of(journeys) => are_carried(parts, journeys, room, extra, rule)
   }
 }
 
@@ -62,19 +61,26 @@ spec fn is_visit(fate: Fate, flights: [read Flight], room: Room, extra: Id, rule
   }
 }
 
-spec fn is_carried(
-  fate: Fate,
-  journey: Id,
-  flights: [Flight],
+spec fn are_carried(
+  parts: [Part],
+  journeys: [read Change],
   room: Room,
   extra: Id,
   rule: Rule,
 ) -> Bool {
-  if flights.size == 0 { return is_dropped(fate) }
+  if journeys.size == 0 { return is_whole(parts) and is_dropped(parts[0].fate) }
+  parts.size == journeys.size and every i, change in journeys {
+    parts[i].weight == 1 and is_carried(parts[i].fate, change, room, extra, rule)
+  }
+}
+
+spec fn is_carried(fate: Fate, change: Change, room: Room, extra: Id, rule: Rule) -> Bool {
   match fate {
     :used => false
-    :transferred(to) => to == journey
-    :refunded(why) => any flight in flights { blocks(why, flight, journey, room, extra, rule) }
+    :transferred(to) => to == change.journey
+    :refunded(why) => any flight in change.after {
+      blocks(why, flight, change.journey, room, extra, rule)
+    }
   }
 }
 
