@@ -22,12 +22,12 @@ Without `--text` it prints the whole outcome as JSON, and without a file it read
 
 ## The library
 
-Call `reroute` in src/rerouting.stet. It takes a `Request` and returns an `Outcome`, or fails with a `Problem` (src/problems.stet). It uses no files, clock or network.
+Add it to a Stet program with `stet add DIR/src airline/rerouting`, where DIR is this project, and call `reroute` (src/rerouting.stet). It takes a `Request` and returns an `Outcome`, or fails with a `Problem` (src/problems.stet). It uses no files, clock or network.
 
 ```stet
 import io
 import json
-import ./rerouting { Request, reroute }
+import airline/rerouting { Request, reroute }
 
 fn main() {
   request = json.decode_strict<Request>(io.read_stdin())

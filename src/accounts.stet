@@ -41,7 +41,7 @@ pub type Account {
 pub Account is Json
 
 // Shares the payment among the items by their list prices, so each gets the same discount.
-pub fn Account.open(purchase: Purchase) -> Account {
+internal fn Account.open(purchase: Purchase) -> Account {
   claim is_opening(purchase, result)
 
   prices = purchase.discounted_prices()
@@ -176,7 +176,7 @@ pub data Refund { purchase: Id, cents: Cents, lines: List<RefundLine> }
 pub Refund is Json
 
 // Carries out a plan for each portion. Whatever the plans say, no cent is made, lost or paid twice.
-pub fn Account.settle(self, plans: [Plan]) -> (Account, Refund) {
+internal fn Account.settle(self, plans: [Plan]) -> (Account, Refund) {
   require plans.size == @portions.size
   claim is_settlement(self, result.0, result.1)
   claim is_itemized(self, result.0, result.1)

@@ -1,24 +1,50 @@
 // The library's entry point: carries prepaid extras onto a changed itinerary.
+
+pub module
+
 import json { Json }
-import ./accounts {
-  Account, Purchase, Refund, is_first_settlement, is_itemized, is_opening, is_settlement,
-  refunded_so_far,
-}
+import ./accounts { is_first_settlement, is_itemized, is_opening, is_settlement, refunded_so_far }
 import ./fates { Plan }
-import ./itineraries { Journey, is_flown_in_order }
+import ./itineraries { is_flown_in_order }
 import ./mapping { Leg }
-import ./money { Cents }
-import ./names { Id }
-import ./passes { BoardingPass }
-import ./planning { Use, line_up }
-import ./problems { Problem }
+import ./money
+import ./names
+import ./passes
+import ./planning { line_up }
+import ./problems
 import ./promises {
   are_all_owed, are_true, are_used_rightly, can_all_be_delivered, gain_nothing, is_true_pass,
   keep_all_they_can, leaves_kept_alone,
 }
 import ./proofs/outcome { are_carried_out, are_refunded, promises_are_kept }
 import ./prospects
-import ./rules { Rules }
+import ./rules
+
+// What a Request is made of.
+pub type Id = names.Id
+pub type Code = names.Code
+pub type Cents = money.Cents
+pub type Journey = itineraries.Journey
+pub type Flight = itineraries.Flight
+pub type Minutes = itineraries.Minutes
+pub type Rules = rules.Rules
+pub type Rule = rules.Rule
+pub type Scope = rules.Scope
+pub type Offer = rules.Offer
+pub type Purchase = accounts.Purchase
+pub type Items = accounts.Items
+pub type Item = accounts.Item
+pub type Use = planning.Use
+
+// What comes back.
+pub type BoardingPass = passes.BoardingPass
+pub type Entitlement = passes.Entitlement
+pub type Refund = accounts.Refund
+pub type RefundLine = accounts.RefundLine
+pub type Reason = fates.Reason
+pub type Account = accounts.Account
+pub type Portion = accounts.Portion
+pub type Problem = problems.Problem
 
 // One rerouting of one passenger.
 pub data Request {
@@ -46,7 +72,7 @@ pub Request is Json
 pub Outcome is Json
 
 // Fails with a Problem if the request contradicts itself.
-pub fn reroute(request: Request) -> Outcome {
+pub fn reroute(request: Request) -> Outcome fails Problem {
   // Each account and each purchase is settled once, at the prices that it was bought for.
   claim if succeeds {
     is_settled(request, result) and are_distinct(result.accounts)

@@ -1,5 +1,3 @@
-import ./accounts { Item }
-import ./rules { Offer, Rule }
 import ./samples { journey }
 
 const direct = "AA1 JFK-FCO 500"
