@@ -49,14 +49,15 @@ internal fn Account.open(purchase: Purchase) -> Account {
   Account { purchase: purchase.id, paid_cents: purchase.paid_cents, portions }
 }
 
-// Whether `account` is the purchase, with all of it still to be delivered.
+// Whether `account` is the purchase, with all of it still to be delivered, just where it was
+// bought.
 pub spec fn is_opening(purchase: Purchase, account: Account) -> Bool {
   is_priced_as_sold(purchase, account)
     and every i, item in purchase.items {
       account.portions[i].held.get(item.on) == account.portions[i].cents
     }
     and every portion in account.portions {
-      portion.used_cents == 0 and portion.refunded_cents == 0
+      portion.used_cents == 0 and portion.refunded_cents == 0 and portion.held.size == 1
     }
 }
 
