@@ -91,8 +91,6 @@ pub fn legs(changes: [Change]) -> List<Leg> {
   kept = kept_flights(changes)
   var found = List<Leg>()
   for change in changes {
-    invariant every leg in found { is_sound(leg, changes) }
-
     var paired = pair_up(change, kept)
     for flight in change.before {
       invariant are_paired(paired, change, kept) and every leg in found { is_sound(leg, changes) }
@@ -155,13 +153,7 @@ fn pair_up(change: Change, kept: Kept) -> Map<Id, Leg> {
     invariant are_paired(found, change, kept)
 
     for stretch in take run.cut_at_airports() {
-      invariant are_paired(found, change, kept)
-
-      for leg in take stretch.legs(change.after) {
-        invariant are_paired(found, change, kept)
-
-        found[leg.flight.id] = leg
-      }
+      for leg in take stretch.legs(change.after) { found[leg.flight.id] = leg }
     }
   }
 
