@@ -4,6 +4,8 @@
 - **What may a change that the passenger asked for cost?** The spec only rules out a higher cost when the airline is the cause, and gives no prices. The library doesn't ask for the cause, and never charges.
 - **Can a per-journey extra be delivered in part?** We say no, since a bag that goes halfway is of no use. It's refunded whole unless every flight still to be flown on its journey honors it, even if the journey has begun. Sell an extra per flight if it's useful on its own on each one.
 - **Is a per-journey extra owed a refund when its journey stops short?** We say no, since we can't tell that from a journey that ends at a nearby airport. If JFK-LHR-FCO becomes JFK-LHR, the bag stays on that flight and nothing is refunded. That's so even if another journey goes on to FCO on a new flight, where the passenger would pay for the bag again. Yet if LHR-FCO is canceled after JFK-LHR was flown, all of it is refunded. The alternative is to refund the dropped flights' share by flying time.
+- **If a journey leaves one airport twice, should visits be rearranged to fit?** We say no, which is an exception to rule 4. A visit is refunded if the departure that replaces its own has no room, even when the other one has, and a cheaper visit that could have used either may take that room. The alternative is to search for the arrangement that keeps the most.
+- **May an extra's `per` change between reroutings?** We assume not, and the accounts don't record it. If a per-flight extra was split over two flights and is then called per-airport, it becomes two visits. The alternative is to record it and refuse a change.
 - **What is a part of a flight or a journey worth?** When one flight becomes several, we divide its extra's price by their flying time. When one journey becomes several, we divide it equally.
 - **Is a lounge at another airport the same extra?** We say yes, if that airport takes the place of the one that was dropped.
 
@@ -28,4 +30,5 @@
 - The rules apply to unchanged flights too, so they have to list every carrier that honors an extra. If several offers fit a flight, the most generous counts.
 - A refund is final, even if a later rerouting could have delivered the extra.
 - Odd cents go to the shares that lost the most by rounding, and on a tie to the earlier. If no item of a purchase has a list price, they count equally.
-- A request is refused whole if it has an unknown field, a repeated id or purchase, a code that isn't capitals and digits, flights that don't connect, or an extra with no rule or no place in the old itinerary. So is one that omits an unfinished journey, changes a flown flight, skips a flight before a flown one, reports a use of something that isn't held, or whose total refund is over 2^63 - 1 cents.
+- A request is refused whole if it has an unknown field, a repeated id or purchase, a code that isn't capitals and digits, flights that don't connect, or an extra with no rule or no place in the old itinerary. So is one that omits an unfinished journey, changes a flown flight's route or journey, has a flight to fly before a flown one in either itinerary, reports a use of something that isn't held, or whose total refund is over 2^63 - 1 cents.
+- If the new itinerary leaves the flown flights out, the rest may start from any airport.

@@ -77,13 +77,14 @@ What's used:
 - An item's newly used cents are at least what it held on flown flights or finished journeys, and at most that plus what it held where a use was reported. Each report is recorded against an item that matches it.
 
 What's kept and refunded:
-- An extra that wasn't flown or reported as used is kept wherever it can go and there's room: on each replacing flight, before one of the departures that are open to a visit, or on its whole journey and each journey that one of its flights moved to. It goes nowhere else, and a visit stays one visit.
+- An extra that wasn't flown, and matches no report of a use, is kept wherever it can go and there's room: on each replacing flight, before one of the departures that are open to a visit, or on its whole journey and each journey that one of its flights moved to. It goes nowhere else, and a visit that was held on one flight stays one visit.
 - A flight has no room only if its carrier honors no more, or it already delivers as many as the passenger had left on the old flight.
 - Each refund line is for something that has nowhere to go, or for a flight that has no room for the reason that the line gives. Its cents are that flight's share by flying time or that journey's equal share, within a cent, or else all that was held there. Nothing that was flown is refunded.
 - A flight that's in both itineraries on the same route replaces itself, and no other.
 
 The boarding passes:
-- Each flight that's still to be flown has a pass, and no other does. It shows exactly what's still held on that flight and its journey, and all that's held is on some pass.
+- Each flight that's still to be flown has a pass, and no other does. A flight that comes after one of those in its journey is never taken as flown.
+- A pass shows exactly what's still held on its flight and its journey, and all that's held is on some pass.
 - It never shows more of an extra than its carrier honors there, or than was bought.
 
 **Where the proofs stop.** They take the mapping as given for a flight that isn't kept: which flights replace it, and which departures are open to its visit. A mapping that wrongly offered none would cause a refund, and break no claim. They also don't show that a request is accepted, or that a call returns and doesn't panic.
@@ -92,9 +93,9 @@ Only tested:
 - that mapping
 - which extras get the room when there's too little, and which of several departures a visit takes
 - that a combined flight gets no more than the passenger had on one of the old
-- that each report uses up exactly one item, the cheapest
-- that a share which a flight delivers stays on that flight at its price by flying time, and isn't refunded as well
-- that the mapping and the passes list each flight just once
+- that each report uses up exactly one item, the cheapest, and that the other items it matches are kept
+- that a share which a flight or journey delivers stays there at its price, and isn't refunded as well
+- that the mapping leaves no flight out, and that it and the passes list each just once
 - which requests are accepted, and the command's input and output
 
 Beside the examples, the tests draw histories of several journeys that are rerouted up to three times (src/histories.tests). Each outcome has to match a plain model that shares no code with the library (src/plain_model.tests), and avoid a list of harms (src/harms.tests).
