@@ -100,7 +100,7 @@ pub fn legs(changes: [Change]) -> List<Leg> {
       if same is some(itself) {
         found.push(Leg { flight, replacements: [itself], departures: [itself] })
       } else {
-        found.push(paired.swap_remove(flight.id) else panic("it's in one of the stretches"))
+        found.push(paired.swap_remove(flight.id) else panic("compare refuses a repeated id"))
       }
     }
   }
