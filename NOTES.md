@@ -1,30 +1,27 @@
 # Notes
 
 ## Open questions about the spec
-- **What may a change that the passenger asked for cost?** The spec only rules out a higher cost when the airline is the cause, and gives no prices. The library doesn't ask for the cause, and never charges.
-- **Can a per-journey extra be delivered in part?** We say no, since a bag that goes halfway is of no use. It's refunded whole unless every flight still to be flown on its journey honors it, even if the journey has begun. Sell an extra per flight if it's useful on its own on each one.
 - **Is a per-journey extra owed a refund when its journey stops short?** We say no, since we can't tell that from a journey that ends at a nearby airport. If JFK-LHR-FCO becomes JFK-LHR, the bag stays on that flight and nothing is refunded. That's so even if another journey goes on to FCO on a new flight, where the passenger would pay for the bag again. Yet if LHR-FCO is canceled after JFK-LHR was flown, all of it is refunded. The alternative is to refund the dropped flights' share by flying time.
-- **If a journey leaves one airport twice, should visits be rearranged to fit?** We say no, which is an exception to rule 4. A visit is refunded if the departure that replaces its own has no room, even when the other one has, and a cheaper visit that could have used either may take that room. The alternative is to search for the arrangement that keeps the most.
 - **May an extra's `per` change between reroutings?** We assume not, and the accounts don't record it. If a per-flight extra was split over two flights and is then called per-airport, it becomes two visits. The alternative is to record it and refuse a change.
-- **What is a part of a flight or a journey worth?** When one flight becomes several, we divide its extra's price by their flying time. When one journey becomes several, we divide it equally.
-- **Is a lounge at another airport the same extra?** We say yes, if that airport takes the place of the one that was dropped.
 
 ## Rules that must always hold
 1. A rerouting never makes an extra that I've bought cost more.
 2. Every cent that I paid is used, transferred or refunded, and only one of those, however often I'm rerouted.
 3. A refund from a package is at the package's discounted price, and my refunds never total more than I paid.
-4. I keep every extra that can still be delivered, and only the rest is refunded.
+4. I keep every extra that can still be delivered, and only the rest is refunded. The one exception is that visits aren't rearranged when a journey leaves one airport twice.
 5. My boarding pass never shows an extra that its carrier won't honor, or more of one than I bought.
 
 ## Other rules
 - A request is for one passenger, and all of its amounts are in one currency.
+- We never charge, whoever asked for the change.
 - Journeys are matched by id. A flight with the same id and route in both itineraries replaces itself and no other, even out of order or in another journey. The rest of a journey is taken without those flights, and cut at the airports that both routes pass through in order, including both ends of a ground transfer.
 - If the two routes share airports in different orders, as many are used as can be, and which ones is left open.
 - Between two such airports, flights are paired longest with longest. On the side with fewer flights, the shortest is paired with all that are left over.
-- A per-flight extra goes on every flight that replaces its own, and the share of each flight that can't deliver it is refunded.
+- A per-flight extra goes on every flight that replaces its own, and the share of each flight that can't deliver it is refunded. The flights divide its price by flying time.
 - A per-airport extra is one visit. It stays at its airport if the journey still leaves from there. Otherwise it moves from an origin to the new origin, or from a connection to the first replacing connection that has room for it, after the visits that were bought for that airport.
-- If a journey leaves from a visit's airport twice, the visit goes with the departure that takes the place of its own, and is refunded if that has no room. If neither does, it takes the first with room.
-- A per-journey extra is on every pass of its journey, and is used once the whole journey is flown. If a kept flight moves to another journey, the extra goes on all of that journey too, and each journey's share is kept or refunded by itself.
+- If a journey leaves from a visit's airport twice, the visit goes with the departure that takes the place of its own, and is refunded if that has no room. If neither does, it takes the first with room. Visits aren't rearranged to fit more of them.
+- A per-journey extra is on every pass of its journey, and is used once the whole journey is flown. If a kept flight moves to another journey, the extra goes on all of that journey too, and each journey's share is kept or refunded by itself. The journeys divide its price equally.
+- A journey's share is refunded whole if one of its flights still to be flown can't honor it, even if the journey has begun.
 - When flights or journeys are combined, the new one gets no more of an extra than the most that the passenger had on one of the old. The rest are refunded. The parts of an extra that an earlier rerouting split count as one.
 - When there's room for only some of an extra, the cheapest stay and the dearest are refunded, whichever old flight they were on. An item goes by its whole discounted price, even if it was split since, and on a tie the earlier stays. Likewise, a reported use takes the cheapest that matches.
 - The rules apply to unchanged flights too, so they have to list every carrier that honors an extra. If several offers fit a flight, the most generous counts.

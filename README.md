@@ -63,6 +63,10 @@ A request has these fields, as in [examples/canceled.json](examples/canceled.jso
 
 An outcome has the `mapping` of old flights to new, the `boarding_passes`, the total `refund_cents`, the `refunds` with a line and a reason for each part, and the `accounts`. NOTES.md has the rules for what goes where.
 
+## Limits
+
+- Visits aren't rearranged when a journey leaves one airport twice. A visit is refunded if the departure that replaces its own has no room, even when the other one has.
+
 ## What's proved, and what's tested
 
 These are proved of `reroute`, for every request that it accepts. The claims are at its top, and their terms are in src/promises.stet and src/accounts.stet.
