@@ -335,3 +335,24 @@ test "an extra that's reported as used still needs a rule and a flight" {
     used: [meal],
   }) fails :unknown_flight("meal", "AA7")
 }
+
+// An extra of 28.00 that an earlier rerouting split over the two flights via London.
+fn split_over_two(extra: Str) -> Request {
+  var first = trip(direct, via_london, [buy(extra, "AA1", 2800)])
+  first.rules[extra].per = :flight
+  Request { ..then(first, via_london), rules: usual_rules() }
+}
+
+fn refusal_of(request: Request) -> Text {
+  _ = reroute(request) catch problem { return "{problem}" }
+  "accepted"
+}
+
+test "an extra that's held on two flights can't become two visits" {
+  request = split_over_two("lounge")
+  expect request.accounts[0].portions[0].held == Map.of_pairs([("AA2", 2100), ("BA3", 700)])
+  flights: List<Id> = ["AA2", "BA3"]
+  expect refusal_of(Request { ..request, flown: flights.first_items(each(0..=2)) })
+    == "purchase lounge AA1 2800 holds one lounge on several flights, but it's per airport"
+  expect passes_of(split_over_two("meal")) == ["AA2, 1 meal", "BA3, 1 meal"]
+}
