@@ -359,7 +359,7 @@ spec fn blames(
     and is_so(line.reason, rule, flight, holders(after, line.extra, place), had)
 }
 
-// Whether each item is now held only where what it held could go, and a visit is still one visit.
+// Whether each item is now held only where what it held could go, and a visit is just one visit.
 pub spec fn gain_nothing(
   request: Request,
   options: Prospects,
@@ -385,7 +385,7 @@ pub spec fn gains_nothing(
       and any on, _ in portion.held {
         options.get((rule.per, on)) is some(prospect) and leads_to(prospect, place)
       }
-      and if rule.per == :airport and portion.held.size == 1 {
+      and if rule.per == :airport {
         every other, _ in later.held { other == place }
       }
   }
