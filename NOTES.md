@@ -2,7 +2,6 @@
 
 ## Open questions about the spec
 - **Is a per-journey extra owed a refund when its journey stops short?** We say no, since we can't tell that from a journey that ends at a nearby airport. If JFK-LHR-FCO becomes JFK-LHR, the bag stays on that flight and nothing is refunded. That's so even if another journey goes on to FCO on a new flight, where the passenger would pay for the bag again. Yet if LHR-FCO is canceled after JFK-LHR was flown, all of it is refunded. The alternative is to refund the dropped flights' share by flying time.
-- **May an extra's `per` change between reroutings?** We assume not, and the accounts don't record it. If a per-flight extra was split over two flights and is then called per-airport, it becomes two visits. The alternative is to record it and refuse a change.
 
 ## Rules that must always hold
 1. A rerouting never makes an extra that I've bought cost more.
@@ -27,5 +26,5 @@
 - The rules apply to unchanged flights too, so they have to list every carrier that honors an extra. If several offers fit a flight, the most generous counts.
 - A refund is final, even if a later rerouting could have delivered the extra.
 - Odd cents go to the shares that lost the most by rounding, and on a tie to the earlier. If no item of a purchase has a list price, they count equally.
-- A request is refused whole if it has an unknown field, a repeated id or purchase, a code that isn't capitals and digits, flights that don't connect, or an extra with no rule or no place in the old itinerary. So is one that omits an unfinished journey, changes a flown flight's route or journey, has a flight to fly before a flown one in either itinerary, reports a use of something that isn't held, or whose total refund is over 2^63 - 1 cents.
+- A request is refused whole if it has an unknown field, a repeated id or purchase, a code that isn't capitals and digits, flights that don't connect, or an extra with no rule or no place in the old itinerary. So is one that omits an unfinished journey, changes a flown flight's route or journey, has a flight to fly before a flown one in either itinerary, reports a use of something that isn't held, has an account that holds one per-airport item on more than one flight, or whose total refund is over 2^63 - 1 cents.
 - If the new itinerary leaves the flown flights out, the rest may start from any airport.

@@ -65,6 +65,7 @@ An outcome has the `mapping` of old flights to new, the `boarding_passes`, the t
 
 ## Limits
 
+- An extra's `per` mustn't change between reroutings, since the accounts don't record it. A request is refused if an account holds one per-airport item on more than one flight.
 - Visits aren't rearranged when a journey leaves one airport twice. A visit is refunded if the departure that replaces its own has no room, even when the other one has.
 
 ## What's proved, and what's tested
@@ -81,7 +82,7 @@ What's used:
 - An item's newly used cents are at least what it held on flown flights or finished journeys, and at most that plus what it held where a use was reported. Each report is recorded against an item that matches it.
 
 What's kept and refunded:
-- An extra that wasn't flown, and matches no report of a use, is kept wherever it can go and there's room: on each replacing flight, before one of the departures that are open to a visit, or on its whole journey and each journey that one of its flights moved to. It goes nowhere else, and a visit that was held on one flight stays one visit.
+- An extra that wasn't flown, and matches no report of a use, is kept wherever it can go and there's room: on each replacing flight, before one of the departures that are open to a visit, or on its whole journey and each journey that one of its flights moved to. It goes nowhere else, and a per-airport item is never left on more than one flight.
 - A flight has no room only if its carrier honors no more, or it already delivers as many as the passenger had left on the old flight.
 - Each refund line is for something that has nowhere to go, or for a flight that has no room for the reason that the line gives. Its cents are that flight's share by flying time or that journey's equal share, within a cent, or else all that was held there. Nothing that was flown is refunded.
 - A flight that's in both itineraries on the same route replaces itself, and no other.

@@ -26,6 +26,7 @@ pub fn plan(
   claim if succeeds { are_sound(result, accounts, prospects, rules, used) }
 
   check_held(accounts, prospects, rules)
+  check_visits(accounts, rules)
   by_price = cheapest_first(accounts)
   var plans = plan_uses(accounts, by_price, used)
   var room = Room.new(most_at_once(accounts, prospects, rules, used))
@@ -172,6 +173,19 @@ fn check_held(accounts: [Account], prospects: Prospects, rules: Rules) {
         if prospects.has((rule.per, on)) { continue }
         if rule.per == :journey { fail Problem.unknown_journey(portion.extra, on) }
         fail Problem.unknown_flight(portion.extra, on)
+      }
+    }
+  }
+}
+
+// An extra that was split while it was per flight would otherwise become a visit for each part.
+fn check_visits(accounts: [Account], rules: Rules) {
+  claim succeeds == are_single_visits(accounts, rules)
+
+  for account in accounts {
+    for portion in account.portions {
+      if portion.held.size > 1 and rules.get(portion.extra)?.per == :airport {
+        fail Problem.split_visit(account.purchase, portion.extra)
       }
     }
   }

@@ -12,6 +12,7 @@ pub type Problem =
   | missing_rule(extra: Id)
   | unknown_flight(extra: Id, on: Id)
   | unknown_journey(extra: Id, on: Id)
+  | split_visit(purchase: Id, extra: Id)
   | nothing_to_use(purchase: Id, extra: Id, on: Id)
   | refund_too_large
 
@@ -29,6 +30,8 @@ pub Problem is Shown {
       :unknown_flight(extra, on) => "{extra} is on {on}, which isn't a flight of the old itinerary"
       :unknown_journey(extra, on) =>
         "{extra} is on {on}, which isn't a journey of the old itinerary"
+      :split_visit(purchase, extra) =>
+        "purchase {purchase} holds one {extra} on several flights, but it's per airport"
       :nothing_to_use(purchase, extra, on) => "purchase {purchase} has no unused {extra} on {on}"
       :refund_too_large => "the total refund doesn't fit in 63 bits"
     }

@@ -353,6 +353,13 @@ test "an extra that's held on two flights can't become two visits" {
   expect request.accounts[0].portions[0].held == Map.of_pairs([("AA2", 2100), ("BA3", 700)])
   flights: List<Id> = ["AA2", "BA3"]
   expect refusal_of(Request { ..request, flown: flights.first_items(each(0..=2)) })
-    == "purchase lounge AA1 2800 holds one lounge on several flights, but it's per airport"
+    == `purchase "lounge AA1 2800" holds one lounge on several flights, but it's per airport`
   expect passes_of(split_over_two("meal")) == ["AA2, 1 meal", "BA3, 1 meal"]
+}
+
+test "an extra that's held on two journeys is on no flight, if it's then called per-airport" {
+  var request = then(with_stopover("AA2 JFK-LHR 420", [buy("bag", "out", 4000)]), via_london)
+  request.new_itinerary = request.old_itinerary
+  request.rules["bag"].per = :airport
+  expect reroute(request) fails :unknown_flight("bag", "out")
 }

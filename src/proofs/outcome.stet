@@ -9,8 +9,8 @@ import ../mapping { Leg, is_kept, is_sound }
 import ../names { Id }
 import ../passes { BoardingPass, are_issued, is_pass_for }
 import ../planning {
-  all_extend, are_sound, extends, is_fair, is_final, is_honored, is_reported, line_up,
-  match_reports, planned, planned_among,
+  all_extend, are_single_visits, are_sound, extends, is_fair, is_final, is_honored, is_reported,
+  is_single_visit, line_up, match_reports, planned, planned_among,
 }
 import ../promises {
   are_all_owed, are_true, are_used_rightly, can_all_be_delivered, delivers, gain_nothing,
@@ -451,6 +451,7 @@ proof fn nothing_is_gained(
   require are_true(options, request, listed), are_carried_out(opened, plans, settled)
   require all_extend(plans, marks, opened, options, request.rules)
   require is_final(room, plans, opened, options, request.rules, request.used)
+  require are_single_visits(opened, request.rules)
   claim gain_nothing(request, options, opened, settled)
 
   prove every a, account in opened {
@@ -484,6 +485,7 @@ proof fn portion_gains_nothing(
   require are_true(options, request, listed), holds_as_planned(portion, plan, later)
   require extends(plan, marked, portion, options, request.rules),
     is_fair(plan, portion, room, options, request.rules)
+  require is_single_visit(portion, request.rules)
   claim gains_nothing(portion, later, request.rules, options)
 
   prove every on, _ in portion.held {

@@ -11,6 +11,7 @@ pub spec fn are_sound(
   used: [Use],
 ) -> Bool {
   line_up(accounts, plans)
+    and are_single_visits(accounts, rules)
     and every extra: Id {
       every place: Id {
         is_honored(prospects, rules, extra, place, planned(accounts, plans, extra, place))
@@ -20,6 +21,16 @@ pub spec fn are_sound(
       match_reports(marks, accounts, used) and all_extend(plans, marks, accounts, prospects, rules)
     }
     and any room: Room { is_final(room, plans, accounts, prospects, rules, used) }
+}
+
+pub spec fn are_single_visits(accounts: [Account], rules: Rules) -> Bool {
+  every account in accounts {
+    every portion in account.portions { is_single_visit(portion, rules) }
+  }
+}
+
+pub spec fn is_single_visit(portion: Portion, rules: Rules) -> Bool {
+  if rules.get(portion.extra) is some(rule) and rule.per == :airport { portion.held.size <= 1 }
 }
 
 // Whether there's a plan for each portion.
