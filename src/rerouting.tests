@@ -363,3 +363,82 @@ test "an extra that's held on two journeys is on no flight, if it's then called 
   request.rules["bag"].per = :airport
   expect reroute(request) fails :unknown_flight("bag", "out")
 }
+
+// The journey "out" becomes these journeys. AA and BA honor every extra, and IB none.
+fn rebooked(before: Str, purchases: List<Purchase>, after: [(Str, Str)]) -> Request {
+  offers: List<Offer> = [Offer { carrier: "AA" }, Offer { carrier: "BA" }]
+  extras: [(Id, Scope)] = [
+    ("bag", :journey),
+    ("meal", :flight),
+    ("seat", :flight),
+    ("lounge", :airport),
+  ]
+
+  Request {
+    old_itinerary: [journey("out", before)],
+    new_itinerary: after.map(((id, flights)) => journey(id, flights)),
+    rules: Map.of(extras, ((extra, per)) => (copy extra, Rule { per, offers })),
+    purchases,
+  }
+}
+
+fn connecting_trip(after: [(Str, Str)]) -> Request {
+  extras: List<Purchase> = [
+    buy("bag", "out", 7500),
+    buy("meal", "BA3", 900),
+    buy("lounge", "BA3", 4000),
+  ]
+  rebooked(via_london, extras, after)
+}
+
+fn direct_trip(after: [(Str, Str)]) -> Request {
+  rebooked("AA1 JFK-FCO 510", [buy("bag", "out", 7500), buy("seat", "AA1", 12_000)], after)
+}
+
+fn mapping_of(request: Request) -> List<Text> {
+  reroute(request).mapping.map(each => "{each.flight}: {each.replaced_by.join(" ")}")
+}
+
+const to_london = "AA2 JFK-LHR 420"
+
+test "extras go on to a new flight after an overnight stop" {
+  request = connecting_trip([("out", to_london), ("next-day", "BA5 LHR-FCO 150")])
+  expect mapping_of(request) == ["AA2: AA2", "BA3: BA5"]
+  expect passes_of(request) == ["AA2, 1 bag", "BA5, 1 bag, 1 meal, 1 lounge"]
+  expect fates_of(request)
+    == ["bag 3750 on out", "bag 3750 on next-day", "meal 900 on BA5", "lounge 4000 on BA5"]
+}
+
+test "extras go on from an overnight stop that I've already flown to" {
+  after = [("out", each("", to_london)), ("next-day", "BA5 LHR-FCO 150")]
+  request = Request { ..connecting_trip(after), flown: ["AA2"] }
+  expect passes_of(request) == ["BA5, 1 bag, 1 meal, 1 lounge"]
+  expect fates_of(request) == ["bag 7500 on next-day", "meal 900 on BA5", "lounge 4000 on BA5"]
+}
+
+test "what the next day's carrier can't deliver is refunded" {
+  request = direct_trip([("out", "AA6 JFK-BOS 60"), ("next-day", "IB7 BOS-FCO 480")])
+  expect mapping_of(request) == ["AA1: AA6 IB7"]
+  expect passes_of(request) == ["AA6, 1 bag, 1 seat", "IB7"]
+  expect reroute(request).refund_cents == 14_417
+  expect fates_of(request) == [
+    "bag 3750 on out",
+    "seat 1333 on AA6",
+    "bag 3750 back: not_offered IB7",
+    "seat 10667 back: not_offered IB7",
+  ]
+}
+
+test "a trip goes on over several days and a gap, as far as its destination" {
+  request = direct_trip([
+    ("out", ""),
+    ("day-2", to_london),
+    ("day-3", "BA5 LGW-FCO 140"),
+    ("day-9", "BA6 FCO-ATH 120"),
+  ])
+
+  expect mapping_of(request) == ["AA1: AA2 BA5"]
+  expect passes_of(request) == ["AA2, 1 bag, 1 seat", "BA5, 1 bag, 1 seat", "BA6"]
+  expect fates_of(request)
+    == ["bag 3750 on day-2", "bag 3750 on day-3", "seat 9000 on AA2", "seat 3000 on BA5"]
+}
