@@ -112,8 +112,45 @@ test "moving a flight that I keep to another journey doesn't change what replace
 
       var moved = copy request
       _ = moved.new_itinerary[at].flights.pop()
-      moved.new_itinerary.push(Journey { id: "later", flights: [last] })
+      moved.new_itinerary.insert(at + 1, Journey { id: "later", flights: [last] })
       expect reroute(moved).mapping == reroute(request).mapping
+
+      // With an old id, that journey doesn't continue this one.
+      moved.old_itinerary.push(Journey { id: "later", flights: [] })
+      expect reroute(moved).mapping == reroute(request).mapping
+    }
+  }
+}
+
+test "an overnight stop on the way to my destination loses me no extra" (seed: u64) {
+  for request in requests(seed) {
+    nonstop = reroute(request)
+    for at, journey in request.new_itinerary {
+      was = request.old_itinerary.first_where(each => each.id == journey.id) else continue
+      destination = was.flights.last()?.to else continue
+      taken = was.flights.filter(flight => request.flown.has(flight.id))
+      flights = to_fly(request, journey.flights)
+      if flights.last()?.to != destination { continue }
+
+      for cut in 0..flights.size {
+        if (taken + flights[..cut]).last()?.to == destination { continue }
+
+        var overnight = copy request
+        overnight.new_itinerary[at].flights = flights[..cut]
+        overnight.new_itinerary.insert(at + 1, Journey { id: "later", flights: flights[cut..] })
+        outcome = reroute(overnight)
+        expect outcome.mapping == nonstop.mapping
+        for extra, rule in request.rules {
+          for flight in flights {
+            (now, usual) = (shown(outcome, flight.id, extra), shown(nonstop, flight.id, extra))
+            if rule.per == :journey {
+              expect now >= min(usual, had(request, extra, journey.id))
+            } else {
+              expect now == usual
+            }
+          }
+        }
+      }
     }
   }
 }

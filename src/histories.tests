@@ -4,6 +4,7 @@ import random { Rng }
 import ./accounts { Account, Item, Purchase }
 import ./itineraries { Flight, Journey }
 import ./names { Code, Id }
+import ./plain_mapping { continuing }
 import ./planning { Use }
 import ./rerouting { Request, reroute }
 import ./rules { Offer, Rule, Rules, Scope }
@@ -156,7 +157,20 @@ fn Dice.disrupt(edit self, itinerary: [Journey], flown: [Id]) -> List<Journey> {
     @move_one_of(flights_of(itinerary).filter(flight => not flown.has(flight.id)), edit found)
   }
 
-  found
+  found.flat_map(journey => if @one_in(3) { @put_off(journey, flown) } else { [journey] })
+}
+
+// Moves the end of a journey to some new ones, which may be empty. Another trip may follow them.
+fn Dice.put_off(edit self, journey: Journey, flown: [Id]) -> List<Journey> {
+  var flights = copy journey.flights, days = List<Journey>()
+  taken = flights.count(flight => flown.has(flight.id))
+  if @one_in(4) { days.push(@journey()) }
+  for _ in 0..=@below(3) {
+    cut = taken + @below(flights.size - taken + 1)
+    days.insert(0, connected(@id("J"), flights.split_off(cut)))
+  }
+
+  [connected(journey.id, flights)] + days
 }
 
 // If one journey still has some of these flights, one of them goes to the end of another journey.
@@ -263,12 +277,15 @@ fn cases_in(request: Request) -> List<(Str, Bool)> {
   offers = request.rules.values().flat_map(rule => rule.offers)
   kept = outcome.mapping.count(each => each.replaced_by == [each.flight])
   earlier = request.accounts.flat_map(account => account.portions)
+  stopovers = request.old_itinerary.map(journey => continuing(request, journey).size)
   [
     ("several journeys", request.old_itinerary.size > 1),
     ("a flown flight", not request.flown.is_empty()),
     ("a reported use", not request.used.is_empty()),
     ("some flights kept", 0 < kept < outcome.mapping.size),
     ("a flight moved between two old journeys", moves_between_journeys(request)),
+    ("a journey continued by one other", stopovers.has(1)),
+    ("a journey continued by several", stopovers.any(count => count > 1)),
     ("a flight divided", outcome.mapping.any(each => each.replaced_by.size > 1)),
     (
       "a ground transfer",

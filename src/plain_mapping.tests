@@ -1,7 +1,7 @@
 // A slow model of which flights replace which, written from NOTES.md. It calls none of the library.
 import ./histories { flights_of }
-import ./itineraries { Flight }
-import ./names { Code }
+import ./itineraries { Flight, Journey }
+import ./names { Code, Id }
 import ./rerouting { Request }
 
 pub data Pairing { flight: Flight, replaced_by: List<Flight>, visit_before: List<Flight> }
@@ -14,7 +14,7 @@ pub type Layout = List<Pairing>
 pub fn layouts(request: Request) -> List<Layout> {
   var found: List<Layout> = [[]]
   for journey in request.old_itinerary {
-    after = upcoming(request, journey.id)
+    after = ([journey.id] + continuing(request, journey)).flat_map(id => upcoming(request, id))
     found = joined(found, around_kept(request, journey.flights, after, after))
   }
 
@@ -31,6 +31,31 @@ pub fn upcoming(request: Request, journey: Str) -> List<Flight> {
   request.new_itinerary
     .filter(each => each.id == journey)
     .flat_map(each => each.flights.filter(flight => not request.flown.has(flight.id)))
+}
+
+// Where an old journey now ends.
+pub fn end_of(request: Request, journey: Journey) -> Code? {
+  taken = journey.flights.filter(flight => request.flown.has(flight.id))
+  (taken + upcoming(request, journey.id)).last()?.to
+}
+
+// The new journeys that continue an old one.
+pub fn continuing(request: Request, journey: Journey) -> List<Id> {
+  destination = journey.flights.last()?.to else return []
+  if end_of(request, journey) == destination { return [] }
+
+  var passed = List<Id>(), is_behind = false
+  for each in request.new_itinerary {
+    if is_behind {
+      if request.old_itinerary.any(other => other.id == each.id) { break }
+      passed.push(each.id)
+      if each.flights.last()?.to == destination { return passed }
+    }
+
+    if each.id == journey.id { is_behind = true }
+  }
+
+  []
 }
 
 pub fn is_kept(a: Flight, b: Flight) -> Bool { (a.id, a.from, a.to) == (b.id, b.from, b.to) }

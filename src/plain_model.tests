@@ -6,7 +6,7 @@ import ./histories { crossing, limit_on, requests }
 import ./itineraries { Flight }
 import ./money { Cents }
 import ./names { Id }
-import ./plain_mapping { Layout, Pairing, is_kept, layouts, upcoming }
+import ./plain_mapping { Layout, Pairing, continuing, is_kept, layouts, upcoming }
 import ./rerouting { Outcome, Request, reroute }
 import ./rules { Rule }
 
@@ -146,10 +146,12 @@ fn Answer.per_airport(edit self, wishes: [Wish], layout: Layout, rule: Rule) {
 
 // The journeys that an extra for this old one goes to. Those that were added come last.
 fn journeys_after(request: Request, on: Str) -> List<Id> {
-  flights = request.old_itinerary.filter(each => each.id == on).flat_map(each => each.flights)
+  was = request.old_itinerary.first_where(each => each.id == on) else panic("it's an old journey")
+  route = [was.id] + continuing(request, was)
   ids = Set.of((request.old_itinerary + request.new_itinerary).map(journey => journey.id)).keys()
   ids.filter(id => {
-    upcoming(request, id).any(flight => id == on or flights.any(each => is_kept(each, flight)))
+    upcoming(request, id)
+      .any(flight => route.has(id) or was.flights.any(each => is_kept(each, flight)))
   })
 }
 
