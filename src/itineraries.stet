@@ -36,7 +36,7 @@ pub fn Change.is_finished(self) -> Bool {
 
 // Whether this journey's new flights carry on the other's: it's the same one, or has a flight of
 // it.
-pub fn Change.continues(self, other: Change) -> Bool {
+pub fn Change.is_successor_of(self, other: Change) -> Bool {
   @after.any(
     flight => @journey == other.journey or other.before.any(each => each.is_same_leg(flight))
   )

@@ -87,21 +87,20 @@ pub spec fn is_true_prospect(
       }
     :one_of(flights, _) => scope == :airport
       and if is_still_flown(request, on) { are_just(flights, on) }
-    :all_of(journeys) => scope == :journey and are_all_that_continue(journeys, on, request)
+    :all_of(journeys) => scope == :journey and are_all_successors(journeys, on, request)
   }
 }
 
-// Whether these are just the journeys that continue an old one, with all that's left to fly of
-// each.
-pub spec fn are_all_that_continue(journeys: [read Change], on: Id, request: Request) -> Bool {
+// Whether these are just the successors of an old journey, with all that's left to fly of each.
+pub spec fn are_all_successors(journeys: [read Change], on: Id, request: Request) -> Bool {
   every change in journeys {
-    continues(request, change.journey, on) and every flight: Flight {
+    is_successor(request, change.journey, on) and every flight: Flight {
       change.after.has(flight)
         == is_to_fly(request.new_itinerary, request.flown, change.journey, flight)
     }
   }
     and every journey in request.new_itinerary {
-      if continues(request, journey.id, on) {
+      if is_successor(request, journey.id, on) {
         any change in journeys { change.journey == journey.id }
       }
     }
@@ -109,7 +108,7 @@ pub spec fn are_all_that_continue(journeys: [read Change], on: Id, request: Requ
 
 // Whether a new journey has a flight to fly, and is the old journey or has kept that flight from
 // it.
-pub spec fn continues(request: Request, journey: Id, on: Id) -> Bool {
+pub spec fn is_successor(request: Request, journey: Id, on: Id) -> Bool {
   any after: Flight {
     is_to_fly(request.new_itinerary, request.flown, journey, after)
       and (journey == on or any before: Flight {

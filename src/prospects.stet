@@ -76,9 +76,10 @@ pub spec fn is_drawn_from(
 }
 
 pub spec fn are_successors(journeys: [read Change], from: Change, changes: [Change]) -> Bool {
-  every each in journeys { changes.has(each) and each.continues(from) } and every each in changes {
-    if each.continues(from) { journeys.has(each) }
-  }
+  every each in journeys { changes.has(each) and each.is_successor_of(from) }
+    and every each in changes {
+      if each.is_successor_of(from) { journeys.has(each) }
+    }
 }
 
 pub fn find(changes: [Change], legs: [Leg]) -> Prospects {
@@ -115,7 +116,7 @@ fn successors(change: Change, changes: [Change]) -> List<read Change> {
 
   var found = List<read Change>()
   for each in changes {
-    if each.continues(change) { found.push(each) }
+    if each.is_successor_of(change) { found.push(each) }
   }
 
   found

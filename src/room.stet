@@ -122,7 +122,7 @@ fn Room.visit(self, departures: [read Flight], seeker: Seeker) -> Fate {
   :refunded(first_obstacle else no_replacement)
 }
 
-// A journey's extra goes on every journey that continues its own, and its price is divided equally.
+// A journey's extra goes on every successor of its own, and its price is divided equally.
 fn Room.spread_over_journeys(self, journeys: [read Change], seeker: Seeker) -> Parts {
   if journeys.is_empty() { return whole(:refunded(no_replacement)) }
 
