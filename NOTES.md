@@ -1,10 +1,10 @@
 # Notes
 
 ## Open questions about the spec
-- **Is a per-journey extra owed a refund when its journey stops short?** We say no, since we can't tell that from a journey that ends at a nearby airport. If JFK-LHR-FCO becomes JFK-LHR, the bag stays on that flight and nothing is refunded. That's so even if another journey goes on to FCO on a new flight, where the passenger would pay for the bag again. Yet if LHR-FCO is canceled after JFK-LHR was flown, all of it is refunded. The alternative is to refund the dropped flights' share by flying time.
+- **Is a per-journey extra owed a refund when its journey stops short?** We say no, since we can't tell that from a journey that ends at a nearby airport. If JFK-LHR-FCO becomes JFK-LHR, the bag stays on that flight and nothing is refunded. Yet if LHR-FCO is canceled after JFK-LHR was flown, all of it is refunded. The alternative is to refund the dropped flights' share by flying time.
 
 ## Rules that must always hold
-1. A rerouting never makes an extra that I've bought cost more.
+1. A rerouting never makes an extra that I've bought cost more, even when my trip goes on in another journey.
 2. Every cent that I paid is used, transferred or refunded, and only one of those, however often I'm rerouted.
 3. A refund from a package is at the package's discounted price, and my refunds never total more than I paid.
 4. I keep every extra that can still be delivered, and only the rest is refunded. The one exception is that visits aren't rearranged when a journey leaves one airport twice.
@@ -14,12 +14,15 @@
 - A request is for one passenger, and all of its amounts are in one currency.
 - We never charge, whoever asked for the change.
 - Journeys are matched by id. A flight with the same id and route in both itineraries replaces itself and no other, even out of order or in another journey. The rest of a journey is taken without those flights, and cut at the airports that both routes pass through in order, including both ends of a ground transfer.
+- An old journey's destination is where its last old flight lands. It now ends where its last new flight lands, or with none left, where its last flown flight landed.
+- If it no longer ends at its destination, look at the journeys listed straight after it in the new itinerary, for as long as no old journey has their id. If one of them ends at that destination, the first that does, and those before it, continue the old journey.
+- For the mapping, and for per-flight and per-airport extras, a journey and those that continue it are one route. A gap between two of them counts as a ground transfer.
 - If the two routes share airports in different orders, as many are used as can be, and which ones is left open.
 - Between two such airports, flights are paired longest with longest. On the side with fewer flights, the shortest is paired with all that are left over.
 - A per-flight extra goes on every flight that replaces its own, and the share of each flight that can't deliver it is refunded. The flights divide its price by flying time.
 - A per-airport extra is one visit. It stays at its airport if the journey still leaves from there. Otherwise it moves from an origin to the new origin, or from a connection to the first replacing connection that has room for it, after the visits that were bought for that airport.
 - If a journey leaves from a visit's airport twice, the visit goes with the departure that takes the place of its own, and is refunded if that has no room. If neither does, it takes the first with room. Visits aren't rearranged to fit more of them.
-- A per-journey extra is on every pass of its journey, and is used once the whole journey is flown. If a kept flight moves to another journey, the extra goes on all of that journey too, and each journey's share is kept or refunded by itself. The journeys divide its price equally.
+- A per-journey extra is on every pass of its journey, and is used once the whole journey is flown. It also goes on all of each journey that continues its own and has a flight to fly, or that a kept flight moves to. Each journey's share is kept or refunded by itself. The journeys divide its price equally.
 - A journey's share is refunded whole if one of its flights still to be flown can't honor it, even if the journey has begun.
 - When flights or journeys are combined, the new one gets no more of an extra than the most that the passenger had on one of the old. The rest are refunded. The parts of an extra that an earlier rerouting split count as one.
 - When there's room for only some of an extra, the cheapest stay and the dearest are refunded, whichever old flight they were on. An item goes by its whole discounted price, even if it was split since, and on a tie the earlier stays. Likewise, a reported use takes the cheapest that matches.

@@ -23,8 +23,9 @@ pub Journey is Json
 pub data Change {
   journey: Id,
   flown: List<Flight>,
-  before: List<Flight>,  // The old flights that weren't flown.
-  after: List<Flight>,   // The flights that are now to be flown.
+  before: List<Flight>,         // The old flights that weren't flown.
+  after: List<Flight>,          // The flights that are now to be flown.
+  continued_by: List<Id> = [],  // The new journeys that take the passenger on to its destination.
 }
 
 // Whether the old itinerary had no flights for this journey.
@@ -34,12 +35,21 @@ pub fn Change.is_finished(self) -> Bool {
   not @flown.is_empty() and @before.is_empty() and @after.is_empty()
 }
 
-// Whether this journey's new flights carry on the other's: it's the same one, or has a flight of
+// Where the old itinerary ended this journey.
+pub fn Change.destination(self) -> Code? { @before.last()?.to else @flown.last()?.to }
+
+// Where this journey ends now.
+pub fn Change.end(self) -> Code? { @after.last()?.to else @flown.last()?.to }
+
+// Whether this is the other journey, or continues it.
+pub fn Change.is_on_route_of(self, other: Change) -> Bool {
+  @journey == other.journey or other.continued_by.has(@journey)
+}
+
+// Whether this journey's new flights carry on the other's: it's on its route, or has a flight of
 // it.
 pub fn Change.is_successor_of(self, other: Change) -> Bool {
-  @after.any(
-    flight => @journey == other.journey or other.before.any(each => each.is_same_leg(flight))
-  )
+  @after.any(flight => @is_on_route_of(other) or other.before.any(each => each.is_same_leg(flight)))
 }
 
 pub fn Flight.is_same_leg(self, other: Flight) -> Bool {
@@ -124,6 +134,7 @@ pub fn compare(before: [Journey], after: [Journey], flown: [Id]) -> List<Change>
     if not change.before.is_empty() and not listed.has(id) { fail Problem.missing_journey(id) }
   }
 
+  old_ids = Set.of(before.map(journey => journey.id))
   for at, journey in after {
     invariant every id, change in changes {
       change.journey == id and every flight in change.after { is_to_fly(after, flown, id, flight) }
@@ -142,10 +153,24 @@ pub fn compare(before: [Journey], after: [Journey], flown: [Id]) -> List<Change>
     added = Change { journey: journey.id, flown: [], before: [], after: [] }
     edit change = changes.get_or_insert(journey.id, added)
     change.after += left_to_fly(journey, change.flown, flown_ids)
+    change.continued_by = continuing(change, after[at + 1..], old_ids)
     prove has_rest_of(change, journey, flown)
   }
 
   changes.values()
+}
+
+// `later` is the journeys that the new itinerary lists after this one.
+fn continuing(change: Change, later: [Journey], old_ids: Set<Id>) -> List<Id> {
+  destination = change.destination() else return []
+  if change.end() == destination { return [] }
+
+  for at, journey in later {
+    if old_ids.has(journey.id) { break }
+    if journey.flights.last()?.to == destination { return later[..at + 1].map(each => each.id) }
+  }
+
+  []
 }
 
 fn split_all(journeys: [Journey], flown: [Id]) -> Map<Id, Change> {

@@ -42,8 +42,8 @@ test "the summary shows a pass with no extras, and a refund that names no new fl
     with scenarios {
   var request = json.decode<Request>(example)
   request.purchases.truncate(1)
-  request.new_itinerary.push(Journey { ..request.new_itinerary[0], id: "later" })
-  request.new_itinerary[0].flights.clear()
+  request.new_itinerary.insert(0, Journey { ..request.new_itinerary[0], id: "earlier" })
+  request.new_itinerary[1].flights.clear()
   expected = """
     Boarding passes
       AA100 JFK-LHR: no extras

@@ -63,20 +63,20 @@ pub spec fn is_sound(leg: Leg, changes: [Change]) -> Bool {
     }
 }
 
-spec fn are_new(flights: [read Flight], change: Change, kept: Kept) -> Bool {
-  every flight in flights { change.after.has(flight) and not kept.has(flight.id) }
+spec fn are_new(flights: [read Flight], route: [read Flight], kept: Kept) -> Bool {
+  every flight in flights { route.has(flight) and not kept.has(flight.id) }
 }
 
-spec fn is_part_of(stretch: Stretch, change: Change, kept: Kept) -> Bool {
-  are_among(stretch.before, change.before) and are_new(stretch.after, change, kept)
+spec fn is_part_of(stretch: Stretch, before: [Flight], route: [read Flight], kept: Kept) -> Bool {
+  are_among(stretch.before, before) and are_new(stretch.after, route, kept)
 }
 
-spec fn are_paired(legs: Map<Id, Leg>, change: Change, kept: Kept) -> Bool {
+spec fn are_paired(legs: Map<Id, Leg>, before: [Flight], route: [read Flight], kept: Kept) -> Bool {
   every id, leg in legs {
     leg.flight.id == id
-      and change.before.has(leg.flight)
-      and are_new(leg.replacements, change, kept)
-      and are_among(leg.departures, change.after)
+      and before.has(leg.flight)
+      and are_new(leg.replacements, route, kept)
+      and every flight in leg.departures { route.has(flight) }
   }
 }
 
@@ -91,9 +91,13 @@ pub fn legs(changes: [Change]) -> List<Leg> {
   kept = kept_flights(changes)
   var found = List<Leg>()
   for change in changes {
-    var paired = pair_up(change, kept)
+    if change.before.is_empty() { continue }
+
+    route = new_route(change, changes)
+    var paired = pair_up(change.before, route, kept)
     for flight in change.before {
-      invariant are_paired(paired, change, kept) and every leg in found { is_sound(leg, changes) }
+      invariant are_paired(paired, change.before, route, kept)
+        and every leg in found { is_sound(leg, changes) }
 
       // A flight that's kept replaces itself, even out of order or in another journey.
       same: read Flight? = kept.get(flight.id)
@@ -143,17 +147,32 @@ fn old_bookings(changes: [Change]) -> Set<Booking> {
   booked
 }
 
-// Returns a Leg for each of the journey's old flights that isn't kept, by its id.
-fn pair_up(change: Change, kept: Kept) -> Map<Id, Leg> {
-  from change
-  claim are_paired(result, change, kept)
+// What's to be flown of a journey and of those that continue it. They were added, so they come
+// after it in `changes`, in their order.
+fn new_route(change: Change, changes: [Change]) -> Route {
+  from changes
+  claim are_upcoming(result, changes)
+
+  var route = Route()
+  for each in changes {
+    if not each.is_on_route_of(change) { continue }
+    for flight in each.after { route.push(flight) }
+  }
+
+  route
+}
+
+// Returns a Leg for each of a journey's old flights that isn't kept, by its id.
+fn pair_up(before: [Flight], route: [read Flight], kept: Kept) -> Map<Id, Leg> {
+  from before, route
+  claim are_paired(result, before, route, kept)
 
   var found = Map<Id, Leg>()
-  for run in take runs(change, kept) {
-    invariant are_paired(found, change, kept)
+  for run in take runs(before, route, kept) {
+    invariant are_paired(found, before, route, kept)
 
     for stretch in take run.cut_at_airports() {
-      for leg in take stretch.legs(change.after) { found[leg.flight.id] = leg }
+      for leg in take stretch.legs(route) { found[leg.flight.id] = leg }
     }
   }
 
@@ -162,14 +181,14 @@ fn pair_up(change: Change, kept: Kept) -> Map<Id, Leg> {
 
 // An airport extra stays at its airport if the passenger still leaves from there. Otherwise it goes
 // to `stand_ins`, the new flights whose airports play the part that its own did.
-fn departures_for(airport: Code, take stand_ins: Route, journey: [Flight]) -> Route {
-  from stand_ins, journey
-  claim every flight in result { stand_ins.has(flight) or journey.has(flight) }
+fn departures_for(airport: Code, take stand_ins: Route, route: [read Flight]) -> Route {
+  from stand_ins, route
+  claim every flight in result { stand_ins.has(flight) or route.has(flight) }
 
   nearby = stand_ins.filter(flight => flight.from == airport)
   if not nearby.is_empty() { return nearby }
 
-  elsewhere = picked(journey, flight => flight.from == airport)
+  elsewhere = route.filter(flight => flight.from == airport)
   if elsewhere.is_empty() { stand_ins } else { elsewhere }
 }
 
@@ -185,31 +204,31 @@ fn picked(flights: [Flight], is_wanted: pure fn(Flight) -> Bool) -> Route {
 }
 
 // What lies between the flights that are kept in their places.
-fn runs(change: Change, kept: Kept) -> List<Stretch> {
-  from change
-  claim every run in result { is_part_of(run, change, kept) }
+fn runs(before: [Flight], route: [read Flight], kept: Kept) -> List<Stretch> {
+  from before, route
+  claim every run in result { is_part_of(run, before, route, kept) }
 
   var found = List<Stretch>(), old_start = 0, new_start = 0
-  for old_at, flight in change.before {
-    skipped = change.after[new_start..].find_where(each => each.is_same_leg(flight)) else continue
+  for old_at, flight in before {
+    skipped = route[new_start..].find_where(each => each.is_same_leg(flight)) else continue
     new_at = new_start + skipped
-    found.push(not_kept(change.before[old_start..old_at], change.after[new_start..new_at], kept))
+    found.push(not_kept(before[old_start..old_at], route[new_start..new_at], kept))
     old_start = old_at + 1
     new_start = new_at + 1
   }
 
-  found.push(not_kept(change.before[old_start..], change.after[new_start..], kept))
+  found.push(not_kept(before[old_start..], route[new_start..], kept))
   found
 }
 
-fn not_kept(before: [Flight], after: [Flight], kept: Kept) -> Stretch {
+fn not_kept(before: [Flight], after: [read Flight], kept: Kept) -> Stretch {
   from before, after
   claim are_among(result.before, before)
   claim every flight in result.after { after.has(flight) and not kept.has(flight.id) }
 
   Stretch {
     before: picked(before, flight => not kept.has(flight.id)),
-    after: picked(after, flight => not kept.has(flight.id)),
+    after: after.filter(flight => not kept.has(flight.id)),
   }
 }
 
@@ -235,7 +254,7 @@ fn Stretch.cut_at_airports(take self) -> List<Stretch> {
   found
 }
 
-// A ground transfer passes through two airports between the same two flights.
+// A ground transfer, or a gap between two journeys, has two airports between the same two flights.
 fn stops(flights: [read Flight]) -> List<Stop> {
   var found = List<Stop>()
   for at, flight in flights {
@@ -248,11 +267,11 @@ fn stops(flights: [read Flight]) -> List<Stop> {
 
 // Pairs the flights by length, so that an extra for the long haul stays on the long haul. On the
 // side with fewer flights, the shortest is paired with all that are left over.
-fn Stretch.legs(take self, journey: [Flight]) -> List<Leg> {
+fn Stretch.legs(take self, route: [read Flight]) -> List<Leg> {
   claim every leg in result {
     @before.has(leg.flight)
       and every flight in leg.replacements { @after.has(flight) }
-      and every flight in leg.departures { @after.has(flight) or journey.has(flight) }
+      and every flight in leg.departures { @after.has(flight) or route.has(flight) }
   }
 
   old_ranks = ranks_by_length(@before)
@@ -268,7 +287,7 @@ fn Stretch.legs(take self, journey: [Flight]) -> List<Leg> {
     }
 
     stand_ins = if at == 0 { @after[..first_connection] } else { @after[first_connection..] }
-    departures = departures_for(@before[at].from, stand_ins, journey)
+    departures = departures_for(@before[at].from, stand_ins, route)
     Leg { flight: @before[at], replacements, departures }
   })
 }
