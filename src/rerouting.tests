@@ -157,7 +157,7 @@ test "a bag isn't used until its journey is over" {
   started = Request { ..trip(via_london, "", [buy("bag", "out", 4000)]), flown: ["AA2"] }
   onward = Request { ..started, new_itinerary: [journey("out", "BA8 LHR-FCO 140")] }
   finished = Request { ..started, flown: ["AA2", "BA3"] }
-  expect fates_of(started) == ["bag 4000 back: no_replacement -"]
+  expect fates_of(started) == ["bag 1000 back: no_replacement -"]
   expect fates_of(onward) == ["bag 4000 on out"]
   expect fates_of(finished).is_empty()
   expect reroute(finished).accounts[0].portions[0].used_cents == 4000
@@ -441,4 +441,42 @@ test "a trip goes on over several days and a gap, as far as its destination" {
   expect passes_of(request) == ["AA2, 1 bag, 1 seat", "BA5, 1 bag, 1 seat", "BA6"]
   expect fates_of(request)
     == ["bag 3750 on day-2", "bag 3750 on day-3", "seat 9000 on AA2", "seat 3000 on BA5"]
+}
+
+const lost_beyond_london: List<Text> = [
+  "bag 1875 back: no_replacement -",
+  "meal 900 back: no_replacement -",
+  "lounge 4000 back: no_replacement -",
+]
+
+test "a journey that stops short refunds the dropped flight's share of a bag" {
+  request = connecting_trip([("out", to_london)])
+  expect passes_of(request) == ["AA2, 1 bag"]
+  expect fates_of(request) == ["bag 5625 on out"] + lost_beyond_london
+  expect reroute(request).refund_cents == 6775
+}
+
+test "if I've flown to where it stops, the refund is the same and the rest is used" {
+  request = Request { ..connecting_trip([("out", each("", to_london))]), flown: ["AA2"] }
+  expect fates_of(request) == lost_beyond_london
+  expect reroute(request).accounts[0].portions[0].used_cents == 5625
+}
+
+test "a new journey to somewhere else doesn't continue one that stops short" {
+  request = connecting_trip([("out", to_london), ("next-day", "BA9 LHR-CIA 150")])
+  expect passes_of(request) == ["AA2, 1 bag", "BA9"]
+  expect fates_of(request) == ["bag 5625 on out"] + lost_beyond_london
+}
+
+test "the rest of a bag is refunded on a line of its own, if it can't be carried" {
+  request = connecting_trip([("out", "IB4 JFK-LHR 400")])
+  expect reroute(request).refund_cents == 12_400
+  expect fates_of(request)
+    == lost_beyond_london[..1] + ["bag 5625 back: not_offered IB4"] + lost_beyond_london[1..]
+}
+
+test "a journey that ends anywhere else is taken to have reached a nearby airport" {
+  request = direct_trip([("out", "AA8 JFK-CIA 500")])
+  expect passes_of(request) == ["AA8, 1 bag, 1 seat"]
+  expect fates_of(request) == ["bag 7500 on out", "seat 12000 on AA8"]
 }
