@@ -1,10 +1,11 @@
 // What must never happen to a passenger, whatever their history. None of it depends on how flights
 // are paired, or on which extras get the room.
-import ./accounts { Account, Portion }
+import ./accounts { Account, Item, Portion, Purchase }
 import ./histories { flights_of, limit_on, requests }
 import ./itineraries { Flight, Journey }
+import ./money { Cents }
 import ./rerouting { Outcome, Request, reroute }
-import ./rules { Offer }
+import ./rules { Offer, Rule, Rules }
 
 fn portions_of(accounts: [Account]) -> List<Portion> {
   accounts.flat_map(account => account.portions)
@@ -150,6 +151,43 @@ test "an overnight stop on the way to my destination loses me no extra" (seed: u
             }
           }
         }
+      }
+    }
+  }
+}
+
+test "if the rest of my journey is canceled, I pay for just the way that my bag goes" (
+  seed: u64,
+  paid_cents: Cents,
+) {
+  for journey in requests(seed)[0].old_itinerary {
+    flights = journey.flights
+    var rules = Rules()
+    rules["bag"] = Rule {
+      per: :journey,
+      offers: flights.map(each => Offer { carrier: each.carrier }),
+    }
+
+    bag = Item { extra: "bag", on: journey.id, list_cents: 1 }
+    time = flights.sum(flight => flight.minutes)
+    for cut in 1..flights.size {
+      // A route that comes back to the same airport is left to the plain model.
+      if flights[cut..].any(flight => flight.to == flights[cut - 1].to) { continue }
+
+      for taken in 0..=cut {
+        outcome = reroute(Request {
+          old_itinerary: [journey],
+          new_itinerary: [Journey { ..journey, flights: flights[taken..cut] }],
+          flown: flights[..taken].map(flight => flight.id),
+          rules,
+          purchases: [Purchase { id: "sale", paid_cents, items: [bag] }],
+        })
+
+        cost = paid_cents - outcome.refund_cents
+        error = i128(cost) * time - i128(paid_cents) * flights[..cut].sum(flight => flight.minutes)
+        expect -time < 2 * error <= time
+        expect outcome.accounts[0].portions[0].used_cents == if taken == cut { cost } else { 0 }
+        expect flights[taken..cut].all(flight => shown(outcome, flight.id, "bag") == 1)
       }
     }
   }

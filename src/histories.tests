@@ -4,7 +4,7 @@ import random { Rng }
 import ./accounts { Account, Item, Purchase }
 import ./itineraries { Flight, Journey }
 import ./names { Code, Id }
-import ./plain_mapping { continuing }
+import ./plain_mapping { continuing, dropped, upcoming }
 import ./planning { Use }
 import ./rerouting { Request, reroute }
 import ./rules { Offer, Rule, Rules, Scope }
@@ -139,10 +139,11 @@ fn Dice.disrupt(edit self, itinerary: [Journey], flown: [Id]) -> List<Journey> {
     left = journey.flights.filter(flight => not flown.has(flight.id))
     if left.is_empty() and @one_in(2) { continue }
 
-    var rest: List<Flight> = match @below(8) {
+    var rest: List<Flight> = match @below(9) {
       0 => []
       1 => left
       2..=4 => @replace_some(left)
+      5 => @replace_some(left.first_items(@below(left.size + 1)))
       else => @replace_all(left)
     }
 
@@ -153,7 +154,7 @@ fn Dice.disrupt(edit self, itinerary: [Journey], flown: [Id]) -> List<Journey> {
   }
 
   if @one_in(10) { found.push(@journey()) }
-  if found.size > 1 and @one_in(4) {
+  if found.size > 1 and @one_in(2) {
     @move_one_of(flights_of(itinerary).filter(flight => not flown.has(flight.id)), edit found)
   }
 
@@ -278,6 +279,7 @@ fn cases_in(request: Request) -> List<(Str, Bool)> {
   kept = outcome.mapping.count(each => each.replaced_by == [each.flight])
   earlier = request.accounts.flat_map(account => account.portions)
   stopovers = request.old_itinerary.map(journey => continuing(request, journey).size)
+  cut_short = request.old_itinerary.filter(journey => not dropped(request, journey).is_empty())
   [
     ("several journeys", request.old_itinerary.size > 1),
     ("a flown flight", not request.flown.is_empty()),
@@ -286,6 +288,8 @@ fn cases_in(request: Request) -> List<(Str, Bool)> {
     ("a flight moved between two old journeys", moves_between_journeys(request)),
     ("a journey continued by one other", stopovers.has(1)),
     ("a journey continued by several", stopovers.any(count => count > 1)),
+    ("a journey that stops short", cut_short.any(each => upcoming(request, each.id).size > 0)),
+    ("a journey that stopped short", cut_short.any(each => upcoming(request, each.id).size == 0)),
     ("a flight divided", outcome.mapping.any(each => each.replaced_by.size > 1)),
     (
       "a ground transfer",

@@ -34,7 +34,7 @@ pub fn upcoming(request: Request, journey: Str) -> List<Flight> {
 }
 
 // Where an old journey now ends.
-pub fn end_of(request: Request, journey: Journey) -> Code? {
+fn end_of(request: Request, journey: Journey) -> Code? {
   taken = journey.flights.filter(flight => request.flown.has(flight.id))
   (taken + upcoming(request, journey.id)).last()?.to
 }
@@ -53,6 +53,20 @@ pub fn continuing(request: Request, journey: Journey) -> List<Id> {
     }
 
     if each.id == journey.id { is_behind = true }
+  }
+
+  []
+}
+
+// The flights that a journey loses by stopping short.
+pub fn dropped(request: Request, journey: Journey) -> List<Flight> {
+  if not continuing(request, journey).is_empty() { return [] }
+
+  var beyond = List<Flight>()
+  for flight in reverse journey.flights {
+    if end_of(request, journey) == flight.to { return beyond }
+    is_still_listed = flights_of(request.new_itinerary).any(each => is_kept(flight, each))
+    if not request.flown.has(flight.id) and not is_still_listed { beyond.push(flight) }
   }
 
   []

@@ -3,10 +3,10 @@
 import ./accounts { Account, Purchase }
 import ./fates { Reason }
 import ./histories { crossing, limit_on, requests }
-import ./itineraries { Flight }
+import ./itineraries { Flight, Journey }
 import ./money { Cents }
 import ./names { Id }
-import ./plain_mapping { Layout, Pairing, continuing, is_kept, layouts, upcoming }
+import ./plain_mapping { Layout, Pairing, continuing, dropped, is_kept, layouts, upcoming }
 import ./rerouting { Outcome, Request, reroute }
 import ./rules { Rule }
 
@@ -144,9 +144,13 @@ fn Answer.per_airport(edit self, wishes: [Wish], layout: Layout, rule: Rule) {
   }
 }
 
+fn old_journey(request: Request, id: Str) -> Journey {
+  request.old_itinerary.first_where(each => each.id == id) else panic("it's an old journey")
+}
+
 // The journeys that an extra for this old one goes to. Those that were added come last.
 fn journeys_after(request: Request, on: Str) -> List<Id> {
-  was = request.old_itinerary.first_where(each => each.id == on) else panic("it's an old journey")
+  was = old_journey(request, on)
   route = [was.id] + continuing(request, was)
   ids = Set.of((request.old_itinerary + request.new_itinerary).map(journey => journey.id)).keys()
   ids.filter(id => {
@@ -157,13 +161,23 @@ fn journeys_after(request: Request, on: Str) -> List<Id> {
 
 fn Answer.per_journey(edit self, wishes: [Wish], request: Request, rule: Rule) {
   for wish in wishes {
+    was = old_journey(request, wish.on)
+    lost_time = dropped(request, was).sum(flight => flight.minutes)
+    shares = divide(wish.cents, [was.flights.sum(flight => flight.minutes) - lost_time, lost_time])
+    if lost_time > 0 { @refund(wish, shares[1], :no_replacement) }
+
     journeys = journeys_after(request, wish.on)
     if journeys.is_empty() {
-      @refund(wish, wish.cents, :no_replacement)
+      if lost_time > 0 {
+        @tickets[wish.ticket].used += shares[0]
+      } else {
+        @refund(wish, wish.cents, :no_replacement)
+      }
+
       continue
     }
 
-    for at, cents in divide(wish.cents, journeys.map(_ => 1)) {
+    for at, cents in divide(shares[0], journeys.map(_ => 1)) {
       rivals = wishes.filter(each => journeys_after(request, each.on).has(journeys[at]))
       queue = Set.of(rivals.map(each => each.ticket)).keys()
       most = most_together(rivals)
