@@ -1,7 +1,7 @@
 # Notes
 
 ## Open questions about the spec
-- **Is a per-journey extra owed a refund when its journey stops short?** We say no, since we can't tell that from a journey that ends at a nearby airport. If JFK-LHR-FCO becomes JFK-LHR, the bag stays on that flight and nothing is refunded. Yet if LHR-FCO is canceled after JFK-LHR was flown, all of it is refunded. The alternative is to refund the dropped flights' share by flying time.
+None.
 
 ## Rules that must always hold
 1. A rerouting never makes an extra that I've bought cost more, even when my trip goes on in another journey.
@@ -23,6 +23,9 @@
 - A per-airport extra is one visit. It stays at its airport if the journey still leaves from there. Otherwise it moves from an origin to the new origin, or from a connection to the first replacing connection that has room for it, after the visits that were bought for that airport.
 - If a journey leaves from a visit's airport twice, the visit goes with the departure that takes the place of its own, and is refunded if that has no room. If neither does, it takes the first with room. Visits aren't rearranged to fit more of them.
 - A per-journey extra is on every pass of its journey, and is used once the whole journey is flown. It also goes on all of each journey that continues its own and has a flight to fly, or that a kept flight moves to. Each journey's share is kept or refunded by itself. The journeys divide its price equally.
+- A journey stops short if nothing continues it, and it now ends not at its destination but where an earlier one of its old flights lands (the last such, if several do). Its dropped flights are the old ones beyond that point that are neither flown nor kept.
+- A per-journey extra is then refunded the dropped flights' share of what it holds there, by flying time among all the journey's old flights, flown or not. That's one line, as having no replacement, before its other lines, and there's none if no flight is dropped. On a tie the odd cent isn't refunded.
+- The rest of that extra is carried as usual, even if only to a journey that a kept flight moved to. It counts as used if it has no flight left to fly.
 - A journey's share is refunded whole if one of its flights still to be flown can't honor it, even if the journey has begun.
 - When flights or journeys are combined, the new one gets no more of an extra than the most that the passenger had on one of the old. The rest are refunded. The parts of an extra that an earlier rerouting split count as one.
 - When there's room for only some of an extra, the cheapest stay and the dearest are refunded, whichever old flight they were on. An item goes by its whole discounted price, even if it was split since, and on a tie the earlier stays. Likewise, a reported use takes the cheapest that matches.

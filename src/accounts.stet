@@ -3,7 +3,7 @@ part proofs/accounts
 
 import json { Json }
 import ./fates { Part, Plan, Reason, are_unused, are_used, go_to, uses_up, uses_whole }
-import ./money { Cents, is_share }
+import ./money { Cents, dropped_cents, is_share }
 import ./names { Id }
 
 // One extra as it was sold. Two bags are two items. `on` is a journey for an extra that applies per
@@ -291,7 +291,7 @@ fn Portion.settle(self, plan: Plan) -> (Portion, List<RefundLine>) {
       == @used_cents + totals[..position].sum()
     invariant every place: Id {
       held.has(place) == any k in 0..position {
-        plan.get(@held.key_at(k)) is some(done) and go_to(done, place)
+        plan.get(@held.key_at(k)) is some(done) and go_to(done.parts, place)
       }
     }
 
@@ -300,8 +300,16 @@ fn Portion.settle(self, plan: Plan) -> (Portion, List<RefundLine>) {
     }
 
     was_on = @held.key_at(position)
-    parts = plan.get(was_on) else panic("a plan covers all that its portion holds")
-    shares = money.split(total, parts.map(part => part.weight))
+    division = plan.get(was_on) else panic("a plan covers all that its portion holds")
+    var rest = total
+    if division.shortfall is some(shortfall) {
+      cents = shortfall.share_of(total)
+      lines.push(RefundLine { extra: @extra, was_on, cents, reason: :no_replacement, flight: none })
+      rest -= cents
+    }
+
+    parts = division.parts
+    shares = money.split(rest, parts.map(part => part.weight))
     spec earlier = held
     spec used_earlier = used_cents
     for at, cents in shares {
@@ -313,7 +321,7 @@ fn Portion.settle(self, plan: Plan) -> (Portion, List<RefundLine>) {
       }
 
       invariant used_cents + held.values().sum() + lines.sum(line => line.cents)
-        == @used_cents + totals[..position].sum() + shares[..at].sum()
+        == @used_cents + totals[..position].sum() + total - rest + shares[..at].sum()
 
       match parts[at].fate {
         :used => used_cents += cents

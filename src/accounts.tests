@@ -1,4 +1,4 @@
-import ./fates { Fate, Obstacle, Part }
+import ./fates { Division, Fate, Obstacle, Part }
 
 fn package(paid_cents: Cents, list_prices: [Cents]) -> Account {
   items = list_prices.map(list_cents => Item { extra: "meal", on: "direct", list_cents })
@@ -46,7 +46,10 @@ fn lost() -> Fate {
 // Divides what's held on the direct flight between two fates, one part to three.
 fn quarters(first: Fate, second: Fate) -> Plan {
   var plan = Plan()
-  plan["direct"] = [Part { weight: 1, fate: first }, Part { weight: 3, fate: second }]
+  plan["direct"] = Division {
+    parts: [Part { weight: 1, fate: first }, Part { weight: 3, fate: second }],
+  }
+
   plan
 }
 

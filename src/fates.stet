@@ -1,4 +1,5 @@
 // What can become of a portion that's still to be delivered.
+import ./money { Shortfall }
 import ./names { Id }
 
 // Why a part can't be delivered.
@@ -22,8 +23,11 @@ pub data Part { weight: Weight, fate: Fate }
 
 pub type Parts = List<Part> where not it.is_empty()
 
-// For one portion, the parts of each thing that it holds, by the old flight or journey.
-pub type Plan = Map<Id, Parts>
+// A shortfall's share is refunded first, and the parts divide what's left.
+pub data Division { shortfall: Shortfall? = none, parts: Parts }
+
+// For one portion, the division of each thing that it holds, by the old flight or journey.
+pub type Plan = Map<Id, Division>
 
 pub fn whole(take fate: Fate) -> Parts { [Part { weight: 1, fate }] }
 
@@ -39,10 +43,13 @@ pub spec fn are_unused(parts: [Part]) -> Bool {
   every part in parts { part.fate is not :used }
 }
 
-// Whether the plan marks all that's held on an old flight or journey as used.
-pub spec fn uses_up(plan: Plan, on: Id) -> Bool { plan.get(on) is some(parts) and are_used(parts) }
+// Whether the plan marks all that's held on an old flight or journey as used, but for any
+// shortfall.
+pub spec fn uses_up(plan: Plan, on: Id) -> Bool {
+  plan.get(on) is some(division) and are_used(division.parts)
+}
 
 // Whether the plan uses each thing whole, or not at all.
 pub spec fn uses_whole(plan: Plan) -> Bool {
-  every _, parts in plan { are_used(parts) or are_unused(parts) }
+  every _, division in plan { are_used(division.parts) or are_unused(division.parts) }
 }

@@ -1,5 +1,6 @@
 // Checks the two itineraries, and finds what's left to fly of each journey.
 import json { Json }
+import ./money { Shortfall }
 import ./names { Code, Id }
 import ./problems { Problem }
 
@@ -51,6 +52,22 @@ pub fn Change.is_on_route_of(self, other: Change) -> Bool {
 pub fn Change.is_successor_of(self, other: Change) -> Bool {
   @after.any(flight => @is_on_route_of(other) or other.before.any(each => each.is_same_leg(flight)))
 }
+
+// What this journey loses, if nothing continues it and it ends where an earlier old flight lands.
+pub fn Change.shortfall(self, changes: [Change]) -> Shortfall? {
+  if not @continued_by.is_empty() { return none }
+
+  listed = @flown + @before
+  stop = try listed.find_last_where(flight => flight.to == @end())
+  dropped = listed[max(stop + 1, @flown.size)..].filter(flight => {
+    not changes.any(change => change.after.any(each => each.is_same_leg(flight)))
+  })
+
+  if dropped.is_empty() { return none }
+  Shortfall { dropped: flying_time(dropped), listed: flying_time(listed) }
+}
+
+fn flying_time(flights: [Flight]) -> i128 { flights.sum(flight => i128(flight.minutes)) }
 
 pub fn Flight.is_same_leg(self, other: Flight) -> Bool {
   @id == other.id and @from == other.from and @to == other.to

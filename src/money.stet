@@ -18,6 +18,24 @@ pub spec fn is_share(share: Int, total: Int, weight: Int, whole: Int) -> Bool {
   (share - 1) * whole < total * weight < (share + 1) * whole
 }
 
+// The flying time that a journey loses by stopping short, out of that of all its old flights.
+pub data Shortfall { dropped: i128, listed: i128 } where 0 < dropped < listed
+
+// What's refunded of `total`. The odd cent goes as in `split`, and on a tie isn't refunded.
+pub fn Shortfall.share_of(self, total: Cents) -> Cents {
+  claim result == dropped_cents(total, self)
+
+  Int(i128(total).mul_div(@dropped, @listed, :half_down) else panic("it's at most the total"))
+}
+
+// The dropped flights' share of `total`, to the nearest cent and down on a tie.
+pub spec fn dropped_cents(total: Cents, shortfall: Shortfall?) -> Int {
+  claim 0 <= result <= total
+
+  short = shortfall else return 0
+  (2 * total * short.dropped + short.listed - 1) / (2 * short.listed)
+}
+
 expect split(100, [1, 1, 1]) == [34, 33, 33]
 expect split(1, [0, 1, 2]) == [0, 0, 1]
 expect split(Int.max_value(), [Int.max_value(), Int.max_value()]) == [1 << 62, (1 << 62) - 1]

@@ -2,7 +2,7 @@
 part proofs/planning
 
 import ./accounts { Account, Portion, count_held, holders, sends_to, tallied }
-import ./fates { Plan, are_used, go_to, uses_up, uses_whole, whole }
+import ./fates { Division, Plan, are_used, go_to, uses_up, uses_whole, whole }
 import ./names { Id }
 import ./problems { Problem }
 import ./promises { left_on }
@@ -113,9 +113,9 @@ fn complete(
   }
 
   for on, _ in portion.held {
-    invariant every _, parts in plan {
+    invariant every _, division in plan {
       every place: Id {
-        if go_to(parts, place) {
+        if go_to(division.parts, place) {
           is_honored(prospects, rules, portion.extra, place, booked(room, portion.extra, place) + 1)
         }
       }
@@ -128,13 +128,15 @@ fn complete(
       } else {
         plan.has(each)
           and uses_up(plan, each)
-            == ((old plan).has(each) or prospects[(rules[portion.extra].per, each)] is :delivered)
+            == ((old plan).has(each) or prospects[(rules[portion.extra].per, each)].is_spent())
       }
     }
 
     if plan.has(on) { continue }
     rule = rules[portion.extra]
-    plan[on] = room.parts(prospects[(rule.per, on)], Seeker { extra: portion.extra, rule })
+    prospect = prospects[(rule.per, on)]
+    parts = room.parts(prospect, Seeker { extra: portion.extra, rule })
+    plan[on] = Division { shortfall: prospect.shortfall(), parts }
   }
 
   room.book(portion, plan)
@@ -220,7 +222,7 @@ fn plan_uses(accounts: [Account], order: [Position], used: [Use]) -> List<List<P
       use = Use { purchase: account.purchase, extra: portion.extra, on }
       if edit unmatched.get(use) is some(left) and left > 0 {
         left -= 1
-        plans[account_at][portion_at][on] = whole(:used)
+        plans[account_at][portion_at][on] = Division { parts: whole(:used) }
       }
     }
   }

@@ -87,7 +87,7 @@ pub spec fn is_true_prospect(
       }
     :one_of(flights, _) => scope == :airport
       and if is_still_flown(request, on) { are_just(flights, on) }
-    :all_of(journeys) => scope == :journey and are_all_successors(journeys, on, request)
+    :all_of(journeys, _) => scope == :journey and are_all_successors(journeys, on, request)
   }
 }
 
@@ -269,7 +269,7 @@ pub spec fn is_kept_if_possible(
     }
     :one_of(flights, _) => any flight in flights { later.held.has(flight.id) }
       or every flight in flights { is_full(rule, flight, holders(after, extra, flight.id), had) }
-    :all_of(journeys) => every change in journeys {
+    :all_of(journeys, _) => every change in journeys {
       later.held.has(change.journey) or any flight in change.after {
         is_full(rule, flight, holders(after, extra, change.journey), had)
       }
@@ -335,7 +335,7 @@ pub spec fn is_owed(
           is_full(rule, flight, holders(after, line.extra, flight.id), had)
         }
     }
-    :all_of(journeys) => if journeys.size == 0 {
+    :all_of(journeys, _) => if journeys.size == 0 {
       is_for_nothing_left
     } else {
       is_share(line.cents, cents, 1, journeys.size) and any change in journeys {

@@ -1,6 +1,7 @@
 // Where an extra can go, from each flight and journey of the old itinerary.
 import ./itineraries { Change, Flight }
 import ./mapping { Leg, are_upcoming, is_within }
+import ./money { Shortfall }
 import ./names { Id }
 import ./rules { Rule, Scope, allows }
 
@@ -11,8 +12,9 @@ pub type Prospect =
   | each_of(flights: [read Flight])
   // It's one visit, before the first that has room. They may all leave from other airports.
   | one_of(flights: [read Flight], is_elsewhere: Bool)
-  // It's divided among these journeys, and each share goes the whole way or not at all.
-  | all_of(journeys: List<read Change>)
+  // It's divided among these journeys, and each share goes the whole way or not at all. If its own
+  // stops short, that's only the rest, which is used if there are none.
+  | all_of(journeys: List<read Change>, shortfall: Shortfall?)
 
 // By what an extra is sold for, and the old flight or journey that it's on.
 pub type Prospects = Map<(Scope, Id), Prospect>
@@ -21,7 +23,7 @@ pub spec fn leads_to(prospect: Prospect, place: Id) -> Bool {
   match prospect {
     :delivered => false
     :each_of(flights) | :one_of(flights, _) => any flight in flights { flight.id == place }
-    :all_of(journeys) => any change in journeys { change.journey == place }
+    :all_of(journeys, _) => any change in journeys { change.journey == place }
   }
 }
 
@@ -32,7 +34,7 @@ pub spec fn takes(prospect: Prospect, rule: Rule, place: Id, count: Int) -> Bool
     :each_of(flights) | :one_of(flights, _) => any flight in flights {
       flight.id == place and allows(rule, flight, count)
     }
-    :all_of(journeys) => any change in journeys {
+    :all_of(journeys, _) => any change in journeys {
       change.journey == place and every flight in change.after { allows(rule, flight, count) }
     }
   }
@@ -44,7 +46,7 @@ pub spec fn fits(prospect: Prospect, scope: Scope, changes: [Change]) -> Bool {
     :delivered => true
     :each_of(flights) => scope == :flight and are_upcoming(flights, changes)
     :one_of(flights, _) => scope == :airport and are_upcoming(flights, changes)
-    :all_of(journeys) => scope == :journey
+    :all_of(journeys, _) => scope == :journey
       and every change in journeys { changes.has(change) and not change.after.is_empty() }
   }
 }
@@ -66,7 +68,7 @@ pub spec fn is_drawn_from(
     }
     :each_of(flights) => any leg in legs { leg.flight.id == on and leg.replacements == flights }
     :one_of(flights, _) => any leg in legs { leg.flight.id == on and leg.departures == flights }
-    :all_of(journeys) => any change in changes {
+    :all_of(journeys, _) => any change in changes {
       change.journey == on
         and not change.is_finished()
         and not change.is_added()
@@ -92,7 +94,8 @@ pub fn find(changes: [Change], legs: [Leg]) -> Prospects {
     if change.is_finished() {
       found[(:journey, change.journey)] = :delivered
     } else if not change.is_added() {
-      found[(:journey, change.journey)] = :all_of(successors(change, changes))
+      found[(:journey, change.journey)] =
+        :all_of(successors(change, changes), change.shortfall(changes))
     }
 
     for flight in change.flown {
@@ -122,6 +125,15 @@ fn successors(change: Change, changes: [Change]) -> List<read Change> {
   found
 }
 
+pub fn Prospect.shortfall(self) -> Shortfall? {
+  if self is :all_of(_, shortfall) { shortfall } else { none }
+}
+
+// Whether the passenger has flown as far as the extra will go.
+pub fn Prospect.is_spent(self) -> Bool {
+  self is :delivered or (self is :all_of(journeys, some(_)) and journeys.is_empty())
+}
+
 // The new flights or journeys that the extra could be booked under.
 pub fn Prospect.places(self) -> List<Id> {
   claim every place: Id { result.has(place) == leads_to(self, place) }
@@ -129,6 +141,6 @@ pub fn Prospect.places(self) -> List<Id> {
   match self {
     :delivered => []
     :each_of(flights) | :one_of(flights, _) => flights.map(flight => flight.id)
-    :all_of(journeys) => journeys.map(change => change.journey)
+    :all_of(journeys, _) => journeys.map(change => change.journey)
   }
 }

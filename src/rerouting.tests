@@ -480,3 +480,50 @@ test "a journey that ends anywhere else is taken to have reached a nearby airpor
   expect passes_of(request) == ["AA8, 1 bag, 1 seat"]
   expect fates_of(request) == ["bag 7500 on out", "seat 12000 on AA8"]
 }
+
+fn bag_fates(before: Str, cents: Cents, after: [(Str, Str)], flown: List<Id> = []) -> List<Text> {
+  fates_of(Request { ..rebooked(before, [buy("bag", "out", cents)], after), flown })
+}
+
+test "an odd cent goes to the share that lost more by rounding, and on a tie isn't refunded" {
+  after = [("out", to_london)]
+  expect bag_fates(via_london, 1, after) == ["bag 1 on out", "bag 0 back: no_replacement -"]
+  expect bag_fates(via_london, 2, after) == ["bag 2 on out", "bag 0 back: no_replacement -"]
+  expect bag_fates(via_london, 3, after) == ["bag 2 on out", "bag 1 back: no_replacement -"]
+}
+
+test "a journey stops short at the last of its old flights to land there" {
+  before = "AA1 JFK-LHR 400, BA2 LHR-MAD 100, BA3 MAD-LHR 100, BA4 LHR-FCO 200"
+  expect bag_fates(before, 800, [("out", "AA1 JFK-LHR 400")])
+    == ["bag 600 on out", "bag 200 back: no_replacement -"]
+}
+
+test "a flight beyond the stop isn't dropped if it's flown or kept" {
+  before = "AA1 JFK-LHR 400, BA2 LHR-MAD 100, BA3 MAD-FCO 300"
+  expect bag_fates(before, 800, [("out", "BA9 MAD-LHR 100")], flown: ["AA1", "BA2"])
+    == ["bag 500 on out", "bag 300 back: no_replacement -"]
+  expect bag_fates(before, 800, [("other", "BA3 MAD-FCO 300"), ("out", "")], flown: ["AA1"])
+    == ["bag 700 on other", "bag 100 back: no_replacement -"]
+  expect bag_fates(via_london, 800, [("other", "BA3 LHR-FCO 140"), ("out", to_london)])
+    == ["bag 400 on out", "bag 400 on other"]
+}
+
+test "the dropped flights' share is rounded before the journeys divide the rest" {
+  before = "AA1 JFK-LHR 330, BA2 LHR-MAD 40, BA3 MAD-FCO 330"
+  expect bag_fates(before, 7, [("other", "BA3 MAD-FCO 330"), ("out", "AA1 JFK-LHR 330")])
+    == ["bag 4 on out", "bag 3 on other", "bag 0 back: no_replacement -"]
+}
+
+test "the share is exact for the largest price and flying times" {
+  most = Int.max_value()
+  first = "AA1 JFK-LHR {most}"
+  before = "{first}, BA2 LHR-MAD {most}, BA3 MAD-ATH {most}, BA4 ATH-FCO {most}"
+  expect bag_fates(before, most, [("out", first)])
+    == ["bag {1 << 61} on out", "bag {most - (1 << 61)} back: no_replacement -"]
+}
+
+test "a bag that's reported as used is refunded nothing for stopping short" {
+  request = rebooked(via_london, [buy("bag", "out", 7500)], [("out", to_london)])
+  use = Use { purchase: "bag out 7500", extra: "bag", on: "out" }
+  expect fates_of(Request { ..request, used: [use] }).is_empty()
+}

@@ -24,10 +24,10 @@ const no_replacement = Obstacle { reason: :no_replacement }
 
 pub fn Room.new(take most: Counts) -> Room { Room { most, booked: Counts() } }
 
-// Decides what becomes of one thing that a portion holds.
+// Decides what becomes of one thing that a portion holds, apart from any shortfall.
 pub fn Room.parts(self, prospect: Prospect, seeker: Seeker) -> Parts {
   claim are_fair(result, prospect, self, seeker.extra, seeker.rule)
-  claim if prospect is :delivered { are_used(result) } else { are_unused(result) }
+  claim if prospect.is_spent() { are_used(result) } else { are_unused(result) }
   claim every place: Id {
     if go_to(result, place) {
       takes(prospect, seeker.rule, place, booked(self, seeker.extra, place) + 1)
@@ -38,7 +38,8 @@ pub fn Room.parts(self, prospect: Prospect, seeker: Seeker) -> Parts {
     :delivered => whole(:used)
     :each_of(flights) => @spread_over(flights, seeker)
     :one_of(flights, _) => whole(@visit(flights, seeker))
-    :all_of(journeys) => @spread_over_journeys(journeys, seeker)
+    :all_of(_, _) if prospect.is_spent() => whole(:used)
+    :all_of(journeys, _) => @spread_over_journeys(journeys, seeker)
   }
 }
 
@@ -74,14 +75,14 @@ fn destinations(portion: Portion, plan: Plan) -> Set<Id> {
   for on, _ in portion.held {
     invariant every place: Id {
       places.has(place) == any done, _ in portion.held {
-        not _rest.has(done) and plan.get(done) is some(parts) and go_to(parts, place)
+        not _rest.has(done) and plan.get(done) is some(division) and go_to(division.parts, place)
       }
     }
 
     spec earlier = places
-    for at, part in plan[on] {
+    for at, part in plan[on].parts {
       invariant every place: Id {
-        places.has(place) == (earlier.has(place) or go_to(plan[on][..at], place))
+        places.has(place) == (earlier.has(place) or go_to(plan[on].parts[..at], place))
       }
 
       if part.fate is :transferred(to) { places.add(to) }

@@ -3,7 +3,9 @@ part of accounts
 
 // Whether the plan puts some of the portion on this new flight or journey.
 pub spec fn sends_to(portion: Portion, plan: Plan, place: Id) -> Bool {
-  any on, _ in portion.held { plan.get(on) is some(parts) and go_to(parts, place) }
+  any on, _ in portion.held {
+    plan.get(on) is some(division) and go_to(division.parts, place)
+  }
 }
 
 pub spec fn is_carried_out(before: Account, plans: [Plan], after: Account) -> Bool {
@@ -27,7 +29,11 @@ pub spec fn uses_as_planned(before: Portion, plan: Plan, after: Portion) -> Bool
 }
 
 pub spec fn used_by(plan: Plan, held: [MapEntry<Id, Cents>]) -> Int {
-  held.sum(each => if uses_up(plan, each.key) { each.value } else { 0 })
+  held.sum(each => if uses_up(plan, each.key) {
+    each.value - dropped_cents(each.value, plan.get(each.key)?.shortfall)
+  } else {
+    0
+  })
 }
 
 pub spec fn are_refunded_by(lines: [RefundLine], account: Account, plans: [Plan]) -> Bool {
@@ -36,12 +42,21 @@ pub spec fn are_refunded_by(lines: [RefundLine], account: Account, plans: [Plan]
   }
 }
 
-// Whether the line is one of the parts that the plan refunds, at that part's share of the price.
+// Whether the line is a shortfall or a part that the plan refunds, at its share of the price.
 pub spec fn is_refunded_by(line: RefundLine, portion: Portion, plan: Plan) -> Bool {
   line.extra == portion.extra
     and portion.held.get(line.was_on) is some(cents)
-    and plan.get(line.was_on) is some(parts)
-    and is_one_of(line, cents, parts)
+    and plan.get(line.was_on) is some(division)
+    and (is_for_shortfall(line, cents, division.shortfall)
+      or is_one_of(line, cents - dropped_cents(cents, division.shortfall), division.parts))
+}
+
+// Whether the line refunds the dropped flights' share of the `cents` that were held.
+pub spec fn is_for_shortfall(line: RefundLine, cents: Cents, shortfall: money.Shortfall?) -> Bool {
+  shortfall is not none
+    and line.reason == :no_replacement
+    and line.flight is none
+    and line.cents == dropped_cents(cents, shortfall)
 }
 
 pub spec fn is_one_of(line: RefundLine, cents: Int, parts: [Part]) -> Bool {

@@ -383,11 +383,11 @@ proof fn plans_are_fair(
     holder_counts(opened, a, p, on)
     if request.rules.get(portion.extra) is some(found)
         and options.get((found.per, on)) is some(option)
-        and plans[a][p].get(on) is some(parts) {
+        and plans[a][p].get(on) is some(division) {
       if not uses_up(plans[a][p], on) {
         left = left_on(opened, request.used, portion.extra, on)
-        fair_is_kept(parts, option, room, found, left, settled[a].portions[p], settled)
-        fair_is_owed(parts, option, room, portion.extra, found, left, cents, settled)
+        fair_is_kept(division.parts, option, room, found, left, settled[a].portions[p], settled)
+        fair_is_owed(division.parts, option, room, portion.extra, found, left, cents, settled)
       }
     }
   }
@@ -490,10 +490,10 @@ proof fn portion_gains_nothing(
 
   prove every on, _ in portion.held {
     every place: Id {
-      if go_to(plan[on], place) {
+      if go_to(plan[on].parts, place) {
         prospect = options[(request.rules[portion.extra].per, on)]
         leads_to(prospect, place)
-          and if request.rules[portion.extra].per == :airport { plan[on].size == 1 }
+          and if request.rules[portion.extra].per == :airport { plan[on].parts.size == 1 }
       }
     }
   }

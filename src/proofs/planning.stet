@@ -89,7 +89,7 @@ spec fn are_only_uses(plans: [List<Plan>]) -> Bool {
 }
 
 spec fn has_only_uses(plan: Plan) -> Bool {
-  every _, parts in plan { are_used(parts) }
+  every _, division in plan { division.shortfall is none and are_used(division.parts) }
 }
 
 // Whether `order` has no position twice, and none that's out of range.
@@ -120,7 +120,7 @@ pub spec fn extends(
     plan.has(on)
       and rules.get(portion.extra) is some(rule)
       and prospects.get((rule.per, on)) is some(prospect)
-      and uses_up(plan, on) == (marked.has(on) or prospect is :delivered)
+      and uses_up(plan, on) == (marked.has(on) or prospect.is_spent())
   }
 }
 
@@ -252,9 +252,9 @@ pub spec fn is_fair(
   prospects: Prospects,
   rules: Rules,
 ) -> Bool {
-  every on, parts in plan {
+  every on, division in plan {
     if rules.get(portion.extra) is some(rule) and prospects.get((rule.per, on)) is some(prospect) {
-      are_used(parts) or are_fair(parts, prospect, room, portion.extra, rule)
+      are_used(division.parts) or are_fair(division.parts, prospect, room, portion.extra, rule)
     }
   }
 }

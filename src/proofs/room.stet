@@ -24,7 +24,7 @@ pub spec fn are_fair(parts: [Part], prospect: Prospect, room: Room, extra: Id, r
     :delivered => true
     :each_of(flights) => are_spread(parts, flights, room, extra, rule)
     :one_of(flights, _) => is_whole(parts) and is_visit(parts[0].fate, flights, room, extra, rule)
-    :all_of(journeys) => are_carried(parts, journeys, room, extra, rule)
+    :all_of(journeys, _) => prospect.is_spent() or are_carried(parts, journeys, room, extra, rule)
   }
 }
 
