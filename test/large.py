@@ -49,5 +49,38 @@ def check(old_flights, new_flights, packages):
     assert repaid == [purchase["paid_cents"] for purchase in purchases]
 
 
+def bought(bags):
+    return [
+        {"id": f"p{n}", "paid_cents": 9001 + n,
+         "items": [{"extra": "bag", "on": "out", "list_cents": 6000}]}
+        for n in range(bags)
+    ]
+
+
+def check_overnight(days, bags):
+    """Puts each new flight in a journey of its own."""
+    purchases = bought(bags)
+    flights = [{**flight, "carrier": "AA"} for flight in journey("N", days)[0]["flights"]]
+    daily = [{"id": f"day{n}" if n else "out", "flights": [flight]}
+             for n, flight in enumerate(flights)]
+    outcome = reroute(old_itinerary=journey("O", 2), new_itinerary=daily, purchases=purchases)
+    assert outcome["refund_cents"] == 0
+    assert [each["extras"][0]["count"] for each in outcome["boarding_passes"]] == [bags] * days
+
+
+def check_stopping_short(flights, bags):
+    """Cancels the second half of a journey whose flights all take as long."""
+    purchases = bought(bags)
+    listed = [{**each, "carrier": "AA", "minutes": 60}
+              for each in journey("O", flights)[0]["flights"]]
+    outcome = reroute(old_itinerary=[{"id": "out", "flights": listed}],
+                      new_itinerary=[{"id": "out", "flights": listed[:flights // 2]}],
+                      purchases=purchases)
+    repaid = [refund["cents"] for refund in outcome["refunds"]]
+    assert repaid == [purchase["paid_cents"] // 2 for purchase in purchases]
+
+
 check(old_flights=2, new_flights=3, packages=50_000)
 check(old_flights=1000, new_flights=1500, packages=2000)
+check_overnight(days=2000, bags=100)
+check_stopping_short(flights=2000, bags=2000)
