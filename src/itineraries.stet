@@ -42,15 +42,11 @@ pub fn Change.destination(self) -> Code? { @before.last()?.to else @flown.last()
 // Where this journey ends now.
 pub fn Change.end(self) -> Code? { @after.last()?.to else @flown.last()?.to }
 
-// Whether this is the other journey, or continues it.
-pub fn Change.is_on_route_of(self, other: Change) -> Bool {
-  @journey == other.journey or other.continued_by.has(@journey)
-}
-
-// Whether this journey's new flights carry on the other's: it's on its route, or has a flight of
-// it.
+// Whether this journey's new flights carry on the other's: it's the same one, continues it, or has
+// a flight of it.
 pub fn Change.is_successor_of(self, other: Change) -> Bool {
-  @after.any(flight => @is_on_route_of(other) or other.before.any(each => each.is_same_leg(flight)))
+  is_on_route = @journey == other.journey or other.continued_by.has(@journey)
+  @after.any(flight => is_on_route or other.before.any(each => each.is_same_leg(flight)))
 }
 
 // What this journey loses, if nothing continues it and it ends where an earlier old flight lands.

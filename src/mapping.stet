@@ -91,8 +91,6 @@ pub fn legs(changes: [Change]) -> List<Leg> {
   kept = kept_flights(changes)
   var found = List<Leg>()
   for change in changes {
-    if change.before.is_empty() { continue }
-
     route = new_route(change, changes)
     var paired = pair_up(change.before, route, kept)
     for flight in change.before {
@@ -147,16 +145,16 @@ fn old_bookings(changes: [Change]) -> Set<Booking> {
   booked
 }
 
-// What's to be flown of a journey and of those that continue it. They were added, so they come
-// after it in `changes`, in their order.
+// What's to be flown of a journey, and then of those that continue it.
 fn new_route(change: Change, changes: [Change]) -> Route {
-  from changes
-  claim are_upcoming(result, changes)
+  from change, changes
+  claim if changes.has(change) { are_upcoming(result, changes) }
 
   var route = Route()
-  for each in changes {
-    if not each.is_on_route_of(change) { continue }
-    for flight in each.after { route.push(flight) }
+  for flight in change.after { route.push(flight) }
+  for id in change.continued_by {
+    later = changes.first_where(each => each.journey == id) else panic("each journey has a Change")
+    for flight in later.after { route.push(flight) }
   }
 
   route
