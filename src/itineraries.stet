@@ -1,4 +1,6 @@
 // Checks the two itineraries, and finds what's left to fly of each journey.
+part proofs/itineraries
+
 import json { Json }
 import ./money { Shortfall }
 import ./names { Code, Id }
@@ -131,6 +133,10 @@ pub fn compare(before: [Journey], after: [Journey], flown: [Id]) -> List<Change>
 
   claim if succeeds { start_from(result, before, flown) }
   claim if succeeds {
+    every change in result { ends_rightly(change, before, after, flown) }
+  }
+
+  claim if succeeds {
     every journey in after { is_flown_in_order(journey, flown) }
   }
 
@@ -163,11 +169,27 @@ pub fn compare(before: [Journey], after: [Journey], flown: [Id]) -> List<Change>
       changes.get(done.id) is some(change) and has_rest_of(change, done, flown)
     }
 
+    invariant every id, change in changes {
+      if after[..at].any(done => done.id == id) {
+        ends_rightly(change, before, after, flown)
+      } else {
+        is_untouched(change, before, flown)
+      }
+    }
+
     added = Change { journey: journey.id, flown: [], before: [], after: [] }
     edit change = changes.get_or_insert(journey.id, added)
-    change.after += left_to_fly(journey, change.flown, flown_ids)
+    prove is_untouched(change, before, flown)
+    change.after = left_to_fly(journey, change.flown, flown_ids)
     change.continued_by = continuing(change, after[at + 1..], old_ids)
     prove has_rest_of(change, journey, flown)
+    prove flights_in(after, journey.id) == journey.flights
+    prove change.end() == end_of(before, after, flown, journey.id)
+    prove ends_rightly(change, before, after, flown)
+  }
+
+  prove every id, change in changes { ends_rightly(change, before, after, flown) } by {
+    if not after.any(each => each.id == id) { unlisted_ends_rightly(change, before, after, flown) }
   }
 
   changes.values()
@@ -175,6 +197,13 @@ pub fn compare(before: [Journey], after: [Journey], flown: [Id]) -> List<Change>
 
 // `later` is the journeys that the new itinerary lists after this one.
 fn continuing(change: Change, later: [Journey], old_ids: Set<Id>) -> List<Id> {
+  claim every id: Id {
+    result.has(id)
+      == (change.destination() is some(destination)
+        and change.end() != destination
+        and is_on_the_way(id, later, old_ids.keys(), destination))
+  }
+
   destination = change.destination() else return []
   if change.end() == destination { return [] }
 
@@ -196,7 +225,9 @@ fn split_all(journeys: [Journey], flown: [Id]) -> Map<Id, Change> {
 
   claim if succeeds {
     every id, change in result {
-      change.journey == id and change.after.is_empty() and comes_from(change, journeys, flown)
+      change.journey == id
+        and is_untouched(change, journeys, flown)
+        and comes_from(change, journeys, flown)
     }
   }
 
@@ -222,6 +253,9 @@ fn left_to_fly(journey: Journey, taken: [Flight], flown: Set<Id>) -> List<Flight
   }
 
   claim if succeeds { is_flown_in_order(journey, flown.keys()) }
+  claim if succeeds {
+    result == journey.flights[journey.flights.size - result.size..]
+  }
 
   for flight in journey.flights {
     if flown.has(flight.id) and not taken.any(each => each.is_same_leg(flight)) {
@@ -249,11 +283,11 @@ spec fn is_alone(flight: Flight, journey: Id, flights: [Flight]) -> Bool {
 }
 
 fn check_itinerary(journeys: [Journey]) {
-  claim if succeeds { has_unique_ids(journeys) }
+  claim if succeeds { has_unique_ids(journeys) and are_listed_once(journeys) }
 
   var ids = Set<Id>()
   for done, journey in journeys {
-    invariant has_unique_ids(journeys[..done])
+    invariant has_unique_ids(journeys[..done]) and are_listed_once(journeys[..done])
     invariant every each in journeys[..done] {
       ids.has(each.id) and every flight in each.flights { ids.has(flight.id) }
     }
@@ -280,6 +314,7 @@ fn split_at_flown(journey: Journey, flown: Set<Id>) -> Change {
   claim if succeeds {
     result.journey == journey.id
       and result.after.is_empty()
+      and result.continued_by.is_empty()
       and journey.flights == result.flown + result.before
       and every flight in result.flown { flown.has(flight.id) }
       and every flight in result.before { not flown.has(flight.id) }

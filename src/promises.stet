@@ -1,7 +1,7 @@
 // The terms in which `reroute` states what a passenger can rely on. None of this runs.
 import ./accounts { Account, Portion, Refund, RefundLine, holders }
 import ./fates { Reason }
-import ./itineraries { Change, Flight, Journey, is_to_fly }
+import ./itineraries { Change, Flight, Journey, continues, is_to_fly }
 import ./mapping { are_just }
 import ./money { is_share }
 import ./names { Id }
@@ -106,15 +106,17 @@ pub spec fn are_all_successors(journeys: [read Change], on: Id, request: Request
     }
 }
 
-// Whether a new journey has a flight to fly, and is the old journey or has kept that flight from
-// it.
+// Whether a new journey has a flight to fly, and is the old journey, continues it or has kept that
+// flight from it.
 pub spec fn is_successor(request: Request, journey: Id, on: Id) -> Bool {
   any after: Flight {
     is_to_fly(request.new_itinerary, request.flown, journey, after)
-      and (journey == on or any before: Flight {
-        is_to_fly(request.old_itinerary, request.flown, on, before)
-          and (before.id, before.from, before.to) == (after.id, after.from, after.to)
-      })
+      and (journey == on
+        or continues(request.old_itinerary, request.new_itinerary, request.flown, journey, on)
+        or any before: Flight {
+          is_to_fly(request.old_itinerary, request.flown, on, before)
+            and (before.id, before.from, before.to) == (after.id, after.from, after.to)
+        })
   }
 }
 

@@ -4,7 +4,9 @@ import ../accounts {
   is_carried_out, is_one_of, is_refunded_by, uses_as_planned,
 }
 import ../fates { Part, Plan, go_to, uses_up }
-import ../itineraries { Change, Flight, Journey, comes_from, has_unique_ids, lead_to, start_from }
+import ../itineraries {
+  Change, Flight, Journey, comes_from, ends_rightly, has_unique_ids, is_to_fly, lead_to, start_from,
+}
 import ../mapping { Leg, is_kept, is_sound }
 import ../names { Id }
 import ../passes { BoardingPass, are_issued, is_pass_for }
@@ -13,12 +15,12 @@ import ../planning {
   is_single_visit, line_up, match_reports, planned, planned_among,
 }
 import ../promises {
-  are_all_owed, are_true, are_used_rightly, can_all_be_delivered, delivers, gain_nothing,
-  gains_nothing, is_kept_if_possible, is_over, is_owed, is_still_flown, is_true_pass,
-  is_true_prospect, is_used_rightly, keep_all_they_can, leaves_kept_alone, left_on,
+  are_all_owed, are_all_successors, are_true, are_used_rightly, can_all_be_delivered, delivers,
+  gain_nothing, gains_nothing, is_kept_if_possible, is_over, is_owed, is_still_flown, is_successor,
+  is_true_pass, is_true_prospect, is_used_rightly, keep_all_they_can, leaves_kept_alone, left_on,
   shows_only_bought, shows_only_honored,
 }
-import ../prospects { Prospect, Prospects, fits, is_drawn_from, leads_to, takes }
+import ../prospects { Prospect, Prospects, are_successors, fits, is_drawn_from, leads_to, takes }
 import ../rerouting { Outcome, Replacement, Request }
 import ../room { Room, are_fair, booked, most }
 import ../rules { Rule, Scope }
@@ -33,7 +35,7 @@ pub proof fn promises_are_kept(
   outcome: Outcome,
 ) {
   require are_compared(request, changes), every leg in legs { is_sound(leg, changes) }
-  require are_listed(legs, outcome.mapping)
+  require are_listed(legs, outcome.mapping), all_end_rightly(request, changes)
   require every key, prospect in options {
     fits(prospect, key.0, changes) and is_drawn_from(prospect, key.0, key.1, changes, legs)
   }
@@ -225,6 +227,39 @@ spec fn are_compared(request: Request, changes: [Change]) -> Bool {
     and every change in changes { comes_from(change, request.old_itinerary, request.flown) }
 }
 
+spec fn all_end_rightly(request: Request, changes: [Change]) -> Bool {
+  every change in changes {
+    ends_rightly(change, request.old_itinerary, request.new_itinerary, request.flown)
+  }
+}
+
+proof fn successors_are_true(
+  request: Request,
+  changes: [Change],
+  from: Change,
+  journeys: [read Change],
+) {
+  require are_compared(request, changes), changes.has(from), not from.is_added()
+  require ends_rightly(from, request.old_itinerary, request.new_itinerary, request.flown)
+  require are_successors(journeys, from, changes)
+  claim are_all_successors(journeys, from.journey, request)
+
+  prove every flight: Flight {
+    from.before.has(flight) == is_to_fly(request.old_itinerary, request.flown, from.journey, flight)
+  }
+
+  prove every change in changes {
+    every flight: Flight {
+      change.after.has(flight)
+        == is_to_fly(request.new_itinerary, request.flown, change.journey, flight)
+    }
+  }
+
+  prove every change in changes {
+    change.is_successor_of(from) == is_successor(request, change.journey, from.journey)
+  }
+}
+
 proof fn prospect_is_true(
   request: Request,
   changes: [Change],
@@ -235,13 +270,24 @@ proof fn prospect_is_true(
   on: Id,
 ) {
   require are_compared(request, changes), every leg in legs { is_sound(leg, changes) }
-  require are_listed(legs, listed)
+  require are_listed(legs, listed), all_end_rightly(request, changes)
   require fits(prospect, scope, changes), is_drawn_from(prospect, scope, on, changes, legs)
   claim is_true_prospect(prospect, scope, on, request, listed)
 
   prove every leg in legs { not request.flown.has(leg.flight.id) }
 
   kept_is_still_flown(request, changes, on)
+  if prospect is :all_of(journeys, _) {
+    prove every change in changes {
+      if change.journey == on
+          and not change.is_added()
+          and are_successors(journeys, change, changes) {
+        are_all_successors(journeys, on, request)
+      }
+    } by {
+      successors_are_true(request, changes, change, journeys)
+    }
+  }
 }
 
 proof fn kept_is_still_flown(request: Request, changes: [Change], id: Id) {
