@@ -192,6 +192,7 @@ internal fn Account.settle(self, plans: [Plan]) -> (Account, Refund) {
     invariant portions.size == at and are_refunded_by(lines, self, plans)
     invariant every i in 0..at { holds_as_planned(@portions[i], plans[i], portions[i]) }
     invariant every i in 0..at { uses_as_planned(@portions[i], plans[i], portions[i]) }
+    invariant every i in 0..at { repays_as_planned(@portions[i], plans[i], portions[i]) }
     invariant are_listed_from(index.starts, @portions, portions, lines)
 
     (settled, refunded) = portion.settle(plans[at])
@@ -280,6 +281,7 @@ fn Portion.settle(self, plan: Plan) -> (Portion, List<RefundLine>) {
   claim every line in result.1 { is_refunded_by(line, self, plan) }
   claim holds_as_planned(self, plan, result.0)
   claim uses_as_planned(self, plan, result.0)
+  claim repays_as_planned(self, plan, result.0)
   claim follows(self, result.0)
   claim are_lines_of(self, result.0, result.1)
 
@@ -299,6 +301,8 @@ fn Portion.settle(self, plan: Plan) -> (Portion, List<RefundLine>) {
       used_cents == @used_cents + used_by(plan, @held.entry_list()[..position])
     }
 
+    invariant lines.sum(line => line.cents) >= dropped_by(plan, @held.entry_list()[..position])
+
     was_on = @held.key_at(position)
     division = plan.get(was_on) else panic("a plan covers all that its portion holds")
     var rest = total
@@ -312,8 +316,10 @@ fn Portion.settle(self, plan: Plan) -> (Portion, List<RefundLine>) {
     shares = money.split(rest, parts.map(part => part.weight))
     spec earlier = held
     spec used_earlier = used_cents
+    spec refunded_earlier = lines.sum(line => line.cents)
     for at, cents in shares {
       invariant every line in lines { is_refunded_by(line, self, plan) }
+      invariant lines.sum(line => line.cents) >= refunded_earlier
       invariant if are_used(parts) { used_cents == used_earlier + shares[..at].sum() }
       invariant if are_unused(parts) { used_cents == used_earlier }
       invariant every place: Id {

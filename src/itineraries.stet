@@ -2,7 +2,7 @@
 part proofs/itineraries
 
 import json { Json }
-import ./money { Shortfall }
+import ./money { Shortfall, is_just }
 import ./names { Code, Id }
 import ./problems { Problem }
 
@@ -53,6 +53,8 @@ pub fn Change.is_successor_of(self, other: Change) -> Bool {
 
 // What this journey loses, if nothing continues it and it ends where an earlier old flight lands.
 pub fn Change.shortfall(self, changes: [Change]) -> Shortfall? {
+  claim is_shortfall_of(result, self, changes)
+
   if not @continued_by.is_empty() { return none }
 
   listed = @flown + @before

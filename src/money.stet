@@ -30,10 +30,21 @@ pub fn Shortfall.share_of(self, total: Cents) -> Cents {
 
 // The dropped flights' share of `total`, to the nearest cent and down on a tie.
 pub spec fn dropped_cents(total: Cents, shortfall: Shortfall?) -> Int {
-  claim 0 <= result <= total
+  opaque
+
+  claim 0 <= result <= total and if shortfall is none { result == 0 }
 
   short = shortfall else return 0
   (2 * total * short.dropped + short.listed - 1) / (2 * short.listed)
+}
+
+// Whether the shortfall is of these flying times. There's none if nothing is dropped.
+pub spec fn is_just(shortfall: Shortfall?, dropped: Int, listed: Int) -> Bool {
+  if shortfall is some(short) {
+    short.dropped == dropped and short.listed == listed
+  } else {
+    dropped == 0
+  }
 }
 
 expect split(100, [1, 1, 1]) == [34, 33, 33]

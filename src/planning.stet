@@ -129,6 +129,12 @@ fn complete(
         plan.has(each)
           and uses_up(plan, each)
             == ((old plan).has(each) or prospects[(rules[portion.extra].per, each)].is_spent())
+          and plan.get(each)?.shortfall
+            == if (old plan).has(each) {
+              none
+            } else {
+              prospects[(rules[portion.extra].per, each)].shortfall()
+            }
       }
     }
 

@@ -1,9 +1,9 @@
 // The terms in which `reroute` states what a passenger can rely on. None of this runs.
-import ./accounts { Account, Portion, Refund, RefundLine, holders }
+import ./accounts { Account, Portion, Refund, RefundLine, holders, is_for_shortfall }
 import ./fates { Reason }
-import ./itineraries { Change, Flight, Journey, continues, is_to_fly }
+import ./itineraries { Change, Flight, Journey, continues, end_of, flights_in, is_to_fly }
 import ./mapping { are_just }
-import ./money { is_share }
+import ./money { Cents, Shortfall, dropped_cents, is_just, is_share }
 import ./names { Id }
 import ./passes { BoardingPass, is_pass_for, shown }
 import ./planning { Use, is_reported }
@@ -87,8 +87,51 @@ pub spec fn is_true_prospect(
       }
     :one_of(flights, _) => scope == :airport
       and if is_still_flown(request, on) { are_just(flights, on) }
-    :all_of(journeys, _) => scope == :journey and are_all_successors(journeys, on, request)
+    :all_of(journeys, shortfall) => scope == :journey
+      and are_all_successors(journeys, on, request)
+      and is_true_shortfall(shortfall, request, on)
   }
+}
+
+// A journey that nothing continues loses its old flights beyond the last one that lands where it
+// now ends, unless they're flown or kept.
+pub spec fn is_true_shortfall(shortfall: Shortfall?, request: Request, on: Id) -> Bool {
+  opaque
+  if any id: Id {
+    continues(request.old_itinerary, request.new_itinerary, request.flown, id, on)
+  } {
+    return shortfall is none
+  }
+
+  listed = flights_in(request.old_itinerary, on)
+  end = end_of(request.old_itinerary, request.new_itinerary, request.flown, on)
+  stop = listed.find_last_where(flight => flight.to == end) else return shortfall is none
+  dropped = listed[stop + 1..].sum(flight => minutes_dropped(request, flight))
+  is_just(shortfall, dropped, listed.sum(flight => flight.minutes))
+}
+
+pub spec fn minutes_dropped(request: Request, flight: Flight) -> Int {
+  if request.flown.has(flight.id) or is_still_flown(request, flight.id) {
+    0
+  } else {
+    flight.minutes
+  }
+}
+
+// What's lost of an extra on an old flight or journey by stopping short, if anything.
+pub spec fn shortfall_on(rules: Rules, options: Prospects, extra: Id, on: Id) -> Shortfall? {
+  if rules.get(extra) is some(rule) and options.get((rule.per, on)) is some(:all_of(_, shortfall)) {
+    shortfall
+  } else {
+    none
+  }
+}
+
+// Whether an extra's journey stops short, and it has no flight left to fly.
+pub spec fn is_stranded(rules: Rules, options: Prospects, extra: Id, on: Id) -> Bool {
+  rules.get(extra) is some(rule)
+    and options.get((rule.per, on)) is some(:all_of(journeys, some(_)))
+    and journeys.size == 0
 }
 
 // Whether these are just the successors of an old journey, with all that's left to fly of each.
@@ -165,27 +208,71 @@ pub spec fn has_flight(itinerary: [Journey], flight: Flight) -> Bool {
 // Whether all that was flown is now used, and nothing else is, unless it was reported.
 pub spec fn is_used_rightly(
   request: Request,
+  options: Prospects,
   purchase: Id,
   before: Portion,
   after: Portion,
 ) -> Bool {
   held = before.held.entry_list()
-  flown = held.sum(each => if is_over(request, before.extra, each.key) { each.value } else { 0 })
-  flown_or_reported = held.sum(each => if may_be_used(request, purchase, before.extra, each.key) {
-    each.value
-  } else {
-    0
-  })
+  flown = held.sum(each => flown_cents(request, options, before.extra, each.key, each.value))
+  flown_or_reported = held.sum(
+    each => if is_reported(request.used, purchase, before.extra, each.key) {
+      each.value
+    } else {
+      flown_cents(request, options, before.extra, each.key, each.value)
+    }
+  )
 
   flown <= after.used_cents - before.used_cents <= flown_or_reported
+}
+
+// How much has been delivered of the `cents` that were held on an old flight or journey.
+pub spec fn flown_cents(
+  request: Request,
+  options: Prospects,
+  extra: Id,
+  on: Id,
+  cents: Cents,
+) -> Int {
+  if is_over(request, extra, on) { return cents }
+  if not is_stranded(request.rules, options, extra, on) { return 0 }
+  cents - dropped_cents(cents, shortfall_on(request.rules, options, extra, on))
 }
 
 pub spec fn is_over(request: Request, extra: Id, on: Id) -> Bool {
   request.rules.get(extra) is some(rule) and was_flown(request, rule.per, on)
 }
 
-pub spec fn may_be_used(request: Request, purchase: Id, extra: Id, on: Id) -> Bool {
-  is_over(request, extra, on) or is_reported(request.used, purchase, extra, on)
+// Whether an item is refunded the dropped flights' share of all that wasn't reported as used.
+pub spec fn is_repaid(
+  request: Request,
+  options: Prospects,
+  purchase: Id,
+  before: Portion,
+  after: Portion,
+) -> Bool {
+  owed = before.held.entry_list()
+    .sum(each => if is_reported(request.used, purchase, before.extra, each.key) {
+      0
+    } else {
+      dropped_cents(each.value, shortfall_on(request.rules, options, before.extra, each.key))
+    })
+
+  after.refunded_cents - before.refunded_cents >= owed
+}
+
+pub spec fn are_all_repaid(
+  request: Request,
+  options: Prospects,
+  before: [Account],
+  after: [Account],
+) -> Bool {
+  every a, account in before {
+    every p, portion in account.portions {
+      after.get(a)?.portions.get(p) is some(later)
+        and is_repaid(request, options, account.purchase, portion, later)
+    }
+  }
 }
 
 // Whether an item that matches the report now has that much more used.
@@ -200,11 +287,16 @@ pub spec fn is_recorded(use: Use, before: [Account], after: [Account]) -> Bool {
   }
 }
 
-pub spec fn are_used_rightly(request: Request, before: [Account], after: [Account]) -> Bool {
+pub spec fn are_used_rightly(
+  request: Request,
+  options: Prospects,
+  before: [Account],
+  after: [Account],
+) -> Bool {
   every use in request.used { is_recorded(use, before, after) } and every a, account in before {
     every p, portion in account.portions {
       after.get(a)?.portions.get(p) is some(later)
-        and is_used_rightly(request, account.purchase, portion, later)
+        and is_used_rightly(request, options, account.purchase, portion, later)
     }
   }
 }
@@ -289,25 +381,27 @@ pub spec fn are_all_owed(
 ) -> Bool {
   refunds.size == before.size and every a, account in before {
     every line in refunds[a].lines {
+      shortfall = shortfall_on(request.rules, options, line.extra, line.was_on)
       any portion in account.portions {
         portion.extra == line.extra
           and portion.held.get(line.was_on) is some(cents)
           and request.rules.get(line.extra) is some(rule)
           and options.get((rule.per, line.was_on)) is some(prospect)
-          and is_owed(
-            line,
-            cents,
-            prospect,
-            rule,
-            left_on(before, request.used, line.extra, line.was_on),
-            after,
-          )
+          and (is_for_shortfall(line, cents, shortfall)
+            or is_owed(
+              line,
+              cents - dropped_cents(cents, shortfall),
+              prospect,
+              rule,
+              left_on(before, request.used, line.extra, line.was_on),
+              after,
+            ))
       }
     }
   }
 }
 
-// `cents` is what the item held on the old flight or journey.
+// `cents` is what the item held on the old flight or journey, less any dropped flights' share.
 pub spec fn is_owed(
   line: RefundLine,
   cents: Int,
@@ -337,8 +431,8 @@ pub spec fn is_owed(
           is_full(rule, flight, holders(after, line.extra, flight.id), had)
         }
     }
-    :all_of(journeys, _) => if journeys.size == 0 {
-      is_for_nothing_left
+    :all_of(journeys, shortfall) => if journeys.size == 0 {
+      is_for_nothing_left and shortfall is none
     } else {
       is_share(line.cents, cents, 1, journeys.size) and any change in journeys {
         any flight in change.after { blames(line, flight, change.journey, rule, had, after) }

@@ -1,5 +1,5 @@
 // Where an extra can go, from each flight and journey of the old itinerary.
-import ./itineraries { Change, Flight }
+import ./itineraries { Change, Flight, is_shortfall_of }
 import ./mapping { Leg, are_upcoming, is_within }
 import ./money { Shortfall }
 import ./names { Id }
@@ -68,11 +68,12 @@ pub spec fn is_drawn_from(
     }
     :each_of(flights) => any leg in legs { leg.flight.id == on and leg.replacements == flights }
     :one_of(flights, _) => any leg in legs { leg.flight.id == on and leg.departures == flights }
-    :all_of(journeys, _) => any change in changes {
+    :all_of(journeys, shortfall) => any change in changes {
       change.journey == on
         and not change.is_finished()
         and not change.is_added()
         and are_successors(journeys, change, changes)
+        and is_shortfall_of(shortfall, change, changes)
     }
   }
 }

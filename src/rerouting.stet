@@ -13,8 +13,8 @@ import ./passes
 import ./planning { line_up }
 import ./problems
 import ./promises {
-  are_all_owed, are_true, are_used_rightly, can_all_be_delivered, gain_nothing, is_true_pass,
-  keep_all_they_can, leaves_kept_alone,
+  are_all_owed, are_all_repaid, are_true, are_used_rightly, can_all_be_delivered, gain_nothing,
+  is_true_pass, keep_all_they_can, leaves_kept_alone,
 }
 import ./proofs/outcome { are_carried_out, are_refunded, promises_are_kept }
 import ./prospects
@@ -124,9 +124,13 @@ pub fn reroute(request: Request) -> Outcome fails Problem {
   // All that's still held is on a flight or journey that's still to be flown, and is honored there.
   claim if succeeds { can_all_be_delivered(request, result.accounts) }
 
-  // Cents are marked as used for a flight that was flown or a use that was reported, and only so.
+  // Cents are marked as used for what was flown or a use that was reported, and only so. A journey
+  // that stops short is refunded its dropped flights' share. `are_true`, below, says which do.
   claim if succeeds {
-    are_used_rightly(request, request.all_accounts(), result.accounts)
+    compared = itineraries.compare(request.old_itinerary, request.new_itinerary, request.flown)
+    found = prospects.find(compared, mapping.legs(compared))
+    are_used_rightly(request, found, request.all_accounts(), result.accounts)
+      and are_all_repaid(request, found, request.all_accounts(), result.accounts)
   }
 
   // A flight that's in both itineraries replaces itself, and no other.

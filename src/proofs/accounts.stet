@@ -14,6 +14,7 @@ pub spec fn is_carried_out(before: Account, plans: [Plan], after: Account) -> Bo
     and every i, portion in before.portions {
       holds_as_planned(portion, plans[i], after.portions[i])
         and uses_as_planned(portion, plans[i], after.portions[i])
+        and repays_as_planned(portion, plans[i], after.portions[i])
     }
 }
 
@@ -34,6 +35,14 @@ pub spec fn used_by(plan: Plan, held: [MapEntry<Id, Cents>]) -> Int {
   } else {
     0
   })
+}
+
+pub spec fn repays_as_planned(before: Portion, plan: Plan, after: Portion) -> Bool {
+  after.refunded_cents >= before.refunded_cents + dropped_by(plan, before.held.entry_list())
+}
+
+spec fn dropped_by(plan: Plan, held: [MapEntry<Id, Cents>]) -> Int {
+  held.sum(each => dropped_cents(each.value, plan.get(each.key)?.shortfall))
 }
 
 pub spec fn are_refunded_by(lines: [RefundLine], account: Account, plans: [Plan]) -> Bool {

@@ -69,3 +69,22 @@ proof fn unlisted_ends_rightly(change: Change, before: [Journey], after: [Journe
   require every journey in after { journey.id != change.journey }
   claim ends_rightly(change, before, after, flown)
 }
+
+// The flying time of the flights beyond where the journey stops short, unless they're flown or
+// kept.
+pub spec fn is_shortfall_of(shortfall: Shortfall?, change: Change, changes: [Change]) -> Bool {
+  opaque
+  listed = change.flown + change.before
+  if change.continued_by.size > 0 { return shortfall is none }
+  stop = listed.find_last_where(flight => flight.to == change.end()) else return shortfall is none
+  dropped = listed[max(stop + 1, change.flown.size)..].sum(
+    flight => if is_booked_again(flight, changes) { 0 } else { flight.minutes }
+  )
+  is_just(shortfall, dropped, listed.sum(flight => flight.minutes))
+}
+
+pub spec fn is_booked_again(flight: Flight, changes: [Change]) -> Bool {
+  any change in changes {
+    any each in change.after { each.is_same_leg(flight) }
+  }
+}

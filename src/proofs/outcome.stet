@@ -1,13 +1,15 @@
 // Lemmas that carry what's known of each stage of `reroute` over to its outcome.
 import ../accounts {
   Account, Portion, Refund, RefundLine, are_refunded_by, holders, holders_among, holds_as_planned,
-  is_carried_out, is_one_of, is_refunded_by, uses_as_planned,
+  is_carried_out, is_for_shortfall, is_one_of, is_refunded_by, repays_as_planned, uses_as_planned,
 }
 import ../fates { Part, Plan, go_to, uses_up }
 import ../itineraries {
-  Change, Flight, Journey, comes_from, ends_rightly, has_unique_ids, is_to_fly, lead_to, start_from,
+  Change, Flight, Journey, comes_from, continues, ends_rightly, has_unique_ids, is_booked_again,
+  is_shortfall_of, is_to_fly, lead_to, start_from,
 }
 import ../mapping { Leg, is_kept, is_sound }
+import ../money { Shortfall, dropped_cents }
 import ../names { Id }
 import ../passes { BoardingPass, are_issued, is_pass_for }
 import ../planning {
@@ -15,7 +17,8 @@ import ../planning {
   is_single_visit, line_up, match_reports, planned, planned_among,
 }
 import ../promises {
-  are_all_owed, are_all_successors, are_true, are_used_rightly, can_all_be_delivered, delivers,
+  are_all_owed, are_all_repaid, are_all_successors, is_repaid, is_stranded, is_true_shortfall,
+  minutes_dropped, shortfall_on, are_true, are_used_rightly, can_all_be_delivered, delivers,
   gain_nothing, gains_nothing, is_kept_if_possible, is_over, is_owed, is_still_flown, is_successor,
   is_true_pass, is_true_prospect, is_used_rightly, keep_all_they_can, leaves_kept_alone, left_on,
   shows_only_bought, shows_only_honored,
@@ -48,7 +51,8 @@ pub proof fn promises_are_kept(
   claim every pass in outcome.boarding_passes { is_true_pass(pass, request, outcome.accounts) }
   claim every each in outcome.mapping { leaves_kept_alone(each, request) }
   claim are_true(options, request, outcome.mapping)
-  claim are_used_rightly(request, opened, outcome.accounts)
+  claim are_used_rightly(request, options, opened, outcome.accounts)
+  claim are_all_repaid(request, options, opened, outcome.accounts)
   claim keep_all_they_can(request, options, opened, outcome.accounts)
   claim gain_nothing(request, options, opened, outcome.accounts)
   claim are_all_owed(outcome.refunds, request, options, opened, outcome.accounts)
@@ -76,7 +80,8 @@ pub proof fn promises_are_kept(
       if match_reports(marks, opened, request.used)
           and all_extend(plans, marks, opened, options, request.rules)
           and is_final(room, plans, opened, options, request.rules, request.used) {
-        are_used_rightly(request, opened, settled)
+        are_used_rightly(request, options, opened, settled)
+          and are_all_repaid(request, options, opened, settled)
           and keep_all_they_can(request, options, opened, settled)
           and gain_nothing(request, options, opened, settled)
           and are_all_owed(outcome.refunds, request, options, opened, settled)
@@ -260,6 +265,45 @@ proof fn successors_are_true(
   }
 }
 
+proof fn shortfall_is_true(
+  request: Request,
+  changes: [Change],
+  change: Change,
+  shortfall: Shortfall?,
+) {
+  require are_compared(request, changes), changes.has(change), not change.is_added()
+  require ends_rightly(change, request.old_itinerary, request.new_itinerary, request.flown)
+  require is_shortfall_of(shortfall, change, changes)
+  claim is_true_shortfall(shortfall, request, change.journey)
+
+  prove every flight in change.flown { minutes_dropped(request, flight) == 0 }
+  prove every flight in change.before {
+    minutes_dropped(request, flight)
+      == if is_booked_again(flight, changes) { 0 } else { flight.minutes }
+  }
+
+  if change.continued_by.first() is some(id) {
+    prove continues(request.old_itinerary, request.new_itinerary, request.flown, id, change.journey)
+  }
+
+  listed = change.flown + change.before
+  if listed.find_last_where(flight => flight.to == change.end()) is some(stop) {
+    start = max(stop + 1, change.flown.size)
+    prove every flight in listed[stop + 1..start] { minutes_dropped(request, flight) == 0 }
+    prove listed[stop + 1..start].sum(flight => minutes_dropped(request, flight)) == 0
+    prove listed[stop + 1..] == listed[stop + 1..start] + listed[start..]
+    prove every flight in listed[start..] { change.before.has(flight) }
+    prove listed[stop + 1..].sum(flight => minutes_dropped(request, flight))
+      == listed[start..].sum(flight => minutes_dropped(request, flight))
+    prove listed[start..].sum(flight => minutes_dropped(request, flight))
+      == listed[start..].sum(flight => if is_booked_again(flight, changes) {
+        0
+      } else {
+        flight.minutes
+      })
+  }
+}
+
 proof fn prospect_is_true(
   request: Request,
   changes: [Change],
@@ -277,15 +321,17 @@ proof fn prospect_is_true(
   prove every leg in legs { not request.flown.has(leg.flight.id) }
 
   kept_is_still_flown(request, changes, on)
-  if prospect is :all_of(journeys, _) {
+  if prospect is :all_of(journeys, shortfall) {
     prove every change in changes {
       if change.journey == on
           and not change.is_added()
-          and are_successors(journeys, change, changes) {
-        are_all_successors(journeys, on, request)
+          and are_successors(journeys, change, changes)
+          and is_shortfall_of(shortfall, change, changes) {
+        are_all_successors(journeys, on, request) and is_true_shortfall(shortfall, request, on)
       }
     } by {
       successors_are_true(request, changes, change, journeys)
+      shortfall_is_true(request, changes, change, shortfall)
     }
   }
 }
@@ -329,11 +375,13 @@ proof fn uses_are_right(
   require are_true(options, request, listed), are_carried_out(opened, plans, settled)
   require match_reports(marks, opened, request.used),
     all_extend(plans, marks, opened, options, request.rules)
-  claim are_used_rightly(request, opened, settled)
+  claim are_used_rightly(request, options, opened, settled)
+  claim are_all_repaid(request, options, opened, settled)
 
   prove every a, account in opened {
     every p, portion in account.portions {
-      is_used_rightly(request, account.purchase, portion, settled[a].portions[p])
+      is_used_rightly(request, options, account.purchase, portion, settled[a].portions[p])
+        and is_repaid(request, options, account.purchase, portion, settled[a].portions[p])
         and every on, _ in marks[a][p] {
           portion.held.get(on) is some(cents)
             and settled[a].portions[p].used_cents >= portion.used_cents + cents
@@ -364,18 +412,30 @@ proof fn use_is_right(
   after: Portion,
 ) {
   require are_true(options, request, listed), uses_as_planned(before, plan, after)
-  require extends(plan, marked, before, options, request.rules)
+  require extends(plan, marked, before, options, request.rules),
+    repays_as_planned(before, plan, after)
   require every on, _ in marked {
     before.held.has(on) and is_reported(request.used, purchase, before.extra, on)
   }
 
-  claim is_used_rightly(request, purchase, before, after)
+  claim is_used_rightly(request, options, purchase, before, after)
+  claim is_repaid(request, options, purchase, before, after)
   claim every on, _ in marked {
     before.held.get(on) is some(cents) and after.used_cents >= before.used_cents + cents
   }
 
   prove every each in before.held.entry_list() {
-    uses_up(plan, each.key) == (marked.has(each.key) or is_over(request, before.extra, each.key))
+    uses_up(plan, each.key)
+        == (marked.has(each.key)
+          or is_over(request, before.extra, each.key)
+          or is_stranded(request.rules, options, before.extra, each.key))
+      and plan.get(each.key)?.shortfall
+        == if marked.has(each.key) {
+          none
+        } else {
+          shortfall_on(request.rules, options, before.extra, each.key)
+        }
+      and if is_over(request, before.extra, each.key) { plan.get(each.key)?.shortfall is none }
   }
 }
 
@@ -414,13 +474,22 @@ proof fn plans_are_fair(
     every p, portion in account.portions {
       every on, cents in portion.held {
         had = left_on(opened, request.used, portion.extra, on)
+        shortfall = shortfall_on(request.rules, options, portion.extra, on)
         request.rules.get(portion.extra) is some(rule)
           and options.get((rule.per, on)) is some(prospect)
           and (marks[a][p].has(on)
             or is_kept_if_possible(settled[a].portions[p], prospect, rule, had, settled))
           and every line in refunds[a].lines {
             if line.was_on == on and is_refunded_by(line, portion, plans[a][p]) {
-              is_owed(line, cents, prospect, rule, had, settled)
+              is_for_shortfall(line, cents, shortfall)
+                or is_owed(
+                  line,
+                  cents - dropped_cents(cents, shortfall),
+                  prospect,
+                  rule,
+                  had,
+                  settled,
+                )
             }
           }
       }
@@ -433,7 +502,8 @@ proof fn plans_are_fair(
       if not uses_up(plans[a][p], on) {
         left = left_on(opened, request.used, portion.extra, on)
         fair_is_kept(division.parts, option, room, found, left, settled[a].portions[p], settled)
-        fair_is_owed(division.parts, option, room, portion.extra, found, left, cents, settled)
+        rest = cents - dropped_cents(cents, division.shortfall)
+        fair_is_owed(division.parts, option, room, portion.extra, found, left, rest, settled)
       }
     }
   }
@@ -476,7 +546,7 @@ proof fn fair_is_owed(
 ) {
   require are_fair(parts, prospect, room, extra, rule),
     agrees(room, settled, prospect, extra, had),
-    prospect is not :delivered
+    not prospect.is_spent()
   claim every line: RefundLine {
     if line.extra == extra and is_one_of(line, cents, parts) {
       is_owed(line, cents, prospect, rule, had, settled)

@@ -108,7 +108,8 @@ pub spec fn is_reported(used: [Use], purchase: Id, extra: Id, on: Id) -> Bool {
   }
 }
 
-// Whether the plan uses up what was flown, and otherwise only what `marked` already did.
+// Whether the plan uses up what was flown, and otherwise only what `marked` already did. All that
+// isn't marked has its prospect's shortfall.
 pub spec fn extends(
   plan: Plan,
   marked: Plan,
@@ -121,6 +122,7 @@ pub spec fn extends(
       and rules.get(portion.extra) is some(rule)
       and prospects.get((rule.per, on)) is some(prospect)
       and uses_up(plan, on) == (marked.has(on) or prospect.is_spent())
+      and plan.get(on)?.shortfall == if marked.has(on) { none } else { prospect.shortfall() }
   }
 }
 
