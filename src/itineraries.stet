@@ -185,9 +185,8 @@ pub fn compare(before: [Journey], after: [Journey], flown: [Id]) -> List<Change>
     change.after = left_to_fly(journey, change.flown, flown_ids)
     change.continued_by = continuing(change, after[at + 1..], old_ids)
     prove has_rest_of(change, journey, flown)
-    prove flights_in(after, journey.id) == journey.flights
-    prove change.end() == end_of(before, after, flown, journey.id)
-    prove ends_rightly(change, before, after, flown)
+    proof end_is_right(change, before, after, flown, journey)
+    proof listed_ends_rightly(change, before, after, flown, at, old_ids.keys())
   }
 
   prove every id, change in changes { ends_rightly(change, before, after, flown) } by {
@@ -199,12 +198,7 @@ pub fn compare(before: [Journey], after: [Journey], flown: [Id]) -> List<Change>
 
 // `later` is the journeys that the new itinerary lists after this one.
 fn continuing(change: Change, later: [Journey], old_ids: Set<Id>) -> List<Id> {
-  claim every id: Id {
-    result.has(id)
-      == (change.destination() is some(destination)
-        and change.end() != destination
-        and is_on_the_way(id, later, old_ids.keys(), destination))
-  }
+  claim is_continued_by(result, change, later, old_ids.keys())
 
   destination = change.destination() else return []
   if change.end() == destination { return [] }

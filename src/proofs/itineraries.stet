@@ -49,6 +49,15 @@ pub spec fn ends_rightly(change: Change, before: [Journey], after: [Journey], fl
     }
 }
 
+spec fn is_continued_by(ids: [Id], change: Change, later: [Journey], old_ids: [Id]) -> Bool {
+  every id: Id {
+    ids.has(id)
+      == (change.destination() is some(destination)
+        and change.end() != destination
+        and is_on_the_way(id, later, old_ids, destination))
+  }
+}
+
 spec fn are_listed_once(journeys: [Journey]) -> Bool {
   every i in 0..journeys.size {
     every j in 0..i { journeys[i].id != journeys[j].id }
@@ -57,11 +66,59 @@ spec fn are_listed_once(journeys: [Journey]) -> Bool {
 
 // Whether the change has just what the old itinerary says of its journey.
 spec fn is_untouched(change: Change, before: [Journey], flown: [Id]) -> Bool {
+  is_divided(change, before, flown) and change.after.is_empty() and change.continued_by.is_empty()
+}
+
+spec fn is_divided(change: Change, before: [Journey], flown: [Id]) -> Bool {
   change.flown + change.before == flights_in(before, change.journey)
     and every flight in change.flown { flown.has(flight.id) }
     and every flight in change.before { not flown.has(flight.id) }
-    and change.after.is_empty()
-    and change.continued_by.is_empty()
+}
+
+proof fn end_is_right(
+  change: Change,
+  before: [Journey],
+  after: [Journey],
+  flown: [Id],
+  journey: Journey,
+) {
+  require has_unique_ids(after), after.has(journey), journey.id == change.journey
+  require is_divided(change, before, flown), is_flown_in_order(journey, flown)
+  require change.after.size <= journey.flights.size,
+    change.after == journey.flights[journey.flights.size - change.after.size..]
+  require has_rest_of(change, journey, flown),
+    every flight in change.after { not flown.has(flight.id) }
+  claim change.end() == end_of(before, after, flown, change.journey)
+
+  prove flights_in(after, journey.id) == journey.flights
+}
+
+proof fn listed_ends_rightly(
+  change: Change,
+  before: [Journey],
+  after: [Journey],
+  flown: [Id],
+  at: Int,
+  old_ids: [Id],
+) {
+  require are_listed_once(after), 0 <= at < after.size, after[at].id == change.journey
+  require every id: Id { old_ids.has(id) == before.any(journey => journey.id == id) }
+  require change.flown + change.before == flights_in(before, change.journey)
+  require change.end() == end_of(before, after, flown, change.journey)
+  require is_continued_by(change.continued_by, change, after[at + 1..], old_ids)
+  claim ends_rightly(change, before, after, flown)
+
+  prove change.destination() == flights_in(before, change.journey).last()?.to
+  prove every other, journey in after {
+    if journey.id == change.journey { other == at }
+  }
+
+  if change.destination() is some(destination) {
+    prove every id: Id {
+      is_on_the_way(id, after[at + 1..], old_ids, destination)
+        == is_on_the_way(id, after[at + 1..], before.map(other => other.id), destination)
+    }
+  }
 }
 
 proof fn unlisted_ends_rightly(change: Change, before: [Journey], after: [Journey], flown: [Id]) {
@@ -70,8 +127,7 @@ proof fn unlisted_ends_rightly(change: Change, before: [Journey], after: [Journe
   claim ends_rightly(change, before, after, flown)
 }
 
-// The flying time of the flights beyond where the journey stops short, unless they're flown or
-// kept.
+// Whether it's for the flights beyond where the journey stops short that aren't flown or kept.
 pub spec fn is_shortfall_of(shortfall: Shortfall?, change: Change, changes: [Change]) -> Bool {
   opaque
   listed = change.flown + change.before
