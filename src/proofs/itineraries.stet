@@ -89,8 +89,6 @@ proof fn end_is_right(
   require has_rest_of(change, journey, flown),
     every flight in change.after { not flown.has(flight.id) }
   claim change.end() == end_of(before, after, flown, change.journey)
-
-  prove flights_in(after, journey.id) == journey.flights
 }
 
 proof fn listed_ends_rightly(
@@ -107,11 +105,6 @@ proof fn listed_ends_rightly(
   require change.end() == end_of(before, after, flown, change.journey)
   require is_continued_by(change.continued_by, change, after[at + 1..], old_ids)
   claim ends_rightly(change, before, after, flown)
-
-  prove change.destination() == flights_in(before, change.journey).last()?.to
-  prove every other, journey in after {
-    if journey.id == change.journey { other == at }
-  }
 
   if change.destination() is some(destination) {
     prove every id: Id {
