@@ -18,6 +18,10 @@ pub spec fn is_share(share: Int, total: Int, weight: Int, whole: Int) -> Bool {
   (share - 1) * whole < total * weight < (share + 1) * whole
 }
 
+expect split(100, [1, 1, 1]) == [34, 33, 33]
+expect split(1, [0, 1, 2]) == [0, 0, 1]
+expect split(Int.max_value(), [Int.max_value(), Int.max_value()]) == [1 << 62, (1 << 62) - 1]
+
 // The flying time that a journey loses by stopping short, out of that of all its old flights.
 pub data Shortfall { dropped: i128, listed: i128 } where 0 < dropped < listed
 
@@ -46,7 +50,3 @@ pub spec fn is_just(shortfall: Shortfall?, dropped: Int, listed: Int) -> Bool {
     dropped == 0
   }
 }
-
-expect split(100, [1, 1, 1]) == [34, 33, 33]
-expect split(1, [0, 1, 2]) == [0, 0, 1]
-expect split(Int.max_value(), [Int.max_value(), Int.max_value()]) == [1 << 62, (1 << 62) - 1]
