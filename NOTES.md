@@ -1,7 +1,7 @@
 # Notes
 
 ## Open questions about the spec
-None.
+- **Should a trip that goes on to an airport near its destination keep its extras?** We say no, since only the destination itself continues a journey. If JFK-FCO becomes JFK-BOS, and BOS-CIA in a new journey, the bag stays on the first flight, nothing is refunded, and the passenger would pay for it again. That strains rule 1, but we can't tell CIA from any other airport, or BOS from one near FCO. The alternative is for the request to say which airports serve one city.
 
 ## Rules that must always hold
 1. A rerouting never makes an extra that I've bought cost more, even when my trip goes on in another journey.

@@ -54,7 +54,7 @@ A request has these fields, as in [examples/canceled.json](examples/canceled.jso
 
 | Field | What it holds |
 |-|-|
-| `old_itinerary`, `new_itinerary` | Journeys, such as out and back, each with an `id` and its `flights` in order. A canceled journey has no flights. A flight has an `id`, its operating `carrier`, `from`, `to` and `minutes`, and `after_ground_transfer` if the one before it lands elsewhere. |
+| `old_itinerary`, `new_itinerary` | Journeys, such as out and back, each with an `id` and its `flights` in order. A canceled journey has no flights. If one now goes on after an overnight stop, list the new journeys straight after it, with new ids. A flight has an `id`, its operating `carrier`, `from`, `to` and `minutes`, and `after_ground_transfer` if the one before it lands elsewhere. |
 | `rules` | For each extra, whether it's `per` `flight`, `airport` or `journey`, and the `offers` of the carriers that honor it. An offer may be only for some departure `airports` or some `flights`, and may have a `limit` per passenger. |
 | `purchases` | Each has an `id`, `paid_cents` and `items`. An item is one `extra`, with its `list_cents`, `on` an old flight or journey. An airport's extra names the flight that leaves from there. |
 | `accounts` | The last outcome's accounts, if there was one. |
@@ -67,6 +67,7 @@ An outcome has the `mapping` of old flights to new, the `boarding_passes`, the t
 
 - An extra's `per` mustn't change between reroutings, since the accounts don't record it. A request is refused if an account holds one per-airport item on more than one flight.
 - A journey that ends neither at its destination nor where one of its old flights lands is taken to have reached a nearby airport, unless new journeys continue it. If JFK-FCO becomes JFK-CIA, or even JFK-BOS, its extras are carried and nothing is refunded for the difference.
+- The refund for a journey that stops short goes by the flights that the old itinerary lists. Keep a journey's flown flights in it, or the share is taken of the others alone, and canceling them all refunds the whole extra.
 - Visits aren't rearranged when a journey leaves one airport twice. A visit is refunded if the departure that replaces its own has no room, even when the other one has.
 
 ## What's proved, and what's tested
@@ -80,12 +81,13 @@ The money:
 - No refund is negative, and a purchase's refunds, with those already in its account, never come to more than was paid.
 
 What's used:
-- An item's newly used cents are at least what it held on flown flights or finished journeys, and at most that plus what it held where a use was reported. Each report is recorded against an item that matches it.
+- An item's newly used cents are at least what it held on flown flights or finished journeys, and the unrefunded rest where a journey stops short with nothing left to fly. They're more only for what it held where a use was reported. Each report is recorded against an item that matches it.
 
 What's kept and refunded:
-- An extra that wasn't flown, and matches no report of a use, is kept wherever it can go and there's room: on each replacing flight, before one of the departures that are open to a visit, or on its whole journey and each journey that one of its flights moved to. It goes nowhere else, and a per-airport item is never left on more than one flight.
+- An extra that wasn't flown, and matches no report of a use, is kept wherever it can go and there's room: on each replacing flight, before one of the departures that are open to a visit, or on its whole journey, each journey that continues it and each journey that one of its flights moved to. It goes nowhere else, and a per-airport item is never left on more than one flight.
 - A flight has no room only if its carrier honors no more, or it already delivers as many as the passenger had left on the old flight.
-- Each refund line is for something that has nowhere to go, or for a flight that has no room for the reason that the line gives. Its cents are that flight's share by flying time or that journey's equal share, within a cent, or else all that was held there. Nothing that was flown is refunded.
+- When a journey stops short, a per-journey extra that matches no report of a use is refunded at least the dropped flights' share by flying time, to the nearest cent and down on a tie. Which journeys continue another, which stop short and which flights they drop are all as NOTES.md says.
+- Each refund line is for exactly that share, for something that has nowhere to go, or for a flight that has no room for the reason that the line gives. The last two come out of what's left after that share: the flight's part by flying time or the journey's equal part, within a cent, or else all of it. Nothing that's held on a flown flight or a finished journey is refunded.
 - A flight that's in both itineraries on the same route replaces itself, and no other.
 
 The boarding passes:
@@ -96,11 +98,12 @@ The boarding passes:
 **Where the proofs stop.** They take the mapping as given for a flight that isn't kept: which flights replace it, and which departures are open to its visit. A mapping that wrongly offered none would cause a refund, and break no claim. They also don't show that a request is accepted, or that a call returns and doesn't panic.
 
 Only tested:
-- that mapping
+- that mapping, including that a journey and those that continue it are one route
 - which extras get the room when there's too little, and which of several departures a visit takes
 - that a combined flight gets no more than the passenger had on one of the old
 - that each report uses up exactly one item, the cheapest, and that the other items it matches are kept
 - that a share which a flight or journey delivers stays there at its price, and isn't refunded as well
+- that the dropped flights' share is refunded just once, on one line
 - that the mapping leaves no flight out, and that it and the passes list each just once
 - which requests are accepted, and the command's input and output
 
