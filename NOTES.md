@@ -1,36 +1,45 @@
 # Notes
 
 ## Open questions about the spec
-- **Should a trip that goes on to an airport near its destination keep its extras?** We say no, since only the destination itself continues a journey. If JFK-FCO becomes JFK-BOS, and BOS-CIA in a new journey, the bag stays on the first flight, nothing is refunded, and the passenger would pay for it again. That strains rule 1, but we can't tell CIA from any other airport, or BOS from one near FCO. The alternative is for the request to say which airports serve one city.
+None.
 
 ## Rules that must always hold
 1. A rerouting never makes an extra that I've bought cost more, even when my trip goes on in another journey.
 2. Every cent that I paid is used, transferred or refunded, and only one of those, however often I'm rerouted.
 3. A refund from a package is at the package's discounted price, and my refunds never total more than I paid.
 4. I keep every extra that can still be delivered, and only the rest is refunded. The one exception is that visits aren't rearranged when a journey leaves one airport twice.
-5. My boarding pass never shows an extra that its carrier won't honor, or more of one than I bought.
+5. My boarding pass shows only what its carrier honors, and each item that I bought at most once, as itself or as a substitute.
+6. I never pay more for a substitute than its percent of my discounted price, and no difference is refunded twice, however often I'm rerouted.
+7. A substitute never takes room from an extra that I bought and that could be delivered.
 
 ## Other rules
 - A request is for one passenger, and all of its amounts are in one currency.
 - We never charge, whoever asked for the change.
 - Journeys are matched by id. A flight with the same id and route in both itineraries replaces itself and no other, even out of order or in another journey. The rest of a journey is taken without those flights, and cut at the airports that both routes pass through in order, including both ends of a ground transfer.
 - An old journey's destination is where its last old flight lands. It now ends where its last new flight lands, or with none left, where its last flown flight landed.
-- If it no longer ends at its destination, look at the journeys listed straight after it in the new itinerary, for as long as no old journey has their id. If one of them ends at that destination, the first that does, and those before it, continue the old journey.
+- If it no longer ends at its destination, look at the journeys listed straight after it in the new itinerary, for as long as no old journey has their id. If one of them ends at that destination, the first that does, and those before it, continue the old journey. Only the destination itself counts, and not an airport near it.
 - For the mapping, and for per-flight and per-airport extras, a journey and those that continue it are one route. A gap between two of them counts as a ground transfer.
 - If the two routes share airports in different orders, as many are used as can be, and which ones is left open.
 - Between two such airports, flights are paired longest with longest. On the side with fewer flights, the shortest is paired with all that are left over.
-- A per-flight extra goes on every flight that replaces its own, and the share of each flight that can't deliver it is refunded. The flights divide its price by flying time.
+- A per-flight extra goes on every flight that replaces its own, and the share of each flight that can't deliver it or a substitute is refunded. The flights divide its price by flying time.
 - A per-airport extra is one visit. It stays at its airport if the journey still leaves from there. Otherwise it moves from an origin to the new origin, or from a connection to the first replacing connection that has room for it, after the visits that were bought for that airport.
-- If a journey leaves from a visit's airport twice, the visit goes with the departure that takes the place of its own, and is refunded if that has no room. If neither does, it takes the first with room. Visits aren't rearranged to fit more of them.
+- If a journey leaves from a visit's airport twice, the visit goes with the departure that takes the place of its own, and is substituted or refunded if that has no room. If neither does, it takes the first with room. Visits aren't rearranged to fit more of them.
 - A per-journey extra is on every pass of its journey, and is used once the whole journey is flown. It also goes on all of each journey that continues its own and has a flight to fly, or that a kept flight moves to. Each journey's share is kept or refunded by itself. The journeys divide its price equally.
 - A journey stops short if nothing continues it, and it now ends not at its destination but where an earlier one of its old flights lands (the last such, if several do). Its dropped flights are the old ones beyond that point that are neither flown nor kept.
 - A per-journey extra is then refunded the dropped flights' share of what it holds there, by flying time among all the journey's old flights, flown or not. That's one line, as having no replacement, before its other lines, and there's none if no flight is dropped. On a tie the odd cent isn't refunded.
 - The rest of that extra is carried as usual, even if only to a journey that a kept flight moved to. It counts as used if it has no flight left to fly.
-- A journey's share is refunded whole if one of its flights still to be flown can't honor it, even if the journey has begun.
-- When flights or journeys are combined, the new one gets no more of an extra than the most that the passenger had on one of the old. The rest are refunded. The parts of an extra that an earlier rerouting split count as one.
-- When there's room for only some of an extra, the cheapest stay and the dearest are refunded, whichever old flight they were on. An item goes by its whole discounted price, even if it was split since, and on a tie the earlier stays. Likewise, a reported use takes the cheapest that matches.
+- A journey's share is refunded whole if one of its flights still to be flown can't honor it and it gets no substitute, even if the journey has begun.
+- When flights or journeys are combined, the new one gets no more of an extra than the most that the passenger had on one of the old. The rest are refunded. The parts of an extra that an earlier rerouting split count as one. An item counts as the extra that was bought, whatever stands in for it.
+- When there's room for only some of an extra, the cheapest stay and the dearest are substituted or refunded, whichever old flight they were on. An item goes by its whole discounted price, even if it was split since, and on a tie the earlier stays. Likewise, a reported use takes the cheapest that matches.
+- Every extra is placed before any substitute. Then each share that would be refunded, though it has somewhere to go, gets the first of its substitutes that has room. Shares take their turns as for any scarce room: the cheapest item first, and visits that move last. If none has room, the share is refunded for the reason that the extra itself had none. A substitute's own substitutes aren't tried.
+- A substitute needs an offer under its own rule, and counts toward that offer's limit along with any that were bought as such.
+- Each flight's share gets its substitute by itself. A journey's share takes one that all of its remaining flights honor. A visit tries a substitute at each departure that's open to it, before it tries the next.
+- A share's full price is what it holds plus the differences already refunded on it. Those follow it through later reroutings, divided and combined by the same rules as its cents but rounded by themselves. They go with any part that's used, dropped or refunded.
+- With a substitute, a share holds at most that percent of its full price, rounded down, and the rest is refunded. Shares that come from different old flights or journeys are reckoned separately. Each has one line, unless nothing comes back, which names the flight that a refund of the whole share would.
+- An item remains the extra that was bought, and a reported use names it so. Each rerouting tries that extra first, and gives it back free if there's room.
 - The rules apply to unchanged flights too, so they have to list every carrier that honors an extra. If several offers fit a flight, the most generous counts.
 - A refund is final, even if a later rerouting could have delivered the extra.
 - Odd cents go to the shares that lost the most by rounding, and on a tie to the earlier. If no item of a purchase has a list price, they count equally.
 - A request is refused whole if it has an unknown field, a repeated id or purchase, a code that isn't capitals and digits, flights that don't connect, or an extra with no rule or no place in the old itinerary. So is one that omits an unfinished journey, changes a flown flight's route or journey, has a flight to fly before a flown one in either itinerary, reports a use of something that isn't held, has an account that holds one per-airport item on more than one flight, or whose total refund is over 2^63 - 1 cents.
+- A request is also refused if any of its rules, even for an extra that wasn't bought, lists a substitute that has no rule, has a different `per`, is the extra itself or is listed twice, or whose percent isn't a whole number from 0 to 100.
 - If the new itinerary leaves the flown flights out, the rest may start from any airport.

@@ -67,6 +67,7 @@ An outcome has the `mapping` of old flights to new, the `boarding_passes`, the t
 
 - An extra's `per` mustn't change between reroutings, since the accounts don't record it. A request is refused if an account holds one per-airport item on more than one flight.
 - A journey that ends neither at its destination nor where one of its old flights lands is taken to have reached a nearby airport, unless new journeys continue it. If JFK-FCO becomes JFK-CIA, or even JFK-BOS, its extras are carried and nothing is refunded for the difference.
+- Only the destination itself continues a journey. If JFK-FCO becomes JFK-BOS, and BOS-CIA in a new journey, the extras stay on the first flight and nothing is refunded. So keep a trip that goes on to a nearby airport in one journey.
 - The refund for a journey that stops short goes by the flights that the old itinerary lists. Keep a journey's flown flights in it, or the share is taken of the others alone, and canceling them all refunds the whole extra.
 - Visits aren't rearranged when a journey leaves one airport twice. A visit is refunded if the departure that replaces its own has no room, even when the other one has.
 
