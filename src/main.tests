@@ -93,3 +93,33 @@ test "an id can't add a line to the summary" with scenarios {
     expect output.lines().size == 6 and not output.contains("\u{1b}")
   })
 }
+
+// The example, in which the meal has these substitutes. There's a rule for a snack too.
+fn with_substitutes(substitutes: Str) -> Text {
+  snack = `"snack": {"per": "flight", "offers": [{"carrier": "BA"}]}`
+  edited(`"meal": {`, snack + `, "meal": {"substitutes": [` + substitutes + "], ")
+}
+
+test "a wrong substitute is refused, with both extras named" with scenarios {
+  with_tool(() => {
+    for (extra, message) in [
+      ("wifi", "the rule for meal lists wifi as a substitute, which has no rule"),
+      ("bag", "the rule for meal lists bag as a substitute, which has a different per"),
+      ("meal", "the rule for meal lists meal itself as a substitute"),
+      ("snack", "the rule for meal lists snack twice as a substitute"),
+    ] {
+      listed = `{"extra": "snack", "percent": 60}, {"percent": 25, "extra": ` + "\"{extra}\"}"
+      expect run_command("", input: with_substitutes(listed)) == refusal(message)
+    }
+  })
+}
+
+test "a percent is a whole number from 0 to 100" with scenarios {
+  with_tool(() => {
+    for (percent, exit_code) in [("0", 0), ("100", 0), ("101", 1), ("-1", 1), ("60.5", 1)] {
+      input = with_substitutes(`{"extra": "snack", "percent": ` + percent + "}")
+      run = run_command("", input: input)
+      expect run.exit_code == exit_code and run.stderr.contains("percent") == (exit_code == 1)
+    }
+  })
+}

@@ -1,4 +1,5 @@
 pub type Cents = Int where 0 <= it
+pub type Percent = Int where 0 <= it <= 100
 
 type Amount = Decimal(2)
 

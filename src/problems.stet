@@ -10,6 +10,10 @@ pub type Problem =
   | missing_journey(journey: Id)
   | repeated_purchase(purchase: Id)
   | missing_rule(extra: Id)
+  | own_substitute(extra: Id)
+  | unknown_substitute(extra: Id, substitute: Id)
+  | mismatched_substitute(extra: Id, substitute: Id)
+  | repeated_substitute(extra: Id, substitute: Id)
   | unknown_flight(extra: Id, on: Id)
   | unknown_journey(extra: Id, on: Id)
   | split_visit(purchase: Id, extra: Id)
@@ -27,6 +31,13 @@ pub Problem is Shown {
       :missing_journey(journey) => "the new itinerary has no journey {journey}"
       :repeated_purchase(purchase) => "purchase {purchase} is given twice"
       :missing_rule(extra) => "there's no rule for {extra}"
+      :own_substitute(extra) => "the rule for {extra} lists {extra} itself as a substitute"
+      :unknown_substitute(extra, substitute) =>
+        "the rule for {extra} lists {substitute} as a substitute, which has no rule"
+      :mismatched_substitute(extra, substitute) =>
+        "the rule for {extra} lists {substitute} as a substitute, which has a different per"
+      :repeated_substitute(extra, substitute) =>
+        "the rule for {extra} lists {substitute} twice as a substitute"
       :unknown_flight(extra, on) => "{extra} is on {on}, which isn't a flight of the old itinerary"
       :unknown_journey(extra, on) =>
         "{extra} is on {on}, which isn't a journey of the old itinerary"

@@ -31,6 +31,8 @@ pub type Rules = rules.Rules
 pub type Rule = rules.Rule
 pub type Scope = rules.Scope
 pub type Offer = rules.Offer
+pub type Substitute = rules.Substitute
+pub type Percent = money.Percent
 pub type Purchase = accounts.Purchase
 pub type Items = accounts.Items
 pub type Item = accounts.Item
@@ -154,6 +156,7 @@ pub fn reroute(request: Request) -> Outcome fails Problem {
   options = prospects.find(changes, legs)
   opened = request.all_accounts()
   check_each_once(opened)
+  rules.check_substitutes(request.rules)
   plans = planning.plan(opened, options, request.rules, request.used)
   (accounts, refunds) = settle_all(opened, plans)
   rerouted = Outcome {

@@ -134,6 +134,12 @@ test "an extra needs a rule, and a flight of the old itinerary" {
   )
 }
 
+test "a rule's substitutes are checked even if its extra wasn't bought" {
+  var request = trip(direct, direct)
+  request.rules["meal"].substitutes = [Substitute { extra: "bag", percent: 50 }]
+  expect reroute(request) fails :mismatched_substitute("meal", "bag")
+}
+
 test "the largest amount is refunded exactly, and a larger total is refused" {
   most = buy("meal", "AA1", Int.max_value())
   expect reroute(trip(direct, "", [most])).refund_cents == Int.max_value()

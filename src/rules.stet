@@ -1,7 +1,9 @@
 // Where each extra applies, and who can honor it.
 import json { Json }
 import ./itineraries { Flight }
+import ./money { Percent }
 import ./names { Code, Id }
+import ./problems { Problem }
 
 // What one purchased portion is good for. An airport is the one that its flight leaves from.
 pub type Scope = flight | airport | journey
@@ -14,12 +16,35 @@ pub data Offer {
   limit: Size? = none,           // The most that one passenger may have on a flight.
 }
 
-pub data Rule { per: Scope, offers: List<Offer> }
+// Another extra that may be given instead, and how much of the price it's worth.
+pub data Substitute { extra: Id, percent: Percent }
+
+pub Substitute is Json
+
+pub data Rule {
+  per: Scope,
+  offers: List<Offer>,
+  substitutes: List<Substitute> = [],  // The best comes first.
+}
 
 pub Rule is Json
 
 // The rule for each extra.
 pub type Rules = Map<Id, Rule>
+
+// Checks every rule, even one for an extra that this passenger didn't buy.
+pub fn check_substitutes(rules: Rules) {
+  for extra, rule in rules {
+    var seen = Set<Id>()
+    for substitute in rule.substitutes {
+      other = substitute.extra
+      if other == extra { fail Problem.own_substitute(extra) }
+      its_rule = rules.get(other) else fail Problem.unknown_substitute(extra, other)
+      if its_rule.per != rule.per { fail Problem.mismatched_substitute(extra, other) }
+      if not seen.add(other) { fail Problem.repeated_substitute(extra, other) }
+    }
+  }
+}
 
 // Whether the passenger may have `count` of this extra on the flight.
 pub spec fn allows(rule: Rule, flight: Flight, count: Int) -> Bool {
