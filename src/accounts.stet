@@ -2,9 +2,10 @@
 part proofs/accounts
 
 import json { Json }
-import ./fates { Part, Plan, Reason, are_unused, are_used, go_to, uses_up, uses_whole }
+import ./fates { Part, Plan, Reason, StandIn, are_unused, are_used, go_to, uses_up, uses_whole }
 import ./money { Cents, dropped_cents, is_share }
 import ./names { Id }
+import ./rules { Substitute }
 
 // One extra as it was sold. Two bags are two items. `on` is a journey for an extra that applies per
 // journey, and otherwise a flight. `list_cents` is its price outside any package.
@@ -24,11 +25,22 @@ pub type Portion {
   pub readonly used_cents: Cents,
   pub readonly refunded_cents: Cents,
   pub readonly held: Map<Id, Cents>,  // What's still to be delivered, by its flight or journey.
+
+  // Where something else stands in for the extra.
+  pub readonly substitutes: Map<Id, Substitute> = Map(),
+
+  // What has been refunded on each thing that's held, for this substitute or for earlier ones.
+  pub readonly differences: Map<Id, Cents> = Map(),
 }
   // Each cent is in exactly one state.
   claim @cents == @used_cents + @refunded_cents + @held.values().sum()
 
-pub Portion is Json
+  // So the full prices of what's held never come to more than the item cost.
+  claim @differences.values().sum() <= @refunded_cents
+  claim every on, _ in @substitutes { @held.has(on) }
+  claim every on, _ in @differences { @held.has(on) }
+
+pub Portion is Json { omits_defaults = true }
 
 // The record of a purchase, which the app keeps from one rerouting to the next.
 pub type Account {
@@ -169,7 +181,14 @@ fn Portion.add_to(self, edit tally: Tally) {
 
 // One part that can't be delivered. `was_on` is its old flight or journey, and `flight` is the new
 // flight that can't deliver it, if there is one.
-pub data RefundLine { extra: Id, was_on: Id, cents: Cents, reason: Reason, flight: Id? }
+pub data RefundLine {
+  extra: Id,
+  was_on: Id,
+  cents: Cents,
+  reason: Reason,
+  flight: Id?,
+  substitute: Id? = none,  // If this is given instead, the line is just for the difference.
+}
 
 // What one rerouting refunds of one purchase.
 pub data Refund { purchase: Id, cents: Cents, lines: List<RefundLine> }
@@ -286,6 +305,7 @@ fn Portion.settle(self, plan: Plan) -> (Portion, List<RefundLine>) {
   claim are_lines_of(self, result.0, result.1)
 
   var used_cents = @used_cents, held = Map<Id, Cents>(), lines = List<RefundLine>()
+  var substitutes = Map<Id, Substitute>(), differences = Map<Id, Cents>()
   totals = @held.values()
   for position, total in totals {
     invariant every line in lines { is_refunded_by(line, self, plan) }
@@ -305,15 +325,18 @@ fn Portion.settle(self, plan: Plan) -> (Portion, List<RefundLine>) {
 
     was_on = @held.key_at(position)
     division = plan.get(was_on) else panic("a plan covers all that its portion holds")
-    var rest = total
+    var rest = total, rest_difference = @differences.get(was_on) else 0
     if division.shortfall is some(shortfall) {
       cents = shortfall.share_of(total)
       lines.push(RefundLine { extra: @extra, was_on, cents, reason: :no_replacement, flight: none })
       rest -= cents
+      rest_difference -= shortfall.share_of(rest_difference)
     }
 
     parts = division.parts
-    shares = money.split(rest, parts.map(part => part.weight))
+    weights = parts.map(part => part.weight)
+    shares = money.split(rest, weights)
+    repaid = money.split(rest_difference, weights)
     spec earlier = held
     spec used_earlier = used_cents
     spec refunded_earlier = lines.sum(line => line.cents)
@@ -331,7 +354,26 @@ fn Portion.settle(self, plan: Plan) -> (Portion, List<RefundLine>) {
 
       match parts[at].fate {
         :used => used_cents += cents
-        :transferred(to) => held.get_or_insert(to, 0) += cents
+        :transferred(to) => {
+          held.get_or_insert(to, 0) += cents
+          if repaid[at] > 0 { differences.get_or_insert(to, 0) += repaid[at] }
+        }
+        :substituted(StandIn { to, substitute, why }) => {
+          excess = money.excess(cents, repaid[at], substitute.percent)
+          substitutes[to] = substitute
+          held.get_or_insert(to, 0) += cents - excess
+          if repaid[at] + excess > 0 { differences.get_or_insert(to, 0) += repaid[at] + excess }
+          if excess > 0 {
+            lines.push(RefundLine {
+              extra: @extra,
+              was_on,
+              cents: excess,
+              reason: :substituted,
+              flight: why.flight,
+              substitute: substitute.extra,
+            })
+          }
+        }
         :refunded(why) => {
           lines.push(RefundLine {
             extra: @extra,
@@ -346,5 +388,16 @@ fn Portion.settle(self, plan: Plan) -> (Portion, List<RefundLine>) {
   }
 
   refunded_cents = @refunded_cents + lines.sum(line => line.cents)
-  (Portion { extra: @extra, cents: @cents, used_cents, refunded_cents, held }, lines)
+  (
+    Portion {
+      extra: @extra,
+      cents: @cents,
+      used_cents,
+      refunded_cents,
+      held,
+      substitutes,
+      differences,
+    },
+    lines,
+  )
 }

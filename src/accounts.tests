@@ -80,3 +80,67 @@ test "what was used or refunded can't be refunded later" {
   expect (account.portions[0].used_cents, first.cents, second.cents) == (400, 1200, 0)
   expect again == account
 }
+
+fn snack(to: Id, percent: money.Percent) -> Fate {
+  why = Obstacle { reason: :not_offered, flight: to }
+  :substituted(StandIn { to, substitute: Substitute { extra: "snack", percent }, why })
+}
+
+test "a part with a substitute holds its percent, and the difference is refunded" {
+  plan = quarters(:transferred("first"), snack("second", 60))
+  (account, refund) = package(1600, [2000]).settle([plan])
+  line = RefundLine {
+    extra: "meal",
+    was_on: "direct",
+    cents: 480,
+    reason: :substituted,
+    flight: "second",
+    substitute: "snack",
+  }
+
+  portion = account.portions[0]
+  expect refund.lines == [line]
+  expect portion.held == Map.of_pairs([("first", 400), ("second", 720)])
+  expect portion.differences == Map.of_pairs([("second", 480)])
+  expect portion.substitutes.keys() == ["second"]
+  expect json.decode_strict<Account>(json.encode(account)) == account
+}
+
+test "there's no line if a substitute is worth all that's held" {
+  (_, refund) = package(1600, [2000]).settle([quarters(snack("a", 100), snack("b", 100))])
+  expect refund.lines.is_empty()
+}
+
+// A meal for 16.00, with a snack that's worth half as much in its place.
+fn halved() -> Account {
+  package(1600, [2000]).settle([quarters(snack("direct", 50), snack("direct", 50))]).0
+}
+
+test "a difference is divided like the cents, and isn't refunded again" {
+  (account, refund) = halved().settle([quarters(:transferred("first"), snack("second", 50))])
+  expect refund.lines.is_empty()
+  expect account.portions[0].differences == Map.of_pairs([("first", 200), ("second", 600)])
+  expect account.portions[0].substitutes.keys() == ["second"]
+}
+
+test "a difference goes with a part that's used or refunded" {
+  (account, _) = halved().settle([quarters(each(Fate.used, lost()), :transferred("second"))])
+  expect account.portions[0].differences == Map.of_pairs([("second", 600)])
+}
+
+test "an account with no substitutes is written as it always was" {
+  expect json.encode(package(900, [900]).portions[0])
+    == `{"extra":"meal","cents":900,"used_cents":0,"refunded_cents":0,"held":{"direct":900}}`
+}
+
+test "an account can't be read with a difference that wasn't refunded, or a stray substitute" {
+  saved = json.encode(halved())
+  for (right, wrong) in [
+    (`"differences":{"direct":800`, `"differences":{"direct":801`),
+    (`"differences":{"direct"`, `"differences":{"other"`),
+    (`"substitutes":{"direct"`, `"substitutes":{"other"`),
+  ] {
+    expect saved.contains(right)
+    expect json.decode_strict<Account>(saved.replace(right, wrong)) fails json.Error { .. }
+  }
+}

@@ -1,20 +1,25 @@
 // What can become of a portion that's still to be delivered.
 import ./money { Shortfall }
 import ./names { Id }
+import ./rules { Substitute }
 
-// Why a part can't be delivered.
+// Why a part can't be delivered as it was bought.
 pub table Reason | words: Str {
   not_offered    | "the carrier doesn't offer it"
   over_limit     | "the carrier's limit is reached"
   combined       | "flights were combined, and it's already on the new one"
   no_replacement | "nothing in the new itinerary takes its place"
+  substituted    | "is given instead"
 }
 
 // `flight` is the new flight that can't deliver it, if there is one.
 pub data Obstacle { reason: Reason, flight: Id? = none }
 
+// A substitute on a new flight or journey, and why the extra itself has no room.
+pub data StandIn { to: Id, substitute: Substitute, why: Obstacle }
+
 // A transfer names the new flight or journey, which may be the same as the old one.
-pub type Fate = used | transferred(to: Id) | refunded(Obstacle)
+pub type Fate = used | transferred(to: Id) | substituted(StandIn) | refunded(Obstacle)
 
 pub type Weight = Int where it > 0
 

@@ -163,6 +163,7 @@ fn check_reasons(outcome: Outcome, flights: [Flight], limits: Limits) {
       :over_limit => expect shown(outcome, at, extra) == limit
       :combined => expect shown(outcome, at, extra) > 0 and extra != :bag
       :no_replacement => expect line.flight is none
+      :substituted => panic("these rules have no substitutes")
     }
   }
 }

@@ -10,6 +10,7 @@ pub fn split(total: Cents, weights: [Int]) -> List<Cents> {
   claim result.size == weights.size and result.sum() == total
   claim every i in 0..weights.size { is_share(result[i], total, weights[i], weights.sum()) }
 
+  if total == 0 { return List.filled(weights.size, 0) }
   shares = Amount.units(total).split_by_weights(weights) else panic("a weight is positive")
   shares.map(share => share.units)
 }
@@ -22,6 +23,17 @@ pub spec fn is_share(share: Int, total: Int, weight: Int, whole: Int) -> Bool {
 expect split(100, [1, 1, 1]) == [34, 33, 33]
 expect split(1, [0, 1, 2]) == [0, 0, 1]
 expect split(Int.max_value(), [Int.max_value(), Int.max_value()]) == [1 << 62, (1 << 62) - 1]
+
+// What's refunded of the `cents` that a share holds, when it gets a substitute that's worth
+// `percent` of its full price. That price includes the `difference` that was already refunded.
+pub fn excess(cents: Cents, difference: Cents, percent: Percent) -> Cents {
+  worth = (i128(cents) + difference) * percent / 100
+  if worth < cents { cents - Int(worth) } else { 0 }
+}
+
+expect excess(3000, 0, 60) == 1200 and excess(1800, 1200, 60) == 0
+expect excess(1800, 1200, 25) == 1050 and excess(750, 2250, 60) == 0
+expect excess(5999, 0, 25) == 4500 and excess(Int.max_value(), 0, 100) == 0
 
 // The flying time that a journey loses by stopping short, out of that of all its old flights.
 pub data Shortfall { dropped: i128, listed: i128 } where 0 < dropped < listed

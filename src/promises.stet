@@ -318,7 +318,7 @@ pub spec fn is_so(reason: Reason, rule: Rule, flight: Flight, count: Int, had: I
     :not_offered => not allows(rule, flight, 1)
     :over_limit => allows(rule, flight, 1) and not allows(rule, flight, count + 1)
     :combined => count >= had
-    :no_replacement => false
+    :no_replacement | :substituted => false
   }
 }
 

@@ -2,7 +2,9 @@
 part proofs/room
 
 import ./accounts { Portion, sends_to }
-import ./fates { Fate, Obstacle, Part, Parts, Plan, Reason, are_unused, are_used, go_to, whole }
+import ./fates {
+  Fate, Obstacle, Part, Parts, Plan, Reason, StandIn, are_unused, are_used, go_to, whole,
+}
 import ./itineraries { Change, Flight }
 import ./names { Id }
 import ./promises { is_full, is_so }

@@ -30,7 +30,8 @@ fn describe_pass(pass: BoardingPass) -> Text {
 
 fn describe_line(purchase: Str, line: RefundLine) -> Text {
   flight = if line.flight is some(id) { " on {id}" } else { "" }
-  "{amount(line.cents)} for {line.extra}{flight} ({purchase}): {line.reason.words}"
+  substitute = if line.substitute is some(extra) { "{extra} " } else { "" }
+  "{amount(line.cents)} for {line.extra}{flight} ({purchase}): {substitute}{line.reason.words}"
 }
 
 fn amount(cents: Cents) -> Text { "{cents / 100}.{(cents % 100).zero_pad(2)}" }

@@ -46,7 +46,8 @@ spec fn are_spread(
     parts[i].weight == flight.minutes and match parts[i].fate {
       :used => false
       :transferred(to) => to == flight.id
-      :refunded(why) => blocks(why, flight, flight.id, room, extra, rule)
+      :refunded(why) | :substituted(StandIn { why, .. }) =>
+        blocks(why, flight, flight.id, room, extra, rule)
     }
   }
 }
@@ -56,8 +57,14 @@ spec fn is_visit(fate: Fate, flights: [read Flight], room: Room, extra: Id, rule
   match fate {
     :used => false
     :transferred(to) => any flight in flights { flight.id == to }
-    :refunded(why) => blocks(why, flights[0], flights[0].id, room, extra, rule)
-      and every flight in flights { lacks_room(flight, room, extra, rule) }
+    :refunded(why) | :substituted(StandIn { why, .. }) => blocks(
+      why,
+      flights[0],
+      flights[0].id,
+      room,
+      extra,
+      rule,
+    ) and every flight in flights { lacks_room(flight, room, extra, rule) }
   }
 }
 
@@ -78,7 +85,7 @@ spec fn is_carried(fate: Fate, change: Change, room: Room, extra: Id, rule: Rule
   match fate {
     :used => false
     :transferred(to) => to == change.journey
-    :refunded(why) => any flight in change.after {
+    :refunded(why) | :substituted(StandIn { why, .. }) => any flight in change.after {
       blocks(why, flight, change.journey, room, extra, rule)
     }
   }
