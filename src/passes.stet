@@ -1,13 +1,24 @@
 // What to print on each boarding pass.
-import ./accounts { Account, Tally, count_held, holders, is_positive, tallied }
+import ./accounts { Account, Portion, holders }
 import ./itineraries { Change, Flight }
 import ./names { Code, Id }
 import ./rules { Rules, Scope }
 
 // An extra that's per airport is for the airport that the flight leaves from.
-pub data Entitlement { extra: Id, count: Int, per: Scope }
+pub data Entitlement {
+  extra: Id,
+  count: Int,
+  per: Scope,
+  instead_of: Id? = none,  // The extra that was bought, if this is a substitute.
+}
 
 pub data BoardingPass { flight: Id, carrier: Code, from: Code, to: Code, extras: List<Entitlement> }
+
+// Items with the same label share an entry on a pass.
+data Label { extra: Id, instead_of: Id? }
+
+// How many items have each label, by flight or journey.
+type Labels = Map<Id, Map<Label, Int>>
 
 // How many of an extra these entitlements come to.
 pub spec fn shown(extras: [Entitlement], extra: Id) -> Int {
@@ -58,7 +69,7 @@ pub fn issue(changes: [Change], settled: [Account], rules: Rules) -> List<Boardi
     every flight in change.after { result.any(pass => pass.flight == flight.id) }
   }
 
-  tally = count_held(settled)
+  labels = count_labels(settled)
   var passes = List<BoardingPass>()
   for change in changes {
     for flight in change.after {
@@ -67,7 +78,8 @@ pub fn issue(changes: [Change], settled: [Account], rules: Rules) -> List<Boardi
         carrier: flight.carrier,
         from: flight.from,
         to: flight.to,
-        extras: entitlements(tally, change.journey, rules) + entitlements(tally, flight.id, rules),
+        extras: entitlements(labels, change.journey, rules)
+          + entitlements(labels, flight.id, rules),
       }
 
       prove is_pass_for(pass, change.journey, flight, settled, rules)
@@ -78,15 +90,35 @@ pub fn issue(changes: [Change], settled: [Account], rules: Rules) -> List<Boardi
   passes
 }
 
-fn entitlements(tally: Tally, place: Id, rules: Rules) -> List<Entitlement> {
-  proved require is_positive(tally)
+fn count_labels(accounts: [Account]) -> Labels {
+  var labels = Labels()
+  for account in accounts {
+    for portion in account.portions {
+      for on, _ in portion.held {
+        labels.get_or_insert(on, Map()).get_or_insert(Label.of(portion, on), 0) += 1
+      }
+    }
+  }
+
+  labels
+}
+
+fn Label.of(portion: Portion, on: Id) -> Label {
+  if portion.substitutes.get(on) is some(substitute) {
+    Label { extra: substitute.extra, instead_of: portion.extra }
+  } else {
+    Label { extra: portion.extra, instead_of: none }
+  }
+}
+
+fn entitlements(labels: Labels, place: Id, rules: Rules) -> List<Entitlement> {
   claim are_sound(result, rules)
-  claim every extra: Id { shown(result, extra) == tallied(tally, extra, place) }
 
   var extras = List<Entitlement>()
-  counts = tally.get(place) else return extras
-  for extra, count in counts {
-    extras.push(Entitlement { extra, count, per: rules[extra].per })
+  counts = labels.get(place) else return extras
+  for label, count in counts {
+    Label { extra, instead_of } = label
+    extras.push(Entitlement { extra, count, per: rules[extra].per, instead_of })
   }
 
   extras

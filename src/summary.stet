@@ -21,7 +21,8 @@ pub fn of(outcome: Outcome) -> Text {
 fn describe_pass(pass: BoardingPass) -> Text {
   extras = pass.extras.map(each => {
     place = if each.per == :airport { " at {pass.from}" } else { "" }
-    "{each.count} x {each.extra}{place}"
+    bought = if each.instead_of is some(extra) { " instead of {extra}" } else { "" }
+    "{each.count} x {each.extra}{place}{bought}"
   })
 
   listed = if extras.is_empty() { "no extras" } else { extras.join(", ") }
