@@ -9,6 +9,7 @@ import ./promises { left_on }
 import ./prospects { Prospects, leads_to, takes }
 import ./room { Counts, Room, Seeker, are_fair, booked, count_in, fills, most }
 import ./rules { Rules }
+import ./substitution { Spare }
 
 // One portion was delivered in full although its flight wasn't flown, such as a lounge visit before
 // the flight was canceled. `on` is its flight or journey in the old itinerary.
@@ -89,7 +90,24 @@ pub fn plan(
 
   prove is_final(room, plans, accounts, prospects, rules, used)
   prove all_extend(plans, uses, accounts, prospects, rules)
+  give_substitutes(edit plans, accounts, order, room, prospects, rules)
   plans
+}
+
+// This comes last, so that no substitute takes the room of an extra that was bought.
+fn give_substitutes(
+  edit plans: List<List<Plan>>,
+  accounts: [Account],
+  order: [Position],
+  take room: Room,
+  prospects: Prospects,
+  rules: Rules,
+) {
+  var spare = Spare.new(room)
+  for (account_at, portion_at) in order {
+    portion = accounts[account_at].portions[portion_at]
+    spare.substitute(edit plans[account_at][portion_at], portion, prospects, rules)
+  }
 }
 
 // Plans what the portion holds and wasn't reported as used, and books the room that it takes.

@@ -15,8 +15,9 @@ import ./rules { Rule, allows }
 pub type Counts = Map<(Id, Id), Int>
 
 pub type Room {
-  most: Counts,  // The most that the passenger had on one of the old flights that lead there.
-  booked: Counts,
+  // The most that the passenger had on one of the old flights that lead there.
+  pub readonly most: Counts,
+  pub readonly booked: Counts,
 }
 
 // The extra that a portion is looking for room for.
@@ -70,7 +71,7 @@ pub fn Room.book(edit self, portion: Portion, plan: Plan) {
   }
 }
 
-fn destinations(portion: Portion, plan: Plan) -> Set<Id> {
+pub fn destinations(portion: Portion, plan: Plan) -> Set<Id> {
   claim every place: Id { result.has(place) == sends_to(portion, plan, place) }
 
   var places = Set<Id>()
