@@ -1,7 +1,7 @@
 // What must never happen to a passenger, whatever their history. None of it depends on how flights
 // are paired, or on which extras get the room.
 import ./accounts { Account, Item, Portion, Purchase }
-import ./histories { flights_of, limit_on, requests }
+import ./histories { flights_of, limit_on, next, requests }
 import ./itineraries { Flight, Journey }
 import ./money { Cents }
 import ./rerouting { Outcome, Request, reroute }
@@ -28,19 +28,6 @@ fn had(request: Request, extra: Str, on: Str) -> Int {
 
 fn to_fly(request: Request, flights: [Flight]) -> List<Flight> {
   flights.filter(flight => not request.flown.has(flight.id))
-}
-
-// The same passenger, later, with nothing more flown or bought.
-fn next(request: Request, itinerary: List<Journey>) -> Request {
-  Request {
-    old_itinerary: request.new_itinerary,
-    new_itinerary: itinerary,
-    flown: request.flown.filter(
-      id => flights_of(request.new_itinerary).any(flight => flight.id == id)
-    ),
-    rules: request.rules,
-    accounts: reroute(request).accounts,
-  }
 }
 
 test "a pass never shows more than its carrier honors, or than I had on any flight" (seed: u64) {

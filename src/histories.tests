@@ -7,7 +7,7 @@ import ./names { Code, Id }
 import ./plain_mapping { continuing, dropped, upcoming }
 import ./planning { Use }
 import ./rerouting { Request, reroute }
-import ./rules { Offer, Rule, Rules, Scope }
+import ./rules { Offer, Rule, Rules, Scope, Substitute }
 
 const airports: List<Code> = ["JFK", "BOS", "LHR", "LGW", "MAD", "FCO"]
 const carriers: List<Code> = ["AA", "BA", "IB"]
@@ -19,11 +19,36 @@ const extras: List<(Id, Scope)> = [
   ("bag", :journey),
 ]
 
-type Dice { rng: Rng, ids_made: Int = 0 }
+// With these there are three extras of each kind, which may stand in for each other.
+const alternatives: List<(Id, Scope)> = [
+  ("snack", :flight),
+  ("club", :airport),
+  ("voucher", :airport),
+  ("case", :journey),
+  ("trunk", :journey),
+]
+
+type Dice { rng: Rng, has_substitutes: Bool, ids_made: Int = 0 }
+
+// The requests of two histories, one of which has substitutes.
+pub fn mixed_requests(seed: u64) -> List<Request> { requests(seed) + substituting(seed) }
+
+// A history with substitutes. In the end each journey loses its last flight, since one that has a
+// substitute would seldom stop short by chance.
+pub fn substituting(seed: u64) -> List<Request> {
+  history = requests(seed, has_substitutes: true)
+  last = history[history.size - 1]
+  var shortened = copy last.new_itinerary
+  for edit journey in shortened {
+    if journey.flights.any(flight => not last.flown.has(flight.id)) { _ = journey.flights.pop() }
+  }
+
+  history + [next(last, shortened)]
+}
 
 // Each request starts from the last one's new itinerary and its outcome's accounts.
-pub fn requests(seed: u64) -> List<Request> {
-  var dice = Dice { rng: random.new(seed) }
+pub fn requests(seed: u64, has_substitutes: Bool = false) -> List<Request> {
+  var dice = Dice { rng: random.new(seed), has_substitutes }
   var itinerary = List.filled_by(1 + dice.below(3), _ => dice.journey())
   var found = List<Request>(), accounts = List<Account>(), flown = List<Id>()
   for _ in 0..=dice.below(3) {
@@ -50,8 +75,8 @@ pub fn requests(seed: u64) -> List<Request> {
 
 // Two routes through the same airports in different orders, with only lounge visits bought. Here a
 // visit that moves often meets one that stays, which hardly happens in `requests`.
-pub fn crossing(seed: u64) -> Request {
-  var dice = Dice { rng: random.new(seed) }
+pub fn crossing(seed: u64, has_substitutes: Bool = false) -> Request {
+  var dice = Dice { rng: random.new(seed), has_substitutes }
   before = dice.tour()
   after = dice.tour()
   purchases = List.filled_by(1 + dice.below(5), _ => {
@@ -60,6 +85,19 @@ pub fn crossing(seed: u64) -> Request {
   })
 
   Request { old_itinerary: [before], new_itinerary: [after], rules: dice.rules([after]), purchases }
+}
+
+// The same passenger, later, with nothing more flown or bought.
+pub fn next(request: Request, itinerary: List<Journey>) -> Request {
+  Request {
+    old_itinerary: request.new_itinerary,
+    new_itinerary: itinerary,
+    flown: request.flown.filter(
+      id => flights_of(request.new_itinerary).any(flight => flight.id == id)
+    ),
+    rules: request.rules,
+    accounts: reroute(request).accounts,
+  }
 }
 
 pub fn flights_of(itinerary: [Journey]) -> List<Flight> {
@@ -202,15 +240,30 @@ fn Dice.replace_some(edit self, flights: [Flight]) -> List<Flight> {
   })
 }
 
+fn Dice.extras(self) -> List<(Id, Scope)> {
+  if @has_substitutes { extras + alternatives } else { extras }
+}
+
 fn Dice.rules(edit self, itinerary: [Journey]) -> Rules {
   ids = flights_of(itinerary).map(flight => flight.id)
-  Map.of(extras, ((extra, per)) => {
+  Map.of(@extras(), ((extra, per)) => {
     var offers = List<Offer>()
     for carrier in carriers {
       for _ in 0..@pick([0, 1, 1, 1, 2]) { offers.push(@offer(carrier, ids)) }
     }
 
-    (copy extra, Rule { per, offers })
+    (copy extra, Rule { per, offers, substitutes: @substitutes(extra, per) })
+  })
+}
+
+fn Dice.substitutes(edit self, extra: Id, per: Scope) -> List<Substitute> {
+  if not @has_substitutes { return [] }
+
+  var others = @extras().filter(each => each.0 != extra and each.1 == per and not @one_in(4))
+  @rng.shuffle(edit others)
+  others.map(each => {
+    percent = if @one_in(4) { @pick([0, 100]) } else { @below(101) }
+    Substitute { extra: each.0, percent }
   })
 }
 
@@ -227,10 +280,10 @@ fn Dice.purchases(edit self, itinerary: [Journey]) -> List<Purchase> {
   journeys = itinerary.filter(journey => not journey.flights.is_empty())
   if journeys.is_empty() { return [] }
 
-  favorite = @pick(extras)
+  favorite = @pick(@extras())
   List.filled_by(@below(6), _ => {
     items = List.filled_by(1 + @below(4), _ => {
-      (extra, per) = if @one_in(3) { @pick(extras) } else { favorite }
+      (extra, per) = if @one_in(3) { @pick(@extras()) } else { favorite }
       journey = if @one_in(3) { @pick(journeys) } else { journeys[0] }
       on = if per == :journey { journey.id } else { @pick(journey.flights).id }
       Item { extra, on, list_cents: @amount(1000) }
@@ -310,6 +363,60 @@ test "each case comes up at least ten times in 200 histories" {
   for seed in 0..200 {
     for request in requests(u64(seed)) {
       for (name, is_met) in cases_in(request) { counts.get_or_insert(name, 0) += Int(is_met) }
+    }
+  }
+
+  expect counts.filter((_, count) => count < 10).keys() == []
+}
+
+fn substitute_cases_in(request: Request) -> List<(Str, Bool)> {
+  outcome = reroute(request)
+  lines = outcome.refunds.flat_map(refund => refund.lines)
+  shown = outcome.boarding_passes.flat_map(pass => pass.extras)
+  earlier = request.accounts.flat_map(account => account.portions)
+  later = outcome.accounts.flat_map(account => account.portions)
+  cut_short = request.old_itinerary.filter(journey => not dropped(request, journey).is_empty())
+  [
+    ("for a flight", shown.any(each => each.instead_of is not none and each.per == :flight)),
+    ("for a visit", shown.any(each => each.instead_of is not none and each.per == :airport)),
+    ("for a journey", shown.any(each => each.instead_of is not none and each.per == :journey)),
+    (
+      "the second best",
+      lines.any(
+        line => request.rules[line.extra].substitutes.get(1)?.extra == (line.substitute else "-")
+      ),
+    ),
+    (
+      "none with room",
+      lines.any(
+        line => line.reason == :over_limit and request.rules[line.extra].substitutes.size > 0
+      ),
+    ),
+    (
+      "beside the same extra bought as such",
+      outcome.boarding_passes.any(
+        pass => Set.of(pass.extras.map(each => each.extra)).size < pass.extras.size
+      ),
+    ),
+    ("on an item split earlier", earlier.any(portion => portion.differences.size > 1)),
+    (
+      "the extra given back",
+      later.any(each => each.differences.any((on, _) => not each.substitutes.has(on))),
+    ),
+    (
+      "a difference on a journey that stops short",
+      earlier.any(portion => cut_short.any(journey => portion.differences.has(journey.id))),
+    ),
+  ]
+}
+
+test "each case of a substitute comes up at least ten times in 200 histories" {
+  var counts = Map<Text, Int>()
+  for seed in 0..200 {
+    for request in substituting(u64(seed)) {
+      for (name, is_met) in substitute_cases_in(request) {
+        counts.get_or_insert(name, 0) += Int(is_met)
+      }
     }
   }
 

@@ -2,13 +2,13 @@
 // library gives out room a portion at a time, this asks of each new flight who gets its room.
 import ./accounts { Account, Purchase }
 import ./fates { Reason }
-import ./histories { crossing, limit_on, requests }
+import ./histories { crossing, limit_on, mixed_requests }
 import ./itineraries { Flight, Journey }
 import ./money { Cents }
 import ./names { Id }
 import ./plain_mapping { Layout, Pairing, continuing, dropped, is_kept, layouts, upcoming }
 import ./rerouting { Outcome, Request, reroute }
-import ./rules { Rule }
+import ./rules { Rule, Rules, Substitute }
 
 // One item that was bought, and what has become of it.
 data Ticket {
@@ -18,10 +18,24 @@ data Ticket {
   used: Int,
   refunded: Int,
   held: Map<Id, Cents>,
+  substitutes: Map<Id, Substitute> = Map(),
+  differences: Map<Id, Cents> = Map(),
 }
 
 // A ticket's position, and an old flight or journey that it's still waiting for.
-data Wish { ticket: Int, extra: Text, on: Text, cents: Int }
+data Wish { ticket: Int, extra: Text, on: Text, cents: Int, difference: Int }
+
+// A new flight or journey, and the `most` items of an extra that it may get.
+data Place { id: Text, flights: List<Flight>, most: Int }
+
+// A share of a wish that found no room in any of these places.
+data Miss {
+  share: Wish,
+  places: List<Place>,
+  reason: Reason,
+  flight: Text,
+  is_moving: Bool = false,
+}
 
 // All that an outcome says. The order of its lines and passes is left to the example tests.
 data Answer {
@@ -30,6 +44,7 @@ data Answer {
   lines: List<Text> = [],
   shown: List<Text> = [],
   refund_cents: Int = 0,
+  misses: List<Miss> = [],  // Those that are still to be substituted or refunded.
 }
 
 // Hands out the odd cents one at a time.
@@ -44,6 +59,11 @@ fn divide(total: Int, weights: [Int]) -> List<Int> {
   shares
 }
 
+fn Wish.divided(self, weights: [Int]) -> List<Wish> {
+  (cents, differences) = (divide(@cents, weights), divide(@difference, weights))
+  List.filled_by(weights.size, at => Wish { ..self, cents: cents[at], difference: differences[at] })
+}
+
 fn tickets_in(accounts: [Account]) -> List<Ticket> {
   accounts.flat_map(account => account.portions.map(portion => Ticket {
     purchase: account.purchase,
@@ -52,6 +72,8 @@ fn tickets_in(accounts: [Account]) -> List<Ticket> {
     used: portion.used_cents,
     refunded: portion.refunded_cents,
     held: portion.held,
+    substitutes: portion.substitutes,
+    differences: portion.differences,
   }))
 }
 
@@ -70,15 +92,26 @@ fn tickets_for(purchase: Purchase) -> List<Ticket> {
   })
 }
 
-fn Answer.keep(edit self, wish: Wish, place: Str, cents: Int) {
-  @tickets[wish.ticket].held.get_or_insert(place, 0) += cents
+fn Answer.keep(edit self, share: Wish, place: Str) {
+  edit ticket = @tickets[share.ticket]
+  ticket.held.get_or_insert(place, 0) += share.cents
+  if share.difference > 0 {
+    ticket.differences.get_or_insert(place, 0) += share.difference
+  }
 }
 
-fn Answer.refund(edit self, wish: Wish, cents: Int, reason: Reason, flight: Str = "-") {
+fn Answer.refund(
+  edit self,
+  wish: Wish,
+  cents: Int,
+  reason: Reason,
+  flight: Str = "-",
+  substitute: Str = "-",
+) {
   @tickets[wish.ticket].refunded += cents
   @refund_cents += cents
   @lines.push(
-    "{@tickets[wish.ticket].purchase} {wish.extra} {wish.on} {cents} {reason.name} {flight}"
+    "{@tickets[wish.ticket].purchase} {wish.extra} {wish.on} {cents} {reason.name} {flight} {substitute}"
   )
 }
 
@@ -103,41 +136,54 @@ fn Answer.per_flight(edit self, wishes: [Wish], layout: Layout, rule: Rule) {
       continue
     }
 
-    for at, cents in divide(wish.cents, flights.map(flight => flight.minutes)) {
+    for at, share in wish.divided(flights.map(flight => flight.minutes)) {
       flight = flights[at]
       rivals = wishes.filter(each => each.pairing(layout).replaced_by.has(flight))
       queue = Set.of(rivals.map(each => each.ticket)).keys()
       (limit, most) = (limit_on(flight, rule), most_together(rivals))
       if queue.first_items(min(limit, most)).has(wish.ticket) {
-        @keep(wish, flight.id, cents)
+        @keep(share, flight.id)
       } else {
-        @refund(wish, cents, why_full(limit, most), flight.id)
+        place = Place { id: flight.id, flights: [flight], most }
+        @misses.push(Miss {
+          share,
+          places: [place],
+          reason: why_full(limit, most),
+          flight: flight.id,
+        })
       }
     }
   }
 }
 
+fn Wish.is_moving(self, layout: Layout) -> Bool {
+  pairing = @pairing(layout)
+  pairing.visit_before.first()?.from != pairing.flight.from
+}
+
 fn Answer.per_airport(edit self, wishes: [Wish], layout: Layout, rule: Rule) {
   var seats = List<Flight>()  // A flight is here once for each visit that it has room for.
-  var reasons = Map<Text, Reason>()
+  var reasons = Map<Text, Reason>(), places = Map<Text, Place>()
   for flight in layout.flat_map(pairing => pairing.visit_before) {
     rivals = wishes.filter(each => each.pairing(layout).visit_before.has(flight))
     (limit, most) = (limit_on(flight, rule), most_together(rivals))
     if not seats.has(flight) { seats.grow_by(min(limit, most), flight) }
     reasons[flight.id] = why_full(limit, most)
+    places[flight.id] = Place { id: flight.id, flights: [flight], most }
   }
 
-  staying_first = wishes.sorted_by(wish => {
-    pairing = wish.pairing(layout)
-    pairing.visit_before.first()?.from != pairing.flight.from
-  })
-
-  for wish in staying_first {
+  for wish in wishes.sorted_by(each => each.is_moving(layout)) {
     choices = wish.pairing(layout).visit_before
     if choices.filter_map(flight => seats.find(flight)).first() is some(at) {
-      @keep(wish, seats.remove(at).id, wish.cents)
+      @keep(wish, seats.remove(at).id)
     } else if choices.first() is some(flight) {
-      @refund(wish, wish.cents, reasons[flight.id], flight.id)
+      @misses.push(Miss {
+        share: wish,
+        places: choices.map(each => places[each.id]),
+        reason: reasons[flight.id],
+        flight: flight.id,
+        is_moving: wish.is_moving(layout),
+      })
     } else {
       @refund(wish, wish.cents, :no_replacement)
     }
@@ -163,13 +209,13 @@ fn Answer.per_journey(edit self, wishes: [Wish], request: Request, rule: Rule) {
   for wish in wishes {
     was = old_journey(request, wish.on)
     lost_time = dropped(request, was).sum(flight => flight.minutes)
-    shares = divide(wish.cents, [was.flights.sum(flight => flight.minutes) - lost_time, lost_time])
-    if lost_time > 0 { @refund(wish, shares[1], :no_replacement) }
+    shares = wish.divided([was.flights.sum(flight => flight.minutes) - lost_time, lost_time])
+    if lost_time > 0 { @refund(wish, shares[1].cents, :no_replacement) }
 
     journeys = journeys_after(request, wish.on)
     if journeys.is_empty() {
       if lost_time > 0 {
-        @tickets[wish.ticket].used += shares[0]
+        @tickets[wish.ticket].used += shares[0].cents
       } else {
         @refund(wish, wish.cents, :no_replacement)
       }
@@ -177,7 +223,7 @@ fn Answer.per_journey(edit self, wishes: [Wish], request: Request, rule: Rule) {
       continue
     }
 
-    for at, cents in divide(shares[0], journeys.map(_ => 1)) {
+    for at, share in shares[0].divided(journeys.map(_ => 1)) {
       rivals = wishes.filter(each => journeys_after(request, each.on).has(journeys[at]))
       queue = Set.of(rivals.map(each => each.ticket)).keys()
       most = most_together(rivals)
@@ -186,12 +232,50 @@ fn Answer.per_journey(edit self, wishes: [Wish], request: Request, rule: Rule) {
         flights.min_by(each => min(limit_on(each, rule), most)) else panic("it has flights")
       limit = limit_on(strictest, rule)
       if queue.first_items(min(limit, most)).has(wish.ticket) {
-        @keep(wish, journeys[at], cents)
+        @keep(share, journeys[at])
       } else {
-        @refund(wish, cents, why_full(limit, most), strictest.id)
+        place = Place { id: journeys[at], flights, most }
+        @misses.push(Miss {
+          share,
+          places: [place],
+          reason: why_full(limit, most),
+          flight: strictest.id,
+        })
       }
     }
   }
+}
+
+// The extra that a ticket gets on a new flight or journey, if any.
+fn Ticket.gets(self, place: Str) -> Text? {
+  if @held.has(place) { @substitutes.get(place)?.extra else @extra } else { none }
+}
+
+// The ticket's own shares aren't counted, since they and this one are one item.
+fn Answer.has_room(self, share: Wish, place: Place, substitute: Str, rules: Rules) -> Bool {
+  others = @tickets[..share.ticket] + @tickets[share.ticket + 1..]
+  given = others.count(ticket => ticket.gets(place.id) == substitute)
+  others.count(ticket => ticket.extra == share.extra and ticket.held.has(place.id)) < place.most
+    and place.flights.all(flight => given < limit_on(flight, rules[substitute]))
+}
+
+fn Answer.substitute(edit self, miss: Miss, rules: Rules) {
+  share = miss.share
+  for substitute in rules[share.extra].substitutes {
+    place =
+      miss.places.first_where(each => @has_room(share, each, substitute.extra, rules)) else continue
+    full_price = share.cents + share.difference
+    cents = min(share.cents, full_price * substitute.percent / 100)
+    @keep(Wish { ..share, cents, difference: full_price - cents }, place.id)
+    @tickets[share.ticket].substitutes[place.id] = substitute
+    if cents < share.cents {
+      @refund(share, share.cents - cents, :substituted, miss.flight, substitute.extra)
+    }
+
+    return
+  }
+
+  @refund(share, share.cents, miss.reason, miss.flight)
 }
 
 fn is_over(request: Request, on: Str) -> Bool {
@@ -207,6 +291,8 @@ fn Answer.wishes(edit self, request: Request) -> List<Wish> {
   var found = List<Wish>(), reports = copy request.used
   for at in List.filled_by(@tickets.size, at => at).sorted_by(at => @tickets[at].cents) {
     edit ticket = @tickets[at]
+    differences = replace(edit ticket.differences, Map())
+    ticket.substitutes.clear()
     for on, cents in replace(edit ticket.held, Map()) {
       report = reports.find_where(
         use => (use.purchase, use.extra, use.on) == (ticket.purchase, ticket.extra, on)
@@ -215,7 +301,13 @@ fn Answer.wishes(edit self, request: Request) -> List<Wish> {
       if report is not none or is_over(request, on) {
         ticket.used += cents
       } else {
-        found.push(Wish { ticket: at, extra: ticket.extra, on, cents })
+        found.push(Wish {
+          ticket: at,
+          extra: ticket.extra,
+          on,
+          cents,
+          difference: differences.get(on) else 0,
+        })
       }
     }
   }
@@ -237,15 +329,21 @@ fn predict(request: Request, layout: Layout) -> Answer {
       :airport => answer.per_airport(wishes, layout, rule)
       :journey => answer.per_journey(wishes, request, rule)
     }
+  }
 
+  in_turn = replace(edit answer.misses, [])
+    .sorted_by(miss => (miss.is_moving, answer.tickets[miss.share.ticket].cents, miss.share.ticket))
+  for miss in in_turn { answer.substitute(miss, request.rules) }
+
+  for extra, rule in request.rules {
     for journey in request.new_itinerary {
       for flight in upcoming(request, journey.id) {
         on = if rule.per == :journey { journey.id } else { flight.id }
-        count = answer.tickets.count(ticket => ticket.extra == extra and ticket.held.has(on))
-        if count > 0 {
-          answer.shown.push(
-            "{flight.id} {flight.carrier} {flight.from} {flight.to} {count} {extra} {rule.per.name}"
-          )
+        given = answer.tickets.filter(ticket => ticket.gets(on) == extra)
+        for bought, tickets in given.group_by(ticket => ticket.extra) {
+          instead_of = if bought == extra { "-" } else { bought }
+          route = "{flight.id} {flight.carrier} {flight.from} {flight.to}"
+          answer.shown.push("{route} {tickets.size} {extra} {rule.per.name} {instead_of}")
         }
       }
     }
@@ -256,11 +354,13 @@ fn predict(request: Request, layout: Layout) -> Answer {
 
 fn Answer.of(outcome: Outcome) -> Answer {
   lines = outcome.refunds.flat_map(refund => refund.lines.map(line => {
-    "{refund.purchase} {line.extra} {line.was_on} {line.cents} {line.reason.name} {line.flight else "-"}"
+    why = "{line.reason.name} {line.flight else "-"} {line.substitute else "-"}"
+    "{refund.purchase} {line.extra} {line.was_on} {line.cents} {why}"
   }))
 
   shown = outcome.boarding_passes.flat_map(pass => pass.extras.map(each => {
-    "{pass.flight} {pass.carrier} {pass.from} {pass.to} {each.count} {each.extra} {each.per.name}"
+    route = "{pass.flight} {pass.carrier} {pass.from} {pass.to}"
+    "{route} {each.count} {each.extra} {each.per.name} {each.instead_of else "-"}"
   }))
 
   Answer {
@@ -279,9 +379,10 @@ fn check(request: Request) {
 }
 
 test "every rerouting of a generated history comes out as the plain model says" (seed: u64) {
-  for request in requests(seed) { check(request) }
+  for request in mixed_requests(seed) { check(request) }
 }
 
 test "where two routes cross, lounge visits go where the plain model says" (seed: u64) {
   check(crossing(seed))
+  check(crossing(seed, has_substitutes: true))
 }
