@@ -1,7 +1,7 @@
 # Notes
 
 ## Open questions about the spec
-None.
+- **Should a visit that once moved keep waiting behind the visits that were bought for its airport?** We say no, since each rerouting places every extra afresh, the cheapest first. Suppose that a cheap lounge visit moves to an airport where a dearer one takes the only place, and gets a voucher. In the next rerouting, even one that changes nothing, it takes the lounge, and the dearer visit gets the voucher and a refund of its own difference. The passenger loses nothing, but the airline has refunded a difference on each. This takes a route that passes the same airports in a new order. The alternative is for the accounts to record that a visit moved.
 
 ## Rules that must always hold
 1. A rerouting never makes an extra that I've bought cost more, even when my trip goes on in another journey.

@@ -1,9 +1,10 @@
 // What must never happen to a passenger, whatever their history. None of it depends on how flights
 // are paired, or on which extras get the room.
 import ./accounts { Account, Item, Portion, Purchase }
-import ./histories { flights_of, limit_on, next, requests }
+import ./histories { flights_of, limit_on, mixed_requests, next, requests, substituting }
 import ./itineraries { Flight, Journey }
 import ./money { Cents }
+import ./passes { Entitlement }
 import ./rerouting { Outcome, Request, reroute }
 import ./rules { Offer, Rule, Rules }
 
@@ -11,10 +12,15 @@ fn portions_of(accounts: [Account]) -> List<Portion> {
   accounts.flat_map(account => account.portions)
 }
 
-fn shown(outcome: Outcome, flight: Str, extra: Str) -> Int {
+fn on_pass(outcome: Outcome, flight: Str, is_counted: fn(Entitlement) -> Bool) -> Int {
   outcome.boarding_passes
     .filter(pass => pass.flight == flight)
-    .sum(pass => pass.extras.sum(each => if each.extra == extra { each.count } else { 0 }))
+    .sum(pass => pass.extras.sum(each => if is_counted(each) { each.count } else { 0 }))
+}
+
+// How many of an extra a pass shows as they were bought.
+fn shown(outcome: Outcome, flight: Str, extra: Str) -> Int {
+  on_pass(outcome, flight, each => each.extra == extra and each.instead_of is none)
 }
 
 // How many of an extra were on an old flight or journey, and not reported as used.
@@ -31,7 +37,7 @@ fn to_fly(request: Request, flights: [Flight]) -> List<Flight> {
 }
 
 test "a pass never shows more than its carrier honors, or than I had on any flight" (seed: u64) {
-  for request in requests(seed) {
+  for request in mixed_requests(seed) {
     outcome = reroute(request)
     flights = to_fly(request, flights_of(request.new_itinerary))
     places = flights_of(request.old_itinerary).map(flight => flight.id)
@@ -41,14 +47,16 @@ test "a pass never shows more than its carrier honors, or than I had on any flig
     for extra, rule in request.rules {
       most = places.map(on => had(request, extra, on)).max() else 0
       for flight in flights {
-        expect shown(outcome, flight.id, extra) <= min(most, limit_on(flight, rule))
+        expect on_pass(outcome, flight.id, each => each.extra == extra) <= limit_on(flight, rule)
+        expect on_pass(outcome, flight.id, each => (each.instead_of else each.extra) == extra)
+          <= most
       }
     }
   }
 }
 
 test "a flight that I keep delivers all that I had on it, up to its carrier's limit" (seed: u64) {
-  for request in requests(seed) {
+  for request in mixed_requests(seed) {
     outcome = reroute(request)
     before = flights_of(request.old_itinerary)
     for flight in to_fly(request, flights_of(request.new_itinerary)) {
@@ -213,7 +221,7 @@ test "a rerouting that changes nothing refunds nothing, and leaves my passes alo
 }
 
 test "once the rest is canceled, I've had back every cent that I didn't use" (seed: u64) {
-  var history = requests(seed)
+  var history = requests(seed, has_substitutes: each(false, true))
   last = history[history.size - 1]
   history.push(next(last, last.new_itinerary.map(journey => Journey { ..journey, flights: [] })))
 
@@ -225,5 +233,65 @@ test "once the rest is canceled, I've had back every cent that I didn't use" (se
     used = accounts[at].portions.sum(portion => portion.used_cents)
     expect lines.sum(line => line.cents) + used == purchase.paid_cents
     expect used == 0 or history.any(request => request.flown.size + request.used.size > 0)
+  }
+}
+
+test "substitutes take no room from the extras that I bought" (seed: u64) {
+  for request in substituting(seed) {
+    var plain = copy request
+    for _, edit rule in plain.rules { rule.substitutes.clear() }
+    as_bought = reroute(request).boarding_passes
+      .map(pass => pass.extras.filter(each => each.instead_of is none))
+    expect as_bought == reroute(plain).boarding_passes.map(pass => pass.extras)
+  }
+}
+
+// This doesn't look at the differences or the percents that the accounts record.
+test "I never pay more for a substitute than its percent of my discounted price" (seed: u64) {
+  for request in substituting(seed) {
+    for portion in portions_of(reroute(request).accounts) {
+      var least_price = portion.used_cents
+      for on, cents in portion.held {
+        given = portion.substitutes.get(on)?.extra
+        listed = request.rules[portion.extra].substitutes.first_where(each => each.extra == given)
+        percent = listed?.percent else 100
+        expect (listed is none) == (given is none) and (percent > 0 or cents == 0)
+        if percent > 0 { least_price += (cents * 100).ceil_div(percent) }
+      }
+
+      expect least_price <= portion.cents
+    }
+  }
+}
+
+// Visits may change places once, since one that moved no longer waits for the others. NOTES.md asks
+// about that.
+test "a rerouting that changes nothing leaves my substitutes alone" (seed: u64) {
+  for request in substituting(seed) {
+    same = next(request, request.new_itinerary)
+    (first, again) = (portions_of(same.accounts), portions_of(reroute(same).accounts))
+    for at, portion in first {
+      expect again[at] == portion or request.rules[portion.extra].per == :airport
+    }
+
+    expect portions_of(reroute(next(same, same.new_itinerary)).accounts) == again
+  }
+}
+
+test "if I get my extras back and lose them again, no difference is refunded twice" (seed: u64) {
+  for request in substituting(seed) {
+    itinerary = request.new_itinerary
+    settled = next(request, itinerary)
+    var generous = next(settled, itinerary)
+    for _, edit rule in generous.rules {
+      rule.offers = flights_of(itinerary).map(flight => Offer { carrier: flight.carrier })
+    }
+
+    restored = reroute(generous)
+    expect restored.refund_cents == 0
+    expect portions_of(restored.accounts).all(portion => portion.substitutes.is_empty())
+
+    lost_again = reroute(Request { ..next(generous, itinerary), rules: request.rules })
+    expect lost_again.refund_cents == 0 and lost_again.accounts == generous.accounts
   }
 }

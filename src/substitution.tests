@@ -215,3 +215,17 @@ test "an extra that's all used or refunded no longer needs a rule" {
   request = Request { ..then(then(legroom_via_london(), ""), route_d), rules: Rules() }
   expect lines(request) == []
 }
+
+// NOTES.md asks whether these two should change places.
+test "a visit that moved waits for one that stays, but only in that rerouting" {
+  before = "AA1 JFK-BOS 60, AA2 BOS-LHR 400, AA3 LHR-MAD 140, AA4 MAD-CDG 120, AA5 CDG-FCO 120"
+  after = "IB6 JFK-LHR 420, IB7 LHR-MAD 140, IB8 MAD-BOS 420, IB9 BOS-FCO 500"
+  var first =
+    trip(before, after, [("lounge", "AA2", 4000), ("lounge", "AA5", 2000), ("lounge", "AA5", 3000)])
+  first.rules["lounge"].offers = [Offer { carrier: "IB", limit: 1 }]
+  expect lines(first) == ["1400 substituted voucher IB9", "3000 over_limit - IB9"]
+
+  again = then(first, after)
+  expect lines(again) == ["2800 substituted voucher IB9"]
+  expect lines(then(again, after)) == []
+}

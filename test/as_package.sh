@@ -8,13 +8,14 @@ stet add "$library" airline/rerouting
 cat > src/main.stet <<'END'
 import airline/rerouting {
   Account, BoardingPass, Entitlement, Flight, Item, Journey, Offer, Outcome, Portion, Problem,
-  Purchase, Reason, Refund, RefundLine, Request, Rule, Rules, Scope, Use, reroute,
+  Purchase, Reason, Refund, RefundLine, Request, Rule, Rules, Scope, Substitute, Use, reroute,
 }
 
 fn canceled(used: List<Use>) -> Outcome {
   flight = Flight { id: "AA1", carrier: "AA", from: "JFK", to: "FCO", minutes: 500 }
   var rules = Rules()
   rules["bag"] = Rule { per: Scope.journey, offers: [Offer { carrier: "AA" }] }
+  rules["trunk"] = Rule { ..rules["bag"], substitutes: [Substitute { extra: "bag", percent: 70 }] }
   bag = Item { extra: "bag", on: "out", list_cents: 6000 }
   reroute(Request {
     old_itinerary: [Journey { id: "out", flights: [flight] }],

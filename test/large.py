@@ -15,18 +15,25 @@ def journey(prefix, count):
     return [{"id": "out", "flights": flights}]
 
 
-def reroute(**request):
+def reroute(substitutes=False, **request):
     request["rules"] = {
         "bag": {"per": "journey", "offers": [{"carrier": "AA"}, {"carrier": "BA", "limit": 2}]},
         "meal": {"per": "flight", "offers": [{"carrier": "AA"}]},
         "lounge": {"per": "airport", "offers": [{"carrier": "BA"}]},
     }
+    if substitutes:
+        for extra, rule in list(request["rules"].items()):
+            rule["substitutes"] = [{"extra": f"rare {extra}", "percent": 90},
+                                   {"extra": f"plain {extra}", "percent": 50}]
+            request["rules"][f"rare {extra}"] = {"per": rule["per"], "offers": []}
+            request["rules"][f"plain {extra}"] = {
+                "per": rule["per"], "offers": [{"carrier": "AA"}, {"carrier": "BA"}]}
     run = subprocess.run([os.environ["PROGRAM"]], input=json.dumps(request).encode(),
                          stdout=subprocess.PIPE, check=True, timeout=50)
     return json.loads(run.stdout)
 
 
-def check(old_flights, new_flights, packages):
+def check(old_flights, new_flights, packages, substitutes=False):
     purchases = [
         {"id": f"p{n}", "paid_cents": 9001 + n, "items": [
             {"extra": "bag", "on": "out", "list_cents": 6000},
@@ -36,11 +43,14 @@ def check(old_flights, new_flights, packages):
         for n in range(packages)
     ]
     rerouted = journey("N", new_flights)
-    first = reroute(old_itinerary=journey("O", old_flights), new_itinerary=rerouted,
+    first = reroute(substitutes, old_itinerary=journey("O", old_flights), new_itinerary=rerouted,
                     purchases=purchases)
     bags = [each["count"] for boarding in first["boarding_passes"] for each in boarding["extras"]
             if each["extra"] == "bag"]
     assert bags == [2] * new_flights
+    plain_bags = [each["count"] for boarding in first["boarding_passes"]
+                  for each in boarding["extras"] if each.get("instead_of") == "bag"]
+    assert plain_bags == ([packages - 2] * new_flights if substitutes else [])
 
     # Canceling the new flights too repays the rest, to the cent.
     second = reroute(old_itinerary=rerouted, new_itinerary=[{"id": "out", "flights": []}],
@@ -82,5 +92,7 @@ def check_stopping_short(flights, bags):
 
 check(old_flights=2, new_flights=3, packages=50_000)
 check(old_flights=1000, new_flights=1500, packages=2000)
+check(old_flights=2, new_flights=3, packages=50_000, substitutes=True)
+check(old_flights=1000, new_flights=1500, packages=2000, substitutes=True)
 check_overnight(days=2000, bags=100)
 check_stopping_short(flights=2000, bags=2000)
