@@ -103,6 +103,8 @@ fn give_substitutes(
   prospects: Prospects,
   rules: Rules,
 ) {
+  if rules.all((_, rule) => rule.substitutes.is_empty()) { return }
+
   var spare = Spare.new(room)
   for (account_at, portion_at) in order {
     portion = accounts[account_at].portions[portion_at]
@@ -283,7 +285,8 @@ fn cheapest_first(accounts: [Account]) -> List<Position> {
 }
 
 fn changes_airport(portion: Portion, prospects: Prospects, rules: Rules) -> Bool {
-  portion.held.any((on, _) => prospects[(rules[portion.extra].per, on)] is :one_of(_, true))
+  rules.get(portion.extra)?.per == :airport
+    and portion.held.any((on, _) => prospects[(:airport, on)] is :one_of(_, true))
 }
 
 // When flights are combined, the new one gets no more of an extra than the most that the passenger
