@@ -2,8 +2,10 @@
 part proofs/accounts
 
 import json { Json }
-import ./fates { Part, Plan, Reason, StandIn, are_unused, are_used, go_to, uses_up, uses_whole }
-import ./money { Cents, dropped_cents, is_share }
+import ./fates {
+  Part, Plan, Reason, StandIn, are_unused, are_used, go_to, stand_in, uses_up, uses_whole,
+}
+import ./money { Cents, costs_at_most, dropped_cents, is_difference, is_share }
 import ./names { Id }
 import ./rules { Substitute }
 
@@ -119,6 +121,37 @@ pub spec fn holders(accounts: [Account], extra: Id, on: Id) -> Int {
 pub spec fn holders_among(portions: [Portion], extra: Id, on: Id) -> Int {
   portions.count(portion => portion.extra == extra and portion.held.has(on))
 }
+
+// A way to pick out items.
+pub spec type Kind =
+  | itself(extra: Id)  // Bought as this extra, and delivered as it.
+  | bought(extra: Id)  // Bought as this extra, whatever stands in for it.
+  | given(extra: Id)   // Delivered as this extra, whatever was bought.
+  | instead(substitute: Id, extra: Id)
+
+pub spec fn is_of(kind: Kind, bought: Id, substitute: Id?) -> Bool {
+  match kind {
+    :itself(extra) => bought == extra and substitute is none
+    :bought(extra) => bought == extra
+    :given(extra) => (substitute else bought) == extra
+    :instead(given, extra) => bought == extra and substitute == given
+  }
+}
+
+// How many items of a kind are still to be delivered on a flight or journey.
+pub spec fn items_on(accounts: [Account], kind: Kind, on: Id) -> Int {
+  accounts.sum(account => items_among(account.portions, kind, on))
+}
+
+pub spec fn items_among(portions: [Portion], kind: Kind, on: Id) -> Int {
+  portions.count(portion => is_held_as(portion, kind, on))
+}
+
+pub spec fn is_held_as(portion: Portion, kind: Kind, on: Id) -> Bool {
+  portion.held.has(on) and is_of(kind, portion.extra, portion.substitutes.get(on)?.extra)
+}
+
+pub spec fn difference_on(portion: Portion, on: Id) -> Cents { portion.differences.get(on) else 0 }
 
 // By flight or journey, and then by extra.
 pub type Tally = Map<Id, Map<Id, Int>>
@@ -273,11 +306,13 @@ spec fn are_listed_from(
 // They name its extra and where it was held, and come to just what it's newly refunded.
 spec fn are_lines_of(before: Portion, after: Portion, lines: [RefundLine]) -> Bool {
   after.refunded_cents == before.refunded_cents + lines.sum(line => line.cents)
-    and every line in lines {
-      line.extra == before.extra
-        and before.held.get(line.was_on) is some(cents)
-        and line.cents <= cents
-    }
+    and every line in lines { is_within(line, before) }
+}
+
+spec fn is_within(line: RefundLine, portion: Portion) -> Bool {
+  line.extra == portion.extra
+    and portion.held.get(line.was_on) is some(cents)
+    and line.cents <= cents
 }
 
 // The same as is_settlement, for a purchase that hadn't been rerouted before.
@@ -304,19 +339,25 @@ fn Portion.settle(self, plan: Plan) -> (Portion, List<RefundLine>) {
   claim follows(self, result.0)
   claim are_lines_of(self, result.0, result.1)
 
-  var used_cents = @used_cents, held = Map<Id, Cents>(), lines = List<RefundLine>()
-  var substitutes = Map<Id, Substitute>(), differences = Map<Id, Cents>()
+  var used_cents = @used_cents, holdings = Holdings {}, lines = List<RefundLine>()
+  spec var waiting = @differences
   totals = @held.values()
-  for position, total in totals {
-    invariant every line in lines { is_refunded_by(line, self, plan) }
-    invariant used_cents + held.values().sum() + lines.sum(line => line.cents)
+  for position in 0..totals.size {
+    invariant every line in lines { is_refunded_by(line, self, plan) and is_within(line, self) }
+    invariant used_cents + holdings.held.values().sum() + lines.sum(line => line.cents)
       == @used_cents + totals[..position].sum()
-    invariant every place: Id {
-      held.has(place) == any k in 0..position {
-        plan.get(@held.key_at(k)) is some(done) and go_to(done.parts, place)
-      }
+    invariant are_planned(holdings, self, plan)
+    invariant every k in 0..position {
+      plan.get(@held.key_at(k)) is some(done)
+        and are_placed(done.parts, holdings.held, holdings.substitutes)
     }
 
+    invariant every k in position..totals.size {
+      waiting.get(@held.key_at(k)) == @differences.get(@held.key_at(k))
+    }
+
+    invariant holdings.differences.values().sum() + waiting.values().sum()
+      <= @refunded_cents + lines.sum(line => line.cents)
     invariant if uses_whole(plan) {
       used_cents == @used_cents + used_by(plan, @held.entry_list()[..position])
     }
@@ -324,80 +365,160 @@ fn Portion.settle(self, plan: Plan) -> (Portion, List<RefundLine>) {
     invariant lines.sum(line => line.cents) >= dropped_by(plan, @held.entry_list()[..position])
 
     was_on = @held.key_at(position)
-    division = plan.get(was_on) else panic("a plan covers all that its portion holds")
-    var rest = total, rest_difference = @differences.get(was_on) else 0
-    if division.shortfall is some(shortfall) {
-      cents = shortfall.share_of(total)
-      lines.push(RefundLine { extra: @extra, was_on, cents, reason: :no_replacement, flight: none })
-      rest -= cents
-      rest_difference -= shortfall.share_of(rest_difference)
-    }
+    (used, refunded) = @divide(was_on, plan, edit holdings)
+    used_cents += used
+    lines.append(refunded)
+    spec waiting = without(waiting, was_on)
+  }
 
-    parts = division.parts
-    weights = parts.map(part => part.weight)
-    shares = money.split(rest, weights)
-    repaid = money.split(rest_difference, weights)
-    spec earlier = held
-    spec used_earlier = used_cents
-    spec refunded_earlier = lines.sum(line => line.cents)
-    for at, cents in shares {
-      invariant every line in lines { is_refunded_by(line, self, plan) }
-      invariant lines.sum(line => line.cents) >= refunded_earlier
-      invariant if are_used(parts) { used_cents == used_earlier + shares[..at].sum() }
-      invariant if are_unused(parts) { used_cents == used_earlier }
-      invariant every place: Id {
-        held.has(place) == (earlier.has(place) or go_to(parts[..at], place))
+  Holdings { held, substitutes, differences } = take holdings
+  refunded_cents = @refunded_cents + lines.sum(line => line.cents)
+  settled = Portion {
+    extra: @extra,
+    cents: @cents,
+    used_cents,
+    refunded_cents,
+    held,
+    substitutes,
+    differences,
+  }
+
+  (settled, lines)
+}
+
+// Carries out the plan for what was held on one old flight or journey. Returns the cents that are
+// used, and the lines that are refunded. The rest is added to `holdings`.
+fn Portion.divide(
+  self,
+  was_on: Id,
+  plan: Plan,
+  edit holdings: Holdings,
+) -> (Cents, List<RefundLine>) {
+  proved require @held.has(was_on), are_planned(holdings, self, plan)
+  claim every line in result.1 { is_refunded_by(line, self, plan) and is_within(line, self) }
+  claim result.0 + holdings.held.values().sum() + result.1.sum(line => line.cents)
+    == (old holdings).held.values().sum() + @held[was_on]
+  claim holdings.differences.values().sum()
+    <= (old holdings).differences.values().sum()
+      + difference_on(self, was_on)
+      + result.1.sum(line => line.cents)
+  claim are_planned(holdings, self, plan) and grows(old holdings, holdings)
+  claim plan.get(was_on) is some(done)
+    and are_placed(done.parts, holdings.held, holdings.substitutes)
+    and result.1.sum(line => line.cents) >= dropped_cents(@held[was_on], done.shortfall)
+    and (if are_used(done.parts) { result.0 == left_of(@held[was_on], done.shortfall) })
+    and if are_unused(done.parts) { result.0 == 0 }
+
+  division = plan.get(was_on) else panic("a plan covers all that its portion holds")
+  var used_cents = 0, lines = List<RefundLine>()
+  var rest = @held[was_on], difference = @differences.get(was_on) else 0
+  if division.shortfall is some(shortfall) {
+    cents = shortfall.share_of(rest)
+    lines.push(RefundLine { extra: @extra, was_on, cents, reason: :no_replacement, flight: none })
+    rest -= cents
+    difference -= shortfall.share_of(difference)
+  }
+
+  parts = division.parts
+  weights = parts.map(part => part.weight)
+  shares = money.split(rest, weights)
+  repaid = money.split(difference, weights)
+  spec dropped = lines.sum(line => line.cents)
+  for at, cents in shares {
+    invariant every line in lines { is_refunded_by(line, self, plan) and is_within(line, self) }
+    invariant lines.sum(line => line.cents) >= dropped
+    invariant if are_used(parts) { used_cents == shares[..at].sum() }
+    invariant if are_unused(parts) { used_cents == 0 }
+    invariant are_planned(holdings, self, plan) and grows(old holdings, holdings)
+    invariant are_placed(parts[..at], holdings.held, holdings.substitutes)
+    invariant used_cents + holdings.held.values().sum() + lines.sum(line => line.cents)
+      == (old holdings).held.values().sum() + dropped + shares[..at].sum()
+    invariant holdings.differences.values().sum()
+      <= (old holdings).differences.values().sum()
+        + repaid[..at].sum()
+        + lines.sum(line => line.cents)
+
+    prove cents <= rest
+    match parts[at].fate {
+      :used => used_cents += cents
+      :transferred(to) => {
+        prove sends_to(self, plan, to)
+        holdings.add(to, cents, repaid[at], none)
       }
-
-      invariant used_cents + held.values().sum() + lines.sum(line => line.cents)
-        == @used_cents + totals[..position].sum() + total - rest + shares[..at].sum()
-
-      match parts[at].fate {
-        :used => used_cents += cents
-        :transferred(to) => {
-          held.get_or_insert(to, 0) += cents
-          if repaid[at] > 0 { differences.get_or_insert(to, 0) += repaid[at] }
-        }
-        :substituted(StandIn { to, substitute, why }) => {
-          excess = money.excess(cents, repaid[at], substitute.percent)
-          substitutes[to] = substitute
-          held.get_or_insert(to, 0) += cents - excess
-          if repaid[at] + excess > 0 { differences.get_or_insert(to, 0) += repaid[at] + excess }
-          if excess > 0 {
-            lines.push(RefundLine {
-              extra: @extra,
-              was_on,
-              cents: excess,
-              reason: :substituted,
-              flight: why.flight,
-              substitute: substitute.extra,
-            })
-          }
-        }
-        :refunded(why) => {
+      :substituted(StandIn { to, substitute, why }) => {
+        prove gives(self, plan, to, substitute)
+        excess = money.excess(cents, repaid[at], substitute.percent)
+        holdings.add(to, cents - excess, repaid[at] + excess, substitute)
+        if excess > 0 {
+          prove is_difference(
+            excess,
+            rest,
+            difference,
+            parts[at].weight,
+            parts.sum(each => each.weight),
+            substitute.percent,
+          )
           lines.push(RefundLine {
             extra: @extra,
             was_on,
-            cents,
-            reason: why.reason,
+            cents: excess,
+            reason: :substituted,
             flight: why.flight,
+            substitute: substitute.extra,
           })
         }
+      }
+      :refunded(why) => {
+        lines.push(RefundLine {
+          extra: @extra,
+          was_on,
+          cents,
+          reason: why.reason,
+          flight: why.flight,
+        })
       }
     }
   }
 
-  refunded_cents = @refunded_cents + lines.sum(line => line.cents)
-  (
-    Portion {
-      extra: @extra,
-      cents: @cents,
-      used_cents,
-      refunded_cents,
-      held,
-      substitutes,
-      differences,
-    },
-    lines,
-  )
+  (used_cents, lines)
+}
+
+// What a portion will hold once it's settled.
+type Holdings {
+  held: Map<Id, Cents> = Map(),
+  substitutes: Map<Id, Substitute> = Map(),
+  differences: Map<Id, Cents> = Map(),
+}
+  claim every on, _ in @substitutes { @held.has(on) }
+  claim every on, _ in @differences { @held.has(on) }
+
+// Shares that go to the same place are joined, and so are their differences.
+fn Holdings.add(edit self, to: Id, cents: Cents, difference: Cents, substitute: Substitute?) {
+  claim @held.values().sum() == (old @held).values().sum() + cents
+  claim @differences.values().sum() == (old @differences).values().sum() + difference
+  claim every on: Id { @held.has(on) == (on == to or (old @held).has(on)) }
+  claim every on: Id {
+    @substitutes.get(on)
+      == if on == to and substitute is not none { substitute } else { (old @substitutes).get(on) }
+  }
+
+  claim if are_priced(old @held, old @substitutes, old @differences)
+      and (if (old @held).has(to) { (old @substitutes).get(to) == substitute })
+      and (if substitute is some(given) { costs_at_most(cents, difference, given.percent) }) {
+    are_priced(@held, @substitutes, @differences)
+  }
+
+  if substitute is some(given) {
+    proof costs_add(
+      @held.get(to) else 0,
+      @differences.get(to) else 0,
+      cents,
+      difference,
+      given.percent,
+    )
+  }
+
+  @held.get_or_insert(to, 0) += cents
+  if difference > 0 { @differences.get_or_insert(to, 0) += difference }
+  if substitute is some(given) { @substitutes[to] = given }
 }

@@ -40,6 +40,21 @@ pub spec fn go_to(parts: [Part], place: Id) -> Bool {
   any part in parts { part.fate is :transferred(to) and to == place }
 }
 
+pub spec fn stand_in(parts: [Part], place: Id, substitute: Substitute) -> Bool {
+  any part in parts {
+    part.fate is :substituted(given) and given.to == place and given.substitute == substitute
+  }
+}
+
+pub spec fn are_plain(parts: [Part]) -> Bool {
+  every part in parts { part.fate is not :substituted(_) }
+}
+
+// Whether the plan has no substitutes.
+pub spec fn is_plain(plan: Plan) -> Bool {
+  every _, division in plan { are_plain(division.parts) }
+}
+
 pub spec fn are_used(parts: [Part]) -> Bool {
   every part in parts { part.fate is :used }
 }

@@ -27,8 +27,42 @@ expect split(Int.max_value(), [Int.max_value(), Int.max_value()]) == [1 << 62, (
 // What's refunded of the `cents` that a share holds, when it gets a substitute that's worth
 // `percent` of its full price. That price includes the `difference` that was already refunded.
 pub fn excess(cents: Cents, difference: Cents, percent: Percent) -> Cents {
+  claim result <= cents and is_excess(result, cents, difference, percent)
+  claim costs_at_most(cents - result, difference + result, percent)
+
   worth = (i128(cents) + difference) * percent / 100
   if worth < cents { cents - Int(worth) } else { 0 }
+}
+
+// Whether what's held is at most `percent` of the full price.
+pub spec fn costs_at_most(held: Int, difference: Int, percent: Int) -> Bool {
+  100 * held <= percent * (held + difference)
+}
+
+// Whether `refund` is the least that brings what's held down to `percent` of the full price.
+pub spec fn is_excess(refund: Int, held: Int, difference: Int, percent: Int) -> Bool {
+  costs_at_most(held - refund, difference + refund, percent)
+    and (refund == 0 or not costs_at_most(held - refund + 1, difference + refund - 1, percent))
+}
+
+// Whether `refund` is the excess of one share, whose cents and earlier difference are each within a
+// cent of its part of those that were held.
+pub spec fn is_difference(
+  refund: Int,
+  held: Int,
+  difference: Int,
+  weight: Int,
+  whole: Int,
+  percent: Int,
+) -> Bool {
+  opaque
+  refund > 0 and any share: Int {
+    any repaid: Int {
+      is_share(share, held, weight, whole)
+        and is_share(repaid, difference, weight, whole)
+        and is_excess(refund, share, repaid, percent)
+    }
+  }
 }
 
 expect excess(3000, 0, 60) == 1200 and excess(1800, 1200, 60) == 0

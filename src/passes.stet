@@ -1,5 +1,5 @@
 // What to print on each boarding pass.
-import ./accounts { Account, Portion, holders }
+import ./accounts { Account, Kind, Portion, is_held_as, is_of, items_among, items_on }
 import ./itineraries { Change, Flight }
 import ./names { Code, Id }
 import ./rules { Rules, Scope }
@@ -20,9 +20,31 @@ data Label { extra: Id, instead_of: Id? }
 // How many items have each label, by flight or journey.
 type Labels = Map<Id, Map<Label, Int>>
 
-// How many of an extra these entitlements come to.
-pub spec fn shown(extras: [Entitlement], extra: Id) -> Int {
-  extras.sum(each => if each.extra == extra { each.count } else { 0 })
+// How many items of a kind these entitlements come to.
+pub spec fn shown(extras: [Entitlement], kind: Kind) -> Int {
+  extras.sum(each => if stands_for(each.extra, each.instead_of, kind) { each.count } else { 0 })
+}
+
+spec fn stands_for(extra: Id, instead_of: Id?, kind: Kind) -> Bool {
+  if instead_of is some(bought) { is_of(kind, bought, extra) } else { is_of(kind, extra, none) }
+}
+
+spec fn counted(counts: [MapEntry<Label, Int>], kind: Kind) -> Int {
+  counts.sum(each => if stands_for(each.key.extra, each.key.instead_of, kind) {
+    each.value
+  } else {
+    0
+  })
+}
+
+spec fn labeled(labels: Labels, kind: Kind, on: Id) -> Int {
+  if labels.get(on) is some(counts) { counted(counts.entry_list(), kind) } else { 0 }
+}
+
+spec fn is_positive(labels: Labels) -> Bool {
+  every _, counts in labels {
+    every _, count in counts { count > 0 }
+  }
 }
 
 // Whether `pass` is this flight's, and shows just what's still held on it or on its journey.
@@ -36,9 +58,9 @@ pub spec fn is_pass_for(
   (pass.flight, pass.carrier, pass.from, pass.to)
       == (flight.id, flight.carrier, flight.from, flight.to)
     and are_sound(pass.extras, rules)
-    and every extra: Id {
-      shown(pass.extras, extra)
-        == holders(accounts, extra, journey) + holders(accounts, extra, flight.id)
+    and every kind: Kind {
+      shown(pass.extras, kind)
+        == items_on(accounts, kind, journey) + items_on(accounts, kind, flight.id)
     }
 }
 
@@ -91,16 +113,48 @@ pub fn issue(changes: [Change], settled: [Account], rules: Rules) -> List<Boardi
 }
 
 fn count_labels(accounts: [Account]) -> Labels {
+  claim is_positive(result)
+  claim every kind: Kind {
+    every on: Id { labeled(result, kind, on) == items_on(accounts, kind, on) }
+  }
+
   var labels = Labels()
-  for account in accounts {
-    for portion in account.portions {
-      for on, _ in portion.held {
-        labels.get_or_insert(on, Map()).get_or_insert(Label.of(portion, on), 0) += 1
+  for at, account in accounts {
+    for done, portion in account.portions {
+      invariant every kind: Kind {
+        every on: Id {
+          labeled(labels, kind, on)
+            == items_on(accounts[..at], kind, on) + items_among(account.portions[..done], kind, on)
+        }
       }
+
+      add_labels(edit labels, portion)
     }
   }
 
   labels
+}
+
+fn add_labels(edit labels: Labels, portion: Portion) {
+  claim if is_positive(old labels) { is_positive(labels) }
+  claim every kind: Kind {
+    every on: Id {
+      labeled(labels, kind, on)
+        == labeled(old labels, kind, on) + Int(is_held_as(portion, kind, on))
+    }
+  }
+
+  for on, _ in portion.held {
+    invariant every kind: Kind {
+      every place: Id {
+        labeled(labels, kind, place)
+          == labeled(old labels, kind, place)
+            + Int(is_held_as(portion, kind, place) and not _rest.has(place))
+      }
+    }
+
+    labels.get_or_insert(on, Map()).get_or_insert(Label.of(portion, on), 0) += 1
+  }
 }
 
 fn Label.of(portion: Portion, on: Id) -> Label {
@@ -112,7 +166,9 @@ fn Label.of(portion: Portion, on: Id) -> Label {
 }
 
 fn entitlements(labels: Labels, place: Id, rules: Rules) -> List<Entitlement> {
+  proved require is_positive(labels)
   claim are_sound(result, rules)
+  claim every kind: Kind { shown(result, kind) == labeled(labels, kind, place) }
 
   var extras = List<Entitlement>()
   counts = labels.get(place) else return extras

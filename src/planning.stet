@@ -1,15 +1,20 @@
 // Decides where each portion goes. The money is left to accounts.stet.
 part proofs/planning
 
-import ./accounts { Account, Portion, count_held, holders, sends_to, tallied }
-import ./fates { Division, Plan, are_used, go_to, uses_up, uses_whole, whole }
+import ./accounts {
+  Account, Kind, Portion, count_held, holders, is_unmixed, sends_as, sends_to, tallied,
+}
+import ./fates { Division, Plan, are_used, go_to, is_plain, uses_up, uses_whole, whole }
 import ./names { Id }
 import ./problems { Problem }
 import ./promises { left_on }
 import ./prospects { Prospects, leads_to, takes }
 import ./room { Counts, Room, Seeker, are_fair, booked, count_in, fills, most }
-import ./rules { Rules }
-import ./substitution { Spare }
+import ./rules { Rules, are_alike }
+import ./substitution {
+  Spare, are_listed, given, has_tried, items, refines, refining_is_fair, refining_keeps,
+  stays_tried,
+}
 
 // One portion was delivered in full although its flight wasn't flown, such as a lounge visit before
 // the flight was canceled. `on` is its flight or journey in the old itinerary.
@@ -24,6 +29,7 @@ pub fn plan(
   rules: Rules,
   used: [Use],
 ) -> List<List<Plan>> {
+  proved require are_alike(rules)
   claim if succeeds { are_sound(result, accounts, prospects, rules, used) }
 
   check_held(accounts, prospects, rules)
@@ -34,20 +40,20 @@ pub fn plan(
   order = movers_last(by_price, accounts, prospects, rules)
   spec uses = plans
   prove every extra: Id {
-    every place: Id { planned(accounts, plans, extra, place) == 0 }
+    every place: Id { planned(accounts, plans, :itself(extra), place) == 0 }
   } by {
     uses_take_no_room(accounts, plans, extra, place)
   }
 
   for done, (account_at, portion_at) in order {
-    invariant line_up(accounts, plans)
+    invariant line_up(accounts, plans) and are_all_plain(plans)
     invariant every k in done..order.size {
       identical(plans[order[k].0][order[k].1], uses[order[k].0][order[k].1])
     }
 
     invariant every extra: Id {
       every place: Id {
-        booked(room, extra, place) == planned(accounts, plans, extra, place)
+        booked(room, extra, place) == planned(accounts, plans, :itself(extra), place)
       }
     }
 
@@ -90,25 +96,98 @@ pub fn plan(
 
   prove is_final(room, plans, accounts, prospects, rules, used)
   prove all_extend(plans, uses, accounts, prospects, rules)
-  give_substitutes(edit plans, accounts, order, room, prospects, rules)
+  prove every extra: Id {
+    every place: Id {
+      planned(accounts, plans, :given(extra), place) == booked(room, extra, place)
+        and planned(accounts, plans, :bought(extra), place) == booked(room, extra, place)
+    }
+  } by {
+    plain_counts_agree(accounts, plans, extra, place)
+  }
+
+  spec plain = plans
+  var spare = Spare.new(room)
+  give_substitutes(edit plans, edit spare, accounts, order, prospects, rules)
+  prove every a, account in accounts {
+    every p, portion in account.portions {
+      is_fair(plans[a][p], portion, spare.room, prospects, rules)
+        and extends(plans[a][p], uses[a][p], portion, prospects, rules)
+    }
+  } by {
+    refining_is_sound(plain[a][p], plans[a][p], uses[a][p], portion, spare.room, prospects, rules)
+  }
+
+  prove is_final(spare.room, plans, accounts, prospects, rules, used)
+  prove all_extend(plans, uses, accounts, prospects, rules)
   plans
 }
 
 // This comes last, so that no substitute takes the room of an extra that was bought.
 fn give_substitutes(
   edit plans: List<List<Plan>>,
+  edit spare: Spare,
   accounts: [Account],
   order: [Position],
-  take room: Room,
   prospects: Prospects,
   rules: Rules,
 ) {
+  proved require are_ready(plans, accounts, spare.room, prospects, rules), are_alike(rules)
+  proved require is_order_of(order, accounts), covers(order, accounts)
+  proved require is_counted(spare, plans, accounts),
+    substitution.is_all_honored(spare, prospects, rules)
+  claim all_refine(old plans, plans, accounts) and identical(spare.room, (old spare).room)
+  claim are_substituted(spare, plans, accounts, prospects, rules)
+  claim substitution.is_all_honored(spare, prospects, rules)
+
   if rules.all((_, rule) => rule.substitutes.is_empty()) { return }
 
-  var spare = Spare.new(room)
-  for (account_at, portion_at) in order {
+  for done, (account_at, portion_at) in order {
+    invariant line_up(accounts, plans) and identical(spare.room, (old spare).room)
+    invariant every k in done..order.size {
+      identical(plans[order[k].0][order[k].1], (old plans)[order[k].0][order[k].1])
+    }
+
+    invariant is_counted(spare, plans, accounts)
+      and substitution.is_all_honored(spare, prospects, rules)
+    invariant every each in order[..done] {
+      refines((old plans)[each.0][each.1], plans[each.0][each.1])
+    }
+
+    invariant every each in order[..done] {
+      is_substituted(
+        plans[each.0][each.1],
+        accounts[each.0].portions[each.1],
+        spare,
+        prospects,
+        rules,
+      )
+    }
+
+    spec earlier = plans
+    spec roomier = spare
     portion = accounts[account_at].portions[portion_at]
     spare.substitute(edit plans[account_at][portion_at], portion, prospects, rules)
+    proof one_plan_changes(accounts, earlier, plans, account_at, portion_at)
+    proof substitution.books_the_change(
+      roomier,
+      spare,
+      portion,
+      earlier[account_at][portion_at],
+      plans[account_at][portion_at],
+    )
+    proof refining_keeps(earlier[account_at][portion_at], plans[account_at][portion_at], portion)
+    prove every each in order[..done] {
+      has_tried(earlier[each.0][each.1], accounts[each.0].portions[each.1], spare, prospects, rules)
+    } by {
+      stays_tried(
+        earlier[each.0][each.1],
+        accounts[each.0].portions[each.1],
+        roomier,
+        spare,
+        prospects,
+        rules,
+      )
+    }
   }
 }
 
@@ -122,7 +201,7 @@ fn complete(
 ) {
   proved require has_only_uses(plan), is_known(portion, prospects, rules)
   claim fills(old room, room) and is_fair(plan, portion, room, prospects, rules)
-  claim extends(plan, old plan, portion, prospects, rules)
+  claim extends(plan, old plan, portion, prospects, rules) and is_plain(plan)
   claim if is_all_honored(old room, prospects, rules) { is_all_honored(room, prospects, rules) }
   claim every extra: Id {
     every place: Id {
@@ -141,7 +220,7 @@ fn complete(
       }
     }
 
-    invariant uses_whole(plan) and is_fair(plan, portion, room, prospects, rules)
+    invariant is_plain(plan) and uses_whole(plan) and is_fair(plan, portion, room, prospects, rules)
     invariant every each, _ in portion.held {
       if _rest.has(each) {
         identical(plan.get(each), (old plan).get(each))

@@ -1,9 +1,11 @@
 // The terms in which `reroute` states what a passenger can rely on. None of this runs.
-import ./accounts { Account, Portion, Refund, RefundLine, holders, is_for_shortfall }
+import ./accounts {
+  Account, Portion, Refund, RefundLine, difference_on, holders, is_for_shortfall, items_on, left_of,
+}
 import ./fates { Reason }
 import ./itineraries { Change, Flight, Journey, continues, end_of, flights_in, is_to_fly }
 import ./mapping { are_just }
-import ./money { Cents, Shortfall, dropped_cents, is_just, is_share }
+import ./money { Cents, Shortfall, costs_at_most, dropped_cents, is_difference, is_just, is_share }
 import ./names { Id }
 import ./passes { BoardingPass, is_pass_for, shown }
 import ./planning { Use, is_reported }
@@ -11,12 +13,12 @@ import ./prospects { Prospect, Prospects, leads_to }
 import ./rerouting { Replacement, Request }
 import ./rules { Rule, Rules, Scope, allows }
 
-// Whether each extra that's still held is on a flight or a journey that's still to be flown, and
-// the carriers there honor that many of it.
+// Whether each extra or substitute that's still held is on a flight or a journey that's still to be
+// flown, and the carriers there honor that many of it.
 pub spec fn can_all_be_delivered(request: Request, accounts: [Account]) -> Bool {
   every extra: Id {
     every place: Id {
-      count = holders(accounts, extra, place)
+      count = items_on(accounts, :given(extra), place)
       count == 0
         or (request.rules.get(extra) is some(rule) and any journey in request.new_itinerary {
           delivers(journey, request.flown, rule, place, count)
@@ -52,15 +54,16 @@ pub spec fn is_true_pass(pass: BoardingPass, request: Request, accounts: [Accoun
 // Whether the flight's carrier honors as many of each extra as the pass shows.
 pub spec fn shows_only_honored(pass: BoardingPass, flight: Flight, request: Request) -> Bool {
   every extra: Id {
-    count = shown(pass.extras, extra)
+    count = shown(pass.extras, :given(extra))
     count == 0 or (request.rules.get(extra) is some(rule) and allows(rule, flight, count))
   }
 }
 
-// Whether the pass shows no more of any extra than there are items of it in the accounts.
+// Whether the pass shows no more of any extra, with its substitutes, than there are items of it in
+// the accounts.
 pub spec fn shows_only_bought(pass: BoardingPass, accounts: [Account]) -> Bool {
   every extra: Id {
-    shown(pass.extras, extra)
+    shown(pass.extras, :bought(extra))
       <= accounts.sum(account => account.portions.count(portion => portion.extra == extra))
   }
 }
@@ -318,11 +321,14 @@ pub spec fn is_so(reason: Reason, rule: Rule, flight: Flight, count: Int, had: I
     :not_offered => not allows(rule, flight, 1)
     :over_limit => allows(rule, flight, 1) and not allows(rule, flight, count + 1)
     :combined => count >= had
-    :no_replacement | :substituted => false
+    :substituted => not allows(rule, flight, 1) or is_full(rule, flight, count, had)
+    :no_replacement => false
   }
 }
 
-// Whether each thing that was held, and wasn't reported as used, is kept wherever there's room.
+// Whether each thing that was held, and wasn't reported as used, is kept as it was bought
+// wherever there's room. Substitutes aren't counted as taking any. Failing that, it has a
+// substitute wherever one has room.
 pub spec fn keep_all_they_can(
   request: Request,
   options: Prospects,
@@ -342,6 +348,13 @@ pub spec fn keep_all_they_can(
               rule,
               left_on(before, request.used, portion.extra, on),
               after,
+            )
+            and is_substituted_if_possible(
+              later,
+              prospect,
+              request.rules,
+              left_on(before, request.used, portion.extra, on),
+              after,
             ))
       }
     }
@@ -359,15 +372,82 @@ pub spec fn is_kept_if_possible(
   match prospect {
     :delivered => true
     :each_of(flights) => every flight in flights {
-      later.held.has(flight.id) or is_full(rule, flight, holders(after, extra, flight.id), had)
+      is_as_bought(later, flight.id)
+        or is_full(rule, flight, items_on(after, :itself(extra), flight.id), had)
     }
-    :one_of(flights, _) => any flight in flights { later.held.has(flight.id) }
-      or every flight in flights { is_full(rule, flight, holders(after, extra, flight.id), had) }
+    :one_of(flights, _) => any flight in flights { is_as_bought(later, flight.id) }
+      or every flight in flights {
+        is_full(rule, flight, items_on(after, :itself(extra), flight.id), had)
+      }
     :all_of(journeys, _) => every change in journeys {
-      later.held.has(change.journey) or any flight in change.after {
-        is_full(rule, flight, holders(after, extra, change.journey), had)
+      is_as_bought(later, change.journey) or any flight in change.after {
+        is_full(rule, flight, items_on(after, :itself(extra), change.journey), had)
       }
     }
+  }
+}
+
+spec fn is_as_bought(portion: Portion, place: Id) -> Bool {
+  portion.held.has(place) and not portion.substitutes.has(place)
+}
+
+pub spec fn is_substituted_if_possible(
+  later: Portion,
+  prospect: Prospect,
+  rules: Rules,
+  had: Int,
+  after: [Account],
+) -> Bool {
+  every substitute in rules.get(later.extra)?.substitutes else [] {
+    match prospect {
+      :delivered => true
+      :each_of(flights) => every flight in flights {
+        later.held.has(flight.id)
+          or turns_away(flight, flight.id, later.extra, substitute.extra, rules, had, after)
+      }
+      :one_of(flights, _) => any flight in flights { later.held.has(flight.id) }
+        or every flight in flights {
+          turns_away(flight, flight.id, later.extra, substitute.extra, rules, had, after)
+        }
+      :all_of(journeys, _) => every change in journeys {
+        later.held.has(change.journey) or any flight in change.after {
+          turns_away(flight, change.journey, later.extra, substitute.extra, rules, had, after)
+        }
+      }
+    }
+  }
+}
+
+// Whether a flight has no room for one more substitute, or already delivers as many items of the
+// extra that was bought as the passenger `had`.
+pub spec fn turns_away(
+  flight: Flight,
+  place: Id,
+  bought: Id,
+  substitute: Id,
+  rules: Rules,
+  had: Int,
+  after: [Account],
+) -> Bool {
+  items_on(after, :bought(bought), place) >= had
+    or (rules.get(substitute) is some(rule)
+      and not allows(rule, flight, items_on(after, :given(substitute), place) + 1))
+}
+
+// Whether each substitute is one that its extra's rule lists, and holds at most that percent of its
+// full price.
+pub spec fn are_all_worth_it(rules: Rules, accounts: [Account]) -> Bool {
+  every account in accounts {
+    every portion in account.portions { is_worth_it(rules, portion) }
+  }
+}
+
+pub spec fn is_worth_it(rules: Rules, portion: Portion) -> Bool {
+  every place, substitute in portion.substitutes {
+    rules.get(portion.extra) is some(rule)
+      and rule.substitutes.has(substitute)
+      and portion.held.get(place) is some(cents)
+      and costs_at_most(cents, difference_on(portion, place), substitute.percent)
   }
 }
 
@@ -390,7 +470,8 @@ pub spec fn are_all_owed(
           and (is_for_shortfall(line, cents, shortfall)
             or is_owed(
               line,
-              cents - dropped_cents(cents, shortfall),
+              left_of(cents, shortfall),
+              left_of(difference_on(portion, line.was_on), shortfall),
               prospect,
               rule,
               left_on(before, request.used, line.extra, line.was_on),
@@ -401,10 +482,12 @@ pub spec fn are_all_owed(
   }
 }
 
-// `cents` is what the item held on the old flight or journey, less any dropped flights' share.
+// `cents` is what the item held on the old flight or journey, and `difference` is what had been
+// refunded on that, each less any dropped flights' share.
 pub spec fn is_owed(
   line: RefundLine,
   cents: Int,
+  difference: Int,
   prospect: Prospect,
   rule: Rule,
   had: Int,
@@ -419,25 +502,48 @@ pub spec fn is_owed(
     } else {
       any flight in flights {
         blames(line, flight, flight.id, rule, had, after)
-          and is_share(line.cents, cents, flight.minutes, flights.sum(each => each.minutes))
+          and is_due(
+            line,
+            cents,
+            difference,
+            flight.minutes,
+            flights.sum(each => each.minutes),
+            rule,
+          )
       }
     }
     :one_of(flights, _) => if flights.size == 0 {
       is_for_nothing_left
     } else {
-      line.cents == cents
+      is_due(line, cents, difference, 1, 1, rule)
         and blames(line, flights[0], flights[0].id, rule, had, after)
         and every flight in flights {
-          is_full(rule, flight, holders(after, line.extra, flight.id), had)
+          is_full(rule, flight, items_on(after, :itself(line.extra), flight.id), had)
         }
     }
     :all_of(journeys, shortfall) => if journeys.size == 0 {
       is_for_nothing_left and shortfall is none
     } else {
-      is_share(line.cents, cents, 1, journeys.size) and any change in journeys {
+      is_due(line, cents, difference, 1, journeys.size, rule) and any change in journeys {
         any flight in change.after { blames(line, flight, change.journey, rule, had, after) }
       }
     }
+  }
+}
+
+// Whether the line is for this share of the cents, or with a substitute, for just its difference.
+spec fn is_due(
+  line: RefundLine,
+  cents: Int,
+  difference: Int,
+  weight: Int,
+  whole: Int,
+  rule: Rule,
+) -> Bool {
+  if line.reason != :substituted { return is_share(line.cents, cents, weight, whole) }
+  any substitute in rule.substitutes {
+    line.substitute == substitute.extra
+      and is_difference(line.cents, cents, difference, weight, whole, substitute.percent)
   }
 }
 
@@ -451,7 +557,7 @@ spec fn blames(
   after: [Account],
 ) -> Bool {
   line.flight == flight.id
-    and is_so(line.reason, rule, flight, holders(after, line.extra, place), had)
+    and is_so(line.reason, rule, flight, items_on(after, :itself(line.extra), place), had)
 }
 
 // Whether each item is now held only where what it held could go, and a visit is just one visit.

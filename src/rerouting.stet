@@ -13,8 +13,8 @@ import ./passes
 import ./planning { line_up }
 import ./problems
 import ./promises {
-  are_all_owed, are_all_repaid, are_true, are_used_rightly, can_all_be_delivered, gain_nothing,
-  is_true_pass, keep_all_they_can, leaves_kept_alone,
+  are_all_owed, are_all_repaid, are_all_worth_it, are_true, are_used_rightly, can_all_be_delivered,
+  gain_nothing, is_true_pass, keep_all_they_can, leaves_kept_alone,
 }
 import ./proofs/outcome { are_carried_out, are_refunded, promises_are_kept }
 import ./prospects
@@ -126,6 +126,9 @@ pub fn reroute(request: Request) -> Outcome fails Problem {
   // All that's still held is on a flight or journey that's still to be flown, and is honored there.
   claim if succeeds { can_all_be_delivered(request, result.accounts) }
 
+  // A substitute is one that the rule lists, and holds at most its percent of the full price.
+  claim if succeeds { are_all_worth_it(request.rules, result.accounts) }
+
   // Cents are marked as used for what was flown or a use that was reported, and only so. A journey
   // that stops short is refunded its dropped flights' share. `are_true`, below, says which do.
   claim if succeeds {
@@ -140,8 +143,9 @@ pub fn reroute(request: Request) -> Outcome fails Problem {
     every each in result.mapping { leaves_kept_alone(each, request) }
   }
 
-  // All that can still be delivered is kept, and only the rest is refunded. Where an extra can go
-  // is taken from the mapping, of which only `are_true` and the claim above are proved.
+  // All that can still be delivered is kept, whatever substitutes are given. The rest gets one if
+  // there's room, and only what's left is refunded. Where an extra can go is taken from the
+  // mapping, of which only `are_true` and the claim above are proved.
   claim if succeeds {
     compared = itineraries.compare(request.old_itinerary, request.new_itinerary, request.flown)
     found = prospects.find(compared, mapping.legs(compared))

@@ -3,7 +3,7 @@ part proofs/room
 
 import ./accounts { Portion, sends_to }
 import ./fates {
-  Fate, Obstacle, Part, Parts, Plan, Reason, StandIn, are_unused, are_used, go_to, whole,
+  Fate, Obstacle, Part, Parts, Plan, Reason, StandIn, are_plain, are_unused, are_used, go_to, whole,
 }
 import ./itineraries { Change, Flight }
 import ./names { Id }
@@ -31,6 +31,7 @@ pub fn Room.new(take most: Counts) -> Room { Room { most, booked: Counts() } }
 pub fn Room.parts(self, prospect: Prospect, seeker: Seeker) -> Parts {
   claim are_fair(result, prospect, self, seeker.extra, seeker.rule)
   claim if prospect.is_spent() { are_used(result) } else { are_unused(result) }
+  claim are_plain(result)
   claim every place: Id {
     if go_to(result, place) {
       takes(prospect, seeker.rule, place, booked(self, seeker.extra, place) + 1)
@@ -136,6 +137,7 @@ fn Room.spread_over_journeys(self, journeys: [read Change], seeker: Seeker) -> P
 // On one journey it's all or nothing, since a bag has to go the whole way.
 fn Room.carry_through(self, change: Change, seeker: Seeker) -> Fate {
   claim is_carried(result, change, self, seeker.extra, seeker.rule)
+    and result is not :substituted(_)
   claim if result is :transferred(_) {
     every flight in change.after {
       allows(seeker.rule, flight, booked(self, seeker.extra, change.journey) + 1)

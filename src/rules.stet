@@ -32,8 +32,17 @@ pub Rule is Json
 // The rule for each extra.
 pub type Rules = Map<Id, Rule>
 
+// Whether each substitute has a rule, with the same `per` as the extra that it stands in for.
+pub spec fn are_alike(rules: Rules) -> Bool {
+  every _, rule in rules {
+    every each in rule.substitutes { rules.get(each.extra)?.per == rule.per }
+  }
+}
+
 // Checks every rule, even one for an extra that this passenger didn't buy.
 pub fn check_substitutes(rules: Rules) {
+  claim if succeeds { are_alike(rules) }
+
   for extra, rule in rules {
     var seen = Set<Id>()
     for substitute in rule.substitutes {

@@ -1,11 +1,44 @@
 // What it means for an account to be settled as its plans say.
 part of accounts
 
-// Whether the plan puts some of the portion on this new flight or journey.
+// Whether the plan puts some of the portion, as itself, on this new flight or journey.
 pub spec fn sends_to(portion: Portion, plan: Plan, place: Id) -> Bool {
   any on, _ in portion.held {
     plan.get(on) is some(division) and go_to(division.parts, place)
   }
+}
+
+// The same for a substitute.
+pub spec fn gives(portion: Portion, plan: Plan, place: Id, substitute: Substitute) -> Bool {
+  any on, _ in portion.held {
+    plan.get(on) is some(division) and stand_in(division.parts, place, substitute)
+  }
+}
+
+pub spec fn sends_as(portion: Portion, plan: Plan, kind: Kind, place: Id) -> Bool {
+  (is_of(kind, portion.extra, none) and sends_to(portion, plan, place))
+    or any substitute: Substitute {
+      gives(portion, plan, place, substitute) and is_of(kind, portion.extra, substitute.extra)
+    }
+}
+
+// Whether the parts that meet on a new flight or journey all get the same thing.
+pub spec fn is_unmixed(portion: Portion, plan: Plan) -> Bool {
+  every place: Id {
+    every substitute: Substitute {
+      if gives(portion, plan, place, substitute) {
+        not sends_to(portion, plan, place) and every other: Substitute {
+          if gives(portion, plan, place, other) { other == substitute }
+        }
+      }
+    }
+  }
+}
+
+spec fn without(differences: Map<Id, Cents>, on: Id) -> Map<Id, Cents> {
+  var rest = copy differences
+  _ = rest.swap_remove(on)
+  rest
 }
 
 pub spec fn is_carried_out(before: Account, plans: [Plan], after: Account) -> Bool {
@@ -20,7 +53,59 @@ pub spec fn is_carried_out(before: Account, plans: [Plan], after: Account) -> Bo
 
 pub spec fn holds_as_planned(before: Portion, plan: Plan, after: Portion) -> Bool {
   after.extra == before.extra
-    and every place: Id { after.held.has(place) == sends_to(before, plan, place) }
+    and are_called_for(after.held, after.substitutes, before, plan)
+    and every on, _ in before.held {
+      plan.get(on) is some(division) and are_placed(division.parts, after.held, after.substitutes)
+    }
+    and if is_unmixed(before, plan) { are_priced(after.held, after.substitutes, after.differences) }
+}
+
+spec fn are_planned(holdings: Holdings, portion: Portion, plan: Plan) -> Bool {
+  are_called_for(holdings.held, holdings.substitutes, portion, plan)
+    and if is_unmixed(portion, plan) {
+      are_priced(holdings.held, holdings.substitutes, holdings.differences)
+    }
+}
+
+spec fn grows(holdings: Holdings, later: Holdings) -> Bool {
+  every on, _ in holdings.held { later.held.has(on) }
+    and every on, _ in holdings.substitutes { later.substitutes.has(on) }
+}
+
+// Whether the plan calls for all that's held.
+spec fn are_called_for(
+  held: Map<Id, Cents>,
+  substitutes: Map<Id, Substitute>,
+  portion: Portion,
+  plan: Plan,
+) -> Bool {
+  every place, _ in held { substitutes.has(place) or sends_to(portion, plan, place) }
+    and every place, substitute in substitutes {
+      held.has(place) and gives(portion, plan, place, substitute)
+    }
+}
+
+// Whether all that the parts call for is held.
+spec fn are_placed(parts: [Part], held: Map<Id, Cents>, substitutes: Map<Id, Substitute>) -> Bool {
+  every part in parts {
+    match part.fate {
+      :transferred(to) => held.has(to)
+      :substituted(given) => substitutes.has(given.to)
+      :used | :refunded(_) => true
+    }
+  }
+}
+
+// Whether each substitute holds at most its percent of the full price.
+spec fn are_priced(
+  held: Map<Id, Cents>,
+  substitutes: Map<Id, Substitute>,
+  differences: Map<Id, Cents>,
+) -> Bool {
+  opaque
+  every place, substitute in substitutes {
+    costs_at_most(held.get(place) else 0, differences.get(place) else 0, substitute.percent)
+  }
 }
 
 pub spec fn uses_as_planned(before: Portion, plan: Plan, after: Portion) -> Bool {
@@ -57,7 +142,17 @@ pub spec fn is_refunded_by(line: RefundLine, portion: Portion, plan: Plan) -> Bo
     and portion.held.get(line.was_on) is some(cents)
     and plan.get(line.was_on) is some(division)
     and (is_for_shortfall(line, cents, division.shortfall)
-      or is_one_of(line, cents - dropped_cents(cents, division.shortfall), division.parts))
+      or is_one_of(
+        line,
+        left_of(cents, division.shortfall),
+        left_of(difference_on(portion, line.was_on), division.shortfall),
+        division.parts,
+      ))
+}
+
+// What's left after any dropped flights' share.
+pub spec fn left_of(cents: Cents, shortfall: money.Shortfall?) -> Int {
+  cents - dropped_cents(cents, shortfall)
 }
 
 // Whether the line refunds the dropped flights' share of the `cents` that were held.
@@ -68,11 +163,25 @@ pub spec fn is_for_shortfall(line: RefundLine, cents: Cents, shortfall: money.Sh
     and line.cents == dropped_cents(cents, shortfall)
 }
 
-pub spec fn is_one_of(line: RefundLine, cents: Int, parts: [Part]) -> Bool {
+pub spec fn is_one_of(line: RefundLine, cents: Int, difference: Int, parts: [Part]) -> Bool {
+  whole = parts.sum(each => each.weight)
   any part in parts {
-    part.fate is :refunded(why)
-      and why.reason == line.reason
-      and why.flight == line.flight
-      and is_share(line.cents, cents, part.weight, parts.sum(each => each.weight))
+    match part.fate {
+      :used | :transferred(_) => false
+      :refunded(why) => why.reason == line.reason
+        and why.flight == line.flight
+        and is_share(line.cents, cents, part.weight, whole)
+      :substituted(StandIn { substitute, why, .. }) => line.reason == :substituted
+        and why.flight == line.flight
+        and line.substitute == substitute.extra
+        and is_difference(line.cents, cents, difference, part.weight, whole, substitute.percent)
+    }
+  }
+}
+
+proof fn costs_add(held: Int, difference: Int, more_held: Int, more_difference: Int, percent: Int) {
+  claim if costs_at_most(held, difference, percent)
+      and costs_at_most(more_held, more_difference, percent) {
+    costs_at_most(held + more_held, difference + more_difference, percent)
   }
 }

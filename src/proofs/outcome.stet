@@ -1,9 +1,10 @@
 // Lemmas that carry what's known of each stage of `reroute` over to its outcome.
 import ../accounts {
-  Account, Portion, Refund, RefundLine, are_refunded_by, holders, holders_among, holds_as_planned,
+  Account, Portion, Refund, RefundLine, are_refunded_by, Kind, difference_on, gives, holders,
+  holds_as_planned, is_held_as, is_unmixed, items_among, items_on, left_of, sends_as,
   is_carried_out, is_for_shortfall, is_one_of, is_refunded_by, repays_as_planned, uses_as_planned,
 }
-import ../fates { Part, Plan, go_to, uses_up }
+import ../fates { Part, Plan, go_to, stand_in, uses_up }
 import ../itineraries {
   Change, Flight, Journey, comes_from, continues, ends_rightly, has_unique_ids, is_booked_again,
   is_shortfall_of, is_to_fly, lead_to, start_from,
@@ -13,20 +14,23 @@ import ../money { Shortfall, dropped_cents }
 import ../names { Id }
 import ../passes { BoardingPass, are_issued, is_pass_for }
 import ../planning {
-  all_extend, are_single_visits, are_sound, extends, is_fair, is_final, is_honored, is_reported,
-  is_single_visit, line_up, match_reports, planned, planned_among,
+  all_extend, are_single_visits, are_sound, are_substituted, is_counted, is_substituted, extends,
+  is_fair, is_final, is_honored, is_reported, is_single_visit, line_up, match_reports, planned,
+  planned_among,
 }
 import ../promises {
-  are_all_owed, are_all_repaid, are_all_successors, is_repaid, is_stranded, is_true_shortfall,
-  minutes_dropped, shortfall_on, are_true, are_used_rightly, can_all_be_delivered, delivers,
-  gain_nothing, gains_nothing, is_kept_if_possible, is_over, is_owed, is_still_flown, is_successor,
-  is_true_pass, is_true_prospect, is_used_rightly, keep_all_they_can, leaves_kept_alone, left_on,
+  are_all_owed, are_all_repaid, are_all_worth_it, is_worth_it, is_substituted_if_possible,
+  are_all_successors, is_repaid, is_stranded, is_true_shortfall, minutes_dropped, shortfall_on,
+  are_true, are_used_rightly, can_all_be_delivered, delivers, gain_nothing, gains_nothing,
+  is_kept_if_possible, is_over, is_owed, is_still_flown, is_successor, is_true_pass,
+  is_true_prospect, is_used_rightly, keep_all_they_can, leaves_kept_alone, left_on,
   shows_only_bought, shows_only_honored,
 }
 import ../prospects { Prospect, Prospects, are_successors, fits, is_drawn_from, leads_to, takes }
 import ../rerouting { Outcome, Replacement, Request }
 import ../room { Room, are_fair, booked, most }
-import ../rules { Rule, Scope }
+import ../rules { Rule, Rules, Scope, Substitute, are_alike }
+import ../substitution { Spare, are_allowed, is_exhausted }
 
 pub proof fn promises_are_kept(
   request: Request,
@@ -43,7 +47,7 @@ pub proof fn promises_are_kept(
     fits(prospect, key.0, changes) and is_drawn_from(prospect, key.0, key.1, changes, legs)
   }
 
-  require are_sound(plans, opened, options, request.rules, request.used)
+  require are_sound(plans, opened, options, request.rules, request.used), are_alike(request.rules)
   require are_carried_out(opened, plans, outcome.accounts),
     are_refunded(opened, plans, outcome.refunds)
   require are_issued(outcome.boarding_passes, changes, outcome.accounts, request.rules)
@@ -51,6 +55,7 @@ pub proof fn promises_are_kept(
   claim every pass in outcome.boarding_passes { is_true_pass(pass, request, outcome.accounts) }
   claim every each in outcome.mapping { leaves_kept_alone(each, request) }
   claim are_true(options, request, outcome.mapping)
+  claim are_all_worth_it(request.rules, outcome.accounts)
   claim are_used_rightly(request, options, opened, outcome.accounts)
   claim are_all_repaid(request, options, opened, outcome.accounts)
   claim keep_all_they_can(request, options, opened, outcome.accounts)
@@ -58,17 +63,17 @@ pub proof fn promises_are_kept(
   claim are_all_owed(outcome.refunds, request, options, opened, outcome.accounts)
 
   settled = outcome.accounts
-  prove every extra: Id {
+  prove are_all_unmixed(opened, plans)
+  prove every kind: Kind {
     every place: Id {
-      holders(settled, extra, place) == planned(opened, plans, extra, place)
+      items_on(settled, kind, place) == planned(opened, plans, kind, place)
     }
   } by {
-    held_as_planned(opened, plans, settled, extra, place)
+    held_as_planned(opened, plans, settled, kind, place)
   }
 
   kept_are_left_alone(request, changes, legs, outcome.mapping)
   honored_is_deliverable(request, changes, options, settled)
-  passes_are_true(request, changes, settled, outcome.boarding_passes)
   prove every key, prospect in options {
     is_true_prospect(prospect, key.0, key.1, request, outcome.mapping)
   } by {
@@ -76,11 +81,13 @@ pub proof fn promises_are_kept(
   }
 
   prove every marks: List<List<Plan>> {
-    every room: Room {
+    every spare: Spare {
       if match_reports(marks, opened, request.used)
           and all_extend(plans, marks, opened, options, request.rules)
-          and is_final(room, plans, opened, options, request.rules, request.used) {
+          and is_final(spare.room, plans, opened, options, request.rules, request.used)
+          and are_substituted(spare, plans, opened, options, request.rules) {
         are_used_rightly(request, options, opened, settled)
+          and are_all_worth_it(request.rules, settled)
           and are_all_repaid(request, options, opened, settled)
           and keep_all_they_can(request, options, opened, settled)
           and gain_nothing(request, options, opened, settled)
@@ -89,9 +96,12 @@ pub proof fn promises_are_kept(
     }
   } by {
     uses_are_right(request, options, outcome.mapping, opened, marks, plans, settled)
-    plans_are_fair(request, options, opened, marks, plans, room, settled, outcome.refunds)
-    nothing_is_gained(request, options, outcome.mapping, opened, marks, plans, room, settled)
+    plans_are_fair(request, options, opened, marks, plans, spare, settled, outcome.refunds)
+    nothing_is_gained(request, options, outcome.mapping, opened, marks, plans, spare, settled)
+    substitutes_are_worth_it(request.rules, options, opened, plans, spare, settled)
   }
+
+  passes_are_true(request, changes, settled, outcome.boarding_passes)
 }
 
 spec fn are_listed(legs: [Leg], listed: [Replacement]) -> Bool {
@@ -113,19 +123,73 @@ pub spec fn are_carried_out(opened: [Account], plans: [List<Plan>], settled: [Ac
     and every a, account in opened { is_carried_out(account, plans[a], settled[a]) }
 }
 
+spec fn are_all_unmixed(opened: [Account], plans: [List<Plan>]) -> Bool {
+  line_up(opened, plans) and every a, account in opened {
+    every p, portion in account.portions { is_unmixed(portion, plans[a][p]) }
+  }
+}
+
+proof fn portion_is_as_planned(portion: Portion, plan: Plan, later: Portion) {
+  require holds_as_planned(portion, plan, later), is_unmixed(portion, plan)
+  claim every kind: Kind {
+    every place: Id {
+      is_held_as(later, kind, place) == sends_as(portion, plan, kind, place)
+    }
+  }
+}
+
+proof fn substitutes_are_worth_it(
+  rules: Rules,
+  options: Prospects,
+  opened: [Account],
+  plans: [List<Plan>],
+  spare: Spare,
+  settled: [Account],
+) {
+  require are_carried_out(opened, plans, settled),
+    are_substituted(spare, plans, opened, options, rules)
+  claim are_all_worth_it(rules, settled)
+
+  prove every a, account in opened {
+    every p in 0..account.portions.size { is_worth_it(rules, settled[a].portions[p]) }
+  } by {
+    listed_is_worth_it(rules, options, account.portions[p], plans[a][p], settled[a].portions[p])
+  }
+}
+
+proof fn listed_is_worth_it(
+  rules: Rules,
+  options: Prospects,
+  portion: Portion,
+  plan: Plan,
+  later: Portion,
+) {
+  require holds_as_planned(portion, plan, later), is_unmixed(portion, plan)
+  require substitution.are_listed(plan, portion, options, rules)
+  claim is_worth_it(rules, later)
+}
+
 proof fn held_as_planned(
   opened: [Account],
   plans: [List<Plan>],
   settled: [Account],
-  extra: Id,
+  kind: Kind,
   place: Id,
 ) {
-  require are_carried_out(opened, plans, settled)
-  claim holders(settled, extra, place) == planned(opened, plans, extra, place)
+  require are_carried_out(opened, plans, settled), are_all_unmixed(opened, plans)
+  claim items_on(settled, kind, place) == planned(opened, plans, kind, place)
 
   prove every a, account in opened {
-    holders_among(settled[a].portions, extra, place)
-      == planned_among(account.portions, plans[a], extra, place)
+    every p, portion in account.portions {
+      is_held_as(settled[a].portions[p], kind, place) == sends_as(portion, plans[a][p], kind, place)
+    }
+  } by {
+    portion_is_as_planned(portion, plans[a][p], settled[a].portions[p])
+  }
+
+  prove every a, account in opened {
+    items_among(settled[a].portions, kind, place)
+      == planned_among(account.portions, plans[a], kind, place)
   }
 }
 
@@ -139,7 +203,7 @@ proof fn honored_is_deliverable(
   require every key, prospect in options { fits(prospect, key.0, changes) }
   require every extra: Id {
     every place: Id {
-      is_honored(options, request.rules, extra, place, holders(settled, extra, place))
+      is_honored(options, request.rules, extra, place, items_on(settled, :given(extra), place))
     }
   }
 
@@ -148,7 +212,7 @@ proof fn honored_is_deliverable(
   prove every extra: Id {
     every place: Id {
       every key, prospect in options {
-        count = holders(settled, extra, place)
+        count = items_on(settled, :given(extra), place)
         if request.rules.get(extra) is some(rule)
             and key.0 == rule.per
             and takes(prospect, rule, place, count) {
@@ -160,7 +224,14 @@ proof fn honored_is_deliverable(
     }
   } by {
     if request.rules.get(extra) is some(found) {
-      taken_is_delivered(request, changes, prospect, found, place, holders(settled, extra, place))
+      taken_is_delivered(
+        request,
+        changes,
+        prospect,
+        found,
+        place,
+        items_on(settled, :given(extra), place),
+      )
     }
   }
 }
@@ -179,6 +250,45 @@ proof fn taken_is_delivered(
   }
 }
 
+// An item and its substitutes have one `per`, so it isn't on both a journey and a flight.
+proof fn held_on_one(
+  request: Request,
+  settled: [Account],
+  account: Account,
+  portion: Portion,
+  journey: Journey,
+  flight: Flight,
+) {
+  require has_unique_ids(request.new_itinerary), can_all_be_delivered(request, settled)
+  require request.new_itinerary.has(journey), journey.flights.has(flight)
+  require settled.has(account), account.portions.has(portion)
+  require are_alike(request.rules), is_worth_it(request.rules, portion)
+  claim not (portion.held.has(journey.id) and portion.held.has(flight.id))
+
+  prove every place: Id {
+    extra = portion.substitutes.get(place)?.extra else portion.extra
+    if portion.held.has(place) {
+      items_on(settled, :given(extra), place) > 0
+        and request.rules.get(extra)?.per == request.rules.get(portion.extra)?.per
+    }
+  } by {
+    item_counts(
+      settled,
+      account,
+      portion,
+      :given(portion.substitutes.get(place)?.extra else portion.extra),
+      place,
+    )
+  }
+}
+
+proof fn item_counts(accounts: [Account], account: Account, portion: Portion, kind: Kind, on: Id) {
+  require accounts.has(account), account.portions.has(portion)
+  claim if is_held_as(portion, kind, on) { items_on(accounts, kind, on) > 0 }
+
+  prove if is_held_as(portion, kind, on) { items_among(account.portions, kind, on) > 0 }
+}
+
 proof fn pass_is_honored(
   request: Request,
   settled: [Account],
@@ -191,11 +301,29 @@ proof fn pass_is_honored(
     journey.flights.has(flight),
     not request.flown.has(flight.id)
   require is_pass_for(pass, journey.id, flight, settled, request.rules)
+  require are_alike(request.rules), are_all_worth_it(request.rules, settled)
   claim shows_only_honored(pass, flight, request)
   claim shows_only_bought(pass, settled)
 
   prove every extra: Id {
-    holders(settled, extra, journey.id) == 0 or holders(settled, extra, flight.id) == 0
+    items_on(settled, :given(extra), journey.id) == 0
+      or items_on(settled, :given(extra), flight.id) == 0
+  }
+
+  prove every account in settled {
+    every portion in account.portions {
+      not (portion.held.has(journey.id) and portion.held.has(flight.id))
+    }
+  } by {
+    held_on_one(request, settled, account, portion, journey, flight)
+  }
+
+  prove every extra: Id {
+    every account in settled {
+      items_among(account.portions, :bought(extra), journey.id)
+          + items_among(account.portions, :bought(extra), flight.id)
+        <= account.portions.count(portion => portion.extra == extra)
+    }
   }
 }
 
@@ -208,6 +336,7 @@ proof fn passes_are_true(
   require has_unique_ids(request.new_itinerary), can_all_be_delivered(request, settled)
   require lead_to(changes, request.new_itinerary, request.flown)
   require are_issued(issued, changes, settled, request.rules)
+  require are_alike(request.rules), are_all_worth_it(request.rules, settled)
   claim every pass in issued { is_true_pass(pass, request, settled) }
 
   prove every pass in issued {
@@ -442,7 +571,7 @@ proof fn use_is_right(
 // Whether the room, as it concerns one thing that was held, agrees with the settled accounts.
 spec fn agrees(room: Room, settled: [Account], prospect: Prospect, extra: Id, had: Int) -> Bool {
   every place: Id {
-    booked(room, extra, place) == holders(settled, extra, place)
+    booked(room, extra, place) == items_on(settled, :itself(extra), place)
       and if leads_to(prospect, place) { most(room, extra, place) >= had }
   }
 }
@@ -453,22 +582,28 @@ proof fn plans_are_fair(
   opened: [Account],
   marks: [List<Plan>],
   plans: [List<Plan>],
-  room: Room,
+  spare: Spare,
   settled: [Account],
   refunds: [Refund],
 ) {
   require are_carried_out(opened, plans, settled), are_refunded(opened, plans, refunds)
   require match_reports(marks, opened, request.used),
     all_extend(plans, marks, opened, options, request.rules)
-  require is_final(room, plans, opened, options, request.rules, request.used)
+  require is_final(spare.room, plans, opened, options, request.rules, request.used)
+  require are_substituted(spare, plans, opened, options, request.rules)
   claim keep_all_they_can(request, options, opened, settled)
   claim are_all_owed(refunds, request, options, opened, settled)
 
-  prove every extra: Id {
-    every place: Id { booked(room, extra, place) == holders(settled, extra, place) }
+  room = spare.room
+  prove every kind: Kind {
+    every place: Id {
+      items_on(settled, kind, place) == planned(opened, plans, kind, place)
+    }
   } by {
-    held_as_planned(opened, plans, settled, extra, place)
+    held_as_planned(opened, plans, settled, kind, place)
   }
+
+  prove is_as_settled(spare, settled)
 
   prove every a, account in opened {
     every p, portion in account.portions {
@@ -478,13 +613,21 @@ proof fn plans_are_fair(
         request.rules.get(portion.extra) is some(rule)
           and options.get((rule.per, on)) is some(prospect)
           and (marks[a][p].has(on)
-            or is_kept_if_possible(settled[a].portions[p], prospect, rule, had, settled))
+            or (is_kept_if_possible(settled[a].portions[p], prospect, rule, had, settled)
+              and is_substituted_if_possible(
+                settled[a].portions[p],
+                prospect,
+                request.rules,
+                had,
+                settled,
+              )))
           and every line in refunds[a].lines {
             if line.was_on == on and is_refunded_by(line, portion, plans[a][p]) {
               is_for_shortfall(line, cents, shortfall)
                 or is_owed(
                   line,
-                  cents - dropped_cents(cents, shortfall),
+                  left_of(cents, shortfall),
+                  left_of(difference_on(portion, on), shortfall),
                   prospect,
                   rule,
                   had,
@@ -496,16 +639,66 @@ proof fn plans_are_fair(
     }
   } by {
     holder_counts(opened, a, p, on)
+    portion_is_as_planned(portion, plans[a][p], settled[a].portions[p])
     if request.rules.get(portion.extra) is some(found)
         and options.get((found.per, on)) is some(option)
         and plans[a][p].get(on) is some(division) {
       if not uses_up(plans[a][p], on) {
         left = left_on(opened, request.used, portion.extra, on)
         fair_is_kept(division.parts, option, room, found, left, settled[a].portions[p], settled)
-        rest = cents - dropped_cents(cents, division.shortfall)
-        fair_is_owed(division.parts, option, room, portion.extra, found, left, rest, settled)
+        tried_is_substituted(
+          portion,
+          plans[a][p],
+          option,
+          spare,
+          request.rules,
+          left,
+          settled[a].portions[p],
+          settled,
+        )
+        rest = left_of(cents, division.shortfall)
+        difference = left_of(difference_on(portion, on), division.shortfall)
+        fair_is_owed(
+          division.parts, option, room, portion.extra, found, left, rest, difference, settled,
+        )
       }
     }
+  }
+}
+
+spec fn is_as_settled(spare: Spare, settled: [Account]) -> Bool {
+  every extra: Id {
+    every place: Id {
+      booked(spare.room, extra, place) == items_on(settled, :itself(extra), place)
+        and substitution.given(spare, extra, place) == items_on(settled, :given(extra), place)
+        and substitution.items(spare, extra, place) == items_on(settled, :bought(extra), place)
+    }
+  }
+}
+
+proof fn tried_is_substituted(
+  portion: Portion,
+  plan: Plan,
+  prospect: Prospect,
+  spare: Spare,
+  rules: Rules,
+  had: Int,
+  later: Portion,
+  settled: [Account],
+) {
+  require is_as_settled(spare, settled), agrees(spare.room, settled, prospect, portion.extra, had)
+  require holds_as_planned(portion, plan, later)
+  require is_exhausted(
+    prospect,
+    spare,
+    portion.extra,
+    rules,
+    place => sends_as(portion, plan, :bought(portion.extra), place),
+  )
+  claim is_substituted_if_possible(later, prospect, rules, had, settled)
+
+  prove every place: Id {
+    if sends_as(portion, plan, :bought(portion.extra), place) { later.held.has(place) }
   }
 }
 
@@ -528,7 +721,7 @@ proof fn fair_is_kept(
   require are_fair(parts, prospect, room, later.extra, rule),
     agrees(room, settled, prospect, later.extra, had)
   require every place: Id {
-    if go_to(parts, place) { later.held.has(place) }
+    if go_to(parts, place) { is_held_as(later, :itself(later.extra), place) }
   }
 
   claim is_kept_if_possible(later, prospect, rule, had, settled)
@@ -542,15 +735,46 @@ proof fn fair_is_owed(
   rule: Rule,
   had: Int,
   cents: Int,
+  difference: Int,
   settled: [Account],
 ) {
   require are_fair(parts, prospect, room, extra, rule),
     agrees(room, settled, prospect, extra, had),
-    not prospect.is_spent()
+    not prospect.is_spent(),
+    are_allowed(parts, prospect, rule)
   claim every line: RefundLine {
-    if line.extra == extra and is_one_of(line, cents, parts) {
-      is_owed(line, cents, prospect, rule, had, settled)
+    if line.extra == extra and is_one_of(line, cents, difference, parts) {
+      is_owed(line, cents, difference, prospect, rule, had, settled)
     }
+  } by {
+    line_is_owed(line, parts, prospect, room, rule, had, cents, difference, settled)
+  }
+}
+
+proof fn line_is_owed(
+  line: RefundLine,
+  parts: [Part],
+  prospect: Prospect,
+  room: Room,
+  rule: Rule,
+  had: Int,
+  cents: Int,
+  difference: Int,
+  settled: [Account],
+) {
+  require are_fair(parts, prospect, room, line.extra, rule),
+    agrees(room, settled, prospect, line.extra, had)
+  require not prospect.is_spent(),
+    are_allowed(parts, prospect, rule),
+    is_one_of(line, cents, difference, parts)
+  claim is_owed(line, cents, difference, prospect, rule, had, settled)
+
+  whole = parts.sum(each => each.weight)
+  match prospect {
+    :delivered => {}
+    :each_of(flights) => if flights.size > 0 { prove whole == flights.sum(each => each.minutes) }
+    :one_of(_, _) => { prove whole == 1 }
+    :all_of(journeys, _) => if journeys.size > 0 { prove whole == journeys.size }
   }
 }
 
@@ -561,12 +785,13 @@ proof fn nothing_is_gained(
   opened: [Account],
   marks: [List<Plan>],
   plans: [List<Plan>],
-  room: Room,
+  spare: Spare,
   settled: [Account],
 ) {
   require are_true(options, request, listed), are_carried_out(opened, plans, settled)
   require all_extend(plans, marks, opened, options, request.rules)
-  require is_final(room, plans, opened, options, request.rules, request.used)
+  require is_final(spare.room, plans, opened, options, request.rules, request.used)
+  require are_substituted(spare, plans, opened, options, request.rules)
   require are_single_visits(opened, request.rules)
   claim gain_nothing(request, options, opened, settled)
 
@@ -582,7 +807,7 @@ proof fn nothing_is_gained(
       portion,
       marks[a][p],
       plans[a][p],
-      room,
+      spare.room,
       settled[a].portions[p],
     )
   }
@@ -601,12 +826,14 @@ proof fn portion_gains_nothing(
   require are_true(options, request, listed), holds_as_planned(portion, plan, later)
   require extends(plan, marked, portion, options, request.rules),
     is_fair(plan, portion, room, options, request.rules)
-  require is_single_visit(portion, request.rules)
+  require is_single_visit(portion, request.rules),
+    substitution.are_listed(plan, portion, options, request.rules)
   claim gains_nothing(portion, later, request.rules, options)
 
   prove every on, _ in portion.held {
     every place: Id {
-      if go_to(plan[on].parts, place) {
+      if go_to(plan[on].parts, place)
+          or any each: Substitute { stand_in(plan[on].parts, place, each) } {
         prospect = options[(request.rules[portion.extra].per, on)]
         leads_to(prospect, place)
           and if request.rules[portion.extra].per == :airport { plan[on].parts.size == 1 }

@@ -1,7 +1,7 @@
 // The terms in which planning.stet's claims are stated, and the lemmas that they need.
 part of planning
 
-// `marks` stands for the holdings that the reports of use were matched with, and `room` for the
+// `marks` stands for the holdings that the reports of use were matched with, and `spare` for the
 // room once all is booked.
 pub spec fn are_sound(
   plans: [List<Plan>],
@@ -14,13 +14,16 @@ pub spec fn are_sound(
     and are_single_visits(accounts, rules)
     and every extra: Id {
       every place: Id {
-        is_honored(prospects, rules, extra, place, planned(accounts, plans, extra, place))
+        is_honored(prospects, rules, extra, place, planned(accounts, plans, :given(extra), place))
       }
     }
     and any marks: List<List<Plan>> {
       match_reports(marks, accounts, used) and all_extend(plans, marks, accounts, prospects, rules)
     }
-    and any room: Room { is_final(room, plans, accounts, prospects, rules, used) }
+    and any spare: Spare {
+      is_final(spare.room, plans, accounts, prospects, rules, used)
+        and are_substituted(spare, plans, accounts, prospects, rules)
+    }
 }
 
 pub spec fn are_single_visits(accounts: [Account], rules: Rules) -> Bool {
@@ -39,25 +42,25 @@ pub spec fn line_up(accounts: [Account], plans: [List<Plan>]) -> Bool {
     and every a, account in accounts { plans[a].size == account.portions.size }
 }
 
-// How many portions of an extra the plans put on a new flight or journey.
-pub spec fn planned(accounts: [Account], plans: [List<Plan>], extra: Id, place: Id) -> Int {
-  range_list(0, accounts.size).sum(a => planned_at(accounts, plans, a, extra, place))
+// How many portions of a kind the plans put on a new flight or journey.
+pub spec fn planned(accounts: [Account], plans: [List<Plan>], kind: Kind, place: Id) -> Int {
+  range_list(0, accounts.size).sum(a => planned_at(accounts, plans, a, kind, place))
 }
 
-spec fn planned_at(accounts: [Account], plans: [List<Plan>], a: Int, extra: Id, place: Id) -> Int {
+spec fn planned_at(accounts: [Account], plans: [List<Plan>], a: Int, kind: Kind, place: Id) -> Int {
   account = accounts.get(a) else return 0
   row = plans.get(a) else return 0
-  planned_among(account.portions, row, extra, place)
+  planned_among(account.portions, row, kind, place)
 }
 
-pub spec fn planned_among(portions: [Portion], plans: [Plan], extra: Id, place: Id) -> Int {
-  range_list(0, portions.size).count(p => is_sent(portions, plans, p, extra, place))
+pub spec fn planned_among(portions: [Portion], plans: [Plan], kind: Kind, place: Id) -> Int {
+  range_list(0, portions.size).count(p => is_sent(portions, plans, p, kind, place))
 }
 
-spec fn is_sent(portions: [Portion], plans: [Plan], p: Int, extra: Id, place: Id) -> Bool {
+spec fn is_sent(portions: [Portion], plans: [Plan], p: Int, kind: Kind, place: Id) -> Bool {
   portion = portions.get(p) else return false
   plan = plans.get(p) else return false
-  portion.extra == extra and sends_to(portion, plan, place)
+  sends_as(portion, plan, kind, place)
 }
 
 // Whether `count` of an extra can be delivered on a new flight or journey.
@@ -174,7 +177,7 @@ spec fn has_position(order: [Position], a: Int, p: Int) -> Bool {
   any each in order { each.0 == a and each.1 == p }
 }
 
-spec fn is_known(portion: Portion, prospects: Prospects, rules: Rules) -> Bool {
+pub spec fn is_known(portion: Portion, prospects: Prospects, rules: Rules) -> Bool {
   every on, _ in portion.held {
     rules.get(portion.extra) is some(rule) and prospects.has((rule.per, on))
   }
@@ -182,7 +185,7 @@ spec fn is_known(portion: Portion, prospects: Prospects, rules: Rules) -> Bool {
 
 proof fn uses_take_no_room(accounts: [Account], plans: [List<Plan>], extra: Id, place: Id) {
   require are_only_uses(plans)
-  claim planned(accounts, plans, extra, place) == 0
+  claim planned(accounts, plans, :itself(extra), place) == 0
 }
 
 proof fn one_plan_changes(
@@ -198,27 +201,25 @@ proof fn one_plan_changes(
     0 <= p < accounts[a].portions.size
   require every b, row in before { b == a or identical(after[b], row) }
   require every q, plan in before[a] { q == p or identical(after[a][q], plan) }
-  require has_only_uses(before[a][p])
-  claim every extra: Id {
+  claim every kind: Kind {
     every place: Id {
-      planned(accounts, after, extra, place)
-        == planned(accounts, before, extra, place) + Int(
-          extra == accounts[a].portions[p].extra
-            and sends_to(accounts[a].portions[p], after[a][p], place)
-        )
+      planned(accounts, after, kind, place)
+          - Int(sends_as(accounts[a].portions[p], after[a][p], kind, place))
+        == planned(accounts, before, kind, place)
+          - Int(sends_as(accounts[a].portions[p], before[a][p], kind, place))
     }
   } by {
     count_differs_at(
       range_list(0, accounts[a].portions.size),
       p,
-      q => is_sent(accounts[a].portions, after[a], q, extra, place),
-      q => is_sent(accounts[a].portions, before[a], q, extra, place),
+      q => is_sent(accounts[a].portions, after[a], q, kind, place),
+      q => is_sent(accounts[a].portions, before[a], q, kind, place),
     )
     sum_differs_at(
       range_list(0, accounts.size),
       a,
-      b => planned_at(accounts, after, b, extra, place),
-      b => planned_at(accounts, before, b, extra, place),
+      b => planned_at(accounts, after, b, kind, place),
+      b => planned_at(accounts, before, b, kind, place),
     )
   }
 }
@@ -274,7 +275,7 @@ pub spec fn is_final(
   line_up(accounts, plans)
     and every extra: Id {
       every place: Id {
-        booked(room, extra, place) == planned(accounts, plans, extra, place)
+        booked(room, extra, place) == planned(accounts, plans, :itself(extra), place)
       }
     }
     and every extra: Id {
@@ -305,4 +306,129 @@ proof fn stays_fair(
 ) {
   require fills(room, later), is_fair(plan, portion, room, prospects, rules)
   claim is_fair(plan, portion, later, prospects, rules)
+}
+
+spec fn are_all_plain(plans: [List<Plan>]) -> Bool {
+  every row in plans {
+    every plan in row { is_plain(plan) }
+  }
+}
+
+// Whether `spare` counts just what the plans put in it.
+pub spec fn is_counted(spare: Spare, plans: [List<Plan>], accounts: [Account]) -> Bool {
+  every extra: Id {
+    every place: Id {
+      booked(spare.room, extra, place) == planned(accounts, plans, :itself(extra), place)
+        and given(spare, extra, place) == planned(accounts, plans, :given(extra), place)
+        and items(spare, extra, place) == planned(accounts, plans, :bought(extra), place)
+    }
+  }
+}
+
+pub spec fn is_substituted(
+  plan: Plan,
+  portion: Portion,
+  spare: Spare,
+  prospects: Prospects,
+  rules: Rules,
+) -> Bool {
+  is_unmixed(portion, plan)
+    and are_listed(plan, portion, prospects, rules)
+    and has_tried(plan, portion, spare, prospects, rules)
+}
+
+pub spec fn are_substituted(
+  spare: Spare,
+  plans: [List<Plan>],
+  accounts: [Account],
+  prospects: Prospects,
+  rules: Rules,
+) -> Bool {
+  line_up(accounts, plans) and is_counted(spare, plans, accounts) and every a, account in accounts {
+    every p, portion in account.portions {
+      is_substituted(plans[a][p], portion, spare, prospects, rules)
+    }
+  }
+}
+
+spec fn all_refine(plans: [List<Plan>], later: [List<Plan>], accounts: [Account]) -> Bool {
+  line_up(accounts, plans) and line_up(accounts, later) and every a, account in accounts {
+    every p in 0..account.portions.size { refines(plans[a][p], later[a][p]) }
+  }
+}
+
+// Whether the plans are finished, but for their substitutes.
+spec fn are_ready(
+  plans: [List<Plan>],
+  accounts: [Account],
+  room: Room,
+  prospects: Prospects,
+  rules: Rules,
+) -> Bool {
+  line_up(accounts, plans) and every a, account in accounts {
+    every p, portion in account.portions { is_ready(plans[a][p], portion, room, prospects, rules) }
+  }
+}
+
+pub spec fn is_ready(
+  plan: Plan,
+  portion: Portion,
+  room: Room,
+  prospects: Prospects,
+  rules: Rules,
+) -> Bool {
+  is_plain(plan)
+    and is_known(portion, prospects, rules)
+    and is_fair(plan, portion, room, prospects, rules)
+    and every on, _ in portion.held { plan.has(on) }
+}
+
+proof fn plain_counts_agree(accounts: [Account], plans: [List<Plan>], extra: Id, place: Id) {
+  require are_all_plain(plans), line_up(accounts, plans)
+  claim planned(accounts, plans, :given(extra), place)
+    == planned(accounts, plans, :itself(extra), place)
+  claim planned(accounts, plans, :bought(extra), place)
+    == planned(accounts, plans, :itself(extra), place)
+
+  prove every a, account in accounts {
+    planned_among(account.portions, plans[a], :given(extra), place)
+        == planned_among(account.portions, plans[a], :itself(extra), place)
+      and planned_among(account.portions, plans[a], :bought(extra), place)
+        == planned_among(account.portions, plans[a], :itself(extra), place)
+  }
+}
+
+proof fn refining_is_sound(
+  plan: Plan,
+  later: Plan,
+  marked: Plan,
+  portion: Portion,
+  room: Room,
+  prospects: Prospects,
+  rules: Rules,
+) {
+  require refines(plan, later),
+    is_fair(plan, portion, room, prospects, rules),
+    extends(plan, marked, portion, prospects, rules)
+  claim is_fair(later, portion, room, prospects, rules)
+    and extends(later, marked, portion, prospects, rules)
+
+  refining_keeps(plan, later, portion)
+  prove every on, division in later {
+    if rules.get(portion.extra) is some(rule)
+        and prospects.get((rule.per, on)) is some(prospect)
+        and not are_used(plan[on].parts) {
+      are_fair(division.parts, prospect, room, portion.extra, rule)
+    }
+  } by {
+    found = rules[portion.extra]
+    refining_is_fair(
+      plan[on].parts,
+      division.parts,
+      prospects[(found.per, on)],
+      room,
+      portion.extra,
+      found,
+    )
+  }
 }

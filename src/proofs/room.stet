@@ -100,6 +100,7 @@ spec fn blocks(
   rule: Rule,
 ) -> Bool {
   why.flight == flight.id
+    and why.reason != :substituted
     and is_so(why.reason, rule, flight, booked(room, extra, place), most(room, extra, place))
 }
 
