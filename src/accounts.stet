@@ -340,7 +340,7 @@ fn Portion.settle(self, plan: Plan) -> (Portion, List<RefundLine>) {
   claim are_lines_of(self, result.0, result.1)
 
   var used_cents = @used_cents, holdings = Holdings {}, lines = List<RefundLine>()
-  spec var waiting = @differences
+  spec var waiting = @differences  // Those of the holdings that aren't settled yet.
   totals = @held.values()
   for position in 0..totals.size {
     invariant every line in lines { is_refunded_by(line, self, plan) and is_within(line, self) }

@@ -110,9 +110,8 @@ fn Answer.refund(
 ) {
   @tickets[wish.ticket].refunded += cents
   @refund_cents += cents
-  @lines.push(
-    "{@tickets[wish.ticket].purchase} {wish.extra} {wish.on} {cents} {reason.name} {flight} {substitute}"
-  )
+  purchase = @tickets[wish.ticket].purchase
+  @lines.push("{purchase} {wish.extra} {wish.on} {cents} {reason.name} {flight} {substitute}")
 }
 
 fn why_full(limit: Int, most: Int) -> Reason {

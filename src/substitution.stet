@@ -106,6 +106,7 @@ fn as_bought(places: Set<Id>) -> Choices {
   choices
 }
 
+// Does that for the parts of one thing that's held, and adds what they get to `choices`.
 fn Spare.choose(
   self,
   edit parts: Parts,

@@ -1,6 +1,6 @@
 // Lemmas that carry what's known of each stage of `reroute` over to its outcome.
 import ../accounts {
-  Account, Portion, Refund, RefundLine, are_refunded_by, Kind, difference_on, gives, holders,
+  Account, Portion, Refund, RefundLine, are_refunded_by, Kind, difference_on, holders,
   holds_as_planned, is_held_as, is_unmixed, items_among, items_on, left_of, sends_as,
   is_carried_out, is_for_shortfall, is_one_of, is_refunded_by, repays_as_planned, uses_as_planned,
 }
@@ -10,13 +10,12 @@ import ../itineraries {
   is_shortfall_of, is_to_fly, lead_to, start_from,
 }
 import ../mapping { Leg, is_kept, is_sound }
-import ../money { Shortfall, dropped_cents }
+import ../money { Shortfall }
 import ../names { Id }
 import ../passes { BoardingPass, are_issued, is_pass_for }
 import ../planning {
-  all_extend, are_single_visits, are_sound, are_substituted, is_counted, is_substituted, extends,
-  is_fair, is_final, is_honored, is_reported, is_single_visit, line_up, match_reports, planned,
-  planned_among,
+  all_extend, are_single_visits, are_sound, are_substituted, extends, is_fair, is_final, is_honored,
+  is_reported, is_single_visit, line_up, match_reports, planned, planned_among,
 }
 import ../promises {
   are_all_owed, are_all_repaid, are_all_worth_it, is_worth_it, is_substituted_if_possible,
@@ -63,7 +62,6 @@ pub proof fn promises_are_kept(
   claim are_all_owed(outcome.refunds, request, options, opened, outcome.accounts)
 
   settled = outcome.accounts
-  prove are_all_unmixed(opened, plans)
   prove every kind: Kind {
     every place: Id {
       items_on(settled, kind, place) == planned(opened, plans, kind, place)
@@ -771,9 +769,8 @@ proof fn line_is_owed(
 
   whole = parts.sum(each => each.weight)
   match prospect {
-    :delivered => {}
+    :delivered | :one_of(_, _) => {}
     :each_of(flights) => if flights.size > 0 { prove whole == flights.sum(each => each.minutes) }
-    :one_of(_, _) => { prove whole == 1 }
     :all_of(journeys, _) => if journeys.size > 0 { prove whole == journeys.size }
   }
 }

@@ -177,7 +177,7 @@ spec fn has_position(order: [Position], a: Int, p: Int) -> Bool {
   any each in order { each.0 == a and each.1 == p }
 }
 
-pub spec fn is_known(portion: Portion, prospects: Prospects, rules: Rules) -> Bool {
+spec fn is_known(portion: Portion, prospects: Prospects, rules: Rules) -> Bool {
   every on, _ in portion.held {
     rules.get(portion.extra) is some(rule) and prospects.has((rule.per, on))
   }
@@ -413,7 +413,6 @@ proof fn refining_is_sound(
   claim is_fair(later, portion, room, prospects, rules)
     and extends(later, marked, portion, prospects, rules)
 
-  refining_keeps(plan, later, portion)
   prove every on, division in later {
     if rules.get(portion.extra) is some(rule)
         and prospects.get((rule.per, on)) is some(prospect)

@@ -364,12 +364,6 @@ proof fn choices_are_unmixed(choices: Choices, portion: Portion, plan: Plan) {
   claim is_unmixed(portion, plan)
   claim every place: Id {
     if choices.has(place) { sends_as(portion, plan, :bought(portion.extra), place) }
-  } by {
-    if choices[place] is some(each) {
-      prove is_chosen(choices, place, each)
-    } else {
-      prove is_own(choices, place)
-    }
   }
 }
 
@@ -392,7 +386,5 @@ proof fn choices_are_booked(
       gives(portion, plan, place, each)
         and is_honored(prospects, rules, each.extra, place, given(spare, each.extra, place) + 1)
     }
-  } by {
-    if choices.get(place) is some(some(chosen)) { prove is_chosen(choices, place, chosen) }
   }
 }
