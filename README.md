@@ -1,6 +1,6 @@
 # Travel extras after rerouting
 
-A Stet library that carries one passenger's prepaid bags, meals and lounge visits onto a changed itinerary. It maps the old flights to the new ones, transfers what each carrier can honor, and returns the extras for each boarding pass and an itemized refund. It never charges.
+A Stet library that carries one passenger's prepaid bags, meals and lounge visits onto a changed itinerary. It maps the old flights to the new ones, transfers what each carrier can honor, gives a substitute where it can't, and returns the extras for each boarding pass and an itemized refund. It never charges.
 
 ## The command
 
@@ -55,13 +55,30 @@ A request has these fields, as in [examples/canceled.json](examples/canceled.jso
 | Field | What it holds |
 |-|-|
 | `old_itinerary`, `new_itinerary` | Journeys, such as out and back, each with an `id` and its `flights` in order. A canceled journey has no flights. If one now goes on after an overnight stop, list the new journeys straight after it, with new ids. A flight has an `id`, its operating `carrier`, `from`, `to` and `minutes`, and `after_ground_transfer` if the one before it lands elsewhere. |
-| `rules` | For each extra, whether it's `per` `flight`, `airport` or `journey`, and the `offers` of the carriers that honor it. An offer may be only for some departure `airports` or some `flights`, and may have a `limit` per passenger. |
+| `rules` | For each extra, whether it's `per` `flight`, `airport` or `journey`, and the `offers` of the carriers that honor it. An offer may be only for some departure `airports` or some `flights`, and may have a `limit` per passenger. A rule may also list `substitutes`, as below. |
 | `purchases` | Each has an `id`, `paid_cents` and `items`. An item is one `extra`, with its `list_cents`, `on` an old flight or journey. An airport's extra names the flight that leaves from there. |
 | `accounts` | The last outcome's accounts, if there was one. |
 | `flown` | The ids of the old flights already taken. Their extras count as used. |
-| `used` | The `purchase`, `extra` and `on` of anything else delivered in full since the last rerouting, such as a lounge visit before the cancellation. |
+| `used` | The `purchase`, `extra` and `on` of anything else delivered in full since the last rerouting, such as a lounge visit before the cancellation. Name the extra that was bought, even if a substitute was delivered. |
 
 An outcome has the `mapping` of old flights to new, the `boarding_passes`, the total `refund_cents`, the `refunds` with a line and a reason for each part, and the `accounts`. NOTES.md has the rules for what goes where.
+
+## Substitutes
+
+A rule may list other extras to give where its own has no room, best first. Each needs a rule of its own with the same `per`, and its `percent` is how much of the price it's worth:
+
+    "legroom": {"per": "flight", "offers": [{"carrier": "AA"}],
+                "substitutes": [{"extra": "preferred", "percent": 60}, {"extra": "seat", "percent": 25}]}
+
+If BA offers `preferred`, and flies a quarter of a trip on which legroom cost 120.00, the command prints
+
+    Boarding passes
+      AA2 JFK-LHR: 1 x legroom
+      BA4 LHR-FCO: 1 x preferred instead of legroom
+    Refund: 12.00
+      12.00 for legroom on BA4 (p): preferred is given instead
+
+In the outcome, the pass's entry has `instead_of`, and the refund's line has the reason `substituted` and the `substitute`. The item's account records its `substitutes`, and the `differences` that were refunded, so that a later rerouting doesn't refund them again. JSON leaves these fields out when they're empty, and accounts without them still work.
 
 ## Limits
 
@@ -69,7 +86,7 @@ An outcome has the `mapping` of old flights to new, the `boarding_passes`, the t
 - A journey that ends neither at its destination nor where one of its old flights lands is taken to have reached a nearby airport, unless new journeys continue it. If JFK-FCO becomes JFK-CIA, or even JFK-BOS, its extras are carried and nothing is refunded for the difference.
 - Only the destination itself continues a journey. If JFK-FCO becomes JFK-BOS, and BOS-CIA in a new journey, the extras stay on the first flight and nothing is refunded. So keep a trip that goes on to a nearby airport in one journey.
 - The refund for a journey that stops short goes by the flights that the old itinerary lists. Keep a journey's flown flights in it, or the share is taken of the others alone, and canceling them all refunds the whole extra.
-- Visits aren't rearranged when a journey leaves one airport twice. A visit is refunded if the departure that replaces its own has no room, even when the other one has.
+- Visits aren't rearranged when a journey leaves one airport twice. A visit is substituted or refunded if the departure that replaces its own has no room, even when the other one has.
 
 ## What's proved, and what's tested
 
@@ -80,34 +97,38 @@ The money:
 - Each cent of an item is used, still held or refunded, and only one of those. What's used or refunded stays so.
 - Each purchase is settled once. Its refund is the sum of its lines, and the total is the sum of those refunds. An item's lines name its extra and where it was held, and come to exactly what that item is newly refunded.
 - No refund is negative, and a purchase's refunds, with those already in its account, never come to more than was paid.
+- A substitute is one that its extra's rule lists, and holds at most that percent of its full price, which is what it holds plus the differences recorded on it. An item's differences never come to more than it was refunded, so its full prices never come to more than its discounted price.
 
 What's used:
 - An item's newly used cents are at least what it held on flown flights or finished journeys, and the unrefunded rest where a journey stops short with nothing left to fly. They're more only for what it held where a use was reported. Each report is recorded against an item that matches it.
 
 What's kept and refunded:
-- An extra that wasn't flown, and matches no report of a use, is kept wherever it can go and there's room: on each replacing flight, before one of the departures that are open to a visit, or on its whole journey, each journey that continues it and each journey that one of its flights moved to. It goes nowhere else, and a per-airport item is never left on more than one flight.
-- A flight has no room only if its carrier honors no more, or it already delivers as many as the passenger had left on the old flight.
+- An extra that wasn't flown, and matches no report of a use, is kept as it was bought wherever it can go and there's room: on each replacing flight, before one of the departures that are open to a visit, or on its whole journey, each journey that continues it and each journey that one of its flights moved to. It goes nowhere else, and a per-airport item is never left on more than one flight.
+- A flight has no room only if its carrier honors no more, or it already delivers as many as the passenger had left on the old flight. Substitutes aren't counted there, so they never take room from an extra that was bought.
+- Where it isn't kept, it has a substitute if any of them has room. One has no room only if the carrier honors no more of it, or the flight already delivers as many of the items, in any form, as the passenger had left.
 - When a journey stops short, a per-journey extra that matches no report of a use is refunded at least the dropped flights' share by flying time, to the nearest cent and down on a tie. Which journeys continue another, which stop short and which flights they drop are all as NOTES.md says.
-- Each refund line is for exactly that share, for something that has nowhere to go, or for a flight that has no room for the reason that the line gives. The last two come out of what's left after that share: the flight's part by flying time or the journey's equal part, within a cent, or else all of it. Nothing that's held on a flown flight or a finished journey is refunded.
+- Each refund line is for exactly that share, for something that has nowhere to go, or for a flight that has no room for the reason that the line gives. The last two come out of what's left after that share: the flight's part by flying time or the journey's equal part, within a cent, or else all of it. A `substituted` line is instead just what brings such a part down to the substitute's percent of its full price, taking the same part of the recorded difference, and is never for 0. Nothing that's held on a flown flight or a finished journey is refunded.
 - A flight that's in both itineraries on the same route replaces itself, and no other.
 
 The boarding passes:
 - Each flight that's still to be flown has a pass, and no other does. A flight that comes after one of those in its journey is never taken as flown.
-- A pass shows exactly what's still held on its flight and its journey, and all that's held is on some pass.
-- It never shows more of an extra than its carrier honors there, or than was bought.
+- A pass shows exactly what's still held on its flight and its journey, with each substitute and what it stands in for, and all that's held is on some pass.
+- It never shows more of an extra than its carrier honors there, counting those given as substitutes. Each item that was bought is on it at most once, as itself or as a substitute.
 
 **Where the proofs stop.** They take the mapping as given for a flight that isn't kept: which flights replace it, and which departures are open to its visit. A mapping that wrongly offered none would cause a refund, and break no claim. They also don't show that a request is accepted, or that a call returns and doesn't panic.
 
 Only tested:
 - that mapping, including that a journey and those that continue it are one route
 - which extras get the room when there's too little, and which of several departures a visit takes
-- that a combined flight gets no more than the passenger had on one of the old
+- which substitute a share gets, if several have room
+- that the differences follow their shares from one rerouting to the next, so that none is refunded twice
+- that a combined flight gets no more than the passenger had on one of the old, with or without substitutes
 - that each report uses up exactly one item, the cheapest, and that the other items it matches are kept
-- that a share which a flight or journey delivers stays there at its price, and isn't refunded as well
+- that a share which a flight or journey delivers stays there at its price, less any substitute's difference, and isn't refunded as well
 - that the dropped flights' share is refunded just once, on one line
 - that the mapping leaves no flight out, and that it and the passes list each just once
 - which requests are accepted, and the command's input and output
 
-Beside the examples, the tests draw histories of several journeys that are rerouted up to three times (src/histories.tests). Each outcome has to match a plain model that shares no code with the library (src/plain_model.tests), and avoid a list of harms (src/harms.tests).
+Beside the examples, the tests draw histories of several journeys that are rerouted up to four times, with and without substitutes (src/histories.tests). Each outcome has to match a plain model that shares no code with the library (src/plain_model.tests), and avoid a list of harms (src/harms.tests).
 
-An account that's read from JSON is checked at run time, and refused if its cents don't add up.
+An account that's read from JSON is checked at run time, and refused if its cents don't add up, its differences are more than it was refunded, or it has a substitute or a difference where it holds nothing.
