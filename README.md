@@ -107,7 +107,7 @@ What's kept and refunded:
 - A flight has no room only if its carrier honors no more, or it already delivers as many as the passenger had left on the old flight. Substitutes aren't counted there, so they never take room from an extra that was bought.
 - Where it isn't kept, it has a substitute if any of them has room. One has no room only if the carrier honors no more of it, or the flight already delivers as many of the items, in any form, as the passenger had left.
 - When a journey stops short, a per-journey extra that matches no report of a use is refunded at least the dropped flights' share by flying time, to the nearest cent and down on a tie. Which journeys continue another, which stop short and which flights they drop are all as NOTES.md says.
-- Each refund line is for exactly that share, for something that has nowhere to go, or for a flight that has no room for the reason that the line gives. The last two come out of what's left after that share: the flight's part by flying time or the journey's equal part, within a cent, or else all of it. A `substituted` line is instead just what brings such a part down to the substitute's percent of its full price, taking the same part of the recorded difference, and is never for 0. Nothing that's held on a flown flight or a finished journey is refunded.
+- Each refund line is for exactly that share, for something that has nowhere to go, or for a flight that has no room for the reason that the line gives. The last two come out of what's left after that share: the flight's part by flying time or the journey's equal part, within a cent, or else all of it. A `substituted` line is instead just what brings such a part down to the substitute's percent of its full price, taking the same part of the recorded difference (also within a cent), and is never for 0. Nothing that's held on a flown flight or a finished journey is refunded.
 - A flight that's in both itineraries on the same route replaces itself, and no other.
 
 The boarding passes:
