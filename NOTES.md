@@ -1,16 +1,18 @@
 # Notes
 
 ## Open questions about the spec
-- **Should a visit that once moved keep waiting behind the visits that were bought for its airport?** We say no, since each rerouting places every extra afresh, the cheapest first. Suppose that a cheap lounge visit moves to an airport where a dearer one takes the only place, and gets a voucher. In the next rerouting, even one that changes nothing, it takes the lounge, and the dearer visit gets the voucher and a refund of its own difference. The passenger loses nothing, but the airline has refunded a difference on each. This takes a route that passes the same airports in a new order. The alternative is for the accounts to record that a visit moved.
+- **Should a declined item's whole price come back if some of it was already used or refunded?** We say no, since rules 2, 3 and 6 outrank that. Just what's left comes back. If legroom for 120.00 holds 90.00 on a flight that was flown, declining it refunds 30.00, and an item that's all used can't be declined. A per-journey extra isn't used until nothing is left to fly, so a bag that's declined halfway comes back whole. The app has to refuse that if it's unwanted.
 
 ## Rules that must always hold
 1. A rerouting never makes an extra that I've bought cost more, even when my trip goes on in another journey.
 2. Every cent that I paid is used, transferred or refunded, and only one of those, however often I'm rerouted.
 3. A refund from a package is at the package's discounted price, and my refunds never total more than I paid.
-4. I keep every extra that can still be delivered, and only the rest is refunded. The one exception is that visits aren't rearranged when a journey leaves one airport twice.
+4. I keep every extra that can still be delivered, and only the rest is refunded. The two exceptions are an item that I decline, and that visits aren't rearranged when a journey leaves one airport twice.
 5. My boarding pass shows only what its carrier honors, and each item that I bought at most once, as itself or as a substitute.
 6. I never pay more for a substitute than its percent of my discounted price, and no difference is refunded twice, however often I'm rerouted.
 7. A substitute never takes room from an extra that I bought and that could be delivered.
+8. An item that I decline is on none of my passes, as itself or as a substitute, now or after a later rerouting.
+9. An item that I decline takes no room from my others.
 
 ## Other rules
 - A request is for one passenger, and all of its amounts are in one currency.
@@ -31,15 +33,20 @@
 - A journey's share is refunded whole if one of its flights still to be flown can't honor it and it gets no substitute, even if the journey has begun.
 - When flights or journeys are combined, the new one gets no more of an extra than the most that the passenger had on one of the old. The rest are refunded. The parts of an extra that an earlier rerouting split count as one. An item counts as the extra that was bought, whatever stands in for it.
 - When there's room for only some of an extra, the cheapest stay and the dearest are substituted or refunded, whichever old flight they were on. An item goes by its whole discounted price, even if it was split since, and on a tie the earlier stays. Likewise, a reported use takes the cheapest that matches.
+- Each rerouting places every extra afresh, and doesn't remember that a visit moved.
 - Every extra is placed before any substitute. Then each share that would be refunded, though it has somewhere to go, gets the first of its substitutes that has room. Shares take their turns as for any scarce room: the cheapest item first, and visits that move last. If none has room, the share is refunded for the reason that the extra itself had none. A substitute's own substitutes aren't tried.
 - A substitute needs an offer under its own rule, and counts toward that offer's limit along with any that were bought as such.
 - Each flight's share gets its substitute by itself. A journey's share takes one that all of its remaining flights honor. A visit tries a substitute at each departure that's open to it, before it tries the next.
 - A share's full price is what it holds plus the differences already refunded on it. Those follow it through later reroutings, divided and combined by the same rules as its cents but rounded by themselves. They go with any part that's used, dropped or refunded.
 - With a substitute, a share holds at most that percent of its full price, rounded down, and the rest is refunded. Shares that come from different old flights or journeys are reckoned separately. Each has one line, unless nothing comes back, which names the flight that a refund of the whole share would.
 - An item remains the extra that was bought, and a reported use names it so. Each rerouting tries that extra first, and gives it back free if there's room.
+- Each entry of `declined` declines one item, which comes off all of its flights and journeys, whether or not the itinerary has changed. The other items keep their prices, and are placed as if it had never been bought. It doesn't count toward the limit for combined flights.
+- The entries are taken in order, after the reported uses. An item matches one if it's held on that flight or journey, flown or not, and some share of it anywhere is still unused. The dearest that matches is declined, by its whole discounted price, and on a tie the later.
+- A declined item is refunded all that it holds and hasn't used, so with its earlier refunds that's its whole discounted price if it used nothing. It has one line for each flight or journey on which it had an unused share, even of 0, with the reason `declined` and no new flight, and no other line.
+- What a declined item holds on a flown flight or a finished journey, or is reported as used, counts as used. So does the rest of a journey that stops short with no flight left to fly, whose `declined` line is just for the dropped flights' share.
 - The rules apply to unchanged flights too, so they have to list every carrier that honors an extra. If several offers fit a flight, the most generous counts.
 - A refund is final, even if a later rerouting could have delivered the extra.
 - Odd cents go to the shares that lost the most by rounding, and on a tie to the earlier. If no item of a purchase has a list price, they count equally.
-- A request is refused whole if it has an unknown field, a repeated id or purchase, a code that isn't capitals and digits, flights that don't connect, or an extra with no rule or no place in the old itinerary. So is one that omits an unfinished journey, changes a flown flight's route or journey, has a flight to fly before a flown one in either itinerary, reports a use of something that isn't held, has an account that holds one per-airport item on more than one flight, or whose total refund is over 2^63 - 1 cents.
+- A request is refused whole if it has an unknown field, a repeated id or purchase, a code that isn't capitals and digits, flights that don't connect, or an extra with no rule or no place in the old itinerary. So is one that omits an unfinished journey, changes a flown flight's route or journey, has a flight to fly before a flown one in either itinerary, reports a use of something that isn't held, has an entry of `declined` that no item is left to match, has an account that holds one per-airport item on more than one flight, or whose total refund is over 2^63 - 1 cents.
 - A request is also refused if any of its rules, even for an extra that wasn't bought, lists a substitute that has no rule, has a different `per`, is the extra itself or is listed twice, or whose percent isn't a whole number from 0 to 100.
 - If the new itinerary leaves the flown flights out, the rest may start from any airport.

@@ -264,8 +264,7 @@ test "I never pay more for a substitute than its percent of my discounted price"
   }
 }
 
-// Visits may change places once, since one that moved no longer waits for the others. NOTES.md asks
-// about that.
+// Visits may change places once, since one that moved no longer waits for the others.
 test "a rerouting that changes nothing leaves my substitutes alone" (seed: u64) {
   for request in substituting(seed) {
     same = next(request, request.new_itinerary)

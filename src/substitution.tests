@@ -216,7 +216,7 @@ test "an extra that's all used or refunded no longer needs a rule" {
   expect lines(request) == []
 }
 
-// NOTES.md asks whether these two should change places.
+// Each rerouting places every extra afresh, so these two change places.
 test "a visit that moved waits for one that stays, but only in that rerouting" {
   before = "AA1 JFK-BOS 60, AA2 BOS-LHR 400, AA3 LHR-MAD 140, AA4 MAD-CDG 120, AA5 CDG-FCO 120"
   after = "IB6 JFK-LHR 420, IB7 LHR-MAD 140, IB8 MAD-BOS 420, IB9 BOS-FCO 500"
