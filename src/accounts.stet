@@ -212,8 +212,8 @@ fn Portion.add_to(self, edit tally: Tally) {
   }
 }
 
-// One part that can't be delivered. `was_on` is its old flight or journey, and `flight` is the new
-// flight that can't deliver it, if there is one.
+// One part that's declined or can't be delivered. `was_on` is its old flight or journey, and
+// `flight` is the new flight that can't deliver it, if there is one.
 pub data RefundLine {
   extra: Id,
   was_on: Id,
@@ -414,7 +414,8 @@ fn Portion.divide(
   var rest = @held[was_on], difference = @differences.get(was_on) else 0
   if division.shortfall is some(shortfall) {
     cents = shortfall.share_of(rest)
-    lines.push(RefundLine { extra: @extra, was_on, cents, reason: :no_replacement, flight: none })
+    reason = division.shortfall_reason
+    lines.push(RefundLine { extra: @extra, was_on, cents, reason, flight: none })
     rest -= cents
     difference -= shortfall.share_of(difference)
   }
@@ -477,6 +478,8 @@ fn Portion.divide(
           flight: why.flight,
         })
       }
+      :declined =>
+        lines.push(RefundLine { extra: @extra, was_on, cents, reason: :declined, flight: none })
     }
   }
 

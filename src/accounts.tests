@@ -128,6 +128,29 @@ test "a difference goes with a part that's used or refunded" {
   expect account.portions[0].differences == Map.of_pairs([("second", 600)])
 }
 
+fn declined(cents: Cents) -> RefundLine {
+  RefundLine { extra: "meal", was_on: "direct", cents, reason: :declined, flight: none }
+}
+
+test "a declined part is refunded what it holds, and its difference isn't refunded again" {
+  plan = Plan.of_pairs([("direct", Division { parts: fates.whole(:declined) })])
+  (account, refund) = halved().settle([plan])
+  portion = account.portions[0]
+  expect refund.lines == [declined(800)] and portion.refunded_cents == 1600
+  expect portion.held.is_empty() and portion.substitutes.is_empty()
+}
+
+test "a shortfall's line has the reason that its plan gives" {
+  division = Division {
+    shortfall: money.Shortfall { dropped: 1, listed: 4 },
+    shortfall_reason: :declined,
+    parts: fates.whole(:used),
+  }
+
+  (account, refund) = package(1600, [2000]).settle([Plan.of_pairs([("direct", division)])])
+  expect refund.lines == [declined(400)] and account.portions[0].used_cents == 1200
+}
+
 test "an account with no substitutes is written as it always was" {
   expect json.encode(package(900, [900]).portions[0])
     == `{"extra":"meal","cents":900,"used_cents":0,"refunded_cents":0,"held":{"direct":900}}`

@@ -3,13 +3,14 @@ import ./money { Shortfall }
 import ./names { Id }
 import ./rules { Substitute }
 
-// Why a part can't be delivered as it was bought.
+// Why a part isn't delivered as it was bought.
 pub table Reason | words: Str {
   not_offered    | "the carrier doesn't offer it"
   over_limit     | "the carrier's limit is reached"
   combined       | "flights were combined, and it's already on the new one"
   no_replacement | "nothing in the new itinerary takes its place"
   substituted    | "is given instead"
+  declined       | "the passenger declined it"
 }
 
 // `flight` is the new flight that can't deliver it, if there is one.
@@ -19,7 +20,7 @@ pub data Obstacle { reason: Reason, flight: Id? = none }
 pub data StandIn { to: Id, substitute: Substitute, why: Obstacle }
 
 // A transfer names the new flight or journey, which may be the same as the old one.
-pub type Fate = used | transferred(to: Id) | substituted(StandIn) | refunded(Obstacle)
+pub type Fate = used | transferred(to: Id) | substituted(StandIn) | refunded(Obstacle) | declined
 
 pub type Weight = Int where it > 0
 
@@ -29,7 +30,11 @@ pub data Part { weight: Weight, fate: Fate }
 pub type Parts = List<Part> where not it.is_empty()
 
 // A shortfall's share is refunded first, and the parts divide what's left.
-pub data Division { shortfall: Shortfall? = none, parts: Parts }
+pub data Division {
+  shortfall: Shortfall? = none,
+  shortfall_reason: Reason = :no_replacement,
+  parts: Parts,
+}
 
 // For one portion, the division of each thing that it holds, by the old flight or journey.
 pub type Plan = Map<Id, Division>

@@ -164,6 +164,7 @@ fn check_reasons(outcome: Outcome, flights: [Flight], limits: Limits) {
       :combined => expect shown(outcome, at, extra) > 0 and extra != :bag
       :no_replacement => expect line.flight is none
       :substituted => panic("these rules have no substitutes")
+      :declined => panic("these requests decline nothing")
     }
   }
 }

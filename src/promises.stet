@@ -322,7 +322,7 @@ pub spec fn is_so(reason: Reason, rule: Rule, flight: Flight, count: Int, had: I
     :over_limit => allows(rule, flight, 1) and not allows(rule, flight, count + 1)
     :combined => count >= had
     :substituted => not allows(rule, flight, 1) or is_full(rule, flight, count, had)
-    :no_replacement => false
+    :no_replacement | :declined => false
   }
 }
 
@@ -467,7 +467,7 @@ pub spec fn are_all_owed(
           and portion.held.get(line.was_on) is some(cents)
           and request.rules.get(line.extra) is some(rule)
           and options.get((rule.per, line.was_on)) is some(prospect)
-          and (is_for_shortfall(line, cents, shortfall)
+          and (is_for_shortfall(line, cents, shortfall, :no_replacement)
             or is_owed(
               line,
               left_of(cents, shortfall),

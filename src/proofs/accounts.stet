@@ -91,7 +91,7 @@ spec fn are_placed(parts: [Part], held: Map<Id, Cents>, substitutes: Map<Id, Sub
     match part.fate {
       :transferred(to) => held.has(to)
       :substituted(given) => substitutes.has(given.to)
-      :used | :refunded(_) => true
+      :used | :refunded(_) | :declined => true
     }
   }
 }
@@ -141,7 +141,7 @@ pub spec fn is_refunded_by(line: RefundLine, portion: Portion, plan: Plan) -> Bo
   line.extra == portion.extra
     and portion.held.get(line.was_on) is some(cents)
     and plan.get(line.was_on) is some(division)
-    and (is_for_shortfall(line, cents, division.shortfall)
+    and (is_for_shortfall(line, cents, division.shortfall, division.shortfall_reason)
       or is_one_of(
         line,
         left_of(cents, division.shortfall),
@@ -156,9 +156,14 @@ pub spec fn left_of(cents: Cents, shortfall: money.Shortfall?) -> Int {
 }
 
 // Whether the line refunds the dropped flights' share of the `cents` that were held.
-pub spec fn is_for_shortfall(line: RefundLine, cents: Cents, shortfall: money.Shortfall?) -> Bool {
+pub spec fn is_for_shortfall(
+  line: RefundLine,
+  cents: Cents,
+  shortfall: money.Shortfall?,
+  reason: Reason,
+) -> Bool {
   shortfall is not none
-    and line.reason == :no_replacement
+    and line.reason == reason
     and line.flight is none
     and line.cents == dropped_cents(cents, shortfall)
 }
@@ -168,6 +173,9 @@ pub spec fn is_one_of(line: RefundLine, cents: Int, difference: Int, parts: [Par
   any part in parts {
     match part.fate {
       :used | :transferred(_) => false
+      :declined => line.reason == :declined
+        and line.flight is none
+        and is_share(line.cents, cents, part.weight, whole)
       :refunded(why) => why.reason == line.reason
         and why.flight == line.flight
         and is_share(line.cents, cents, part.weight, whole)

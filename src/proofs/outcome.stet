@@ -621,7 +621,7 @@ proof fn plans_are_fair(
               )))
           and every line in refunds[a].lines {
             if line.was_on == on and is_refunded_by(line, portion, plans[a][p]) {
-              is_for_shortfall(line, cents, shortfall)
+              is_for_shortfall(line, cents, shortfall, :no_replacement)
                 or is_owed(
                   line,
                   left_of(cents, shortfall),

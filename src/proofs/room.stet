@@ -44,7 +44,7 @@ spec fn are_spread(
   if flights.size == 0 { return is_whole(parts) and is_dropped(parts[0].fate) }
   parts.size == flights.size and every i, flight in flights {
     parts[i].weight == flight.minutes and match parts[i].fate {
-      :used => false
+      :used | :declined => false
       :transferred(to) => to == flight.id
       :refunded(why) | :substituted(StandIn { why, .. }) =>
         blocks(why, flight, flight.id, room, extra, rule)
@@ -55,7 +55,7 @@ spec fn are_spread(
 spec fn is_visit(fate: Fate, flights: [read Flight], room: Room, extra: Id, rule: Rule) -> Bool {
   if flights.size == 0 { return is_dropped(fate) }
   match fate {
-    :used => false
+    :used | :declined => false
     :transferred(to) => any flight in flights { flight.id == to }
     :refunded(why) | :substituted(StandIn { why, .. }) => blocks(
       why,
@@ -83,7 +83,7 @@ spec fn are_carried(
 
 spec fn is_carried(fate: Fate, change: Change, room: Room, extra: Id, rule: Rule) -> Bool {
   match fate {
-    :used => false
+    :used | :declined => false
     :transferred(to) => to == change.journey
     :refunded(why) | :substituted(StandIn { why, .. }) => any flight in change.after {
       blocks(why, flight, change.journey, room, extra, rule)
