@@ -4,6 +4,7 @@ part proofs/planning
 import ./accounts {
   Account, Kind, Portion, count_held, holders, is_unmixed, sends_as, sends_to, tallied,
 }
+import ./declining { Decline, decline }
 import ./fates { Division, Plan, are_used, go_to, is_plain, uses_up, uses_whole, whole }
 import ./names { Id }
 import ./problems { Problem }
@@ -16,11 +17,12 @@ import ./substitution {
   stays_tried,
 }
 
-// One portion was delivered in full although its flight wasn't flown, such as a lounge visit before
-// the flight was canceled. `on` is its flight or journey in the old itinerary.
+// Names one portion that's declined, or one that was delivered in full although its flight wasn't
+// flown, such as a lounge visit before the flight was canceled. `on` is its flight or journey in
+// the old itinerary.
 pub data Use { purchase: Id, extra: Id, on: Id }
 
-type Position = (Size, Size)  // Of an account, and of a portion in it.
+pub type Position = (Size, Size)  // Of an account, and of a portion in it.
 
 // Returns a Plan for each portion of each account.
 pub fn plan(
@@ -28,6 +30,7 @@ pub fn plan(
   prospects: Prospects,
   rules: Rules,
   used: [Use],
+  declined: [Use],
 ) -> List<List<Plan>> {
   proved require are_alike(rules)
   claim if succeeds { are_sound(result, accounts, prospects, rules, used) }
@@ -36,7 +39,8 @@ pub fn plan(
   check_visits(accounts, rules)
   by_price = cheapest_first(accounts)
   var plans = plan_uses(accounts, by_price, used)
-  var room = Room.new(most_at_once(accounts, prospects, rules, used))
+  declines = decline(edit plans, declined, accounts, by_price, prospects, rules)
+  var room = Room.new(most_at_once(accounts, prospects, rules, used, declines))
   order = movers_last(by_price, accounts, prospects, rules)
   spec uses = plans
   prove every extra: Id {
@@ -191,7 +195,7 @@ fn give_substitutes(
   }
 }
 
-// Plans what the portion holds and wasn't reported as used, and books the room that it takes.
+// Plans what the portion holds and wasn't used or declined, and books the room that it takes.
 fn complete(
   edit plan: Plan,
   portion: Portion,
@@ -370,7 +374,13 @@ fn changes_airport(portion: Portion, prospects: Prospects, rules: Rules) -> Bool
 
 // When flights are combined, the new one gets no more of an extra than the most that the passenger
 // had left on one of the old.
-fn most_at_once(accounts: [Account], prospects: Prospects, rules: Rules, used: [Use]) -> Counts {
+fn most_at_once(
+  accounts: [Account],
+  prospects: Prospects,
+  rules: Rules,
+  used: [Use],
+  declines: [Decline],
+) -> Counts {
   claim every extra: Id {
     every on: Id {
       if holders(accounts, extra, on) > 0 {
@@ -380,6 +390,7 @@ fn most_at_once(accounts: [Account], prospects: Prospects, rules: Rules, used: [
   }
 
   reported = count_uses(used)
+  declined = count_declines(declines)
   tally = count_held(accounts)
   var highest = Counts()
   for on, counts in tally {
@@ -399,7 +410,7 @@ fn most_at_once(accounts: [Account], prospects: Prospects, rules: Rules, used: [
           or has_room_for(highest, done, on, left_on(accounts, used, done, on), prospects, rules)
       }
 
-      left = count - (reported.get((extra, on)) else 0)
+      left = count - (reported.get((extra, on)) else 0) - (declined.get((extra, on)) else 0)
       raise(edit highest, extra, prospects[(rules[extra].per, on)].places(), left)
     }
   }
@@ -416,6 +427,15 @@ fn count_uses(used: [Use]) -> Counts {
 
   var counts = Counts()
   for use in used { counts.get_or_insert((use.extra, use.on), 0) += 1 }
+  counts
+}
+
+fn count_declines(declines: [Decline]) -> Counts {
+  var counts = Counts()
+  for each in declines {
+    for on in each.places { counts.get_or_insert((each.extra, on), 0) += 1 }
+  }
+
   counts
 }
 

@@ -18,6 +18,7 @@ pub type Problem =
   | unknown_journey(extra: Id, on: Id)
   | split_visit(purchase: Id, extra: Id)
   | nothing_to_use(purchase: Id, extra: Id, on: Id)
+  | nothing_to_decline(purchase: Id, extra: Id, on: Id)
   | refund_too_large
 
 pub Problem is Shown {
@@ -44,6 +45,8 @@ pub Problem is Shown {
       :split_visit(purchase, extra) =>
         "purchase {purchase} holds one {extra} on several flights, but it's per airport"
       :nothing_to_use(purchase, extra, on) => "purchase {purchase} has no unused {extra} on {on}"
+      :nothing_to_decline(purchase, extra, on) =>
+        "purchase {purchase} has no {extra} on {on} that's left to decline"
       :refund_too_large => "the total refund doesn't fit in 63 bits"
     }
   }

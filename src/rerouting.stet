@@ -52,8 +52,9 @@ pub type Problem = problems.Problem
 pub data Request {
   old_itinerary: List<Journey>,
   new_itinerary: List<Journey>,
-  flown: List<Id> = [],  // The old flights that the passenger has already taken.
-  used: List<Use> = [],  // Since the last rerouting. A flown flight's extras needn't be listed.
+  flown: List<Id> = [],      // The old flights that the passenger has already taken.
+  used: List<Use> = [],      // Since the last rerouting. A flown flight's extras needn't be listed.
+  declined: List<Use> = [],  // Each takes one item off all of its flights and journeys.
   rules: Rules,
   accounts: List<Account> = [],    // From the last Outcome, if there was an earlier rerouting.
   purchases: List<Purchase> = [],  // Those that have no account yet.
@@ -161,7 +162,7 @@ pub fn reroute(request: Request) -> Outcome fails Problem {
   opened = request.all_accounts()
   check_each_once(opened)
   rules.check_substitutes(request.rules)
-  plans = planning.plan(opened, options, request.rules, request.used)
+  plans = planning.plan(opened, options, request.rules, request.used, request.declined)
   (accounts, refunds) = settle_all(opened, plans)
   rerouted = Outcome {
     mapping: legs.map(Replacement.of),

@@ -1,0 +1,83 @@
+// Finds the items that the passenger declines, and takes them off their flights and journeys.
+import ./accounts { Account, Portion }
+import ./fates { Division, Plan, whole }
+import ./names { Id }
+import ./planning { Position, Use }
+import ./problems { Problem }
+import ./prospects { Prospect, Prospects }
+import ./rules { Rules }
+
+// A declined item, and the old flights or journeys that it was on and wasn't reported as used.
+pub data Decline { position: Position, extra: Id, places: Set<Id> }
+
+// Declines an item for each entry, and finishes its plan. So far, the plans have only the uses.
+pub fn decline(
+  edit plans: List<List<Plan>>,
+  entries: [Use],
+  accounts: [Account],
+  by_price: [Position],
+  prospects: Prospects,
+  rules: Rules,
+) -> List<Decline> {
+  var declines = List<Decline>(), matches = find_matches(entries, accounts, by_price)
+  for entry in entries {
+    loop {
+      (account_at, portion_at) = matches[entry].pop()
+        else fail Problem.nothing_to_decline(entry.purchase, entry.extra, entry.on)
+      portion = accounts[account_at].portions[portion_at]
+      if not has_unused(plans[account_at][portion_at], portion, prospects, rules) { continue }
+
+      places = take_off(edit plans[account_at][portion_at], portion, prospects, rules)
+      declines.push(Decline { position: (account_at, portion_at), extra: portion.extra, places })
+      break
+    }
+  }
+
+  declines
+}
+
+// The items that each entry could mean. The dearest comes last, and on a tie the later.
+fn find_matches(
+  entries: [Use],
+  accounts: [Account],
+  by_price: [Position],
+) -> Map<Use, List<Position>> {
+  var matches = Map.of(entries, entry => (copy entry, List<Position>()))
+  if matches.is_empty() { return matches }
+
+  for position in by_price {
+    account = accounts[position.0]
+    portion = account.portions[position.1]
+    for on, _ in portion.held {
+      entry = Use { purchase: account.purchase, extra: portion.extra, on }
+      if edit matches.get(entry) is some(found) { found.push(position) }
+    }
+  }
+
+  matches
+}
+
+// Whether the item holds anything that isn't flown, reported as used or already declined.
+fn has_unused(plan: Plan, portion: Portion, prospects: Prospects, rules: Rules) -> Bool {
+  portion.held.any((on, _) => {
+    not plan.has(on) and prospects[(rules[portion.extra].per, on)] is not :delivered
+  })
+}
+
+// Plans all that the item holds and wasn't reported as used, and returns where that was.
+fn take_off(edit plan: Plan, portion: Portion, prospects: Prospects, rules: Rules) -> Set<Id> {
+  var places = Set<Id>()
+  for on, _ in portion.held {
+    if plan.has(on) { continue }
+    plan[on] = giving_up(prospects[(rules[portion.extra].per, on)])
+    places.add(on)
+  }
+
+  places
+}
+
+// What was flown is used even so, since no cent can be both used and refunded.
+fn giving_up(prospect: Prospect) -> Division {
+  if not prospect.is_spent() { return Division { parts: whole(:declined) } }
+  Division { shortfall: prospect.shortfall(), shortfall_reason: :declined, parts: whole(:used) }
+}

@@ -1,0 +1,176 @@
+// These tests reroute a whole request.
+import ./accounts { Item, Purchase }
+import ./money { Cents }
+import ./rerouting { Request, reroute }
+import ./rules { Offer, Rule, Scope, Substitute }
+import ./samples { journey }
+import ./summary
+
+const route_d = "AA1 JFK-FCO 510"
+const route_a = "AA2 JFK-LHR 420, AA3 LHR-FCO 140"
+const route_b = "AA2 JFK-LHR 420, BA4 LHR-FCO 140"
+
+// An offer is a carrier and any limit, such as "BA1".
+fn rule(per: Scope, offers: Str, substitutes: List<(Id, Int)> = []) -> Rule {
+  Rule {
+    per,
+    offers: offers.words().map(word => Offer { carrier: word[..2], limit: word[2..].to_int() }),
+    substitutes: substitutes.map(((extra, percent)) => Substitute { extra, percent }),
+  }
+}
+
+fn usual_rules() -> Rules {
+  Map.of_pairs([
+    ("legroom", rule(:flight, "AA", [("preferred", 60)])),
+    ("preferred", rule(:flight, "BA")),
+    ("bag32", rule(:journey, "AA BA1", [("bag23", 70)])),
+    ("bag23", rule(:journey, "AA BA")),
+    ("lounge", rule(:airport, "AA", [("club", 100)])),
+    ("club", rule(:airport, "BA")),
+  ])
+}
+
+// Each extra is a purchase of its own. They're named p0, p1 and so on.
+fn trip(before: Str, after: Str, bought: List<(Id, Id, Cents)>) -> Request {
+  Request {
+    old_itinerary: [journey("out", before)],
+    new_itinerary: [journey("out", after)],
+    rules: usual_rules(),
+    purchases: List.filled_by(bought.size, at => {
+      (extra, on, cents) = bought[at]
+      Purchase { id: "p{at}", paid_cents: cents, items: [Item { extra, on, list_cents: cents }] }
+    }),
+  }
+}
+
+// The extras are one purchase, named p, and these are their list prices.
+fn package(before: Str, after: Str, paid_cents: Cents, listed: List<(Id, Id, Cents)>) -> Request {
+  items = listed.map(((extra, on, list_cents)) => Item { extra, on, list_cents })
+  Request { ..trip(before, after, []), purchases: [Purchase { id: "p", paid_cents, items }] }
+}
+
+fn then(first: Request, after: Str) -> Request {
+  Request {
+    old_itinerary: first.new_itinerary,
+    new_itinerary: [journey("out", after)],
+    rules: first.rules,
+    accounts: reroute(first).accounts,
+  }
+}
+
+// Reads entries such as "p0 legroom AA1, p1 bag32 out".
+fn entries(text: Str) -> List<Use> {
+  text.split(',').map(words => {
+    [purchase, extra, on] = words.words().list() else panic("an entry has three words")
+    Use { purchase, extra, on }
+  })
+}
+
+fn Request.declining(self, text: Str) -> Request { Request { ..self, declined: entries(text) } }
+
+fn passes(request: Request) -> List<Text> {
+  outcome = reroute(request)
+  summary.of(outcome).lines()[1..1 + outcome.boarding_passes.size].map(line => copy line.trim())
+}
+
+fn lines(request: Request) -> List<Text> {
+  reroute(request).refunds.flat_map(refund => refund.lines).map(line => {
+    "{line.cents} {line.reason.name} {line.was_on} {line.flight else "-"}"
+  })
+}
+
+fn held(request: Request) -> List<Text> {
+  reroute(request).accounts
+    .flat_map(account => account.portions)
+    .flat_map(portion => portion.held.map((on, cents) => "{cents} on {on}"))
+}
+
+test "a declined item gets no substitute, and is refunded on one line" {
+  request = trip(route_d, route_b, [("legroom", "AA1", 12_000)]).declining("p0 legroom AA1")
+  expect lines(request) == ["12000 declined AA1 -"]
+  expect summary.of(reroute(request)) == """
+    Boarding passes
+      AA2 JFK-LHR: no extras
+      BA4 LHR-FCO: no extras
+    Refund: 120.00
+      120.00 for legroom (p0): the passenger declined it
+
+    """
+}
+
+test "a split item comes off all of its flights, and doesn't come back" {
+  first = trip(route_d, route_a, [("legroom", "AA1", 12_000)])
+  expect lines(first) == []
+
+  second = then(first, route_a).declining("p0 legroom AA3")
+  expect passes(second) == ["AA2 JFK-LHR: no extras", "AA3 LHR-FCO: no extras"]
+  expect lines(second) == ["9000 declined AA2 -", "3000 declined AA3 -"]
+  expect reroute(second).refund_cents == 12_000
+
+  third = then(second, route_d)
+  expect passes(third) == ["AA1 JFK-FCO: no extras"] and lines(third) == []
+}
+
+test "an item of a package is refunded its discounted price, and the others keep theirs" {
+  request = package(route_d, route_a, 9999, [("legroom", "AA1", 12_000), ("bag32", "out", 8000)])
+    .declining("p bag32 out")
+  expect lines(request) == ["4000 declined out -"]
+  expect passes(request) == ["AA2 JFK-LHR: 1 x legroom", "AA3 LHR-FCO: 1 x legroom"]
+  expect held(request) == ["4499 on AA2", "1500 on AA3"]
+}
+
+test "a declined bag leaves its room to a dearer one" {
+  request = trip(route_d, route_b, [("bag32", "out", 6000), ("bag32", "out", 9000)])
+    .declining("p0 bag32 out")
+  expect passes(request) == ["AA2 JFK-LHR: 1 x bag32", "BA4 LHR-FCO: 1 x bag32"]
+  expect lines(request) == ["6000 declined out -"]
+}
+
+test "each entry declines one item, the dearest, until none is left" {
+  bags = package(route_d, route_b, 15_000, [("bag32", "out", 9000), ("bag32", "out", 6000)])
+  one = bags.declining("p bag32 out")
+  expect lines(one) == ["9000 declined out -"]
+  expect passes(one) == ["AA2 JFK-LHR: 1 x bag32", "BA4 LHR-FCO: 1 x bag32"]
+
+  two = bags.declining("p bag32 out, p bag32 out")
+  expect lines(two) == ["9000 declined out -", "6000 declined out -"]
+  expect passes(two) == ["AA2 JFK-LHR: no extras", "BA4 LHR-FCO: no extras"]
+  expect reroute(bags.declining("p bag32 out, p bag32 out, p bag32 out")) fails :nothing_to_decline(
+    "p",
+    "bag32",
+    "out",
+  )
+}
+
+test "a declined item doesn't count toward the limit for combined flights" {
+  seats: List<(Id, Id, Cents)> = [("legroom", "AA2", 4000), ("legroom", "AA3", 1500)]
+  two = trip(route_a, route_d, seats).declining("p1 legroom AA3")
+  expect passes(two) == ["AA1 JFK-FCO: 1 x legroom"] and held(two) == ["4000 on AA1"]
+  expect lines(two) == ["1500 declined AA3 -"]
+
+  three = trip(route_a, route_d, seats + [("legroom", "AA2", 5000)]).declining("p2 legroom AA2")
+  expect passes(three) == ["AA1 JFK-FCO: 1 x legroom"] and held(three) == ["1500 on AA1"]
+  expect lines(three) == ["4000 combined AA2 AA1", "5000 declined AA2 -"]
+}
+
+test "a substitute is declined by the extra that was bought, where it is now" {
+  first = trip(route_a, route_b, [("lounge", "AA3", 4000)])
+  expect passes(first)[1] == "BA4 LHR-FCO: 1 x club at LHR instead of lounge" and lines(first) == []
+
+  same = then(first, route_b)
+  second = same.declining("p0 lounge BA4")
+  expect passes(second) == ["AA2 JFK-LHR: no extras", "BA4 LHR-FCO: no extras"]
+  expect lines(second) == ["4000 declined BA4 -"]
+  expect reroute(same.declining("p0 club BA4")) fails :nothing_to_decline("p0", "club", "BA4")
+  expect reroute(same.declining("p0 lounge AA3")) fails :nothing_to_decline("p0", "lounge", "AA3")
+  expect reroute(same.declining("p9 lounge BA4")) fails :nothing_to_decline("p9", "lounge", "BA4")
+}
+
+fn bag_stopping_short() -> Request {
+  trip(route_a, "AA2 JFK-LHR 420", [("bag32", "out", 6000)]).declining("p0 bag32 out")
+}
+
+test "a declined item has no line for the flights that its journey drops" {
+  expect passes(bag_stopping_short()) == ["AA2 JFK-LHR: no extras"]
+  expect lines(bag_stopping_short()) == ["6000 declined out -"]
+}
