@@ -1,4 +1,5 @@
 // These tests reroute a whole request.
+import json
 import ./accounts { Item, Purchase }
 import ./money { Cents }
 import ./rerouting { Request, reroute }
@@ -173,4 +174,81 @@ fn bag_stopping_short() -> Request {
 test "a declined item has no line for the flights that its journey drops" {
   expect passes(bag_stopping_short()) == ["AA2 JFK-LHR: no extras"]
   expect lines(bag_stopping_short()) == ["6000 declined out -"]
+}
+
+test "of two items at one price, the later is declined" {
+  bags = package(route_d, route_d, 8000, [("bag32", "out", 1), ("bag32", "out", 1)])
+  portions = reroute(bags.declining("p bag32 out")).accounts[0].portions
+  expect portions.map(portion => portion.refunded_cents) == [0, 4000]
+}
+
+// Both items are on AA2, where the dearer one holds less.
+const overlapping = """
+  \{"purchase": "p", "paid_cents": 7500, "portions": [
+    \{"extra": "legroom", "cents": 4000, "used_cents": 0, "refunded_cents": 0,
+      "held": \{"AA2": 3000, "AA3": 1000}},
+    \{"extra": "legroom", "cents": 3500, "used_cents": 0, "refunded_cents": 0,
+      "held": \{"AA2": 3500}}]}
+  """
+
+test "entries are taken in order, and an item goes by its whole price" {
+  request = Request { ..trip(route_a, route_a, []), accounts: [json.decode<Account>(overlapping)] }
+  expect lines(request.declining("p legroom AA2")) == ["3000 declined AA2 -", "1000 declined AA3 -"]
+  expect held(request.declining("p legroom AA3, p legroom AA2")) == []
+  expect reroute(request.declining("p legroom AA2, p legroom AA3")) fails :nothing_to_decline(
+    "p",
+    "legroom",
+    "AA3",
+  )
+}
+
+test "a difference that was refunded isn't refunded again" {
+  first = trip(route_d, route_b, [("legroom", "AA1", 12_000)])
+  expect lines(first) == ["1200 substituted AA1 BA4"]
+  expect lines(then(first, route_b).declining("p0 legroom BA4"))
+    == ["9000 declined AA2 -", "1800 declined BA4 -"]
+}
+
+test "a share that was flown or used isn't refunded, whichever flight the entry names" {
+  var request = then(trip(route_d, route_a, [("legroom", "AA1", 12_000)]), route_a)
+    .declining(each("p0 legroom AA2", "p0 legroom AA3"))
+  if each(true, false) { request.flown = ["AA2"] } else { request.used = entries("p0 legroom AA2") }
+  expect lines(request) == ["3000 declined AA3 -"] and held(request) == []
+  expect reroute(request).accounts[0].portions[0].used_cents == 9000
+}
+
+test "an item that's all flown, used or refunded can't be declined" {
+  request = trip(route_a, route_a, [("legroom", "AA2", 4000)]).declining("p0 legroom AA2")
+  for late in [
+    Request { ..request, flown: ["AA2"] },
+    Request { ..request, used: request.declined },
+    Request { ..then(request, route_a), declined: request.declined },
+  ] {
+    expect reroute(late) fails :nothing_to_decline("p0", "legroom", "AA2")
+  }
+}
+
+test "of two items, one may be used and the other declined" {
+  visits = package(route_a, route_a, 7000, [("lounge", "AA2", 4000), ("lounge", "AA2", 3000)])
+  request = Request { ..visits.declining("p lounge AA2"), used: entries("p lounge AA2") }
+  expect lines(request) == ["4000 declined AA2 -"] and held(request) == []
+}
+
+test "a journey's extra is refunded whole while it has a flight to fly, and otherwise is used" {
+  begun = trip(route_a, route_a, [("bag32", "out", 6000)]).declining("p0 bag32 out")
+  expect lines(Request { ..begun, flown: ["AA2"] }) == ["6000 declined out -"]
+  expect reroute(Request { ..begun, flown: ["AA2", "AA3"] }) fails :nothing_to_decline(
+    "p0",
+    "bag32",
+    "out",
+  )
+
+  stranded = Request { ..bag_stopping_short(), flown: ["AA2"] }
+  expect lines(stranded) == ["1500 declined out -"]
+  expect reroute(stranded).accounts[0].portions[0].used_cents == 4500
+}
+
+test "a free item can be declined, and has its line" {
+  request = trip(route_d, route_d, [("lounge", "AA1", 0)]).declining("p0 lounge AA1")
+  expect passes(request) == ["AA1 JFK-FCO: no extras"] and lines(request) == ["0 declined AA1 -"]
 }

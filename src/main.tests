@@ -123,3 +123,18 @@ test "a percent is a whole number from 0 to 100" with scenarios {
     }
   })
 }
+
+fn declining(extra: Str) -> Text {
+  entry = `{"purchase": "comfort-pack", "on": "AA236", "extra": ` + "\"{extra}\"}"
+  edited(`"purchases":`, `"declined": [` + entry + `], "purchases":`)
+}
+
+test "a request may decline an extra, but only one that it holds" with scenarios {
+  with_tool(() => {
+    output = run_command("--text", input: declining("lounge")).stdout
+    expect output.lines().has("  52.00 for lounge (comfort-pack): the passenger declined it")
+    expect run_command("", input: declining("lounge")).stdout.contains(`"reason": "declined"`)
+    expect run_command("", input: declining("wifi"))
+      == refusal("purchase comfort-pack has no wifi on AA236 that's left to decline")
+  })
+}
