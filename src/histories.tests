@@ -46,8 +46,27 @@ pub fn substituting(seed: u64) -> List<Request> {
   history + [next(last, shortened)]
 }
 
+// A history with substitutes, in which items are declined. In the end each journey's next flight is
+// flown and its extras are declined, since a split item is seldom partly flown by chance.
+pub fn declining(seed: u64) -> List<Request> {
+  history = requests(seed, has_substitutes: true, has_declines: true)
+  itinerary = history[history.size - 1].new_itinerary
+  var last = next(history[history.size - 1], itinerary)
+  taken = itinerary.filter_map(journey => upcoming(last, journey.id).first()?.id)
+  last.flown.extend(taken)
+  for entry in holdings(last.accounts, []).filter(each => taken.has(each.on)) {
+    _ = try_declining(edit last, entry)
+  }
+
+  history + [last]
+}
+
 // Each request starts from the last one's new itinerary and its outcome's accounts.
-pub fn requests(seed: u64, has_substitutes: Bool = false) -> List<Request> {
+pub fn requests(
+  seed: u64,
+  has_substitutes: Bool = false,
+  has_declines: Bool = false,
+) -> List<Request> {
   var dice = Dice { rng: random.new(seed), has_substitutes }
   var itinerary = List.filled_by(1 + dice.below(3), _ => dice.journey())
   var found = List<Request>(), accounts = List<Account>(), flown = List<Id>()
@@ -55,7 +74,7 @@ pub fn requests(seed: u64, has_substitutes: Bool = false) -> List<Request> {
     flown = dice.fly(itinerary, flown)
     after = dice.disrupt(itinerary, flown)
     purchases = dice.purchases(itinerary)
-    request = Request {
+    var request = Request {
       old_itinerary: itinerary,
       new_itinerary: after,
       flown,
@@ -65,6 +84,7 @@ pub fn requests(seed: u64, has_substitutes: Bool = false) -> List<Request> {
       purchases,
     }
 
+    if has_declines { dice.decline(edit request) }
     itinerary = after
     accounts = reroute(request).accounts
     found.push(request)
@@ -293,7 +313,8 @@ fn Dice.purchases(edit self, itinerary: [Journey]) -> List<Purchase> {
   })
 }
 
-fn Dice.uses(edit self, accounts: [Account], purchases: [Purchase]) -> List<Use> {
+// An entry for each flight or journey that each item is on.
+pub fn holdings(accounts: [Account], purchases: [Purchase]) -> List<Use> {
   held = accounts.flat_map(account => account.portions.flat_map(portion => {
     portion.held.map((on, _) => Use { purchase: account.purchase, extra: portion.extra, on })
   }))
@@ -302,7 +323,28 @@ fn Dice.uses(edit self, accounts: [Account], purchases: [Purchase]) -> List<Use>
     purchase.items.map(item => Use { purchase: purchase.id, extra: item.extra, on: item.on })
   })
 
-  if @one_in(2) { [] } else { (held + bought).filter(_ => @one_in(4)) }
+  held + bought
+}
+
+fn Dice.uses(edit self, accounts: [Account], purchases: [Purchase]) -> List<Use> {
+  if @one_in(2) { [] } else { holdings(accounts, purchases).filter(_ => @one_in(4)) }
+}
+
+// Leaves out an entry that's refused. The plain model checks which those are.
+fn Dice.decline(edit self, edit request: Request) {
+  entries = holdings(request.accounts, request.purchases)
+  for _ in 0..min(entries.size, @below(5)) { _ = try_declining(edit request, @pick(entries)) }
+}
+
+// Adds the entry, unless there's nothing left for it to decline.
+pub fn try_declining(edit request: Request, entry: Use) -> Bool {
+  request.declined.push(entry)
+  _ = reroute(request) catch :nothing_to_decline(_, _, _) {
+    _ = request.declined.pop()
+    return false
+  }
+
+  true
 }
 
 // The most of an extra that a flight delivers, read from the offers without the library's help.
@@ -415,6 +457,45 @@ test "each case of a substitute comes up at least ten times in 200 histories" {
   for seed in 0..200 {
     for request in substituting(u64(seed)) {
       for (name, is_met) in substitute_cases_in(request) {
+        counts.get_or_insert(name, 0) += Int(is_met)
+      }
+    }
+  }
+
+  expect counts.filter((_, count) => count < 10).keys() == []
+}
+
+fn decline_cases_in(request: Request) -> List<(Str, Bool)> {
+  outcome = reroute(request)
+  lines = outcome.refunds.flat_map(refund => refund.lines).filter(line => line.reason == :declined)
+  earlier = request.accounts.flat_map(account => account.portions)
+  entries = holdings(request.accounts, request.purchases)
+  cut_short = request.old_itinerary.filter(journey => {
+    not dropped(request, journey).is_empty() and lines.any(line => line.was_on == journey.id)
+  })
+
+  [
+    ("an item split earlier", lines.size > request.declined.size),
+    ("one of several", request.declined.any(entry => entries.count(each => each == entry) > 1)),
+    ("the same entry twice", Set.of(request.declined).size < request.declined.size),
+    ("beside a use", request.declined.any(entry => request.used.has(entry))),
+    ("by a flown flight", request.declined.any(entry => request.flown.has(entry.on))),
+    (
+      "a substitute",
+      lines.any(
+        line => earlier.any(each => each.extra == line.extra and each.substitutes.has(line.was_on))
+      ),
+    ),
+    ("a journey that stops short", cut_short.any(each => upcoming(request, each.id).size > 0)),
+    ("a journey that stopped short", cut_short.any(each => upcoming(request, each.id).size == 0)),
+  ]
+}
+
+test "each case of a decline comes up at least ten times in 600 histories" {
+  var counts = Map<Text, Int>()
+  for seed in 0..600 {
+    for request in declining(u64(seed)) {
+      for (name, is_met) in decline_cases_in(request) {
         counts.get_or_insert(name, 0) += Int(is_met)
       }
     }

@@ -2,11 +2,13 @@
 // library gives out room a portion at a time, this asks of each new flight who gets its room.
 import ./accounts { Account, Purchase }
 import ./fates { Reason }
-import ./histories { crossing, limit_on, mixed_requests }
+import ./histories { crossing, declining, holdings, limit_on, mixed_requests }
 import ./itineraries { Flight, Journey }
 import ./money { Cents }
 import ./names { Id }
 import ./plain_mapping { Layout, Pairing, continuing, dropped, is_kept, layouts, upcoming }
+import ./planning { Use }
+import ./problems { Problem }
 import ./rerouting { Outcome, Request, reroute }
 import ./rules { Rule, Rules, Substitute }
 
@@ -46,6 +48,9 @@ data Answer {
   refund_cents: Int = 0,
   misses: List<Miss> = [],  // Those that are still to be substituted or refunded.
 }
+
+// No ticket is left for this entry to decline.
+data Unmatched { entry: Use }
 
 // Hands out the odd cents one at a time.
 fn divide(total: Int, weights: [Int]) -> List<Int> {
@@ -314,13 +319,48 @@ fn Answer.wishes(edit self, request: Request) -> List<Wish> {
   found
 }
 
-fn predict(request: Request, layout: Layout) -> Answer {
-  var answer = Answer {
-    mapping: layout.map(each => (each.flight.id, each.replaced_by.map(flight => flight.id))),
-    tickets: tickets_in(request.accounts) + request.purchases.flat_map(tickets_for),
+// Refunds the declined tickets' wishes, and returns the others. `tickets` is as they were held.
+fn Answer.decline(
+  edit self,
+  take wishes: List<Wish>,
+  tickets: [Ticket],
+  request: Request,
+) -> List<Wish> {
+  for entry in request.declined {
+    matching = wishes.map(wish => wish.ticket).filter(at => {
+      (tickets[at].purchase, tickets[at].extra) == (entry.purchase, entry.extra)
+        and tickets[at].held.has(entry.on)
+    })
+
+    dearest = matching.max_by(at => (tickets[at].cents, at)) else fail Unmatched { entry }
+    for wish in wishes.filter(each => each.ticket == dearest) {
+      var used = 0
+      if request.rules[wish.extra].per == :journey and journeys_after(request, wish.on).is_empty() {
+        was = old_journey(request, wish.on)
+        lost_time = dropped(request, was).sum(flight => flight.minutes)
+        times = [was.flights.sum(flight => flight.minutes) - lost_time, lost_time]
+        if lost_time > 0 { used = divide(wish.cents, times)[0] }
+      }
+
+      @tickets[dearest].used += used
+      @refund(wish, wish.cents - used, :declined)
+    }
+
+    wishes.retain(wish => wish.ticket != dearest)
   }
 
-  all_wishes = answer.wishes(request)
+  wishes
+}
+
+fn predict(request: Request, layout: Layout) -> Answer {
+  tickets = tickets_in(request.accounts) + request.purchases.flat_map(tickets_for)
+  var answer = Answer {
+    mapping: layout.map(each => (each.flight.id, each.replaced_by.map(flight => flight.id))),
+    tickets,
+  }
+
+  unused = answer.wishes(request)
+  all_wishes = answer.decline(unused, tickets, request)
   for extra, rule in request.rules {
     wishes = all_wishes.filter(wish => wish.extra == extra)
     match rule.per {
@@ -339,10 +379,10 @@ fn predict(request: Request, layout: Layout) -> Answer {
       for flight in upcoming(request, journey.id) {
         on = if rule.per == :journey { journey.id } else { flight.id }
         given = answer.tickets.filter(ticket => ticket.gets(on) == extra)
-        for bought, tickets in given.group_by(ticket => ticket.extra) {
+        for bought, alike in given.group_by(ticket => ticket.extra) {
           instead_of = if bought == extra { "-" } else { bought }
           route = "{flight.id} {flight.carrier} {flight.from} {flight.to}"
-          answer.shown.push("{route} {tickets.size} {extra} {rule.per.name} {instead_of}")
+          answer.shown.push("{route} {alike.size} {extra} {rule.per.name} {instead_of}")
         }
       }
     }
@@ -384,4 +424,27 @@ test "every rerouting of a generated history comes out as the plain model says" 
 test "where two routes cross, lounge visits go where the plain model says" (seed: u64) {
   check(crossing(seed))
   check(crossing(seed, has_substitutes: true))
+}
+
+test "declines come out as the plain model says" (seed: u64) {
+  for request in declining(seed) { check(request) }
+}
+
+test "one more decline is refused just when the plain model has nothing left for it" (
+  seed: u64,
+  choice: Size,
+) {
+  for drawn in declining(seed) {
+    entries = holdings(drawn.accounts, drawn.purchases) + drawn.used + drawn.declined
+    if entries.is_empty() { continue }
+
+    request = Request { ..drawn, declined: drawn.declined + [entries[choice % entries.size]] }
+    _ = predict(request, layouts(request)[0]) catch Unmatched(unmatched) {
+      Use { purchase, extra, on } = unmatched.entry
+      expect reroute(request) fails Problem.nothing_to_decline(purchase, extra, on)
+      continue
+    }
+
+    check(request)
+  }
 }
