@@ -1,7 +1,10 @@
 // What must never happen to a passenger, whatever their history. None of it depends on how flights
 // are paired, or on which extras get the room.
 import ./accounts { Account, Item, Portion, Purchase }
-import ./histories { flights_of, limit_on, mixed_requests, next, requests, substituting }
+import ./histories {
+  declining, flights_of, holdings, limit_on, mixed_requests, next, requests, substituting,
+  try_declining,
+}
 import ./itineraries { Flight, Journey }
 import ./money { Cents }
 import ./passes { Entitlement }
@@ -221,7 +224,7 @@ test "a rerouting that changes nothing refunds nothing, and leaves my passes alo
 }
 
 test "once the rest is canceled, I've had back every cent that I didn't use" (seed: u64) {
-  var history = requests(seed, has_substitutes: each(false, true))
+  var history = requests(seed, has_substitutes: each(false, true), has_declines: each(false, true))
   last = history[history.size - 1]
   history.push(next(last, last.new_itinerary.map(journey => Journey { ..journey, flights: [] })))
 
@@ -292,5 +295,54 @@ test "if I get my extras back and lose them again, no difference is refunded twi
 
     lost_again = reroute(Request { ..next(generous, itinerary), rules: request.rules })
     expect lost_again.refund_cents == 0 and lost_again.accounts == generous.accounts
+  }
+}
+
+// The same request, if this purchase had never been made.
+fn without(request: Request, purchase: Str) -> Request {
+  Request {
+    ..request,
+    used: request.used.filter(use => use.purchase != purchase),
+    declined: request.declined.filter(entry => entry.purchase != purchase),
+    accounts: request.accounts.filter(account => account.purchase != purchase),
+    purchases: request.purchases.filter(each => each.id != purchase),
+  }
+}
+
+test "what I decline is on no pass and takes no room, now or after a later rerouting" (
+  seed: u64,
+  choice: Size,
+) {
+  history = declining(seed)
+  for round, drawn in history {
+    entries = holdings(drawn.accounts, drawn.purchases)
+    if entries.is_empty() { continue }
+
+    purchase = entries[choice % entries.size].purchase
+    var request = copy drawn
+    for entry in entries.filter(each => each.purchase == purchase) {
+      _ = try_declining(edit request, entry)
+    }
+
+    var outcome = reroute(request), never_bought = reroute(without(request, purchase))
+    expect outcome.boarding_passes == never_bought.boarding_passes
+    expect outcome.accounts.filter(each => each.purchase != purchase) == never_bought.accounts
+    expect outcome.refunds.filter(each => each.purchase != purchase) == never_bought.refunds
+    for later in history[round + 1..] {
+      moved = Request { ..later, used: [], declined: [], purchases: [] }
+      outcome = reroute(Request { ..moved, accounts: outcome.accounts })
+      never_bought = reroute(Request { ..moved, accounts: never_bought.accounts })
+      expect outcome.boarding_passes == never_bought.boarding_passes
+      expect outcome.refunds.filter(each => not each.lines.is_empty())
+        == never_bought.refunds.filter(each => not each.lines.is_empty())
+    }
+  }
+}
+
+test "declining changes no price, and gets me no refund for what I used" (seed: u64) {
+  for request in declining(seed) {
+    kept = portions_of(reroute(Request { ..request, declined: [] }).accounts)
+    expect portions_of(reroute(request).accounts).map(each => (each.cents, each.used_cents))
+      == kept.map(each => (each.cents, each.used_cents))
   }
 }

@@ -90,9 +90,23 @@ def check_stopping_short(flights, bags):
     assert repaid == [purchase["paid_cents"] // 2 for purchase in purchases]
 
 
+def check_declining(bags):
+    """Declines all but the two cheapest bags of one package, which then have room as they are."""
+    prices = [1000 + n * 7919 % bags for n in range(bags)]
+    items = [{"extra": "bag", "on": "out", "list_cents": cents} for cents in prices]
+    outcome = reroute(True, old_itinerary=journey("O", 2), new_itinerary=journey("N", 3),
+                      purchases=[{"id": "p", "paid_cents": sum(prices), "items": items}],
+                      declined=[{"purchase": "p", "extra": "bag", "on": "out"}] * (bags - 2))
+    lines = [(line["cents"], line["reason"]) for line in outcome["refunds"][0]["lines"]]
+    assert lines == [(cents, "declined") for cents in prices if cents > 1001]
+    assert [[(each["count"], each["extra"]) for each in boarding["extras"]]
+            for boarding in outcome["boarding_passes"]] == [[(2, "bag")]] * 3
+
+
 check(old_flights=2, new_flights=3, packages=50_000)
 check(old_flights=1000, new_flights=1500, packages=2000)
 check(old_flights=2, new_flights=3, packages=50_000, substitutes=True)
 check(old_flights=1000, new_flights=1500, packages=2000, substitutes=True)
 check_overnight(days=2000, bags=100)
 check_stopping_short(flights=2000, bags=2000)
+check_declining(bags=150_000)
