@@ -1,8 +1,10 @@
 // Finds the items that the passenger declines, and takes them off their flights and journeys.
+part proofs/declining
+
 import ./accounts { Account, Portion }
-import ./fates { Division, Plan, whole }
+import ./fates { Division, Plan, is_closed, whole }
 import ./names { Id }
-import ./planning { Position, Use }
+import ./planning { Position, Use, are_only_uses, extends, has_only_uses, is_known, line_up }
 import ./problems { Problem }
 import ./prospects { Prospect, Prospects }
 import ./rules { Rules }
@@ -19,9 +21,28 @@ pub fn decline(
   prospects: Prospects,
   rules: Rules,
 ) -> List<Decline> {
+  proved require line_up(accounts, plans), are_only_uses(plans)
+  proved require every account in accounts {
+    every portion in account.portions { is_known(portion, prospects, rules) }
+  }
+
+  claim if succeeds {
+    are_named(result, entries, accounts)
+      and leave_uses(result, old plans, accounts)
+      and are_taken_off(result, old plans, plans, accounts, prospects, rules)
+  }
+
   var declines = List<Decline>(), matches = find_matches(entries, accounts, by_price)
-  for entry in entries {
+  for done, entry in entries {
+    invariant are_matches(matches, accounts) and are_named(declines, entries[..done], accounts)
+    invariant leave_uses(declines, old plans, accounts)
+    invariant are_taken_off(declines, old plans, plans, accounts, prospects, rules)
+
     loop {
+      invariant are_matches(matches, accounts) and are_named(declines, entries[..done], accounts)
+      invariant leave_uses(declines, old plans, accounts)
+      invariant are_taken_off(declines, old plans, plans, accounts, prospects, rules)
+
       (account_at, portion_at) = matches[entry].pop()
         else fail Problem.nothing_to_decline(entry.purchase, entry.extra, entry.on)
       portion = accounts[account_at].portions[portion_at]
@@ -42,6 +63,8 @@ fn find_matches(
   accounts: [Account],
   by_price: [Position],
 ) -> Map<Use, List<Position>> {
+  claim are_matches(result, accounts)
+
   var matches = Map.of(entries, entry => (copy entry, List<Position>()))
   if matches.is_empty() { return matches }
 
@@ -66,8 +89,28 @@ fn has_unused(plan: Plan, portion: Portion, prospects: Prospects, rules: Rules) 
 
 // Plans all that the item holds and wasn't reported as used, and returns where that was.
 fn take_off(edit plan: Plan, portion: Portion, prospects: Prospects, rules: Rules) -> Set<Id> {
+  proved require has_only_uses(plan), is_known(portion, prospects, rules)
+  claim is_closed(plan) and extends(plan, old plan, true, portion, prospects, rules)
+  claim every on: Id {
+    result.has(on) == (portion.held.has(on) and not (old plan).has(on))
+  }
+
   var places = Set<Id>()
   for on, _ in portion.held {
+    invariant is_closed(plan)
+    invariant every each: Id {
+      places.has(each)
+        == (portion.held.has(each) and not _rest.has(each) and not (old plan).has(each))
+    }
+
+    invariant every each, _ in portion.held {
+      if _rest.has(each) {
+        identical(plan.get(each), (old plan).get(each))
+      } else {
+        planning.extends_at(plan, old plan, true, portion, each, prospects, rules)
+      }
+    }
+
     if plan.has(on) { continue }
     plan[on] = giving_up(prospects[(rules[portion.extra].per, on)])
     places.add(on)

@@ -78,3 +78,18 @@ pub spec fn uses_up(plan: Plan, on: Id) -> Bool {
 pub spec fn uses_whole(plan: Plan) -> Bool {
   every _, division in plan { are_used(division.parts) or are_unused(division.parts) }
 }
+
+pub spec fn are_declined(parts: [Part]) -> Bool {
+  parts.size == 1 and parts[0].weight == 1 and parts[0].fate is :declined
+}
+
+// Whether the parts look for no room.
+pub spec fn are_closed(parts: [Part]) -> Bool { are_used(parts) or are_declined(parts) }
+
+pub spec fn closes(plan: Plan, on: Id) -> Bool {
+  plan.get(on) is some(division) and are_closed(division.parts)
+}
+
+pub spec fn is_closed(plan: Plan) -> Bool {
+  every _, division in plan { are_closed(division.parts) }
+}

@@ -4,11 +4,14 @@ part proofs/planning
 import ./accounts {
   Account, Kind, Portion, count_held, holders, is_unmixed, sends_as, sends_to, tallied,
 }
-import ./declining { Decline, decline }
-import ./fates { Division, Plan, are_used, go_to, is_plain, uses_up, uses_whole, whole }
+import ./declining { Decline, are_named, decline, is_declined, leave_uses }
+import ./fates {
+  Division, Plan, are_closed, are_declined, is_closed, are_used, go_to, is_plain, uses_up,
+  uses_whole, whole,
+}
 import ./names { Id }
 import ./problems { Problem }
-import ./promises { left_on }
+import ./promises { declined_on, left_on }
 import ./prospects { Prospects, leads_to, takes }
 import ./room { Counts, Room, Seeker, are_fair, booked, count_in, fills, most }
 import ./rules { Rules, are_alike }
@@ -33,26 +36,29 @@ pub fn plan(
   declined: [Use],
 ) -> List<List<Plan>> {
   proved require are_alike(rules)
-  claim if succeeds { are_sound(result, accounts, prospects, rules, used) }
+  claim if succeeds {
+    are_sound(result, accounts, prospects, rules, used, declined)
+  }
 
   check_held(accounts, prospects, rules)
   check_visits(accounts, rules)
   by_price = cheapest_first(accounts)
   var plans = plan_uses(accounts, by_price, used)
+  spec uses = plans
   declines = decline(edit plans, declined, accounts, by_price, prospects, rules)
   var room = Room.new(most_at_once(accounts, prospects, rules, used, declines))
   order = movers_last(by_price, accounts, prospects, rules)
-  spec uses = plans
+  spec closed = plans
   prove every extra: Id {
     every place: Id { planned(accounts, plans, :itself(extra), place) == 0 }
   } by {
-    uses_take_no_room(accounts, plans, extra, place)
+    closed_take_no_room(accounts, plans, extra, place)
   }
 
   for done, (account_at, portion_at) in order {
     invariant line_up(accounts, plans) and are_all_plain(plans)
     invariant every k in done..order.size {
-      identical(plans[order[k].0][order[k].1], uses[order[k].0][order[k].1])
+      identical(plans[order[k].0][order[k].1], closed[order[k].0][order[k].1])
     }
 
     invariant every extra: Id {
@@ -73,6 +79,7 @@ pub fn plan(
       extends(
         plans[each.0][each.1],
         uses[each.0][each.1],
+        is_declined(declines, each.0, each.1),
         accounts[each.0].portions[each.1],
         prospects,
         rules,
@@ -98,8 +105,8 @@ pub fn plan(
     }
   }
 
-  prove is_final(room, plans, accounts, prospects, rules, used)
-  prove all_extend(plans, uses, accounts, prospects, rules)
+  prove is_final(room, plans, accounts, prospects, rules, used, declines)
+  prove all_extend(plans, uses, declines, accounts, prospects, rules)
   prove every extra: Id {
     every place: Id {
       planned(accounts, plans, :given(extra), place) == booked(room, extra, place)
@@ -115,14 +122,23 @@ pub fn plan(
   prove every a, account in accounts {
     every p, portion in account.portions {
       is_fair(plans[a][p], portion, spare.room, prospects, rules)
-        and extends(plans[a][p], uses[a][p], portion, prospects, rules)
+        and extends(plans[a][p], uses[a][p], is_declined(declines, a, p), portion, prospects, rules)
     }
   } by {
-    refining_is_sound(plain[a][p], plans[a][p], uses[a][p], portion, spare.room, prospects, rules)
+    refining_is_sound(
+      plain[a][p],
+      plans[a][p],
+      uses[a][p],
+      is_declined(declines, a, p),
+      portion,
+      spare.room,
+      prospects,
+      rules,
+    )
   }
 
-  prove is_final(spare.room, plans, accounts, prospects, rules, used)
-  prove all_extend(plans, uses, accounts, prospects, rules)
+  prove is_final(spare.room, plans, accounts, prospects, rules, used, declines)
+  prove all_extend(plans, uses, declines, accounts, prospects, rules)
   plans
 }
 
@@ -203,9 +219,10 @@ fn complete(
   prospects: Prospects,
   rules: Rules,
 ) {
-  proved require has_only_uses(plan), is_known(portion, prospects, rules)
+  proved require is_closed(plan), is_known(portion, prospects, rules)
   claim fills(old room, room) and is_fair(plan, portion, room, prospects, rules)
-  claim extends(plan, old plan, portion, prospects, rules) and is_plain(plan)
+  claim is_plain(plan) and uses_whole(plan)
+  claim every on, _ in portion.held { is_completed(plan, old plan, portion, on, prospects, rules) }
   claim if is_all_honored(old room, prospects, rules) { is_all_honored(room, prospects, rules) }
   claim every extra: Id {
     every place: Id {
@@ -229,15 +246,7 @@ fn complete(
       if _rest.has(each) {
         identical(plan.get(each), (old plan).get(each))
       } else {
-        plan.has(each)
-          and uses_up(plan, each)
-            == ((old plan).has(each) or prospects[(rules[portion.extra].per, each)].is_spent())
-          and plan.get(each)?.shortfall
-            == if (old plan).has(each) {
-              none
-            } else {
-              prospects[(rules[portion.extra].per, each)].shortfall()
-            }
+        is_completed(plan, old plan, portion, each, prospects, rules)
       }
     }
 
@@ -384,7 +393,14 @@ fn most_at_once(
   claim every extra: Id {
     every on: Id {
       if holders(accounts, extra, on) > 0 {
-        has_room_for(result, extra, on, left_on(accounts, used, extra, on), prospects, rules)
+        has_room_for(
+          result,
+          extra,
+          on,
+          left_on(accounts, used, declines, extra, on),
+          prospects,
+          rules,
+        )
       }
     }
   }
@@ -397,7 +413,14 @@ fn most_at_once(
     invariant every extra: Id {
       every done: Id {
         if tallied(tally, extra, done) > 0 and not _rest.has(done) {
-          has_room_for(highest, extra, done, left_on(accounts, used, extra, done), prospects, rules)
+          has_room_for(
+            highest,
+            extra,
+            done,
+            left_on(accounts, used, declines, extra, done),
+            prospects,
+            rules,
+          )
         }
       }
     }
@@ -407,7 +430,14 @@ fn most_at_once(
       invariant rises(earlier, highest)
       invariant every done, _ in counts {
         _rest.has(done)
-          or has_room_for(highest, done, on, left_on(accounts, used, done, on), prospects, rules)
+          or has_room_for(
+            highest,
+            done,
+            on,
+            left_on(accounts, used, declines, done, on),
+            prospects,
+            rules,
+          )
       }
 
       left = count - (reported.get((extra, on)) else 0) - (declined.get((extra, on)) else 0)
@@ -431,9 +461,25 @@ fn count_uses(used: [Use]) -> Counts {
 }
 
 fn count_declines(declines: [Decline]) -> Counts {
+  claim every extra: Id {
+    every on: Id {
+      count_in(result, extra, on) == declined_on(declines, extra, on)
+    }
+  }
+
   var counts = Counts()
-  for each in declines {
-    for on in each.places { counts.get_or_insert((each.extra, on), 0) += 1 }
+  for done, each in declines {
+    for place in each.places {
+      invariant every extra: Id {
+        every on: Id {
+          count_in(counts, extra, on)
+            == declined_on(declines[..done], extra, on)
+              + Int(extra == each.extra and each.places.has(on) and not _rest.has(on))
+        }
+      }
+
+      counts.get_or_insert((each.extra, place), 0) += 1
+    }
   }
 
   counts

@@ -2,6 +2,7 @@
 import ./accounts {
   Account, Portion, Refund, RefundLine, difference_on, holders, is_for_shortfall, items_on, left_of,
 }
+import ./declining { Decline, is_declined }
 import ./fates { Reason }
 import ./itineraries { Change, Flight, Journey, continues, end_of, flights_in, is_to_fly }
 import ./mapping { are_just }
@@ -304,9 +305,62 @@ pub spec fn are_used_rightly(
   }
 }
 
-// How many of an extra were on an old flight or journey, and weren't reported as used.
-pub spec fn left_on(accounts: [Account], used: [Use], extra: Id, on: Id) -> Int {
-  holders(accounts, extra, on) - used.count(use => use.extra == extra and use.on == on)
+// Whether each declined item now holds nothing, and is refunded all of its price that isn't used.
+pub spec fn are_all_given_back(
+  request: Request,
+  options: Prospects,
+  declines: [Decline],
+  before: [Account],
+  after: [Account],
+) -> Bool {
+  every each in declines {
+    (a, p) = each.position
+    before.get(a) is some(account)
+      and account.portions.get(p) is some(portion)
+      and after.get(a)?.portions.get(p) is some(later)
+      and is_given_back(request, options, account.purchase, each.places, portion, later)
+  }
+}
+
+// `places` is where it was held, less any for which it was reported as used.
+pub spec fn is_given_back(
+  request: Request,
+  options: Prospects,
+  purchase: Id,
+  places: Set<Id>,
+  before: Portion,
+  after: Portion,
+) -> Bool {
+  used = before.held.entry_list().sum(each => if places.has(each.key) {
+    flown_cents(request, options, before.extra, each.key, each.value)
+  } else {
+    each.value
+  })
+
+  after.held.is_empty()
+    and after.used_cents == before.used_cents + used
+    and after.refunded_cents == after.cents - after.used_cents
+    and every on in places { before.held.has(on) }
+    and every on, _ in before.held {
+      places.has(on) or is_reported(request.used, purchase, before.extra, on)
+    }
+}
+
+// How many of an extra were on an old flight or journey, and weren't reported as used or declined.
+pub spec fn left_on(
+  accounts: [Account],
+  used: [Use],
+  declines: [Decline],
+  extra: Id,
+  on: Id,
+) -> Int {
+  holders(accounts, extra, on)
+    - used.count(use => use.extra == extra and use.on == on)
+    - declined_on(declines, extra, on)
+}
+
+pub spec fn declined_on(declines: [Decline], extra: Id, on: Id) -> Int {
+  declines.count(each => each.extra == extra and each.places.has(on))
 }
 
 // Whether a flight that delivers `count` of an extra has no room for one more, for a passenger who
@@ -326,12 +380,13 @@ pub spec fn is_so(reason: Reason, rule: Rule, flight: Flight, count: Int, had: I
   }
 }
 
-// Whether each thing that was held, and wasn't reported as used, is kept as it was bought
-// wherever there's room. Substitutes aren't counted as taking any. Failing that, it has a
-// substitute wherever one has room.
+// Whether each thing that was held, and wasn't reported as used or declined, is kept as it was
+// bought wherever there's room. Only what's held afterward takes any, and substitutes don't.
+// Failing that, it has a substitute wherever one has room.
 pub spec fn keep_all_they_can(
   request: Request,
   options: Prospects,
+  declines: [Decline],
   before: [Account],
   after: [Account],
 ) -> Bool {
@@ -339,6 +394,7 @@ pub spec fn keep_all_they_can(
     every p, portion in account.portions {
       every on, _ in portion.held {
         is_reported(request.used, account.purchase, portion.extra, on)
+          or is_declined(declines, a, p)
           or (request.rules.get(portion.extra) is some(rule)
             and options.get((rule.per, on)) is some(prospect)
             and after.get(a)?.portions.get(p) is some(later)
@@ -346,14 +402,14 @@ pub spec fn keep_all_they_can(
               later,
               prospect,
               rule,
-              left_on(before, request.used, portion.extra, on),
+              left_on(before, request.used, declines, portion.extra, on),
               after,
             )
             and is_substituted_if_possible(
               later,
               prospect,
               request.rules,
-              left_on(before, request.used, portion.extra, on),
+              left_on(before, request.used, declines, portion.extra, on),
               after,
             ))
       }
@@ -451,35 +507,54 @@ pub spec fn is_worth_it(rules: Rules, portion: Portion) -> Bool {
   }
 }
 
-// Whether each line is for something that can't be delivered, and is just that part of its price.
+// Whether each line is for something that's declined or can't be delivered, and is just that part
+// of its price.
 pub spec fn are_all_owed(
   refunds: [Refund],
   request: Request,
   options: Prospects,
+  declines: [Decline],
   before: [Account],
   after: [Account],
 ) -> Bool {
   refunds.size == before.size and every a, account in before {
     every line in refunds[a].lines {
       shortfall = shortfall_on(request.rules, options, line.extra, line.was_on)
-      any portion in account.portions {
+      any p, portion in account.portions {
         portion.extra == line.extra
           and portion.held.get(line.was_on) is some(cents)
           and request.rules.get(line.extra) is some(rule)
           and options.get((rule.per, line.was_on)) is some(prospect)
-          and (is_for_shortfall(line, cents, shortfall, :no_replacement)
-            or is_owed(
-              line,
-              left_of(cents, shortfall),
-              left_of(difference_on(portion, line.was_on), shortfall),
-              prospect,
-              rule,
-              left_on(before, request.used, line.extra, line.was_on),
-              after,
-            ))
+          and if is_declined(declines, a, p) {
+            is_for_decline(line, cents, request, options)
+          } else {
+            is_for_shortfall(line, cents, shortfall, :no_replacement)
+              or is_owed(
+                line,
+                left_of(cents, shortfall),
+                left_of(difference_on(portion, line.was_on), shortfall),
+                prospect,
+                rule,
+                left_on(before, request.used, declines, line.extra, line.was_on),
+                after,
+              )
+          }
       }
     }
   }
+}
+
+// Whether the line refunds, as declined, all that wasn't flown of the `cents` that were held.
+pub spec fn is_for_decline(
+  line: RefundLine,
+  cents: Cents,
+  request: Request,
+  options: Prospects,
+) -> Bool {
+  line.reason == :declined
+    and line.flight is none
+    and not is_over(request, line.extra, line.was_on)
+    and line.cents == cents - flown_cents(request, options, line.extra, line.was_on, cents)
 }
 
 // `cents` is what the item held on the old flight or journey, and `difference` is what had been

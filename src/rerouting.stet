@@ -4,6 +4,7 @@ pub module
 
 import json { Json }
 import ./accounts { is_first_settlement, is_itemized, is_opening, is_settlement, refunded_so_far }
+import ./declining { Decline, are_named }
 import ./fates { Plan }
 import ./itineraries { is_flown_in_order }
 import ./mapping { Leg }
@@ -13,8 +14,8 @@ import ./passes
 import ./planning { line_up }
 import ./problems
 import ./promises {
-  are_all_owed, are_all_repaid, are_all_worth_it, are_true, are_used_rightly, can_all_be_delivered,
-  gain_nothing, is_true_pass, keep_all_they_can, leaves_kept_alone,
+  are_all_given_back, are_all_owed, are_all_repaid, are_all_worth_it, are_true, are_used_rightly,
+  can_all_be_delivered, gain_nothing, is_true_pass, keep_all_they_can, leaves_kept_alone,
 }
 import ./proofs/outcome { are_carried_out, are_refunded, promises_are_kept }
 import ./prospects
@@ -144,16 +145,22 @@ pub fn reroute(request: Request) -> Outcome fails Problem {
     every each in result.mapping { leaves_kept_alone(each, request) }
   }
 
-  // All that can still be delivered is kept, whatever substitutes are given. The rest gets one if
-  // there's room, and only what's left is refunded. Where an extra can go is taken from the
-  // mapping, of which only `are_true` and the claim above are proved.
+  // Each entry of `declined` takes one item off everything, and refunds all of it that isn't used.
+  // All else that can still be delivered is kept, whatever is declined or given as a substitute.
+  // The rest gets one if there's room, and only what's left is refunded. Where an extra can go is
+  // taken from the mapping, of which only `are_true` and the claim above are proved.
   claim if succeeds {
     compared = itineraries.compare(request.old_itinerary, request.new_itinerary, request.flown)
     found = prospects.find(compared, mapping.legs(compared))
+    before = request.all_accounts()
     are_true(found, request, result.mapping)
-      and keep_all_they_can(request, found, request.all_accounts(), result.accounts)
-      and gain_nothing(request, found, request.all_accounts(), result.accounts)
-      and are_all_owed(result.refunds, request, found, request.all_accounts(), result.accounts)
+      and gain_nothing(request, found, before, result.accounts)
+      and any declines: List<Decline> {
+        are_named(declines, request.declined, before)
+          and are_all_given_back(request, found, declines, before, result.accounts)
+          and keep_all_they_can(request, found, declines, before, result.accounts)
+          and are_all_owed(result.refunds, request, found, declines, before, result.accounts)
+      }
   }
 
   changes = itineraries.compare(request.old_itinerary, request.new_itinerary, request.flown)

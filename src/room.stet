@@ -3,7 +3,8 @@ part proofs/room
 
 import ./accounts { Portion, sends_to }
 import ./fates {
-  Fate, Obstacle, Part, Parts, Plan, Reason, StandIn, are_plain, are_unused, are_used, go_to, whole,
+  Fate, Obstacle, Part, Parts, Plan, Reason, StandIn, are_declined, are_plain, are_unused, are_used,
+  go_to, whole,
 }
 import ./itineraries { Change, Flight }
 import ./names { Id }
@@ -31,7 +32,7 @@ pub fn Room.new(take most: Counts) -> Room { Room { most, booked: Counts() } }
 pub fn Room.parts(self, prospect: Prospect, seeker: Seeker) -> Parts {
   claim are_fair(result, prospect, self, seeker.extra, seeker.rule)
   claim if prospect.is_spent() { are_used(result) } else { are_unused(result) }
-  claim are_plain(result)
+  claim are_plain(result) and not are_declined(result)
   claim every place: Id {
     if go_to(result, place) {
       takes(prospect, seeker.rule, place, booked(self, seeker.extra, place) + 1)

@@ -3,8 +3,8 @@ part proofs/substitution
 
 import ./accounts { Portion, gives, is_unmixed, sends_as, sends_to }
 import ./fates {
-  Fate, Part, Parts, Plan, StandIn, are_plain, are_used, go_to, is_plain, stand_in, uses_up,
-  uses_whole,
+  Fate, Part, Parts, Plan, StandIn, are_closed, are_declined, closes, are_plain, go_to, is_plain,
+  stand_in, uses_up, uses_whole,
 }
 import ./itineraries { Change, Flight }
 import ./names { Id }
@@ -51,7 +51,7 @@ pub fn Spare.substitute(
       if _rest.has(each) {
         identical(plan.get(each), (old plan).get(each))
       } else {
-        are_used(plan[each].parts)
+        are_closed(plan[each].parts)
           or is_exhausted(
             prospects[(rule.per, each)],
             self,
@@ -73,7 +73,7 @@ pub fn Spare.substitute(
   proof choices_are_unmixed(choices, portion, plan)
   proof choices_are_booked(choices, portion, plan, old self, self, prospects, rules)
   prove every on, _ in portion.held {
-    uses_up(plan, on)
+    closes(plan, on)
       or is_exhausted(
         prospects[(rule.per, on)],
         old self,
@@ -116,21 +116,21 @@ fn Spare.choose(
   rules: Rules,
 ) {
   proved require rules.has(bought), are_plain(parts)
-  proved require are_used(parts) or are_fair(parts, prospect, @room, bought, rules[bought])
+  proved require are_closed(parts) or are_fair(parts, prospect, @room, bought, rules[bought])
   proved require every place: Id {
     if go_to(parts, place) { choices.has(place) }
   }
 
   claim are_refined(old parts, parts) and are_allowed(parts, prospect, rules[bought])
   claim are_added(old choices, choices, parts, self, prospect, rules)
-  claim are_used(old parts)
+  claim are_closed(old parts)
     or is_exhausted(prospect, self, bought, rules, place => choices.has(place))
 
   for at in 0..parts.size {
     invariant are_refined(old parts, parts) and are_allowed(parts, prospect, rules[bought])
     invariant every i in at..parts.size { parts[i] == (old parts)[i] }
     invariant are_added(old choices, choices, parts, self, prospect, rules)
-    invariant are_used(old parts) or every i in 0..at {
+    invariant are_closed(old parts) or every i in 0..at {
       is_stuck(prospect, i, self, bought, rules, place => choices.has(place))
     }
 

@@ -53,6 +53,7 @@ pub spec fn is_carried_out(before: Account, plans: [Plan], after: Account) -> Bo
 
 pub spec fn holds_as_planned(before: Portion, plan: Plan, after: Portion) -> Bool {
   after.extra == before.extra
+    and after.cents == before.cents
     and are_called_for(after.held, after.substitutes, before, plan)
     and every on, _ in before.held {
       plan.get(on) is some(division) and are_placed(division.parts, after.held, after.substitutes)

@@ -2,9 +2,11 @@
 import ../accounts {
   Account, Portion, Refund, RefundLine, are_refunded_by, Kind, difference_on, holders,
   holds_as_planned, is_held_as, is_unmixed, items_among, items_on, left_of, sends_as,
-  is_carried_out, is_for_shortfall, is_one_of, is_refunded_by, repays_as_planned, uses_as_planned,
+  is_carried_out, is_for_shortfall, is_one_of, is_refunded_by, repays_as_planned, used_by,
+  uses_as_planned,
 }
-import ../fates { Part, Plan, go_to, stand_in, uses_up }
+import ../declining { Decline, are_named, is_declined, leave_uses }
+import ../fates { Part, Plan, closes, go_to, stand_in, uses_up }
 import ../itineraries {
   Change, Flight, Journey, comes_from, continues, ends_rightly, has_unique_ids, is_booked_again,
   is_shortfall_of, is_to_fly, lead_to, start_from,
@@ -18,12 +20,12 @@ import ../planning {
   is_reported, is_single_visit, line_up, match_reports, planned, planned_among,
 }
 import ../promises {
-  are_all_owed, are_all_repaid, are_all_worth_it, is_worth_it, is_substituted_if_possible,
-  are_all_successors, is_repaid, is_stranded, is_true_shortfall, minutes_dropped, shortfall_on,
-  are_true, are_used_rightly, can_all_be_delivered, delivers, gain_nothing, gains_nothing,
-  is_kept_if_possible, is_over, is_owed, is_still_flown, is_successor, is_true_pass,
-  is_true_prospect, is_used_rightly, keep_all_they_can, leaves_kept_alone, left_on,
-  shows_only_bought, shows_only_honored,
+  are_all_given_back, is_given_back, is_for_decline, are_all_owed, are_all_repaid, are_all_worth_it,
+  is_worth_it, is_substituted_if_possible, are_all_successors, is_repaid, is_stranded,
+  is_true_shortfall, minutes_dropped, shortfall_on, are_true, are_used_rightly,
+  can_all_be_delivered, delivers, gain_nothing, gains_nothing, is_kept_if_possible, is_over,
+  is_owed, is_still_flown, is_successor, is_true_pass, is_true_prospect, is_used_rightly,
+  keep_all_they_can, leaves_kept_alone, left_on, shows_only_bought, shows_only_honored,
 }
 import ../prospects { Prospect, Prospects, are_successors, fits, is_drawn_from, leads_to, takes }
 import ../rerouting { Outcome, Replacement, Request }
@@ -46,7 +48,8 @@ pub proof fn promises_are_kept(
     fits(prospect, key.0, changes) and is_drawn_from(prospect, key.0, key.1, changes, legs)
   }
 
-  require are_sound(plans, opened, options, request.rules, request.used), are_alike(request.rules)
+  require are_sound(plans, opened, options, request.rules, request.used, request.declined)
+  require are_alike(request.rules)
   require are_carried_out(opened, plans, outcome.accounts),
     are_refunded(opened, plans, outcome.refunds)
   require are_issued(outcome.boarding_passes, changes, outcome.accounts, request.rules)
@@ -57,9 +60,13 @@ pub proof fn promises_are_kept(
   claim are_all_worth_it(request.rules, outcome.accounts)
   claim are_used_rightly(request, options, opened, outcome.accounts)
   claim are_all_repaid(request, options, opened, outcome.accounts)
-  claim keep_all_they_can(request, options, opened, outcome.accounts)
   claim gain_nothing(request, options, opened, outcome.accounts)
-  claim are_all_owed(outcome.refunds, request, options, opened, outcome.accounts)
+  claim any declines: List<Decline> {
+    are_named(declines, request.declined, opened)
+      and are_all_given_back(request, options, declines, opened, outcome.accounts)
+      and keep_all_they_can(request, options, declines, opened, outcome.accounts)
+      and are_all_owed(outcome.refunds, request, options, declines, opened, outcome.accounts)
+  }
 
   settled = outcome.accounts
   prove every kind: Kind {
@@ -80,22 +87,34 @@ pub proof fn promises_are_kept(
 
   prove every marks: List<List<Plan>> {
     every spare: Spare {
-      if match_reports(marks, opened, request.used)
-          and all_extend(plans, marks, opened, options, request.rules)
-          and is_final(spare.room, plans, opened, options, request.rules, request.used)
-          and are_substituted(spare, plans, opened, options, request.rules) {
-        are_used_rightly(request, options, opened, settled)
-          and are_all_worth_it(request.rules, settled)
-          and are_all_repaid(request, options, opened, settled)
-          and keep_all_they_can(request, options, opened, settled)
-          and gain_nothing(request, options, opened, settled)
-          and are_all_owed(outcome.refunds, request, options, opened, settled)
+      every declines: List<Decline> {
+        if match_reports(marks, opened, request.used)
+            and leave_uses(declines, marks, opened)
+            and all_extend(plans, marks, declines, opened, options, request.rules)
+            and is_final(spare.room, plans, opened, options, request.rules, request.used, declines)
+            and are_substituted(spare, plans, opened, options, request.rules) {
+          are_used_rightly(request, options, opened, settled)
+            and are_all_worth_it(request.rules, settled)
+            and are_all_repaid(request, options, opened, settled)
+            and keep_all_they_can(request, options, declines, opened, settled)
+            and gain_nothing(request, options, opened, settled)
+            and are_all_given_back(request, options, declines, opened, settled)
+            and are_all_owed(outcome.refunds, request, options, declines, opened, settled)
+        }
       }
     }
   } by {
-    uses_are_right(request, options, outcome.mapping, opened, marks, plans, settled)
-    plans_are_fair(request, options, opened, marks, plans, spare, settled, outcome.refunds)
-    nothing_is_gained(request, options, outcome.mapping, opened, marks, plans, spare, settled)
+    uses_are_right(request, options, outcome.mapping, opened, marks, declines, plans, settled)
+    declines_are_given_back(
+      request, options, outcome.mapping, opened, marks, declines, plans, settled,
+    )
+    plans_are_fair(
+      request, options, outcome.mapping, opened, marks, declines, plans, spare, settled,
+      outcome.refunds,
+    )
+    nothing_is_gained(
+      request, options, outcome.mapping, opened, marks, declines, plans, spare, settled,
+    )
     substitutes_are_worth_it(request.rules, options, opened, plans, spare, settled)
   }
 
@@ -496,12 +515,13 @@ proof fn uses_are_right(
   listed: [Replacement],
   opened: [Account],
   marks: [List<Plan>],
+  declines: [Decline],
   plans: [List<Plan>],
   settled: [Account],
 ) {
   require are_true(options, request, listed), are_carried_out(opened, plans, settled)
   require match_reports(marks, opened, request.used),
-    all_extend(plans, marks, opened, options, request.rules)
+    all_extend(plans, marks, declines, opened, options, request.rules)
   claim are_used_rightly(request, options, opened, settled)
   claim are_all_repaid(request, options, opened, settled)
 
@@ -522,6 +542,7 @@ proof fn uses_are_right(
       account.purchase,
       portion,
       marks[a][p],
+      is_declined(declines, a, p),
       plans[a][p],
       settled[a].portions[p],
     )
@@ -535,11 +556,13 @@ proof fn use_is_right(
   purchase: Id,
   before: Portion,
   marked: Plan,
+  declines_it: Bool,
   plan: Plan,
   after: Portion,
 ) {
   require are_true(options, request, listed), uses_as_planned(before, plan, after)
-  require extends(plan, marked, before, options, request.rules),
+  require holds_as_planned(before, plan, after)
+  require extends(plan, marked, declines_it, before, options, request.rules),
     repays_as_planned(before, plan, after)
   require every on, _ in marked {
     before.held.has(on) and is_reported(request.used, purchase, before.extra, on)
@@ -551,18 +574,150 @@ proof fn use_is_right(
     before.held.get(on) is some(cents) and after.used_cents >= before.used_cents + cents
   }
 
-  prove every each in before.held.entry_list() {
+  spent_is_flown(request, options, listed, before, marked, declines_it, plan)
+  prove is_repaid(request, options, purchase, before, after) by {
+    if declines_it {
+      declined_is_repaid(request, options, listed, purchase, before, marked, plan, after)
+    }
+  }
+}
+
+// It gets back all that isn't used, which covers any dropped flights' share.
+proof fn declined_is_repaid(
+  request: Request,
+  options: Prospects,
+  listed: [Replacement],
+  purchase: Id,
+  before: Portion,
+  marked: Plan,
+  plan: Plan,
+  after: Portion,
+) {
+  require are_true(options, request, listed),
+    extends(plan, marked, true, before, options, request.rules)
+  require uses_as_planned(before, plan, after), holds_as_planned(before, plan, after)
+  require every on, _ in marked { is_reported(request.used, purchase, before.extra, on) }
+  claim is_repaid(request, options, purchase, before, after)
+
+  spent_is_flown(request, options, listed, before, marked, true, plan)
+  prove every on, _ in before.held { closes(plan, on) }
+  prove every place: Id { not after.held.has(place) }
+  prove after.held.is_empty()
+  held = before.held.entry_list()
+  prove before.held.values().sum() == held.sum(each => each.value)
+  prove after.refunded_cents - before.refunded_cents
+    == held.sum(each => each.value) - used_by(plan, held)
+}
+
+proof fn declines_are_given_back(
+  request: Request,
+  options: Prospects,
+  listed: [Replacement],
+  opened: [Account],
+  marks: [List<Plan>],
+  declines: [Decline],
+  plans: [List<Plan>],
+  settled: [Account],
+) {
+  require are_true(options, request, listed), are_carried_out(opened, plans, settled)
+  require match_reports(marks, opened, request.used), leave_uses(declines, marks, opened)
+  require all_extend(plans, marks, declines, opened, options, request.rules)
+  claim are_all_given_back(request, options, declines, opened, settled)
+
+  prove every each in declines {
+    (a, p) = each.position
+    is_given_back(
+      request,
+      options,
+      opened[a].purchase,
+      each.places,
+      opened[a].portions[p],
+      settled[a].portions[p],
+    )
+  } by {
+    (a, p) = each.position
+    decline_is_given_back(
+      request,
+      options,
+      listed,
+      opened[a].purchase,
+      each.places,
+      opened[a].portions[p],
+      marks[a][p],
+      plans[a][p],
+      settled[a].portions[p],
+    )
+  }
+}
+
+proof fn decline_is_given_back(
+  request: Request,
+  options: Prospects,
+  listed: [Replacement],
+  purchase: Id,
+  places: Set<Id>,
+  before: Portion,
+  marked: Plan,
+  plan: Plan,
+  after: Portion,
+) {
+  require are_true(options, request, listed),
+    extends(plan, marked, true, before, options, request.rules)
+  require uses_as_planned(before, plan, after), holds_as_planned(before, plan, after)
+  require every on, _ in marked { is_reported(request.used, purchase, before.extra, on) }
+  require every on: Id {
+    places.has(on) == (before.held.has(on) and not marked.has(on))
+  }
+
+  claim is_given_back(request, options, purchase, places, before, after)
+
+  prove every on, _ in before.held { closes(plan, on) }
+  prove every place: Id { not after.held.has(place) }
+  prove after.held.is_empty()
+
+  spent_is_flown(request, options, listed, before, marked, true, plan)
+}
+
+proof fn spent_is_flown(
+  request: Request,
+  options: Prospects,
+  listed: [Replacement],
+  before: Portion,
+  marked: Plan,
+  declines_it: Bool,
+  plan: Plan,
+) {
+  require are_true(options, request, listed),
+    extends(plan, marked, declines_it, before, options, request.rules)
+  claim every each in before.held.entry_list() {
     uses_up(plan, each.key)
         == (marked.has(each.key)
           or is_over(request, before.extra, each.key)
           or is_stranded(request.rules, options, before.extra, each.key))
       and plan.get(each.key)?.shortfall
-        == if marked.has(each.key) {
+        == if marked.has(each.key) or (declines_it and not uses_up(plan, each.key)) {
           none
         } else {
           shortfall_on(request.rules, options, before.extra, each.key)
         }
       and if is_over(request, before.extra, each.key) { plan.get(each.key)?.shortfall is none }
+  }
+}
+
+proof fn lines_are_declined(
+  request: Request,
+  options: Prospects,
+  listed: [Replacement],
+  portion: Portion,
+  marked: Plan,
+  plan: Plan,
+) {
+  require are_true(options, request, listed),
+    extends(plan, marked, true, portion, options, request.rules)
+  claim every line: RefundLine {
+    if is_refunded_by(line, portion, plan) {
+      is_for_decline(line, portion.held[line.was_on], request, options)
+    }
   }
 }
 
@@ -577,20 +732,23 @@ spec fn agrees(room: Room, settled: [Account], prospect: Prospect, extra: Id, ha
 proof fn plans_are_fair(
   request: Request,
   options: Prospects,
+  listed: [Replacement],
   opened: [Account],
   marks: [List<Plan>],
+  declines: [Decline],
   plans: [List<Plan>],
   spare: Spare,
   settled: [Account],
   refunds: [Refund],
 ) {
+  require are_true(options, request, listed)
   require are_carried_out(opened, plans, settled), are_refunded(opened, plans, refunds)
   require match_reports(marks, opened, request.used),
-    all_extend(plans, marks, opened, options, request.rules)
-  require is_final(spare.room, plans, opened, options, request.rules, request.used)
+    all_extend(plans, marks, declines, opened, options, request.rules)
+  require is_final(spare.room, plans, opened, options, request.rules, request.used, declines)
   require are_substituted(spare, plans, opened, options, request.rules)
-  claim keep_all_they_can(request, options, opened, settled)
-  claim are_all_owed(refunds, request, options, opened, settled)
+  claim keep_all_they_can(request, options, declines, opened, settled)
+  claim are_all_owed(refunds, request, options, declines, opened, settled)
 
   room = spare.room
   prove every kind: Kind {
@@ -606,11 +764,12 @@ proof fn plans_are_fair(
   prove every a, account in opened {
     every p, portion in account.portions {
       every on, cents in portion.held {
-        had = left_on(opened, request.used, portion.extra, on)
+        had = left_on(opened, request.used, declines, portion.extra, on)
         shortfall = shortfall_on(request.rules, options, portion.extra, on)
         request.rules.get(portion.extra) is some(rule)
           and options.get((rule.per, on)) is some(prospect)
           and (marks[a][p].has(on)
+            or is_declined(declines, a, p)
             or (is_kept_if_possible(settled[a].portions[p], prospect, rule, had, settled)
               and is_substituted_if_possible(
                 settled[a].portions[p],
@@ -621,16 +780,20 @@ proof fn plans_are_fair(
               )))
           and every line in refunds[a].lines {
             if line.was_on == on and is_refunded_by(line, portion, plans[a][p]) {
-              is_for_shortfall(line, cents, shortfall, :no_replacement)
-                or is_owed(
-                  line,
-                  left_of(cents, shortfall),
-                  left_of(difference_on(portion, on), shortfall),
-                  prospect,
-                  rule,
-                  had,
-                  settled,
-                )
+              if is_declined(declines, a, p) {
+                is_for_decline(line, cents, request, options)
+              } else {
+                is_for_shortfall(line, cents, shortfall, :no_replacement)
+                  or is_owed(
+                    line,
+                    left_of(cents, shortfall),
+                    left_of(difference_on(portion, on), shortfall),
+                    prospect,
+                    rule,
+                    had,
+                    settled,
+                  )
+              }
             }
           }
       }
@@ -641,8 +804,10 @@ proof fn plans_are_fair(
     if request.rules.get(portion.extra) is some(found)
         and options.get((found.per, on)) is some(option)
         and plans[a][p].get(on) is some(division) {
-      if not uses_up(plans[a][p], on) {
-        left = left_on(opened, request.used, portion.extra, on)
+      if is_declined(declines, a, p) {
+        lines_are_declined(request, options, listed, portion, marks[a][p], plans[a][p])
+      } else if not uses_up(plans[a][p], on) {
+        left = left_on(opened, request.used, declines, portion.extra, on)
         fair_is_kept(division.parts, option, room, found, left, settled[a].portions[p], settled)
         tried_is_substituted(
           portion,
@@ -781,13 +946,14 @@ proof fn nothing_is_gained(
   listed: [Replacement],
   opened: [Account],
   marks: [List<Plan>],
+  declines: [Decline],
   plans: [List<Plan>],
   spare: Spare,
   settled: [Account],
 ) {
   require are_true(options, request, listed), are_carried_out(opened, plans, settled)
-  require all_extend(plans, marks, opened, options, request.rules)
-  require is_final(spare.room, plans, opened, options, request.rules, request.used)
+  require all_extend(plans, marks, declines, opened, options, request.rules)
+  require is_final(spare.room, plans, opened, options, request.rules, request.used, declines)
   require are_substituted(spare, plans, opened, options, request.rules)
   require are_single_visits(opened, request.rules)
   claim gain_nothing(request, options, opened, settled)
@@ -803,6 +969,7 @@ proof fn nothing_is_gained(
       listed,
       portion,
       marks[a][p],
+      is_declined(declines, a, p),
       plans[a][p],
       spare.room,
       settled[a].portions[p],
@@ -816,12 +983,13 @@ proof fn portion_gains_nothing(
   listed: [Replacement],
   portion: Portion,
   marked: Plan,
+  declines_it: Bool,
   plan: Plan,
   room: Room,
   later: Portion,
 ) {
   require are_true(options, request, listed), holds_as_planned(portion, plan, later)
-  require extends(plan, marked, portion, options, request.rules),
+  require extends(plan, marked, declines_it, portion, options, request.rules),
     is_fair(plan, portion, room, options, request.rules)
   require is_single_visit(portion, request.rules),
     substitution.are_listed(plan, portion, options, request.rules)

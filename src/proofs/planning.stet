@@ -1,14 +1,15 @@
 // The terms in which planning.stet's claims are stated, and the lemmas that they need.
 part of planning
 
-// `marks` stands for the holdings that the reports of use were matched with, and `spare` for the
-// room once all is booked.
+// `declines` stands for the items that were declined, `marks` for the holdings that the reports of
+// use were matched with, and `spare` for the room once all is booked.
 pub spec fn are_sound(
   plans: [List<Plan>],
   accounts: [Account],
   prospects: Prospects,
   rules: Rules,
   used: [Use],
+  declined: [Use],
 ) -> Bool {
   line_up(accounts, plans)
     and are_single_visits(accounts, rules)
@@ -17,12 +18,17 @@ pub spec fn are_sound(
         is_honored(prospects, rules, extra, place, planned(accounts, plans, :given(extra), place))
       }
     }
-    and any marks: List<List<Plan>> {
-      match_reports(marks, accounts, used) and all_extend(plans, marks, accounts, prospects, rules)
-    }
-    and any spare: Spare {
-      is_final(spare.room, plans, accounts, prospects, rules, used)
-        and are_substituted(spare, plans, accounts, prospects, rules)
+    and any declines: List<Decline> {
+      are_named(declines, declined, accounts)
+        and any marks: List<List<Plan>> {
+          match_reports(marks, accounts, used)
+            and leave_uses(declines, marks, accounts)
+            and all_extend(plans, marks, declines, accounts, prospects, rules)
+        }
+        and any spare: Spare {
+          is_final(spare.room, plans, accounts, prospects, rules, used, declines)
+            and are_substituted(spare, plans, accounts, prospects, rules)
+        }
     }
 }
 
@@ -85,13 +91,13 @@ spec fn is_all_honored(room: Room, prospects: Prospects, rules: Rules) -> Bool {
   }
 }
 
-spec fn are_only_uses(plans: [List<Plan>]) -> Bool {
+pub spec fn are_only_uses(plans: [List<Plan>]) -> Bool {
   every row in plans {
     every plan in row { has_only_uses(plan) }
   }
 }
 
-spec fn has_only_uses(plan: Plan) -> Bool {
+pub spec fn has_only_uses(plan: Plan) -> Bool {
   every _, division in plan { division.shortfall is none and are_used(division.parts) }
 }
 
@@ -111,21 +117,56 @@ pub spec fn is_reported(used: [Use], purchase: Id, extra: Id, on: Id) -> Bool {
   }
 }
 
-// Whether the plan uses up what was flown, and otherwise only what `marked` already did. All that
-// isn't marked has its prospect's shortfall.
+// Whether the plan uses up what was flown, and otherwise only what `marked` already did. The rest
+// of a declined item is declined, and all else that isn't marked has its prospect's shortfall.
 pub spec fn extends(
   plan: Plan,
   marked: Plan,
+  declines_it: Bool,
   portion: Portion,
   prospects: Prospects,
   rules: Rules,
 ) -> Bool {
   uses_whole(plan) and every on, _ in portion.held {
-    plan.has(on)
-      and rules.get(portion.extra) is some(rule)
-      and prospects.get((rule.per, on)) is some(prospect)
-      and uses_up(plan, on) == (marked.has(on) or prospect.is_spent())
-      and plan.get(on)?.shortfall == if marked.has(on) { none } else { prospect.shortfall() }
+    extends_at(plan, marked, declines_it, portion, on, prospects, rules)
+  }
+}
+
+pub spec fn extends_at(
+  plan: Plan,
+  marked: Plan,
+  declines_it: Bool,
+  portion: Portion,
+  on: Id,
+  prospects: Prospects,
+  rules: Rules,
+) -> Bool {
+  plan.get(on) is some(division)
+    and rules.get(portion.extra) is some(rule)
+    and prospects.get((rule.per, on)) is some(prospect)
+    and are_used(division.parts) == (marked.has(on) or prospect.is_spent())
+    and are_declined(division.parts)
+      == (declines_it and not marked.has(on) and not prospect.is_spent())
+    and division.shortfall
+      == (if marked.has(on) or are_declined(division.parts) { none } else { prospect.shortfall() })
+    and if division.shortfall is not none {
+      division.shortfall_reason == if declines_it { :declined } else { :no_replacement }
+    }
+}
+
+// Whether the plan leaves alone what it had for `on` at the start, or else now has a plan for it.
+spec fn is_completed(
+  plan: Plan,
+  start: Plan,
+  portion: Portion,
+  on: Id,
+  prospects: Prospects,
+  rules: Rules,
+) -> Bool {
+  if start.has(on) {
+    identical(plan.get(on), start.get(on))
+  } else {
+    extends_at(plan, start, false, portion, on, prospects, rules)
   }
 }
 
@@ -155,13 +196,14 @@ spec fn is_marked(marks: [List<Plan>], accounts: [Account], use: Use) -> Bool {
 pub spec fn all_extend(
   plans: [List<Plan>],
   marks: [List<Plan>],
+  declines: [Decline],
   accounts: [Account],
   prospects: Prospects,
   rules: Rules,
 ) -> Bool {
   line_up(accounts, plans) and line_up(accounts, marks) and every a, account in accounts {
     every p, portion in account.portions {
-      extends(plans[a][p], marks[a][p], portion, prospects, rules)
+      extends(plans[a][p], marks[a][p], is_declined(declines, a, p), portion, prospects, rules)
     }
   }
 }
@@ -177,14 +219,17 @@ spec fn has_position(order: [Position], a: Int, p: Int) -> Bool {
   any each in order { each.0 == a and each.1 == p }
 }
 
-spec fn is_known(portion: Portion, prospects: Prospects, rules: Rules) -> Bool {
+pub spec fn is_known(portion: Portion, prospects: Prospects, rules: Rules) -> Bool {
   every on, _ in portion.held {
     rules.get(portion.extra) is some(rule) and prospects.has((rule.per, on))
   }
 }
 
-proof fn uses_take_no_room(accounts: [Account], plans: [List<Plan>], extra: Id, place: Id) {
-  require are_only_uses(plans)
+proof fn closed_take_no_room(accounts: [Account], plans: [List<Plan>], extra: Id, place: Id) {
+  require every row in plans {
+    every plan in row { is_closed(plan) }
+  }
+
   claim planned(accounts, plans, :itself(extra), place) == 0
 }
 
@@ -257,7 +302,7 @@ pub spec fn is_fair(
 ) -> Bool {
   every on, division in plan {
     if rules.get(portion.extra) is some(rule) and prospects.get((rule.per, on)) is some(prospect) {
-      are_used(division.parts) or are_fair(division.parts, prospect, room, portion.extra, rule)
+      are_closed(division.parts) or are_fair(division.parts, prospect, room, portion.extra, rule)
     }
   }
 }
@@ -271,6 +316,7 @@ pub spec fn is_final(
   prospects: Prospects,
   rules: Rules,
   used: [Use],
+  declines: [Decline],
 ) -> Bool {
   line_up(accounts, plans)
     and every extra: Id {
@@ -285,7 +331,7 @@ pub spec fn is_final(
             and prospects.get((rule.per, on)) is some(prospect) {
           every place: Id {
             if leads_to(prospect, place) {
-              most(room, extra, place) >= left_on(accounts, used, extra, on)
+              most(room, extra, place) >= left_on(accounts, used, declines, extra, on)
             }
           }
         }
@@ -402,6 +448,7 @@ proof fn refining_is_sound(
   plan: Plan,
   later: Plan,
   marked: Plan,
+  declines_it: Bool,
   portion: Portion,
   room: Room,
   prospects: Prospects,
@@ -409,14 +456,14 @@ proof fn refining_is_sound(
 ) {
   require refines(plan, later),
     is_fair(plan, portion, room, prospects, rules),
-    extends(plan, marked, portion, prospects, rules)
+    extends(plan, marked, declines_it, portion, prospects, rules)
   claim is_fair(later, portion, room, prospects, rules)
-    and extends(later, marked, portion, prospects, rules)
+    and extends(later, marked, declines_it, portion, prospects, rules)
 
   prove every on, division in later {
     if rules.get(portion.extra) is some(rule)
         and prospects.get((rule.per, on)) is some(prospect)
-        and not are_used(plan[on].parts) {
+        and not are_closed(plan[on].parts) {
       are_fair(division.parts, prospect, room, portion.extra, rule)
     }
   } by {

@@ -35,6 +35,7 @@ pub spec fn refines(plan: Plan, later: Plan) -> Bool {
   every on, _ in later { plan.has(on) } and every on, division in plan {
     later.get(on) is some(refined)
       and refined.shortfall == division.shortfall
+      and refined.shortfall_reason == division.shortfall_reason
       and are_refined(division.parts, refined.parts)
   }
 }
@@ -71,7 +72,7 @@ pub spec fn are_allowed(parts: [Part], prospect: Prospect, rule: Rule) -> Bool {
   }
 }
 
-// Whether all that isn't used is delivered in some form, or else no substitute has room for it.
+// Whether all that isn't used or declined is delivered in some form, or no substitute has room.
 pub spec fn has_tried(
   plan: Plan,
   portion: Portion,
@@ -80,7 +81,7 @@ pub spec fn has_tried(
   rules: Rules,
 ) -> Bool {
   every on, _ in portion.held {
-    uses_up(plan, on)
+    closes(plan, on)
       or (rules.get(portion.extra) is some(rule)
         and prospects.get((rule.per, on)) is some(prospect)
         and is_exhausted(
@@ -234,7 +235,7 @@ pub proof fn stays_tried(
   claim has_tried(plan, portion, later, prospects, rules)
 }
 
-// Substitutes change nothing of what's used, or of what's delivered as it was bought.
+// Substitutes change nothing of what's used or declined, or of what's delivered as it was bought.
 pub proof fn refining_keeps(plan: Plan, later: Plan, portion: Portion) {
   require refines(plan, later)
   claim every place: Id {
@@ -242,6 +243,7 @@ pub proof fn refining_keeps(plan: Plan, later: Plan, portion: Portion) {
   }
 
   claim every on: Id { uses_up(later, on) == uses_up(plan, on) }
+  claim every on: Id { closes(later, on) == closes(plan, on) }
   claim if uses_whole(plan) { uses_whole(later) }
 }
 
