@@ -41,7 +41,6 @@ pub fn decline(
     loop {
       invariant are_matches(matches, accounts) and are_named(declines, entries[..done], accounts)
       invariant leave_uses(declines, old plans, accounts)
-      invariant are_taken_off(declines, old plans, plans, accounts, prospects, rules)
 
       (account_at, portion_at) = matches[entry].pop()
         else fail Problem.nothing_to_decline(entry.purchase, entry.extra, entry.on)

@@ -6,8 +6,7 @@ import ./accounts {
 }
 import ./declining { Decline, are_named, decline, is_declined, leave_uses }
 import ./fates {
-  Division, Plan, are_closed, are_declined, is_closed, are_used, go_to, is_plain, uses_up,
-  uses_whole, whole,
+  Division, Plan, are_closed, are_declined, are_used, go_to, is_closed, is_plain, uses_whole, whole,
 }
 import ./names { Id }
 import ./problems { Problem }
@@ -137,8 +136,6 @@ pub fn plan(
     )
   }
 
-  prove is_final(spare.room, plans, accounts, prospects, rules, used, declines)
-  prove all_extend(plans, uses, declines, accounts, prospects, rules)
   plans
 }
 

@@ -3,8 +3,8 @@ part proofs/substitution
 
 import ./accounts { Portion, gives, is_unmixed, sends_as, sends_to }
 import ./fates {
-  Fate, Part, Parts, Plan, StandIn, are_closed, are_declined, closes, are_plain, go_to, is_plain,
-  stand_in, uses_up, uses_whole,
+  Fate, Part, Parts, Plan, StandIn, are_closed, are_plain, closes, go_to, is_plain, stand_in,
+  uses_up, uses_whole,
 }
 import ./itineraries { Change, Flight }
 import ./names { Id }

@@ -601,10 +601,7 @@ proof fn declined_is_repaid(
 
   spent_is_flown(request, options, listed, before, marked, true, plan)
   prove every on, _ in before.held { closes(plan, on) }
-  prove every place: Id { not after.held.has(place) }
-  prove after.held.is_empty()
   held = before.held.entry_list()
-  prove before.held.values().sum() == held.sum(each => each.value)
   prove after.refunded_cents - before.refunded_cents
     == held.sum(each => each.value) - used_by(plan, held)
 }

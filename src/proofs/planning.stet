@@ -467,6 +467,7 @@ proof fn refining_is_sound(
       are_fair(division.parts, prospect, room, portion.extra, rule)
     }
   } by {
+    // A substitute keeps the reason that its share had no room.
     found = rules[portion.extra]
     refining_is_fair(
       plan[on].parts,
