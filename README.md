@@ -119,9 +119,9 @@ What's used:
 - An item's newly used cents are at least what it held on flown flights or finished journeys, and the unrefunded rest where a journey stops short with nothing left to fly. They're more only for what it held where a use was reported. Each report is recorded against an item that matches it.
 
 What's declined:
-- Each entry declines one item that matches it, and no two decline the same item. No other item has a `declined` line.
+- Each entry declines one item that matches it, and no two decline the same item.
 - A declined item holds nothing afterward, so it's on no pass, as itself or as a substitute. A later rerouting that's given those accounts can't put it anywhere.
-- All of its price that isn't used is refunded, counting earlier refunds. Each of its lines has the reason `declined` and no new flight, and is for all that wasn't flown of what it held there.
+- All of its price that isn't used is refunded, counting earlier refunds. A `declined` line names no new flight, and is for all that wasn't flown of what a declined item held there.
 - It takes no room from the other items, which are kept as below.
 
 What's kept and refunded:
@@ -129,7 +129,7 @@ What's kept and refunded:
 - A flight has no room only if its carrier honors no more, or it already delivers as many as the passenger had left on the old flight. Substitutes aren't counted there, so they never take room from an extra that was bought.
 - Where it isn't kept, it has a substitute if any of them has room. One has no room only if the carrier honors no more of it, or the flight already delivers as many of the items, in any form, as the passenger had left.
 - When a journey stops short, a per-journey extra that matches no report of a use is refunded at least the dropped flights' share by flying time, to the nearest cent and down on a tie. Which journeys continue another, which stop short and which flights they drop are all as NOTES.md says.
-- Each line of an item that isn't declined is for exactly that share, for something that has nowhere to go, or for a flight that has no room for the reason that the line gives. The last two come out of what's left after that share: the flight's part by flying time or the journey's equal part, within a cent, or else all of it. A `substituted` line is instead just what brings such a part down to the substitute's percent of its full price, taking the same part of the recorded difference (also within a cent), and is never for 0. Nothing that's held on a flown flight or a finished journey is refunded.
+- Each refund line but a `declined` one is for exactly that share, for something that has nowhere to go, or for a flight that has no room for the reason that the line gives. The last two come out of what's left after that share: the flight's part by flying time or the journey's equal part, within a cent, or else all of it. A `substituted` line is instead just what brings such a part down to the substitute's percent of its full price, taking the same part of the recorded difference (also within a cent), and is never for 0. Nothing that's held on a flown flight or a finished journey is refunded.
 - A flight that's in both itineraries on the same route replaces itself, and no other.
 
 The boarding passes:
@@ -146,7 +146,7 @@ Only tested:
 - that the differences follow their shares from one rerouting to the next, so that none is refunded twice
 - that a combined flight gets no more than the passenger had on one of the old, with or without substitutes, and not counting what's declined
 - that each report uses up exactly one item, the cheapest, and that the other items it matches are kept
-- which item is declined if several match, and that it has just one line for each flight or journey
+- which item is declined if several match, and that its lines are just one `declined` line for each flight or journey
 - that the other items come out exactly as if a declined one had never been bought
 - that a share which a flight or journey delivers stays there at its price, less any substitute's difference, and isn't refunded as well
 - that the dropped flights' share is refunded just once, on one line
