@@ -106,51 +106,61 @@ The app decides what may be declined, and the itinerary needn't have changed. A 
 
 ## What's proved, and what's tested
 
-These are proved of `reroute`, for every request that it accepts. The claims are at its top, and their terms are in src/promises.stet, src/accounts.stet and src/proofs/declining.stet.
+These are proved of `reroute`, for every request that it accepts. The claims are at its top, and their terms are in src/promises.stet, src/accounts.stet and src/proofs/declining.stet. An item is one extra that was bought, and a share is the part of its price that's on one flight or journey.
 
 The money:
-- Each item is priced within a cent of its share of what was paid, by list price. The prices add up to the payment, and no rerouting changes one.
+- Each item is priced within a cent of its part of the payment, by list price. The prices add up to the payment, and no rerouting changes one.
 - Each cent of an item is used, still held or refunded, and only one of those. What's used or refunded stays so.
-- Each purchase is settled once. Its refund is the sum of its lines, and the total is the sum of those refunds. An item's lines name its extra and where it was held, and come to exactly what that item is newly refunded.
-- No refund is negative, and a purchase's refunds, with those already in its account, never come to more than was paid.
-- A substitute is one that its extra's rule lists, and holds at most that percent of its full price, which is what it holds plus the differences recorded on it. An item's differences never come to more than it was refunded, so its full prices never come to more than its discounted price.
+- Each purchase is settled once. An item's refund lines name it and where it was, and add up to what it's newly refunded. The lines add up to the purchase's refund, and those to the total.
+- No refund is negative, and a purchase's refunds, counting earlier ones, never come to more than was paid.
+- A substitute is one that the extra's rule lists. It costs at most its percent of the share's full price, which is what the share holds plus the differences recorded as refunded on it. An item's full prices never come to more than its discounted price.
 
 What's used:
-- An item's newly used cents are at least what it held on flown flights or finished journeys, and the unrefunded rest where a journey stops short with nothing left to fly. They're more only for what it held where a use was reported. Each report is recorded against an item that matches it.
+- What was on a flown flight or a finished journey counts as used, and isn't refunded. So does the unrefunded rest of an extra whose journey stops short with nothing left to fly.
+- Nothing else counts as used unless it matches an entry of `used`. Each entry uses up a matching item's share.
 
 What's declined:
 - Each entry declines one item that matches it, and no two decline the same item.
-- A declined item holds nothing afterward, so it's on no pass, as itself or as a substitute. A later rerouting that's given those accounts can't put it anywhere.
-- All of its price that isn't used is refunded, counting earlier refunds. A `declined` line names no new flight, and is for all that wasn't flown of what a declined item held there.
-- It takes no room from the other items, which are kept as below.
+- That item is on no pass, as itself or as a substitute, now or after a later rerouting that's given the accounts. It takes no room from the others.
+- All of its price that isn't used is refunded, counting earlier refunds.
 
-What's kept and refunded:
-- An extra that wasn't flown or declined, and matches no report of a use, is kept as it was bought wherever it can go and there's room: on each replacing flight, before one of the departures that are open to a visit, or on its whole journey, each journey that continues it and each journey that one of its flights moved to. It goes nowhere else, and a per-airport item is never left on more than one flight.
-- A flight has no room only if its carrier honors no more, or it already delivers as many as the passenger had left on the old flight. Substitutes aren't counted there, so they never take room from an extra that was bought.
-- Where it isn't kept, it has a substitute if any of them has room. One has no room only if the carrier honors no more of it, or the flight already delivers as many of the items, in any form, as the passenger had left.
-- When a journey stops short, a per-journey extra that matches no report of a use is refunded at least the dropped flights' share by flying time, to the nearest cent and down on a tie. Which journeys continue another, which stop short and which flights they drop are all as NOTES.md says.
-- Each refund line but a `declined` one is for exactly that share, for something that has nowhere to go, or for a flight that has no room for the reason that the line gives. The last two come out of what's left after that share: the flight's part by flying time or the journey's equal part, within a cent, or else all of it. A `substituted` line is instead just what brings such a part down to the substitute's percent of its full price, taking the same part of the recorded difference (also within a cent), and is never for 0. Nothing that's held on a flown flight or a finished journey is refunded.
+What's kept, of the items that weren't flown or declined and match no entry of `used`:
+- An extra is kept wherever it can go and there's room, and goes nowhere else. A flight's extra goes on each flight that replaces it. A visit goes to just one of the departures that are open to it. A journey's extra goes on its journey, on each that continues it, and on each that one of its flights moved to.
+- A flight has room unless its carrier honors no more, or it already has as many as the passenger had left on the old flight. Substitutes never take room from an extra that was bought.
+- Where an extra has no room, it gets a substitute if the carrier honors one more of that, and the passenger doesn't end up with more items there than they had left.
+- When a journey stops short, a per-journey extra is refunded at least the dropped flights' share by flying time, to the nearest cent.
 - A flight that's in both itineraries on the same route replaces itself, and no other.
 
+Each refund line is for one of these, and the reason that it gives is true:
+- All that wasn't flown of a declined item's share. It names no new flight.
+- The dropped flights' share, when a journey stops short. Any other line comes out of what's left.
+- A share that has nowhere to go.
+- A share for which a flight has no room. New flights divide the price by flying time, and journeys equally, within a cent.
+- The difference that brings such a share down to a listed substitute's percent. It's never 0.
+
 The boarding passes:
-- Each flight that's still to be flown has a pass, and no other does. A flight that comes after one of those in its journey is never taken as flown.
-- A pass shows exactly what's still held on its flight and its journey, with each substitute and what it stands in for, and all that's held is on some pass.
-- It never shows more of an extra than its carrier honors there, counting those given as substitutes. Each item that was bought is on it at most once, as itself or as a substitute.
+- Each flight that's still to be flown has a pass, and no other does. No flight counts as flown while an earlier one of its journey is still to be flown.
+- A pass shows exactly what's still held on its flight and its journey, and what each substitute stands in for. All that's held is on some pass.
+- It never shows more of an extra than its carrier honors there, counting substitutes. Each item is on it at most once, as itself or as a substitute.
 
-**Where the proofs stop.** They take the mapping as given for a flight that isn't kept: which flights replace it, and which departures are open to its visit. A mapping that wrongly offered none would cause a refund, and break no claim. They also don't show that a request is accepted, or that a call returns and doesn't panic.
+**Where the proofs stop.**
+- They don't show that a share with no room or nowhere to go is refunded. Leaving its cents on the item's other flights would break no claim. Nor do they show that a share which is delivered stays at its price, and isn't refunded as well. Both are tested.
+- They take the mapping as given: which flights replace a changed one, and which departures are open to its visit. A mapping that wrongly offered none would cause a refund, and break no claim.
+- "Continues", "stops short" and "dropped" are proved to mean just what NOTES.md says, for one old journey at a time. That doesn't show that an extra covers the whole trip. Once an overnight stop has divided a trip, a later rerouting can leave a flight without its extras, or refund some that are still delivered (see REVIEWS.md).
+- They don't show that a request is accepted, or that a call returns and doesn't panic.
 
-Only tested:
-- that mapping, including that a journey and those that continue it are one route
+Also only tested:
+- the mapping, including that it leaves no flight out, and that a journey and those that continue it are one route
 - which extras get the room when there's too little, and which of several departures a visit takes
-- which substitute a share gets, if several have room
-- that the differences follow their shares from one rerouting to the next, so that none is refunded twice
-- that a combined flight gets no more than the passenger had on one of the old, with or without substitutes, and not counting what's declined
-- that each report uses up exactly one item, the cheapest, and that the other items it matches are kept
-- which item is declined if several match, and that its lines are just one `declined` line for each flight or journey
+- which substitute a share gets if several have room, and that its refund line is for that one
+- that no difference is refunded twice over several reroutings
+- that a combined flight gets no more than the passenger had on one of the old, not counting what's declined
+- that each entry of `used` uses up exactly one item, the cheapest, and that the other items it matches are kept
+- which item is declined if several match, and that it gets just one line for each flight or journey
 - that the other items come out exactly as if a declined one had never been bought
-- that a share which a flight or journey delivers stays there at its price, less any substitute's difference, and isn't refunded as well
+- that a line's amount is worked out from the right item, where a purchase has several of one extra in one place
 - that the dropped flights' share is refunded just once, on one line
-- that the mapping leaves no flight out, and that it and the passes list each just once
+- that the mapping and the passes list each flight just once
 - which requests are accepted, and the command's input and output
 
 Beside the examples, the tests draw histories of several journeys that are rerouted up to four times, with and without substitutes and declines (src/histories.tests). Each outcome has to match a plain model that shares no code with the library (src/plain_model.tests), and avoid a list of harms (src/harms.tests).
