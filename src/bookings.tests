@@ -1,0 +1,89 @@
+// Short ways for tests to follow one booking through several reroutings.
+import ./accounts { Item, Purchase }
+import ./itineraries { Journey }
+import ./money { Cents }
+import ./names { Id }
+import ./rerouting { Request, reroute }
+import ./rules { Offer, Rule, Rules, Scope, Substitute }
+import ./samples { flights }
+import ./summary
+
+// An offer is a carrier and any limit, such as "BA1".
+fn rule(per: Scope, offers: Str, substitutes: List<(Id, Int)> = []) -> Rule {
+  Rule {
+    per,
+    offers: offers.words().map(word => Offer { carrier: word[..2], limit: word[2..].to_int() }),
+    substitutes: substitutes.map(((extra, percent)) => Substitute { extra, percent }),
+  }
+}
+
+// IB offers nothing.
+fn usual_rules() -> Rules {
+  Map.of_pairs([
+    ("legroom", rule(:flight, "AA", [("preferred", 60)])),
+    ("preferred", rule(:flight, "BA")),
+    ("bag32", rule(:journey, "AA BA1", [("bag23", 70)])),
+    ("bag23", rule(:journey, "AA BA")),
+    ("lounge", rule(:airport, "AA", [("club", 100)])),
+    ("club", rule(:airport, "BA")),
+  ])
+}
+
+// Reads journeys such as "AA2 JFK-LHR 420; day2: AA3 LHR-FCO 140". One with no name is "out".
+// There's a ground transfer wherever two flights don't meet.
+pub fn itinerary(text: Str) -> List<Journey> {
+  text.split(';').map(words => {
+    (first, rest) = words.cut(':')
+    var listed = flights(rest else first)
+    for at in 1..listed.size {
+      listed[at].after_ground_transfer = listed[at - 1].to != listed[at].from
+    }
+
+    Journey { id: if rest is none { "out" } else { first.trim() }, flights: listed }
+  })
+}
+
+// Each extra is a purchase of its own.
+pub fn purchases(bought: List<(Id, Id, Cents)>) -> List<Purchase> {
+  bought.map(((extra, on, cents)) => Purchase {
+    id: "{extra} {on} {cents}",
+    paid_cents: cents,
+    items: [Item { extra, on, list_cents: cents }],
+  })
+}
+
+pub fn booking(before: Str, after: Str, bought: List<(Id, Id, Cents)>) -> Request {
+  Request {
+    old_itinerary: itinerary(before),
+    new_itinerary: itinerary(after),
+    rules: usual_rules(),
+    purchases: purchases(bought),
+  }
+}
+
+// Reroutes the passenger again, from where `first` left them.
+pub fn then(first: Request, after: Str, flown: List<Id> = []) -> Request {
+  Request {
+    old_itinerary: first.new_itinerary,
+    new_itinerary: itinerary(after),
+    flown,
+    rules: first.rules,
+    accounts: reroute(first).accounts,
+  }
+}
+
+// The passes as the summary prints them, in the order of their flights' ids.
+pub fn passes(request: Request) -> List<Text> {
+  outcome = reroute(request)
+  printed = summary.of(outcome)
+  printed.lines()[1..1 + outcome.boarding_passes.size].map(line => copy line.trim()).sorted()
+}
+
+pub fn refund(request: Request) -> Cents { reroute(request).refund_cents }
+
+pub fn held(request: Request, extra: Str) -> List<Text> {
+  reroute(request).accounts
+    .flat_map(account => account.portions)
+    .filter(portion => portion.extra == extra)
+    .flat_map(portion => portion.held.map((on, cents) => "{cents} on {on}"))
+}
