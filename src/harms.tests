@@ -3,7 +3,7 @@
 import ./accounts { Account, Item, Portion, Purchase }
 import ./histories {
   declining, flights_of, holdings, limit_on, mixed_requests, next, requests, substituting,
-  try_declining,
+  try_declining, whole_and_in_days,
 }
 import ./itineraries { Flight, Journey }
 import ./money { Cents }
@@ -151,6 +151,17 @@ test "an overnight stop on the way to my destination loses me no extra" (seed: u
         }
       }
     }
+  }
+}
+
+test "however my trip is cut into days, I get what I would if it were one journey" (seed: u64) {
+  for (whole, in_days) in whole_and_in_days(seed) {
+    (usual, outcome) = (reroute(whole), reroute(in_days))
+    expect outcome.mapping.sorted_by(each => each.flight)
+      == usual.mapping.sorted_by(each => each.flight)
+    expect outcome.refunds == usual.refunds
+    expect Map.of(outcome.boarding_passes, pass => (pass.flight, pass.extras))
+      == Map.of(usual.boarding_passes, pass => (pass.flight, pass.extras))
   }
 }
 

@@ -107,6 +107,43 @@ pub fn crossing(seed: u64, has_substitutes: Bool = false) -> Request {
   Request { old_itinerary: [before], new_itinerary: [after], rules: dice.rules([after]), purchases }
 }
 
+// One journey to FCO is rerouted four times, and each time cut into days anew. Returns each request
+// as it is with the journey left whole, and with the days. Every carrier honors a journey's extras.
+pub fn whole_and_in_days(seed: u64) -> List<(Request, Request)> {
+  var dice = Dice { rng: random.new(seed), has_substitutes: true }
+  var whole: List<Journey> = [connected("out", dice.route_to_rome([]))]
+  var days = copy whole, flown = List<Id>(), rules = dice.rules([])
+  for _, edit rule in rules {
+    if rule.per == :journey { rule.offers = carriers.map(carrier => Offer { carrier }) }
+  }
+
+  var found = List<(Request, Request)>()
+  for _ in 0..4 {
+    flights = flights_of(whole)
+    if flown.size + 1 < flights.size and dice.one_in(3) { flown.push(flights[flown.size].id) }
+    rest = dice.route_to_rome(flights[flown.size..])
+    var one = Request {
+      old_itinerary: whole,
+      new_itinerary: [connected("out", flights[..flown.size] + rest)],
+      flown,
+      rules,
+      purchases: if found.is_empty() { dice.purchases(whole) } else { [] },
+    }
+
+    var many = Request { ..one, old_itinerary: days, new_itinerary: dice.cut(days, flown, rest) }
+    if found.last() is some((last_one, last_many)) {
+      one.accounts = reroute(last_one).accounts
+      many.accounts = reroute(last_many).accounts
+    }
+
+    whole = one.new_itinerary
+    days = many.new_itinerary
+    found.push((one, many))
+  }
+
+  found
+}
+
 // The same passenger, later, with nothing more flown or bought.
 pub fn next(request: Request, itinerary: List<Journey>) -> Request {
   Request {
@@ -230,6 +267,34 @@ fn Dice.put_off(edit self, journey: Journey, flown: [Id]) -> List<Journey> {
   }
 
   [connected(journey.id, flights)] + days
+}
+
+// A route that lands in Rome just once, at its end. It may keep some of these flights.
+fn Dice.route_to_rome(edit self, flights: [Flight]) -> List<Flight> {
+  var route = if @one_in(2) { @replace_some(flights) } else { @replace_all(flights) }
+  route.retain(flight => flight.to != "FCO")
+  if flights.last() is some(last) and @one_in(3) { return route + [last] }
+  route + [Flight { ..@route(route.last()?.to else "JFK", "FCO", 1)[0], to: "FCO" }]
+}
+
+// Deals the flights out to a trip's days and up to two new ones, from the day that it has reached.
+fn Dice.cut(edit self, trip: [Journey], flown: [Id], take flights: List<Flight>) -> List<Journey> {
+  var days = trip.map(day => connected(day.id, day.flights.filter(each => flown.has(each.id))))
+  today = days.find_last_where(day => not day.flights.is_empty()) else 0
+  for _ in 0..@below(3) {
+    days.insert(today + 1 + @below(days.size - today), connected(@id("J"), []))
+  }
+
+  for at, day in List.filled_by(flights.size, _ => today + @below(days.size - today)).sorted() {
+    days[day] = connected(days[day].id, days[day].flights + [flights[at]])
+  }
+
+  // An empty journey after the arrival wouldn't be part of the trip.
+  while days.last() is some(day) and day.flights.is_empty() and not trip.any(it => it.id == day.id) {
+    _ = days.pop()
+  }
+
+  days
 }
 
 // If one journey still has some of these flights, one of them goes to the end of another journey.
