@@ -21,6 +21,9 @@
 - An old journey's destination is where its last old flight lands. It now ends where its last new flight lands, or with none left, where its last flown flight landed.
 - If it no longer ends at its destination, look at the journeys listed straight after it in the new itinerary, for as long as no old journey has their id. If one of them ends at that destination, the first that does, and those before it, continue the old journey. Only the destination itself counts, and not an airport near it.
 - For the mapping, and for per-flight and per-airport extras, a journey and those that continue it are one route. A gap between two of them counts as a ground transfer.
+- A journey and those that continued it stay one trip in later reroutings, even if some are emptied or it ends elsewhere. Every account records that, and it counts for all of a request's extras if any of its accounts does. Journeys that were booked separately aren't a trip.
+- A trip takes in the new journeys listed straight after one of its own, if another of its own is listed later. If its first journey is left out of the new itinerary, it also takes in those at the top of the list, straight before one of its own. After its last, it takes in those that continue it as they would a single journey. An id that was left out of the old itinerary leaves its trip if it now continues another journey.
+- A trip's destination is where its last old flight lands. If it has a flight to fly, and the last of those lands there, the trip arrives, and all of its flights are one route in the order that they're listed. Otherwise each of its journeys is settled by itself.
 - If the two routes share airports in different orders, as many are used as can be, and which ones is left open.
 - Between two such airports, flights are paired longest with longest. On the side with fewer flights, the shortest is paired with all that are left over.
 - A per-flight extra goes on every flight that replaces its own, and the share of each flight that can't deliver it or a substitute is refunded. The flights divide its price by flying time.

@@ -8,6 +8,7 @@ import ./fates {
 import ./money { Cents, costs_at_most, dropped_cents, is_difference, is_share }
 import ./names { Id }
 import ./rules { Substitute }
+import ./trips { Roster }
 
 // One extra as it was sold. Two bags are two items. `on` is a journey for an extra that applies per
 // journey, and otherwise a flight. `list_cents` is its price outside any package.
@@ -49,10 +50,13 @@ pub type Account {
   pub readonly purchase: Id,
   pub readonly paid_cents: Cents,
   pub readonly portions: List<Portion>,
+
+  // The passenger's divided trips. Each account has them all, whatever it holds.
+  pub readonly trips: Roster = Map(),
 }
   claim @paid_cents == @portions.sum(portion => portion.cents)
 
-pub Account is Json
+pub Account is Json { omits_defaults = true }
 
 // Shares the payment among the items by their list prices, so each gets the same discount.
 internal fn Account.open(purchase: Purchase) -> Account {
@@ -229,7 +233,7 @@ pub data Refund { purchase: Id, cents: Cents, lines: List<RefundLine> }
 pub Refund is Json
 
 // Carries out a plan for each portion. Whatever the plans say, no cent is made, lost or paid twice.
-internal fn Account.settle(self, plans: [Plan]) -> (Account, Refund) {
+internal fn Account.settle(self, plans: [Plan], trips: Roster = Map()) -> (Account, Refund) {
   require plans.size == @portions.size
   claim is_settlement(self, result.0, result.1)
   claim is_itemized(self, result.0, result.1)
@@ -254,7 +258,7 @@ internal fn Account.settle(self, plans: [Plan]) -> (Account, Refund) {
   }
 
   refund = Refund { purchase: @purchase, cents: lines.sum(line => line.cents), lines }
-  (Account { purchase: @purchase, paid_cents: @paid_cents, portions }, refund)
+  (Account { purchase: @purchase, paid_cents: @paid_cents, portions, trips }, refund)
 }
 
 // All that has been refunded of this purchase, over every rerouting.

@@ -156,6 +156,16 @@ test "an account with no substitutes is written as it always was" {
     == `{"extra":"meal","cents":900,"used_cents":0,"refunded_cents":0,"held":{"direct":900}}`
 }
 
+test "an account records any divided trips, and one that was saved without them still opens" {
+  account = package(900, [900])
+  expect not json.encode(account).contains("trips")
+
+  trips = Roster.of_pairs([("out", "out"), ("day2", "out")])
+  (divided, _) = account.settle([quarters(lost(), lost())], trips)
+  expect json.encode(divided).ends_with(`"trips":{"out":"out","day2":"out"}}`)
+  expect json.decode_strict<Account>(json.encode(divided)) == divided
+}
+
 test "an account can't be read with a difference that wasn't refunded, or a stray substitute" {
   saved = json.encode(halved())
   for (right, wrong) in [

@@ -8,6 +8,7 @@ import ./histories {
 import ./itineraries { Flight, Journey }
 import ./money { Cents }
 import ./passes { Entitlement }
+import ./plain_mapping { arriving_trip, trip_of }
 import ./rerouting { Outcome, Request, reroute }
 import ./rules { Offer, Rule, Rules }
 
@@ -132,11 +133,19 @@ test "an overnight stop on the way to my destination loses me no extra" (seed: u
       if flights.last()?.to != destination { continue }
 
       for cut in 0..flights.size {
+        // Nothing continues a journey that's at its destination when it stops.
         if (taken + flights[..cut]).last()?.to == destination { continue }
 
         var overnight = copy request
         overnight.new_itinerary[at].flights = flights[..cut]
         overnight.new_itinerary.insert(at + 1, Journey { id: "later", flights: flights[cut..] })
+
+        // The same goes for a divided trip that's at its destination when it stops.
+        if arriving_trip(overnight, journey.id) is not none
+            and trip_of(overnight, "later") is none {
+          continue
+        }
+
         outcome = reroute(overnight)
         expect outcome.mapping == nonstop.mapping
         for extra, rule in request.rules {

@@ -290,7 +290,9 @@ fn Dice.cut(edit self, trip: [Journey], flown: [Id], take flights: List<Flight>)
   }
 
   // An empty journey after the arrival wouldn't be part of the trip.
-  while days.last() is some(day) and day.flights.is_empty() and not trip.any(it => it.id == day.id) {
+  while days.last() is some(day)
+      and day.flights.is_empty()
+      and not trip.any(it => it.id == day.id) {
     _ = days.pop()
   }
 

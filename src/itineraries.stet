@@ -197,7 +197,7 @@ pub fn compare(before: [Journey], after: [Journey], flown: [Id]) -> List<Change>
 }
 
 // `later` is the journeys that the new itinerary lists after this one.
-fn continuing(change: Change, later: [Journey], old_ids: Set<Id>) -> List<Id> {
+pub fn continuing(change: Change, later: [Journey], old_ids: Set<Id>) -> List<Id> {
   claim is_continued_by(result, change, later, old_ids.keys())
 
   destination = change.destination() else return []

@@ -2,6 +2,7 @@
 import diff
 import ./itineraries { Change, Flight }
 import ./names { Code, Id }
+import ./trips { Trip }
 
 // An old flight that wasn't flown, and what takes its place.
 pub type Leg {
@@ -71,10 +72,9 @@ spec fn is_part_of(stretch: Stretch, before: [Flight], route: [read Flight], kep
   are_among(stretch.before, before) and are_new(stretch.after, route, kept)
 }
 
-spec fn are_paired(legs: Map<Id, Leg>, before: [Flight], route: [read Flight], kept: Kept) -> Bool {
-  every id, leg in legs {
-    leg.flight.id == id
-      and before.has(leg.flight)
+spec fn are_paired(legs: [Leg], before: [Flight], route: [read Flight], kept: Kept) -> Bool {
+  every leg in legs {
+    before.has(leg.flight)
       and are_new(leg.replacements, route, kept)
       and every flight in leg.departures { route.has(flight) }
   }
@@ -84,19 +84,26 @@ spec fn are_among(flights: [read Flight], all: [Flight]) -> Bool {
   every flight in flights { all.has(flight) }
 }
 
-// Returns a Leg for each old flight that wasn't flown, in order.
-pub fn legs(changes: [Change]) -> List<Leg> {
+// Returns a Leg for each old flight that wasn't flown, in order. Each of `trips` is one route.
+pub fn legs(changes: [Change], trips: [Trip] = []) -> List<Leg> {
   claim every leg in result { is_sound(leg, changes) }
 
   kept = kept_flights(changes)
+  var paired = Map<Id, Leg>(), on_trips = Set<Id>()
+  for trip in trips {
+    route = new_route(trip.whole, changes)
+    for leg in take pair_up(trip.whole, route, kept) { paired[leg.flight.id] = leg }
+    for day in trip.days { on_trips.add(day.journey) }
+  }
+
   var found = List<Leg>()
   for change in changes {
-    route = new_route(change, changes)
-    var paired = pair_up(change.before, route, kept)
-    for flight in change.before {
-      invariant are_paired(paired, change.before, route, kept)
-        and every leg in found { is_sound(leg, changes) }
+    if not on_trips.has(change.journey) {
+      route = new_route(change, changes)
+      for leg in take pair_up(change, route, kept) { paired[leg.flight.id] = leg }
+    }
 
+    for flight in change.before {
       // A flight that's kept replaces itself, even out of order or in another journey.
       same: read Flight? = kept.get(flight.id)
       if same is some(itself) {
@@ -160,18 +167,16 @@ fn new_route(change: Change, changes: [Change]) -> Route {
   route
 }
 
-// Returns a Leg for each of a journey's old flights that isn't kept, by its id.
-fn pair_up(before: [Flight], route: [read Flight], kept: Kept) -> Map<Id, Leg> {
-  from before, route
-  claim are_paired(result, before, route, kept)
+// Returns a Leg for each of a journey's old flights that isn't kept.
+fn pair_up(change: Change, route: [read Flight], kept: Kept) -> List<Leg> {
+  from change, route
+  claim are_paired(result, change.before, route, kept)
 
-  var found = Map<Id, Leg>()
-  for run in take runs(before, route, kept) {
-    invariant are_paired(found, before, route, kept)
+  var found = List<Leg>()
+  for run in take runs(change.before, route, kept) {
+    invariant are_paired(found, change.before, route, kept)
 
-    for stretch in take run.cut_at_airports() {
-      for leg in take stretch.legs(route) { found[leg.flight.id] = leg }
-    }
+    for stretch in take run.cut_at_airports() { found.append(stretch.legs(route)) }
   }
 
   found

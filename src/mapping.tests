@@ -2,6 +2,7 @@ import ./histories
 import ./itineraries
 import ./plain_mapping { Pairing }
 import ./samples { flights, ids }
+import ./trips
 
 fn change_of(before: Str, after: Str) -> Change {
   Change { journey: "out", flown: [], before: flights(before), after: flights(after) }
@@ -121,7 +122,9 @@ test "on the same route, each flight is replaced by its counterpart" (hops: List
 test "generated histories are mapped as the plain model allows" (seed: u64) {
   for request in histories.requests(seed) {
     changes = itineraries.compare(request.old_itinerary, request.new_itinerary, request.flown)
-    found = legs(changes).map(leg => Pairing {
+    (_, divided) =
+      trips.follow(request.roster(), changes, request.old_itinerary, request.new_itinerary)
+    found = legs(changes, divided).map(leg => Pairing {
       flight: leg.flight,
       replaced_by: owned(leg.replacements),
       visit_before: owned(leg.departures),

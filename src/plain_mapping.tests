@@ -13,9 +13,20 @@ pub type Layout = List<Pairing>
 // among them. So this returns every layout that it allows.
 pub fn layouts(request: Request) -> List<Layout> {
   var found: List<Layout> = [[]]
+  var routes = List<(List<Flight>, List<Id>)>()
   for journey in request.old_itinerary {
-    after = ([journey.id] + continuing(request, journey)).flat_map(id => upcoming(request, id))
-    found = joined(found, around_kept(request, journey.flights, after, after))
+    routes.push_unique(
+      if arriving_trip(request, journey.id) is some(name) {
+        (old_route(request, name), days_of(request, name))
+      } else {
+        (journey.flights, [journey.id] + continuing(request, journey))
+      }
+    )
+  }
+
+  for (before, journeys) in routes {
+    after = journeys.flat_map(id => upcoming(request, id))
+    found = joined(found, around_kept(request, before, after, after))
   }
 
   olds = flights_of(request.old_itinerary).filter(flight => not request.flown.has(flight.id))
@@ -56,6 +67,66 @@ pub fn continuing(request: Request, journey: Journey) -> List<Id> {
   }
 
   []
+}
+
+// The trip that the accounts put a journey in.
+pub fn remembered(request: Request, id: Str) -> Id? {
+  if request.old_itinerary.any(journey => continuing(request, journey).has(id)) { return none }
+  request.accounts.filter_map(account => account.trips.get(id).map(name => copy name)).first()
+}
+
+fn is_new(request: Request, id: Str) -> Bool {
+  remembered(request, id) is none and request.old_itinerary.all(journey => journey.id != id)
+}
+
+// A trip's old flights, beginning with those that were flown.
+pub fn old_route(request: Request, name: Str) -> List<Flight> {
+  flights_of(request.old_itinerary.filter(journey => remembered(request, journey.id) == name))
+    .sorted_by(flight => not request.flown.has(flight.id))
+}
+
+// The trip that a journey is in once this rerouting is done.
+pub fn trip_of(request: Request, id: Str) -> Id? {
+  if remembered(request, id) is some(name) { return name }
+  if request.old_itinerary.first_where(journey => journey.id == id) is some(was) {
+    return if continuing(request, was).is_empty() { none } else { was.id }
+  }
+
+  listed = request.new_itinerary
+  at = try listed.find_where(journey => journey.id == id)
+  later = listed[at..].filter(journey => not is_new(request, journey.id))
+  start = listed[..at].find_last_where(journey => not is_new(request, journey.id)) else {
+    name = try remembered(request, (try later.first()).id)
+    return if listed.any(journey => journey.id == name) { none } else { name }
+  }
+
+  name = remembered(request, listed[start].id)
+    else return request.old_itinerary.first_where(was => continuing(request, was).has(id))?.id
+
+  if later.any(journey => remembered(request, journey.id) == name) { return name }
+
+  // It's listed after the whole trip, so it has to continue it.
+  route = old_route(request, name)
+  destination = try route.last()?.to
+  own = listed[..start + 1].filter(journey => trip_of(request, journey.id) == name)
+  taken = route.filter(flight => request.flown.has(flight.id))
+  end = (taken + own.flat_map(journey => upcoming(request, journey.id))).last()?.to
+  arrival = try listed[start + 1..].find_where(each => each.flights.last()?.to == destination)
+  way = listed[start + 1..start + arrival + 2]
+  is_on_the_way = way.all(each => is_new(request, each.id)) and way.any(each => each.id == id)
+  if end != destination and is_on_the_way { name } else { none }
+}
+
+// A trip's journeys in the new itinerary.
+pub fn days_of(request: Request, name: Str) -> List<Id> {
+  request.new_itinerary.map(journey => journey.id).filter(id => trip_of(request, id) == name)
+}
+
+// The trip that an earlier rerouting put this journey in, if it still goes to its destination.
+pub fn arriving_trip(request: Request, id: Str) -> Id? {
+  name = try remembered(request, id)
+  last = try days_of(request, name).flat_map(day => upcoming(request, day)).last()
+  if old_route(request, name).last()?.to == last.to { name } else { none }
 }
 
 // The flights that a journey loses by stopping short.

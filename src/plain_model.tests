@@ -6,7 +6,7 @@ import ./histories { crossing, declining, holdings, limit_on, mixed_requests }
 import ./itineraries { Flight, Journey }
 import ./money { Cents }
 import ./names { Id }
-import ./plain_mapping { Layout, Pairing, continuing, dropped, is_kept, layouts, upcoming }
+import ./plain_mapping { Layout, Pairing, continuing, dropped, is_kept, layouts, trip_of, upcoming }
 import ./planning { Use }
 import ./problems { Problem }
 import ./rerouting { Outcome, Request, reroute }
@@ -46,7 +46,8 @@ data Answer {
   lines: List<Text> = [],
   shown: List<Text> = [],
   refund_cents: Int = 0,
-  misses: List<Miss> = [],  // Those that are still to be substituted or refunded.
+  trips: List<Map<Id, Id>> = [],  // As each account records them.
+  misses: List<Miss> = [],        // Those that are still to be substituted or refunded.
 }
 
 // No ticket is left for this entry to decline.
@@ -359,6 +360,13 @@ fn predict(request: Request, layout: Layout) -> Answer {
     tickets,
   }
 
+  var trips = Map<Id, Id>()
+  for id in (request.old_itinerary + request.new_itinerary).map(journey => journey.id)
+      + request.accounts.flat_map(account => account.trips.keys()) {
+    if trip_of(request, id) is some(name) { trips[id] = name }
+  }
+
+  answer.trips.grow_by(request.accounts.size + request.purchases.size, trips)
   unused = answer.wishes(request)
   all_wishes = answer.decline(unused, tickets, request)
   for extra, rule in request.rules {
@@ -408,6 +416,7 @@ fn Answer.of(outcome: Outcome) -> Answer {
     lines: lines.sorted(),
     shown: shown.sorted(),
     refund_cents: outcome.refund_cents,
+    trips: outcome.accounts.map(account => account.trips),
   }
 }
 

@@ -20,6 +20,7 @@ import ./promises {
 import ./proofs/outcome { are_carried_out, are_refunded, promises_are_kept }
 import ./prospects
 import ./rules
+import ./trips { Roster }
 
 // What a Request is made of.
 pub type Id = names.Id
@@ -164,13 +165,15 @@ pub fn reroute(request: Request) -> Outcome fails Problem {
   }
 
   changes = itineraries.compare(request.old_itinerary, request.new_itinerary, request.flown)
-  legs = mapping.legs(changes)
+  (roster, divided) =
+    trips.follow(request.roster(), changes, request.old_itinerary, request.new_itinerary)
+  legs = mapping.legs(changes, divided)
   options = prospects.find(changes, legs)
   opened = request.all_accounts()
   check_each_once(opened)
   rules.check_substitutes(request.rules)
   plans = planning.plan(opened, options, request.rules, request.used, request.declined)
-  (accounts, refunds) = settle_all(opened, plans)
+  (accounts, refunds) = settle_all(opened, plans, roster)
   rerouted = Outcome {
     mapping: legs.map(Replacement.of),
     boarding_passes: passes.issue(changes, accounts, request.rules),
@@ -209,7 +212,23 @@ fn Request.all_accounts(self) -> List<Account> {
   @accounts + @purchases.map(purchase => Account.open(purchase))
 }
 
-fn settle_all(opened: [Account], plans: [List<Plan>]) -> (List<Account>, List<Refund>) {
+// If two accounts put a journey in different trips, the earlier one counts.
+internal fn Request.roster(self) -> Roster {
+  var roster = Roster()
+  for account in @accounts {
+    for id, name in account.trips {
+      if not roster.has(id) { roster[id] = name }
+    }
+  }
+
+  roster
+}
+
+fn settle_all(
+  opened: [Account],
+  plans: [List<Plan>],
+  roster: Roster,
+) -> (List<Account>, List<Refund>) {
   proved require line_up(opened, plans)
   claim are_carried_out(opened, plans, result.0) and are_refunded(opened, plans, result.1)
   claim every i, account in opened { is_settlement(account, result.0[i], result.1[i]) }
@@ -217,7 +236,7 @@ fn settle_all(opened: [Account], plans: [List<Plan>]) -> (List<Account>, List<Re
 
   var accounts = List<Account>(), refunds = List<Refund>()
   for at, account in opened {
-    (settled, refund) = account.settle(plans[at])
+    (settled, refund) = account.settle(plans[at], roster)
     accounts.push(settled)
     refunds.push(refund)
   }
