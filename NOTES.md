@@ -13,6 +13,7 @@
 7. A substitute never takes room from an extra that I bought and that could be delivered.
 8. An item that I decline is on none of my passes, as itself or as a substitute, now or after a later rerouting.
 9. An item that I decline takes no room from my others.
+10. While my trip reaches its destination, dividing it into days or joining them again neither loses nor refunds an extra that can still be delivered.
 
 ## Other rules
 - A request is for one passenger, and all of its amounts are in one currency.
@@ -22,7 +23,7 @@
 - If it no longer ends at its destination, look at the journeys listed straight after it in the new itinerary, for as long as no old journey has their id. If one of them ends at that destination, the first that does, and those before it, continue the old journey. Only the destination itself counts, and not an airport near it.
 - For the mapping, and for per-flight and per-airport extras, a journey and those that continue it are one route. A gap between two of them counts as a ground transfer.
 - A journey and those that continued it stay one trip in later reroutings, even if some are emptied or it ends elsewhere. Every account records that, and it counts for all of a request's extras if any of its accounts does. Journeys that were booked separately aren't a trip.
-- A trip takes in the new journeys listed straight after one of its own, if another of its own is listed later. If its first journey is left out of the new itinerary, it also takes in those at the top of the list, straight before one of its own. After its last, it takes in those that continue it as they would a single journey. An id that was left out of the old itinerary leaves its trip if it now continues another journey.
+- A trip takes in the new journeys that are listed between its own, unless they continue some other journey or trip. If they're inside two trips, the one whose list ends first takes them. If its first journey is left out of the new itinerary, it also takes in those at the top of the list, straight before one of its own. After its last, it takes in those that continue it as they would a single journey. An id that was left out of the old itinerary leaves its trip if it now continues another journey.
 - A trip's destination is where its last old flight lands. If it has a flight to fly, and the last of those lands there, the trip arrives, and all of its flights are one route in the order that they're listed. Otherwise each of its journeys is settled by itself.
 - If the two routes share airports in different orders, as many are used as can be, and which ones is left open.
 - Between two such airports, flights are paired longest with longest. On the side with fewer flights, the shortest is paired with all that are left over.
@@ -30,7 +31,9 @@
 - A per-airport extra is one visit. It stays at its airport if the journey still leaves from there. Otherwise it moves from an origin to the new origin, or from a connection to the first replacing connection that has room for it, after the visits that were bought for that airport.
 - If a journey leaves from a visit's airport twice, the visit goes with the departure that takes the place of its own, and is substituted or refunded if that has no room. If neither does, it takes the first with room. Visits aren't rearranged to fit more of them.
 - A per-journey extra is on every pass of its journey, and is used once the whole journey is flown. It also goes on all of each journey that continues its own and has a flight to fly, or that a kept flight moves to. Each journey's share is kept or refunded by itself. The journeys divide its price equally.
-- A journey stops short if nothing continues it, and it now ends not at its destination but where an earlier one of its old flights lands (the last such, if several do). Its dropped flights are the old ones beyond that point that are neither flown nor kept.
+- On a trip that arrives, a per-journey extra stays on its own journey, follows its kept flights, and goes on each journey that had no flight to fly and now has. Such an added or refilled journey divides its neighbor's share equally, and takes nothing from the other shares, which have no line for it. The share of a journey with no flight left to fly moves to its neighbor, unless it's finished.
+- A journey's neighbor is the nearest earlier one of its trip, unless that still ends where it did and there's a later one. Then, or if there's no earlier one, it's the nearest later one. For an added or refilled journey only those that had a flight to fly count, and for an emptied one only those that have one now.
+- A journey stops short if it isn't on a trip that arrives, nothing continues it, and it now ends not at its destination but where an earlier one of its old flights lands (the last such, if several do). Its dropped flights are the old ones beyond that point that are neither flown nor kept.
 - A per-journey extra is then refunded the dropped flights' share of what it holds there, by flying time among all the journey's old flights, flown or not. That's one line, as having no replacement, before its other lines, and there's none if no flight is dropped. On a tie the odd cent isn't refunded.
 - The rest of that extra is carried as usual, even if only to a journey that a kept flight moved to. It counts as used if it has no flight left to fly.
 - A journey's share is refunded whole if one of its flights still to be flown can't honor it and it gets no substitute, even if the journey has begun.

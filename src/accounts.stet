@@ -473,6 +473,7 @@ fn Portion.divide(
           })
         }
       }
+      :refunded(_) if parts[at].weight == 0 => {}
       :refunded(why) => {
         lines.push(RefundLine {
           extra: @extra,

@@ -22,12 +22,12 @@ pub data StandIn { to: Id, substitute: Substitute, why: Obstacle }
 // A transfer names the new flight or journey, which may be the same as the old one.
 pub type Fate = used | transferred(to: Id) | substituted(StandIn) | refunded(Obstacle) | declined
 
-pub type Weight = Int where it > 0
+pub type Weight = Int where it >= 0
 
 // A part of what was held on one flight or journey. Its cents are in proportion to its weight.
 pub data Part { weight: Weight, fate: Fate }
 
-pub type Parts = List<Part> where not it.is_empty()
+pub type Parts = List<Part> where it.any(part => part.weight > 0)
 
 // A shortfall's share is refunded first, and the parts divide what's left.
 pub data Division {

@@ -1,5 +1,6 @@
 // What must never happen to a passenger, whatever their history. None of it depends on how flights
 // are paired, or on which extras get the room.
+import json
 import ./accounts { Account, Item, Portion, Purchase }
 import ./histories {
   declining, flights_of, holdings, limit_on, mixed_requests, next, requests, substituting,
@@ -115,8 +116,10 @@ test "moving a flight that I keep to another journey doesn't change what replace
       moved.new_itinerary.insert(at + 1, Journey { id: "later", flights: [last] })
       expect reroute(moved).mapping == reroute(request).mapping
 
-      // With an old id, that journey doesn't continue this one.
+      // With an old id, that journey doesn't continue this one. That would cut a divided trip
+      // short, or take a flight out of the middle of its route.
       moved.old_itinerary.push(Journey { id: "later", flights: [] })
+      if [request, moved].any(each => arriving_trip(each, journey.id) is not none) { continue }
       expect reroute(moved).mapping == reroute(request).mapping
     }
   }
@@ -141,10 +144,8 @@ test "an overnight stop on the way to my destination loses me no extra" (seed: u
         overnight.new_itinerary.insert(at + 1, Journey { id: "later", flights: flights[cut..] })
 
         // The same goes for a divided trip that's at its destination when it stops.
-        if arriving_trip(overnight, journey.id) is not none
-            and trip_of(overnight, "later") is none {
-          continue
-        }
+        arrives = [request, overnight].any(each => arriving_trip(each, journey.id) is not none)
+        if arrives and trip_of(overnight, "later") is none { continue }
 
         outcome = reroute(overnight)
         expect outcome.mapping == nonstop.mapping
@@ -318,6 +319,14 @@ test "if I get my extras back and lose them again, no difference is refunded twi
   }
 }
 
+// Adds an account for nothing, so that the trips are remembered whichever purchase is taken out.
+fn with_record(request: Request) -> Request {
+  trips = json.encode(request.roster())
+  record =
+    json.decode<Account>(`{"purchase":"-","paid_cents":0,"portions":[],"trips":` + trips + "}")
+  Request { ..request, accounts: request.accounts + [record] }
+}
+
 // The same request, if this purchase had never been made.
 fn without(request: Request, purchase: Str) -> Request {
   Request {
@@ -339,7 +348,7 @@ test "what I decline is on no pass and takes no room, now or after a later rerou
     if entries.is_empty() { continue }
 
     purchase = entries[choice % entries.size].purchase
-    var request = copy drawn
+    var request = with_record(drawn)
     for entry in entries.filter(each => each.purchase == purchase) {
       _ = try_declining(edit request, entry)
     }

@@ -4,7 +4,9 @@ import random { Rng }
 import ./accounts { Account, Item, Purchase }
 import ./itineraries { Flight, Journey }
 import ./names { Code, Id }
-import ./plain_mapping { continuing, dropped, upcoming }
+import ./plain_mapping {
+  arriving_trip, continuing, days_of, dropped, remembered, unflown, upcoming,
+}
 import ./planning { Use }
 import ./rerouting { Request, reroute }
 import ./rules { Offer, Rule, Rules, Scope, Substitute }
@@ -72,7 +74,11 @@ pub fn requests(
   var found = List<Request>(), accounts = List<Account>(), flown = List<Id>()
   for _ in 0..=dice.below(3) {
     flown = dice.fly(itinerary, flown)
-    after = dice.disrupt(itinerary, flown)
+    var after = dice.disrupt(itinerary, flown)
+    if accounts.first() is some(account) and not dice.one_in(3) {
+      after = dice.cut_again(after, flown, account.trips)
+    }
+
     purchases = dice.purchases(itinerary)
     var request = Request {
       old_itinerary: itinerary,
@@ -117,7 +123,10 @@ pub fn whole_and_in_days(seed: u64) -> List<(Request, Request)> {
     if rule.per == :journey { rule.offers = carriers.map(carrier => Offer { carrier }) }
   }
 
-  var found = List<(Request, Request)>()
+  // Only an account can remember the trip, so something has to be bought.
+  var found = List<(Request, Request)>(), purchases = List<Purchase>()
+  while purchases.is_empty() { purchases = dice.purchases(whole) }
+
   for _ in 0..4 {
     flights = flights_of(whole)
     if flown.size + 1 < flights.size and dice.one_in(3) { flown.push(flights[flown.size].id) }
@@ -127,7 +136,7 @@ pub fn whole_and_in_days(seed: u64) -> List<(Request, Request)> {
       new_itinerary: [connected("out", flights[..flown.size] + rest)],
       flown,
       rules,
-      purchases: if found.is_empty() { dice.purchases(whole) } else { [] },
+      purchases: if found.is_empty() { purchases } else { [] },
     }
 
     var many = Request { ..one, old_itinerary: days, new_itinerary: dice.cut(days, flown, rest) }
@@ -273,8 +282,27 @@ fn Dice.put_off(edit self, journey: Journey, flown: [Id]) -> List<Journey> {
 fn Dice.route_to_rome(edit self, flights: [Flight]) -> List<Flight> {
   var route = if @one_in(2) { @replace_some(flights) } else { @replace_all(flights) }
   route.retain(flight => flight.to != "FCO")
-  if flights.last() is some(last) and @one_in(3) { return route + [last] }
+  if flights.last() is some(last) and route.all(each => each.id != last.id) and @one_in(3) {
+    return route + [last]
+  }
+
   route + [Flight { ..@route(route.last()?.to else "JFK", "FCO", 1)[0], to: "FCO" }]
+}
+
+// Cuts one of the trips that were divided earlier into days anew.
+fn Dice.cut_again(
+  edit self,
+  itinerary: List<Journey>,
+  flown: [Id],
+  trips: Map<Id, Id>,
+) -> List<Journey> {
+  if trips.is_empty() { return itinerary }
+
+  name = @pick(trips.values())
+  first = itinerary.find_where(each => trips.get(each.id) == name) else return itinerary
+  end = 1 + (itinerary.find_last_where(each => trips.get(each.id) == name) else first)
+  left = flights_of(itinerary[first..end]).filter(flight => not flown.has(flight.id))
+  itinerary[..first] + @cut(itinerary[first..end], flown, left) + itinerary[end..]
 }
 
 // Deals the flights out to a trip's days and up to two new ones, from the day that it has reached.
@@ -472,6 +500,38 @@ test "each case comes up at least ten times in 200 histories" {
   for seed in 0..200 {
     for request in requests(u64(seed)) {
       for (name, is_met) in cases_in(request) { counts.get_or_insert(name, 0) += Int(is_met) }
+    }
+  }
+
+  expect counts.filter((_, count) => count < 10).keys() == []
+}
+
+fn trip_cases_in(request: Request) -> List<(Str, Bool)> {
+  portions = request.accounts.flat_map(account => account.portions)
+  divided = request.old_itinerary.map(each => each.id).filter(id => {
+    remembered(request, id) is not none and portions.any(portion => portion.held.has(id))
+  })
+
+  days =
+    divided.filter_map(id => arriving_trip(request, id)).flat_map(name => days_of(request, name))
+  filled = days.filter(id => unflown(request, id).is_empty() and upcoming(request, id).size > 0)
+  [
+    ("ends elsewhere", divided.any(id => arriving_trip(request, id) is none)),
+    ("a day added", filled.any(id => remembered(request, id) is none)),
+    ("a day refilled", filled.any(id => remembered(request, id) is not none)),
+    ("a day emptied", days.any(id => divided.has(id) and upcoming(request, id).is_empty())),
+    (
+      "several shares",
+      filled.size > 0 and portions.any(each => days.count(id => each.held.has(id)) > 1),
+    ),
+  ]
+}
+
+test "each case of a divided trip with a bag comes up at least ten times in 600 histories" {
+  var counts = Map<Text, Int>()
+  for seed in 0..600 {
+    for request in mixed_requests(u64(seed)) {
+      for (name, is_met) in trip_cases_in(request) { counts.get_or_insert(name, 0) += Int(is_met) }
     }
   }
 

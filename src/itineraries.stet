@@ -34,6 +34,9 @@ pub data Change {
 // Whether the old itinerary had no flights for this journey.
 pub fn Change.is_added(self) -> Bool { @flown.is_empty() and @before.is_empty() }
 
+// Whether it had no flight left to fly, and now has.
+pub fn Change.is_filled(self) -> Bool { @before.is_empty() and not @after.is_empty() }
+
 pub fn Change.is_finished(self) -> Bool {
   not @flown.is_empty() and @before.is_empty() and @after.is_empty()
 }
@@ -44,10 +47,10 @@ pub fn Change.destination(self) -> Code? { @before.last()?.to else @flown.last()
 // Where this journey ends now.
 pub fn Change.end(self) -> Code? { @after.last()?.to else @flown.last()?.to }
 
-// Whether this journey's new flights carry on the other's: it's the same one, continues it, or has
-// a flight of it.
-pub fn Change.is_successor_of(self, other: Change) -> Bool {
-  is_on_route = @journey == other.journey or other.continued_by.has(@journey)
+// Whether this journey's new flights carry on the other's: it's the same one, is one of `onward`,
+// or has a flight of it.
+pub fn Change.is_successor_of(self, other: Change, onward: Set<Id>) -> Bool {
+  is_on_route = @journey == other.journey or onward.has(@journey)
   @after.any(flight => is_on_route or other.before.any(each => each.is_same_leg(flight)))
 }
 

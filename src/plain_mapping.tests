@@ -92,29 +92,43 @@ pub fn trip_of(request: Request, id: Str) -> Id? {
     return if continuing(request, was).is_empty() { none } else { was.id }
   }
 
+  founder = request.old_itinerary.first_where(was => continuing(request, was).has(id))
+  if founder is some(was) and remembered(request, was.id) is none { return was.id }
+
+  // Of the trips that could take it in, the one whose own journeys end first does.
   listed = request.new_itinerary
-  at = try listed.find_where(journey => journey.id == id)
-  later = listed[at..].filter(journey => not is_new(request, journey.id))
-  start = listed[..at].find_last_where(journey => not is_new(request, journey.id)) else {
-    name = try remembered(request, (try later.first()).id)
-    return if listed.any(journey => journey.id == name) { none } else { name }
+  for at, journey in listed {
+    name = remembered(request, journey.id) else continue
+    if listed[at + 1..].any(each => remembered(request, each.id) == name) { continue }
+    if is_among(request, id, name, at) or continues_trip(request, id, name, at) { return name }
   }
 
-  name = remembered(request, listed[start].id)
-    else return request.old_itinerary.first_where(was => continuing(request, was).has(id))?.id
+  none
+}
 
-  if later.any(journey => remembered(request, journey.id) == name) { return name }
+// `last` is the position of the trip's last journey in the new itinerary.
+fn is_among(request: Request, id: Str, name: Str, last: Int) -> Bool {
+  ids = request.new_itinerary.map(journey => journey.id)
+  at = ids[..last].find_where(each => each == id) else return false
+  if ids[..at].any(each => remembered(request, each) == name) { return true }
 
-  // It's listed after the whole trip, so it has to continue it.
+  top = ids.first_where(each => not is_new(request, each)) else return false
+  ids.all(each => each != name) and remembered(request, top) == name
+}
+
+fn continues_trip(request: Request, id: Str, name: Str, last: Int) -> Bool {
+  later = request.new_itinerary[last + 1..]
   route = old_route(request, name)
-  destination = try route.last()?.to
-  own = listed[..start + 1].filter(journey => trip_of(request, journey.id) == name)
+  destination = route.last()?.to else return false
+  arrival = later.find_where(each => each.flights.last()?.to == destination) else return false
+  way = later[..arrival + 1]
+  if way.any(each => not is_new(request, each.id)) or way.all(each => each.id != id) {
+    return false
+  }
+
+  own = request.new_itinerary[..last + 1].filter(journey => trip_of(request, journey.id) == name)
   taken = route.filter(flight => request.flown.has(flight.id))
-  end = (taken + own.flat_map(journey => upcoming(request, journey.id))).last()?.to
-  arrival = try listed[start + 1..].find_where(each => each.flights.last()?.to == destination)
-  way = listed[start + 1..start + arrival + 2]
-  is_on_the_way = way.all(each => is_new(request, each.id)) and way.any(each => each.id == id)
-  if end != destination and is_on_the_way { name } else { none }
+  (taken + own.flat_map(journey => upcoming(request, journey.id))).last()?.to != destination
 }
 
 // A trip's journeys in the new itinerary.
@@ -129,9 +143,28 @@ pub fn arriving_trip(request: Request, id: Str) -> Id? {
   if old_route(request, name).last()?.to == last.to { name } else { none }
 }
 
+// The old flights of a journey that weren't flown.
+pub fn unflown(request: Request, id: Str) -> List<Flight> {
+  flights_of(request.old_itinerary.filter(journey => journey.id == id))
+    .filter(flight => not request.flown.has(flight.id))
+}
+
+// The neighbor of one of a trip's days, among the `choices`.
+pub fn neighbor(request: Request, days: [Id], day: Str, choices: [Id]) -> Id? {
+  at = days.find_where(each => each == day) else panic("it's one of the days")
+  earlier = days[..at].filter(id => choices.has(id)).last_items(1).map(id => copy id)
+  later = days[at + 1..].filter(id => choices.has(id))
+  still_ends_there = request.old_itinerary.any(was => {
+    earlier.has(was.id) and was.flights.last()?.to == end_of(request, was)
+  })
+
+  (if still_ends_there { later + earlier } else { earlier + later }).first().map(id => copy id)
+}
+
 // The flights that a journey loses by stopping short.
 pub fn dropped(request: Request, journey: Journey) -> List<Flight> {
   if not continuing(request, journey).is_empty() { return [] }
+  if arriving_trip(request, journey.id) is not none { return [] }
 
   var beyond = List<Flight>()
   for flight in reverse journey.flights {

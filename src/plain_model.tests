@@ -6,7 +6,10 @@ import ./histories { crossing, declining, holdings, limit_on, mixed_requests }
 import ./itineraries { Flight, Journey }
 import ./money { Cents }
 import ./names { Id }
-import ./plain_mapping { Layout, Pairing, continuing, dropped, is_kept, layouts, trip_of, upcoming }
+import ./plain_mapping {
+  Layout, Pairing, arriving_trip, continuing, days_of, dropped, is_kept, layouts, neighbor, trip_of,
+  unflown, upcoming,
+}
 import ./planning { Use }
 import ./problems { Problem }
 import ./rerouting { Outcome, Request, reroute }
@@ -37,6 +40,7 @@ data Miss {
   reason: Reason,
   flight: Text,
   is_moving: Bool = false,
+  is_free: Bool = false,  // It has no line.
 }
 
 // All that an outcome says. The order of its lines and passes is left to the example tests.
@@ -199,10 +203,27 @@ fn old_journey(request: Request, id: Str) -> Journey {
   request.old_itinerary.first_where(each => each.id == id) else panic("it's an old journey")
 }
 
+// The other days of a trip that a share goes on. With `is_paid`, just those that divide its price.
+fn other_days(request: Request, on: Str, days: [Id], is_paid: Bool) -> List<Id> {
+  had_flights = days.filter(id => not unflown(request, id).is_empty())
+  have_flights = days.filter(id => not upcoming(request, id).is_empty())
+  have_flights.filter(id => {
+    (not have_flights.has(on) and neighbor(request, days, on, have_flights) == id)
+      or (not had_flights.has(id)
+        and (not is_paid or neighbor(request, days, id, had_flights) == on))
+  })
+}
+
 // The journeys that an extra for this old one goes to. Those that were added come last.
-fn journeys_after(request: Request, on: Str) -> List<Id> {
+fn journeys_after(request: Request, on: Str, is_paid: Bool = false) -> List<Id> {
   was = old_journey(request, on)
-  route = [was.id] + continuing(request, was)
+  route = [was.id]
+    + if arriving_trip(request, on) is some(name) {
+      other_days(request, on, days_of(request, name), is_paid)
+    } else {
+      continuing(request, was)
+    }
+
   ids = Set.of((request.old_itinerary + request.new_itinerary).map(journey => journey.id)).keys()
   ids.filter(id => {
     upcoming(request, id)
@@ -228,7 +249,8 @@ fn Answer.per_journey(edit self, wishes: [Wish], request: Request, rule: Rule) {
       continue
     }
 
-    for at, share in shares[0].divided(journeys.map(_ => 1)) {
+    paying = journeys_after(request, wish.on, is_paid: true)
+    for at, share in shares[0].divided(journeys.map(id => Int(paying.has(id)))) {
       rivals = wishes.filter(each => journeys_after(request, each.on).has(journeys[at]))
       queue = Set.of(rivals.map(each => each.ticket)).keys()
       most = most_together(rivals)
@@ -245,6 +267,7 @@ fn Answer.per_journey(edit self, wishes: [Wish], request: Request, rule: Rule) {
           places: [place],
           reason: why_full(limit, most),
           flight: strictest.id,
+          is_free: not paying.has(journeys[at]),
         })
       }
     }
@@ -280,7 +303,7 @@ fn Answer.substitute(edit self, miss: Miss, rules: Rules) {
     return
   }
 
-  @refund(share, share.cents, miss.reason, miss.flight)
+  if not miss.is_free { @refund(share, share.cents, miss.reason, miss.flight) }
 }
 
 fn is_over(request: Request, on: Str) -> Bool {

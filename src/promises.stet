@@ -13,6 +13,7 @@ import ./planning { Use, is_reported }
 import ./prospects { Prospect, Prospects, leads_to }
 import ./rerouting { Replacement, Request }
 import ./rules { Rule, Rules, Scope, allows }
+import ./trips { Onward }
 
 // Whether each extra or substitute that's still held is on a flight or a journey that's still to be
 // flown, and the carriers there honor that many of it.
@@ -70,9 +71,16 @@ pub spec fn shows_only_bought(pass: BoardingPass, accounts: [Account]) -> Bool {
 }
 
 // Whether the prospects agree with the request, and with the mapping that's returned. This leaves
-// open which flights replace one that isn't kept.
-pub spec fn are_true(options: Prospects, request: Request, mapping: [Replacement]) -> Bool {
-  every key, prospect in options { is_true_prospect(prospect, key.0, key.1, request, mapping) }
+// open which flights replace one that isn't kept. `onward` is for the divided trips that arrive.
+pub spec fn are_true(
+  options: Prospects,
+  request: Request,
+  mapping: [Replacement],
+  onward: Map<Id, Onward>,
+) -> Bool {
+  every key, prospect in options {
+    is_true_prospect(prospect, key.0, key.1, request, mapping, onward)
+  }
 }
 
 pub spec fn is_true_prospect(
@@ -81,6 +89,7 @@ pub spec fn is_true_prospect(
   on: Id,
   request: Request,
   mapping: [Replacement],
+  onward: Map<Id, Onward>,
 ) -> Bool {
   (prospect is :delivered) == was_flown(request, scope, on) and match prospect {
     :delivered => true
@@ -91,9 +100,13 @@ pub spec fn is_true_prospect(
       }
     :one_of(flights, _) => scope == :airport
       and if is_still_flown(request, on) { are_just(flights, on) }
-    :all_of(journeys, shortfall) => scope == :journey
-      and are_all_successors(journeys, on, request)
-      and is_true_shortfall(shortfall, request, on)
+    :all_of(journeys, shortfall, free) => scope == :journey
+      and are_all_successors(journeys, on, request, onward)
+      and if onward.get(on) is some(trip) {
+        shortfall is none and identical(free, trip.free)
+      } else {
+        is_true_shortfall(shortfall, request, on) and free.is_empty()
+      }
   }
 }
 
@@ -124,7 +137,8 @@ pub spec fn minutes_dropped(request: Request, flight: Flight) -> Int {
 
 // What's lost of an extra on an old flight or journey by stopping short, if anything.
 pub spec fn shortfall_on(rules: Rules, options: Prospects, extra: Id, on: Id) -> Shortfall? {
-  if rules.get(extra) is some(rule) and options.get((rule.per, on)) is some(:all_of(_, shortfall)) {
+  if rules.get(extra) is some(rule)
+      and options.get((rule.per, on)) is some(:all_of(_, shortfall, _)) {
     shortfall
   } else {
     none
@@ -134,32 +148,41 @@ pub spec fn shortfall_on(rules: Rules, options: Prospects, extra: Id, on: Id) ->
 // Whether an extra's journey stops short, and it has no flight left to fly.
 pub spec fn is_stranded(rules: Rules, options: Prospects, extra: Id, on: Id) -> Bool {
   rules.get(extra) is some(rule)
-    and options.get((rule.per, on)) is some(:all_of(journeys, some(_)))
+    and options.get((rule.per, on)) is some(:all_of(journeys, some(_), _))
     and journeys.size == 0
 }
 
 // Whether these are just the successors of an old journey, with all that's left to fly of each.
-pub spec fn are_all_successors(journeys: [read Change], on: Id, request: Request) -> Bool {
+pub spec fn are_all_successors(
+  journeys: [read Change],
+  on: Id,
+  request: Request,
+  onward: Map<Id, Onward>,
+) -> Bool {
   every change in journeys {
-    is_successor(request, change.journey, on) and every flight: Flight {
+    is_successor(request, onward, change.journey, on) and every flight: Flight {
       change.after.has(flight)
         == is_to_fly(request.new_itinerary, request.flown, change.journey, flight)
     }
   }
     and every journey in request.new_itinerary {
-      if is_successor(request, journey.id, on) {
+      if is_successor(request, onward, journey.id, on) {
         any change in journeys { change.journey == journey.id }
       }
     }
 }
 
 // Whether a new journey has a flight to fly, and is the old journey, continues it or has kept that
-// flight from it.
-pub spec fn is_successor(request: Request, journey: Id, on: Id) -> Bool {
+// flight from it. On a divided trip that arrives, `onward` says which continue it.
+pub spec fn is_successor(request: Request, onward: Map<Id, Onward>, journey: Id, on: Id) -> Bool {
   any after: Flight {
     is_to_fly(request.new_itinerary, request.flown, journey, after)
       and (journey == on
-        or continues(request.old_itinerary, request.new_itinerary, request.flown, journey, on)
+        or (if onward.get(on) is some(trip) {
+          trip.journeys.has(journey)
+        } else {
+          continues(request.old_itinerary, request.new_itinerary, request.flown, journey, on)
+        })
         or any before: Flight {
           is_to_fly(request.old_itinerary, request.flown, on, before)
             and (before.id, before.from, before.to) == (after.id, after.from, after.to)
@@ -435,7 +458,7 @@ pub spec fn is_kept_if_possible(
       or every flight in flights {
         is_full(rule, flight, items_on(after, :itself(extra), flight.id), had)
       }
-    :all_of(journeys, _) => every change in journeys {
+    :all_of(journeys, _, _) => every change in journeys {
       is_as_bought(later, change.journey) or any flight in change.after {
         is_full(rule, flight, items_on(after, :itself(extra), change.journey), had)
       }
@@ -465,7 +488,7 @@ pub spec fn is_substituted_if_possible(
         or every flight in flights {
           turns_away(flight, flight.id, later.extra, substitute.extra, rules, had, after)
         }
-      :all_of(journeys, _) => every change in journeys {
+      :all_of(journeys, _, _) => every change in journeys {
         later.held.has(change.journey) or any flight in change.after {
           turns_away(flight, change.journey, later.extra, substitute.extra, rules, had, after)
         }
@@ -596,11 +619,13 @@ pub spec fn is_owed(
           is_full(rule, flight, items_on(after, :itself(line.extra), flight.id), had)
         }
     }
-    :all_of(journeys, shortfall) => if journeys.size == 0 {
+    :all_of(journeys, shortfall, free) => if journeys.size == 0 {
       is_for_nothing_left and shortfall is none
     } else {
-      is_due(line, cents, difference, 1, journeys.size, rule) and any change in journeys {
-        any flight in change.after { blames(line, flight, change.journey, rule, had, after) }
+      paying = journeys.count(change => not free.has(change.journey))
+      any change in journeys {
+        is_due(line, cents, difference, Int(not free.has(change.journey)), paying, rule)
+          and any flight in change.after { blames(line, flight, change.journey, rule, had, after) }
       }
     }
   }

@@ -4,6 +4,7 @@ import ./mapping { Leg, are_upcoming, is_within }
 import ./money { Shortfall }
 import ./names { Id }
 import ./rules { Rule, Scope, allows }
+import ./trips { Onward }
 
 pub type Prospect =
   // Its flight or its whole journey was flown.
@@ -13,8 +14,9 @@ pub type Prospect =
   // It's one visit, before the first that has room. They may all leave from other airports.
   | one_of(flights: [read Flight], is_elsewhere: Bool)
   // It's divided among these journeys, and each share goes the whole way or not at all. If its own
-  // stops short, that's only the rest, which is used if there are none.
-  | all_of(journeys: List<read Change>, shortfall: Shortfall?)
+  // stops short, that's only the rest, which is used if there are none. The share of each that's
+  // `free` is 0.
+  | all_of(journeys: List<read Change>, shortfall: Shortfall?, free: Set<Id>)
 
 // By what an extra is sold for, and the old flight or journey that it's on.
 pub type Prospects = Map<(Scope, Id), Prospect>
@@ -23,7 +25,7 @@ pub spec fn leads_to(prospect: Prospect, place: Id) -> Bool {
   match prospect {
     :delivered => false
     :each_of(flights) | :one_of(flights, _) => any flight in flights { flight.id == place }
-    :all_of(journeys, _) => any change in journeys { change.journey == place }
+    :all_of(journeys, _, _) => any change in journeys { change.journey == place }
   }
 }
 
@@ -34,7 +36,7 @@ pub spec fn takes(prospect: Prospect, rule: Rule, place: Id, count: Int) -> Bool
     :each_of(flights) | :one_of(flights, _) => any flight in flights {
       flight.id == place and allows(rule, flight, count)
     }
-    :all_of(journeys, _) => any change in journeys {
+    :all_of(journeys, _, _) => any change in journeys {
       change.journey == place and every flight in change.after { allows(rule, flight, count) }
     }
   }
@@ -46,7 +48,7 @@ pub spec fn fits(prospect: Prospect, scope: Scope, changes: [Change]) -> Bool {
     :delivered => true
     :each_of(flights) => scope == :flight and are_upcoming(flights, changes)
     :one_of(flights, _) => scope == :airport and are_upcoming(flights, changes)
-    :all_of(journeys, _) => scope == :journey
+    :all_of(journeys, _, _) => scope == :journey
       and every change in journeys { changes.has(change) and not change.after.is_empty() }
   }
 }
@@ -57,6 +59,7 @@ pub spec fn is_drawn_from(
   on: Id,
   changes: [Change],
   legs: [Leg],
+  onward: Map<Id, Onward>,
 ) -> Bool {
   match prospect {
     :delivered => any change in changes {
@@ -68,35 +71,53 @@ pub spec fn is_drawn_from(
     }
     :each_of(flights) => any leg in legs { leg.flight.id == on and leg.replacements == flights }
     :one_of(flights, _) => any leg in legs { leg.flight.id == on and leg.departures == flights }
-    :all_of(journeys, shortfall) => any change in changes {
+    :all_of(journeys, shortfall, free) => any change in changes {
       change.journey == on
         and not change.is_finished()
         and not change.is_added()
-        and are_successors(journeys, change, changes)
-        and is_shortfall_of(shortfall, change, changes)
+        and if onward.get(on) is some(trip) {
+          are_successors(journeys, change, trip.journeys, changes)
+            and shortfall is none
+            and identical(free, trip.free)
+        } else {
+          are_successors(journeys, change, Set.of(change.continued_by), changes)
+            and is_shortfall_of(shortfall, change, changes)
+            and free.is_empty()
+        }
     }
   }
 }
 
-pub spec fn are_successors(journeys: [read Change], from: Change, changes: [Change]) -> Bool {
-  every each in journeys { changes.has(each) and each.is_successor_of(from) }
+pub spec fn are_successors(
+  journeys: [read Change],
+  from: Change,
+  onward: Set<Id>,
+  changes: [Change],
+) -> Bool {
+  every each in journeys { changes.has(each) and each.is_successor_of(from, onward) }
     and every each in changes {
-      if each.is_successor_of(from) { journeys.has(each) }
+      if each.is_successor_of(from, onward) { journeys.has(each) }
     }
 }
 
-pub fn find(changes: [Change], legs: [Leg]) -> Prospects {
+pub fn find(changes: [Change], legs: [Leg], onward: Map<Id, Onward>) -> Prospects {
   proved require every leg in legs { is_within(leg, changes) }
   claim every key, prospect in result { fits(prospect, key.0, changes) }
-  claim every key, prospect in result { is_drawn_from(prospect, key.0, key.1, changes, legs) }
+  claim every key, prospect in result {
+    is_drawn_from(prospect, key.0, key.1, changes, legs, onward)
+  }
 
   var found = Prospects()
   for change in changes {
+    if change.is_added() { continue }
     if change.is_finished() {
       found[(:journey, change.journey)] = :delivered
-    } else if not change.is_added() {
-      found[(:journey, change.journey)] =
-        :all_of(successors(change, changes), change.shortfall(changes))
+    } else if onward.get(change.journey) is some(trip) {
+      journeys = successors(change, trip.journeys, changes)
+      found[(:journey, change.journey)] = :all_of(journeys, none, trip.free)
+    } else {
+      journeys = successors(change, Set.of(change.continued_by), changes)
+      found[(:journey, change.journey)] = :all_of(journeys, change.shortfall(changes), Set())
     }
 
     for flight in change.flown {
@@ -114,25 +135,25 @@ pub fn find(changes: [Change], legs: [Leg]) -> Prospects {
   found
 }
 
-fn successors(change: Change, changes: [Change]) -> List<read Change> {
+fn successors(change: Change, onward: Set<Id>, changes: [Change]) -> List<read Change> {
   from changes
-  claim are_successors(result, change, changes)
+  claim are_successors(result, change, onward, changes)
 
   var found = List<read Change>()
   for each in changes {
-    if each.is_successor_of(change) { found.push(each) }
+    if each.is_successor_of(change, onward) { found.push(each) }
   }
 
   found
 }
 
 pub fn Prospect.shortfall(self) -> Shortfall? {
-  if self is :all_of(_, shortfall) { shortfall } else { none }
+  if self is :all_of(_, shortfall, _) { shortfall } else { none }
 }
 
 // Whether the passenger has flown as far as the extra will go.
 pub fn Prospect.is_spent(self) -> Bool {
-  self is :delivered or (self is :all_of(journeys, some(_)) and journeys.is_empty())
+  self is :delivered or (self is :all_of(journeys, some(_), _) and journeys.is_empty())
 }
 
 // The new flights or journeys that the extra could be booked under.
@@ -142,6 +163,6 @@ pub fn Prospect.places(self) -> List<Id> {
   match self {
     :delivered => []
     :each_of(flights) | :one_of(flights, _) => flights.map(flight => flight.id)
-    :all_of(journeys, _) => journeys.map(change => change.journey)
+    :all_of(journeys, _, _) => journeys.map(change => change.journey)
   }
 }

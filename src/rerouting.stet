@@ -136,7 +136,9 @@ pub fn reroute(request: Request) -> Outcome fails Problem {
   // that stops short is refunded its dropped flights' share. `are_true`, below, says which do.
   claim if succeeds {
     compared = itineraries.compare(request.old_itinerary, request.new_itinerary, request.flown)
-    found = prospects.find(compared, mapping.legs(compared))
+    arriving =
+      trips.follow(request.roster(), compared, request.old_itinerary, request.new_itinerary).1
+    found = prospects.find(compared, mapping.legs(compared, arriving), trips.onward(arriving))
     are_used_rightly(request, found, request.all_accounts(), result.accounts)
       and are_all_repaid(request, found, request.all_accounts(), result.accounts)
   }
@@ -152,9 +154,11 @@ pub fn reroute(request: Request) -> Outcome fails Problem {
   // taken from the mapping, of which only `are_true` and the claim above are proved.
   claim if succeeds {
     compared = itineraries.compare(request.old_itinerary, request.new_itinerary, request.flown)
-    found = prospects.find(compared, mapping.legs(compared))
+    arriving =
+      trips.follow(request.roster(), compared, request.old_itinerary, request.new_itinerary).1
+    found = prospects.find(compared, mapping.legs(compared, arriving), trips.onward(arriving))
     before = request.all_accounts()
-    are_true(found, request, result.mapping)
+    are_true(found, request, result.mapping, trips.onward(arriving))
       and gain_nothing(request, found, before, result.accounts)
       and any declines: List<Decline> {
         are_named(declines, request.declined, before)
@@ -168,7 +172,8 @@ pub fn reroute(request: Request) -> Outcome fails Problem {
   (roster, divided) =
     trips.follow(request.roster(), changes, request.old_itinerary, request.new_itinerary)
   legs = mapping.legs(changes, divided)
-  options = prospects.find(changes, legs)
+  onward = trips.onward(divided)
+  options = prospects.find(changes, legs, onward)
   opened = request.all_accounts()
   check_each_once(opened)
   rules.check_substitutes(request.rules)
@@ -182,7 +187,7 @@ pub fn reroute(request: Request) -> Outcome fails Problem {
     accounts,
   }
 
-  proof promises_are_kept(request, changes, legs, options, opened, plans, rerouted)
+  proof promises_are_kept(request, changes, legs, onward, options, opened, plans, rerouted)
   rerouted
 }
 

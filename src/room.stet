@@ -43,8 +43,8 @@ pub fn Room.parts(self, prospect: Prospect, seeker: Seeker) -> Parts {
     :delivered => whole(:used)
     :each_of(flights) => @spread_over(flights, seeker)
     :one_of(flights, _) => whole(@visit(flights, seeker))
-    :all_of(_, _) if prospect.is_spent() => whole(:used)
-    :all_of(journeys, _) => @spread_over_journeys(journeys, seeker)
+    :all_of(_, _, _) if prospect.is_spent() => whole(:used)
+    :all_of(journeys, _, free) => @spread_over_journeys(journeys, free, seeker)
   }
 }
 
@@ -128,11 +128,20 @@ fn Room.visit(self, departures: [read Flight], seeker: Seeker) -> Fate {
   :refunded(first_obstacle else no_replacement)
 }
 
-// A journey's extra goes on every successor of its own, and its price is divided equally.
-fn Room.spread_over_journeys(self, journeys: [read Change], seeker: Seeker) -> Parts {
+// A journey's extra goes on every successor of its own, and those that aren't free divide its price
+// equally.
+fn Room.spread_over_journeys(
+  self,
+  journeys: [read Change],
+  free: Set<Id>,
+  seeker: Seeker,
+) -> Parts {
   if journeys.is_empty() { return whole(:refunded(no_replacement)) }
 
-  journeys.map(change => Part { weight: 1, fate: @carry_through(change, seeker) })
+  journeys.map(change => Part {
+    weight: Int(not free.has(change.journey)),
+    fate: @carry_through(change, seeker),
+  })
 }
 
 // On one journey it's all or nothing, since a bag has to go the whole way.

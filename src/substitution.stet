@@ -196,7 +196,7 @@ fn Spare.place_for(self, wish: Wish, prospect: Prospect, at: Size) -> Id? {
       if @grants(wish, flight, flight.id) { flight.id } else { none }
     }
     :one_of(flights, _) => flights.first_where(flight => @grants(wish, flight, flight.id))?.id
-    :all_of(journeys, _) => {
+    :all_of(journeys, _, _) => {
       Change { journey, after, .. } = journeys[at]
       if after.all(flight => @grants(wish, flight, journey)) { journey } else { none }
     }

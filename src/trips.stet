@@ -26,15 +26,9 @@ pub fn follow(
   roster.retain((id, _) => not reused.has(id))
 
   known = Set.of(before.map(journey => journey.id) + roster.keys())
-  var trips = List<Trip>()
-  for name in Set.of(roster.values()) {
-    last = after.find_last_where(journey => roster.get(journey.id) == name) else continue
-    var ids = listed_with(name, roster, after[..last + 1], known)
-    ids += continuing(Trip.of(name, roster, ids, changes).whole, after[last + 1..], known)
-    for id in ids { roster[id] = name }
-
-    trip = Trip.of(name, roster, ids, changes)
-    if trip.arrives() { trips.push(trip) }
+  var lasts = Map<Id, Size>()
+  for at, journey in after {
+    if roster.get(journey.id) is some(name) { lasts[name] = at }
   }
 
   for change in changes {
@@ -42,24 +36,32 @@ pub fn follow(
     for id in [change.journey] + change.continued_by { roster[id] = change.journey }
   }
 
+  // If one trip is listed inside another, it takes in its new journeys first.
+  var trips = List<Trip>()
+  for MapEntry { key: name, value: last } in lasts.entry_list().sorted_by(each => each.value) {
+    var ids = listed_among(name, roster, after[..last + 1], known)
+    ids += continuing(Trip.of(name, roster, ids, changes).whole, after[last + 1..], known)
+    for id in ids { roster[id] = name }
+
+    trip = Trip.of(name, roster, ids, changes)
+    if trip.arrives() { trips.push(trip) }
+  }
+
   (roster, trips)
 }
 
-// A trip's own journeys, and the new ones that come straight after one of them. `listed` ends with
-// its last. If its first was left out, as a finished one may be, that counts as listed at the top.
-fn listed_with(name: Id, roster: Roster, listed: [Journey], known: Set<Id>) -> List<Id> {
-  var ids = List<Id>(), is_inside = false
-  if listed.all(journey => journey.id != name) {
-    is_inside =
-      roster.get(listed.first_where(journey => known.has(journey.id))?.id else name) == name
-  }
-
-  for journey in listed {
-    if known.has(journey.id) { is_inside = roster.get(journey.id) == name }
-    if is_inside { ids.push(journey.id) }
-  }
-
-  ids
+// A trip's own journeys, and the new ones among them that are in no trip. `listed` ends with its
+// last. If its first was left out, as a finished one may be, it begins with any new ones at the
+// top.
+fn listed_among(name: Id, roster: Roster, listed: [Journey], known: Set<Id>) -> List<Id> {
+  ids = listed.map(journey => journey.id)
+  first = ids.find_where(id => roster.get(id) == name) else panic("the last is its own")
+  start = if ids.has(name) or ids[..first].any(id => known.has(id)) { first } else { 0 }
+  ids[start..].filter(id => if roster.get(id) is some(its) {
+    its == name
+  } else {
+    not known.has(id)
+  })
 }
 
 // `ids` is its journeys in the new itinerary.
@@ -86,4 +88,53 @@ fn Trip.of(name: Id, roster: Roster, ids: [Id], changes: [Change]) -> Trip {
 
 fn Trip.arrives(self) -> Bool {
   not @whole.after.is_empty() and @whole.end() == @whole.destination()
+}
+
+// The other journeys of its trip that a journey's extras go on.
+pub data Onward {
+  journeys: Set<Id>,
+  free: Set<Id>,  // Those of them that take none of this share's price.
+}
+
+// For each journey of the trips.
+pub fn onward(trips: [Trip]) -> Map<Id, Onward> {
+  var found = Map<Id, Onward>()
+  for trip in trips {
+    var added = List<(read Change, Id?)>()
+    for at, day in trip.days {
+      if day.is_filled() {
+        added.push((day, trip.neighbor(at, each => not each.before.is_empty())))
+      }
+    }
+
+    for at, day in trip.days {
+      if day.is_added() { continue }
+
+      var journeys = Set<Id>(), free = Set<Id>()
+      for (other, payer) in added {
+        journeys.add(other.journey)
+        if payer != day.journey and not other.is_successor_of(day, Set()) {
+          free.add(other.journey)
+        }
+      }
+
+      if day.after.is_empty() {
+        heir = trip.neighbor(at, each => not each.after.is_empty()) else panic("the trip arrives")
+        journeys.add(heir)
+        _ = free.swap_remove(heir)
+      }
+
+      found[day.journey] = Onward { journeys, free }
+    }
+  }
+
+  found
+}
+
+// The day that gives up part of its way when the one at `at` is added, or takes that one's over
+// when it's emptied. It's the nearest earlier one, unless that still ends where it did.
+fn Trip.neighbor(self, at: Size, is_fit: pure fn(Change) -> Bool) -> Id? {
+  earlier = @days[..at].last_where(day => is_fit(day))
+  if earlier is some(day) and day.end() != day.destination() { return day.journey }
+  @days[at + 1..].first_where(day => is_fit(day))?.journey else earlier?.journey
 }

@@ -1,5 +1,7 @@
 // These tests reroute a trip that an overnight stop has divided.
-import ./bookings { booking, held, passes, refund, then }
+import json
+import ./accounts { Account }
+import ./bookings { booking, held, passes, purchases, refund, then }
 import ./rerouting { Request, reroute }
 
 const route_d = "AA1 JFK-FCO 510"
@@ -52,4 +54,95 @@ test "journeys that were booked separately aren't one trip" {
   request =
     booking(route_n, "{route_d}; day2:", [("bag32", "day2", 6000), ("legroom", "AA3", 3000)])
   expect passes(request) == ["AA1 JFK-FCO: no extras"] and refund(request) == 9000
+}
+
+test "nor are those in accounts that were saved before trips were recorded" {
+  var request = then(overnight(), "{route_d}; day2:")
+  saved = json.encode(request.accounts).replace(`,"trips":{"out":"out","day2":"out"}`, "")
+  request.accounts = json.decode_strict<List<Account>>(saved)
+  expect refund(request) == 6000
+}
+
+test "a trip that's canceled stays canceled, and one that ends elsewhere stays one trip" {
+  rebooked = then(then(overnight(), "AA2 JFK-LHR 420; day2:"), route_n)
+  expect passes(rebooked) == ["AA2 JFK-LHR: {both}", "AA3 LHR-FCO: no extras"]
+
+  nearby = then(overnight(), "AA2 JFK-LHR 420; day2: AA4 LHR-CIA 140")
+  expect refund(then(nearby, "AA5 JFK-CIA 510; day2:")) == 0
+}
+
+test "a trip takes in the journeys that continue it, and no others" {
+  days = "AA2 JFK-LHR 420; day2: AA4 LHR-MAD 140; day3: AA9 MAD-FCO 140"
+  request = then(overnight(), "early: AA0 BOS-JFK 60; {days}; late: AA6 FCO-ATH 120")
+  expect passes(request) == [
+    "AA0 BOS-JFK: no extras",
+    "AA2 JFK-LHR: {both}",
+    "AA4 LHR-MAD: {both}",
+    "AA6 FCO-ATH: no extras",
+    "AA9 MAD-FCO: {both}",
+  ]
+
+  expect passes(then(overnight(), "{route_d}; day2:; late: AA6 ATH-FCO 120"))
+    == ["AA1 JFK-FCO: {both}", "AA6 ATH-FCO: no extras"]
+}
+
+test "a journey that I booked for the stop isn't part of the trip, but a new one beside it is" {
+  var request = then(
+    overnight(),
+    "AA2 JFK-LHR 420; side: AA5 LHR-DUB 70; mid: AA4 DUB-MAD 140; day2: AA9 MAD-FCO 140",
+  )
+  request.old_itinerary.insert(1, request.new_itinerary[1])
+  expect passes(request) == [
+    "AA2 JFK-LHR: {both}",
+    "AA4 DUB-MAD: {both}",
+    "AA5 LHR-DUB: no extras",
+    "AA9 MAD-FCO: {both}",
+  ]
+}
+
+test "a day may be added after the first is flown, whether or not that's still listed" {
+  rest = "mid: AA4 LHR-MAD 140; day2: AA9 MAD-FCO 140"
+  request = then(overnight(), each("AA2 JFK-LHR 420; {rest}", copy rest), flown: ["AA2"])
+  expect passes(request) == ["AA4 LHR-MAD: {both}", "AA9 MAD-FCO: {both}"] and refund(request) == 0
+}
+
+test "an emptied day may be left out, and come back in this trip or another" {
+  back = "back: AA5 FCO-JFK 560"
+  first = booking("{route_d}; {back}", "{route_n}; {back}", [("bag32", "out", 6000)])
+  left_out = then(then(first, "{route_d}; day2:; {back}"), "{route_d}; {back}")
+  expect held(then(left_out, "{route_n}; {back}"), "bag32") == ["3000 on out", "3000 on day2"]
+
+  other = then(left_out, "{route_d}; back: AA6 FCO-LHR 140; day2: AA7 LHR-JFK 450")
+  expect held(other, "bag32") == ["6000 on out"]
+  expect reroute(other).accounts[0].trips
+    == Map.of_pairs([("out", "out"), ("back", "back"), ("day2", "back")])
+}
+
+test "an added day divides the share of the day whose way it takes, and gives it back" {
+  (route, shares) = each(
+    ("AA7 JFK-BOS 60; mid: AA8 BOS-LHR 400; day2: AA3 LHR-FCO 140", [1500, 1500, 3000]),
+    ("AA2 JFK-LHR 420; mid: AA4 LHR-MAD 140; day2: AA9 MAD-FCO 140", [3000, 1500, 1500]),
+  )
+
+  longer = then(overnight(), route)
+  expect held(longer, "bag32")
+    == ["{shares[0]} on out", "{shares[1]} on mid", "{shares[2]} on day2"]
+  expect held(then(longer, "AA2 JFK-LHR 420; mid:; day2: AA3 LHR-FCO 140"), "bag32")
+    == ["3000 on out", "3000 on day2"]
+}
+
+test "a day that can't carry my bag is refunded once, and isn't given another's share" {
+  days = "IB7 JFK-BOS 60; mid: AA8 BOS-MAD 400; day2: AA9 MAD-FCO 140"
+  first = booking(route_d, days, [("bag32", "out", 6000)])
+  joined = then(first, "IB7 JFK-BOS 60; mid:; day2: AA6 BOS-FCO 480")
+  expect refund(first) == 2000 and refund(joined) == 0 and held(joined, "bag32") == ["4000 on day2"]
+
+  added = then(overnight(), "AA7 JFK-BOS 60; mid: IB8 BOS-LHR 400; day2: AA3 LHR-FCO 140")
+  expect reroute(added).refunds[0].lines.map(line => line.cents) == [1500]
+}
+
+test "a bag that I bought for one day goes on an added day, but not on the others" {
+  var request = then(overnight(), three_days)
+  request.purchases = purchases([("bag23", "day2", 2000)])
+  expect held(request, "bag23") == ["2000 on day2", "0 on mid"] and refund(request) == 0
 }

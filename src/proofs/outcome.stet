@@ -32,11 +32,13 @@ import ../rerouting { Outcome, Replacement, Request }
 import ../room { Room, are_fair, booked, most }
 import ../rules { Rule, Rules, Scope, Substitute, are_alike }
 import ../substitution { Spare, are_allowed, is_exhausted }
+import ../trips { Onward }
 
 pub proof fn promises_are_kept(
   request: Request,
   changes: [Change],
   legs: [Leg],
+  onward: Map<Id, Onward>,
   options: Prospects,
   opened: [Account],
   plans: [List<Plan>],
@@ -45,7 +47,7 @@ pub proof fn promises_are_kept(
   require are_compared(request, changes), every leg in legs { is_sound(leg, changes) }
   require are_listed(legs, outcome.mapping), all_end_rightly(request, changes)
   require every key, prospect in options {
-    fits(prospect, key.0, changes) and is_drawn_from(prospect, key.0, key.1, changes, legs)
+    fits(prospect, key.0, changes) and is_drawn_from(prospect, key.0, key.1, changes, legs, onward)
   }
 
   require are_sound(plans, opened, options, request.rules, request.used, request.declined)
@@ -56,7 +58,7 @@ pub proof fn promises_are_kept(
   claim can_all_be_delivered(request, outcome.accounts)
   claim every pass in outcome.boarding_passes { is_true_pass(pass, request, outcome.accounts) }
   claim every each in outcome.mapping { leaves_kept_alone(each, request) }
-  claim are_true(options, request, outcome.mapping)
+  claim are_true(options, request, outcome.mapping, onward)
   claim are_all_worth_it(request.rules, outcome.accounts)
   claim are_used_rightly(request, options, opened, outcome.accounts)
   claim are_all_repaid(request, options, opened, outcome.accounts)
@@ -80,9 +82,9 @@ pub proof fn promises_are_kept(
   kept_are_left_alone(request, changes, legs, outcome.mapping)
   honored_is_deliverable(request, changes, options, settled)
   prove every key, prospect in options {
-    is_true_prospect(prospect, key.0, key.1, request, outcome.mapping)
+    is_true_prospect(prospect, key.0, key.1, request, outcome.mapping, onward)
   } by {
-    prospect_is_true(request, changes, legs, outcome.mapping, prospect, key.0, key.1)
+    prospect_is_true(request, changes, legs, outcome.mapping, onward, prospect, key.0, key.1)
   }
 
   prove every marks: List<List<Plan>> {
@@ -104,16 +106,18 @@ pub proof fn promises_are_kept(
       }
     }
   } by {
-    uses_are_right(request, options, outcome.mapping, opened, marks, declines, plans, settled)
+    uses_are_right(
+      request, options, outcome.mapping, onward, opened, marks, declines, plans, settled,
+    )
     declines_are_given_back(
-      request, options, outcome.mapping, opened, marks, declines, plans, settled,
+      request, options, outcome.mapping, onward, opened, marks, declines, plans, settled,
     )
     plans_are_fair(
-      request, options, outcome.mapping, opened, marks, declines, plans, spare, settled,
+      request, options, outcome.mapping, onward, opened, marks, declines, plans, spare, settled,
       outcome.refunds,
     )
     nothing_is_gained(
-      request, options, outcome.mapping, opened, marks, declines, plans, spare, settled,
+      request, options, outcome.mapping, onward, opened, marks, declines, plans, spare, settled,
     )
     substitutes_are_worth_it(request.rules, options, opened, plans, spare, settled)
   }
@@ -384,16 +388,21 @@ spec fn all_end_rightly(request: Request, changes: [Change]) -> Bool {
   }
 }
 
+spec fn carrying_on(change: Change, onward: Map<Id, Onward>) -> Set<Id> {
+  onward.get(change.journey)?.journeys else Set.of(change.continued_by)
+}
+
 proof fn successors_are_true(
   request: Request,
   changes: [Change],
+  onward: Map<Id, Onward>,
   from: Change,
   journeys: [read Change],
 ) {
   require are_compared(request, changes), changes.has(from), not from.is_added()
   require ends_rightly(from, request.old_itinerary, request.new_itinerary, request.flown)
-  require are_successors(journeys, from, changes)
-  claim are_all_successors(journeys, from.journey, request)
+  require are_successors(journeys, from, carrying_on(from, onward), changes)
+  claim are_all_successors(journeys, from.journey, request, onward)
 
   prove every flight: Flight {
     from.before.has(flight) == is_to_fly(request.old_itinerary, request.flown, from.journey, flight)
@@ -407,7 +416,8 @@ proof fn successors_are_true(
   }
 
   prove every change in changes {
-    change.is_successor_of(from) == is_successor(request, change.journey, from.journey)
+    change.is_successor_of(from, carrying_on(from, onward))
+      == is_successor(request, onward, change.journey, from.journey)
   }
 }
 
@@ -455,29 +465,34 @@ proof fn prospect_is_true(
   changes: [Change],
   legs: [Leg],
   listed: [Replacement],
+  onward: Map<Id, Onward>,
   prospect: Prospect,
   scope: Scope,
   on: Id,
 ) {
   require are_compared(request, changes), every leg in legs { is_sound(leg, changes) }
   require are_listed(legs, listed), all_end_rightly(request, changes)
-  require fits(prospect, scope, changes), is_drawn_from(prospect, scope, on, changes, legs)
-  claim is_true_prospect(prospect, scope, on, request, listed)
+  require fits(prospect, scope, changes), is_drawn_from(prospect, scope, on, changes, legs, onward)
+  claim is_true_prospect(prospect, scope, on, request, listed, onward)
 
   prove every leg in legs { not request.flown.has(leg.flight.id) }
 
   kept_is_still_flown(request, changes, on)
-  if prospect is :all_of(journeys, shortfall) {
+  if prospect is :all_of(journeys, shortfall, _) {
     prove every change in changes {
       if change.journey == on
           and not change.is_added()
-          and are_successors(journeys, change, changes)
-          and is_shortfall_of(shortfall, change, changes) {
-        are_all_successors(journeys, on, request) and is_true_shortfall(shortfall, request, on)
+          and are_successors(journeys, change, carrying_on(change, onward), changes) {
+        are_all_successors(journeys, on, request, onward)
+          and if is_shortfall_of(shortfall, change, changes) {
+            is_true_shortfall(shortfall, request, on)
+          }
       }
     } by {
-      successors_are_true(request, changes, change, journeys)
-      shortfall_is_true(request, changes, change, shortfall)
+      successors_are_true(request, changes, onward, change, journeys)
+      if is_shortfall_of(shortfall, change, changes) {
+        shortfall_is_true(request, changes, change, shortfall)
+      }
     }
   }
 }
@@ -513,13 +528,14 @@ proof fn uses_are_right(
   request: Request,
   options: Prospects,
   listed: [Replacement],
+  onward: Map<Id, Onward>,
   opened: [Account],
   marks: [List<Plan>],
   declines: [Decline],
   plans: [List<Plan>],
   settled: [Account],
 ) {
-  require are_true(options, request, listed), are_carried_out(opened, plans, settled)
+  require are_true(options, request, listed, onward), are_carried_out(opened, plans, settled)
   require match_reports(marks, opened, request.used),
     all_extend(plans, marks, declines, opened, options, request.rules)
   claim are_used_rightly(request, options, opened, settled)
@@ -539,6 +555,7 @@ proof fn uses_are_right(
       request,
       options,
       listed,
+      onward,
       account.purchase,
       portion,
       marks[a][p],
@@ -553,6 +570,7 @@ proof fn use_is_right(
   request: Request,
   options: Prospects,
   listed: [Replacement],
+  onward: Map<Id, Onward>,
   purchase: Id,
   before: Portion,
   marked: Plan,
@@ -560,7 +578,7 @@ proof fn use_is_right(
   plan: Plan,
   after: Portion,
 ) {
-  require are_true(options, request, listed), uses_as_planned(before, plan, after)
+  require are_true(options, request, listed, onward), uses_as_planned(before, plan, after)
   require holds_as_planned(before, plan, after)
   require extends(plan, marked, declines_it, before, options, request.rules),
     repays_as_planned(before, plan, after)
@@ -574,10 +592,10 @@ proof fn use_is_right(
     before.held.get(on) is some(cents) and after.used_cents >= before.used_cents + cents
   }
 
-  spent_is_flown(request, options, listed, before, marked, declines_it, plan)
+  spent_is_flown(request, options, listed, onward, before, marked, declines_it, plan)
   prove is_repaid(request, options, purchase, before, after) by {
     if declines_it {
-      declined_is_repaid(request, options, listed, purchase, before, marked, plan, after)
+      declined_is_repaid(request, options, listed, onward, purchase, before, marked, plan, after)
     }
   }
 }
@@ -587,19 +605,20 @@ proof fn declined_is_repaid(
   request: Request,
   options: Prospects,
   listed: [Replacement],
+  onward: Map<Id, Onward>,
   purchase: Id,
   before: Portion,
   marked: Plan,
   plan: Plan,
   after: Portion,
 ) {
-  require are_true(options, request, listed),
+  require are_true(options, request, listed, onward),
     extends(plan, marked, true, before, options, request.rules)
   require uses_as_planned(before, plan, after), holds_as_planned(before, plan, after)
   require every on, _ in marked { is_reported(request.used, purchase, before.extra, on) }
   claim is_repaid(request, options, purchase, before, after)
 
-  spent_is_flown(request, options, listed, before, marked, true, plan)
+  spent_is_flown(request, options, listed, onward, before, marked, true, plan)
   prove every on, _ in before.held { closes(plan, on) }
   held = before.held.entry_list()
   prove after.refunded_cents - before.refunded_cents
@@ -610,13 +629,14 @@ proof fn declines_are_given_back(
   request: Request,
   options: Prospects,
   listed: [Replacement],
+  onward: Map<Id, Onward>,
   opened: [Account],
   marks: [List<Plan>],
   declines: [Decline],
   plans: [List<Plan>],
   settled: [Account],
 ) {
-  require are_true(options, request, listed), are_carried_out(opened, plans, settled)
+  require are_true(options, request, listed, onward), are_carried_out(opened, plans, settled)
   require match_reports(marks, opened, request.used), leave_uses(declines, marks, opened)
   require all_extend(plans, marks, declines, opened, options, request.rules)
   claim are_all_given_back(request, options, declines, opened, settled)
@@ -637,6 +657,7 @@ proof fn declines_are_given_back(
       request,
       options,
       listed,
+      onward,
       opened[a].purchase,
       each.places,
       opened[a].portions[p],
@@ -651,6 +672,7 @@ proof fn decline_is_given_back(
   request: Request,
   options: Prospects,
   listed: [Replacement],
+  onward: Map<Id, Onward>,
   purchase: Id,
   places: Set<Id>,
   before: Portion,
@@ -658,7 +680,7 @@ proof fn decline_is_given_back(
   plan: Plan,
   after: Portion,
 ) {
-  require are_true(options, request, listed),
+  require are_true(options, request, listed, onward),
     extends(plan, marked, true, before, options, request.rules)
   require uses_as_planned(before, plan, after), holds_as_planned(before, plan, after)
   require every on, _ in marked { is_reported(request.used, purchase, before.extra, on) }
@@ -672,19 +694,20 @@ proof fn decline_is_given_back(
   prove every place: Id { not after.held.has(place) }
   prove after.held.is_empty()
 
-  spent_is_flown(request, options, listed, before, marked, true, plan)
+  spent_is_flown(request, options, listed, onward, before, marked, true, plan)
 }
 
 proof fn spent_is_flown(
   request: Request,
   options: Prospects,
   listed: [Replacement],
+  onward: Map<Id, Onward>,
   before: Portion,
   marked: Plan,
   declines_it: Bool,
   plan: Plan,
 ) {
-  require are_true(options, request, listed),
+  require are_true(options, request, listed, onward),
     extends(plan, marked, declines_it, before, options, request.rules)
   claim every each in before.held.entry_list() {
     uses_up(plan, each.key)
@@ -705,11 +728,12 @@ proof fn lines_are_declined(
   request: Request,
   options: Prospects,
   listed: [Replacement],
+  onward: Map<Id, Onward>,
   portion: Portion,
   marked: Plan,
   plan: Plan,
 ) {
-  require are_true(options, request, listed),
+  require are_true(options, request, listed, onward),
     extends(plan, marked, true, portion, options, request.rules)
   claim every line: RefundLine {
     if is_refunded_by(line, portion, plan) {
@@ -730,6 +754,7 @@ proof fn plans_are_fair(
   request: Request,
   options: Prospects,
   listed: [Replacement],
+  onward: Map<Id, Onward>,
   opened: [Account],
   marks: [List<Plan>],
   declines: [Decline],
@@ -738,7 +763,7 @@ proof fn plans_are_fair(
   settled: [Account],
   refunds: [Refund],
 ) {
-  require are_true(options, request, listed)
+  require are_true(options, request, listed, onward)
   require are_carried_out(opened, plans, settled), are_refunded(opened, plans, refunds)
   require match_reports(marks, opened, request.used),
     all_extend(plans, marks, declines, opened, options, request.rules)
@@ -802,7 +827,7 @@ proof fn plans_are_fair(
         and options.get((found.per, on)) is some(option)
         and plans[a][p].get(on) is some(division) {
       if is_declined(declines, a, p) {
-        lines_are_declined(request, options, listed, portion, marks[a][p], plans[a][p])
+        lines_are_declined(request, options, listed, onward, portion, marks[a][p], plans[a][p])
       } else if not uses_up(plans[a][p], on) {
         left = left_on(opened, request.used, declines, portion.extra, on)
         fair_is_kept(division.parts, option, room, found, left, settled[a].portions[p], settled)
@@ -933,7 +958,9 @@ proof fn line_is_owed(
   match prospect {
     :delivered | :one_of(_, _) => {}
     :each_of(flights) => if flights.size > 0 { prove whole == flights.sum(each => each.minutes) }
-    :all_of(journeys, _) => if journeys.size > 0 { prove whole == journeys.size }
+    :all_of(journeys, _, free) => if journeys.size > 0 {
+      prove whole == journeys.count(change => not free.has(change.journey))
+    }
   }
 }
 
@@ -941,6 +968,7 @@ proof fn nothing_is_gained(
   request: Request,
   options: Prospects,
   listed: [Replacement],
+  onward: Map<Id, Onward>,
   opened: [Account],
   marks: [List<Plan>],
   declines: [Decline],
@@ -948,7 +976,7 @@ proof fn nothing_is_gained(
   spare: Spare,
   settled: [Account],
 ) {
-  require are_true(options, request, listed), are_carried_out(opened, plans, settled)
+  require are_true(options, request, listed, onward), are_carried_out(opened, plans, settled)
   require all_extend(plans, marks, declines, opened, options, request.rules)
   require is_final(spare.room, plans, opened, options, request.rules, request.used, declines)
   require are_substituted(spare, plans, opened, options, request.rules)
@@ -964,6 +992,7 @@ proof fn nothing_is_gained(
       request,
       options,
       listed,
+      onward,
       portion,
       marks[a][p],
       is_declined(declines, a, p),
@@ -978,6 +1007,7 @@ proof fn portion_gains_nothing(
   request: Request,
   options: Prospects,
   listed: [Replacement],
+  onward: Map<Id, Onward>,
   portion: Portion,
   marked: Plan,
   declines_it: Bool,
@@ -985,7 +1015,7 @@ proof fn portion_gains_nothing(
   room: Room,
   later: Portion,
 ) {
-  require are_true(options, request, listed), holds_as_planned(portion, plan, later)
+  require are_true(options, request, listed, onward), holds_as_planned(portion, plan, later)
   require extends(plan, marked, declines_it, portion, options, request.rules),
     is_fair(plan, portion, room, options, request.rules)
   require is_single_visit(portion, request.rules),

@@ -24,7 +24,8 @@ pub spec fn are_fair(parts: [Part], prospect: Prospect, room: Room, extra: Id, r
     :delivered => true
     :each_of(flights) => are_spread(parts, flights, room, extra, rule)
     :one_of(flights, _) => is_whole(parts) and is_visit(parts[0].fate, flights, room, extra, rule)
-    :all_of(journeys, _) => prospect.is_spent() or are_carried(parts, journeys, room, extra, rule)
+    :all_of(journeys, _, free) =>
+      prospect.is_spent() or are_carried(parts, journeys, free, room, extra, rule)
   }
 }
 
@@ -71,13 +72,15 @@ spec fn is_visit(fate: Fate, flights: [read Flight], room: Room, extra: Id, rule
 spec fn are_carried(
   parts: [Part],
   journeys: [read Change],
+  free: Set<Id>,
   room: Room,
   extra: Id,
   rule: Rule,
 ) -> Bool {
   if journeys.size == 0 { return is_whole(parts) and is_dropped(parts[0].fate) }
   parts.size == journeys.size and every i, change in journeys {
-    parts[i].weight == 1 and is_carried(parts[i].fate, change, room, extra, rule)
+    parts[i].weight == Int(not free.has(change.journey))
+      and is_carried(parts[i].fate, change, room, extra, rule)
   }
 }
 

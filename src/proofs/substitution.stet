@@ -107,7 +107,7 @@ pub spec fn is_exhausted(
       is_stuck(prospect, at, spare, bought, rules, is_there)
     }
     :one_of(_, _) => is_stuck(prospect, 0, spare, bought, rules, is_there)
-    :all_of(journeys, _) => every at in 0..journeys.size {
+    :all_of(journeys, _, _) => every at in 0..journeys.size {
       is_stuck(prospect, at, spare, bought, rules, is_there)
     }
   }
@@ -143,7 +143,7 @@ spec fn is_barred(
     }
     :one_of(flights, _) => any flight in flights { is_there(flight.id) }
       or every flight in flights { refuses(spare, flight, flight.id, bought, substitute, rules) }
-    :all_of(journeys, _) => if journeys.get(at) is some(change) {
+    :all_of(journeys, _, _) => if journeys.get(at) is some(change) {
       is_there(change.journey) or any flight in change.after {
         refuses(spare, flight, change.journey, bought, substitute, rules)
       }
@@ -170,12 +170,14 @@ spec fn is_open(prospect: Prospect, at: Int, place: Id) -> Bool {
     :delivered => false
     :each_of(flights) => flights.get(at)?.id == place
     :one_of(flights, _) => any flight in flights { flight.id == place }
-    :all_of(journeys, _) => journeys.get(at)?.journey == place
+    :all_of(journeys, _, _) => journeys.get(at)?.journey == place
   }
 }
 
 spec fn has_flights(prospect: Prospect, at: Int) -> Bool {
-  if prospect is :all_of(journeys, _) and journeys.get(at) is some(change) { change.after.size > 0 }
+  if prospect is :all_of(journeys, _, _) and journeys.get(at) is some(change) {
+    change.after.size > 0
+  }
 }
 
 // Whether the item already has this substitute at `place`, or has nothing and there's room for it.
