@@ -2,16 +2,17 @@
 // are paired, or on which extras get the room.
 import json
 import ./accounts { Account, Item, Portion, Purchase }
+import ./bookings { booking, refund, then }
 import ./histories {
   declining, flights_of, holdings, limit_on, mixed_requests, next, requests, substituting,
   try_declining, whole_and_in_days,
 }
 import ./itineraries { Flight, Journey }
-import ./money { Cents }
+import ./money { Cents, Percent }
 import ./passes { Entitlement }
 import ./plain_mapping { arriving_trip, trip_of }
 import ./rerouting { Outcome, Request, reroute }
-import ./rules { Offer, Rule, Rules }
+import ./rules { Offer, Rule, Rules, Substitute }
 
 fn portions_of(accounts: [Account]) -> List<Portion> {
   accounts.flat_map(account => account.portions)
@@ -316,6 +317,53 @@ test "if I get my extras back and lose them again, no difference is refunded twi
 
     lost_again = reroute(Request { ..next(generous, itinerary), rules: request.rules })
     expect lost_again.refund_cents == 0 and lost_again.accounts == generous.accounts
+  }
+}
+
+type Carrier = aa | ba | ib
+
+// A direct flight, or one way with two stops. The journey "day2" begins after the first of those.
+data Routing { is_direct: Bool, carriers: [Carrier; 3] }
+type Routings = List<Routing> where it.size <= 6
+
+fn Routing.itinerary(self, minutes: [u8; 3]) -> Text {
+  [a, b, c] = @carriers.map(each => each.name.upper_ascii()) else panic("there are three")
+  [x, y, z] = minutes.map(each => Int(each) + 1) else panic("there are three")
+  if @is_direct { return "{a}1 JFK-FCO 510; day2:" }
+  "{a}2 JFK-BOS {x}; day2: {b}3 BOS-LHR {y}, {c}4 LHR-FCO {z}"
+}
+
+test "a route that I've had before refunds nothing, whichever others came between" (
+  routings: Routings,
+  minutes: [u8; 3],
+  percents: [Percent; 2],
+  cents: Cents,
+) {
+  overnight = Routing { is_direct: false, carriers: [:aa; 3] }.itinerary(minutes)
+  var request = booking("AA1 JFK-FCO 510", overnight, [
+    ("legroom", "AA1", cents / 2),
+    ("bag32", "out", cents / 2),
+  ])
+
+  // BA and IB each have a substitute for both extras, so no part is refunded whole.
+  for (extra, on_ba, on_ib) in [("legroom", "preferred", "seat"), ("bag32", "bag23", "bag15")] {
+    per = request.rules[extra].per
+    request.rules[on_ba] = Rule { per, offers: [Offer { carrier: "BA" }] }
+    request.rules[on_ib] = Rule {
+      per,
+      offers: ["AA", "BA", "IB"].map(carrier => Offer { carrier }),
+    }
+
+    request.rules[extra].offers = [Offer { carrier: "AA" }]
+    request.rules[extra].substitutes = [
+      Substitute { extra: on_ba, percent: percents[0] },
+      Substitute { extra: on_ib, percent: percents[1] },
+    ]
+  }
+
+  for at, routing in routings + routings.reversed() {
+    request = then(request, routing.itinerary(minutes))
+    expect refund(request) == 0 or (at < routings.size and not routings[..at].has(routing))
   }
 }
 
