@@ -9,7 +9,7 @@
 3. A refund from a package is at the package's discounted price, and my refunds never total more than I paid.
 4. I keep every extra that can still be delivered, and only the rest is refunded. The two exceptions are an item that I decline, and that visits aren't rearranged when a journey leaves one airport twice.
 5. My boarding pass shows only what its carrier honors, and each item that I bought at most once, as itself or as a substitute.
-6. I never pay more for a substitute than its percent of my discounted price, and no difference is refunded twice, however often I'm rerouted.
+6. I never pay more for a substitute than its percent of my discounted price, and no difference is refunded twice, even when my route changes back and forth.
 7. A substitute never takes room from an extra that I bought and that could be delivered.
 8. An item that I decline is on none of my passes, as itself or as a substitute, now or after a later rerouting.
 9. An item that I decline takes no room from my others.
@@ -43,7 +43,8 @@
 - Every extra is placed before any substitute. Then each share that would be refunded, though it has somewhere to go, gets the first of its substitutes that has room. Shares take their turns as for any scarce room: the cheapest item first, and visits that move last. If none has room, the share is refunded for the reason that the extra itself had none. A substitute's own substitutes aren't tried.
 - A substitute needs an offer under its own rule, and counts toward that offer's limit along with any that were bought as such.
 - Each flight's share gets its substitute by itself. A journey's share takes one that all of its remaining flights honor. A visit tries a substitute at each departure that's open to it, before it tries the next.
-- A share's full price is what it holds plus the differences already refunded on it. Those follow it through later reroutings, divided and combined by the same rules as its cents but rounded by themselves. They go with any part that's used, dropped or refunded.
+- A share's full price is what it holds plus the differences already refunded on it. Those follow it through later reroutings, and go with any part that's used, dropped or refunded. The dropped flights take their share of the cents and of the differences, each rounded by itself.
+- When a share is divided, its full price is, and its differences are spread by the parts' prices. They then count first toward the parts that get a substitute: cents move from the parts that have more than their substitute needs, or have none, to those that have less, in proportion to how much more or less. Only the excess comes back.
 - With a substitute, a share holds at most that percent of its full price, rounded down, and the rest is refunded. Shares that come from different old flights or journeys are reckoned separately. Each has one line, unless nothing comes back, which names the flight that a refund of the whole share would.
 - An item remains the extra that was bought, and a reported use names it so. Each rerouting tries that extra first, and gives it back free if there's room.
 - Each entry of `declined` declines one item, which comes off all of its flights and journeys, whether or not the itinerary has changed. The other items keep their prices, and are placed as if it had never been bought. It doesn't count toward the limit for combined flights.

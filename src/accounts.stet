@@ -3,9 +3,9 @@ part proofs/accounts
 
 import json { Json }
 import ./fates {
-  Part, Plan, Reason, StandIn, are_unused, are_used, go_to, stand_in, uses_up, uses_whole,
+  Part, Parts, Plan, Reason, StandIn, are_unused, are_used, go_to, stand_in, uses_up, uses_whole,
 }
-import ./money { Cents, costs_at_most, dropped_cents, is_difference, is_share }
+import ./money { Cents, costs_at_most, dropped_cents, is_difference, is_rest, is_share }
 import ./names { Id }
 import ./rules { Substitute }
 import ./trips { Roster }
@@ -425,9 +425,7 @@ fn Portion.divide(
   }
 
   parts = division.parts
-  weights = parts.map(part => part.weight)
-  shares = money.split(rest, weights)
-  repaid = money.split(difference, weights)
+  (shares, repaid) = apportion(rest, difference, parts)
   spec dropped = lines.sum(line => line.cents)
   for at, cents in shares {
     invariant every line in lines { is_refunded_by(line, self, plan) and is_within(line, self) }
@@ -489,6 +487,32 @@ fn Portion.divide(
   }
 
   (used_cents, lines)
+}
+
+// Divides a share's full price. Returns the cents that each part holds, and the part of the share's
+// `difference` that makes up the rest of its price. That goes first to the parts with a substitute.
+fn apportion(cents: Cents, difference: Cents, parts: Parts) -> (List<Cents>, List<Cents>) {
+  claim result.0.size == parts.size and result.0.sum() == cents
+  claim result.1.size == parts.size and result.1.sum() == difference
+  claim every i, part in parts {
+    is_share(
+      result.0[i] + result.1[i],
+      cents + difference,
+      part.weight,
+      parts.sum(each => each.weight),
+    )
+  }
+
+  prices = money.split(cents + difference, parts.map(part => part.weight))
+  if difference == 0 { return (prices, List.filled(parts.size, 0)) }
+
+  dues = List.filled_by(parts.size, at => {
+    :substituted(given) = parts[at].fate else return 0
+    money.excess(prices[at], 0, given.substitute.percent)
+  })
+
+  repaid = money.cover(money.split(difference, prices), dues)
+  (List.filled_by(parts.size, at => prices[at] - repaid[at]), repaid)
 }
 
 // What a portion will hold once it's settled.

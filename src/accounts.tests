@@ -116,7 +116,7 @@ fn halved() -> Account {
   package(1600, [2000]).settle([quarters(snack("direct", 50), snack("direct", 50))]).0
 }
 
-test "a difference is divided like the cents, and isn't refunded again" {
+test "a difference that's enough for each part is divided like the cents" {
   (account, refund) = halved().settle([quarters(:transferred("first"), snack("second", 50))])
   expect refund.lines.is_empty()
   expect account.portions[0].differences == Map.of_pairs([("first", 200), ("second", 600)])

@@ -45,8 +45,8 @@ pub spec fn is_excess(refund: Int, held: Int, difference: Int, percent: Int) -> 
     and (refund == 0 or not costs_at_most(held - refund + 1, difference + refund - 1, percent))
 }
 
-// Whether `refund` is the excess of one share, whose cents and earlier difference are each within a
-// cent of its part of those that were held.
+// Whether `refund` is the excess of one part, whose full price is within a cent of its part of the
+// whole one, and toward which some of the earlier `difference` counts.
 pub spec fn is_difference(
   refund: Int,
   held: Int,
@@ -56,18 +56,47 @@ pub spec fn is_difference(
   percent: Int,
 ) -> Bool {
   opaque
-  refund > 0 and any share: Int {
+  refund > 0 and any price: Int {
     any repaid: Int {
-      is_share(share, held, weight, whole)
-        and is_share(repaid, difference, weight, whole)
-        and is_excess(refund, share, repaid, percent)
+      is_share(price, held + difference, weight, whole)
+        and 0 <= repaid <= difference
+        and is_excess(refund, price - repaid, repaid, percent)
     }
+  }
+}
+
+// Whether `refund` is all that's left of such a part.
+pub spec fn is_rest(refund: Int, held: Int, difference: Int, weight: Int, whole: Int) -> Bool {
+  any repaid: Int {
+    0 <= repaid <= difference and is_share(refund + repaid, held + difference, weight, whole)
   }
 }
 
 expect excess(3000, 0, 60) == 1200 and excess(1800, 1200, 60) == 0
 expect excess(1800, 1200, 25) == 1050 and excess(750, 2250, 60) == 0
 expect excess(5999, 0, 25) == 4500 and excess(Int.max_value(), 0, 100) == 0
+
+// Moves cents from the amounts that are over their `dues` to those that are under, in proportion to
+// how far each is over or under.
+pub fn cover(amounts: [Cents], dues: [Cents]) -> List<Cents> {
+  proved require amounts.size == dues.size
+  claim result.size == amounts.size and result.sum() == amounts.sum()
+  claim every i, amount in amounts { min(amount, dues[i]) <= result[i] <= max(amount, dues[i]) }
+
+  // None is left short while another has a cent to spare.
+  claim every i, due in dues { result[i] >= due } or every i, due in dues { result[i] <= due }
+
+  over = List.filled_by(dues.size, at => max(amounts[at] - dues[at], 0))
+  under = List.filled_by(dues.size, at => max(dues[at] - amounts[at], 0))
+  moved = min(over.sum(), under.sum())
+  if moved == 0 { return copy amounts }
+
+  (given, taken) = (split(moved, over), split(moved, under))
+  List.filled_by(dues.size, at => amounts[at] - given[at] + taken[at])
+}
+
+expect cover([900, 300], [0, 1200]) == [0, 1200] and cover([900, 300], [3600, 0]) == [1200, 0]
+expect cover([600, 300, 100], [0, 0, 400]) == [400, 200, 400]
 
 // The flying time that a journey loses by stopping short, out of that of all its old flights.
 pub data Shortfall { dropped: i128, listed: i128 } where 0 < dropped < listed

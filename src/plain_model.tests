@@ -28,7 +28,10 @@ data Ticket {
 }
 
 // A ticket's position, and an old flight or journey that it's still waiting for.
-data Wish { ticket: Int, extra: Text, on: Text, cents: Int, difference: Int }
+data Wish { ticket: Int, extra: Text, on: Text, cents: Int, difference: Int, part: Int = 0 }
+
+// A share of a wish, which gets a `place` or else is a `miss`. With a substitute it has both.
+data Piece { share: Wish, place: Text? = none, miss: Miss? = none, substitute: Substitute? = none }
 
 // A new flight or journey, and the `most` items of an extra that it may get.
 data Place { id: Text, flights: List<Flight>, most: Int }
@@ -52,6 +55,7 @@ data Answer {
   refund_cents: Int = 0,
   trips: List<Map<Id, Id>> = [],  // As each account records them.
   misses: List<Miss> = [],        // Those that are still to be substituted or refunded.
+  pieces: List<Piece> = [],       // Those whose cents are still to be worked out.
 }
 
 // No ticket is left for this entry to decline.
@@ -59,6 +63,8 @@ data Unmatched { entry: Use }
 
 // Hands out the odd cents one at a time.
 fn divide(total: Int, weights: [Int]) -> List<Int> {
+  if total == 0 { return weights.map(_ => 0) }
+
   whole = weights.sum()
   var shares = weights.map(weight => total * weight / whole)
   while shares.sum() < total {
@@ -70,8 +76,11 @@ fn divide(total: Int, weights: [Int]) -> List<Int> {
 }
 
 fn Wish.divided(self, weights: [Int]) -> List<Wish> {
-  (cents, differences) = (divide(@cents, weights), divide(@difference, weights))
-  List.filled_by(weights.size, at => Wish { ..self, cents: cents[at], difference: differences[at] })
+  prices = divide(@cents + @difference, weights)
+  differences = divide(@difference, prices)
+  List.filled_by(weights.size, at => {
+    Wish { ..self, cents: prices[at] - differences[at], difference: differences[at], part: at }
+  })
 }
 
 fn tickets_in(accounts: [Account]) -> List<Ticket> {
@@ -103,11 +112,8 @@ fn tickets_for(purchase: Purchase) -> List<Ticket> {
 }
 
 fn Answer.keep(edit self, share: Wish, place: Str) {
-  edit ticket = @tickets[share.ticket]
-  ticket.held.get_or_insert(place, 0) += share.cents
-  if share.difference > 0 {
-    ticket.differences.get_or_insert(place, 0) += share.difference
-  }
+  @tickets[share.ticket].held[place] = 0
+  @pieces.push(Piece { share, place })
 }
 
 fn Answer.refund(
@@ -235,13 +241,19 @@ fn Answer.per_journey(edit self, wishes: [Wish], request: Request, rule: Rule) {
   for wish in wishes {
     was = old_journey(request, wish.on)
     lost_time = dropped(request, was).sum(flight => flight.minutes)
-    shares = wish.divided([was.flights.sum(flight => flight.minutes) - lost_time, lost_time])
-    if lost_time > 0 { @refund(wish, shares[1].cents, :no_replacement) }
+    times = [was.flights.sum(flight => flight.minutes) - lost_time, lost_time]
+    rest = Wish {
+      ..wish,
+      cents: divide(wish.cents, times)[0],
+      difference: divide(wish.difference, times)[0],
+    }
+
+    if lost_time > 0 { @refund(wish, wish.cents - rest.cents, :no_replacement) }
 
     journeys = journeys_after(request, wish.on)
     if journeys.is_empty() {
       if lost_time > 0 {
-        @tickets[wish.ticket].used += shares[0].cents
+        @tickets[wish.ticket].used += rest.cents
       } else {
         @refund(wish, wish.cents, :no_replacement)
       }
@@ -250,7 +262,7 @@ fn Answer.per_journey(edit self, wishes: [Wish], request: Request, rule: Rule) {
     }
 
     paying = journeys_after(request, wish.on, is_paid: true)
-    for at, share in shares[0].divided(journeys.map(id => Int(paying.has(id)))) {
+    for at, share in rest.divided(journeys.map(id => Int(paying.has(id)))) {
       rivals = wishes.filter(each => journeys_after(request, each.on).has(journeys[at]))
       queue = Set.of(rivals.map(each => each.ticket)).keys()
       most = most_together(rivals)
@@ -292,18 +304,46 @@ fn Answer.substitute(edit self, miss: Miss, rules: Rules) {
   for substitute in rules[share.extra].substitutes {
     place =
       miss.places.first_where(each => @has_room(share, each, substitute.extra, rules)) else continue
-    full_price = share.cents + share.difference
-    cents = min(share.cents, full_price * substitute.percent / 100)
-    @keep(Wish { ..share, cents, difference: full_price - cents }, place.id)
+    @tickets[share.ticket].held[place.id] = 0
     @tickets[share.ticket].substitutes[place.id] = substitute
-    if cents < share.cents {
-      @refund(share, share.cents - cents, :substituted, miss.flight, substitute.extra)
-    }
-
+    @pieces.push(Piece { share, place: place.id, miss, substitute })
     return
   }
 
-  if not miss.is_free { @refund(share, share.cents, miss.reason, miss.flight) }
+  @pieces.push(Piece { share, miss })
+}
+
+// The difference that a full price needs, with this substitute or none.
+fn needed(price: Int, substitute: Substitute?) -> Int {
+  price - price * (substitute?.percent else 100) / 100
+}
+
+// Works out the cents of one wish's pieces.
+fn Answer.pay(edit self, pieces: [Piece]) {
+  gaps = pieces.map(each => {
+    needed(each.share.cents + each.share.difference, each.substitute) - each.share.difference
+  })
+
+  (lacks, spares) = (gaps.map(gap => max(gap, 0)), gaps.map(gap => max(-gap, 0)))
+  moved = min(lacks.sum(), spares.sum())
+  for at, Piece { share, place, miss, substitute } in pieces {
+    (gained, lost) = (divide(moved, lacks)[at], divide(moved, spares)[at])
+    cents = share.cents + lost - gained
+    back = if place is none { cents } else { lacks[at] - gained }
+    if place is some(id) {
+      edit ticket = @tickets[share.ticket]
+      ticket.held[id] += cents - back
+      difference = share.difference + gained - lost + back
+      if difference > 0 { ticket.differences.get_or_insert(id, 0) += difference }
+    }
+
+    why = miss else continue
+    if substitute is some(given) {
+      if back > 0 { @refund(share, back, :substituted, why.flight, given.extra) }
+    } else if not why.is_free {
+      @refund(share, back, why.reason, why.flight)
+    }
+  }
 }
 
 fn is_over(request: Request, on: Str) -> Bool {
@@ -404,6 +444,11 @@ fn predict(request: Request, layout: Layout) -> Answer {
   in_turn = replace(edit answer.misses, [])
     .sorted_by(miss => (miss.is_moving, answer.tickets[miss.share.ticket].cents, miss.share.ticket))
   for miss in in_turn { answer.substitute(miss, request.rules) }
+
+  pieces = replace(edit answer.pieces, []).sorted_by(piece => piece.share.part)
+  for wish in all_wishes {
+    answer.pay(pieces.filter(each => each.share.ticket == wish.ticket and each.share.on == wish.on))
+  }
 
   for extra, rule in request.rules {
     for journey in request.new_itinerary {

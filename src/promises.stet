@@ -6,7 +6,7 @@ import ./declining { Decline, is_declined }
 import ./fates { Reason }
 import ./itineraries { Change, Flight, Journey, continues, end_of, flights_in, is_to_fly }
 import ./mapping { are_just }
-import ./money { Cents, Shortfall, costs_at_most, dropped_cents, is_difference, is_just, is_share }
+import ./money { Cents, Shortfall, costs_at_most, dropped_cents, is_difference, is_just, is_rest }
 import ./names { Id }
 import ./passes { BoardingPass, is_pass_for, shown }
 import ./planning { Use, is_reported }
@@ -640,7 +640,7 @@ spec fn is_due(
   whole: Int,
   rule: Rule,
 ) -> Bool {
-  if line.reason != :substituted { return is_share(line.cents, cents, weight, whole) }
+  if line.reason != :substituted { return is_rest(line.cents, cents, difference, weight, whole) }
   any substitute in rule.substitutes {
     line.substitute == substitute.extra
       and is_difference(line.cents, cents, difference, weight, whole, substitute.percent)

@@ -176,10 +176,10 @@ pub spec fn is_one_of(line: RefundLine, cents: Int, difference: Int, parts: [Par
       :used | :transferred(_) => false
       :declined => line.reason == :declined
         and line.flight is none
-        and is_share(line.cents, cents, part.weight, whole)
+        and is_rest(line.cents, cents, difference, part.weight, whole)
       :refunded(why) => why.reason == line.reason
         and why.flight == line.flight
-        and is_share(line.cents, cents, part.weight, whole)
+        and is_rest(line.cents, cents, difference, part.weight, whole)
       :substituted(StandIn { substitute, why, .. }) => line.reason == :substituted
         and why.flight == line.flight
         and line.substitute == substitute.extra
