@@ -45,7 +45,8 @@
 - Each flight's share gets its substitute by itself. A journey's share takes one that all of its remaining flights honor. A visit tries a substitute at each departure that's open to it, before it tries the next.
 - A share's full price is what it holds plus the differences already refunded on it. Those follow it through later reroutings, and go with any part that's used, dropped or refunded. The dropped flights take their share of the cents and of the differences, each rounded by itself.
 - When a share is divided, its full price is, and its differences are spread by the parts' prices. They then count first toward the parts that get a substitute: cents move from the parts that have more than their substitute needs, or have none, to those that have less, in proportion to how much more or less. Only the excess comes back.
-- With a substitute, a share holds at most that percent of its full price, rounded down, and the rest is refunded. Shares that come from different old flights or journeys are reckoned separately. Each has one line, unless nothing comes back, which names the flight that a refund of the whole share would.
+- Once a share with differences has been divided, it isn't known which stretch they were for. So in each later rerouting, any of the item's differences that's on a part which it keeps, and that no substitute needs, counts toward its new ones before they're refunded. The earlier parts give first, and then hold that much more. The earlier lines shrink first.
+- With a substitute, a share holds at most that percent of its full price, rounded down, and the rest is refunded. Apart from that, shares that come from different old flights or journeys are reckoned separately. Each has one line, unless nothing comes back, which names the flight that a refund of the whole share would.
 - An item remains the extra that was bought, and a reported use names it so. Each rerouting tries that extra first, and gives it back free if there's room.
 - Each entry of `declined` declines one item, which comes off all of its flights and journeys, whether or not the itinerary has changed. The other items keep their prices, and are placed as if it had never been bought. It doesn't count toward the limit for combined flights.
 - The entries are taken in order, after the reported uses. An item matches one if it's held on that flight or journey, flown or not, and some share of it anywhere is still unused. The dearest that matches is declined, by its whole discounted price, and on a tie the later.

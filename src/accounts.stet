@@ -34,6 +34,10 @@ pub type Portion {
 
   // What has been refunded on each thing that's held, for this substitute or for earlier ones.
   pub readonly differences: Map<Id, Cents> = Map(),
+
+  // Whether a share with a difference was ever divided. From then on it isn't known which stretch
+  // a difference was refunded for, so each counts toward any of the item's substitutes.
+  pub readonly is_pooled: Bool = false,
 }
   // Each cent is in exactly one state.
   claim @cents == @used_cents + @refunded_cents + @held.values().sum()
@@ -375,6 +379,8 @@ fn Portion.settle(self, plan: Plan) -> (Portion, List<RefundLine>) {
     spec waiting = without(waiting, was_on)
   }
 
+  if @is_pooled { lines = holdings.offset(lines) }
+
   Holdings { held, substitutes, differences } = take holdings
   refunded_cents = @refunded_cents + lines.sum(line => line.cents)
   settled = Portion {
@@ -385,6 +391,8 @@ fn Portion.settle(self, plan: Plan) -> (Portion, List<RefundLine>) {
     held,
     substitutes,
     differences,
+    is_pooled: @is_pooled
+      or @differences.any((on, _) => plan[on].parts.count(part => part.weight > 0) > 1),
   }
 
   (settled, lines)
@@ -553,4 +561,38 @@ fn Holdings.add(edit self, to: Id, cents: Cents, difference: Cents, substitute: 
   @held.get_or_insert(to, 0) += cents
   if difference > 0 { @differences.get_or_insert(to, 0) += difference }
   if substitute is some(given) { @substitutes[to] = given }
+}
+
+// Counts the differences that no substitute needs toward those that the lines would refund, from
+// the first line on. Returns the lines that are left.
+fn Holdings.offset(edit self, take lines: List<RefundLine>) -> List<RefundLine> {
+  var spare = @release(lines.sum(line => if line.substitute is none { 0 } else { line.cents }))
+  var left = List<RefundLine>()
+  for line in take lines {
+    counted = if line.substitute is none { 0 } else { min(spare, line.cents) }
+    spare -= counted
+    if counted == 0 or counted < line.cents {
+      left.push(RefundLine { ..line, cents: line.cents - counted })
+    }
+  }
+
+  left
+}
+
+// Turns up to `most` cents of those differences back into cents that are held, and returns how
+// many.
+fn Holdings.release(edit self, most: Cents) -> Cents {
+  var released: Cents = 0
+  for on in @held.keys() {
+    difference = @differences.get(on) else continue
+    needed = money.excess(@held[on] + difference, 0, @substitutes.get(on)?.percent else 100)
+    cents = min(difference - needed, most - released)
+    if cents <= 0 { continue }
+
+    @held[on] += cents
+    if cents < difference { @differences[on] -= cents } else { _ = @differences.swap_remove(on) }
+    released += cents
+  }
+
+  released
 }

@@ -48,7 +48,24 @@ test "a bag's difference is refunded once, when an overnight stop is taken out a
 }
 
 test "a difference isn't refunded again if its share was divided on the way back" {
-  expect refunds(legroom_through([route_b, route_d, route_a, route_b])) == [1200, 0, 0, 0]
+  history = legroom_through([route_b, route_d, route_a, route_b])
+  expect refunds(history) == [1200, 0, 0, 0]
+  expect held(history[3], "legroom") == ["9000 on AA2", "1800 on BA4"]
+}
+
+test "a bag's difference is refunded once, when a third day comes and goes" {
+  two_days = "BA2 JFK-LHR 420; mid:; day2: AA3 LHR-FCO 140"
+  three_days = each(
+    "BA7 JFK-BOS 60; mid: AA8 BOS-LHR 400; day2: AA3 LHR-FCO 140",
+    "BA2 JFK-LHR 420; mid: AA4 LHR-MAD 140; day2: AA9 MAD-FCO 140",
+  )
+
+  var request = booking(route_d, two_days, [("bag32", "out", 6000), ("bag32", "out", 9000)])
+  expect refund(request) == 1350
+  for route in [three_days, two_days, three_days, two_days] {
+    request = then(request, route)
+    expect refund(request) == 0
+  }
 }
 
 test "until its share is divided, a difference counts for just its own flight" {

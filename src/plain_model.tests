@@ -25,10 +25,19 @@ data Ticket {
   held: Map<Id, Cents>,
   substitutes: Map<Id, Substitute> = Map(),
   differences: Map<Id, Cents> = Map(),
+  is_pooled: Bool = false,
 }
 
 // A ticket's position, and an old flight or journey that it's still waiting for.
-data Wish { ticket: Int, extra: Text, on: Text, cents: Int, difference: Int, part: Int = 0 }
+data Wish {
+  ticket: Int,
+  extra: Text,
+  on: Text,
+  cents: Int,
+  difference: Int,
+  part: Int = 0,
+  is_free: Bool = false,
+}
 
 // A share of a wish, which gets a `place` or else is a `miss`. With a substitute it has both.
 data Piece { share: Wish, place: Text? = none, miss: Miss? = none, substitute: Substitute? = none }
@@ -43,7 +52,6 @@ data Miss {
   reason: Reason,
   flight: Text,
   is_moving: Bool = false,
-  is_free: Bool = false,  // It has no line.
 }
 
 // All that an outcome says. The order of its lines and passes is left to the example tests.
@@ -79,7 +87,13 @@ fn Wish.divided(self, weights: [Int]) -> List<Wish> {
   prices = divide(@cents + @difference, weights)
   differences = divide(@difference, prices)
   List.filled_by(weights.size, at => {
-    Wish { ..self, cents: prices[at] - differences[at], difference: differences[at], part: at }
+    Wish {
+      ..self,
+      cents: prices[at] - differences[at],
+      difference: differences[at],
+      part: at,
+      is_free: weights[at] == 0,
+    }
   })
 }
 
@@ -93,6 +107,7 @@ fn tickets_in(accounts: [Account]) -> List<Ticket> {
     held: portion.held,
     substitutes: portion.substitutes,
     differences: portion.differences,
+    is_pooled: portion.is_pooled,
   }))
 }
 
@@ -279,7 +294,6 @@ fn Answer.per_journey(edit self, wishes: [Wish], request: Request, rule: Rule) {
           places: [place],
           reason: why_full(limit, most),
           flight: strictest.id,
-          is_free: not paying.has(journeys[at]),
         })
       }
     }
@@ -318,8 +332,9 @@ fn needed(price: Int, substitute: Substitute?) -> Int {
   price - price * (substitute?.percent else 100) / 100
 }
 
-// Works out the cents of one wish's pieces.
-fn Answer.pay(edit self, pieces: [Piece]) {
+// Works out the cents of one wish's pieces, and returns the new differences that they need.
+fn Answer.pay(edit self, pieces: [Piece]) -> List<(Piece, Int)> {
+  var wanted = List<(Piece, Int)>()
   gaps = pieces.map(each => {
     needed(each.share.cents + each.share.difference, each.substitute) - each.share.difference
   })
@@ -337,12 +352,54 @@ fn Answer.pay(edit self, pieces: [Piece]) {
       if difference > 0 { ticket.differences.get_or_insert(id, 0) += difference }
     }
 
-    why = miss else continue
-    if substitute is some(given) {
-      if back > 0 { @refund(share, back, :substituted, why.flight, given.extra) }
-    } else if not why.is_free {
+    if substitute is not none {
+      wanted.push((pieces[at], back))
+    } else if miss is some(why) and not share.is_free {
       @refund(share, back, why.reason, why.flight)
     }
+  }
+
+  wanted
+}
+
+// Has the first of these places with a difference to spare hold up to `most` of it.
+fn Ticket.find_spare(edit self, places: [Text], most: Int) -> Int {
+  for place in places {
+    difference = @differences.get(place) else 0
+    cents = min(most, difference - needed(@held[place] + difference, @substitutes.get(place)))
+    if cents == 0 { continue }
+
+    @held[place] += cents
+    @differences[place] -= cents
+    @differences.retain((_, left) => left > 0)
+    return cents
+  }
+
+  0
+}
+
+// Works out the cents of all of a ticket's pieces. `wishes` is its own.
+fn Answer.pay_ticket(edit self, ticket: Int, wishes: [Wish]) {
+  pieces =
+    @pieces.filter(piece => piece.share.ticket == ticket).sorted_by(piece => piece.share.part)
+  by_wish = wishes.map(wish => pieces.filter(piece => piece.share.on == wish.on))
+  places = by_wish.flat_map(own => own.filter_map(piece => piece.place))
+  for (piece, cents) in by_wish.flat_map(own => @pay(own)) {
+    var back = cents
+    while @tickets[ticket].is_pooled {
+      found = @tickets[ticket].find_spare(places, back)
+      if found == 0 { break }
+      back -= found
+    }
+
+    if back > 0 and piece.miss is some(why) and piece.substitute is some(given) {
+      @refund(piece.share, back, :substituted, why.flight, given.extra)
+    }
+  }
+
+  for at, wish in wishes {
+    is_divided = by_wish[at].count(piece => not piece.share.is_free) > 1
+    if wish.difference > 0 and is_divided { @tickets[ticket].is_pooled = true }
   }
 }
 
@@ -445,10 +502,11 @@ fn predict(request: Request, layout: Layout) -> Answer {
     .sorted_by(miss => (miss.is_moving, answer.tickets[miss.share.ticket].cents, miss.share.ticket))
   for miss in in_turn { answer.substitute(miss, request.rules) }
 
-  pieces = replace(edit answer.pieces, []).sorted_by(piece => piece.share.part)
-  for wish in all_wishes {
-    answer.pay(pieces.filter(each => each.share.ticket == wish.ticket and each.share.on == wish.on))
+  for at in 0..tickets.size {
+    answer.pay_ticket(at, all_wishes.filter(wish => wish.ticket == at))
   }
+
+  answer.pieces.clear()
 
   for extra, rule in request.rules {
     for journey in request.new_itinerary {
