@@ -2,7 +2,7 @@
 // are paired, or on which extras get the room.
 import json
 import ./accounts { Account, Item, Portion, Purchase }
-import ./bookings { booking, refund, then }
+import ./bookings { booking, purchases, refund, then }
 import ./histories {
   declining, flights_of, holdings, limit_on, mixed_requests, next, requests, substituting,
   try_declining, whole_and_in_days,
@@ -173,6 +173,31 @@ test "however my trip is cut into days, I get what I would if it were one journe
     expect outcome.refunds == usual.refunds
     expect Map.of(outcome.boarding_passes, pass => (pass.flight, pass.extras))
       == Map.of(usual.boarding_passes, pass => (pass.flight, pass.extras))
+  }
+}
+
+// Whether a visit that's bought for an old flight is kept, if just this new flight has a lounge.
+fn keeps_visit(take request: Request, was: Flight, now: Flight) -> Bool {
+  request.rules["spa"] = Rule {
+    per: :airport,
+    offers: [Offer { carrier: now.carrier, flights: [now.id] }],
+  }
+
+  request.purchases.extend(purchases([("spa", was.id, 4000)]))
+  shown(reroute(request), now.id, "spa") == 1
+}
+
+test "if my visit's connection is gone, I keep the visit at any new connection with room" (
+  seed: u64,
+) {
+  for request in whole_and_in_days(seed).flat_map(((whole, in_days)) => [whole, in_days]) {
+    (before, after) = (flights_of(request.old_itinerary), flights_of(request.new_itinerary))
+    for was in to_fly(request, before[1..]) {
+      if to_fly(request, after).any(flight => flight.from == was.from) { continue }
+      for now in after[1..] {
+        expect before.any(flight => flight.from == now.from) or keeps_visit(request, was, now)
+      }
+    }
   }
 }
 
