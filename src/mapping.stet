@@ -172,14 +172,42 @@ fn pair_up(change: Change, route: [read Flight], kept: Kept) -> List<Leg> {
   from change, route
   claim are_paired(result, change.before, route, kept)
 
+  connections = new_connections(change, route)
   var found = List<Leg>()
   for run in take runs(change.before, route, kept) {
     invariant are_paired(found, change.before, route, kept)
 
-    for stretch in take run.cut_at_airports() { found.append(stretch.legs(route)) }
+    for stretch in take run.cut_at_airports() {
+      for leg in take stretch.legs(route) {
+        is_origin = change.flown.is_empty() and leg.flight.id == change.before[0].id
+        found.push(if is_origin { leg } else { leg.falling_back_on(connections) })
+      }
+    }
   }
 
   found
+}
+
+// The route's departures after its origin, from airports that the old route didn't leave from.
+fn new_connections(change: Change, route: [read Flight]) -> Route {
+  from route
+  claim every flight in result { route.has(flight) }
+
+  left_from = Set.of((change.flown + change.before).map(flight => flight.from))
+  start = if change.flown.is_empty() { min(1, route.size) } else { 0 }
+  route[start..].filter(flight => not left_from.has(flight.from))
+}
+
+// A visit that can't stay at its airport tries `others` after its own stand-ins.
+fn Leg.falling_back_on(take self, others: [read Flight]) -> Leg {
+  from self, others
+  claim result.flight == @flight and result.replacements == @replacements
+  claim every flight in result.departures { @departures.has(flight) or others.has(flight) }
+
+  if @departures.any(flight => flight.from == @flight.from) { return self }
+
+  tried = Set.of(@departures.map(flight => flight.id[..]))
+  Leg { ..self, departures: @departures + others.filter(flight => not tried.has(flight.id)) }
 }
 
 // An airport extra stays at its airport if the passenger still leaves from there. Otherwise it goes

@@ -26,7 +26,9 @@ pub fn layouts(request: Request) -> List<Layout> {
 
   for (before, journeys) in routes {
     after = journeys.flat_map(id => upcoming(request, id))
-    found = joined(found, around_kept(request, before, after, after))
+    paired = around_kept(request, before, after, after)
+    found =
+      joined(found, paired.map(layout => layout.map(each => widened(request, each, before, after))))
   }
 
   olds = flights_of(request.old_itinerary).filter(flight => not request.flown.has(flight.id))
@@ -35,6 +37,22 @@ pub fn layouts(request: Request) -> List<Layout> {
     layout.first_where(pairing => pairing.flight == flight)
       else Pairing { flight, replaced_by: kept, visit_before: kept }
   }))
+}
+
+// Adds the other departures that a visit tries, if the new route doesn't leave from its airport.
+fn widened(request: Request, take pairing: Pairing, before: [Flight], after: [Flight]) -> Pairing {
+  if pairing.flight == before[0] or after.any(each => each.from == pairing.flight.from) {
+    return pairing
+  }
+
+  for at, flight in after {
+    is_connection = at > 0 or request.flown.has(before[0].id)
+    if is_connection and before.all(each => each.from != flight.from) {
+      pairing.visit_before.push_unique(flight)
+    }
+  }
+
+  pairing
 }
 
 // The flights of a journey that are now to be flown.
