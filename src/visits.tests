@@ -1,5 +1,6 @@
 // These tests take away the airport that a lounge visit was bought for.
 import ./bookings { booking, held, passes, refund }
+import ./rerouting { reroute }
 
 const route_a = "AA2 JFK-LHR 420, AA3 LHR-FCO 140"
 const via_boston = "AA7 JFK-BOS 60, AA11 BOS-LHR 400, AA3 LHR-FCO 140"
@@ -22,4 +23,22 @@ test "a visit goes to a new connection on another part of the route" {
 
 test "a visit doesn't go to a connection that I already had" {
   expect refund(booking(via_boston, route_a, [("lounge", "AA11", 5000)])) == 5000
+}
+
+const from_boston = "AA5 BOS-JFK 60, AA1 JFK-FCO 510"
+
+test "a visit at the origin moves, if the journey now starts at its old connection" {
+  flight = each("AA1", "AA13")
+  request = booking(from_boston, "{flight} JFK-FCO 510", [("lounge", "AA5", 4000)])
+  expect passes(request) == ["{flight} JFK-FCO: 1 x lounge at JFK"] and refund(request) == 0
+}
+
+test "it comes after a visit that was bought for that airport" {
+  flight = each("AA1", "AA13")
+  request =
+    booking(from_boston, "{flight} JFK-FCO 510", [("lounge", "AA5", 4000), ("lounge", "AA1", 5000)])
+  expect passes(request) == ["{flight} JFK-FCO: 1 x lounge at JFK"]
+  expect held(request, "lounge") == ["5000 on {flight}"]
+  expect reroute(request).refunds[0].lines.map(line => (line.cents, line.reason))
+    == [(4000, :combined)]
 }
