@@ -201,6 +201,15 @@ test "if my visit's connection is gone, I keep the visit at any new connection w
   }
 }
 
+test "if my origin is gone, I keep its visit at the new origin" (seed: u64) {
+  for request in whole_and_in_days(seed).flat_map(((whole, in_days)) => [whole, in_days]) {
+    (was, after) = (flights_of(request.old_itinerary)[0], flights_of(request.new_itinerary))
+    if request.flown.is_empty() and after.all(flight => flight.from != was.from) {
+      expect keeps_visit(request, was, after[0])
+    }
+  }
+}
+
 test "if the rest of my journey is canceled, I pay for just the way that my bag goes" (
   seed: u64,
   paid_cents: Cents,
