@@ -29,7 +29,7 @@
 - If the two routes share airports in different orders, as many are used as can be, and which ones is left open.
 - Between two such airports, flights are paired longest with longest. On the side with fewer flights, the shortest is paired with all that are left over.
 - A per-flight extra goes on every flight that replaces its own, and the share of each flight that can't deliver it or a substitute is refunded. The flights divide its price by flying time.
-- A per-airport extra is one visit. It stays at its airport if the journey still leaves from there. Otherwise it moves from an origin to the new origin, or from a connection to the first departure with room, after the visits that were bought for that airport. From a connection it tries the departures that play its part on the stretch that replaces its own, and then the route's other new connections, in order of travel. A connection is new if the old route, with its flown flights, didn't leave from that airport.
+- A per-airport extra is one visit. It stays at its airport if the journey still leaves from there. Otherwise it moves to the first departure with room, after the visits that were bought for that airport. It tries those that play its part on the stretch that replaces its own. From the origin it then tries the new origin, even if that was a connection, and from a connection the route's other new connections, in order of travel. A connection is new if the old route, with its flown flights, didn't leave from that airport.
 - If a journey leaves from a visit's airport twice, the visit goes with the departure that takes the place of its own, and is substituted or refunded if that has no room. If neither does, it takes the first with room. Visits aren't rearranged to fit more of them.
 - A per-journey extra is on every pass of its journey, and is used once the whole journey is flown. It also goes on all of each journey that continues its own and has a flight to fly, or that a kept flight moves to. Each journey's share is kept or refunded by itself. The journeys divide its price equally.
 - On a trip that arrives, a per-journey extra stays on its own journey, follows its kept flights, and goes on each journey that had no flight to fly and now has. Such an added or refilled journey divides its neighbor's share equally, and takes nothing from the other shares, which have no line for it. The share of a journey with no flight left to fly moves to its neighbor, unless it's finished.

@@ -180,7 +180,9 @@ fn pair_up(change: Change, route: [read Flight], kept: Kept) -> List<Leg> {
     for stretch in take run.cut_at_airports() {
       for leg in take stretch.legs(route) {
         is_origin = change.flown.is_empty() and leg.flight.id == change.before[0].id
-        found.push(if is_origin { leg } else { leg.falling_back_on(connections) })
+        found.push(
+          leg.falling_back_on(if is_origin { route.first_items(1) } else { connections[..] })
+        )
       }
     }
   }

@@ -41,15 +41,13 @@ pub fn layouts(request: Request) -> List<Layout> {
 
 // Adds the other departures that a visit tries, if the new route doesn't leave from its airport.
 fn widened(request: Request, take pairing: Pairing, before: [Flight], after: [Flight]) -> Pairing {
-  if pairing.flight == before[0] or after.any(each => each.from == pairing.flight.from) {
-    return pairing
-  }
+  if after.any(each => each.from == pairing.flight.from) { return pairing }
 
   for at, flight in after {
-    is_connection = at > 0 or request.flown.has(before[0].id)
-    if is_connection and before.all(each => each.from != flight.from) {
-      pairing.visit_before.push_unique(flight)
-    }
+    is_origin = at == 0 and not request.flown.has(before[0].id)
+    is_new_connection = not is_origin and before.all(each => each.from != flight.from)
+    is_tried = if pairing.flight == before[0] { is_origin } else { is_new_connection }
+    if is_tried { pairing.visit_before.push_unique(flight) }
   }
 
   pairing
