@@ -78,6 +78,38 @@ def check_overnight(days, bags):
     assert [each["extras"][0]["count"] for each in outcome["boarding_passes"]] == [bags] * days
 
 
+def check_dividing_again(days, bags):
+    """Adds a day after each of a trip's days but the last, and then joins them all."""
+    def daily(prefix, ids):
+        flights = journey(prefix, len(ids))[0]["flights"]
+        return [{"id": id, "flights": [{**flight, "carrier": "AA"}]}
+                for id, flight in zip(ids, flights)]
+
+    ids = ["out"] + [f"day{n}" for n in range(1, 2 * days - 1)]
+    first, second = daily("A", ids[::2]), daily("B", ids)
+    joined = daily("C", ids[:1]) + [{"id": id, "flights": []} for id in ids[1:]]
+    outcome = reroute(old_itinerary=journey("O", 2), new_itinerary=first, purchases=bought(bags))
+    for old, new, passes in [(first, second, len(ids)), (second, joined, 1)]:
+        outcome = reroute(old_itinerary=old, new_itinerary=new, accounts=outcome["accounts"])
+        assert outcome["refund_cents"] == 0
+        assert [each["extras"][0]["count"] for each in outcome["boarding_passes"]] == [bags] * passes
+
+
+def check_back_and_forth(flights, meals):
+    """Gives substitutes on every other flight, takes them away and gives them again."""
+    mixed = journey("N", flights)
+    direct = journey("O", 1)
+    honored = [{"id": "out", "flights": [{**each, "carrier": "AA"} for each in mixed[0]["flights"]]}]
+    purchases = [{"id": f"p{n}", "paid_cents": 900_001 + n,
+                  "items": [{"extra": "meal", "on": "O0", "list_cents": 1}]} for n in range(meals)]
+    outcome = reroute(True, old_itinerary=direct, new_itinerary=mixed, purchases=purchases)
+    assert outcome["refund_cents"] > 0
+    routes = [mixed, direct, mixed, direct, honored, mixed]
+    for old, new in zip(routes, routes[1:]):
+        outcome = reroute(True, old_itinerary=old, new_itinerary=new, accounts=outcome["accounts"])
+        assert outcome["refund_cents"] == 0
+
+
 def check_stopping_short(flights, bags):
     """Cancels the second half of a journey whose flights all take as long."""
     purchases = bought(bags)
@@ -108,5 +140,7 @@ check(old_flights=1000, new_flights=1500, packages=2000)
 check(old_flights=2, new_flights=3, packages=50_000, substitutes=True)
 check(old_flights=1000, new_flights=1500, packages=2000, substitutes=True)
 check_overnight(days=2000, bags=100)
+check_dividing_again(days=500, bags=10)
+check_back_and_forth(flights=1500, meals=100)
 check_stopping_short(flights=2000, bags=2000)
 check_declining(bags=150_000)
