@@ -5,7 +5,7 @@ import json { Json }
 import ./fates {
   Part, Parts, Plan, Reason, StandIn, are_unused, are_used, go_to, stand_in, uses_up, uses_whole,
 }
-import ./money { Cents, costs_at_most, dropped_cents, is_difference, is_rest, is_share }
+import ./money { Cents, costs_at_most, dropped_cents, is_difference, is_part, is_rest, is_share }
 import ./names { Id }
 import ./rules { Substitute }
 import ./trips { Roster }
@@ -231,6 +231,10 @@ pub data RefundLine {
   substitute: Id? = none,  // If this is given instead, the line is just for the difference.
 }
 
+fn RefundLine.difference(self) -> Cents {
+  if @substitute is none { 0 } else { @cents }
+}
+
 // What one rerouting refunds of one purchase.
 pub data Refund { purchase: Id, cents: Cents, lines: List<RefundLine> }
 
@@ -370,7 +374,7 @@ fn Portion.settle(self, plan: Plan) -> (Portion, List<RefundLine>) {
       used_cents == @used_cents + used_by(plan, @held.entry_list()[..position])
     }
 
-    invariant lines.sum(line => line.cents) >= dropped_by(plan, @held.entry_list()[..position])
+    invariant outright(lines) >= dropped_by(plan, @held.entry_list()[..position])
 
     was_on = @held.key_at(position)
     (used, refunded) = @divide(was_on, plan, edit holdings)
@@ -379,7 +383,17 @@ fn Portion.settle(self, plan: Plan) -> (Portion, List<RefundLine>) {
     spec waiting = without(waiting, was_on)
   }
 
-  if @is_pooled { lines = holdings.offset(lines) }
+  if @is_pooled {
+    spec full = lines
+    lines = holdings.offset(lines)
+    prove every line in lines {
+      every each in full {
+        if is_offset(line, each) { is_refunded_by(line, self, plan) }
+      }
+    } by {
+      offset_is_refunded(line, each, self, plan)
+    }
+  }
 
   Holdings { held, substitutes, differences } = take holdings
   refunded_cents = @refunded_cents + lines.sum(line => line.cents)
@@ -417,7 +431,7 @@ fn Portion.divide(
   claim are_planned(holdings, self, plan) and grows(old holdings, holdings)
   claim plan.get(was_on) is some(done)
     and are_placed(done.parts, holdings.held, holdings.substitutes)
-    and result.1.sum(line => line.cents) >= dropped_cents(@held[was_on], done.shortfall)
+    and outright(result.1) >= dropped_cents(@held[was_on], done.shortfall)
     and (if are_used(done.parts) { result.0 == left_of(@held[was_on], done.shortfall) })
     and if are_unused(done.parts) { result.0 == 0 }
 
@@ -437,7 +451,7 @@ fn Portion.divide(
   spec dropped = lines.sum(line => line.cents)
   for at, cents in shares {
     invariant every line in lines { is_refunded_by(line, self, plan) and is_within(line, self) }
-    invariant lines.sum(line => line.cents) >= dropped
+    invariant outright(lines) >= dropped
     invariant if are_used(parts) { used_cents == shares[..at].sum() }
     invariant if are_unused(parts) { used_cents == 0 }
     invariant are_planned(holdings, self, plan) and grows(old holdings, holdings)
@@ -468,6 +482,7 @@ fn Portion.divide(
             parts[at].weight,
             parts.sum(each => each.weight),
             substitute.percent,
+            @is_pooled,
           )
           lines.push(RefundLine {
             extra: @extra,
@@ -479,7 +494,7 @@ fn Portion.divide(
           })
         }
       }
-      :refunded(_) if parts[at].weight == 0 => {}
+      :refunded(_) if parts[at].weight == 0 => {}  // It took none of the price, so it has no line.
       :refunded(why) => {
         lines.push(RefundLine {
           extra: @extra,
@@ -503,9 +518,11 @@ fn apportion(cents: Cents, difference: Cents, parts: Parts) -> (List<Cents>, Lis
   claim result.0.size == parts.size and result.0.sum() == cents
   claim result.1.size == parts.size and result.1.sum() == difference
   claim every i, part in parts {
-    is_share(
-      result.0[i] + result.1[i],
-      cents + difference,
+    is_part(
+      result.0[i],
+      result.1[i],
+      cents,
+      difference,
       part.weight,
       parts.sum(each => each.weight),
     )
@@ -565,34 +582,62 @@ fn Holdings.add(edit self, to: Id, cents: Cents, difference: Cents, substitute: 
 
 // Counts the differences that no substitute needs toward those that the lines would refund, from
 // the first line on. Returns the lines that are left.
-fn Holdings.offset(edit self, take lines: List<RefundLine>) -> List<RefundLine> {
-  var spare = @release(lines.sum(line => if line.substitute is none { 0 } else { line.cents }))
-  var left = List<RefundLine>()
-  for line in take lines {
-    counted = if line.substitute is none { 0 } else { min(spare, line.cents) }
-    spare -= counted
-    if counted == 0 or counted < line.cents {
-      left.push(RefundLine { ..line, cents: line.cents - counted })
-    }
-  }
+fn Holdings.offset(edit self, lines: [RefundLine]) -> List<RefundLine> {
+  claim are_offset(result, lines)
+  claim is_released(old self, self, lines.sum(line => line.cents) - result.sum(line => line.cents))
 
-  left
-}
-
-// Turns up to `most` cents of those differences back into cents that are held, and returns how
-// many.
-fn Holdings.release(edit self, most: Cents) -> Cents {
+  wanted: Cents = lines.sum(line => line.difference())
   var released: Cents = 0
   for on in @held.keys() {
-    difference = @differences.get(on) else continue
-    needed = money.excess(@held[on] + difference, 0, @substitutes.get(on)?.percent else 100)
-    cents = min(difference - needed, most - released)
-    if cents <= 0 { continue }
+    invariant released <= wanted and is_released(old self, self, released)
 
-    @held[on] += cents
-    if cents < difference { @differences[on] -= cents } else { _ = @differences.swap_remove(on) }
-    released += cents
+    released += @release(on, wanted - released)
   }
 
-  released
+  reduced(lines, released)
+}
+
+// Holds up to `most` cents again of a difference that's more than its substitute needs, if there is
+// one. Returns how many.
+fn Holdings.release(edit self, on: Id, most: Cents) -> Cents {
+  claim result <= most and is_released(old self, self, result)
+
+  difference = @differences.get(on) else return 0
+  price = @held[on] + difference
+  percent = @substitutes.get(on)?.percent else 100
+  cents = min(difference - money.excess(price, 0, percent), most)
+  if cents <= 0 { return 0 }
+
+  prove costs_at_most(@held[on] + cents, difference - cents, percent)
+  @held[on] += cents
+  if cents < difference { @differences[on] -= cents } else { _ = @differences.swap_remove(on) }
+  cents
+}
+
+// Takes `cents` off the lines for differences, and leaves out any that come to nothing.
+fn reduced(lines: [RefundLine], cents: Cents) -> List<RefundLine> {
+  proved require cents <= lines.sum(line => line.difference())
+  claim are_offset(result, lines)
+  claim result.sum(line => line.cents) == lines.sum(line => line.cents) - cents
+
+  var found = List<RefundLine>(), left = cents
+  for at, line in lines {
+    invariant every each in found {
+      any full in lines { is_offset(each, full) }
+    }
+
+    invariant outright(found) == outright(lines[..at])
+    invariant found.sum(each => each.cents) + cents - left == lines[..at].sum(each => each.cents)
+    invariant left <= lines[at..].sum(each => each.difference())
+
+    counted = min(left, line.difference())
+    left -= counted
+    if counted > 0 and counted == line.cents { continue }
+
+    rest = RefundLine { ..line, cents: line.cents - counted }
+    prove is_offset(rest, line)
+    found.push(rest)
+  }
+
+  found
 }

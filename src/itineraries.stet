@@ -47,11 +47,9 @@ pub fn Change.destination(self) -> Code? { @before.last()?.to else @flown.last()
 // Where this journey ends now.
 pub fn Change.end(self) -> Code? { @after.last()?.to else @flown.last()?.to }
 
-// Whether this journey's new flights carry on the other's: it's the same one, is one of `onward`,
-// or has a flight of it.
-pub fn Change.is_successor_of(self, other: Change, onward: Set<Id>) -> Bool {
-  is_on_route = @journey == other.journey or onward.has(@journey)
-  @after.any(flight => is_on_route or other.before.any(each => each.is_same_leg(flight)))
+// Whether one of the other's old flights is now to be flown on this journey.
+pub fn Change.has_flight_of(self, other: Change) -> Bool {
+  @after.any(flight => other.before.any(each => each.is_same_leg(flight)))
 }
 
 // What this journey loses, if nothing continues it and it ends where an earlier old flight lands.

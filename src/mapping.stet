@@ -2,7 +2,7 @@
 import diff
 import ./itineraries { Change, Flight }
 import ./names { Code, Id }
-import ./trips { Trip }
+import ./trips { Trip, is_made_of }
 
 // An old flight that wasn't flown, and what takes its place.
 pub type Leg {
@@ -80,17 +80,28 @@ spec fn are_paired(legs: [Leg], before: [Flight], route: [read Flight], kept: Ke
   }
 }
 
+spec fn are_ready(legs: Map<Id, Leg>, changes: [Change], kept: Kept) -> Bool {
+  every id, leg in legs {
+    leg.flight.id == id
+      and is_within(leg, changes)
+      and every flight in leg.replacements { not kept.has(flight.id) }
+  }
+}
+
 spec fn are_among(flights: [read Flight], all: [Flight]) -> Bool {
   every flight in flights { all.has(flight) }
 }
 
 // Returns a Leg for each old flight that wasn't flown, in order. Each of `trips` is one route.
 pub fn legs(changes: [Change], trips: [Trip] = []) -> List<Leg> {
+  proved require every trip in trips { is_made_of(trip, changes) }
   claim every leg in result { is_sound(leg, changes) }
 
   kept = kept_flights(changes)
   var paired = Map<Id, Leg>(), on_trips = Set<Id>()
   for trip in trips {
+    invariant are_ready(paired, changes, kept)
+
     route = new_route(trip.whole, changes)
     for leg in take pair_up(trip.whole, route, kept) { paired[leg.flight.id] = leg }
     for day in trip.days { on_trips.add(day.journey) }
@@ -98,12 +109,16 @@ pub fn legs(changes: [Change], trips: [Trip] = []) -> List<Leg> {
 
   var found = List<Leg>()
   for change in changes {
+    invariant are_ready(paired, changes, kept)
+
     if not on_trips.has(change.journey) {
       route = new_route(change, changes)
       for leg in take pair_up(change, route, kept) { paired[leg.flight.id] = leg }
     }
 
     for flight in change.before {
+      invariant are_ready(paired, changes, kept) and every leg in found { is_sound(leg, changes) }
+
       // A flight that's kept replaces itself, even out of order or in another journey.
       same: read Flight? = kept.get(flight.id)
       if same is some(itself) {
@@ -155,7 +170,11 @@ fn old_bookings(changes: [Change]) -> Set<Booking> {
 // What's to be flown of a journey, and then of those that continue it.
 fn new_route(change: Change, changes: [Change]) -> Route {
   from change, changes
-  claim if changes.has(change) { are_upcoming(result, changes) }
+  claim if every flight in change.after {
+    any each in changes { each.after.has(flight) }
+  } {
+    are_upcoming(result, changes)
+  }
 
   var route = Route()
   for flight in change.after { route.push(flight) }
@@ -180,9 +199,8 @@ fn pair_up(change: Change, route: [read Flight], kept: Kept) -> List<Leg> {
     for stretch in take run.cut_at_airports() {
       for leg in take stretch.legs(route) {
         is_origin = change.flown.is_empty() and leg.flight.id == change.before[0].id
-        found.push(
-          leg.falling_back_on(if is_origin { route.first_items(1) } else { connections[..] })
-        )
+        others = if is_origin { route.first_items(1) } else { connections[..] }
+        found.push(leg.falling_back_on(others))
       }
     }
   }

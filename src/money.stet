@@ -45,8 +45,28 @@ pub spec fn is_excess(refund: Int, held: Int, difference: Int, percent: Int) -> 
     and (refund == 0 or not costs_at_most(held - refund + 1, difference + refund - 1, percent))
 }
 
-// Whether `refund` is the excess of one part, whose full price is within a cent of its part of the
-// whole one, and toward which some of the earlier `difference` counts.
+// Whether a part has some of the cents that were `held` and some of their `difference`, which
+// together are within a cent of its part of the full price.
+pub spec fn is_part(
+  cents: Int,
+  repaid: Int,
+  held: Int,
+  difference: Int,
+  weight: Int,
+  whole: Int,
+) -> Bool {
+  0 <= cents <= held
+    and 0 <= repaid <= difference
+    and is_share(cents + repaid, held + difference, weight, whole)
+}
+
+// Whether `refund` is all that such a part holds.
+pub spec fn is_rest(refund: Int, held: Int, difference: Int, weight: Int, whole: Int) -> Bool {
+  any repaid: Int { is_part(refund, repaid, held, difference, weight, whole) }
+}
+
+// Whether `refund` is the excess of such a part. It may be less if the item's other differences
+// count too.
 pub spec fn is_difference(
   refund: Int,
   held: Int,
@@ -54,21 +74,17 @@ pub spec fn is_difference(
   weight: Int,
   whole: Int,
   percent: Int,
+  is_pooled: Bool,
 ) -> Bool {
   opaque
-  refund > 0 and any price: Int {
+  refund > 0 and any share: Int {
     any repaid: Int {
-      is_share(price, held + difference, weight, whole)
-        and 0 <= repaid <= difference
-        and is_excess(refund, price - repaid, repaid, percent)
+      any most: Int {
+        is_part(share, repaid, held, difference, weight, whole)
+          and is_excess(most, share, repaid, percent)
+          and (refund == most or (is_pooled and refund < most))
+      }
     }
-  }
-}
-
-// Whether `refund` is all that's left of such a part.
-pub spec fn is_rest(refund: Int, held: Int, difference: Int, weight: Int, whole: Int) -> Bool {
-  any repaid: Int {
-    0 <= repaid <= difference and is_share(refund + repaid, held + difference, weight, whole)
   }
 }
 

@@ -556,6 +556,7 @@ pub spec fn are_all_owed(
                 line,
                 left_of(cents, shortfall),
                 left_of(difference_on(portion, line.was_on), shortfall),
+                portion.is_pooled,
                 prospect,
                 rule,
                 left_on(before, request.used, declines, line.extra, line.was_on),
@@ -581,11 +582,12 @@ pub spec fn is_for_decline(
 }
 
 // `cents` is what the item held on the old flight or journey, and `difference` is what had been
-// refunded on that, each less any dropped flights' share.
+// refunded on that, each less any dropped flights' share. `is_pooled` is as in its Portion.
 pub spec fn is_owed(
   line: RefundLine,
   cents: Int,
   difference: Int,
+  is_pooled: Bool,
   prospect: Prospect,
   rule: Rule,
   had: Int,
@@ -604,6 +606,7 @@ pub spec fn is_owed(
             line,
             cents,
             difference,
+            is_pooled,
             flight.minutes,
             flights.sum(each => each.minutes),
             rule,
@@ -613,7 +616,7 @@ pub spec fn is_owed(
     :one_of(flights, _) => if flights.size == 0 {
       is_for_nothing_left
     } else {
-      is_due(line, cents, difference, 1, 1, rule)
+      is_due(line, cents, difference, is_pooled, 1, 1, rule)
         and blames(line, flights[0], flights[0].id, rule, had, after)
         and every flight in flights {
           is_full(rule, flight, items_on(after, :itself(line.extra), flight.id), had)
@@ -624,7 +627,7 @@ pub spec fn is_owed(
     } else {
       paying = journeys.count(change => not free.has(change.journey))
       any change in journeys {
-        is_due(line, cents, difference, Int(not free.has(change.journey)), paying, rule)
+        is_due(line, cents, difference, is_pooled, Int(not free.has(change.journey)), paying, rule)
           and any flight in change.after { blames(line, flight, change.journey, rule, had, after) }
       }
     }
@@ -636,6 +639,7 @@ spec fn is_due(
   line: RefundLine,
   cents: Int,
   difference: Int,
+  is_pooled: Bool,
   weight: Int,
   whole: Int,
   rule: Rule,
@@ -643,7 +647,7 @@ spec fn is_due(
   if line.reason != :substituted { return is_rest(line.cents, cents, difference, weight, whole) }
   any substitute in rule.substitutes {
     line.substitute == substitute.extra
-      and is_difference(line.cents, cents, difference, weight, whole, substitute.percent)
+      and is_difference(line.cents, cents, difference, weight, whole, substitute.percent, is_pooled)
   }
 }
 

@@ -75,14 +75,11 @@ pub spec fn is_drawn_from(
       change.journey == on
         and not change.is_finished()
         and not change.is_added()
+        and are_successors(journeys, change, onward, changes)
         and if onward.get(on) is some(trip) {
-          are_successors(journeys, change, trip.journeys, changes)
-            and shortfall is none
-            and identical(free, trip.free)
+          shortfall is none and identical(free, trip.free)
         } else {
-          are_successors(journeys, change, Set.of(change.continued_by), changes)
-            and is_shortfall_of(shortfall, change, changes)
-            and free.is_empty()
+          is_shortfall_of(shortfall, change, changes) and free.is_empty()
         }
     }
   }
@@ -91,12 +88,12 @@ pub spec fn is_drawn_from(
 pub spec fn are_successors(
   journeys: [read Change],
   from: Change,
-  onward: Set<Id>,
+  onward: Map<Id, Onward>,
   changes: [Change],
 ) -> Bool {
-  every each in journeys { changes.has(each) and each.is_successor_of(from, onward) }
+  every each in journeys { changes.has(each) and carries_on(each, from, onward) }
     and every each in changes {
-      if each.is_successor_of(from, onward) { journeys.has(each) }
+      if carries_on(each, from, onward) { journeys.has(each) }
     }
 }
 
@@ -113,10 +110,10 @@ pub fn find(changes: [Change], legs: [Leg], onward: Map<Id, Onward>) -> Prospect
     if change.is_finished() {
       found[(:journey, change.journey)] = :delivered
     } else if onward.get(change.journey) is some(trip) {
-      journeys = successors(change, trip.journeys, changes)
+      journeys = successors(change, onward, changes)
       found[(:journey, change.journey)] = :all_of(journeys, none, trip.free)
     } else {
-      journeys = successors(change, Set.of(change.continued_by), changes)
+      journeys = successors(change, onward, changes)
       found[(:journey, change.journey)] = :all_of(journeys, change.shortfall(changes), Set())
     }
 
@@ -135,16 +132,29 @@ pub fn find(changes: [Change], legs: [Leg], onward: Map<Id, Onward>) -> Prospect
   found
 }
 
-fn successors(change: Change, onward: Set<Id>, changes: [Change]) -> List<read Change> {
+fn successors(change: Change, onward: Map<Id, Onward>, changes: [Change]) -> List<read Change> {
   from changes
   claim are_successors(result, change, onward, changes)
 
   var found = List<read Change>()
   for each in changes {
-    if each.is_successor_of(change, onward) { found.push(each) }
+    if carries_on(each, change, onward) { found.push(each) }
   }
 
   found
+}
+
+// Whether a journey's new flights carry on an old one's: it's the same one, continues it, or has a
+// flight of it. On a divided trip that arrives, `onward` says which continue it.
+pub fn carries_on(change: Change, from: Change, onward: Map<Id, Onward>) -> Bool {
+  continues = if onward.get(from.journey) is some(trip) {
+    trip.journeys.has(change.journey)
+  } else {
+    from.continued_by.has(change.journey)
+  }
+
+  not change.after.is_empty()
+    and (change.journey == from.journey or continues or change.has_flight_of(from))
 }
 
 pub fn Prospect.shortfall(self) -> Shortfall? {

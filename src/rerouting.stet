@@ -151,7 +151,8 @@ pub fn reroute(request: Request) -> Outcome fails Problem {
   // Each entry of `declined` takes one item off everything, and refunds all of it that isn't used.
   // All else that can still be delivered is kept, whatever is declined or given as a substitute.
   // The rest gets one if there's room, and only what's left is refunded. Where an extra can go is
-  // taken from the mapping, of which only `are_true` and the claim above are proved.
+  // taken from the mapping and the divided trips, of which only `are_true` and the claim above are
+  // proved.
   claim if succeeds {
     compared = itineraries.compare(request.old_itinerary, request.new_itinerary, request.flown)
     arriving =

@@ -2,14 +2,24 @@
 import ./itineraries { Change, Journey, continuing }
 import ./names { Id }
 
-// For each journey of a divided trip, the trip's name. That's the id of the journey that was
-// booked.
+// For each journey of a divided trip, the trip's name, which is the id of its first journey.
 pub type Roster = Map<Id, Id>
 
 // A trip that an earlier rerouting divided, and that still goes to its destination.
 pub data Trip {
   whole: Change,            // All of its flights, as if they were one journey's.
   days: List<read Change>,  // Its journeys in the new itinerary, in order.
+}
+
+// Whether the trip's flights are those of the changes.
+pub spec fn is_made_of(trip: Trip, changes: [Change]) -> Bool {
+  trip.whole.continued_by.is_empty()
+    and every flight in trip.whole.before {
+      any change in changes { change.before.has(flight) }
+    }
+    and every flight in trip.whole.after {
+      any change in changes { change.after.has(flight) }
+    }
 }
 
 // Returns the roster for the next rerouting, and the trips that are settled as one in this one.
@@ -20,6 +30,7 @@ pub fn follow(
   after: [Journey],
 ) -> (Roster, List<Trip>) {
   from changes
+  claim every trip in result.1 { is_made_of(trip, changes) }
 
   // An id that the app dropped from one trip may come back to continue another.
   reused = Set.of(changes.flat_map(change => change.continued_by))
@@ -51,8 +62,7 @@ pub fn follow(
 }
 
 // A trip's own journeys, and the new ones among them that are in no trip. `listed` ends with its
-// last. If its first was left out, as a finished one may be, it begins with any new ones at the
-// top.
+// last. If its first was left out, as a finished one may be, any new ones at the top count too.
 fn listed_among(name: Id, roster: Roster, listed: [Journey], known: Set<Id>) -> List<Id> {
   ids = listed.map(journey => journey.id)
   first = ids.find_where(id => roster.get(id) == name) else panic("the last is its own")
@@ -67,6 +77,7 @@ fn listed_among(name: Id, roster: Roster, listed: [Journey], known: Set<Id>) -> 
 // `ids` is its journeys in the new itinerary.
 fn Trip.of(name: Id, roster: Roster, ids: [Id], changes: [Change]) -> Trip {
   from changes
+  claim is_made_of(result, changes)
 
   var whole = Change { journey: name, flown: [], before: [], after: [] }
   for change in changes {
@@ -96,7 +107,8 @@ pub data Onward {
   free: Set<Id>,  // Those of them that take none of this share's price.
 }
 
-// For each journey of the trips.
+// Every share goes on each day that's added or refilled, but only its neighbor's pays for it. An
+// emptied day's share moves to its neighbor, so joining two days undoes dividing them.
 pub fn onward(trips: [Trip]) -> Map<Id, Onward> {
   var found = Map<Id, Onward>()
   for trip in trips {
@@ -113,9 +125,8 @@ pub fn onward(trips: [Trip]) -> Map<Id, Onward> {
       var journeys = Set<Id>(), free = Set<Id>()
       for (other, payer) in added {
         journeys.add(other.journey)
-        if payer != day.journey and not other.is_successor_of(day, Set()) {
-          free.add(other.journey)
-        }
+        pays = other.journey == day.journey or payer == day.journey or other.has_flight_of(day)
+        if not pays { free.add(other.journey) }
       }
 
       if day.after.is_empty() {

@@ -148,6 +148,7 @@ pub spec fn is_refunded_by(line: RefundLine, portion: Portion, plan: Plan) -> Bo
         left_of(cents, division.shortfall),
         left_of(difference_on(portion, line.was_on), division.shortfall),
         division.parts,
+        portion.is_pooled,
       ))
 }
 
@@ -166,25 +167,72 @@ pub spec fn is_for_shortfall(
   shortfall is not none
     and line.reason == reason
     and line.flight is none
+    and line.substitute is none
     and line.cents == dropped_cents(cents, shortfall)
 }
 
-pub spec fn is_one_of(line: RefundLine, cents: Int, difference: Int, parts: [Part]) -> Bool {
+pub spec fn is_one_of(
+  line: RefundLine,
+  cents: Int,
+  difference: Int,
+  parts: [Part],
+  is_pooled: Bool,
+) -> Bool {
   whole = parts.sum(each => each.weight)
   any part in parts {
     match part.fate {
       :used | :transferred(_) => false
       :declined => line.reason == :declined
         and line.flight is none
+        and line.substitute is none
         and is_rest(line.cents, cents, difference, part.weight, whole)
       :refunded(why) => why.reason == line.reason
         and why.flight == line.flight
+        and line.substitute is none
         and is_rest(line.cents, cents, difference, part.weight, whole)
       :substituted(StandIn { substitute, why, .. }) => line.reason == :substituted
         and why.flight == line.flight
         and line.substitute == substitute.extra
-        and is_difference(line.cents, cents, difference, part.weight, whole, substitute.percent)
+        and is_difference(
+          line.cents, cents, difference, part.weight, whole, substitute.percent, is_pooled,
+        )
     }
+  }
+}
+
+// What the lines refund, apart from differences.
+spec fn outright(lines: [RefundLine]) -> Int {
+  lines.sum(line => if line.substitute is none { line.cents } else { 0 })
+}
+
+// Whether `line` is the same as `full`, or is for just some of its difference.
+spec fn is_offset(line: RefundLine, full: RefundLine) -> Bool {
+  (line.extra, line.was_on, line.reason) == (full.extra, full.was_on, full.reason)
+    and (line.flight, line.substitute) == (full.flight, full.substitute)
+    and (line.cents == full.cents or (line.substitute is not none and 0 < line.cents < full.cents))
+}
+
+spec fn are_offset(lines: [RefundLine], all: [RefundLine]) -> Bool {
+  outright(lines) == outright(all) and every line in lines {
+    any full in all { is_offset(line, full) }
+  }
+}
+
+// Whether `cents` of the differences are held again, and that's all that changed.
+spec fn is_released(holdings: Holdings, later: Holdings, cents: Int) -> Bool {
+  later.held.values().sum() == holdings.held.values().sum() + cents
+    and later.differences.values().sum() == holdings.differences.values().sum() - cents
+    and every on: Id { later.held.has(on) == holdings.held.has(on) }
+    and identical(later.substitutes, holdings.substitutes)
+    and if are_priced(holdings.held, holdings.substitutes, holdings.differences) {
+      are_priced(later.held, later.substitutes, later.differences)
+    }
+}
+
+proof fn offset_is_refunded(line: RefundLine, full: RefundLine, portion: Portion, plan: Plan) {
+  require portion.is_pooled
+  claim if is_offset(line, full) and is_refunded_by(full, portion, plan) {
+    is_refunded_by(line, portion, plan)
   }
 }
 

@@ -27,7 +27,9 @@ import ../promises {
   is_owed, is_still_flown, is_successor, is_true_pass, is_true_prospect, is_used_rightly,
   keep_all_they_can, leaves_kept_alone, left_on, shows_only_bought, shows_only_honored,
 }
-import ../prospects { Prospect, Prospects, are_successors, fits, is_drawn_from, leads_to, takes }
+import ../prospects {
+  Prospect, Prospects, are_successors, carries_on, fits, is_drawn_from, leads_to, takes,
+}
 import ../rerouting { Outcome, Replacement, Request }
 import ../room { Room, are_fair, booked, most }
 import ../rules { Rule, Rules, Scope, Substitute, are_alike }
@@ -388,10 +390,6 @@ spec fn all_end_rightly(request: Request, changes: [Change]) -> Bool {
   }
 }
 
-spec fn carrying_on(change: Change, onward: Map<Id, Onward>) -> Set<Id> {
-  onward.get(change.journey)?.journeys else Set.of(change.continued_by)
-}
-
 proof fn successors_are_true(
   request: Request,
   changes: [Change],
@@ -401,7 +399,7 @@ proof fn successors_are_true(
 ) {
   require are_compared(request, changes), changes.has(from), not from.is_added()
   require ends_rightly(from, request.old_itinerary, request.new_itinerary, request.flown)
-  require are_successors(journeys, from, carrying_on(from, onward), changes)
+  require are_successors(journeys, from, onward, changes)
   claim are_all_successors(journeys, from.journey, request, onward)
 
   prove every flight: Flight {
@@ -416,8 +414,11 @@ proof fn successors_are_true(
   }
 
   prove every change in changes {
-    change.is_successor_of(from, carrying_on(from, onward))
-      == is_successor(request, onward, change.journey, from.journey)
+    carries_on(change, from, onward) == is_successor(request, onward, change.journey, from.journey)
+  } by {
+    if change.after.first() is some(flight) {
+      prove is_to_fly(request.new_itinerary, request.flown, change.journey, flight)
+    }
   }
 }
 
@@ -482,7 +483,7 @@ proof fn prospect_is_true(
     prove every change in changes {
       if change.journey == on
           and not change.is_added()
-          and are_successors(journeys, change, carrying_on(change, onward), changes) {
+          and are_successors(journeys, change, onward, changes) {
         are_all_successors(journeys, on, request, onward)
           and if is_shortfall_of(shortfall, change, changes) {
             is_true_shortfall(shortfall, request, on)
@@ -810,6 +811,7 @@ proof fn plans_are_fair(
                     line,
                     left_of(cents, shortfall),
                     left_of(difference_on(portion, on), shortfall),
+                    portion.is_pooled,
                     prospect,
                     rule,
                     had,
@@ -844,7 +846,8 @@ proof fn plans_are_fair(
         rest = left_of(cents, division.shortfall)
         difference = left_of(difference_on(portion, on), division.shortfall)
         fair_is_owed(
-          division.parts, option, room, portion.extra, found, left, rest, difference, settled,
+          division.parts, option, room, portion.extra, found, left, rest, difference,
+          portion.is_pooled, settled,
         )
       }
     }
@@ -921,6 +924,7 @@ proof fn fair_is_owed(
   had: Int,
   cents: Int,
   difference: Int,
+  is_pooled: Bool,
   settled: [Account],
 ) {
   require are_fair(parts, prospect, room, extra, rule),
@@ -928,11 +932,11 @@ proof fn fair_is_owed(
     not prospect.is_spent(),
     are_allowed(parts, prospect, rule)
   claim every line: RefundLine {
-    if line.extra == extra and is_one_of(line, cents, difference, parts) {
-      is_owed(line, cents, difference, prospect, rule, had, settled)
+    if line.extra == extra and is_one_of(line, cents, difference, parts, is_pooled) {
+      is_owed(line, cents, difference, is_pooled, prospect, rule, had, settled)
     }
   } by {
-    line_is_owed(line, parts, prospect, room, rule, had, cents, difference, settled)
+    line_is_owed(line, parts, prospect, room, rule, had, cents, difference, is_pooled, settled)
   }
 }
 
@@ -945,14 +949,15 @@ proof fn line_is_owed(
   had: Int,
   cents: Int,
   difference: Int,
+  is_pooled: Bool,
   settled: [Account],
 ) {
   require are_fair(parts, prospect, room, line.extra, rule),
     agrees(room, settled, prospect, line.extra, had)
   require not prospect.is_spent(),
     are_allowed(parts, prospect, rule),
-    is_one_of(line, cents, difference, parts)
-  claim is_owed(line, cents, difference, prospect, rule, had, settled)
+    is_one_of(line, cents, difference, parts, is_pooled)
+  claim is_owed(line, cents, difference, is_pooled, prospect, rule, had, settled)
 
   whole = parts.sum(each => each.weight)
   match prospect {
