@@ -588,11 +588,7 @@ fn Holdings.offset(edit self, lines: [RefundLine]) -> List<RefundLine> {
 
   wanted: Cents = lines.sum(line => line.difference())
   var released: Cents = 0
-  for on in @held.keys() {
-    invariant released <= wanted and is_released(old self, self, released)
-
-    released += @release(on, wanted - released)
-  }
+  for on in @held.keys() { released += @release(on, wanted - released) }
 
   reduced(lines, released)
 }
@@ -622,10 +618,6 @@ fn reduced(lines: [RefundLine], cents: Cents) -> List<RefundLine> {
 
   var found = List<RefundLine>(), left = cents
   for at, line in lines {
-    invariant every each in found {
-      any full in lines { is_offset(each, full) }
-    }
-
     invariant outright(found) == outright(lines[..at])
     invariant found.sum(each => each.cents) + cents - left == lines[..at].sum(each => each.cents)
     invariant left <= lines[at..].sum(each => each.difference())

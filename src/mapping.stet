@@ -100,8 +100,6 @@ pub fn legs(changes: [Change], trips: [Trip] = []) -> List<Leg> {
   kept = kept_flights(changes)
   var paired = Map<Id, Leg>(), on_trips = Set<Id>()
   for trip in trips {
-    invariant are_ready(paired, changes, kept)
-
     route = new_route(trip.whole, changes)
     for leg in take pair_up(trip.whole, route, kept) { paired[leg.flight.id] = leg }
     for day in trip.days { on_trips.add(day.journey) }

@@ -620,7 +620,6 @@ proof fn declined_is_repaid(
   claim is_repaid(request, options, purchase, before, after)
 
   spent_is_flown(request, options, listed, onward, before, marked, true, plan)
-  prove every on, _ in before.held { closes(plan, on) }
   held = before.held.entry_list()
   prove after.refunded_cents - before.refunded_cents
     == held.sum(each => each.value) - used_by(plan, held)
