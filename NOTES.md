@@ -1,7 +1,8 @@
 # Notes
 
 ## Open questions about the spec
-- **Should a declined item's whole price come back if some of it was already used or refunded?** We say no, since rules 2, 3 and 6 outrank that. Just what's left comes back. If legroom for 120.00 holds 90.00 on a flight that was flown, declining it refunds 30.00, and an item that's all used can't be declined. A per-journey extra isn't used until nothing is left to fly, so a bag that's declined halfway comes back whole. The app has to refuse that if it's unwanted.
+- **May a difference count toward another share of the same item?** We say yes, once a share with differences has been divided, since rule 6 outranks reckoning each share by itself. Otherwise legroom for 120.00 that goes to a partner's connection, back to the direct flight, to that connection on AA and to the partner again is refunded 12.00 and then 9.00.
+- **Is it a second refund if a substitute's share has grown, or its difference has gone with another part?** We say no, and refund the excess, since rule 6 also caps what a substitute costs. In the example above, 9.00 does come back if the first AA flight is flown before the partner returns. A share can grow when routes pass the same airports in different orders, or a trip loses a day at one end and gains one at the other. To refund nothing then, the accounts would have to remember stretches.
 
 ## Rules that must always hold
 1. A rerouting never makes an extra that I've bought cost more, even when my trip goes on in another journey.
@@ -52,9 +53,10 @@
 - Each entry of `declined` declines one item, which comes off all of its flights and journeys, whether or not the itinerary has changed. The other items keep their prices, and are placed as if it had never been bought. It doesn't count toward the limit for combined flights.
 - The entries are taken in order, after the reported uses. An item matches one if it's held on that flight or journey, flown or not, and some share of it anywhere is still unused. The dearest that matches is declined, by its whole discounted price, and on a tie the later.
 - A declined item is refunded all that it holds and hasn't used, so with its earlier refunds that's its whole discounted price if it used nothing. It has one line for each flight or journey on which it had an unused share, even of 0, with the reason `declined` and no new flight, and no other line.
+- What was already used or refunded of a declined item doesn't come back, and an item that's all used can't be declined. A per-journey extra isn't used while it has a flight to fly, so one that's declined halfway comes back whole.
 - What a declined item holds on a flown flight or a finished journey, or is reported as used, counts as used. So does the rest of a journey that stops short with no flight left to fly, whose `declined` line is just for the dropped flights' share.
 - The rules apply to unchanged flights too, so they have to list every carrier that honors an extra. If several offers fit a flight, the most generous counts.
-- A refund is final, even if a later rerouting could have delivered the extra.
+- A refund is final, even if a later rerouting could have delivered the extra. So is a cancellation. A part that was refunded whole isn't remembered, so its stretch can be refunded again.
 - Odd cents go to the shares that lost the most by rounding, and on a tie to the earlier. If no item of a purchase has a list price, they count equally.
 - A request is refused whole if it has an unknown field, a repeated id or purchase, a code that isn't capitals and digits, flights that don't connect, or an extra with no rule or no place in the old itinerary. So is one that omits an unfinished journey, changes a flown flight's route or journey, has a flight to fly before a flown one in either itinerary, reports a use of something that isn't held, has an entry of `declined` that no item is left to match, has an account that holds one per-airport item on more than one flight, or whose total refund is over 2^63 - 1 cents.
 - A request is also refused if any of its rules, even for an extra that wasn't bought, lists a substitute that has no rule, has a different `per`, is the extra itself or is listed twice, or whose percent isn't a whole number from 0 to 100.

@@ -48,7 +48,9 @@ fn main() {
 }
 ```
 
-**Save `outcome.accounts` together with the refund, and pass them to the next rerouting.** The library remembers nothing, so the accounts are its only record of what was already used or refunded.
+**Save `outcome.accounts` together with the refund, and pass them to the next rerouting.** The library remembers nothing, so the accounts are its only record of what was already used or refunded, and of which journeys are one trip.
+
+**A cancellation is final.** To keep a rebooked passenger's extras, send the cancellation and the rebooking as one rerouting. If they're sent as two, the first refunds the extras or counts them as used, and the second doesn't bring them back.
 
 A request has these fields, as in [examples/canceled.json](examples/canceled.json):
 
@@ -63,6 +65,14 @@ A request has these fields, as in [examples/canceled.json](examples/canceled.jso
 | `declined` | The items that the passenger gives up for a refund, named as in `used`. |
 
 An outcome has the `mapping` of old flights to new, the `boarding_passes`, the total `refund_cents`, the `refunds` with a line and a reason for each part, and the `accounts`. NOTES.md has the rules for what goes where.
+
+## Overnight stops
+
+A journey and those that continued it stay one trip in later reroutings, even if some are emptied. Each account records that in `trips`. List the trip's journeys in order of travel, with any new ones among them or straight after them.
+
+While the trip ends at its destination, its flights are mapped as one route. A per-journey extra goes on each day that's added or refilled, which divides the share of the day whose way it takes. An emptied day's share moves to the day that takes over its way. So if a bag for 60.00 holds 30.00 on each of two days, and the first becomes two, it holds 15.00, 15.00 and 30.00.
+
+A trip that ends elsewhere is settled a journey at a time. So are journeys that were booked separately, and those in accounts that were saved without `trips`.
 
 ## Substitutes
 
@@ -79,7 +89,7 @@ If BA offers `preferred`, and flies a quarter of a trip on which legroom cost 12
     Refund: 12.00
       12.00 for legroom on BA4 (p): preferred is given instead
 
-In the outcome, the pass's entry has `instead_of`, and the refund's line has the reason `substituted` and the `substitute`. The item's account records its `substitutes`, and the `differences` that were refunded, so that a later rerouting doesn't refund them again. JSON leaves these fields out when they're empty, and accounts without them still work.
+In the outcome, the pass's entry has `instead_of`, and the refund's line has the reason `substituted` and the `substitute`. The item's account records its `substitutes`, and the `differences` that were refunded, so that a later rerouting doesn't refund them again. When a share is divided, they count first toward its parts that get a substitute. The item then `is_pooled`, and from then on they count toward any of its substitutes. JSON leaves these fields out when they're empty, and accounts without them still work.
 
 ## Declining an extra
 
@@ -101,6 +111,9 @@ The app decides what may be declined, and the itinerary needn't have changed. A 
 - A journey that ends neither at its destination nor where one of its old flights lands is taken to have reached a nearby airport, unless new journeys continue it. If JFK-FCO becomes JFK-CIA, or even JFK-BOS, its extras are carried and nothing is refunded for the difference.
 - Only the destination itself continues a journey. If JFK-FCO becomes JFK-BOS, and BOS-CIA in a new journey, the extras stay on the first flight and nothing is refunded. So keep a trip that goes on to a nearby airport in one journey.
 - The refund for a journey that stops short goes by the flights that the old itinerary lists. Keep a journey's flown flights in it, or the share is taken of the others alone, and canceling them all refunds the whole extra.
+- Keep the flown flights for a lounge visit too. Without them its connection looks like the origin, so it doesn't try the other new connections.
+- A part that was refunded whole isn't remembered, so going back and forth can refund that stretch again. If legroom for 120.00 goes from a direct flight to a connection whose last quarter has neither it nor a substitute, back and there again, 30.00 is refunded and then 22.50.
+- A substitute that comes back is refunded more if its share has grown, even by an odd cent, or if its earlier difference went with a part that has since been used or refunded. A share can grow when routes pass the same airports in different orders, or a trip loses a day at one end and gains one at the other.
 - Visits aren't rearranged when a journey leaves one airport twice. A visit is substituted or refunded if the departure that replaces its own has no room, even when the other one has.
 - Each rerouting places every extra afresh, and doesn't remember that a visit moved. So a cheap visit that moved and got a substitute can take the lounge from a dearer one in the next rerouting, even one that changes nothing. The dearer visit then gets the substitute, and a refund of its own difference. This takes a route that passes the same airports in a new order.
 
@@ -125,18 +138,18 @@ What's declined:
 - All of its price that isn't used is refunded, counting earlier refunds.
 
 What's kept, of the items that weren't flown or declined and match no entry of `used`:
-- An extra is kept wherever it can go and there's room, and goes nowhere else. A flight's extra goes on each flight that replaces it. A visit goes to just one of the departures that are open to it. A journey's extra goes on its journey, on each that continues it, and on each that one of its flights moved to.
+- An extra is kept wherever it can go and there's room, and goes nowhere else. A flight's extra goes on each flight that replaces it. A visit goes to just one of the departures that are open to it. A journey's extra goes on its journey, on each that continues it, and on each that one of its flights moved to. On a divided trip that still arrives, it goes on the days that were found for it in place of those that continue it.
 - A flight has room unless its carrier honors no more, or it already has as many as the passenger had left on the old flight. Substitutes never take room from an extra that was bought.
 - Where an extra has no room, it gets a substitute if the carrier honors one more of that, and the passenger doesn't end up with more items there than they had left.
-- When a journey stops short, a per-journey extra is refunded at least the dropped flights' share by flying time, to the nearest cent.
+- When a journey stops short, a per-journey extra is refunded at least the dropped flights' share by flying time, to the nearest cent. A journey doesn't stop short if its divided trip was found to arrive.
 - A flight that's in both itineraries on the same route replaces itself, and no other.
 
 Each refund line is for one of these, and the reason that it gives is true:
 - All that wasn't flown of a declined item's share. It names no new flight.
 - The dropped flights' share, when a journey stops short. Any other line comes out of what's left.
 - A share that has nowhere to go.
-- A share for which a flight has no room. New flights divide the price by flying time, and journeys equally, within a cent.
-- The difference that brings such a share down to a listed substitute's percent. It's never 0.
+- A share for which a flight has no room, less some of the differences already refunded on what was divided. New flights divide the full price by flying time, and journeys equally, within a cent. Days of a trip that get the extra free are left out of that.
+- The difference that brings such a share down to a listed substitute's percent, or less than that if the item is pooled. It's never 0.
 
 The boarding passes:
 - Each flight that's still to be flown has a pass, and no other does. No flight counts as flown while an earlier one of its journey is still to be flown.
@@ -146,14 +159,16 @@ The boarding passes:
 **Where the proofs stop.**
 - They don't show that a share with no room or nowhere to go is refunded. Leaving its cents on the item's other flights would break no claim. Nor do they show that a share which is delivered stays at its price, and isn't refunded as well. Both are tested.
 - They take the mapping as given: which flights replace a changed one, and which departures are open to its visit. A mapping that wrongly offered none would cause a refund, and break no claim.
-- "Continues", "stops short" and "dropped" are proved to mean just what NOTES.md says, for one old journey at a time. That doesn't show that an extra covers the whole trip. Once an overnight stop has divided a trip, a later rerouting can leave a flight without its extras, or refund some that are still delivered (see REVIEWS.md).
+- They take a divided trip as given too: which journeys are in it, whether it arrives, which other days a share goes on and which of those get it free. For other journeys, "continues", "stops short" and "dropped" are proved to mean just what NOTES.md says.
 - They don't show that a request is accepted, or that a call returns and doesn't panic.
 
 Also only tested:
 - the mapping, including that it leaves no flight out, and that a journey and those that continue it are one route
+- that a divided trip is remembered, and that however it's cut into days it has the passes and refunds that it would as one journey, if each carrier honors its per-journey extras
+- that a visit whose connection or origin is gone is kept at any new connection, or the new origin, that has room
 - which extras get the room when there's too little, and which of several departures a visit takes
 - which substitute a share gets if several have room, and that its refund line is for that one
-- that no difference is refunded twice over several reroutings
+- how much of the earlier differences counts toward each part, and that no difference is refunded twice as a trip goes back and forth between a direct flight and one connecting route, on any carriers
 - that a combined flight gets no more than the passenger had on one of the old, not counting what's declined
 - that each entry of `used` uses up exactly one item, the cheapest, and that the other items it matches are kept
 - which item is declined if several match, and that it gets just one line for each flight or journey

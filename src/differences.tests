@@ -71,3 +71,13 @@ test "a bag's difference is refunded once, when a third day comes and goes" {
 test "until its share is divided, a difference counts for just its own flight" {
   expect refunds(legroom_through([route_b, "BA2 JFK-LHR 420, AA3 LHR-FCO 140"])) == [1200, 3600]
 }
+
+test "a part that was refunded whole isn't remembered" {
+  route_i = "AA2 JFK-LHR 420, IB5 LHR-FCO 140"
+  expect refunds(legroom_through([route_i, route_d, route_i])) == [3000, 0, 2250]
+}
+
+test "a difference that goes with a flown flight no longer counts" {
+  history = legroom_through([route_b, route_d, route_a])
+  expect refund(then(history[2], route_b, flown: ["AA2"])) == 900
+}
