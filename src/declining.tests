@@ -4,12 +4,8 @@ import ./accounts { Item, Purchase }
 import ./money { Cents }
 import ./rerouting { Request, reroute }
 import ./rules { Offer, Rule, Scope, Substitute }
-import ./samples { journey }
+import ./samples { journey, route_a, route_b, route_d }
 import ./summary
-
-const route_d = "AA1 JFK-FCO 510"
-const route_a = "AA2 JFK-LHR 420, AA3 LHR-FCO 140"
-const route_b = "AA2 JFK-LHR 420, BA4 LHR-FCO 140"
 
 // An offer is a carrier and any limit, such as "BA1".
 fn rule(per: Scope, offers: Str, substitutes: List<(Id, Int)> = []) -> Rule {

@@ -2,10 +2,7 @@
 import ./bookings { booking, held, passes, refund, then }
 import ./money { Cents }
 import ./rerouting { Request, reroute }
-
-const route_d = "AA1 JFK-FCO 510"
-const route_a = "AA2 JFK-LHR 420, AA3 LHR-FCO 140"
-const route_b = "AA2 JFK-LHR 420, BA4 LHR-FCO 140"
+import ./samples { route_a, route_b, route_d, route_i }
 
 // Legroom on route D, which becomes each of these routes in turn.
 fn legroom_through(routes: [Str]) -> List<Request> {
@@ -73,7 +70,6 @@ test "until its share is divided, a difference counts for just its own flight" {
 }
 
 test "a part that was refunded whole isn't remembered" {
-  route_i = "AA2 JFK-LHR 420, IB5 LHR-FCO 140"
   expect refunds(legroom_through([route_i, route_d, route_i])) == [3000, 0, 2250]
 }
 

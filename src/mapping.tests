@@ -1,7 +1,7 @@
 import ./histories
 import ./itineraries
 import ./plain_mapping { Pairing }
-import ./samples { flights, ids }
+import ./samples { flights, ids, route_b, route_d }
 import ./trips
 
 fn change_of(before: Str, after: Str) -> Change {
@@ -22,37 +22,32 @@ fn departures(before: Str, after: Str) -> List<Text> {
   legs(changes).map(leg => ids(owned(leg.departures)))
 }
 
-const direct = "AA1 JFK-FCO 500"
-const via_london = "AA2 JFK-LHR 420, BA3 LHR-FCO 150"
-
 test "a direct flight becomes connections, and the reverse" {
-  expect replaced(direct, via_london) == ["AA2 BA3"]
-  expect replaced(via_london, direct) == ["AA1", "AA1"]
+  expect replaced(route_d, route_b) == ["AA2 BA4"]
+  expect replaced(route_b, route_d) == ["AA1", "AA1"]
 }
 
 test "a journey is cut at the airports that it still passes through" {
-  expect replaced(via_london, "AA4 JFK-BOS 60, AA5 BOS-LHR 390, BA6 LHR-FCO 150")
-    == ["AA4 AA5", "BA6"]
+  expect replaced(route_b, "AA4 JFK-BOS 60, AA5 BOS-LHR 390, BA6 LHR-FCO 150") == ["AA4 AA5", "BA6"]
 }
 
 test "the long haul is paired with the long haul" {
-  expect replaced(via_london, "AA4 JFK-BOS 60, AA5 BOS-FCO 470") == ["AA5", "AA4"]
-  expect replaced(via_london, "AA4 JFK-BOS 60, IB5 BOS-MAD 430, IB6 MAD-FCO 140")
-    == ["IB5", "AA4 IB6"]
+  expect replaced(route_b, "AA4 JFK-BOS 60, AA5 BOS-FCO 470") == ["AA5", "AA4"]
+  expect replaced(route_b, "AA4 JFK-BOS 60, IB5 BOS-MAD 430, IB6 MAD-FCO 140") == ["IB5", "AA4 IB6"]
 }
 
 test "a journey may begin or end at another airport" {
-  expect replaced(direct, "UA4 EWR-CIA 510") == ["UA4"]
+  expect replaced(route_d, "UA4 EWR-CIA 510") == ["UA4"]
 }
 
 test "a flight that's dropped has no replacement" {
-  expect replaced(via_london, "AA4 JFK-LHR 420") == ["AA4", ""]
-  expect replaced(via_london, "BA4 LHR-FCO 150") == ["", "BA4"]
-  expect replaced(via_london, "") == ["", ""]
+  expect replaced(route_b, "AA4 JFK-LHR 420") == ["AA4", ""]
+  expect replaced(route_b, "BA3 LHR-FCO 150") == ["", "BA3"]
+  expect replaced(route_b, "") == ["", ""]
 }
 
 test "a route also passes through the airport where a ground transfer begins" {
-  across_london = "AA2 JFK-LHR 420, BA3 LGW-FCO 150"
+  across_london = "AA2 JFK-LHR 420, BA4 LGW-FCO 150"
   expect replaced(across_london, "AA4 JFK-LHR 420") == ["AA4", ""]
   expect replaced(across_london, "AA4 JFK-BOS 60, AA5 BOS-LHR 390, BA6 LHR-FCO 150")
     == ["AA4 AA5", "BA6"]
@@ -71,7 +66,7 @@ test "flights that are kept replace themselves, in any order" {
 }
 
 test "an airport extra stays at its airport if it can" {
-  expect departures(direct, via_london) == ["AA2"]
+  expect departures(route_d, route_b) == ["AA2"]
   expect departures(
     "AA1 JFK-BOS 60, AA2 BOS-ORD 150, AA3 ORD-LAX 240",
     "AA4 JFK-ORD 140, AA5 ORD-BOS 130, AA6 BOS-LAX 380",
@@ -79,9 +74,9 @@ test "an airport extra stays at its airport if it can" {
 }
 
 test "otherwise an origin stands in for the origin, and a connection for a connection" {
-  expect departures(via_london, "UA4 EWR-BOS 60, IB5 BOS-MAD 430, IB6 MAD-FCO 140")
+  expect departures(route_b, "UA4 EWR-BOS 60, IB5 BOS-MAD 430, IB6 MAD-FCO 140")
     == ["UA4", "IB5 IB6"]
-  expect departures(via_london, direct) == ["AA1", ""]
+  expect departures(route_b, route_d) == ["AA1", ""]
 }
 
 // With four airports, generated routes often cross and double back.

@@ -1,8 +1,4 @@
-import ./samples { journey }
-
-const direct = "AA1 JFK-FCO 500"
-const via_london = "AA2 JFK-LHR 420, BA3 LHR-FCO 140"
-const via_madrid = "AA4 JFK-MAD 450, IB5 MAD-FCO 150"
+import ./samples { journey, route_b, route_d, route_m, to_london }
 
 // BA only gives each passenger one meal and one bag. IB offers nothing.
 fn usual_rules() -> Rules {
@@ -62,107 +58,107 @@ fn fates_of(request: Request) -> List<Text> {
 }
 
 test "a meal goes on both new flights for the same price" {
-  request = trip(direct, via_london, [buy("meal", "AA1", 2000)])
-  expect fates_of(request) == ["meal 1500 on AA2", "meal 500 on BA3"]
-  expect reroute(request).mapping == [Replacement { flight: "AA1", replaced_by: ["AA2", "BA3"] }]
+  request = trip(route_d, route_b, [buy("meal", "AA1", 2000)])
+  expect fates_of(request) == ["meal 1500 on AA2", "meal 500 on BA4"]
+  expect reroute(request).mapping == [Replacement { flight: "AA1", replaced_by: ["AA2", "BA4"] }]
 }
 
 test "only the part that the partner can't deliver is refunded" {
-  request = trip(direct, via_madrid, [buy("meal", "AA1", 2000)])
+  request = trip(route_d, route_m, [buy("meal", "AA1", 2000)])
   expect fates_of(request) == ["meal 1500 on AA4", "meal 500 back: not_offered IB5"]
   expect reroute(request).refund_cents == 500
 }
 
 test "over a carrier's limit, the dearest is refunded" {
   meals: List<Purchase> = [buy("meal", "AA1", 3000), buy("meal", "AA1", 2000)]
-  expect fates_of(trip(direct, "BA7 JFK-FCO 500", meals))
+  expect fates_of(trip(route_d, "BA7 JFK-FCO 500", meals))
     == ["meal 2000 on BA7", "meal 3000 back: over_limit BA7"]
 }
 
 test "two flights' meals don't pile up on one flight" {
-  meals: List<Purchase> = [buy("meal", "AA2", 2000), buy("meal", "BA3", 900)]
-  expect fates_of(trip(via_london, direct, meals))
+  meals: List<Purchase> = [buy("meal", "AA2", 2000), buy("meal", "BA4", 900)]
+  expect fates_of(trip(route_b, route_d, meals))
     == ["meal 900 on AA1", "meal 2000 back: combined AA1"]
 }
 
 test "when flights are combined the cheapest stay, whichever flight they were on" {
   meals: List<Purchase> = [
     buy("meal", "AA2", 500),
-    buy("meal", "BA3", 100),
-    buy("meal", "BA3", 900),
+    buy("meal", "BA4", 100),
+    buy("meal", "BA4", 900),
   ]
-  expect fates_of(trip(via_london, direct, meals))
+  expect fates_of(trip(route_b, route_d, meals))
     == ["meal 500 on AA1", "meal 100 on AA1", "meal 900 back: combined AA1"]
 }
 
 test "a flown flight's meal is used, and a canceled one's is refunded" {
-  meals: List<Purchase> = [buy("meal", "AA2", 2000), buy("meal", "BA3", 900)]
-  request = Request { ..trip(via_london, "", meals), flown: ["AA2"] }
+  meals: List<Purchase> = [buy("meal", "AA2", 2000), buy("meal", "BA4", 900)]
+  request = Request { ..trip(route_b, "", meals), flown: ["AA2"] }
   expect fates_of(request) == ["meal 900 back: no_replacement -"]
   expect reroute(request).accounts[0].portions[0].used_cents == 2000
 }
 
 test "a meal that was split is one meal again on a direct flight" {
-  first = trip(direct, via_london, [buy("meal", "AA1", 2000)])
+  first = trip(route_d, route_b, [buy("meal", "AA1", 2000)])
   expect fates_of(then(first, "BA7 JFK-FCO 500")) == ["meal 2000 on BA7"]
 }
 
 test "a split meal is joined whole, even beside one that was bought later" {
-  first = trip(direct, via_london, [buy("meal", "AA1", 2000)])
-  second = Request { ..then(first, direct), purchases: [buy("meal", each("AA2", "BA3"), 400)] }
+  first = trip(route_d, route_b, [buy("meal", "AA1", 2000)])
+  second = Request { ..then(first, route_d), purchases: [buy("meal", each("AA2", "BA4"), 400)] }
   expect fates_of(second) == ["meal 2000 on AA1", "meal 400 on AA1"]
 }
 
 test "a second rerouting refunds only what the first one left" {
-  first = trip(direct, via_madrid, [buy("meal", "AA1", 2000)])
+  first = trip(route_d, route_m, [buy("meal", "AA1", 2000)])
   expect fates_of(then(first, "")) == ["meal 1500 back: no_replacement -"]
   expect fates_of(then(first, "", flown: ["AA4"])).is_empty()
 }
 
 test "a purchase can't come twice, even beside its own account" {
   meal = buy("meal", "AA1", 2000)
-  expect reroute(trip(direct, "", [meal, meal])) fails :repeated_purchase("meal AA1 2000")
-  again = Request { ..then(trip(direct, direct, [meal]), ""), purchases: [meal] }
+  expect reroute(trip(route_d, "", [meal, meal])) fails :repeated_purchase("meal AA1 2000")
+  again = Request { ..then(trip(route_d, route_d, [meal]), ""), purchases: [meal] }
   expect reroute(again) fails :repeated_purchase("meal AA1 2000")
 }
 
 test "an extra needs a rule, and a flight of the old itinerary" {
-  expect reroute(trip(direct, "", [buy("wine", "AA1", 900)])) fails :missing_rule("wine")
-  expect reroute(trip(direct, via_london, [buy("meal", "AA2", 900)])) fails :unknown_flight(
+  expect reroute(trip(route_d, "", [buy("wine", "AA1", 900)])) fails :missing_rule("wine")
+  expect reroute(trip(route_d, route_b, [buy("meal", "AA2", 900)])) fails :unknown_flight(
     "meal",
     "AA2",
   )
 }
 
 test "a rule's substitutes are checked even if its extra wasn't bought" {
-  var request = trip(direct, direct)
+  var request = trip(route_d, route_d)
   request.rules["meal"].substitutes = [Substitute { extra: "bag", percent: 50 }]
   expect reroute(request) fails :mismatched_substitute("meal", "bag")
 }
 
 test "the largest amount is refunded exactly, and a larger total is refused" {
   most = buy("meal", "AA1", Int.max_value())
-  expect reroute(trip(direct, "", [most])).refund_cents == Int.max_value()
-  expect reroute(trip(direct, "", [most, buy("meal", "AA1", 1)])) fails :refund_too_large
+  expect reroute(trip(route_d, "", [most])).refund_cents == Int.max_value()
+  expect reroute(trip(route_d, "", [most, buy("meal", "AA1", 1)])) fails :refund_too_large
 }
 
 test "a bag goes the whole way, or is refunded whole" {
   bag: List<Purchase> = [buy("bag", "out", 4000)]
-  expect fates_of(trip(direct, via_london, bag)) == ["bag 4000 on out"]
-  expect fates_of(trip(direct, via_madrid, bag)) == ["bag 4000 back: not_offered IB5"]
-  expect fates_of(trip(direct, "", bag)) == ["bag 4000 back: no_replacement -"]
+  expect fates_of(trip(route_d, route_b, bag)) == ["bag 4000 on out"]
+  expect fates_of(trip(route_d, route_m, bag)) == ["bag 4000 back: not_offered IB5"]
+  expect fates_of(trip(route_d, "", bag)) == ["bag 4000 back: no_replacement -"]
 }
 
 test "the strictest carrier limits the bags" {
   bags: List<Purchase> = [buy("bag", "out", 6500), buy("bag", "out", 4000)]
-  expect fates_of(trip(direct, via_london, bags))
-    == ["bag 4000 on out", "bag 6500 back: over_limit BA3"]
+  expect fates_of(trip(route_d, route_b, bags))
+    == ["bag 4000 on out", "bag 6500 back: over_limit BA4"]
 }
 
 test "a bag isn't used until its journey is over" {
-  started = Request { ..trip(via_london, "", [buy("bag", "out", 4000)]), flown: ["AA2"] }
+  started = Request { ..trip(route_b, "", [buy("bag", "out", 4000)]), flown: ["AA2"] }
   onward = Request { ..started, new_itinerary: [journey("out", "BA8 LHR-FCO 140")] }
-  finished = Request { ..started, flown: ["AA2", "BA3"] }
+  finished = Request { ..started, flown: ["AA2", "BA4"] }
   expect fates_of(started) == ["bag 1000 back: no_replacement -"]
   expect fates_of(onward) == ["bag 4000 on out"]
   expect fates_of(finished).is_empty()
@@ -170,67 +166,66 @@ test "a bag isn't used until its journey is over" {
 }
 
 test "a bag is bought for a journey, and a meal for a flight" {
-  expect reroute(trip(direct, "", [buy("bag", "AA1", 900)])) fails :unknown_journey("bag", "AA1")
-  expect reroute(trip(direct, "", [buy("meal", "out", 900)])) fails :unknown_flight("meal", "out")
+  expect reroute(trip(route_d, "", [buy("bag", "AA1", 900)])) fails :unknown_journey("bag", "AA1")
+  expect reroute(trip(route_d, "", [buy("meal", "out", 900)])) fails :unknown_flight("meal", "out")
 }
 
 test "a lounge pass is still one visit, at its own airport" {
   lounge: List<Purchase> = [buy("lounge", "AA1", 5000)]
-  expect fates_of(trip(direct, via_london, lounge)) == ["lounge 5000 on AA2"]
-  expect fates_of(trip(direct, "IB6 JFK-LHR 420, BA3 LHR-FCO 140", lounge))
+  expect fates_of(trip(route_d, route_b, lounge)) == ["lounge 5000 on AA2"]
+  expect fates_of(trip(route_d, "IB6 JFK-LHR 420, BA4 LHR-FCO 140", lounge))
     == ["lounge 5000 back: not_offered IB6"]
 }
 
 test "a visit at a connection moves to the first new connection with a lounge" {
-  lounge: List<Purchase> = [buy("lounge", "BA3", 5000)]
+  lounge: List<Purchase> = [buy("lounge", "BA4", 5000)]
   after = "AA6 JFK-BOS 60, AA7 BOS-ORD 150, AA8 ORD-FCO 560"
-  expect fates_of(trip(via_london, after, lounge)) == ["lounge 5000 on AA8"]
-  expect fates_of(trip(via_london, via_madrid, lounge)) == ["lounge 5000 back: not_offered IB5"]
-  expect fates_of(trip(via_london, direct, lounge)) == ["lounge 5000 back: no_replacement -"]
+  expect fates_of(trip(route_b, after, lounge)) == ["lounge 5000 on AA8"]
+  expect fates_of(trip(route_b, route_m, lounge)) == ["lounge 5000 back: not_offered IB5"]
+  expect fates_of(trip(route_b, route_d, lounge)) == ["lounge 5000 back: no_replacement -"]
 }
 
 test "a guest's pass moves too, but two connections' passes don't pile up at one" {
   after = "AA6 JFK-ORD 150, AA8 ORD-FCO 560"
-  pair: List<Purchase> = [buy("lounge", "BA3", 5000), buy("lounge", "BA3", 3000)]
-  expect fates_of(trip(via_london, after, pair)) == ["lounge 5000 on AA8", "lounge 3000 on AA8"]
+  pair: List<Purchase> = [buy("lounge", "BA4", 5000), buy("lounge", "BA4", 3000)]
+  expect fates_of(trip(route_b, after, pair)) == ["lounge 5000 on AA8", "lounge 3000 on AA8"]
 
-  apart: List<Purchase> = [buy("lounge", "BA3", 5000), buy("lounge", "BA4", 3000)]
-  expect fates_of(trip("AA2 JFK-LHR 420, BA3 LHR-MAD 140, BA4 MAD-FCO 150", after, apart))
+  apart: List<Purchase> = [buy("lounge", "BA4", 5000), buy("lounge", "BA3", 3000)]
+  expect fates_of(trip("AA2 JFK-LHR 420, BA4 LHR-MAD 140, BA3 MAD-FCO 150", after, apart))
     == ["lounge 3000 on AA8", "lounge 5000 back: combined AA8"]
 }
 
 test "a visit that moves doesn't push out one that was bought for that airport" {
-  before = "BA1 JFK-BOS 60, BA2 BOS-YUL 60, BA3 YUL-DUB 300, BA4 DUB-LHR 60, BA5 LHR-FCO 140"
-  after = "BA6 JFK-LHR 400, BA7 LHR-KEF 180, BA8 KEF-YUL 300, BA3 YUL-DUB 300, BA9 DUB-FCO 180"
+  before = "BA1 JFK-BOS 60, BA2 BOS-YUL 60, BA4 YUL-DUB 300, BA3 DUB-LHR 60, BA5 LHR-FCO 140"
+  after = "BA6 JFK-LHR 400, BA7 LHR-KEF 180, BA8 KEF-YUL 300, BA4 YUL-DUB 300, BA9 DUB-FCO 180"
   passes: List<Purchase> = [buy("lounge", "BA2", 3000), buy("lounge", "BA5", 5000)]
   expect fates_of(trip(before, after, passes)) == ["lounge 3000 on BA8", "lounge 5000 on BA7"]
 }
 
 test "a change to the way out leaves the way back alone" {
   back = journey("back", "AA9 FCO-JFK 560")
-  var request = trip(direct, via_madrid, [buy("bag", "back", 4000), buy("meal", "AA9", 2000)])
+  var request = trip(route_d, route_m, [buy("bag", "back", 4000), buy("meal", "AA9", 2000)])
   request.old_itinerary.push(back)
   request.new_itinerary.push(back)
   expect fates_of(request) == ["bag 4000 on back", "meal 2000 on AA9"]
 }
 
 test "a flight that becomes a journey of its own keeps its extras" {
-  var request =
-    trip(via_london, "AA2 JFK-LHR 420", [buy("meal", "BA3", 900), buy("lounge", "BA3", 5000)])
-  request.new_itinerary.push(journey("next day", "BA3 LHR-FCO 140"))
-  expect fates_of(request) == ["meal 900 on BA3", "lounge 5000 on BA3"]
+  var request = trip(route_b, to_london, [buy("meal", "BA4", 900), buy("lounge", "BA4", 5000)])
+  request.new_itinerary.push(journey("next day", "BA4 LHR-FCO 140"))
+  expect fates_of(request) == ["meal 900 on BA4", "lounge 5000 on BA4"]
 }
 
 // The flight to Rome is kept, but on a journey of its own.
 fn with_stopover(first: Str, purchases: List<Purchase>) -> Request {
-  var request = trip(via_london, first, purchases)
-  request.new_itinerary.push(journey("next day", "BA3 LHR-FCO 140"))
+  var request = trip(route_b, first, purchases)
+  request.new_itinerary.push(journey("next day", "BA4 LHR-FCO 140"))
   request
 }
 
 test "a bag follows a flight that becomes a journey of its own" {
   bag: List<Purchase> = [buy("bag", "out", 4000)]
-  expect passes_of(with_stopover("AA2 JFK-LHR 420", bag)) == ["AA2, 1 bag", "BA3, 1 bag"]
+  expect passes_of(with_stopover(to_london, bag)) == ["AA2, 1 bag", "BA4, 1 bag"]
   expect fates_of(Request { ..with_stopover("", bag), flown: ["AA2"] }) == ["bag 4000 on next day"]
 }
 
@@ -240,34 +235,33 @@ test "a divided journey's bag is refunded in equal shares" {
 }
 
 test "a divided journey's bag is one bag again when the journeys are joined" {
-  var again = then(with_stopover("AA2 JFK-LHR 420", [buy("bag", "out", 4000)]), via_london)
+  var again = then(with_stopover(to_london, [buy("bag", "out", 4000)]), route_b)
   again.new_itinerary.push(journey("next day", ""))
   expect fates_of(again) == ["bag 4000 on out"]
-  expect passes_of(again) == ["AA2, 1 bag", "BA3, 1 bag"]
+  expect passes_of(again) == ["AA2, 1 bag", "BA4, 1 bag"]
 }
 
 test "two journeys' bags don't pile up on one" {
-  var request =
-    trip("AA2 JFK-LHR 420", via_london, [buy("bag", "out", 4000), buy("bag", "onward", 3000)])
-  request.old_itinerary.push(journey("onward", "BA3 LHR-FCO 140"))
+  var request = trip(to_london, route_b, [buy("bag", "out", 4000), buy("bag", "onward", 3000)])
+  request.old_itinerary.push(journey("onward", "BA4 LHR-FCO 140"))
   request.new_itinerary.push(journey("onward", ""))
   expect fates_of(request) == ["bag 3000 on out", "bag 4000 back: combined AA2"]
 }
 
 test "a flight that leaves its journey doesn't take another flight's replacement with it" {
-  var request = trip("AA1 JFK-LHR 420, BA3 LHR-SIN 780", "IB4 JFK-BOS 60, AA5 BOS-LGW 340", [
+  var request = trip("AA1 JFK-LHR 420, BA4 LHR-SIN 780", "IB4 JFK-BOS 60, AA5 BOS-LGW 340", [
     buy("meal", "AA1", 2000),
   ])
-  request.new_itinerary.push(journey("next day", "BA3 LHR-SIN 780"))
+  request.new_itinerary.push(journey("next day", "BA4 LHR-SIN 780"))
   expect fates_of(request) == ["meal 1700 on AA5", "meal 300 back: not_offered IB4"]
 }
 
 test "a flight that joins a journey doesn't replace another one there" {
-  meals: List<Purchase> = [buy("meal", "AA1", 2000), buy("meal", "BA3", 2500)]
-  var request = trip("AA1 JFK-LHR 420", "AA4 JFK-LGW 420, BA3 LGW-FCO 140", meals)
-  request.old_itinerary.push(journey("onward", "BA3 LGW-FCO 140"))
+  meals: List<Purchase> = [buy("meal", "AA1", 2000), buy("meal", "BA4", 2500)]
+  var request = trip("AA1 JFK-LHR 420", "AA4 JFK-LGW 420, BA4 LGW-FCO 140", meals)
+  request.old_itinerary.push(journey("onward", "BA4 LGW-FCO 140"))
   request.new_itinerary.push(journey("onward", ""))
-  expect fates_of(request) == ["meal 2000 on AA4", "meal 2500 on BA3"]
+  expect fates_of(request) == ["meal 2000 on AA4", "meal 2500 on BA4"]
 }
 
 fn passes_of(request: Request) -> List<Text> {
@@ -283,30 +277,30 @@ test "each boarding pass shows what its flight delivers" {
     buy("lounge", "AA1", 5000),
     buy("bag", "out", 4000),
   ]
-  expect passes_of(trip(direct, via_london, extras))
-    == ["AA2, 1 bag, 2 meal, 1 lounge", "BA3, 1 bag, 1 meal"]
-  expect passes_of(trip(direct, via_madrid, extras)) == ["AA4, 2 meal, 1 lounge", "IB5"]
+  expect passes_of(trip(route_d, route_b, extras))
+    == ["AA2, 1 bag, 2 meal, 1 lounge", "BA4, 1 bag, 1 meal"]
+  expect passes_of(trip(route_d, route_m, extras)) == ["AA4, 2 meal, 1 lounge", "IB5"]
 }
 
 test "a flown flight gets no boarding pass" {
-  request = Request { ..trip(via_london, via_london, [buy("bag", "out", 4000)]), flown: ["AA2"] }
-  expect passes_of(request) == ["BA3, 1 bag"]
+  request = Request { ..trip(route_b, route_b, [buy("bag", "out", 4000)]), flown: ["AA2"] }
+  expect passes_of(request) == ["BA4, 1 bag"]
 }
 
 test "a free extra is carried over like any other" {
-  expect passes_of(trip(direct, via_london, [buy("meal", "AA1", 0)]))
-    == ["AA2, 1 meal", "BA3, 1 meal"]
+  expect passes_of(trip(route_d, route_b, [buy("meal", "AA1", 0)]))
+    == ["AA2, 1 meal", "BA4, 1 meal"]
 }
 
 const visit = Use { purchase: "passes", extra: "lounge", on: "AA1" }
 
 fn two_passes(after: Str, used: List<Use>) -> Request {
   items = [6000, 4000].map(list_cents => Item { extra: "lounge", on: "AA1", list_cents })
-  Request { ..trip(direct, after, [Purchase { id: "passes", paid_cents: 5000, items }]), used }
+  Request { ..trip(route_d, after, [Purchase { id: "passes", paid_cents: 5000, items }]), used }
 }
 
 test "a visit before the cancellation is neither transferred nor refunded" {
-  expect fates_of(two_passes(via_london, [visit])) == ["lounge 3000 on AA2"]
+  expect fates_of(two_passes(route_b, [visit])) == ["lounge 3000 on AA2"]
   expect fates_of(two_passes("", [visit])) == ["lounge 3000 back: no_replacement -"]
   expect fates_of(two_passes("", [visit, visit])).is_empty()
 }
@@ -331,22 +325,22 @@ test "what was used on a flown flight may be listed too" {
 test "an extra that's reported as used still needs a rule and a flight" {
   wine = Use { purchase: "wine AA1 900", extra: "wine", on: "AA1" }
   expect reroute(Request {
-    ..trip(direct, "", [buy("wine", "AA1", 900)]),
+    ..trip(route_d, "", [buy("wine", "AA1", 900)]),
     used: [wine],
   }) fails :missing_rule("wine")
 
   meal = Use { purchase: "meal AA7 900", extra: "meal", on: "AA7" }
   expect reroute(Request {
-    ..trip(direct, "", [buy("meal", "AA7", 900)]),
+    ..trip(route_d, "", [buy("meal", "AA7", 900)]),
     used: [meal],
   }) fails :unknown_flight("meal", "AA7")
 }
 
 // An extra of 28.00 that an earlier rerouting split over the two flights via London.
 fn split_over_two(extra: Str) -> Request {
-  var first = trip(direct, via_london, [buy(extra, "AA1", 2800)])
+  var first = trip(route_d, route_b, [buy(extra, "AA1", 2800)])
   first.rules[extra].per = :flight
-  Request { ..then(first, via_london), rules: usual_rules() }
+  Request { ..then(first, route_b), rules: usual_rules() }
 }
 
 fn refusal_of(request: Request) -> Text {
@@ -356,15 +350,15 @@ fn refusal_of(request: Request) -> Text {
 
 test "an extra that's held on two flights can't become two visits" {
   request = split_over_two("lounge")
-  expect request.accounts[0].portions[0].held == Map.of_pairs([("AA2", 2100), ("BA3", 700)])
-  flights: List<Id> = ["AA2", "BA3"]
+  expect request.accounts[0].portions[0].held == Map.of_pairs([("AA2", 2100), ("BA4", 700)])
+  flights: List<Id> = ["AA2", "BA4"]
   expect refusal_of(Request { ..request, flown: flights.first_items(each(0..=2)) })
     == `purchase "lounge AA1 2800" holds one lounge on several flights, but it's per airport`
-  expect passes_of(split_over_two("meal")) == ["AA2, 1 meal", "BA3, 1 meal"]
+  expect passes_of(split_over_two("meal")) == ["AA2, 1 meal", "BA4, 1 meal"]
 }
 
 test "an extra that's held on two journeys is on no flight, if it's then called per-airport" {
-  var request = then(with_stopover("AA2 JFK-LHR 420", [buy("bag", "out", 4000)]), via_london)
+  var request = then(with_stopover(to_london, [buy("bag", "out", 4000)]), route_b)
   request.new_itinerary = request.old_itinerary
   request.rules["bag"].per = :airport
   expect reroute(request) fails :unknown_flight("bag", "out")
@@ -391,25 +385,23 @@ fn rebooked(before: Str, purchases: List<Purchase>, after: [(Str, Str)]) -> Requ
 fn connecting_trip(after: [(Str, Str)]) -> Request {
   extras: List<Purchase> = [
     buy("bag", "out", 7500),
-    buy("meal", "BA3", 900),
-    buy("lounge", "BA3", 4000),
+    buy("meal", "BA4", 900),
+    buy("lounge", "BA4", 4000),
   ]
-  rebooked(via_london, extras, after)
+  rebooked(route_b, extras, after)
 }
 
 fn direct_trip(after: [(Str, Str)]) -> Request {
-  rebooked("AA1 JFK-FCO 510", [buy("bag", "out", 7500), buy("seat", "AA1", 12_000)], after)
+  rebooked(route_d, [buy("bag", "out", 7500), buy("seat", "AA1", 12_000)], after)
 }
 
 fn mapping_of(request: Request) -> List<Text> {
   reroute(request).mapping.map(each => "{each.flight}: {each.replaced_by.join(" ")}")
 }
 
-const to_london = "AA2 JFK-LHR 420"
-
 test "extras go on to a new flight after an overnight stop" {
   request = connecting_trip([("out", to_london), ("next-day", "BA5 LHR-FCO 150")])
-  expect mapping_of(request) == ["AA2: AA2", "BA3: BA5"]
+  expect mapping_of(request) == ["AA2: AA2", "BA4: BA5"]
   expect passes_of(request) == ["AA2, 1 bag", "BA5, 1 bag, 1 meal, 1 lounge"]
   expect fates_of(request)
     == ["bag 3750 on out", "bag 3750 on next-day", "meal 900 on BA5", "lounge 4000 on BA5"]
@@ -493,43 +485,43 @@ fn bag_fates(before: Str, cents: Cents, after: [(Str, Str)], flown: List<Id> = [
 
 test "an odd cent goes to the share that lost more by rounding, and on a tie isn't refunded" {
   after = [("out", to_london)]
-  expect bag_fates(via_london, 1, after) == ["bag 1 on out", "bag 0 back: no_replacement -"]
-  expect bag_fates(via_london, 2, after) == ["bag 2 on out", "bag 0 back: no_replacement -"]
-  expect bag_fates(via_london, 3, after) == ["bag 2 on out", "bag 1 back: no_replacement -"]
+  expect bag_fates(route_b, 1, after) == ["bag 1 on out", "bag 0 back: no_replacement -"]
+  expect bag_fates(route_b, 2, after) == ["bag 2 on out", "bag 0 back: no_replacement -"]
+  expect bag_fates(route_b, 3, after) == ["bag 2 on out", "bag 1 back: no_replacement -"]
 }
 
 test "a journey stops short at the last of its old flights to land there" {
-  before = "AA1 JFK-LHR 400, BA2 LHR-MAD 100, BA3 MAD-LHR 100, BA4 LHR-FCO 200"
+  before = "AA1 JFK-LHR 400, BA2 LHR-MAD 100, BA4 MAD-LHR 100, BA3 LHR-FCO 200"
   expect bag_fates(before, 800, [("out", "AA1 JFK-LHR 400")])
     == ["bag 600 on out", "bag 200 back: no_replacement -"]
 }
 
 test "a flight beyond the stop isn't dropped if it's flown or kept" {
-  before = "AA1 JFK-LHR 400, BA2 LHR-MAD 100, BA3 MAD-FCO 300"
+  before = "AA1 JFK-LHR 400, BA2 LHR-MAD 100, BA4 MAD-FCO 300"
   expect bag_fates(before, 800, [("out", "BA9 MAD-LHR 100")], flown: ["AA1", "BA2"])
     == ["bag 500 on out", "bag 300 back: no_replacement -"]
-  expect bag_fates(before, 800, [("other", "BA3 MAD-FCO 300"), ("out", "")], flown: ["AA1"])
+  expect bag_fates(before, 800, [("other", "BA4 MAD-FCO 300"), ("out", "")], flown: ["AA1"])
     == ["bag 700 on other", "bag 100 back: no_replacement -"]
-  expect bag_fates(via_london, 800, [("other", "BA3 LHR-FCO 140"), ("out", to_london)])
+  expect bag_fates(route_b, 800, [("other", "BA4 LHR-FCO 140"), ("out", to_london)])
     == ["bag 400 on out", "bag 400 on other"]
 }
 
 test "the dropped flights' share is rounded before the journeys divide the rest" {
-  before = "AA1 JFK-LHR 330, BA2 LHR-MAD 40, BA3 MAD-FCO 330"
-  expect bag_fates(before, 7, [("other", "BA3 MAD-FCO 330"), ("out", "AA1 JFK-LHR 330")])
+  before = "AA1 JFK-LHR 330, BA2 LHR-MAD 40, BA4 MAD-FCO 330"
+  expect bag_fates(before, 7, [("other", "BA4 MAD-FCO 330"), ("out", "AA1 JFK-LHR 330")])
     == ["bag 4 on out", "bag 3 on other", "bag 0 back: no_replacement -"]
 }
 
 test "the share is exact for the largest price and flying times" {
   most = Int.max_value()
   first = "AA1 JFK-LHR {most}"
-  before = "{first}, BA2 LHR-MAD {most}, BA3 MAD-ATH {most}, BA4 ATH-FCO {most}"
+  before = "{first}, BA2 LHR-MAD {most}, BA4 MAD-ATH {most}, BA3 ATH-FCO {most}"
   expect bag_fates(before, most, [("out", first)])
     == ["bag {1 << 61} on out", "bag {most - (1 << 61)} back: no_replacement -"]
 }
 
 test "a bag that's reported as used is refunded nothing for stopping short" {
-  request = rebooked(via_london, [buy("bag", "out", 7500)], [("out", to_london)])
+  request = rebooked(route_b, [buy("bag", "out", 7500)], [("out", to_london)])
   use = Use { purchase: "bag out 7500", extra: "bag", on: "out" }
   expect fates_of(Request { ..request, used: [use] }).is_empty()
 }

@@ -4,13 +4,8 @@ import ./money { Cents }
 import ./planning { Use }
 import ./rerouting { Request, reroute }
 import ./rules { Offer, Rule, Scope }
-import ./samples { journey }
+import ./samples { journey, route_a, route_b, route_d, route_i }
 import ./summary
-
-const route_d = "AA1 JFK-FCO 510"
-const route_a = "AA2 JFK-LHR 420, AA3 LHR-FCO 140"
-const route_b = "AA2 JFK-LHR 420, BA4 LHR-FCO 140"
-const route_i = "AA2 JFK-LHR 420, IB5 LHR-FCO 140"
 
 // An offer is a carrier and any limit, such as "BA1".
 fn rule(per: Scope, offers: Str, substitutes: List<(Id, Int)> = []) -> Rule {

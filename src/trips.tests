@@ -3,9 +3,8 @@ import json
 import ./accounts { Account }
 import ./bookings { booking, held, passes, purchases, refund, then }
 import ./rerouting { Request, reroute }
+import ./samples { route_d, route_n }
 
-const route_d = "AA1 JFK-FCO 510"
-const route_n = "AA2 JFK-LHR 420; day2: AA3 LHR-FCO 140"
 const three_days = "AA7 JFK-BOS 60; mid: AA8 BOS-MAD 400; day2: AA9 MAD-FCO 140"
 const both = "1 x bag32, 1 x legroom"
 

@@ -1,8 +1,8 @@
 // These tests take away the airport that a lounge visit was bought for.
 import ./bookings { booking, held, passes, refund }
 import ./rerouting { reroute }
+import ./samples { route_a }
 
-const route_a = "AA2 JFK-LHR 420, AA3 LHR-FCO 140"
 const via_boston = "AA7 JFK-BOS 60, AA11 BOS-LHR 400, AA3 LHR-FCO 140"
 const via_madrid = "AA2 JFK-LHR 420, AA12 LHR-MAD 140, AA6 MAD-FCO 140"
 
