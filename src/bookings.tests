@@ -9,7 +9,7 @@ import ./samples { flights }
 import ./summary
 
 // An offer is a carrier and any limit, such as "BA1".
-fn rule(per: Scope, offers: Str, substitutes: List<(Id, Int)> = []) -> Rule {
+pub fn rule(per: Scope, offers: Str, substitutes: List<(Id, Int)> = []) -> Rule {
   Rule {
     per,
     offers: offers.words().map(word => Offer { carrier: word[..2], limit: word[2..].to_int() }),
@@ -18,16 +18,14 @@ fn rule(per: Scope, offers: Str, substitutes: List<(Id, Int)> = []) -> Rule {
 }
 
 // IB offers nothing.
-fn usual_rules() -> Rules {
-  Map.of_pairs([
-    ("legroom", rule(:flight, "AA", [("preferred", 60)])),
-    ("preferred", rule(:flight, "BA")),
-    ("bag32", rule(:journey, "AA BA1", [("bag23", 70)])),
-    ("bag23", rule(:journey, "AA BA")),
-    ("lounge", rule(:airport, "AA", [("club", 100)])),
-    ("club", rule(:airport, "BA")),
-  ])
-}
+pub const usual_rules: Rules = Map.of_pairs([
+  ("legroom", rule(:flight, "AA", [("preferred", 60)])),
+  ("preferred", rule(:flight, "BA")),
+  ("bag32", rule(:journey, "AA BA1", [("bag23", 70)])),
+  ("bag23", rule(:journey, "AA BA")),
+  ("lounge", rule(:airport, "AA", [("club", 100)])),
+  ("club", rule(:airport, "BA")),
+])
 
 // Reads journeys such as "AA2 JFK-LHR 420; day2: AA3 LHR-FCO 140". One with no name is "out".
 // There's a ground transfer wherever two flights don't meet.
@@ -43,22 +41,35 @@ pub fn itinerary(text: Str) -> List<Journey> {
   })
 }
 
-// Each extra is a purchase of its own.
-pub fn purchases(bought: List<(Id, Id, Cents)>) -> List<Purchase> {
-  bought.map(((extra, on, cents)) => Purchase {
-    id: "{extra} {on} {cents}",
-    paid_cents: cents,
-    items: [Item { extra, on, list_cents: cents }],
-  })
+// Each is an extra, the flight or journey that it's on, and its price.
+pub type Extras = List<(Id, Id, Cents)>
+
+// Adds a purchase for each extra. A booking's purchases are named p0, p1 and so on.
+pub fn buying(take request: Request, bought: Extras) -> Request {
+  for (extra, on, cents) in bought {
+    id = "p{request.accounts.size + request.purchases.size}"
+    items: List<Item> = [Item { extra, on, list_cents: cents }]
+    request.purchases.push(Purchase { id, paid_cents: cents, items })
+  }
+
+  request
 }
 
-pub fn booking(before: Str, after: Str, bought: List<(Id, Id, Cents)>) -> Request {
-  Request {
-    old_itinerary: itinerary(before),
-    new_itinerary: itinerary(after),
-    rules: usual_rules(),
-    purchases: purchases(bought),
-  }
+// Adds one purchase, named p, of extras that have these list prices.
+pub fn buying_package(take request: Request, paid_cents: Cents, listed: Extras) -> Request {
+  items = listed.map(((extra, on, list_cents)) => Item { extra, on, list_cents })
+  request.purchases.push(Purchase { id: "p", paid_cents, items })
+  request
+}
+
+pub fn booking(
+  before: Str,
+  after: Str,
+  bought: Extras = [],
+  rules: Rules = usual_rules,
+) -> Request {
+  request = Request { old_itinerary: itinerary(before), new_itinerary: itinerary(after), rules }
+  buying(request, bought)
 }
 
 // Reroutes the passenger again, from where `first` left them.
@@ -72,18 +83,27 @@ pub fn then(first: Request, after: Str, flown: List<Id> = []) -> Request {
   }
 }
 
-// The passes as the summary prints them, in the order of their flights' ids.
+// The passes as the summary prints them.
 pub fn passes(request: Request) -> List<Text> {
   outcome = reroute(request)
   printed = summary.of(outcome)
-  printed.lines()[1..1 + outcome.boarding_passes.size].map(line => copy line.trim()).sorted()
+  printed.lines()[1..1 + outcome.boarding_passes.size].map(line => copy line.trim())
 }
 
 pub fn refund(request: Request) -> Cents { reroute(request).refund_cents }
 
-pub fn held(request: Request, extra: Str) -> List<Text> {
+// Each line's cents, reason, old flight or journey, and new flight, and then any substitute.
+pub fn lines(request: Request) -> List<Text> {
+  reroute(request).refunds.flat_map(refund => refund.lines).map(line => {
+    given = if line.substitute is some(extra) { " {extra}" } else { "" }
+    "{line.cents} {line.reason.name} {line.was_on} {line.flight else "-"}{given}"
+  })
+}
+
+// What's still held of one extra, or of them all.
+pub fn held(request: Request, extra: Str? = none) -> List<Text> {
   reroute(request).accounts
     .flat_map(account => account.portions)
-    .filter(portion => portion.extra == extra)
+    .filter(portion => portion.extra == (extra else portion.extra))
     .flat_map(portion => portion.held.map((on, cents) => "{cents} on {on}"))
 }

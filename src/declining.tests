@@ -1,59 +1,9 @@
 // These tests reroute a whole request.
 import json
-import ./accounts { Item, Purchase }
-import ./money { Cents }
+import ./bookings { Extras, booking, buying_package, held, lines, passes, then }
 import ./rerouting { Request, reroute }
-import ./rules { Offer, Rule, Scope, Substitute }
-import ./samples { journey, route_a, route_b, route_d }
+import ./samples { route_a, route_b, route_d, to_london }
 import ./summary
-
-// An offer is a carrier and any limit, such as "BA1".
-fn rule(per: Scope, offers: Str, substitutes: List<(Id, Int)> = []) -> Rule {
-  Rule {
-    per,
-    offers: offers.words().map(word => Offer { carrier: word[..2], limit: word[2..].to_int() }),
-    substitutes: substitutes.map(((extra, percent)) => Substitute { extra, percent }),
-  }
-}
-
-fn usual_rules() -> Rules {
-  Map.of_pairs([
-    ("legroom", rule(:flight, "AA", [("preferred", 60)])),
-    ("preferred", rule(:flight, "BA")),
-    ("bag32", rule(:journey, "AA BA1", [("bag23", 70)])),
-    ("bag23", rule(:journey, "AA BA")),
-    ("lounge", rule(:airport, "AA", [("club", 100)])),
-    ("club", rule(:airport, "BA")),
-  ])
-}
-
-// Each extra is a purchase of its own. They're named p0, p1 and so on.
-fn trip(before: Str, after: Str, bought: List<(Id, Id, Cents)>) -> Request {
-  Request {
-    old_itinerary: [journey("out", before)],
-    new_itinerary: [journey("out", after)],
-    rules: usual_rules(),
-    purchases: List.filled_by(bought.size, at => {
-      (extra, on, cents) = bought[at]
-      Purchase { id: "p{at}", paid_cents: cents, items: [Item { extra, on, list_cents: cents }] }
-    }),
-  }
-}
-
-// The extras are one purchase, named p, and these are their list prices.
-fn package(before: Str, after: Str, paid_cents: Cents, listed: List<(Id, Id, Cents)>) -> Request {
-  items = listed.map(((extra, on, list_cents)) => Item { extra, on, list_cents })
-  Request { ..trip(before, after, []), purchases: [Purchase { id: "p", paid_cents, items }] }
-}
-
-fn then(first: Request, after: Str) -> Request {
-  Request {
-    old_itinerary: first.new_itinerary,
-    new_itinerary: [journey("out", after)],
-    rules: first.rules,
-    accounts: reroute(first).accounts,
-  }
-}
 
 // Reads entries such as "p0 legroom AA1, p1 bag32 out".
 fn entries(text: Str) -> List<Use> {
@@ -65,25 +15,8 @@ fn entries(text: Str) -> List<Use> {
 
 fn Request.declining(self, text: Str) -> Request { Request { ..self, declined: entries(text) } }
 
-fn passes(request: Request) -> List<Text> {
-  outcome = reroute(request)
-  summary.of(outcome).lines()[1..1 + outcome.boarding_passes.size].map(line => copy line.trim())
-}
-
-fn lines(request: Request) -> List<Text> {
-  reroute(request).refunds.flat_map(refund => refund.lines).map(line => {
-    "{line.cents} {line.reason.name} {line.was_on} {line.flight else "-"}"
-  })
-}
-
-fn held(request: Request) -> List<Text> {
-  reroute(request).accounts
-    .flat_map(account => account.portions)
-    .flat_map(portion => portion.held.map((on, cents) => "{cents} on {on}"))
-}
-
 test "a declined item gets no substitute, and is refunded on one line" {
-  request = trip(route_d, route_b, [("legroom", "AA1", 12_000)]).declining("p0 legroom AA1")
+  request = booking(route_d, route_b, [("legroom", "AA1", 12_000)]).declining("p0 legroom AA1")
   expect lines(request) == ["12000 declined AA1 -"]
   expect summary.of(reroute(request)) == """
     Boarding passes
@@ -96,7 +29,7 @@ test "a declined item gets no substitute, and is refunded on one line" {
 }
 
 test "a split item comes off all of its flights, and doesn't come back" {
-  first = trip(route_d, route_a, [("legroom", "AA1", 12_000)])
+  first = booking(route_d, route_a, [("legroom", "AA1", 12_000)])
   expect lines(first) == []
 
   second = then(first, route_a).declining("p0 legroom AA3")
@@ -109,22 +42,27 @@ test "a split item comes off all of its flights, and doesn't come back" {
 }
 
 test "an item of a package is refunded its discounted price, and the others keep theirs" {
-  request = package(route_d, route_a, 9999, [("legroom", "AA1", 12_000), ("bag32", "out", 8000)])
-    .declining("p bag32 out")
+  request = buying_package(booking(route_d, route_a), 9999, [
+    ("legroom", "AA1", 12_000),
+    ("bag32", "out", 8000),
+  ]).declining("p bag32 out")
   expect lines(request) == ["4000 declined out -"]
   expect passes(request) == ["AA2 JFK-LHR: 1 x legroom", "AA3 LHR-FCO: 1 x legroom"]
   expect held(request) == ["4499 on AA2", "1500 on AA3"]
 }
 
 test "a declined bag leaves its room to a dearer one" {
-  request = trip(route_d, route_b, [("bag32", "out", 6000), ("bag32", "out", 9000)])
+  request = booking(route_d, route_b, [("bag32", "out", 6000), ("bag32", "out", 9000)])
     .declining("p0 bag32 out")
   expect passes(request) == ["AA2 JFK-LHR: 1 x bag32", "BA4 LHR-FCO: 1 x bag32"]
   expect lines(request) == ["6000 declined out -"]
 }
 
 test "each entry declines one item, the dearest, until none is left" {
-  bags = package(route_d, route_b, 15_000, [("bag32", "out", 9000), ("bag32", "out", 6000)])
+  bags = buying_package(booking(route_d, route_b), 15_000, [
+    ("bag32", "out", 9000),
+    ("bag32", "out", 6000),
+  ])
   one = bags.declining("p bag32 out")
   expect lines(one) == ["9000 declined out -"]
   expect passes(one) == ["AA2 JFK-LHR: 1 x bag32", "BA4 LHR-FCO: 1 x bag32"]
@@ -140,18 +78,18 @@ test "each entry declines one item, the dearest, until none is left" {
 }
 
 test "a declined item doesn't count toward the limit for combined flights" {
-  seats: List<(Id, Id, Cents)> = [("legroom", "AA2", 4000), ("legroom", "AA3", 1500)]
-  two = trip(route_a, route_d, seats).declining("p1 legroom AA3")
+  seats: Extras = [("legroom", "AA2", 4000), ("legroom", "AA3", 1500)]
+  two = booking(route_a, route_d, seats).declining("p1 legroom AA3")
   expect passes(two) == ["AA1 JFK-FCO: 1 x legroom"] and held(two) == ["4000 on AA1"]
   expect lines(two) == ["1500 declined AA3 -"]
 
-  three = trip(route_a, route_d, seats + [("legroom", "AA2", 5000)]).declining("p2 legroom AA2")
+  three = booking(route_a, route_d, seats + [("legroom", "AA2", 5000)]).declining("p2 legroom AA2")
   expect passes(three) == ["AA1 JFK-FCO: 1 x legroom"] and held(three) == ["1500 on AA1"]
   expect lines(three) == ["4000 combined AA2 AA1", "5000 declined AA2 -"]
 }
 
 test "a substitute is declined by the extra that was bought, where it is now" {
-  first = trip(route_a, route_b, [("lounge", "AA3", 4000)])
+  first = booking(route_a, route_b, [("lounge", "AA3", 4000)])
   expect passes(first)[1] == "BA4 LHR-FCO: 1 x club at LHR instead of lounge" and lines(first) == []
 
   same = then(first, route_b)
@@ -164,7 +102,7 @@ test "a substitute is declined by the extra that was bought, where it is now" {
 }
 
 fn bag_stopping_short() -> Request {
-  trip(route_a, "AA2 JFK-LHR 420", [("bag32", "out", 6000)]).declining("p0 bag32 out")
+  booking(route_a, to_london, [("bag32", "out", 6000)]).declining("p0 bag32 out")
 }
 
 test "a declined item has no line for the flights that its journey drops" {
@@ -173,7 +111,7 @@ test "a declined item has no line for the flights that its journey drops" {
 }
 
 test "of two items at one price, the later is declined" {
-  bags = package(route_d, route_d, 8000, [("bag32", "out", 1), ("bag32", "out", 1)])
+  bags = buying_package(booking(route_d, route_d), 8000, [("bag32", "out", 1), ("bag32", "out", 1)])
   portions = reroute(bags.declining("p bag32 out")).accounts[0].portions
   expect portions.map(portion => portion.refunded_cents) == [0, 4000]
 }
@@ -188,7 +126,7 @@ const overlapping = """
   """
 
 test "entries are taken in order, and an item goes by its whole price" {
-  request = Request { ..trip(route_a, route_a, []), accounts: [json.decode<Account>(overlapping)] }
+  request = Request { ..booking(route_a, route_a), accounts: [json.decode<Account>(overlapping)] }
   expect lines(request.declining("p legroom AA2")) == ["3000 declined AA2 -", "1000 declined AA3 -"]
   expect held(request.declining("p legroom AA3, p legroom AA2")) == []
   expect reroute(request.declining("p legroom AA2, p legroom AA3")) fails :nothing_to_decline(
@@ -199,14 +137,14 @@ test "entries are taken in order, and an item goes by its whole price" {
 }
 
 test "a difference that was refunded isn't refunded again" {
-  first = trip(route_d, route_b, [("legroom", "AA1", 12_000)])
-  expect lines(first) == ["1200 substituted AA1 BA4"]
+  first = booking(route_d, route_b, [("legroom", "AA1", 12_000)])
+  expect lines(first) == ["1200 substituted AA1 BA4 preferred"]
   expect lines(then(first, route_b).declining("p0 legroom BA4"))
     == ["9000 declined AA2 -", "1800 declined BA4 -"]
 }
 
 test "a share that was flown or used isn't refunded, whichever flight the entry names" {
-  var request = then(trip(route_d, route_a, [("legroom", "AA1", 12_000)]), route_a)
+  var request = then(booking(route_d, route_a, [("legroom", "AA1", 12_000)]), route_a)
     .declining(each("p0 legroom AA2", "p0 legroom AA3"))
   if each(true, false) { request.flown = ["AA2"] } else { request.used = entries("p0 legroom AA2") }
   expect lines(request) == ["3000 declined AA3 -"] and held(request) == []
@@ -214,7 +152,7 @@ test "a share that was flown or used isn't refunded, whichever flight the entry 
 }
 
 test "an item that's all flown, used or refunded can't be declined" {
-  request = trip(route_a, route_a, [("legroom", "AA2", 4000)]).declining("p0 legroom AA2")
+  request = booking(route_a, route_a, [("legroom", "AA2", 4000)]).declining("p0 legroom AA2")
   for late in [
     Request { ..request, flown: ["AA2"] },
     Request { ..request, used: request.declined },
@@ -225,13 +163,16 @@ test "an item that's all flown, used or refunded can't be declined" {
 }
 
 test "of two items, one may be used and the other declined" {
-  visits = package(route_a, route_a, 7000, [("lounge", "AA2", 4000), ("lounge", "AA2", 3000)])
+  visits = buying_package(booking(route_a, route_a), 7000, [
+    ("lounge", "AA2", 4000),
+    ("lounge", "AA2", 3000),
+  ])
   request = Request { ..visits.declining("p lounge AA2"), used: entries("p lounge AA2") }
   expect lines(request) == ["4000 declined AA2 -"] and held(request) == []
 }
 
 test "a journey's extra is refunded whole while it has a flight to fly, and otherwise is used" {
-  begun = trip(route_a, route_a, [("bag32", "out", 6000)]).declining("p0 bag32 out")
+  begun = booking(route_a, route_a, [("bag32", "out", 6000)]).declining("p0 bag32 out")
   expect lines(Request { ..begun, flown: ["AA2"] }) == ["6000 declined out -"]
   expect reroute(Request { ..begun, flown: ["AA2", "AA3"] }) fails :nothing_to_decline(
     "p0",
@@ -245,6 +186,6 @@ test "a journey's extra is refunded whole while it has a flight to fly, and othe
 }
 
 test "a free item can be declined, and has its line" {
-  request = trip(route_d, route_d, [("lounge", "AA1", 0)]).declining("p0 lounge AA1")
+  request = booking(route_d, route_d, [("lounge", "AA1", 0)]).declining("p0 lounge AA1")
   expect passes(request) == ["AA1 JFK-FCO: no extras"] and lines(request) == ["0 declined AA1 -"]
 }

@@ -24,7 +24,7 @@ test "a difference counts toward a substitute on another part of its share" {
   expect refunds(history) == [1200, 0, 2400]
   expect held(history[2], "legroom") == ["5400 on BA2", "3000 on AA3"]
   expect passes(history[2])
-    == ["AA3 LHR-FCO: 1 x legroom", "BA2 JFK-LHR: 1 x preferred instead of legroom"]
+    == ["BA2 JFK-LHR: 1 x preferred instead of legroom", "AA3 LHR-FCO: 1 x legroom"]
 }
 
 test "a part that's refunded whole beside a substitute leaves the difference to that" {

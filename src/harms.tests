@@ -2,7 +2,7 @@
 // are paired, or on which extras get the room.
 import json
 import ./accounts { Account, Item, Portion, Purchase }
-import ./bookings { booking, purchases, refund, then }
+import ./bookings { booking, buying, refund, then }
 import ./histories {
   declining, flights_of, holdings, limit_on, mixed_requests, next, requests, substituting,
   try_declining, whole_and_in_days,
@@ -183,8 +183,7 @@ fn keeps_visit(take request: Request, was: Flight, now: Flight) -> Bool {
     offers: [Offer { carrier: now.carrier, flights: [now.id] }],
   }
 
-  request.purchases.extend(purchases([("spa", was.id, 4000)]))
-  shown(reroute(request), now.id, "spa") == 1
+  shown(reroute(buying(request, [("spa", was.id, 4000)])), now.id, "spa") == 1
 }
 
 test "if my visit's connection is gone, I keep the visit at any new connection with room" (

@@ -1,74 +1,26 @@
 // These tests reroute a whole request.
-import ./accounts { Item, Purchase }
-import ./money { Cents }
+import ./bookings { Extras, booking, buying_package, held, lines, passes, rule, then }
 import ./planning { Use }
 import ./rerouting { Request, reroute }
-import ./rules { Offer, Rule, Scope }
-import ./samples { journey, route_a, route_b, route_d, route_i }
+import ./rules { Offer }
+import ./samples { route_a, route_b, route_d, route_i, to_london }
 import ./summary
 
-// An offer is a carrier and any limit, such as "BA1".
-fn rule(per: Scope, offers: Str, substitutes: List<(Id, Int)> = []) -> Rule {
-  Rule {
-    per,
-    offers: offers.words().map(word => Offer { carrier: word[..2], limit: word[2..].to_int() }),
-    substitutes: substitutes.map(((extra, percent)) => Substitute { extra, percent }),
-  }
-}
+// As well as the usual substitutes, IB has one for each extra.
+const with_ib: Rules = Map.of_pairs([
+  ("legroom", rule(:flight, "AA", [("preferred", 60), ("seat", 25)])),
+  ("preferred", rule(:flight, "BA")),
+  ("seat", rule(:flight, "BA IB")),
+  ("bag32", rule(:journey, "AA BA1", [("bag23", 70)])),
+  ("bag23", rule(:journey, "AA BA IB1")),
+  ("lounge", rule(:airport, "AA", [("club", 100), ("voucher", 30)])),
+  ("club", rule(:airport, "BA")),
+  ("voucher", rule(:airport, "IB")),
+])
 
-fn usual_rules() -> Rules {
-  Map.of_pairs([
-    ("legroom", rule(:flight, "AA", [("preferred", 60), ("seat", 25)])),
-    ("preferred", rule(:flight, "BA")),
-    ("seat", rule(:flight, "BA IB")),
-    ("bag32", rule(:journey, "AA BA1", [("bag23", 70)])),
-    ("bag23", rule(:journey, "AA BA IB1")),
-    ("lounge", rule(:airport, "AA", [("club", 100), ("voucher", 30)])),
-    ("club", rule(:airport, "BA")),
-    ("voucher", rule(:airport, "IB")),
-  ])
+fn legroom_via_london() -> Request {
+  booking(route_d, route_b, [("legroom", "AA1", 12_000)], with_ib)
 }
-
-// Each extra is a purchase of its own. They're named p0, p1 and so on.
-fn trip(before: Str, after: Str, bought: List<(Id, Id, Cents)>) -> Request {
-  Request {
-    old_itinerary: [journey("out", before)],
-    new_itinerary: [journey("out", after)],
-    rules: usual_rules(),
-    purchases: List.filled_by(bought.size, at => {
-      (extra, on, cents) = bought[at]
-      Purchase { id: "p{at}", paid_cents: cents, items: [Item { extra, on, list_cents: cents }] }
-    }),
-  }
-}
-
-fn then(first: Request, after: Str) -> Request {
-  Request {
-    old_itinerary: first.new_itinerary,
-    new_itinerary: [journey("out", after)],
-    rules: first.rules,
-    accounts: reroute(first).accounts,
-  }
-}
-
-fn passes(request: Request) -> List<Text> {
-  outcome = reroute(request)
-  summary.of(outcome).lines()[1..1 + outcome.boarding_passes.size].map(line => copy line.trim())
-}
-
-fn lines(request: Request) -> List<Text> {
-  reroute(request).refunds.flat_map(refund => refund.lines).map(line => {
-    "{line.cents} {line.reason.name} {line.substitute else "-"} {line.flight else "-"}"
-  })
-}
-
-fn held(request: Request) -> List<Text> {
-  reroute(request).accounts
-    .flat_map(account => account.portions)
-    .flat_map(portion => portion.held.map((on, cents) => "{cents} on {on}"))
-}
-
-fn legroom_via_london() -> Request { trip(route_d, route_b, [("legroom", "AA1", 12_000)]) }
 
 test "the partner gives a substitute, and only the difference is refunded" {
   expect held(legroom_via_london()) == ["9000 on AA2", "1800 on BA4"]
@@ -89,7 +41,7 @@ test "no difference is refunded twice, however often I'm rerouted" {
   worse = then(same, route_i)
   expect passes(worse)[1] == "IB5 LHR-FCO: 1 x seat instead of legroom"
   expect held(worse) == ["9000 on AA2", "750 on IB5"]
-  expect lines(worse) == ["1050 substituted seat IB5"]
+  expect lines(worse) == ["1050 substituted BA4 IB5 seat"]
 
   restored = then(worse, route_d)
   expect passes(restored) == ["AA1 JFK-FCO: 1 x legroom"]
@@ -97,53 +49,59 @@ test "no difference is refunded twice, however often I'm rerouted" {
 
   partner = then(restored, "BA6 JFK-FCO 510")
   expect passes(partner) == ["BA6 JFK-FCO: 1 x preferred instead of legroom"]
-  expect held(partner) == ["7200 on BA6"] and lines(partner) == ["2550 substituted preferred BA6"]
-  expect lines(then(partner, "")) == ["7200 no_replacement - -"]
+  expect held(partner) == ["7200 on BA6"]
+    and lines(partner) == ["2550 substituted AA1 BA6 preferred"]
+  expect lines(then(partner, "")) == ["7200 no_replacement BA6 -"]
 }
 
 test "the dearer bag gets the substitute, or is refunded if there's only room for one" {
-  bags: List<(Id, Id, Cents)> = [("bag32", "out", 6000), ("bag32", "out", 9000)]
-  expect passes(trip(route_d, route_b, bags)) == [
+  bags: Extras = [("bag32", "out", 6000), ("bag32", "out", 9000)]
+  expect passes(booking(route_d, route_b, bags, with_ib)) == [
     "AA2 JFK-LHR: 1 x bag32, 1 x bag23 instead of bag32",
     "BA4 LHR-FCO: 1 x bag32, 1 x bag23 instead of bag32",
   ]
-  expect lines(trip(route_d, route_b, bags)) == ["2700 substituted bag23 BA4"]
-  expect passes(trip(route_d, route_i, bags))
+  expect lines(booking(route_d, route_b, bags, with_ib)) == ["2700 substituted out BA4 bag23"]
+  expect passes(booking(route_d, route_i, bags, with_ib))
     == ["AA2 JFK-LHR: 1 x bag23 instead of bag32", "IB5 LHR-FCO: 1 x bag23 instead of bag32"]
-  expect lines(trip(route_d, route_i, bags))
-    == ["1800 substituted bag23 IB5", "9000 not_offered - IB5"]
+  expect lines(booking(route_d, route_i, bags, with_ib))
+    == ["1800 substituted out IB5 bag23", "9000 not_offered out IB5"]
 }
 
 test "a substitute doesn't take the room of an extra that I bought" {
-  request = trip(route_d, route_i, [("bag32", "out", 6000), ("bag23", "out", 6500)])
+  request = booking(route_d, route_i, [("bag32", "out", 6000), ("bag23", "out", 6500)], with_ib)
   expect passes(request) == ["AA2 JFK-LHR: 1 x bag23", "IB5 LHR-FCO: 1 x bag23"]
-  expect lines(request) == ["6000 not_offered - IB5"]
+  expect lines(request) == ["6000 not_offered out IB5"]
 }
 
 test "a journey that stops short drops its share of the difference too" {
-  first = trip(route_d, route_i, [("bag32", "out", 6000)])
+  first = booking(route_d, route_i, [("bag32", "out", 6000)], with_ib)
   expect passes(first)
     == ["AA2 JFK-LHR: 1 x bag23 instead of bag32", "IB5 LHR-FCO: 1 x bag23 instead of bag32"]
-  expect lines(first) == ["1800 substituted bag23 IB5"]
+  expect lines(first) == ["1800 substituted out IB5 bag23"]
 
-  short = then(first, "AA2 JFK-LHR 420")
+  short = then(first, to_london)
   expect passes(short) == ["AA2 JFK-LHR: 1 x bag32"]
-  expect held(short) == ["3150 on out"] and lines(short) == ["1050 no_replacement - -"]
+  expect held(short) == ["3150 on out"] and lines(short) == ["1050 no_replacement out -"]
 
   last = then(short, "IB8 JFK-LHR 420")
   expect passes(last) == ["IB8 JFK-LHR: 1 x bag23 instead of bag32"] and lines(last) == []
 }
 
 test "two flights' substitutes don't pile up on one flight" {
-  request = trip(route_a, "BA6 JFK-FCO 510", [("legroom", "AA2", 4000), ("legroom", "AA3", 1500)])
+  request = booking(
+    route_a,
+    "BA6 JFK-FCO 510",
+    [("legroom", "AA2", 4000), ("legroom", "AA3", 1500)],
+    with_ib,
+  )
   expect passes(request) == ["BA6 JFK-FCO: 1 x preferred instead of legroom"]
   expect held(request) == ["900 on BA6"]
-  expect lines(request) == ["4000 not_offered - BA6", "600 substituted preferred BA6"]
+  expect lines(request) == ["4000 not_offered AA2 BA6", "600 substituted AA3 BA6 preferred"]
 }
 
 fn lounge_via_dublin(last: Str) -> Request {
   route = "AA7 JFK-MAD 420, IB8 MAD-DUB 150, {last} DUB-FCO 180"
-  trip(route_a, route, [("lounge", "AA3", 4000)])
+  booking(route_a, route, [("lounge", "AA3", 4000)], with_ib)
 }
 
 test "a visit tries each departure before it tries the next substitute" {
@@ -154,44 +112,39 @@ test "a visit tries each departure before it tries the next substitute" {
     == ["IB8 MAD-DUB: no extras", "AA9 DUB-FCO: 1 x lounge at DUB"]
   expect passes(lounge_via_dublin("IB9"))[1..]
     == ["IB8 MAD-DUB: 1 x voucher at MAD instead of lounge", "IB9 DUB-FCO: no extras"]
-  expect lines(lounge_via_dublin("IB9")) == ["2800 substituted voucher IB8"]
+  expect lines(lounge_via_dublin("IB9")) == ["2800 substituted AA3 IB8 voucher"]
 }
 
 test "a visit's line names its first departure, wherever the substitute is" {
   var request = lounge_via_dublin("BA9")
   request.rules["lounge"].substitutes[0].percent = 75
-  expect lines(request) == ["1000 substituted club IB8"]
+  expect lines(request) == ["1000 substituted AA3 IB8 club"]
 }
 
 test "a substitute is worth its percent of the package's price, rounded down" {
-  items: List<Item> = [
-    Item { extra: "legroom", on: "AA1", list_cents: 12_000 },
-    Item { extra: "bag32", on: "out", list_cents: 8000 },
-  ]
-
-  package = Purchase { id: "p", paid_cents: 9999, items }
-  request = Request { ..trip(route_d, "IB6 JFK-FCO 510", []), purchases: [package] }
+  listed: Extras = [("legroom", "AA1", 12_000), ("bag32", "out", 8000)]
+  request = buying_package(booking(route_d, "IB6 JFK-FCO 510", [], with_ib), 9999, listed)
   expect passes(request) == ["IB6 JFK-FCO: 1 x bag23 instead of bag32, 1 x seat instead of legroom"]
   expect held(request) == ["1499 on IB6", "2800 on out"]
-  expect lines(request) == ["4500 substituted seat IB6", "1200 substituted bag23 IB6"]
+  expect lines(request) == ["4500 substituted AA1 IB6 seat", "1200 substituted out IB6 bag23"]
 }
 
 test "shares that meet again take one place, and are reckoned separately" {
   var request = then(legroom_via_london(), "IB6 JFK-FCO 510")
   request.rules["seat"] = rule(:flight, "IB1")
   expect passes(request) == ["IB6 JFK-FCO: 1 x seat instead of legroom"]
-  expect lines(request) == ["6750 substituted seat IB6", "1050 substituted seat IB6"]
+  expect lines(request) == ["6750 substituted AA2 IB6 seat", "1050 substituted BA4 IB6 seat"]
 }
 
 test "a substitute's own substitutes aren't tried" {
-  var request = trip(route_d, "IB6 JFK-FCO 510", [("legroom", "AA1", 4000)])
+  var request = booking(route_d, "IB6 JFK-FCO 510", [("legroom", "AA1", 4000)], with_ib)
   request.rules["legroom"] = rule(:flight, "AA", [("preferred", 60)])
   request.rules["preferred"] = rule(:flight, "BA", [("seat", 50)])
-  expect lines(request) == ["4000 not_offered - IB6"]
+  expect lines(request) == ["4000 not_offered AA1 IB6"]
 }
 
 test "a substitute may be worth nothing, and is exact for the largest price" {
-  var request = trip(route_d, "BA6 JFK-FCO 510", [("legroom", "AA1", Int.max_value())])
+  var request = booking(route_d, "BA6 JFK-FCO 510", [("legroom", "AA1", Int.max_value())], with_ib)
   expect held(request) == ["5534023222112865484 on BA6"]
   request.rules["legroom"].substitutes[0].percent = 0
   expect held(request) == ["0 on BA6"]
@@ -201,7 +154,7 @@ test "a substitute may be worth nothing, and is exact for the largest price" {
 test "a use of a substitute names the extra that was bought" {
   var request = then(legroom_via_london(), "")
   request.used = [Use { purchase: "p0", extra: "legroom", on: "BA4" }]
-  expect lines(request) == ["9000 no_replacement - -"]
+  expect lines(request) == ["9000 no_replacement AA2 -"]
   request.used[0].extra = "preferred"
   expect reroute(request) fails :nothing_to_use("p0", "preferred", "BA4")
 }
@@ -215,12 +168,16 @@ test "an extra that's all used or refunded no longer needs a rule" {
 test "a visit that moved waits for one that stays, but only in that rerouting" {
   before = "AA1 JFK-BOS 60, AA2 BOS-LHR 400, AA3 LHR-MAD 140, AA4 MAD-CDG 120, AA5 CDG-FCO 120"
   after = "IB6 JFK-LHR 420, IB7 LHR-MAD 140, IB8 MAD-BOS 420, IB9 BOS-FCO 500"
-  var first =
-    trip(before, after, [("lounge", "AA2", 4000), ("lounge", "AA5", 2000), ("lounge", "AA5", 3000)])
+  var first = booking(
+    before,
+    after,
+    [("lounge", "AA2", 4000), ("lounge", "AA5", 2000), ("lounge", "AA5", 3000)],
+    with_ib,
+  )
   first.rules["lounge"].offers = [Offer { carrier: "IB", limit: 1 }]
-  expect lines(first) == ["1400 substituted voucher IB9", "3000 over_limit - IB9"]
+  expect lines(first) == ["1400 substituted AA5 IB9 voucher", "3000 over_limit AA5 IB9"]
 
   again = then(first, after)
-  expect lines(again) == ["2800 substituted voucher IB9"]
+  expect lines(again) == ["2800 substituted IB9 IB9 voucher"]
   expect lines(then(again, after)) == []
 }
