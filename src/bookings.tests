@@ -1,4 +1,4 @@
-// Short ways for tests to follow one booking through several reroutings.
+// How the examples build a booking, follow it through several reroutings and read the outcome.
 import ./accounts { Item, Purchase }
 import ./itineraries { Journey }
 import ./money { Cents }
@@ -25,6 +25,8 @@ pub const usual_rules: Rules = Map.of_pairs([
   ("bag23", rule(:journey, "AA BA")),
   ("lounge", rule(:airport, "AA", [("club", 100)])),
   ("club", rule(:airport, "BA")),
+  ("meal", rule(:flight, "AA BA1")),
+  ("bag", rule(:journey, "AA BA1")),
 ])
 
 // Reads journeys such as "AA2 JFK-LHR 420; day2: AA3 LHR-FCO 140". One with no name is "out".
