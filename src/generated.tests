@@ -1,5 +1,9 @@
-// Generated trips, checked against a plain model and against the harms that must never happen. The
-// world is small, so that routes cross and extras compete for room.
+// One journey, with no substitutes, built from a test's own parameters. harms.tests covers far more
+// kinds of history, but draws each from a seed. These tests add three things to it:
+// - A failure shrinks to a small booking, which a seed can't do.
+// - They share no generator with it, so a case that histories.tests never draws can come up here.
+// - The world is simple enough to work out exact counts and refunds by a formula, and to check each
+//   line's reason against the carriers' limits.
 import ./accounts { Account, Item, Purchase }
 import ./itineraries { Flight, Journey }
 import ./rerouting { Outcome, Request, reroute }
@@ -181,7 +185,7 @@ fn check_not_both(outcome: Outcome) {
   }
 }
 
-test "however often a trip is rerouted, nobody is cheated" (
+test "however often a journey is rerouted, nobody is cheated" (
   first: Hop,
   rest: Route,
   disruptions: Disruptions,

@@ -8,6 +8,7 @@ import ./plain_mapping {
   arriving_trip, continuing, days_of, dropped, remembered, unflown, upcoming,
 }
 import ./planning { Use }
+import ./problems { Problem }
 import ./rerouting { Request, reroute }
 import ./rules { Offer, Rule, Rules, Scope, Substitute }
 
@@ -265,7 +266,7 @@ fn Dice.disrupt(edit self, itinerary: [Journey], flown: [Id]) -> List<Journey> {
   found.flat_map(journey => if @one_in(3) { @put_off(journey, flown) } else { [journey] })
 }
 
-// Moves the end of a journey to some new ones, which may be empty. Another trip may follow them.
+// Moves the end of a journey to some new ones, which may be empty. An unrelated one may follow.
 fn Dice.put_off(edit self, journey: Journey, flown: [Id]) -> List<Journey> {
   var flights = copy journey.flights, days = List<Journey>()
   taken = flights.count(flight => flown.has(flight.id))
@@ -461,6 +462,22 @@ fn moves_between_journeys(request: Request) -> Bool {
   }))
 }
 
+// The cases that come up fewer than ten times in this many histories.
+fn rare_cases(
+  seeds: Int,
+  history: fn(u64) -> List<Request> fails Problem,
+  cases: fn(Request) -> List<(Str, Bool)> fails Problem,
+) -> List<Text> {
+  var counts = Map<Text, Int>()
+  for seed in 0..seeds {
+    for request in history(u64(seed)) {
+      for (name, is_met) in cases(request) { counts.get_or_insert(name, 0) += Int(is_met) }
+    }
+  }
+
+  counts.filter((_, count) => count < 10).keys()
+}
+
 // The cases that the tests of these histories rely on meeting.
 fn cases_in(request: Request) -> List<(Str, Bool)> {
   outcome = reroute(request)
@@ -496,14 +513,7 @@ fn cases_in(request: Request) -> List<(Str, Bool)> {
 }
 
 test "each case comes up at least ten times in 200 histories" {
-  var counts = Map<Text, Int>()
-  for seed in 0..200 {
-    for request in requests(u64(seed)) {
-      for (name, is_met) in cases_in(request) { counts.get_or_insert(name, 0) += Int(is_met) }
-    }
-  }
-
-  expect counts.filter((_, count) => count < 10).keys() == []
+  expect rare_cases(200, seed => requests(seed), cases_in) == []
 }
 
 fn trip_cases_in(request: Request) -> List<(Str, Bool)> {
@@ -528,14 +538,7 @@ fn trip_cases_in(request: Request) -> List<(Str, Bool)> {
 }
 
 test "each case of a divided trip with a bag comes up at least ten times in 600 histories" {
-  var counts = Map<Text, Int>()
-  for seed in 0..600 {
-    for request in mixed_requests(u64(seed)) {
-      for (name, is_met) in trip_cases_in(request) { counts.get_or_insert(name, 0) += Int(is_met) }
-    }
-  }
-
-  expect counts.filter((_, count) => count < 10).keys() == []
+  expect rare_cases(600, mixed_requests, trip_cases_in) == []
 }
 
 fn substitute_cases_in(request: Request) -> List<(Str, Bool)> {
@@ -580,16 +583,7 @@ fn substitute_cases_in(request: Request) -> List<(Str, Bool)> {
 }
 
 test "each case of a substitute comes up at least ten times in 200 histories" {
-  var counts = Map<Text, Int>()
-  for seed in 0..200 {
-    for request in substituting(u64(seed)) {
-      for (name, is_met) in substitute_cases_in(request) {
-        counts.get_or_insert(name, 0) += Int(is_met)
-      }
-    }
-  }
-
-  expect counts.filter((_, count) => count < 10).keys() == []
+  expect rare_cases(200, substituting, substitute_cases_in) == []
 }
 
 fn decline_cases_in(request: Request) -> List<(Str, Bool)> {
@@ -619,14 +613,5 @@ fn decline_cases_in(request: Request) -> List<(Str, Bool)> {
 }
 
 test "each case of a decline comes up at least ten times in 600 histories" {
-  var counts = Map<Text, Int>()
-  for seed in 0..600 {
-    for request in declining(u64(seed)) {
-      for (name, is_met) in decline_cases_in(request) {
-        counts.get_or_insert(name, 0) += Int(is_met)
-      }
-    }
-  }
-
-  expect counts.filter((_, count) => count < 10).keys() == []
+  expect rare_cases(600, declining, decline_cases_in) == []
 }

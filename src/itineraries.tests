@@ -34,10 +34,10 @@ test "flights have to connect, unless there's a ground transfer" {
 }
 
 test "the flown flights have to fit both itineraries" {
-  trip = [via_chicago()]
-  expect compare(trip, trip, ["AA7"]) fails :unknown_flown_flight("AA7")
-  expect compare(trip, trip, ["AA2"]) fails :flown_out_of_order("AA2")
-  expect compare(trip, [journey("out", "AA1 ORD-LAX 240")], ["AA1"]) fails :flown_flight_changed(
+  booked = [via_chicago()]
+  expect compare(booked, booked, ["AA7"]) fails :unknown_flown_flight("AA7")
+  expect compare(booked, booked, ["AA2"]) fails :flown_out_of_order("AA2")
+  expect compare(booked, [journey("out", "AA1 ORD-LAX 240")], ["AA1"]) fails :flown_flight_changed(
     "AA1"
   )
 }
@@ -63,8 +63,8 @@ test "a journey is continued up to the first new one that ends at its destinatio
 }
 
 test "nothing continues a journey that still arrives, or that's listed after it" {
-  (trip, arrival) = (via_chicago(), journey("b", "UA4 DEN-LAX 140"))
-  expect compare([trip], [trip, arrival], [])[0].continued_by == []
-  expect compare([trip], [journey("out", ""), arrival], ["AA1", "AA2"])[0].continued_by == []
-  expect compare([trip], [arrival, journey("out", "")], [])[0].continued_by == []
+  (out, arrival) = (via_chicago(), journey("b", "UA4 DEN-LAX 140"))
+  expect compare([out], [out, arrival], [])[0].continued_by == []
+  expect compare([out], [journey("out", ""), arrival], ["AA1", "AA2"])[0].continued_by == []
+  expect compare([out], [arrival, journey("out", "")], [])[0].continued_by == []
 }
