@@ -1,7 +1,7 @@
 // These tests reroute a trip that an overnight stop has divided.
 import json
 import ./accounts { Account }
-import ./bookings { booking, buying, held, passes, refund, then }
+import ./bookings { booking, buying, buying_package, held, passes, refund, then }
 import ./rerouting { Request, reroute }
 import ./samples { route_d, route_n }
 
@@ -143,4 +143,34 @@ test "a day that can't carry my bag is refunded once, and isn't given another's 
 test "a bag that I bought for one day goes on an added day, but not on the others" {
   request = buying(then(overnight(), three_days), [("bag23", "day2", 2000)])
   expect held(request, "bag23") == ["2000 on day2", "0 on mid"] and refund(request) == 0
+}
+
+test "the way out and the way back are divided and joined as two trips" {
+  booked = "{route_d}; back: AA20 FCO-JFK 560"
+  days = "{route_n}; back: AA21 FCO-LHR 140; home: BA22 LHR-JFK 420"
+  divided = buying_package(booking(booked, days), 18_000, [
+    ("bag32", "out", 6000),
+    ("bag32", "back", 6000),
+    ("legroom", "AA1", 12_000),
+    ("legroom", "AA20", 12_000),
+  ])
+
+  expect refund(divided) == 1800
+  expect passes(divided) == [
+    "AA2 JFK-LHR: {both}",
+    "AA21 FCO-LHR: {both}",
+    "AA3 LHR-FCO: {both}",
+    "BA22 LHR-JFK: 1 x bag32, 1 x preferred instead of legroom",
+  ]
+
+  joined = then(divided, "{route_d}; day2:; back: AA20 FCO-JFK 560; home:")
+  expect passes(joined) == ["AA1 JFK-FCO: {both}", "AA20 FCO-JFK: {both}"] and refund(joined) == 0
+  expect held(joined) == ["3000 on out", "3000 on back", "6000 on AA1", "4200 on AA20"]
+}
+
+test "an odd cent goes to a day that I had, before one that's added ahead of it" {
+  first = booking(route_d, route_n, [("bag32", "out", 6002)])
+  longer = then(first, "AA2 JFK-LHR 420; mid: AA12 LHR-MAD 140; day2: AA6 MAD-FCO 140")
+  expect held(longer) == ["3001 on out", "1500 on mid", "1501 on day2"]
+  expect refund(first) == 0 and refund(longer) == 0
 }
