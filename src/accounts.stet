@@ -241,7 +241,7 @@ pub data Refund { purchase: Id, cents: Cents, lines: List<RefundLine> }
 pub Refund is Json
 
 // Carries out a plan for each portion. Whatever the plans say, no cent is made, lost or paid twice.
-internal fn Account.settle(self, plans: [Plan], trips: Roster = Map()) -> (Account, Refund) {
+internal fn Account.settle(self, plans: [Plan], trips: Roster) -> (Account, Refund) {
   require plans.size == @portions.size
   claim is_settlement(self, result.0, result.1)
   claim is_itemized(self, result.0, result.1)
@@ -318,10 +318,10 @@ spec fn are_listed_from(
 // They name its extra and where it was held, and come to just what it's newly refunded.
 spec fn are_lines_of(before: Portion, after: Portion, lines: [RefundLine]) -> Bool {
   after.refunded_cents == before.refunded_cents + lines.sum(line => line.cents)
-    and every line in lines { is_within(line, before) }
+    and every line in lines { is_line_of(line, before) }
 }
 
-spec fn is_within(line: RefundLine, portion: Portion) -> Bool {
+spec fn is_line_of(line: RefundLine, portion: Portion) -> Bool {
   line.extra == portion.extra
     and portion.held.get(line.was_on) is some(cents)
     and line.cents <= cents
@@ -355,7 +355,7 @@ fn Portion.settle(self, plan: Plan) -> (Portion, List<RefundLine>) {
   spec var waiting = @differences  // Those of the holdings that aren't settled yet.
   totals = @held.values()
   for position in 0..totals.size {
-    invariant every line in lines { is_refunded_by(line, self, plan) and is_within(line, self) }
+    invariant every line in lines { is_refunded_by(line, self, plan) and is_line_of(line, self) }
     invariant used_cents + holdings.held.values().sum() + lines.sum(line => line.cents)
       == @used_cents + totals[..position].sum()
     invariant are_planned(holdings, self, plan)
@@ -421,7 +421,7 @@ fn Portion.divide(
   edit holdings: Holdings,
 ) -> (Cents, List<RefundLine>) {
   proved require @held.has(was_on), are_planned(holdings, self, plan)
-  claim every line in result.1 { is_refunded_by(line, self, plan) and is_within(line, self) }
+  claim every line in result.1 { is_refunded_by(line, self, plan) and is_line_of(line, self) }
   claim result.0 + holdings.held.values().sum() + result.1.sum(line => line.cents)
     == (old holdings).held.values().sum() + @held[was_on]
   claim holdings.differences.values().sum()
@@ -450,7 +450,7 @@ fn Portion.divide(
   (shares, repaid) = apportion(rest, difference, parts)
   spec dropped = lines.sum(line => line.cents)
   for at, cents in shares {
-    invariant every line in lines { is_refunded_by(line, self, plan) and is_within(line, self) }
+    invariant every line in lines { is_refunded_by(line, self, plan) and is_line_of(line, self) }
     invariant outright(lines) >= dropped
     invariant if are_used(parts) { used_cents == shares[..at].sum() }
     invariant if are_unused(parts) { used_cents == 0 }

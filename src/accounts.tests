@@ -54,7 +54,8 @@ fn quarters(first: Fate, second: Fate) -> Plan {
 }
 
 test "a part is refunded at the package's price, and the rest stays held" {
-  (account, refund) = package(1600, [2000]).settle([quarters(:transferred("first"), lost())])
+  (account, refund) =
+    package(1600, [2000]).settle([quarters(:transferred("first"), lost())], Roster())
   line = RefundLine {
     extra: "meal",
     was_on: "direct",
@@ -70,13 +71,13 @@ test "a part is refunded at the package's price, and the rest stays held" {
 
 test "parts that go to the same place are joined" {
   plan = quarters(:transferred("new"), :transferred("new"))
-  (account, refund) = package(1001, [2000]).settle([plan])
+  (account, refund) = package(1001, [2000]).settle([plan], Roster())
   expect account.portions[0].held == Map.of_pairs([("new", 1001)]) and refund.lines.is_empty()
 }
 
 test "what was used or refunded can't be refunded later" {
-  (account, first) = package(1600, [2000]).settle([quarters(:used, lost())])
-  (again, second) = account.settle([quarters(lost(), lost())])
+  (account, first) = package(1600, [2000]).settle([quarters(:used, lost())], Roster())
+  (again, second) = account.settle([quarters(lost(), lost())], Roster())
   expect (account.portions[0].used_cents, first.cents, second.cents) == (400, 1200, 0)
   expect again == account
 }
@@ -88,7 +89,7 @@ fn snack(to: Id, percent: money.Percent) -> Fate {
 
 test "a part with a substitute holds its percent, and the difference is refunded" {
   plan = quarters(:transferred("first"), snack("second", 60))
-  (account, refund) = package(1600, [2000]).settle([plan])
+  (account, refund) = package(1600, [2000]).settle([plan], Roster())
   line = RefundLine {
     extra: "meal",
     was_on: "direct",
@@ -107,24 +108,26 @@ test "a part with a substitute holds its percent, and the difference is refunded
 }
 
 test "there's no line if a substitute is worth all that's held" {
-  (_, refund) = package(1600, [2000]).settle([quarters(snack("a", 100), snack("b", 100))])
+  (_, refund) = package(1600, [2000]).settle([quarters(snack("a", 100), snack("b", 100))], Roster())
   expect refund.lines.is_empty()
 }
 
 // A meal for 16.00, with a snack that's worth half as much in its place.
 fn halved() -> Account {
-  package(1600, [2000]).settle([quarters(snack("direct", 50), snack("direct", 50))]).0
+  package(1600, [2000]).settle([quarters(snack("direct", 50), snack("direct", 50))], Roster()).0
 }
 
 test "a difference that's enough for each part is divided like the cents" {
-  (account, refund) = halved().settle([quarters(:transferred("first"), snack("second", 50))])
+  (account, refund) =
+    halved().settle([quarters(:transferred("first"), snack("second", 50))], Roster())
   expect refund.lines.is_empty()
   expect account.portions[0].differences == Map.of_pairs([("first", 200), ("second", 600)])
   expect account.portions[0].substitutes.keys() == ["second"]
 }
 
 test "a difference goes with a part that's used or refunded" {
-  (account, _) = halved().settle([quarters(each(Fate.used, lost()), :transferred("second"))])
+  (account, _) =
+    halved().settle([quarters(each(Fate.used, lost()), :transferred("second"))], Roster())
   expect account.portions[0].differences == Map.of_pairs([("second", 600)])
 }
 
@@ -134,7 +137,7 @@ fn declined(cents: Cents) -> RefundLine {
 
 test "a declined part is refunded what it holds, and its difference isn't refunded again" {
   plan = Plan.of_pairs([("direct", Division { parts: fates.whole(:declined) })])
-  (account, refund) = halved().settle([plan])
+  (account, refund) = halved().settle([plan], Roster())
   portion = account.portions[0]
   expect refund.lines == [declined(800)] and portion.refunded_cents == 1600
   expect portion.held.is_empty() and portion.substitutes.is_empty()
@@ -147,7 +150,8 @@ test "a shortfall's line has the reason that its plan gives" {
     parts: fates.whole(:used),
   }
 
-  (account, refund) = package(1600, [2000]).settle([Plan.of_pairs([("direct", division)])])
+  (account, refund) =
+    package(1600, [2000]).settle([Plan.of_pairs([("direct", division)])], Roster())
   expect refund.lines == [declined(400)] and account.portions[0].used_cents == 1200
 }
 

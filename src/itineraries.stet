@@ -17,7 +17,8 @@ pub data Flight {
   after_ground_transfer: Bool = false,  // The flight before it lands at another airport.
 }
 
-// One direction of a trip, with its flights in order. A canceled journey has none.
+// Flights that are taken one after another, such as the way out, or one day of it if it has an
+// overnight stop. A canceled journey has none.
 pub data Journey { id: Id, flights: List<Flight> }
 
 pub Journey is Json

@@ -5,7 +5,7 @@ import ./names { Code, Id }
 import ./trips { Trip, is_made_of }
 
 // An old flight that wasn't flown, and what takes its place.
-pub type Leg {
+pub type Pairing {
   pub readonly flight: read Flight,
   pub readonly replacements: List<read Flight>,
   pub readonly departures: List<read Flight>,  // Those that an airport extra can go to, best first.
@@ -30,10 +30,10 @@ pub spec fn are_upcoming(flights: [read Flight], changes: [Change]) -> Bool {
   }
 }
 
-pub spec fn is_within(leg: Leg, changes: [Change]) -> Bool {
-  any change in changes { change.before.has(leg.flight) }
-    and are_upcoming(leg.replacements, changes)
-    and are_upcoming(leg.departures, changes)
+pub spec fn has_known_flights(pairing: Pairing, changes: [Change]) -> Bool {
+  any change in changes { change.before.has(pairing.flight) }
+    and are_upcoming(pairing.replacements, changes)
+    and are_upcoming(pairing.departures, changes)
 }
 
 // Whether a flight with this id is still to be flown in both itineraries, on the same route.
@@ -55,12 +55,13 @@ pub spec fn are_just(flights: [read Flight], id: Id) -> Bool {
   flights.size == 1 and flights[0].id == id
 }
 
-pub spec fn is_sound(leg: Leg, changes: [Change]) -> Bool {
-  is_within(leg, changes)
-    and if is_kept(leg.flight.id, changes) {
-      are_just(leg.replacements, leg.flight.id) and are_just(leg.departures, leg.flight.id)
+pub spec fn is_sound(pairing: Pairing, changes: [Change]) -> Bool {
+  has_known_flights(pairing, changes)
+    and if is_kept(pairing.flight.id, changes) {
+      are_just(pairing.replacements, pairing.flight.id)
+        and are_just(pairing.departures, pairing.flight.id)
     } else {
-      every flight in leg.replacements { not is_kept(flight.id, changes) }
+      every flight in pairing.replacements { not is_kept(flight.id, changes) }
     }
 }
 
@@ -72,19 +73,24 @@ spec fn is_part_of(stretch: Stretch, before: [Flight], route: [read Flight], kep
   are_among(stretch.before, before) and are_new(stretch.after, route, kept)
 }
 
-spec fn are_paired(legs: [Leg], before: [Flight], route: [read Flight], kept: Kept) -> Bool {
-  every leg in legs {
-    before.has(leg.flight)
-      and are_new(leg.replacements, route, kept)
-      and every flight in leg.departures { route.has(flight) }
+spec fn are_paired(
+  pairings: [Pairing],
+  before: [Flight],
+  route: [read Flight],
+  kept: Kept,
+) -> Bool {
+  every pairing in pairings {
+    before.has(pairing.flight)
+      and are_new(pairing.replacements, route, kept)
+      and every flight in pairing.departures { route.has(flight) }
   }
 }
 
-spec fn are_ready(legs: Map<Id, Leg>, changes: [Change], kept: Kept) -> Bool {
-  every id, leg in legs {
-    leg.flight.id == id
-      and is_within(leg, changes)
-      and every flight in leg.replacements { not kept.has(flight.id) }
+spec fn are_ready(pairings: Map<Id, Pairing>, changes: [Change], kept: Kept) -> Bool {
+  every id, pairing in pairings {
+    pairing.flight.id == id
+      and has_known_flights(pairing, changes)
+      and every flight in pairing.replacements { not kept.has(flight.id) }
   }
 }
 
@@ -92,35 +98,36 @@ spec fn are_among(flights: [read Flight], all: [Flight]) -> Bool {
   every flight in flights { all.has(flight) }
 }
 
-// Returns a Leg for each old flight that wasn't flown, in order. Each of `trips` is one route.
-pub fn legs(changes: [Change], trips: [Trip] = []) -> List<Leg> {
+// Returns a Pairing for each old flight that wasn't flown, in order. Each of `trips` is one route.
+pub fn pairings(changes: [Change], trips: [Trip]) -> List<Pairing> {
   proved require every trip in trips { is_made_of(trip, changes) }
-  claim every leg in result { is_sound(leg, changes) }
+  claim every pairing in result { is_sound(pairing, changes) }
 
   kept = kept_flights(changes)
-  var paired = Map<Id, Leg>(), on_trips = Set<Id>()
+  var paired = Map<Id, Pairing>(), on_trips = Set<Id>()
   for trip in trips {
     route = new_route(trip.whole, changes)
-    for leg in take pair_up(trip.whole, route, kept) { paired[leg.flight.id] = leg }
+    for pairing in take pair_up(trip.whole, route, kept) { paired[pairing.flight.id] = pairing }
     for day in trip.days { on_trips.add(day.journey) }
   }
 
-  var found = List<Leg>()
+  var found = List<Pairing>()
   for change in changes {
     invariant are_ready(paired, changes, kept)
 
     if not on_trips.has(change.journey) {
       route = new_route(change, changes)
-      for leg in take pair_up(change, route, kept) { paired[leg.flight.id] = leg }
+      for pairing in take pair_up(change, route, kept) { paired[pairing.flight.id] = pairing }
     }
 
     for flight in change.before {
-      invariant are_ready(paired, changes, kept) and every leg in found { is_sound(leg, changes) }
+      invariant are_ready(paired, changes, kept)
+        and every pairing in found { is_sound(pairing, changes) }
 
       // A flight that's kept replaces itself, even out of order or in another journey.
       same: read Flight? = kept.get(flight.id)
       if same is some(itself) {
-        found.push(Leg { flight, replacements: [itself], departures: [itself] })
+        found.push(Pairing { flight, replacements: [itself], departures: [itself] })
       } else {
         found.push(paired.swap_remove(flight.id) else panic("compare refuses a repeated id"))
       }
@@ -184,21 +191,21 @@ fn new_route(change: Change, changes: [Change]) -> Route {
   route
 }
 
-// Returns a Leg for each of a journey's old flights that isn't kept.
-fn pair_up(change: Change, route: [read Flight], kept: Kept) -> List<Leg> {
+// Returns a Pairing for each of a journey's old flights that isn't kept.
+fn pair_up(change: Change, route: [read Flight], kept: Kept) -> List<Pairing> {
   from change, route
   claim are_paired(result, change.before, route, kept)
 
   connections = new_connections(change, route)
-  var found = List<Leg>()
+  var found = List<Pairing>()
   for run in take runs(change.before, route, kept) {
     invariant are_paired(found, change.before, route, kept)
 
     for stretch in take run.cut_at_airports() {
-      for leg in take stretch.legs(route) {
-        is_origin = change.flown.is_empty() and leg.flight.id == change.before[0].id
+      for pairing in take stretch.pairings(route) {
+        is_origin = change.flown.is_empty() and pairing.flight.id == change.before[0].id
         others = if is_origin { route.first_items(1) } else { connections[..] }
-        found.push(leg.falling_back_on(others))
+        found.push(pairing.falling_back_on(others))
       }
     }
   }
@@ -217,7 +224,7 @@ fn new_connections(change: Change, route: [read Flight]) -> Route {
 }
 
 // A visit that can't stay at its airport tries `others` after its own stand-ins.
-fn Leg.falling_back_on(take self, others: [read Flight]) -> Leg {
+fn Pairing.falling_back_on(take self, others: [read Flight]) -> Pairing {
   from self, others
   claim result.flight == @flight and result.replacements == @replacements
   claim every flight in result.departures { @departures.has(flight) or others.has(flight) }
@@ -225,7 +232,7 @@ fn Leg.falling_back_on(take self, others: [read Flight]) -> Leg {
   if @departures.any(flight => flight.from == @flight.from) { return self }
 
   tried = Set.of(@departures.map(flight => flight.id[..]))
-  Leg { ..self, departures: @departures + others.filter(flight => not tried.has(flight.id)) }
+  Pairing { ..self, departures: @departures + others.filter(flight => not tried.has(flight.id)) }
 }
 
 // An airport extra stays at its airport if the passenger still leaves from there. Otherwise it goes
@@ -316,11 +323,11 @@ fn stops(flights: [read Flight]) -> List<Stop> {
 
 // Pairs the flights by length, so that an extra for the long haul stays on the long haul. On the
 // side with fewer flights, the shortest is paired with all that are left over.
-fn Stretch.legs(take self, route: [read Flight]) -> List<Leg> {
-  claim every leg in result {
-    @before.has(leg.flight)
-      and every flight in leg.replacements { @after.has(flight) }
-      and every flight in leg.departures { @after.has(flight) or route.has(flight) }
+fn Stretch.pairings(take self, route: [read Flight]) -> List<Pairing> {
+  claim every pairing in result {
+    @before.has(pairing.flight)
+      and every flight in pairing.replacements { @after.has(flight) }
+      and every flight in pairing.departures { @after.has(flight) or route.has(flight) }
   }
 
   old_ranks = ranks_by_length(@before)
@@ -337,7 +344,7 @@ fn Stretch.legs(take self, route: [read Flight]) -> List<Leg> {
 
     stand_ins = if at == 0 { @after[..first_connection] } else { @after[first_connection..] }
     departures = departures_for(@before[at].from, stand_ins, route)
-    Leg { flight: @before[at], replacements, departures }
+    Pairing { flight: @before[at], replacements, departures }
   })
 }
 

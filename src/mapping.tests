@@ -1,6 +1,6 @@
 import ./histories
 import ./itineraries
-import ./plain_mapping { Pairing }
+import ./plain_mapping
 import ./samples { flights, ids, route_b, route_d }
 import ./trips
 
@@ -13,13 +13,13 @@ fn owned(borrowed: [read Flight]) -> List<Flight> { borrowed.map(flight => copy 
 // For each old flight, the flights that replace it.
 fn replaced(before: Str, after: Str) -> List<Text> {
   changes = [change_of(before, after)]
-  legs(changes).map(leg => ids(owned(leg.replacements)))
+  pairings(changes, []).map(pairing => ids(owned(pairing.replacements)))
 }
 
 // For each old flight, the flights that its lounge visit could move to.
 fn departures(before: Str, after: Str) -> List<Text> {
   changes = [change_of(before, after)]
-  legs(changes).map(leg => ids(owned(leg.departures)))
+  pairings(changes, []).map(pairing => ids(owned(pairing.departures)))
 }
 
 test "a direct flight becomes connections, and the reverse" {
@@ -99,18 +99,19 @@ test "every old flight is mapped, and no two are split over the same flight" (
 ) {
   before = route("AA", old_hops)
   changes = [Change { journey: "out", flown: [], before, after: route("BA", new_hops) }]
-  found = legs(changes)
-  expect found.map(leg => copy leg.flight) == before
-  for leg in found.filter(each => each.replacements.size > 1) {
-    expect found.count(other => other.replacements.any(flight => leg.replacements.has(flight))) == 1
+  found = pairings(changes, [])
+  expect found.map(pairing => copy pairing.flight) == before
+  for pairing in found.filter(each => each.replacements.size > 1) {
+    expect found.count(other => other.replacements.any(flight => pairing.replacements.has(flight)))
+      == 1
   }
 }
 
 test "on the same route, each flight is replaced by its counterpart" (hops: List<Hop>) {
   after = route(each("AA", "BA"), hops)
   changes = [Change { journey: "out", flown: [], before: route("AA", hops), after }]
-  for at, leg in legs(changes) {
-    expect owned(leg.replacements) == [after[at]] and owned(leg.departures) == [after[at]]
+  for at, pairing in pairings(changes, []) {
+    expect owned(pairing.replacements) == [after[at]] and owned(pairing.departures) == [after[at]]
   }
 }
 
@@ -119,10 +120,10 @@ test "generated histories are mapped as the plain model allows" (seed: u64) {
     changes = itineraries.compare(request.old_itinerary, request.new_itinerary, request.flown)
     (_, divided) =
       trips.follow(request.roster(), changes, request.old_itinerary, request.new_itinerary)
-    found = legs(changes, divided).map(leg => Pairing {
-      flight: leg.flight,
-      replaced_by: owned(leg.replacements),
-      visit_before: owned(leg.departures),
+    found = pairings(changes, divided).map(pairing => plain_mapping.Pairing {
+      flight: pairing.flight,
+      replaced_by: owned(pairing.replacements),
+      visit_before: owned(pairing.departures),
     })
 
     allowed = plain_mapping.layouts(request)

@@ -15,7 +15,7 @@ import ./prospects { Prospects, leads_to, takes }
 import ./room { Counts, Room, Seeker, are_fair, booked, count_in, fills, most }
 import ./rules { Rules, are_alike }
 import ./substitution {
-  Spare, are_listed, given, has_tried, items, refines, refining_is_fair, refining_keeps,
+  Spare, are_all_allowed, given, has_tried, items, refines, refining_is_fair, refining_keeps,
   stays_tried,
 }
 

@@ -73,12 +73,12 @@ pub spec fn shows_only_bought(pass: BoardingPass, accounts: [Account]) -> Bool {
 // Whether the prospects agree with the request, and with the mapping that's returned. This leaves
 // open which flights replace one that isn't kept. `onward` is for the divided trips that arrive.
 pub spec fn are_true(
-  options: Prospects,
+  prospects: Prospects,
   request: Request,
   mapping: [Replacement],
   onward: Map<Id, Onward>,
 ) -> Bool {
-  every key, prospect in options {
+  every key, prospect in prospects {
     is_true_prospect(prospect, key.0, key.1, request, mapping, onward)
   }
 }
@@ -136,9 +136,9 @@ pub spec fn minutes_dropped(request: Request, flight: Flight) -> Int {
 }
 
 // What's lost of an extra on an old flight or journey by stopping short, if anything.
-pub spec fn shortfall_on(rules: Rules, options: Prospects, extra: Id, on: Id) -> Shortfall? {
+pub spec fn shortfall_on(rules: Rules, prospects: Prospects, extra: Id, on: Id) -> Shortfall? {
   if rules.get(extra) is some(rule)
-      and options.get((rule.per, on)) is some(:all_of(_, shortfall, _)) {
+      and prospects.get((rule.per, on)) is some(:all_of(_, shortfall, _)) {
     shortfall
   } else {
     none
@@ -146,9 +146,9 @@ pub spec fn shortfall_on(rules: Rules, options: Prospects, extra: Id, on: Id) ->
 }
 
 // Whether an extra's journey stops short, and it has no flight left to fly.
-pub spec fn is_stranded(rules: Rules, options: Prospects, extra: Id, on: Id) -> Bool {
+pub spec fn is_stranded(rules: Rules, prospects: Prospects, extra: Id, on: Id) -> Bool {
   rules.get(extra) is some(rule)
-    and options.get((rule.per, on)) is some(:all_of(journeys, some(_), _))
+    and prospects.get((rule.per, on)) is some(:all_of(journeys, some(_), _))
     and journeys.size == 0
 }
 
@@ -235,18 +235,18 @@ pub spec fn has_flight(itinerary: [Journey], flight: Flight) -> Bool {
 // Whether all that was flown is now used, and nothing else is, unless it was reported.
 pub spec fn is_used_rightly(
   request: Request,
-  options: Prospects,
+  prospects: Prospects,
   purchase: Id,
   before: Portion,
   after: Portion,
 ) -> Bool {
   held = before.held.entry_list()
-  flown = held.sum(each => flown_cents(request, options, before.extra, each.key, each.value))
+  flown = held.sum(each => flown_cents(request, prospects, before.extra, each.key, each.value))
   flown_or_reported = held.sum(
     each => if is_reported(request.used, purchase, before.extra, each.key) {
       each.value
     } else {
-      flown_cents(request, options, before.extra, each.key, each.value)
+      flown_cents(request, prospects, before.extra, each.key, each.value)
     }
   )
 
@@ -256,14 +256,14 @@ pub spec fn is_used_rightly(
 // How much has been delivered of the `cents` that were held on an old flight or journey.
 pub spec fn flown_cents(
   request: Request,
-  options: Prospects,
+  prospects: Prospects,
   extra: Id,
   on: Id,
   cents: Cents,
 ) -> Int {
   if is_over(request, extra, on) { return cents }
-  if not is_stranded(request.rules, options, extra, on) { return 0 }
-  cents - dropped_cents(cents, shortfall_on(request.rules, options, extra, on))
+  if not is_stranded(request.rules, prospects, extra, on) { return 0 }
+  cents - dropped_cents(cents, shortfall_on(request.rules, prospects, extra, on))
 }
 
 pub spec fn is_over(request: Request, extra: Id, on: Id) -> Bool {
@@ -273,7 +273,7 @@ pub spec fn is_over(request: Request, extra: Id, on: Id) -> Bool {
 // Whether an item is refunded the dropped flights' share of all that wasn't reported as used.
 pub spec fn is_repaid(
   request: Request,
-  options: Prospects,
+  prospects: Prospects,
   purchase: Id,
   before: Portion,
   after: Portion,
@@ -282,7 +282,7 @@ pub spec fn is_repaid(
     .sum(each => if is_reported(request.used, purchase, before.extra, each.key) {
       0
     } else {
-      dropped_cents(each.value, shortfall_on(request.rules, options, before.extra, each.key))
+      dropped_cents(each.value, shortfall_on(request.rules, prospects, before.extra, each.key))
     })
 
   after.refunded_cents - before.refunded_cents >= owed
@@ -290,14 +290,14 @@ pub spec fn is_repaid(
 
 pub spec fn are_all_repaid(
   request: Request,
-  options: Prospects,
+  prospects: Prospects,
   before: [Account],
   after: [Account],
 ) -> Bool {
   every a, account in before {
     every p, portion in account.portions {
       after.get(a)?.portions.get(p) is some(later)
-        and is_repaid(request, options, account.purchase, portion, later)
+        and is_repaid(request, prospects, account.purchase, portion, later)
     }
   }
 }
@@ -316,14 +316,14 @@ pub spec fn is_recorded(use: Use, before: [Account], after: [Account]) -> Bool {
 
 pub spec fn are_used_rightly(
   request: Request,
-  options: Prospects,
+  prospects: Prospects,
   before: [Account],
   after: [Account],
 ) -> Bool {
   every use in request.used { is_recorded(use, before, after) } and every a, account in before {
     every p, portion in account.portions {
       after.get(a)?.portions.get(p) is some(later)
-        and is_used_rightly(request, options, account.purchase, portion, later)
+        and is_used_rightly(request, prospects, account.purchase, portion, later)
     }
   }
 }
@@ -331,7 +331,7 @@ pub spec fn are_used_rightly(
 // Whether each declined item now holds nothing, and is refunded all of its price that isn't used.
 pub spec fn are_all_given_back(
   request: Request,
-  options: Prospects,
+  prospects: Prospects,
   declines: [Decline],
   before: [Account],
   after: [Account],
@@ -341,21 +341,21 @@ pub spec fn are_all_given_back(
     before.get(a) is some(account)
       and account.portions.get(p) is some(portion)
       and after.get(a)?.portions.get(p) is some(later)
-      and is_given_back(request, options, account.purchase, each.places, portion, later)
+      and is_given_back(request, prospects, account.purchase, each.places, portion, later)
   }
 }
 
 // `places` is where it was held, less any for which it was reported as used.
 pub spec fn is_given_back(
   request: Request,
-  options: Prospects,
+  prospects: Prospects,
   purchase: Id,
   places: Set<Id>,
   before: Portion,
   after: Portion,
 ) -> Bool {
   used = before.held.entry_list().sum(each => if places.has(each.key) {
-    flown_cents(request, options, before.extra, each.key, each.value)
+    flown_cents(request, prospects, before.extra, each.key, each.value)
   } else {
     each.value
   })
@@ -408,7 +408,7 @@ pub spec fn is_so(reason: Reason, rule: Rule, flight: Flight, count: Int, had: I
 // Failing that, it has a substitute wherever one has room.
 pub spec fn keep_all_they_can(
   request: Request,
-  options: Prospects,
+  prospects: Prospects,
   declines: [Decline],
   before: [Account],
   after: [Account],
@@ -419,7 +419,7 @@ pub spec fn keep_all_they_can(
         is_reported(request.used, account.purchase, portion.extra, on)
           or is_declined(declines, a, p)
           or (request.rules.get(portion.extra) is some(rule)
-            and options.get((rule.per, on)) is some(prospect)
+            and prospects.get((rule.per, on)) is some(prospect)
             and after.get(a)?.portions.get(p) is some(later)
             and is_kept_if_possible(
               later,
@@ -535,21 +535,21 @@ pub spec fn is_worth_it(rules: Rules, portion: Portion) -> Bool {
 pub spec fn are_all_owed(
   refunds: [Refund],
   request: Request,
-  options: Prospects,
+  prospects: Prospects,
   declines: [Decline],
   before: [Account],
   after: [Account],
 ) -> Bool {
   refunds.size == before.size and every a, account in before {
     every line in refunds[a].lines {
-      shortfall = shortfall_on(request.rules, options, line.extra, line.was_on)
+      shortfall = shortfall_on(request.rules, prospects, line.extra, line.was_on)
       any p, portion in account.portions {
         portion.extra == line.extra
           and portion.held.get(line.was_on) is some(cents)
           and request.rules.get(line.extra) is some(rule)
-          and options.get((rule.per, line.was_on)) is some(prospect)
+          and prospects.get((rule.per, line.was_on)) is some(prospect)
           and if is_declined(declines, a, p) {
-            is_for_decline(line, cents, request, options)
+            is_for_decline(line, cents, request, prospects)
           } else {
             is_for_shortfall(line, cents, shortfall, :no_replacement)
               or is_owed(
@@ -573,12 +573,12 @@ pub spec fn is_for_decline(
   line: RefundLine,
   cents: Cents,
   request: Request,
-  options: Prospects,
+  prospects: Prospects,
 ) -> Bool {
   line.reason == :declined
     and line.flight is none
     and not is_over(request, line.extra, line.was_on)
-    and line.cents == cents - flown_cents(request, options, line.extra, line.was_on, cents)
+    and line.cents == cents - flown_cents(request, prospects, line.extra, line.was_on, cents)
 }
 
 // `cents` is what the item held on the old flight or journey, and `difference` is what had been
@@ -667,14 +667,14 @@ spec fn blames(
 // Whether each item is now held only where what it held could go, and a visit is just one visit.
 pub spec fn gain_nothing(
   request: Request,
-  options: Prospects,
+  prospects: Prospects,
   before: [Account],
   after: [Account],
 ) -> Bool {
   every a, account in before {
     every p, portion in account.portions {
       after.get(a)?.portions.get(p) is some(later)
-        and gains_nothing(portion, later, request.rules, options)
+        and gains_nothing(portion, later, request.rules, prospects)
     }
   }
 }
@@ -683,12 +683,12 @@ pub spec fn gains_nothing(
   portion: Portion,
   later: Portion,
   rules: Rules,
-  options: Prospects,
+  prospects: Prospects,
 ) -> Bool {
   every place, _ in later.held {
     rules.get(portion.extra) is some(rule)
       and any on, _ in portion.held {
-        options.get((rule.per, on)) is some(prospect) and leads_to(prospect, place)
+        prospects.get((rule.per, on)) is some(prospect) and leads_to(prospect, place)
       }
       and if rule.per == :airport {
         every other, _ in later.held { other == place }

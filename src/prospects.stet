@@ -1,6 +1,6 @@
 // Where an extra can go, from each flight and journey of the old itinerary.
 import ./itineraries { Change, Flight, is_shortfall_of }
-import ./mapping { Leg, are_upcoming, is_within }
+import ./mapping { Pairing, are_upcoming, has_known_flights }
 import ./money { Shortfall }
 import ./names { Id }
 import ./rules { Rule, Scope, allows }
@@ -58,7 +58,7 @@ pub spec fn is_drawn_from(
   scope: Scope,
   on: Id,
   changes: [Change],
-  legs: [Leg],
+  pairings: [Pairing],
   onward: Map<Id, Onward>,
 ) -> Bool {
   match prospect {
@@ -69,8 +69,12 @@ pub spec fn is_drawn_from(
         change.flown.any(flight => flight.id == on)
       }
     }
-    :each_of(flights) => any leg in legs { leg.flight.id == on and leg.replacements == flights }
-    :one_of(flights, _) => any leg in legs { leg.flight.id == on and leg.departures == flights }
+    :each_of(flights) => any pairing in pairings {
+      pairing.flight.id == on and pairing.replacements == flights
+    }
+    :one_of(flights, _) => any pairing in pairings {
+      pairing.flight.id == on and pairing.departures == flights
+    }
     :all_of(journeys, shortfall, free) => any change in changes {
       change.journey == on
         and not change.is_finished()
@@ -97,39 +101,43 @@ pub spec fn are_successors(
     }
 }
 
-pub fn find(changes: [Change], legs: [Leg], onward: Map<Id, Onward>) -> Prospects {
-  proved require every leg in legs { is_within(leg, changes) }
+pub fn find_prospects(
+  changes: [Change],
+  pairings: [Pairing],
+  onward: Map<Id, Onward>,
+) -> Prospects {
+  proved require every pairing in pairings { has_known_flights(pairing, changes) }
   claim every key, prospect in result { fits(prospect, key.0, changes) }
   claim every key, prospect in result {
-    is_drawn_from(prospect, key.0, key.1, changes, legs, onward)
+    is_drawn_from(prospect, key.0, key.1, changes, pairings, onward)
   }
 
-  var found = Prospects()
+  var prospects = Prospects()
   for change in changes {
     if change.is_added() { continue }
     if change.is_finished() {
-      found[(:journey, change.journey)] = :delivered
+      prospects[(:journey, change.journey)] = :delivered
     } else if onward.get(change.journey) is some(trip) {
       journeys = successors(change, onward, changes)
-      found[(:journey, change.journey)] = :all_of(journeys, none, trip.free)
+      prospects[(:journey, change.journey)] = :all_of(journeys, none, trip.free)
     } else {
       journeys = successors(change, onward, changes)
-      found[(:journey, change.journey)] = :all_of(journeys, change.shortfall(changes), Set())
+      prospects[(:journey, change.journey)] = :all_of(journeys, change.shortfall(changes), Set())
     }
 
     for flight in change.flown {
-      found[(:flight, flight.id)] = :delivered
-      found[(:airport, flight.id)] = :delivered
+      prospects[(:flight, flight.id)] = :delivered
+      prospects[(:airport, flight.id)] = :delivered
     }
   }
 
-  for leg in legs {
-    found[(:flight, leg.flight.id)] = :each_of(leg.replacements)
-    is_elsewhere = leg.departures.all(flight => flight.from != leg.flight.from)
-    found[(:airport, leg.flight.id)] = :one_of(leg.departures, is_elsewhere)
+  for pairing in pairings {
+    prospects[(:flight, pairing.flight.id)] = :each_of(pairing.replacements)
+    is_elsewhere = pairing.departures.all(flight => flight.from != pairing.flight.from)
+    prospects[(:airport, pairing.flight.id)] = :one_of(pairing.departures, is_elsewhere)
   }
 
-  found
+  prospects
 }
 
 fn successors(change: Change, onward: Map<Id, Onward>, changes: [Change]) -> List<read Change> {

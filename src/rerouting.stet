@@ -7,7 +7,7 @@ import ./accounts { is_first_settlement, is_itemized, is_opening, is_settlement,
 import ./declining { Decline, are_named }
 import ./fates { Plan }
 import ./itineraries { is_flown_in_order }
-import ./mapping { Leg }
+import ./mapping { Pairing }
 import ./money
 import ./names
 import ./passes
@@ -18,7 +18,7 @@ import ./promises {
   can_all_be_delivered, gain_nothing, is_true_pass, keep_all_they_can, leaves_kept_alone,
 }
 import ./proofs/outcome { are_carried_out, are_refunded, promises_are_kept }
-import ./prospects
+import ./prospects { find_prospects }
 import ./rules
 import ./trips { Roster }
 
@@ -138,9 +138,10 @@ pub fn reroute(request: Request) -> Outcome fails Problem {
     compared = itineraries.compare(request.old_itinerary, request.new_itinerary, request.flown)
     arriving =
       trips.follow(request.roster(), compared, request.old_itinerary, request.new_itinerary).1
-    found = prospects.find(compared, mapping.legs(compared, arriving), trips.onward(arriving))
-    are_used_rightly(request, found, request.all_accounts(), result.accounts)
-      and are_all_repaid(request, found, request.all_accounts(), result.accounts)
+    prospects =
+      find_prospects(compared, mapping.pairings(compared, arriving), trips.onward(arriving))
+    are_used_rightly(request, prospects, request.all_accounts(), result.accounts)
+      and are_all_repaid(request, prospects, request.all_accounts(), result.accounts)
   }
 
   // A flight that's in both itineraries replaces itself, and no other.
@@ -157,38 +158,39 @@ pub fn reroute(request: Request) -> Outcome fails Problem {
     compared = itineraries.compare(request.old_itinerary, request.new_itinerary, request.flown)
     arriving =
       trips.follow(request.roster(), compared, request.old_itinerary, request.new_itinerary).1
-    found = prospects.find(compared, mapping.legs(compared, arriving), trips.onward(arriving))
+    prospects =
+      find_prospects(compared, mapping.pairings(compared, arriving), trips.onward(arriving))
     before = request.all_accounts()
-    are_true(found, request, result.mapping, trips.onward(arriving))
-      and gain_nothing(request, found, before, result.accounts)
+    are_true(prospects, request, result.mapping, trips.onward(arriving))
+      and gain_nothing(request, prospects, before, result.accounts)
       and any declines: List<Decline> {
         are_named(declines, request.declined, before)
-          and are_all_given_back(request, found, declines, before, result.accounts)
-          and keep_all_they_can(request, found, declines, before, result.accounts)
-          and are_all_owed(result.refunds, request, found, declines, before, result.accounts)
+          and are_all_given_back(request, prospects, declines, before, result.accounts)
+          and keep_all_they_can(request, prospects, declines, before, result.accounts)
+          and are_all_owed(result.refunds, request, prospects, declines, before, result.accounts)
       }
   }
 
   changes = itineraries.compare(request.old_itinerary, request.new_itinerary, request.flown)
   (roster, divided) =
     trips.follow(request.roster(), changes, request.old_itinerary, request.new_itinerary)
-  legs = mapping.legs(changes, divided)
+  pairings = mapping.pairings(changes, divided)
   onward = trips.onward(divided)
-  options = prospects.find(changes, legs, onward)
+  prospects = find_prospects(changes, pairings, onward)
   opened = request.all_accounts()
   check_each_once(opened)
   rules.check_substitutes(request.rules)
-  plans = planning.plan(opened, options, request.rules, request.used, request.declined)
+  plans = planning.plan(opened, prospects, request.rules, request.used, request.declined)
   (accounts, refunds) = settle_all(opened, plans, roster)
   rerouted = Outcome {
-    mapping: legs.map(Replacement.of),
+    mapping: pairings.map(Replacement.of),
     boarding_passes: passes.issue(changes, accounts, request.rules),
     refund_cents: total(refunds),
     refunds,
     accounts,
   }
 
-  proof promises_are_kept(request, changes, legs, onward, options, opened, plans, rerouted)
+  proof promises_are_kept(request, changes, pairings, onward, prospects, opened, plans, rerouted)
   rerouted
 }
 
@@ -271,6 +273,9 @@ fn check_each_once(accounts: [Account]) {
   }
 }
 
-fn Replacement.of(leg: Leg) -> Replacement {
-  Replacement { flight: leg.flight.id, replaced_by: leg.replacements.map(flight => flight.id) }
+fn Replacement.of(pairing: Pairing) -> Replacement {
+  Replacement {
+    flight: pairing.flight.id,
+    replaced_by: pairing.replacements.map(flight => flight.id),
+  }
 }

@@ -35,7 +35,7 @@ pub fn Spare.substitute(
   proved require is_ready(plan, portion, @room, prospects, rules), are_alike(rules)
   claim refines(old plan, plan)
     and is_unmixed(portion, plan)
-    and are_listed(plan, portion, prospects, rules)
+    and are_all_allowed(plan, portion, prospects, rules)
   claim fills(old self, self) and has_tried(plan, portion, self, prospects, rules)
   claim if is_all_honored(old self, prospects, rules) { is_all_honored(self, prospects, rules) }
   claim books(old self, self, portion, plan)
@@ -46,7 +46,7 @@ pub fn Spare.substitute(
 
   var choices = as_bought(destinations(portion, plan))
   for on, _ in portion.held {
-    invariant refines(old plan, plan) and are_listed(plan, portion, prospects, rules)
+    invariant refines(old plan, plan) and are_all_allowed(plan, portion, prospects, rules)
     invariant every each, _ in portion.held {
       if _rest.has(each) {
         identical(plan.get(each), (old plan).get(each))

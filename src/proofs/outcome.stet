@@ -11,7 +11,7 @@ import ../itineraries {
   Change, Flight, Journey, comes_from, continues, ends_rightly, has_unique_ids, is_booked_again,
   is_shortfall_of, is_to_fly, lead_to, start_from,
 }
-import ../mapping { Leg, is_kept, is_sound }
+import ../mapping { Pairing, is_kept, is_sound }
 import ../money { Shortfall }
 import ../names { Id }
 import ../passes { BoardingPass, are_issued, is_pass_for }
@@ -39,20 +39,21 @@ import ../trips { Onward }
 pub proof fn promises_are_kept(
   request: Request,
   changes: [Change],
-  legs: [Leg],
+  pairings: [Pairing],
   onward: Map<Id, Onward>,
-  options: Prospects,
+  prospects: Prospects,
   opened: [Account],
   plans: [List<Plan>],
   outcome: Outcome,
 ) {
-  require are_compared(request, changes), every leg in legs { is_sound(leg, changes) }
-  require are_listed(legs, outcome.mapping), all_end_rightly(request, changes)
-  require every key, prospect in options {
-    fits(prospect, key.0, changes) and is_drawn_from(prospect, key.0, key.1, changes, legs, onward)
+  require are_compared(request, changes), every pairing in pairings { is_sound(pairing, changes) }
+  require is_mapping_of(pairings, outcome.mapping), all_end_rightly(request, changes)
+  require every key, prospect in prospects {
+    fits(prospect, key.0, changes)
+      and is_drawn_from(prospect, key.0, key.1, changes, pairings, onward)
   }
 
-  require are_sound(plans, opened, options, request.rules, request.used, request.declined)
+  require are_sound(plans, opened, prospects, request.rules, request.used, request.declined)
   require are_alike(request.rules)
   require are_carried_out(opened, plans, outcome.accounts),
     are_refunded(opened, plans, outcome.refunds)
@@ -60,16 +61,16 @@ pub proof fn promises_are_kept(
   claim can_all_be_delivered(request, outcome.accounts)
   claim every pass in outcome.boarding_passes { is_true_pass(pass, request, outcome.accounts) }
   claim every each in outcome.mapping { leaves_kept_alone(each, request) }
-  claim are_true(options, request, outcome.mapping, onward)
+  claim are_true(prospects, request, outcome.mapping, onward)
   claim are_all_worth_it(request.rules, outcome.accounts)
-  claim are_used_rightly(request, options, opened, outcome.accounts)
-  claim are_all_repaid(request, options, opened, outcome.accounts)
-  claim gain_nothing(request, options, opened, outcome.accounts)
+  claim are_used_rightly(request, prospects, opened, outcome.accounts)
+  claim are_all_repaid(request, prospects, opened, outcome.accounts)
+  claim gain_nothing(request, prospects, opened, outcome.accounts)
   claim any declines: List<Decline> {
     are_named(declines, request.declined, opened)
-      and are_all_given_back(request, options, declines, opened, outcome.accounts)
-      and keep_all_they_can(request, options, declines, opened, outcome.accounts)
-      and are_all_owed(outcome.refunds, request, options, declines, opened, outcome.accounts)
+      and are_all_given_back(request, prospects, declines, opened, outcome.accounts)
+      and keep_all_they_can(request, prospects, declines, opened, outcome.accounts)
+      and are_all_owed(outcome.refunds, request, prospects, declines, opened, outcome.accounts)
   }
 
   settled = outcome.accounts
@@ -81,12 +82,12 @@ pub proof fn promises_are_kept(
     held_as_planned(opened, plans, settled, kind, place)
   }
 
-  kept_are_left_alone(request, changes, legs, outcome.mapping)
-  honored_is_deliverable(request, changes, options, settled)
-  prove every key, prospect in options {
+  kept_are_left_alone(request, changes, pairings, outcome.mapping)
+  honored_is_deliverable(request, changes, prospects, settled)
+  prove every key, prospect in prospects {
     is_true_prospect(prospect, key.0, key.1, request, outcome.mapping, onward)
   } by {
-    prospect_is_true(request, changes, legs, outcome.mapping, onward, prospect, key.0, key.1)
+    prospect_is_true(request, changes, pairings, outcome.mapping, onward, prospect, key.0, key.1)
   }
 
   prove every marks: List<List<Plan>> {
@@ -94,43 +95,45 @@ pub proof fn promises_are_kept(
       every declines: List<Decline> {
         if match_reports(marks, opened, request.used)
             and leave_uses(declines, marks, opened)
-            and all_extend(plans, marks, declines, opened, options, request.rules)
-            and is_final(spare.room, plans, opened, options, request.rules, request.used, declines)
-            and are_substituted(spare, plans, opened, options, request.rules) {
-          are_used_rightly(request, options, opened, settled)
+            and all_extend(plans, marks, declines, opened, prospects, request.rules)
+            and is_final(
+              spare.room, plans, opened, prospects, request.rules, request.used, declines,
+            )
+            and are_substituted(spare, plans, opened, prospects, request.rules) {
+          are_used_rightly(request, prospects, opened, settled)
             and are_all_worth_it(request.rules, settled)
-            and are_all_repaid(request, options, opened, settled)
-            and keep_all_they_can(request, options, declines, opened, settled)
-            and gain_nothing(request, options, opened, settled)
-            and are_all_given_back(request, options, declines, opened, settled)
-            and are_all_owed(outcome.refunds, request, options, declines, opened, settled)
+            and are_all_repaid(request, prospects, opened, settled)
+            and keep_all_they_can(request, prospects, declines, opened, settled)
+            and gain_nothing(request, prospects, opened, settled)
+            and are_all_given_back(request, prospects, declines, opened, settled)
+            and are_all_owed(outcome.refunds, request, prospects, declines, opened, settled)
         }
       }
     }
   } by {
     uses_are_right(
-      request, options, outcome.mapping, onward, opened, marks, declines, plans, settled,
+      request, prospects, outcome.mapping, onward, opened, marks, declines, plans, settled,
     )
     declines_are_given_back(
-      request, options, outcome.mapping, onward, opened, marks, declines, plans, settled,
+      request, prospects, outcome.mapping, onward, opened, marks, declines, plans, settled,
     )
     plans_are_fair(
-      request, options, outcome.mapping, onward, opened, marks, declines, plans, spare, settled,
+      request, prospects, outcome.mapping, onward, opened, marks, declines, plans, spare, settled,
       outcome.refunds,
     )
     nothing_is_gained(
-      request, options, outcome.mapping, onward, opened, marks, declines, plans, spare, settled,
+      request, prospects, outcome.mapping, onward, opened, marks, declines, plans, spare, settled,
     )
-    substitutes_are_worth_it(request.rules, options, opened, plans, spare, settled)
+    substitutes_are_worth_it(request.rules, prospects, opened, plans, spare, settled)
   }
 
   passes_are_true(request, changes, settled, outcome.boarding_passes)
 }
 
-spec fn are_listed(legs: [Leg], listed: [Replacement]) -> Bool {
-  listed.size == legs.size and every i, leg in legs {
-    listed[i].flight == leg.flight.id
-      and listed[i].replaced_by == leg.replacements.map(flight => flight.id)
+spec fn is_mapping_of(pairings: [Pairing], listed: [Replacement]) -> Bool {
+  listed.size == pairings.size and every i, pairing in pairings {
+    listed[i].flight == pairing.flight.id
+      and listed[i].replaced_by == pairing.replacements.map(flight => flight.id)
   }
 }
 
@@ -163,32 +166,32 @@ proof fn portion_is_as_planned(portion: Portion, plan: Plan, later: Portion) {
 
 proof fn substitutes_are_worth_it(
   rules: Rules,
-  options: Prospects,
+  prospects: Prospects,
   opened: [Account],
   plans: [List<Plan>],
   spare: Spare,
   settled: [Account],
 ) {
   require are_carried_out(opened, plans, settled),
-    are_substituted(spare, plans, opened, options, rules)
+    are_substituted(spare, plans, opened, prospects, rules)
   claim are_all_worth_it(rules, settled)
 
   prove every a, account in opened {
     every p in 0..account.portions.size { is_worth_it(rules, settled[a].portions[p]) }
   } by {
-    listed_is_worth_it(rules, options, account.portions[p], plans[a][p], settled[a].portions[p])
+    listed_is_worth_it(rules, prospects, account.portions[p], plans[a][p], settled[a].portions[p])
   }
 }
 
 proof fn listed_is_worth_it(
   rules: Rules,
-  options: Prospects,
+  prospects: Prospects,
   portion: Portion,
   plan: Plan,
   later: Portion,
 ) {
   require holds_as_planned(portion, plan, later), is_unmixed(portion, plan)
-  require substitution.are_listed(plan, portion, options, rules)
+  require substitution.are_all_allowed(plan, portion, prospects, rules)
   claim is_worth_it(rules, later)
 }
 
@@ -219,14 +222,14 @@ proof fn held_as_planned(
 proof fn honored_is_deliverable(
   request: Request,
   changes: [Change],
-  options: Prospects,
+  prospects: Prospects,
   settled: [Account],
 ) {
   require lead_to(changes, request.new_itinerary, request.flown)
-  require every key, prospect in options { fits(prospect, key.0, changes) }
+  require every key, prospect in prospects { fits(prospect, key.0, changes) }
   require every extra: Id {
     every place: Id {
-      is_honored(options, request.rules, extra, place, items_on(settled, :given(extra), place))
+      is_honored(prospects, request.rules, extra, place, items_on(settled, :given(extra), place))
     }
   }
 
@@ -234,7 +237,7 @@ proof fn honored_is_deliverable(
 
   prove every extra: Id {
     every place: Id {
-      every key, prospect in options {
+      every key, prospect in prospects {
         count = items_on(settled, :given(extra), place)
         if request.rules.get(extra) is some(rule)
             and key.0 == rule.per
@@ -464,19 +467,20 @@ proof fn shortfall_is_true(
 proof fn prospect_is_true(
   request: Request,
   changes: [Change],
-  legs: [Leg],
+  pairings: [Pairing],
   listed: [Replacement],
   onward: Map<Id, Onward>,
   prospect: Prospect,
   scope: Scope,
   on: Id,
 ) {
-  require are_compared(request, changes), every leg in legs { is_sound(leg, changes) }
-  require are_listed(legs, listed), all_end_rightly(request, changes)
-  require fits(prospect, scope, changes), is_drawn_from(prospect, scope, on, changes, legs, onward)
+  require are_compared(request, changes), every pairing in pairings { is_sound(pairing, changes) }
+  require is_mapping_of(pairings, listed), all_end_rightly(request, changes)
+  require fits(prospect, scope, changes),
+    is_drawn_from(prospect, scope, on, changes, pairings, onward)
   claim is_true_prospect(prospect, scope, on, request, listed, onward)
 
-  prove every leg in legs { not request.flown.has(leg.flight.id) }
+  prove every pairing in pairings { not request.flown.has(pairing.flight.id) }
 
   kept_is_still_flown(request, changes, on)
   if prospect is :all_of(journeys, shortfall, _) {
@@ -506,11 +510,11 @@ proof fn kept_is_still_flown(request: Request, changes: [Change], id: Id) {
 proof fn kept_are_left_alone(
   request: Request,
   changes: [Change],
-  legs: [Leg],
+  pairings: [Pairing],
   listed: [Replacement],
 ) {
-  require are_compared(request, changes), every leg in legs { is_sound(leg, changes) }
-  require are_listed(legs, listed)
+  require are_compared(request, changes), every pairing in pairings { is_sound(pairing, changes) }
+  require is_mapping_of(pairings, listed)
   claim every each in listed { leaves_kept_alone(each, request) }
 
   prove every id: Id {
@@ -519,15 +523,15 @@ proof fn kept_are_left_alone(
     kept_is_still_flown(request, changes, id)
   }
 
-  prove every leg in legs {
-    not request.flown.has(leg.flight.id)
-      and every flight in leg.replacements { not request.flown.has(flight.id) }
+  prove every pairing in pairings {
+    not request.flown.has(pairing.flight.id)
+      and every flight in pairing.replacements { not request.flown.has(flight.id) }
   }
 }
 
 proof fn uses_are_right(
   request: Request,
-  options: Prospects,
+  prospects: Prospects,
   listed: [Replacement],
   onward: Map<Id, Onward>,
   opened: [Account],
@@ -536,16 +540,16 @@ proof fn uses_are_right(
   plans: [List<Plan>],
   settled: [Account],
 ) {
-  require are_true(options, request, listed, onward), are_carried_out(opened, plans, settled)
+  require are_true(prospects, request, listed, onward), are_carried_out(opened, plans, settled)
   require match_reports(marks, opened, request.used),
-    all_extend(plans, marks, declines, opened, options, request.rules)
-  claim are_used_rightly(request, options, opened, settled)
-  claim are_all_repaid(request, options, opened, settled)
+    all_extend(plans, marks, declines, opened, prospects, request.rules)
+  claim are_used_rightly(request, prospects, opened, settled)
+  claim are_all_repaid(request, prospects, opened, settled)
 
   prove every a, account in opened {
     every p, portion in account.portions {
-      is_used_rightly(request, options, account.purchase, portion, settled[a].portions[p])
-        and is_repaid(request, options, account.purchase, portion, settled[a].portions[p])
+      is_used_rightly(request, prospects, account.purchase, portion, settled[a].portions[p])
+        and is_repaid(request, prospects, account.purchase, portion, settled[a].portions[p])
         and every on, _ in marks[a][p] {
           portion.held.get(on) is some(cents)
             and settled[a].portions[p].used_cents >= portion.used_cents + cents
@@ -554,7 +558,7 @@ proof fn uses_are_right(
   } by {
     use_is_right(
       request,
-      options,
+      prospects,
       listed,
       onward,
       account.purchase,
@@ -569,7 +573,7 @@ proof fn uses_are_right(
 
 proof fn use_is_right(
   request: Request,
-  options: Prospects,
+  prospects: Prospects,
   listed: [Replacement],
   onward: Map<Id, Onward>,
   purchase: Id,
@@ -579,24 +583,24 @@ proof fn use_is_right(
   plan: Plan,
   after: Portion,
 ) {
-  require are_true(options, request, listed, onward), uses_as_planned(before, plan, after)
+  require are_true(prospects, request, listed, onward), uses_as_planned(before, plan, after)
   require holds_as_planned(before, plan, after)
-  require extends(plan, marked, declines_it, before, options, request.rules),
+  require extends(plan, marked, declines_it, before, prospects, request.rules),
     repays_as_planned(before, plan, after)
   require every on, _ in marked {
     before.held.has(on) and is_reported(request.used, purchase, before.extra, on)
   }
 
-  claim is_used_rightly(request, options, purchase, before, after)
-  claim is_repaid(request, options, purchase, before, after)
+  claim is_used_rightly(request, prospects, purchase, before, after)
+  claim is_repaid(request, prospects, purchase, before, after)
   claim every on, _ in marked {
     before.held.get(on) is some(cents) and after.used_cents >= before.used_cents + cents
   }
 
-  spent_is_flown(request, options, listed, onward, before, marked, declines_it, plan)
-  prove is_repaid(request, options, purchase, before, after) by {
+  spent_is_flown(request, prospects, listed, onward, before, marked, declines_it, plan)
+  prove is_repaid(request, prospects, purchase, before, after) by {
     if declines_it {
-      declined_is_repaid(request, options, listed, onward, purchase, before, marked, plan, after)
+      declined_is_repaid(request, prospects, listed, onward, purchase, before, marked, plan, after)
     }
   }
 }
@@ -604,7 +608,7 @@ proof fn use_is_right(
 // It gets back all that isn't used, which covers any dropped flights' share.
 proof fn declined_is_repaid(
   request: Request,
-  options: Prospects,
+  prospects: Prospects,
   listed: [Replacement],
   onward: Map<Id, Onward>,
   purchase: Id,
@@ -613,13 +617,13 @@ proof fn declined_is_repaid(
   plan: Plan,
   after: Portion,
 ) {
-  require are_true(options, request, listed, onward),
-    extends(plan, marked, true, before, options, request.rules)
+  require are_true(prospects, request, listed, onward),
+    extends(plan, marked, true, before, prospects, request.rules)
   require uses_as_planned(before, plan, after), holds_as_planned(before, plan, after)
   require every on, _ in marked { is_reported(request.used, purchase, before.extra, on) }
-  claim is_repaid(request, options, purchase, before, after)
+  claim is_repaid(request, prospects, purchase, before, after)
 
-  spent_is_flown(request, options, listed, onward, before, marked, true, plan)
+  spent_is_flown(request, prospects, listed, onward, before, marked, true, plan)
   held = before.held.entry_list()
   prove after.refunded_cents - before.refunded_cents
     == held.sum(each => each.value) - used_by(plan, held)
@@ -627,7 +631,7 @@ proof fn declined_is_repaid(
 
 proof fn declines_are_given_back(
   request: Request,
-  options: Prospects,
+  prospects: Prospects,
   listed: [Replacement],
   onward: Map<Id, Onward>,
   opened: [Account],
@@ -636,16 +640,16 @@ proof fn declines_are_given_back(
   plans: [List<Plan>],
   settled: [Account],
 ) {
-  require are_true(options, request, listed, onward), are_carried_out(opened, plans, settled)
+  require are_true(prospects, request, listed, onward), are_carried_out(opened, plans, settled)
   require match_reports(marks, opened, request.used), leave_uses(declines, marks, opened)
-  require all_extend(plans, marks, declines, opened, options, request.rules)
-  claim are_all_given_back(request, options, declines, opened, settled)
+  require all_extend(plans, marks, declines, opened, prospects, request.rules)
+  claim are_all_given_back(request, prospects, declines, opened, settled)
 
   prove every each in declines {
     (a, p) = each.position
     is_given_back(
       request,
-      options,
+      prospects,
       opened[a].purchase,
       each.places,
       opened[a].portions[p],
@@ -655,7 +659,7 @@ proof fn declines_are_given_back(
     (a, p) = each.position
     decline_is_given_back(
       request,
-      options,
+      prospects,
       listed,
       onward,
       opened[a].purchase,
@@ -670,7 +674,7 @@ proof fn declines_are_given_back(
 
 proof fn decline_is_given_back(
   request: Request,
-  options: Prospects,
+  prospects: Prospects,
   listed: [Replacement],
   onward: Map<Id, Onward>,
   purchase: Id,
@@ -680,26 +684,26 @@ proof fn decline_is_given_back(
   plan: Plan,
   after: Portion,
 ) {
-  require are_true(options, request, listed, onward),
-    extends(plan, marked, true, before, options, request.rules)
+  require are_true(prospects, request, listed, onward),
+    extends(plan, marked, true, before, prospects, request.rules)
   require uses_as_planned(before, plan, after), holds_as_planned(before, plan, after)
   require every on, _ in marked { is_reported(request.used, purchase, before.extra, on) }
   require every on: Id {
     places.has(on) == (before.held.has(on) and not marked.has(on))
   }
 
-  claim is_given_back(request, options, purchase, places, before, after)
+  claim is_given_back(request, prospects, purchase, places, before, after)
 
   prove every on, _ in before.held { closes(plan, on) }
   prove every place: Id { not after.held.has(place) }
   prove after.held.is_empty()
 
-  spent_is_flown(request, options, listed, onward, before, marked, true, plan)
+  spent_is_flown(request, prospects, listed, onward, before, marked, true, plan)
 }
 
 proof fn spent_is_flown(
   request: Request,
-  options: Prospects,
+  prospects: Prospects,
   listed: [Replacement],
   onward: Map<Id, Onward>,
   before: Portion,
@@ -707,18 +711,18 @@ proof fn spent_is_flown(
   declines_it: Bool,
   plan: Plan,
 ) {
-  require are_true(options, request, listed, onward),
-    extends(plan, marked, declines_it, before, options, request.rules)
+  require are_true(prospects, request, listed, onward),
+    extends(plan, marked, declines_it, before, prospects, request.rules)
   claim every each in before.held.entry_list() {
     uses_up(plan, each.key)
         == (marked.has(each.key)
           or is_over(request, before.extra, each.key)
-          or is_stranded(request.rules, options, before.extra, each.key))
+          or is_stranded(request.rules, prospects, before.extra, each.key))
       and plan.get(each.key)?.shortfall
         == if marked.has(each.key) or (declines_it and not uses_up(plan, each.key)) {
           none
         } else {
-          shortfall_on(request.rules, options, before.extra, each.key)
+          shortfall_on(request.rules, prospects, before.extra, each.key)
         }
       and if is_over(request, before.extra, each.key) { plan.get(each.key)?.shortfall is none }
   }
@@ -726,18 +730,18 @@ proof fn spent_is_flown(
 
 proof fn lines_are_declined(
   request: Request,
-  options: Prospects,
+  prospects: Prospects,
   listed: [Replacement],
   onward: Map<Id, Onward>,
   portion: Portion,
   marked: Plan,
   plan: Plan,
 ) {
-  require are_true(options, request, listed, onward),
-    extends(plan, marked, true, portion, options, request.rules)
+  require are_true(prospects, request, listed, onward),
+    extends(plan, marked, true, portion, prospects, request.rules)
   claim every line: RefundLine {
     if is_refunded_by(line, portion, plan) {
-      is_for_decline(line, portion.held[line.was_on], request, options)
+      is_for_decline(line, portion.held[line.was_on], request, prospects)
     }
   }
 }
@@ -752,7 +756,7 @@ spec fn agrees(room: Room, settled: [Account], prospect: Prospect, extra: Id, ha
 
 proof fn plans_are_fair(
   request: Request,
-  options: Prospects,
+  prospects: Prospects,
   listed: [Replacement],
   onward: Map<Id, Onward>,
   opened: [Account],
@@ -763,14 +767,14 @@ proof fn plans_are_fair(
   settled: [Account],
   refunds: [Refund],
 ) {
-  require are_true(options, request, listed, onward)
+  require are_true(prospects, request, listed, onward)
   require are_carried_out(opened, plans, settled), are_refunded(opened, plans, refunds)
   require match_reports(marks, opened, request.used),
-    all_extend(plans, marks, declines, opened, options, request.rules)
-  require is_final(spare.room, plans, opened, options, request.rules, request.used, declines)
-  require are_substituted(spare, plans, opened, options, request.rules)
-  claim keep_all_they_can(request, options, declines, opened, settled)
-  claim are_all_owed(refunds, request, options, declines, opened, settled)
+    all_extend(plans, marks, declines, opened, prospects, request.rules)
+  require is_final(spare.room, plans, opened, prospects, request.rules, request.used, declines)
+  require are_substituted(spare, plans, opened, prospects, request.rules)
+  claim keep_all_they_can(request, prospects, declines, opened, settled)
+  claim are_all_owed(refunds, request, prospects, declines, opened, settled)
 
   room = spare.room
   prove every kind: Kind {
@@ -787,9 +791,9 @@ proof fn plans_are_fair(
     every p, portion in account.portions {
       every on, cents in portion.held {
         had = left_on(opened, request.used, declines, portion.extra, on)
-        shortfall = shortfall_on(request.rules, options, portion.extra, on)
+        shortfall = shortfall_on(request.rules, prospects, portion.extra, on)
         request.rules.get(portion.extra) is some(rule)
-          and options.get((rule.per, on)) is some(prospect)
+          and prospects.get((rule.per, on)) is some(prospect)
           and (marks[a][p].has(on)
             or is_declined(declines, a, p)
             or (is_kept_if_possible(settled[a].portions[p], prospect, rule, had, settled)
@@ -803,7 +807,7 @@ proof fn plans_are_fair(
           and every line in refunds[a].lines {
             if line.was_on == on and is_refunded_by(line, portion, plans[a][p]) {
               if is_declined(declines, a, p) {
-                is_for_decline(line, cents, request, options)
+                is_for_decline(line, cents, request, prospects)
               } else {
                 is_for_shortfall(line, cents, shortfall, :no_replacement)
                   or is_owed(
@@ -825,17 +829,17 @@ proof fn plans_are_fair(
     holder_counts(opened, a, p, on)
     portion_is_as_planned(portion, plans[a][p], settled[a].portions[p])
     if request.rules.get(portion.extra) is some(found)
-        and options.get((found.per, on)) is some(option)
+        and prospects.get((found.per, on)) is some(its)
         and plans[a][p].get(on) is some(division) {
       if is_declined(declines, a, p) {
-        lines_are_declined(request, options, listed, onward, portion, marks[a][p], plans[a][p])
+        lines_are_declined(request, prospects, listed, onward, portion, marks[a][p], plans[a][p])
       } else if not uses_up(plans[a][p], on) {
         left = left_on(opened, request.used, declines, portion.extra, on)
-        fair_is_kept(division.parts, option, room, found, left, settled[a].portions[p], settled)
+        fair_is_kept(division.parts, its, room, found, left, settled[a].portions[p], settled)
         tried_is_substituted(
           portion,
           plans[a][p],
-          option,
+          its,
           spare,
           request.rules,
           left,
@@ -845,7 +849,7 @@ proof fn plans_are_fair(
         rest = left_of(cents, division.shortfall)
         difference = left_of(difference_on(portion, on), division.shortfall)
         fair_is_owed(
-          division.parts, option, room, portion.extra, found, left, rest, difference,
+          division.parts, its, room, portion.extra, found, left, rest, difference,
           portion.is_pooled, settled,
         )
       }
@@ -970,7 +974,7 @@ proof fn line_is_owed(
 
 proof fn nothing_is_gained(
   request: Request,
-  options: Prospects,
+  prospects: Prospects,
   listed: [Replacement],
   onward: Map<Id, Onward>,
   opened: [Account],
@@ -980,21 +984,21 @@ proof fn nothing_is_gained(
   spare: Spare,
   settled: [Account],
 ) {
-  require are_true(options, request, listed, onward), are_carried_out(opened, plans, settled)
-  require all_extend(plans, marks, declines, opened, options, request.rules)
-  require is_final(spare.room, plans, opened, options, request.rules, request.used, declines)
-  require are_substituted(spare, plans, opened, options, request.rules)
+  require are_true(prospects, request, listed, onward), are_carried_out(opened, plans, settled)
+  require all_extend(plans, marks, declines, opened, prospects, request.rules)
+  require is_final(spare.room, plans, opened, prospects, request.rules, request.used, declines)
+  require are_substituted(spare, plans, opened, prospects, request.rules)
   require are_single_visits(opened, request.rules)
-  claim gain_nothing(request, options, opened, settled)
+  claim gain_nothing(request, prospects, opened, settled)
 
   prove every a, account in opened {
     every p, portion in account.portions {
-      gains_nothing(portion, settled[a].portions[p], request.rules, options)
+      gains_nothing(portion, settled[a].portions[p], request.rules, prospects)
     }
   } by {
     portion_gains_nothing(
       request,
-      options,
+      prospects,
       listed,
       onward,
       portion,
@@ -1009,7 +1013,7 @@ proof fn nothing_is_gained(
 
 proof fn portion_gains_nothing(
   request: Request,
-  options: Prospects,
+  prospects: Prospects,
   listed: [Replacement],
   onward: Map<Id, Onward>,
   portion: Portion,
@@ -1019,18 +1023,18 @@ proof fn portion_gains_nothing(
   room: Room,
   later: Portion,
 ) {
-  require are_true(options, request, listed, onward), holds_as_planned(portion, plan, later)
-  require extends(plan, marked, declines_it, portion, options, request.rules),
-    is_fair(plan, portion, room, options, request.rules)
+  require are_true(prospects, request, listed, onward), holds_as_planned(portion, plan, later)
+  require extends(plan, marked, declines_it, portion, prospects, request.rules),
+    is_fair(plan, portion, room, prospects, request.rules)
   require is_single_visit(portion, request.rules),
-    substitution.are_listed(plan, portion, options, request.rules)
-  claim gains_nothing(portion, later, request.rules, options)
+    substitution.are_all_allowed(plan, portion, prospects, request.rules)
+  claim gains_nothing(portion, later, request.rules, prospects)
 
   prove every on, _ in portion.held {
     every place: Id {
       if go_to(plan[on].parts, place)
           or any each: Substitute { stand_in(plan[on].parts, place, each) } {
-        prospect = options[(request.rules[portion.extra].per, on)]
+        prospect = prospects[(request.rules[portion.extra].per, on)]
         leads_to(prospect, place)
           and if request.rules[portion.extra].per == :airport { plan[on].parts.size == 1 }
       }

@@ -379,7 +379,7 @@ pub spec fn is_substituted(
   rules: Rules,
 ) -> Bool {
   is_unmixed(portion, plan)
-    and are_listed(plan, portion, prospects, rules)
+    and are_all_allowed(plan, portion, prospects, rules)
     and has_tried(plan, portion, spare, prospects, rules)
 }
 

@@ -55,7 +55,12 @@ spec fn is_refined(fate: Fate, later: Fate) -> Bool {
 }
 
 // Whether each substitute is one that the rule lists, in a place where its share could go.
-pub spec fn are_listed(plan: Plan, portion: Portion, prospects: Prospects, rules: Rules) -> Bool {
+pub spec fn are_all_allowed(
+  plan: Plan,
+  portion: Portion,
+  prospects: Prospects,
+  rules: Rules,
+) -> Bool {
   every on, _ in portion.held {
     plan.get(on) is some(division)
       and rules.get(portion.extra) is some(rule)
