@@ -5,21 +5,12 @@ import json { Json }
 import ./fates {
   Part, Parts, Plan, Reason, StandIn, are_unused, are_used, go_to, stand_in, uses_up, uses_whole,
 }
-import ./money { Cents, costs_at_most, dropped_cents, is_difference, is_part, is_rest, is_share }
+import ./money { Cents, costs_at_most, dropped_cents, is_difference, is_part, is_rest }
 import ./names { Id }
+import ./purchases { Item, Purchase, is_discounted }
 import ./rules { Substitute }
+import ./tallies { Kind, is_of }
 import ./trips { Roster }
-
-// One extra as it was sold. Two bags are two items. `on` is a journey for an extra that applies per
-// journey, and otherwise a flight. `list_cents` is its price outside any package.
-pub data Item { extra: Id, on: Id, list_cents: Cents }
-
-pub type Items = List<Item> where not it.is_empty(), "needs at least one item"
-
-// One payment, for a single extra or for a package.
-pub data Purchase { id: Id, paid_cents: Cents, items: Items }
-
-pub Purchase is Json
 
 // One item of a purchase, with its share of the payment.
 pub type Portion {
@@ -62,7 +53,6 @@ pub type Account {
 
 pub Account is Json { omits_defaults = true }
 
-// Shares the payment among the items by their list prices, so each gets the same discount.
 internal fn Account.open(purchase: Purchase) -> Account {
   claim is_opening(purchase, result)
 
@@ -94,131 +84,13 @@ pub spec fn is_priced_as_sold(purchase: Purchase, account: Account) -> Bool {
     }
 }
 
-spec fn is_discounted(cents: Int, item: Item, purchase: Purchase) -> Bool {
-  list_total = purchase.items.sum(each => each.list_cents)
-  if list_total > 0 {
-    is_share(cents, purchase.paid_cents, item.list_cents, list_total)
-  } else {
-    is_share(cents, purchase.paid_cents, 1, purchase.items.size)
-  }
-}
-
-fn Purchase.discounted_prices(self) -> List<Cents> {
-  claim result.size == @items.size and result.sum() == @paid_cents
-  claim every i, item in @items { is_discounted(result[i], item, self) }
-
-  // If nothing has a list price, the items count equally.
-  if @items.all(item => item.list_cents == 0) {
-    return money.split(@paid_cents, List.filled(@items.size, 1))
-  }
-
-  money.split(@paid_cents, @items.map(item => item.list_cents))
-}
-
 fn Portion.new(item: Item, cents: Cents) -> Portion {
   var held = Map<Id, Cents>()
   held[item.on] = cents
   Portion { extra: item.extra, cents, used_cents: 0, refunded_cents: 0, held }
 }
 
-// How many portions of an extra are still to be delivered on a flight or journey.
-pub spec fn holders(accounts: [Account], extra: Id, on: Id) -> Int {
-  accounts.sum(account => holders_among(account.portions, extra, on))
-}
-
-pub spec fn holders_among(portions: [Portion], extra: Id, on: Id) -> Int {
-  portions.count(portion => portion.extra == extra and portion.held.has(on))
-}
-
-// A way to pick out items.
-pub spec type Kind =
-  | itself(extra: Id)  // Bought as this extra, and delivered as it.
-  | bought(extra: Id)  // Bought as this extra, whatever stands in for it.
-  | given(extra: Id)   // Delivered as this extra, whatever was bought.
-  | instead(substitute: Id, extra: Id)
-
-pub spec fn is_of(kind: Kind, bought: Id, substitute: Id?) -> Bool {
-  match kind {
-    :itself(extra) => bought == extra and substitute is none
-    :bought(extra) => bought == extra
-    :given(extra) => (substitute else bought) == extra
-    :instead(given, extra) => bought == extra and substitute == given
-  }
-}
-
-// How many items of a kind are still to be delivered on a flight or journey.
-pub spec fn items_on(accounts: [Account], kind: Kind, on: Id) -> Int {
-  accounts.sum(account => items_among(account.portions, kind, on))
-}
-
-pub spec fn items_among(portions: [Portion], kind: Kind, on: Id) -> Int {
-  portions.count(portion => is_held_as(portion, kind, on))
-}
-
-pub spec fn is_held_as(portion: Portion, kind: Kind, on: Id) -> Bool {
-  portion.held.has(on) and is_of(kind, portion.extra, portion.substitutes.get(on)?.extra)
-}
-
 pub spec fn difference_on(portion: Portion, on: Id) -> Cents { portion.differences.get(on) else 0 }
-
-// By flight or journey, and then by extra.
-pub type Tally = Map<Id, Map<Id, Int>>
-
-pub spec fn tallied(tally: Tally, extra: Id, on: Id) -> Int {
-  if tally.get(on) is some(counts) { counts.get(extra) else 0 } else { 0 }
-}
-
-pub spec fn is_positive(tally: Tally) -> Bool {
-  every _, counts in tally {
-    every _, count in counts { count > 0 }
-  }
-}
-
-pub fn count_held(accounts: [Account]) -> Tally {
-  claim is_positive(result)
-  claim every extra: Id {
-    every on: Id { tallied(result, extra, on) == holders(accounts, extra, on) }
-  }
-
-  var tally = Tally()
-  for at, account in accounts {
-    for done, portion in account.portions {
-      invariant every extra: Id {
-        every on: Id {
-          tallied(tally, extra, on)
-            == holders(accounts[..at], extra, on)
-              + holders_among(account.portions[..done], extra, on)
-        }
-      }
-
-      portion.add_to(edit tally)
-    }
-  }
-
-  tally
-}
-
-fn Portion.add_to(self, edit tally: Tally) {
-  claim if is_positive(old tally) { is_positive(tally) }
-  claim every extra: Id {
-    every on: Id {
-      tallied(tally, extra, on)
-        == tallied(old tally, extra, on) + Int(extra == @extra and @held.has(on))
-    }
-  }
-
-  for on, _ in @held {
-    invariant every extra: Id {
-      every place: Id {
-        tallied(tally, extra, place)
-          == tallied(old tally, extra, place)
-            + Int(extra == @extra and @held.has(place) and not _rest.has(place))
-      }
-    }
-
-    tally.get_or_insert(on, Map()).get_or_insert(@extra, 0) += 1
-  }
-}
 
 // One part that's declined or can't be delivered. `was_on` is its old flight or journey, and
 // `flight` is the new flight that can't deliver it, if there is one.

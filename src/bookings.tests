@@ -1,8 +1,8 @@
 // How the examples build a booking, follow it through several reroutings and read the outcome.
-import ./accounts { Item, Purchase }
 import ./itineraries { Journey }
 import ./money { Cents }
 import ./names { Id }
+import ./purchases { Item, Purchase }
 import ./rerouting { Request, reroute }
 import ./rules { Offer, Rule, Rules, Scope, Substitute }
 import ./samples { flights }

@@ -4,8 +4,9 @@
 // - They share no generator with it, so a case that histories.tests never draws can come up here.
 // - The world is simple enough to work out exact counts and refunds by a formula, and to check each
 //   line's reason against the carriers' limits.
-import ./accounts { Account, Item, Purchase }
+import ./accounts { Account }
 import ./itineraries { Flight, Journey }
+import ./purchases { Item, Purchase }
 import ./rerouting { Outcome, Request, reroute }
 import ./rules { Offer, Rule, Rules, Scope }
 

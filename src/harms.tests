@@ -1,7 +1,7 @@
 // What must never happen to a passenger, whatever their history. None of it depends on how flights
 // are paired, or on which extras get the room.
 import json
-import ./accounts { Account, Item, Portion, Purchase }
+import ./accounts { Account, Portion }
 import ./bookings { booking, buying, refund, then }
 import ./histories {
   declining, flights_of, holdings, limit_on, mixed_requests, next, requests, substituting,
@@ -11,6 +11,7 @@ import ./itineraries { Flight, Journey }
 import ./money { Cents, Percent }
 import ./passes { Entitlement }
 import ./plain_mapping { arriving_trip, trip_of }
+import ./purchases { Item, Purchase }
 import ./rerouting { Outcome, Request, reroute }
 import ./rules { Offer, Rule, Rules, Substitute }
 

@@ -1,7 +1,7 @@
 // Draws a passenger's whole history from a seed: several journeys, rerouted up to three times. The
 // world is small, so that routes cross, prices tie and extras compete for room.
 import random { Rng }
-import ./accounts { Account, Item, Purchase }
+import ./accounts { Account }
 import ./itineraries { Flight, Journey }
 import ./names { Code, Id }
 import ./plain_mapping {
@@ -9,6 +9,7 @@ import ./plain_mapping {
 }
 import ./planning { Use }
 import ./problems { Problem }
+import ./purchases { Item, Purchase }
 import ./rerouting { Request, reroute }
 import ./rules { Offer, Rule, Rules, Scope, Substitute }
 

@@ -1,8 +1,9 @@
 // What to print on each boarding pass.
-import ./accounts { Account, Kind, Portion, is_held_as, is_of, items_among, items_on }
+import ./accounts { Account, Portion }
 import ./itineraries { Change, Flight }
 import ./names { Code, Id }
 import ./rules { Rules, Scope }
+import ./tallies { Kind, is_held_as, is_of, items_among, items_on }
 
 // An extra that's per airport is for the airport that the flight leaves from.
 pub data Entitlement {

@@ -1,6 +1,6 @@
 // A slow model of a whole rerouting, written from NOTES.md. It calls none of the library. Where the
 // library gives out room a portion at a time, this asks of each new flight who gets its room.
-import ./accounts { Account, Purchase }
+import ./accounts { Account }
 import ./fates { Reason }
 import ./histories { crossing, declining, holdings, limit_on, mixed_requests }
 import ./itineraries { Flight, Journey }
@@ -12,6 +12,7 @@ import ./plain_mapping {
 }
 import ./planning { Use }
 import ./problems { Problem }
+import ./purchases { Purchase }
 import ./rerouting { Outcome, Request, reroute }
 import ./rules { Rule, Rules, Substitute }
 

@@ -1,9 +1,7 @@
 // Decides where each portion goes. The money is left to accounts.stet.
 part proofs/planning
 
-import ./accounts {
-  Account, Kind, Portion, count_held, holders, is_unmixed, sends_as, sends_to, tallied,
-}
+import ./accounts { Account, Portion, is_unmixed, sends_as, sends_to }
 import ./declining { Decline, are_named, decline, is_declined, leave_uses }
 import ./fates {
   Division, Plan, are_closed, are_declined, are_used, go_to, is_closed, is_plain, uses_whole, whole,
@@ -18,6 +16,7 @@ import ./substitution {
   Spare, are_all_allowed, given, has_tried, items, refines, refining_is_fair, refining_keeps,
   stays_tried,
 }
+import ./tallies { Kind, count_held, holders, tallied }
 
 // Names one portion that's declined, or one that was delivered in full although its flight wasn't
 // flown, such as a lounge visit before the flight was canceled. `on` is its flight or journey in

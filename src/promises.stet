@@ -1,7 +1,5 @@
 // The terms in which `reroute` states what a passenger can rely on. None of this runs.
-import ./accounts {
-  Account, Portion, Refund, RefundLine, difference_on, holders, is_for_shortfall, items_on, left_of,
-}
+import ./accounts { Account, Portion, Refund, RefundLine, difference_on, is_for_shortfall, left_of }
 import ./declining { Decline, is_declined }
 import ./fates { Reason }
 import ./itineraries { Change, Flight, Journey, continues, end_of, flights_in, is_to_fly }
@@ -13,6 +11,7 @@ import ./planning { Use, is_reported }
 import ./prospects { Prospect, Prospects, leads_to }
 import ./rerouting { Replacement, Request }
 import ./rules { Rule, Rules, Scope, allows }
+import ./tallies { holders, items_on }
 import ./trips { Onward }
 
 // Whether each extra or substitute that's still held is on a flight or a journey that's still to be

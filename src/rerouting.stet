@@ -19,6 +19,7 @@ import ./promises {
 }
 import ./proofs/outcome { are_carried_out, are_refunded, promises_are_kept }
 import ./prospects { find_prospects }
+import ./purchases
 import ./rules
 import ./trips { Roster }
 
@@ -35,9 +36,9 @@ pub type Scope = rules.Scope
 pub type Offer = rules.Offer
 pub type Substitute = rules.Substitute
 pub type Percent = money.Percent
-pub type Purchase = accounts.Purchase
-pub type Items = accounts.Items
-pub type Item = accounts.Item
+pub type Purchase = purchases.Purchase
+pub type Items = purchases.Items
+pub type Item = purchases.Item
 pub type Use = planning.Use
 
 // What comes back.

@@ -1,9 +1,8 @@
 // Lemmas that carry what's known of each stage of `reroute` over to its outcome.
 import ../accounts {
-  Account, Portion, Refund, RefundLine, are_refunded_by, Kind, difference_on, holders,
-  holds_as_planned, is_held_as, is_unmixed, items_among, items_on, left_of, sends_as,
-  is_carried_out, is_for_shortfall, is_one_of, is_refunded_by, repays_as_planned, used_by,
-  uses_as_planned,
+  Account, Portion, Refund, RefundLine, are_refunded_by, difference_on, holds_as_planned,
+  is_carried_out, is_for_shortfall, is_one_of, is_refunded_by, is_unmixed, left_of,
+  repays_as_planned, sends_as, used_by, uses_as_planned,
 }
 import ../declining { Decline, are_named, is_declined, leave_uses }
 import ../fates { Part, Plan, closes, go_to, stand_in, uses_up }
@@ -34,6 +33,7 @@ import ../rerouting { Outcome, Replacement, Request }
 import ../room { Room, are_fair, booked, most }
 import ../rules { Rule, Rules, Scope, Substitute, are_alike }
 import ../substitution { Spare, are_allowed, is_exhausted }
+import ../tallies { Kind, holders, is_held_as, items_among, items_on }
 import ../trips { Onward }
 
 pub proof fn promises_are_kept(
