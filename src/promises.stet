@@ -1,5 +1,5 @@
 // The terms in which `reroute` states what a passenger can rely on. None of this runs.
-import ./accounts { Account, Portion, Refund, RefundLine, difference_on, is_for_shortfall, left_of }
+import ./accounts { Account, Portion, difference_on, is_for_shortfall, left_of }
 import ./declining { Decline, is_declined }
 import ./fates { Reason }
 import ./itineraries { Change, Flight, Journey, continues, end_of, flights_in, is_to_fly }
@@ -9,6 +9,7 @@ import ./names { Id }
 import ./passes { BoardingPass, is_pass_for, shown }
 import ./planning { Use, is_reported }
 import ./prospects { Prospect, Prospects, leads_to }
+import ./refunds { Refund, RefundLine }
 import ./rerouting { Replacement, Request }
 import ./rules { Rule, Rules, Scope, allows }
 import ./tallies { holders, items_on }

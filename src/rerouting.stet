@@ -20,6 +20,7 @@ import ./promises {
 import ./proofs/outcome { are_carried_out, are_refunded, promises_are_kept }
 import ./prospects { find_prospects }
 import ./purchases
+import ./refunds
 import ./rules
 import ./trips { Roster }
 
@@ -44,8 +45,8 @@ pub type Use = planning.Use
 // What comes back.
 pub type BoardingPass = passes.BoardingPass
 pub type Entitlement = passes.Entitlement
-pub type Refund = accounts.Refund
-pub type RefundLine = accounts.RefundLine
+pub type Refund = refunds.Refund
+pub type RefundLine = refunds.RefundLine
 pub type Reason = fates.Reason
 pub type Account = accounts.Account
 pub type Portion = accounts.Portion

@@ -1,8 +1,8 @@
 // An Outcome as a person would read it.
 import printf
-import ./accounts { RefundLine }
 import ./money { Cents }
 import ./passes { BoardingPass }
+import ./refunds { RefundLine }
 import ./rerouting { Outcome }
 
 pub fn of(outcome: Outcome) -> Text {

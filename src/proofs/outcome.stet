@@ -1,8 +1,8 @@
 // Lemmas that carry what's known of each stage of `reroute` over to its outcome.
 import ../accounts {
-  Account, Portion, Refund, RefundLine, are_refunded_by, difference_on, holds_as_planned,
-  is_carried_out, is_for_shortfall, is_one_of, is_refunded_by, is_unmixed, left_of,
-  repays_as_planned, sends_as, used_by, uses_as_planned,
+  Account, Portion, are_refunded_by, difference_on, holds_as_planned, is_carried_out,
+  is_for_shortfall, is_one_of, is_refunded_by, is_unmixed, left_of, repays_as_planned, sends_as,
+  used_by, uses_as_planned,
 }
 import ../declining { Decline, are_named, is_declined, leave_uses }
 import ../fates { Part, Plan, closes, go_to, stand_in, uses_up }
@@ -29,6 +29,7 @@ import ../promises {
 import ../prospects {
   Prospect, Prospects, are_successors, carries_on, fits, is_drawn_from, leads_to, takes,
 }
+import ../refunds { Refund, RefundLine }
 import ../rerouting { Outcome, Replacement, Request }
 import ../room { Room, are_fair, booked, most }
 import ../rules { Rule, Rules, Scope, Substitute, are_alike }

@@ -1,6 +1,71 @@
 // What it means for an account to be settled as its plans say.
 part of accounts
 
+// Whether `after` is the same purchase at the same prices, and `refund` is what it newly refunds.
+pub spec fn is_settlement(before: Account, after: Account, refund: Refund) -> Bool {
+  after.purchase == before.purchase
+    and after.paid_cents == before.paid_cents
+    and after.portions.size == before.portions.size
+    and every i in 0..before.portions.size { follows(before.portions[i], after.portions[i]) }
+    and refund.purchase == before.purchase
+    and refund.cents == refund.lines.sum(line => line.cents)
+    and refunded_so_far(after) == refunded_so_far(before) + refund.cents
+}
+
+// The same as is_settlement, for a purchase that hadn't been rerouted before.
+pub spec fn is_first_settlement(purchase: Purchase, after: Account, refund: Refund) -> Bool {
+  is_priced_as_sold(purchase, after)
+    and refund.purchase == purchase.id
+    and refund.cents == refund.lines.sum(line => line.cents)
+    and refunded_so_far(after) == refund.cents
+}
+
+// The price never changes, and what was used or refunded stays that way.
+pub spec fn follows(before: Portion, after: Portion) -> Bool {
+  after.extra == before.extra
+    and after.cents == before.cents
+    and after.used_cents >= before.used_cents
+    and after.refunded_cents >= before.refunded_cents
+}
+
+// Whether the lines go through the items in order, and each item's lines are its own.
+pub spec fn is_itemized(before: Account, after: Account, refund: Refund) -> Bool {
+  any index: Index {
+    are_listed_from(index.starts, before.portions, after.portions, refund.lines)
+  }
+}
+
+spec data Index { starts: List<Int> }
+
+// The lines of item `i` are those from `starts[i]` up to `starts[i + 1]`.
+spec fn are_listed_from(
+  starts: [Int],
+  before: [Portion],
+  after: [Portion],
+  lines: [RefundLine],
+) -> Bool {
+  after.size <= before.size
+    and starts.size == after.size + 1
+    and starts[0] == 0
+    and starts[after.size] == lines.size
+    and every i in 0..after.size {
+      0 <= starts[i] <= starts[i + 1] <= lines.size
+        and are_lines_of(before[i], after[i], lines[starts[i]..starts[i + 1]])
+    }
+}
+
+// They name its extra and where it was held, and come to just what it's newly refunded.
+spec fn are_lines_of(before: Portion, after: Portion, lines: [RefundLine]) -> Bool {
+  after.refunded_cents == before.refunded_cents + lines.sum(line => line.cents)
+    and every line in lines { is_line_of(line, before) }
+}
+
+spec fn is_line_of(line: RefundLine, portion: Portion) -> Bool {
+  line.extra == portion.extra
+    and portion.held.get(line.was_on) is some(cents)
+    and line.cents <= cents
+}
+
 // Whether the plan puts some of the portion, as itself, on this new flight or journey.
 pub spec fn sends_to(portion: Portion, plan: Plan, place: Id) -> Bool {
   any on, _ in portion.held {
