@@ -2,13 +2,16 @@
 part settlement, proofs/settlement
 
 import json { Json }
-import ./fates {
-  Part, Parts, Plan, Reason, StandIn, are_unused, are_used, go_to, stand_in, uses_up, uses_whole,
-}
-import ./money { Cents, costs_at_most, dropped_cents, is_difference, is_part, is_rest }
+import ./differences { Holdings, are_priced, divides_a_difference, hold_just }
+import ./fates { Part, Plan, Reason, StandIn, go_to, stand_in, uses_up, uses_whole }
+import ./money { Cents, dropped_cents, is_difference, is_rest }
 import ./names { Id }
+import ./pieces {
+  Piece, all_cents, all_excess, all_kept, all_outright, all_used, are_cut_as_planned, are_unmixed,
+  cut, is_given_at, is_piece_of, is_priced, is_sent_to,
+}
 import ./purchases { Item, Purchase, is_discounted }
-import ./refunds { Refund, RefundLine }
+import ./refunds { Refund, RefundLine, is_line_for, write_lines }
 import ./rules { Substitute }
 import ./tallies { Kind, is_of }
 import ./trips { Roster }

@@ -29,11 +29,20 @@ pub data Part { weight: Weight, fate: Fate }
 
 pub type Parts = List<Part> where it.any(part => part.weight > 0)
 
+type ShortfallReason = Reason where it is :no_replacement | :declined
+
 // A shortfall's share is refunded first, and the parts divide what's left.
 pub data Division {
   shortfall: Shortfall? = none,
-  shortfall_reason: Reason = :no_replacement,
+  shortfall_reason: ShortfallReason = :no_replacement,
   parts: Parts,
+}
+
+const dropped: Fate = :refunded(Obstacle { reason: :no_replacement })
+const given_up: Fate = :declined
+
+pub fn Division.shortfall_fate(self) -> read Fate {
+  if @shortfall_reason == :declined { given_up } else { dropped }
 }
 
 // For one portion, the division of each thing that it holds, by the old flight or journey.

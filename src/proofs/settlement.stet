@@ -100,12 +100,6 @@ pub spec fn is_unmixed(portion: Portion, plan: Plan) -> Bool {
   }
 }
 
-spec fn without(differences: Map<Id, Cents>, on: Id) -> Map<Id, Cents> {
-  var rest = copy differences
-  _ = rest.swap_remove(on)
-  rest
-}
-
 pub spec fn is_carried_out(before: Account, plans: [Plan], after: Account) -> Bool {
   plans.size == before.portions.size
     and after.portions.size == before.portions.size
@@ -124,18 +118,6 @@ pub spec fn holds_as_planned(before: Portion, plan: Plan, after: Portion) -> Boo
       plan.get(on) is some(division) and are_placed(division.parts, after.held, after.substitutes)
     }
     and if is_unmixed(before, plan) { are_priced(after.held, after.substitutes, after.differences) }
-}
-
-spec fn are_planned(holdings: Holdings, portion: Portion, plan: Plan) -> Bool {
-  are_called_for(holdings.held, holdings.substitutes, portion, plan)
-    and if is_unmixed(portion, plan) {
-      are_priced(holdings.held, holdings.substitutes, holdings.differences)
-    }
-}
-
-spec fn grows(holdings: Holdings, later: Holdings) -> Bool {
-  every on, _ in holdings.held { later.held.has(on) }
-    and every on, _ in holdings.substitutes { later.substitutes.has(on) }
 }
 
 // Whether the plan calls for all that's held.
@@ -162,18 +144,6 @@ spec fn are_placed(parts: [Part], held: Map<Id, Cents>, substitutes: Map<Id, Sub
   }
 }
 
-// Whether each substitute holds at most its percent of the full price.
-spec fn are_priced(
-  held: Map<Id, Cents>,
-  substitutes: Map<Id, Substitute>,
-  differences: Map<Id, Cents>,
-) -> Bool {
-  opaque
-  every place, substitute in substitutes {
-    costs_at_most(held.get(place) else 0, differences.get(place) else 0, substitute.percent)
-  }
-}
-
 pub spec fn uses_as_planned(before: Portion, plan: Plan, after: Portion) -> Bool {
   if uses_whole(plan) {
     after.used_cents == before.used_cents + used_by(plan, before.held.entry_list())
@@ -192,7 +162,7 @@ pub spec fn repays_as_planned(before: Portion, plan: Plan, after: Portion) -> Bo
   after.refunded_cents >= before.refunded_cents + dropped_by(plan, before.held.entry_list())
 }
 
-spec fn dropped_by(plan: Plan, held: [MapEntry<Id, Cents>]) -> Int {
+pub spec fn dropped_by(plan: Plan, held: [MapEntry<Id, Cents>]) -> Int {
   held.sum(each => dropped_cents(each.value, plan.get(each.key)?.shortfall))
 }
 
@@ -265,45 +235,70 @@ pub spec fn is_one_of(
   }
 }
 
-// What the lines refund, apart from differences.
-spec fn outright(lines: [RefundLine]) -> Int {
-  lines.sum(line => if line.substitute is none { line.cents } else { 0 })
-}
-
-// Whether `line` is the same as `full`, or is for just some of its difference.
-spec fn is_offset(line: RefundLine, full: RefundLine) -> Bool {
-  (line.extra, line.was_on, line.reason) == (full.extra, full.was_on, full.reason)
-    and (line.flight, line.substitute) == (full.flight, full.substitute)
-    and (line.cents == full.cents or (line.substitute is not none and 0 < line.cents < full.cents))
-}
-
-spec fn are_offset(lines: [RefundLine], all: [RefundLine]) -> Bool {
-  outright(lines) == outright(all) and every line in lines {
-    any full in all { is_offset(line, full) }
+proof fn pieces_are_held(pieces: [Piece], portion: Portion, plan: Plan, holdings: Holdings) {
+  require are_cut_as_planned(pieces, portion, plan), hold_just(holdings, pieces)
+  claim are_called_for(holdings.held, holdings.substitutes, portion, plan)
+  claim every on, _ in portion.held {
+    plan.get(on) is some(division)
+      and are_placed(division.parts, holdings.held, holdings.substitutes)
   }
-}
 
-// Whether `cents` of the differences are held again, and that's all that changed.
-spec fn is_released(holdings: Holdings, later: Holdings, cents: Int) -> Bool {
-  later.held.values().sum() == holdings.held.values().sum() + cents
-    and later.differences.values().sum() == holdings.differences.values().sum() - cents
-    and every on: Id { later.held.has(on) == holdings.held.has(on) }
-    and identical(later.substitutes, holdings.substitutes)
-    and if are_priced(holdings.held, holdings.substitutes, holdings.differences) {
-      are_priced(later.held, later.substitutes, later.differences)
+  claim if is_unmixed(portion, plan) { are_unmixed(pieces) }
+
+  prove every place: Id {
+    if is_sent_to(pieces, place) { sends_to(portion, plan, place) }
+  }
+
+  prove every place: Id {
+    every substitute: Substitute {
+      if is_given_at(pieces, place, substitute) { gives(portion, plan, place, substitute) }
     }
-}
-
-proof fn offset_is_refunded(line: RefundLine, full: RefundLine, portion: Portion, plan: Plan) {
-  require portion.is_pooled
-  claim if is_offset(line, full) and is_refunded_by(full, portion, plan) {
-    is_refunded_by(line, portion, plan)
   }
 }
 
-proof fn costs_add(held: Int, difference: Int, more_held: Int, more_difference: Int, percent: Int) {
-  claim if costs_at_most(held, difference, percent)
-      and costs_at_most(more_held, more_difference, percent) {
-    costs_at_most(held + more_held, difference + more_difference, percent)
+proof fn lines_are_planned(
+  lines: [RefundLine],
+  pieces: [Piece],
+  portion: Portion,
+  plan: Plan,
+  is_covered: Bool,
+) {
+  require every piece in pieces { is_piece_of(piece, portion, plan) }
+  require portion.is_pooled or not is_covered
+  require every line in lines {
+    line.extra == portion.extra and any piece in pieces { is_line_for(line, piece, is_covered) }
   }
+
+  claim every line in lines {
+    is_refunded_by(line, portion, plan) and is_line_of(line, portion)
+  }
+
+  prove every line in lines {
+    every piece in pieces {
+      if is_line_for(line, piece, is_covered) {
+        is_refunded_by(line, portion, plan) and is_line_of(line, portion)
+      }
+    }
+  } by {
+    line_is_planned(line, piece, portion, plan, is_covered)
+  }
+}
+
+proof fn line_is_planned(
+  line: RefundLine,
+  piece: Piece,
+  portion: Portion,
+  plan: Plan,
+  is_covered: Bool,
+) {
+  require is_piece_of(piece, portion, plan), is_line_for(line, piece, is_covered)
+  require line.extra == portion.extra, portion.is_pooled or not is_covered
+  claim is_refunded_by(line, portion, plan) and is_line_of(line, portion)
+}
+
+// Each cent of a piece is used, kept or refunded.
+proof fn pieces_add_up(pieces: [Piece]) {
+  require every piece in pieces { is_priced(piece) }
+  claim all_cents(pieces)
+    == all_used(pieces) + all_kept(pieces) + all_outright(pieces) + all_excess(pieces)
 }
