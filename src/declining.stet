@@ -2,12 +2,15 @@
 part proofs/declining
 
 import ./accounts { Account, Portion }
+import ./checks { are_known, is_known }
 import ./fates { Division, Plan, is_closed, whole }
 import ./names { Id }
-import ./planning { Position, Use, are_only_uses, extends, has_only_uses, is_known, line_up }
+import ./planning { extends, line_up }
 import ./problems { Problem }
 import ./prospects { Prospect, Prospects }
+import ./reports { Use, are_only_uses, has_only_uses }
 import ./rules { Rules }
+import ./turns { Position }
 
 // A declined item, and the old flights or journeys that it was on and wasn't reported as used.
 pub data Decline { position: Position, extra: Id, places: Set<Id> }
@@ -22,10 +25,7 @@ pub fn decline(
   rules: Rules,
 ) -> List<Decline> {
   proved require line_up(accounts, plans), are_only_uses(plans)
-  proved require every account in accounts {
-    every portion in account.portions { is_known(portion, prospects, rules) }
-  }
-
+  proved require are_known(accounts, prospects, rules)
   claim if succeeds {
     are_named(result, entries, accounts)
       and leave_uses(result, old plans, accounts)

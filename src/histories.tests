@@ -7,9 +7,9 @@ import ./names { Code, Id }
 import ./plain_mapping {
   arriving_trip, continuing, days_of, dropped, remembered, unflown, upcoming,
 }
-import ./planning { Use }
 import ./problems { Problem }
 import ./purchases { Item, Purchase }
+import ./reports { Use }
 import ./rerouting { Request, reroute }
 import ./rules { Offer, Rule, Rules, Scope, Substitute }
 

@@ -10,9 +10,9 @@ import ./plain_mapping {
   Layout, Pairing, arriving_trip, continuing, days_of, dropped, is_kept, layouts, neighbor, trip_of,
   unflown, upcoming,
 }
-import ./planning { Use }
 import ./problems { Problem }
 import ./purchases { Purchase }
+import ./reports { Use }
 import ./rerouting { Outcome, Request, reroute }
 import ./rules { Rule, Rules, Substitute }
 

@@ -7,9 +7,9 @@ import ./mapping { are_just }
 import ./money { Cents, Shortfall, costs_at_most, dropped_cents, is_difference, is_just, is_rest }
 import ./names { Id }
 import ./passes { BoardingPass, is_pass_for, shown }
-import ./planning { Use, is_reported }
 import ./prospects { Prospect, Prospects, leads_to }
 import ./refunds { Refund, RefundLine }
+import ./reports { Use, is_reported }
 import ./rerouting { Replacement, Request }
 import ./rules { Rule, Rules, Scope, allows }
 import ./tallies { holders, items_on }

@@ -4,6 +4,7 @@ pub module
 
 import json { Json }
 import ./accounts { is_first_settlement, is_itemized, is_opening, is_settlement, refunded_so_far }
+import ./checks { are_distinct, check_plannable }
 import ./declining { Decline, are_named }
 import ./fates { Plan }
 import ./itineraries { is_flown_in_order }
@@ -21,6 +22,7 @@ import ./proofs/outcome { are_carried_out, are_refunded, promises_are_kept }
 import ./prospects { find_prospects }
 import ./purchases
 import ./refunds
+import ./reports
 import ./rules
 import ./trips { Roster }
 
@@ -40,7 +42,7 @@ pub type Percent = money.Percent
 pub type Purchase = purchases.Purchase
 pub type Items = purchases.Items
 pub type Item = purchases.Item
-pub type Use = planning.Use
+pub type Use = reports.Use
 
 // What comes back.
 pub type BoardingPass = passes.BoardingPass
@@ -180,8 +182,7 @@ pub fn reroute(request: Request) -> Outcome fails Problem {
   onward = trips.onward(divided)
   prospects = find_prospects(changes, pairings, onward)
   opened = request.all_accounts()
-  check_each_once(opened)
-  rules.check_substitutes(request.rules)
+  check_plannable(opened, prospects, request.rules)
   plans = planning.plan(opened, prospects, request.rules, request.used, request.declined)
   (accounts, refunds) = settle_all(opened, plans, roster)
   rerouted = Outcome {
@@ -206,12 +207,6 @@ spec fn is_settled(request: Request, outcome: Outcome) -> Bool {
     and every i, purchase in request.purchases {
       is_first_settlement(purchase, outcome.accounts[earlier + i], outcome.refunds[earlier + i])
     }
-}
-
-spec fn are_distinct(accounts: [Account]) -> Bool {
-  every i in 0..accounts.size {
-    every j in 0..i { accounts[i].purchase != accounts[j].purchase }
-  }
 }
 
 fn Request.all_accounts(self) -> List<Account> {
@@ -263,16 +258,6 @@ fn total(refunds: [Refund]) -> Cents {
   }
 
   cents
-}
-
-// A purchase that came again beside its account would be refunded twice.
-fn check_each_once(accounts: [Account]) {
-  claim if succeeds { are_distinct(accounts) }
-
-  var seen = Set<Id>()
-  for account in accounts {
-    if not seen.add(account.purchase) { fail Problem.repeated_purchase(account.purchase) }
-  }
 }
 
 fn Replacement.of(pairing: Pairing) -> Replacement {

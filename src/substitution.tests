@@ -1,6 +1,6 @@
 // These tests reroute a whole request.
 import ./bookings { Extras, booking, buying_package, held, lines, passes, rule, then }
-import ./planning { Use }
+import ./reports { Use }
 import ./rerouting { Request, reroute }
 import ./rules { Offer }
 import ./samples { route_a, route_b, route_d, route_i, to_london }

@@ -4,6 +4,7 @@ import ../accounts {
   is_for_shortfall, is_one_of, is_refunded_by, is_unmixed, left_of, repays_as_planned, sends_as,
   used_by, uses_as_planned,
 }
+import ../checks { are_single_visits, is_single_visit }
 import ../declining { Decline, are_named, is_declined, leave_uses }
 import ../fates { Part, Plan, closes, go_to, stand_in, uses_up }
 import ../itineraries {
@@ -15,8 +16,8 @@ import ../money { Shortfall }
 import ../names { Id }
 import ../passes { BoardingPass, are_issued, is_pass_for }
 import ../planning {
-  all_extend, are_single_visits, are_sound, are_substituted, extends, is_fair, is_final, is_honored,
-  is_reported, is_single_visit, line_up, match_reports, planned, planned_among,
+  all_extend, are_sound, are_substituted, extends, is_fair, is_final, is_honored, line_up, planned,
+  planned_among,
 }
 import ../promises {
   are_all_given_back, is_given_back, is_for_decline, are_all_owed, are_all_repaid, are_all_worth_it,
@@ -30,6 +31,7 @@ import ../prospects {
   Prospect, Prospects, are_successors, carries_on, fits, is_drawn_from, leads_to, takes,
 }
 import ../refunds { Refund, RefundLine }
+import ../reports { is_reported, match_reports }
 import ../rerouting { Outcome, Replacement, Request }
 import ../room { Room, are_fair, booked, most }
 import ../rules { Rule, Rules, Scope, Substitute, are_alike }
@@ -55,7 +57,7 @@ pub proof fn promises_are_kept(
   }
 
   require are_sound(plans, opened, prospects, request.rules, request.used, request.declined)
-  require are_alike(request.rules)
+  require are_alike(request.rules), are_single_visits(opened, request.rules)
   require are_carried_out(opened, plans, outcome.accounts),
     are_refunded(opened, plans, outcome.refunds)
   require are_issued(outcome.boarding_passes, changes, outcome.accounts, request.rules)

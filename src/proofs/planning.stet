@@ -12,7 +12,6 @@ pub spec fn are_sound(
   declined: [Use],
 ) -> Bool {
   line_up(accounts, plans)
-    and are_single_visits(accounts, rules)
     and every extra: Id {
       every place: Id {
         is_honored(prospects, rules, extra, place, planned(accounts, plans, :given(extra), place))
@@ -30,16 +29,6 @@ pub spec fn are_sound(
             and are_substituted(spare, plans, accounts, prospects, rules)
         }
     }
-}
-
-pub spec fn are_single_visits(accounts: [Account], rules: Rules) -> Bool {
-  every account in accounts {
-    every portion in account.portions { is_single_visit(portion, rules) }
-  }
-}
-
-pub spec fn is_single_visit(portion: Portion, rules: Rules) -> Bool {
-  if rules.get(portion.extra) is some(rule) and rule.per == :airport { portion.held.size <= 1 }
 }
 
 // Whether there's a plan for each portion.
@@ -88,32 +77,6 @@ spec fn is_all_honored(room: Room, prospects: Prospects, rules: Rules) -> Bool {
     every place: Id {
       is_honored(prospects, rules, extra, place, booked(room, extra, place))
     }
-  }
-}
-
-pub spec fn are_only_uses(plans: [List<Plan>]) -> Bool {
-  every row in plans {
-    every plan in row { has_only_uses(plan) }
-  }
-}
-
-pub spec fn has_only_uses(plan: Plan) -> Bool {
-  every _, division in plan { division.shortfall is none and are_used(division.parts) }
-}
-
-// Whether `order` has no position twice, and none that's out of range.
-spec fn is_order_of(order: [Position], accounts: [Account]) -> Bool {
-  every position in order {
-    position.0 < accounts.size and position.1 < accounts[position.0].portions.size
-  }
-    and every i in 0..order.size {
-      every j in 0..i { order[i] != order[j] }
-    }
-}
-
-pub spec fn is_reported(used: [Use], purchase: Id, extra: Id, on: Id) -> Bool {
-  any use in used {
-    use.purchase == purchase and use.extra == extra and use.on == on
   }
 }
 
@@ -170,29 +133,6 @@ spec fn is_completed(
   }
 }
 
-// Whether `marks` has only what was reported, and something for each report.
-pub spec fn match_reports(marks: [List<Plan>], accounts: [Account], used: [Use]) -> Bool {
-  are_reported(marks, accounts, used) and every use in used { is_marked(marks, accounts, use) }
-}
-
-spec fn are_reported(marks: [List<Plan>], accounts: [Account], used: [Use]) -> Bool {
-  line_up(accounts, marks) and every a, account in accounts {
-    every p, portion in account.portions {
-      every on, _ in marks[a][p] {
-        portion.held.has(on) and is_reported(used, account.purchase, portion.extra, on)
-      }
-    }
-  }
-}
-
-spec fn is_marked(marks: [List<Plan>], accounts: [Account], use: Use) -> Bool {
-  line_up(accounts, marks) and any a, account in accounts {
-    account.purchase == use.purchase and any p, portion in account.portions {
-      portion.extra == use.extra and marks[a][p].has(use.on)
-    }
-  }
-}
-
 pub spec fn all_extend(
   plans: [List<Plan>],
   marks: [List<Plan>],
@@ -205,23 +145,6 @@ pub spec fn all_extend(
     every p, portion in account.portions {
       extends(plans[a][p], marks[a][p], is_declined(declines, a, p), portion, prospects, rules)
     }
-  }
-}
-
-// Whether each portion's position is in `order`.
-spec fn covers(order: [Position], accounts: [Account]) -> Bool {
-  every a, account in accounts {
-    every p in 0..account.portions.size { has_position(order, a, p) }
-  }
-}
-
-spec fn has_position(order: [Position], a: Int, p: Int) -> Bool {
-  any each in order { each.0 == a and each.1 == p }
-}
-
-pub spec fn is_known(portion: Portion, prospects: Prospects, rules: Rules) -> Bool {
-  every on, _ in portion.held {
-    rules.get(portion.extra) is some(rule) and prospects.has((rule.per, on))
   }
 }
 
@@ -266,30 +189,6 @@ proof fn one_plan_changes(
       b => planned_at(accounts, after, b, kind, place),
       b => planned_at(accounts, before, b, kind, place),
     )
-  }
-}
-
-spec fn rises(counts: Counts, later: Counts) -> Bool {
-  every extra: Id {
-    every place: Id {
-      count_in(counts, extra, place) <= count_in(later, extra, place)
-    }
-  }
-}
-
-// Whether each place that an extra could go to from `on` may have `had` of it.
-spec fn has_room_for(
-  counts: Counts,
-  extra: Id,
-  on: Id,
-  had: Int,
-  prospects: Prospects,
-  rules: Rules,
-) -> Bool {
-  if rules.get(extra) is some(rule) and prospects.get((rule.per, on)) is some(prospect) {
-    every place: Id {
-      if leads_to(prospect, place) { count_in(counts, extra, place) >= had }
-    }
   }
 }
 
