@@ -4,15 +4,15 @@ part proofs/planning
 import ./accounts { Account, Portion, is_unmixed, sends_as, sends_to }
 import ./checks { are_known, is_known }
 import ./combining { most_at_once }
-import ./declining { Decline, are_named, decline, is_declined, leave_uses }
+import ./declining { Decline, are_named, are_taken_off, decline, is_declined, leave_uses }
 import ./fates {
   Division, Plan, are_closed, are_declined, are_used, go_to, is_closed, is_plain, uses_whole,
 }
 import ./names { Id }
 import ./promises { left_on }
 import ./prospects { Prospects, leads_to, takes }
-import ./reports { Use, match_reports, plan_uses }
-import ./room { Room, Seeker, are_fair, booked, fills, most }
+import ./reports { Use, are_only_uses, match_reports, plan_uses }
+import ./room { Room, Seeker, are_fair, booked, fills, is_unbooked, most }
 import ./rules { Rules, are_alike }
 import ./substitution {
   Spare, are_all_allowed, given, has_tried, items, refines, refining_is_fair, refining_keeps,
@@ -36,21 +36,52 @@ pub fn plan(
 
   by_price = cheapest_first(accounts)
   var plans = plan_uses(accounts, by_price, used)
-  spec uses = plans
+  spec marks = plans
+
   declines = decline(edit plans, declined, accounts, by_price, prospects, rules)
-  var room = Room.new(most_at_once(accounts, prospects, rules, used, declines))
-  order = movers_last(by_price, accounts, prospects, rules)
   spec closed = plans
-  prove every extra: Id {
-    every place: Id { planned(accounts, plans, :itself(extra), place) == 0 }
-  } by {
-    closed_take_no_room(accounts, plans, extra, place)
+
+  order = movers_last(by_price, accounts, prospects, rules)
+  var room = Room.new(most_at_once(accounts, prospects, rules, used, declines))
+  place_extras(edit plans, edit room, accounts, order, prospects, rules)
+  spec placed = plans
+
+  var spare = Spare.new(room)
+  give_substitutes(edit plans, edit spare, accounts, order, prospects, rules)
+
+  proof placing_extends(marks, closed, placed, declines, accounts, prospects, rules)
+  proof substituting_keeps(marks, placed, plans, declines, spare.room, accounts, prospects, rules)
+  plans
+}
+
+// Gives each item in turn what room is left for the extra that was bought.
+fn place_extras(
+  edit plans: List<List<Plan>>,
+  edit room: Room,
+  accounts: [Account],
+  order: [Position],
+  prospects: Prospects,
+  rules: Rules,
+) {
+  proved require line_up(accounts, plans), are_all_closed(plans), is_unbooked(room)
+  proved require is_order_of(order, accounts), covers(order, accounts)
+  proved require are_known(accounts, prospects, rules)
+  claim are_completed(plans, old plans, accounts, prospects, rules)
+  claim are_ready(plans, accounts, room, prospects, rules)
+  claim fills(old room, room) and is_all_honored(room, prospects, rules)
+  claim every extra: Id {
+    every place: Id {
+      booked(room, extra, place) == planned(accounts, plans, :itself(extra), place)
+        and booked(room, extra, place) == planned(accounts, plans, :given(extra), place)
+        and booked(room, extra, place) == planned(accounts, plans, :bought(extra), place)
+    }
   }
 
+  proof closed_take_no_room(accounts, plans)
   for done, (account_at, portion_at) in order {
-    invariant line_up(accounts, plans) and are_all_plain(plans)
+    invariant line_up(accounts, plans) and are_all_plain(plans) and fills(old room, room)
     invariant every k in done..order.size {
-      identical(plans[order[k].0][order[k].1], closed[order[k].0][order[k].1])
+      identical(plans[order[k].0][order[k].1], (old plans)[order[k].0][order[k].1])
     }
 
     invariant every extra: Id {
@@ -68,10 +99,9 @@ pub fn plan(
     }
 
     invariant every each in order[..done] {
-      extends(
+      is_complete(
         plans[each.0][each.1],
-        uses[each.0][each.1],
-        is_declined(declines, each.0, each.1),
+        (old plans)[each.0][each.1],
         accounts[each.0].portions[each.1],
         prospects,
         rules,
@@ -97,39 +127,56 @@ pub fn plan(
     }
   }
 
-  prove is_final(room, plans, accounts, prospects, rules, used, declines)
-  prove all_extend(plans, uses, declines, accounts, prospects, rules)
-  prove every extra: Id {
+  proof all_plain_counts_agree(accounts, plans)
+}
+
+// Plans what the portion holds and wasn't used or declined, and books the room that it takes.
+fn complete(
+  edit plan: Plan,
+  portion: Portion,
+  edit room: Room,
+  prospects: Prospects,
+  rules: Rules,
+) {
+  proved require is_closed(plan), is_known(portion, prospects, rules)
+  claim fills(old room, room) and is_fair(plan, portion, room, prospects, rules)
+  claim is_plain(plan) and is_complete(plan, old plan, portion, prospects, rules)
+  claim if is_all_honored(old room, prospects, rules) { is_all_honored(room, prospects, rules) }
+  claim every extra: Id {
     every place: Id {
-      planned(accounts, plans, :given(extra), place) == booked(room, extra, place)
-        and planned(accounts, plans, :bought(extra), place) == booked(room, extra, place)
+      booked(room, extra, place)
+        == booked(old room, extra, place)
+          + Int(extra == portion.extra and sends_to(portion, plan, place))
     }
-  } by {
-    plain_counts_agree(accounts, plans, extra, place)
   }
 
-  spec plain = plans
-  var spare = Spare.new(room)
-  give_substitutes(edit plans, edit spare, accounts, order, prospects, rules)
-  prove every a, account in accounts {
-    every p, portion in account.portions {
-      is_fair(plans[a][p], portion, spare.room, prospects, rules)
-        and extends(plans[a][p], uses[a][p], is_declined(declines, a, p), portion, prospects, rules)
+  for on, _ in portion.held {
+    invariant every _, division in plan {
+      every place: Id {
+        if go_to(division.parts, place) {
+          is_honored(prospects, rules, portion.extra, place, booked(room, portion.extra, place) + 1)
+        }
+      }
     }
-  } by {
-    refining_is_sound(
-      plain[a][p],
-      plans[a][p],
-      uses[a][p],
-      is_declined(declines, a, p),
-      portion,
-      spare.room,
-      prospects,
-      rules,
-    )
+
+    invariant is_plain(plan) and uses_whole(plan) and is_fair(plan, portion, room, prospects, rules)
+    invariant every each, _ in portion.held {
+      if _rest.has(each) {
+        identical(plan.get(each), (old plan).get(each))
+      } else {
+        is_complete_at(plan, old plan, portion, each, prospects, rules)
+      }
+    }
+
+    if plan.has(on) { continue }
+    rule = rules[portion.extra]
+    prospect = prospects[(rule.per, on)]
+    parts = room.parts(prospect, Seeker { extra: portion.extra, rule })
+    plan[on] = Division { shortfall: prospect.shortfall(), parts }
   }
 
-  plans
+  room.book(portion, plan)
+  proof stays_fair(plan, portion, old room, room, prospects, rules)
 }
 
 // This comes last, so that no substitute takes the room of an extra that was bought.
@@ -199,54 +246,4 @@ fn give_substitutes(
       )
     }
   }
-}
-
-// Plans what the portion holds and wasn't used or declined, and books the room that it takes.
-fn complete(
-  edit plan: Plan,
-  portion: Portion,
-  edit room: Room,
-  prospects: Prospects,
-  rules: Rules,
-) {
-  proved require is_closed(plan), is_known(portion, prospects, rules)
-  claim fills(old room, room) and is_fair(plan, portion, room, prospects, rules)
-  claim is_plain(plan) and uses_whole(plan)
-  claim every on, _ in portion.held { is_completed(plan, old plan, portion, on, prospects, rules) }
-  claim if is_all_honored(old room, prospects, rules) { is_all_honored(room, prospects, rules) }
-  claim every extra: Id {
-    every place: Id {
-      booked(room, extra, place)
-        == booked(old room, extra, place)
-          + Int(extra == portion.extra and sends_to(portion, plan, place))
-    }
-  }
-
-  for on, _ in portion.held {
-    invariant every _, division in plan {
-      every place: Id {
-        if go_to(division.parts, place) {
-          is_honored(prospects, rules, portion.extra, place, booked(room, portion.extra, place) + 1)
-        }
-      }
-    }
-
-    invariant is_plain(plan) and uses_whole(plan) and is_fair(plan, portion, room, prospects, rules)
-    invariant every each, _ in portion.held {
-      if _rest.has(each) {
-        identical(plan.get(each), (old plan).get(each))
-      } else {
-        is_completed(plan, old plan, portion, each, prospects, rules)
-      }
-    }
-
-    if plan.has(on) { continue }
-    rule = rules[portion.extra]
-    prospect = prospects[(rule.per, on)]
-    parts = room.parts(prospect, Seeker { extra: portion.extra, rule })
-    plan[on] = Division { shortfall: prospect.shortfall(), parts }
-  }
-
-  room.book(portion, plan)
-  proof stays_fair(plan, portion, old room, room, prospects, rules)
 }

@@ -117,8 +117,33 @@ pub spec fn extends_at(
     }
 }
 
+spec fn are_completed(
+  plans: [List<Plan>],
+  start: [List<Plan>],
+  accounts: [Account],
+  prospects: Prospects,
+  rules: Rules,
+) -> Bool {
+  line_up(accounts, plans) and line_up(accounts, start) and every a, account in accounts {
+    every p, portion in account.portions {
+      is_complete(plans[a][p], start[a][p], portion, prospects, rules)
+    }
+  }
+}
+
+spec fn is_complete(
+  plan: Plan,
+  start: Plan,
+  portion: Portion,
+  prospects: Prospects,
+  rules: Rules,
+) -> Bool {
+  uses_whole(plan)
+    and every on, _ in portion.held { is_complete_at(plan, start, portion, on, prospects, rules) }
+}
+
 // Whether the plan leaves alone what it had for `on` at the start, or else now has a plan for it.
-spec fn is_completed(
+spec fn is_complete_at(
   plan: Plan,
   start: Plan,
   portion: Portion,
@@ -148,12 +173,17 @@ pub spec fn all_extend(
   }
 }
 
-proof fn closed_take_no_room(accounts: [Account], plans: [List<Plan>], extra: Id, place: Id) {
-  require every row in plans {
+spec fn are_all_closed(plans: [List<Plan>]) -> Bool {
+  every row in plans {
     every plan in row { is_closed(plan) }
   }
+}
 
-  claim planned(accounts, plans, :itself(extra), place) == 0
+proof fn closed_take_no_room(accounts: [Account], plans: [List<Plan>]) {
+  require are_all_closed(plans)
+  claim every extra: Id {
+    every place: Id { planned(accounts, plans, :itself(extra), place) == 0 }
+  }
 }
 
 proof fn one_plan_changes(
@@ -328,6 +358,19 @@ pub spec fn is_ready(
     and every on, _ in portion.held { plan.has(on) }
 }
 
+proof fn all_plain_counts_agree(accounts: [Account], plans: [List<Plan>]) {
+  require are_all_plain(plans), line_up(accounts, plans)
+  claim every extra: Id {
+    every place: Id {
+      count = planned(accounts, plans, :itself(extra), place)
+      planned(accounts, plans, :given(extra), place) == count
+        and planned(accounts, plans, :bought(extra), place) == count
+    }
+  } by {
+    plain_counts_agree(accounts, plans, extra, place)
+  }
+}
+
 proof fn plain_counts_agree(accounts: [Account], plans: [List<Plan>], extra: Id, place: Id) {
   require are_all_plain(plans), line_up(accounts, plans)
   claim planned(accounts, plans, :given(extra), place)
@@ -340,6 +383,61 @@ proof fn plain_counts_agree(accounts: [Account], plans: [List<Plan>], extra: Id,
         == planned_among(account.portions, plans[a], :itself(extra), place)
       and planned_among(account.portions, plans[a], :bought(extra), place)
         == planned_among(account.portions, plans[a], :itself(extra), place)
+  }
+}
+
+// Placing the extras leaves alone what was used or declined.
+proof fn placing_extends(
+  marks: [List<Plan>],
+  closed: [List<Plan>],
+  placed: [List<Plan>],
+  declines: [Decline],
+  accounts: [Account],
+  prospects: Prospects,
+  rules: Rules,
+) {
+  require are_only_uses(marks), are_known(accounts, prospects, rules)
+  require are_taken_off(declines, marks, closed, accounts, prospects, rules)
+  require are_completed(placed, closed, accounts, prospects, rules)
+  claim all_extend(placed, marks, declines, accounts, prospects, rules)
+}
+
+// Giving the substitutes undoes nothing that was true of the plans before.
+proof fn substituting_keeps(
+  marks: [List<Plan>],
+  placed: [List<Plan>],
+  plans: [List<Plan>],
+  declines: [Decline],
+  room: Room,
+  accounts: [Account],
+  prospects: Prospects,
+  rules: Rules,
+) {
+  require all_extend(placed, marks, declines, accounts, prospects, rules)
+  require are_ready(placed, accounts, room, prospects, rules), all_refine(placed, plans, accounts)
+  claim every a, account in accounts {
+    every p, portion in account.portions {
+      is_fair(plans[a][p], portion, room, prospects, rules)
+        and extends(
+          plans[a][p],
+          marks[a][p],
+          is_declined(declines, a, p),
+          portion,
+          prospects,
+          rules,
+        )
+    }
+  } by {
+    refining_is_sound(
+      placed[a][p],
+      plans[a][p],
+      marks[a][p],
+      is_declined(declines, a, p),
+      portion,
+      room,
+      prospects,
+      rules,
+    )
   }
 }
 

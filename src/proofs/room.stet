@@ -8,6 +8,8 @@ pub spec fn count_in(counts: Counts, extra: Id, place: Id) -> Int {
 pub spec fn booked(room: Room, extra: Id, place: Id) -> Int { count_in(room.booked, extra, place) }
 pub spec fn most(room: Room, extra: Id, place: Id) -> Int { count_in(room.most, extra, place) }
 
+pub spec fn is_unbooked(room: Room) -> Bool { room.booked.is_empty() }
+
 // Whether `later` is the same room, with more of it booked.
 pub spec fn fills(room: Room, later: Room) -> Bool {
   every extra: Id {
