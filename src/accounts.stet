@@ -12,9 +12,9 @@ import ./pieces {
 }
 import ./purchases { Item, Purchase, is_discounted }
 import ./refunds { Refund, RefundLine, is_line_for, write_lines }
+import ./rosters { Roster }
 import ./rules { Substitute }
 import ./tallies { Kind, is_of }
-import ./trips { Roster }
 
 // One item of a purchase, with its share of the payment.
 pub type Portion {

@@ -27,9 +27,8 @@ pub Journey is Json
 pub data Change {
   journey: Id,
   flown: List<Flight>,
-  before: List<Flight>,         // The old flights that weren't flown.
-  after: List<Flight>,          // The flights that are now to be flown.
-  continued_by: List<Id> = [],  // The new journeys that take the passenger on to its destination.
+  before: List<Flight>,  // The old flights that weren't flown.
+  after: List<Flight>,   // The flights that are now to be flown.
 }
 
 // Whether the old itinerary had no flights for this journey.
@@ -53,11 +52,9 @@ pub fn Change.has_flight_of(self, other: Change) -> Bool {
   @after.any(flight => other.before.any(each => each.is_same_leg(flight)))
 }
 
-// What this journey loses, if nothing continues it and it ends where an earlier old flight lands.
+// What this journey loses if it ends where an earlier old flight lands, and nothing continues it.
 pub fn Change.shortfall(self, changes: [Change]) -> Shortfall? {
   claim is_shortfall_of(result, self, changes)
-
-  if not @continued_by.is_empty() { return none }
 
   listed = @flown + @before
   stop = try listed.find_last_where(flight => flight.to == @end())
@@ -130,7 +127,10 @@ spec fn has_unflown(change: Change, journey: Journey, flown: [Id]) -> Bool {
 // Returns a Change for each old journey, and then one for each journey that was added. The new
 // itinerary may repeat the flown flights or leave them out.
 pub fn compare(before: [Journey], after: [Journey], flown: [Id]) -> List<Change> {
-  claim if succeeds { lead_to(result, after, flown) and has_unique_ids(after) }
+  claim if succeeds {
+    lead_to(result, after, flown) and has_unique_ids(after) and are_listed_once(after)
+  }
+
   claim if succeeds {
     has_unique_ids(before) and every change in result { comes_from(change, before, flown) }
   }
@@ -157,7 +157,6 @@ pub fn compare(before: [Journey], after: [Journey], flown: [Id]) -> List<Change>
     if not change.before.is_empty() and not listed.has(id) { fail Problem.missing_journey(id) }
   }
 
-  old_ids = Set.of(before.map(journey => journey.id))
   for at, journey in after {
     invariant every id, change in changes {
       change.journey == id and every flight in change.after { is_to_fly(after, flown, id, flight) }
@@ -185,10 +184,8 @@ pub fn compare(before: [Journey], after: [Journey], flown: [Id]) -> List<Change>
     edit change = changes.get_or_insert(journey.id, added)
     prove is_untouched(change, before, flown)
     change.after = left_to_fly(journey, change.flown, flown_ids)
-    change.continued_by = continuing(change, after[at + 1..], old_ids)
     prove has_rest_of(change, journey, flown)
     proof end_is_right(change, before, after, flown, journey)
-    proof listed_ends_rightly(change, before, after, flown, at, old_ids.keys())
   }
 
   prove every id, change in changes { ends_rightly(change, before, after, flown) } by {
@@ -196,21 +193,6 @@ pub fn compare(before: [Journey], after: [Journey], flown: [Id]) -> List<Change>
   }
 
   changes.values()
-}
-
-// `later` is the journeys that the new itinerary lists after this one.
-pub fn continuing(change: Change, later: [Journey], old_ids: Set<Id>) -> List<Id> {
-  claim is_continued_by(result, change, later, old_ids.keys())
-
-  destination = change.destination() else return []
-  if change.end() == destination { return [] }
-
-  for at, journey in later {
-    if old_ids.has(journey.id) { break }
-    if journey.flights.last()?.to == destination { return later[..at + 1].map(each => each.id) }
-  }
-
-  []
 }
 
 fn split_all(journeys: [Journey], flown: [Id]) -> Map<Id, Change> {
@@ -312,7 +294,6 @@ fn split_at_flown(journey: Journey, flown: Set<Id>) -> Change {
   claim if succeeds {
     result.journey == journey.id
       and result.after.is_empty()
-      and result.continued_by.is_empty()
       and journey.flights == result.flown + result.before
       and every flight in result.flown { flown.has(flight.id) }
       and every flight in result.before { not flown.has(flight.id) }

@@ -46,25 +46,3 @@ test "the new itinerary can't put a flown flight after one that's still to be fl
   sent_back = journey("out", "AA3 ORD-JFK 120, AA1 JFK-ORD 120, AA4 ORD-LAX 240")
   expect compare([via_chicago()], [sent_back], ["AA1"]) fails :flown_out_of_order("AA1")
 }
-
-// Which of these journeys continue "out", which no longer gets to LAX.
-fn continuing_among(later: List<Journey>) -> List<Id> {
-  before = [via_chicago(), journey("canceled", "")]
-  compare(before, [journey("out", "AA1 JFK-ORD 120")] + later, [])[0].continued_by
-}
-
-test "a journey is continued up to the first new one that ends at its destination" {
-  (denver, arrival) = (journey("a", "UA3 ORD-DEN 150"), journey("b", "UA4 DEN-LAX 140"))
-  again = journey("c", "UA5 SFO-LAX 60")
-  expect continuing_among([denver, journey("empty", ""), arrival, again]) == ["a", "empty", "b"]
-  expect continuing_among([denver, journey("canceled", ""), arrival]) == []
-  expect continuing_among([Journey { ..arrival, id: "canceled" }]) == []
-  expect continuing_among([journey("past", "UA6 ORD-LAX 240, UA7 LAX-SFO 60")]) == []
-}
-
-test "nothing continues a journey that still arrives, or that's listed after it" {
-  (out, arrival) = (via_chicago(), journey("b", "UA4 DEN-LAX 140"))
-  expect compare([out], [out, arrival], [])[0].continued_by == []
-  expect compare([out], [journey("out", ""), arrival], ["AA1", "AA2"])[0].continued_by == []
-  expect compare([out], [arrival, journey("out", "")], [])[0].continued_by == []
-}

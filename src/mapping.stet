@@ -69,13 +69,18 @@ spec fn are_new(flights: [read Flight], route: [read Flight], kept: Kept) -> Boo
   every flight in flights { route.has(flight) and not kept.has(flight.id) }
 }
 
-spec fn is_part_of(stretch: Stretch, before: [Flight], route: [read Flight], kept: Kept) -> Bool {
+spec fn is_part_of(
+  stretch: Stretch,
+  before: [read Flight],
+  route: [read Flight],
+  kept: Kept,
+) -> Bool {
   are_among(stretch.before, before) and are_new(stretch.after, route, kept)
 }
 
 spec fn are_paired(
   pairings: [Pairing],
-  before: [Flight],
+  before: [read Flight],
   route: [read Flight],
   kept: Kept,
 ) -> Bool {
@@ -94,7 +99,7 @@ spec fn are_ready(pairings: Map<Id, Pairing>, changes: [Change], kept: Kept) -> 
   }
 }
 
-spec fn are_among(flights: [read Flight], all: [Flight]) -> Bool {
+spec fn are_among(flights: [read Flight], all: [read Flight]) -> Bool {
   every flight in flights { all.has(flight) }
 }
 
@@ -104,21 +109,14 @@ pub fn pairings(changes: [Change], trips: [Trip]) -> List<Pairing> {
   claim every pairing in result { is_sound(pairing, changes) }
 
   kept = kept_flights(changes)
-  var paired = Map<Id, Pairing>(), on_trips = Set<Id>()
+  var paired = Map<Id, Pairing>()
   for trip in trips {
-    route = new_route(trip.whole, changes)
-    for pairing in take pair_up(trip.whole, route, kept) { paired[pairing.flight.id] = pairing }
-    for day in trip.days { on_trips.add(day.journey) }
+    for pairing in take pair_up(trip, kept) { paired[pairing.flight.id] = pairing }
   }
 
   var found = List<Pairing>()
   for change in changes {
     invariant are_ready(paired, changes, kept)
-
-    if not on_trips.has(change.journey) {
-      route = new_route(change, changes)
-      for pairing in take pair_up(change, route, kept) { paired[pairing.flight.id] = pairing }
-    }
 
     for flight in change.before {
       invariant are_ready(paired, changes, kept)
@@ -172,38 +170,20 @@ fn old_bookings(changes: [Change]) -> Set<Booking> {
   booked
 }
 
-// What's to be flown of a journey, and then of those that continue it.
-fn new_route(change: Change, changes: [Change]) -> Route {
-  from change, changes
-  claim if every flight in change.after {
-    any each in changes { each.after.has(flight) }
-  } {
-    are_upcoming(result, changes)
-  }
+// Returns a Pairing for each of a trip's old flights that isn't kept.
+fn pair_up(trip: Trip, kept: Kept) -> List<Pairing> {
+  from trip
+  claim are_paired(result, trip.before, trip.after, kept)
 
-  var route = Route()
-  for flight in change.after { route.push(flight) }
-  for id in change.continued_by {
-    later = changes.first_where(each => each.journey == id) else panic("each journey has a Change")
-    for flight in later.after { route.push(flight) }
-  }
-
-  route
-}
-
-// Returns a Pairing for each of a journey's old flights that isn't kept.
-fn pair_up(change: Change, route: [read Flight], kept: Kept) -> List<Pairing> {
-  from change, route
-  claim are_paired(result, change.before, route, kept)
-
-  connections = new_connections(change, route)
+  route = trip.after[..]
+  connections = new_connections(trip, route)
   var found = List<Pairing>()
-  for run in take runs(change.before, route, kept) {
-    invariant are_paired(found, change.before, route, kept)
+  for run in take runs(trip.before, route, kept) {
+    invariant are_paired(found, trip.before, route, kept)
 
     for stretch in take run.cut_at_airports() {
       for pairing in take stretch.pairings(route) {
-        is_origin = change.flown.is_empty() and pairing.flight.id == change.before[0].id
+        is_origin = trip.flown.is_empty() and pairing.flight.id == trip.before[0].id
         others = if is_origin { route.first_items(1) } else { connections[..] }
         found.push(pairing.falling_back_on(others))
       }
@@ -214,12 +194,12 @@ fn pair_up(change: Change, route: [read Flight], kept: Kept) -> List<Pairing> {
 }
 
 // The route's departures after its origin, from airports that the old route didn't leave from.
-fn new_connections(change: Change, route: [read Flight]) -> Route {
+fn new_connections(trip: Trip, route: [read Flight]) -> Route {
   from route
   claim every flight in result { route.has(flight) }
 
-  left_from = Set.of((change.flown + change.before).map(flight => flight.from))
-  start = if change.flown.is_empty() { min(1, route.size) } else { 0 }
+  left_from = Set.of((trip.flown + trip.before).map(flight => flight.from))
+  start = if trip.flown.is_empty() { min(1, route.size) } else { 0 }
   route[start..].filter(flight => not left_from.has(flight.from))
 }
 
@@ -248,19 +228,8 @@ fn departures_for(airport: Code, take stand_ins: Route, route: [read Flight]) ->
   if elsewhere.is_empty() { stand_ins } else { elsewhere }
 }
 
-fn picked(flights: [Flight], is_wanted: pure fn(Flight) -> Bool) -> Route {
-  from flights
-
-  var found = Route()
-  for flight in flights {
-    if is_wanted(flight) { found.push(flight) }
-  }
-
-  found
-}
-
 // What lies between the flights that are kept in their places.
-fn runs(before: [Flight], route: [read Flight], kept: Kept) -> List<Stretch> {
+fn runs(before: [read Flight], route: [read Flight], kept: Kept) -> List<Stretch> {
   from before, route
   claim every run in result { is_part_of(run, before, route, kept) }
 
@@ -277,13 +246,13 @@ fn runs(before: [Flight], route: [read Flight], kept: Kept) -> List<Stretch> {
   found
 }
 
-fn not_kept(before: [Flight], after: [read Flight], kept: Kept) -> Stretch {
+fn not_kept(before: [read Flight], after: [read Flight], kept: Kept) -> Stretch {
   from before, after
   claim are_among(result.before, before)
   claim every flight in result.after { after.has(flight) and not kept.has(flight.id) }
 
   Stretch {
-    before: picked(before, flight => not kept.has(flight.id)),
+    before: before.filter(flight => not kept.has(flight.id)),
     after: after.filter(flight => not kept.has(flight.id)),
   }
 }

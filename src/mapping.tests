@@ -2,10 +2,15 @@ import ./histories
 import ./itineraries
 import ./plain_mapping
 import ./samples { flights, ids, route_b, route_d }
-import ./trips
+import ./trips { find_trips }
 
 fn change_of(before: Str, after: Str) -> Change {
   Change { journey: "out", flown: [], before: flights(before), after: flights(after) }
+}
+
+fn alone(change: Change) -> Trip {
+  days: List<read Change> = [change]
+  Trip.of(days, days, is_remembered: false)
 }
 
 fn owned(borrowed: [read Flight]) -> List<Flight> { borrowed.map(flight => copy flight) }
@@ -13,13 +18,13 @@ fn owned(borrowed: [read Flight]) -> List<Flight> { borrowed.map(flight => copy 
 // For each old flight, the flights that replace it.
 fn replaced(before: Str, after: Str) -> List<Text> {
   changes = [change_of(before, after)]
-  pairings(changes, []).map(pairing => ids(owned(pairing.replacements)))
+  pairings(changes, [alone(changes[0])]).map(pairing => ids(owned(pairing.replacements)))
 }
 
 // For each old flight, the flights that its lounge visit could move to.
 fn departures(before: Str, after: Str) -> List<Text> {
   changes = [change_of(before, after)]
-  pairings(changes, []).map(pairing => ids(owned(pairing.departures)))
+  pairings(changes, [alone(changes[0])]).map(pairing => ids(owned(pairing.departures)))
 }
 
 test "a direct flight becomes connections, and the reverse" {
@@ -99,7 +104,7 @@ test "every old flight is mapped, and no two are split over the same flight" (
 ) {
   before = route("AA", old_hops)
   changes = [Change { journey: "out", flown: [], before, after: route("BA", new_hops) }]
-  found = pairings(changes, [])
+  found = pairings(changes, [alone(changes[0])])
   expect found.map(pairing => copy pairing.flight) == before
   for pairing in found.filter(each => each.replacements.size > 1) {
     expect found.count(other => other.replacements.any(flight => pairing.replacements.has(flight)))
@@ -110,7 +115,7 @@ test "every old flight is mapped, and no two are split over the same flight" (
 test "on the same route, each flight is replaced by its counterpart" (hops: List<Hop>) {
   after = route(each("AA", "BA"), hops)
   changes = [Change { journey: "out", flown: [], before: route("AA", hops), after }]
-  for at, pairing in pairings(changes, []) {
+  for at, pairing in pairings(changes, [alone(changes[0])]) {
     expect owned(pairing.replacements) == [after[at]] and owned(pairing.departures) == [after[at]]
   }
 }
@@ -118,9 +123,8 @@ test "on the same route, each flight is replaced by its counterpart" (hops: List
 test "generated histories are mapped as the plain model allows" (seed: u64) {
   for request in histories.requests(seed) {
     changes = itineraries.compare(request.old_itinerary, request.new_itinerary, request.flown)
-    (_, divided) =
-      trips.follow(request.roster(), changes, request.old_itinerary, request.new_itinerary)
-    found = pairings(changes, divided).map(pairing => plain_mapping.Pairing {
+    (_, trips) = find_trips(request.roster(), changes, request.old_itinerary, request.new_itinerary)
+    found = pairings(changes, trips).map(pairing => plain_mapping.Pairing {
       flight: pairing.flight,
       replaced_by: owned(pairing.replacements),
       visit_before: owned(pairing.departures),

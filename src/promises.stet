@@ -6,6 +6,7 @@ import ./itineraries { Change, Flight, Journey, continues, end_of, flights_in, i
 import ./mapping { are_just }
 import ./money { Cents, Shortfall, costs_at_most, dropped_cents, is_difference, is_just, is_rest }
 import ./names { Id }
+import ./onward { Onward }
 import ./passes { BoardingPass, is_pass_for, shown }
 import ./prospects { Prospect, Prospects, leads_to }
 import ./refunds { Refund, RefundLine }
@@ -13,7 +14,6 @@ import ./reports { Use, is_reported }
 import ./rerouting { Replacement, Request }
 import ./rules { Rule, Rules, Scope, allows }
 import ./tallies { holders, items_on }
-import ./trips { Onward }
 
 // Whether each extra or substitute that's still held is on a flight or a journey that's still to be
 // flown, and the carriers there honor that many of it.
@@ -71,7 +71,7 @@ pub spec fn shows_only_bought(pass: BoardingPass, accounts: [Account]) -> Bool {
 }
 
 // Whether the prospects agree with the request, and with the mapping that's returned. This leaves
-// open which flights replace one that isn't kept. `onward` is for the divided trips that arrive.
+// open which flights replace one that isn't kept. `onward` counts only for the remembered trips.
 pub spec fn are_true(
   prospects: Prospects,
   request: Request,
@@ -102,7 +102,7 @@ pub spec fn is_true_prospect(
       and if is_still_flown(request, on) { are_just(flights, on) }
     :all_of(journeys, shortfall, free) => scope == :journey
       and are_all_successors(journeys, on, request, onward)
-      and if onward.get(on) is some(trip) {
+      and if onward.get(on) is some(trip) and trip.is_remembered {
         shortfall is none and identical(free, trip.free)
       } else {
         is_true_shortfall(shortfall, request, on) and free.is_empty()
@@ -173,12 +173,12 @@ pub spec fn are_all_successors(
 }
 
 // Whether a new journey has a flight to fly, and is the old journey, continues it or has kept that
-// flight from it. On a divided trip that arrives, `onward` says which continue it.
+// flight from it. On a remembered trip that arrives, `onward` says which continue it.
 pub spec fn is_successor(request: Request, onward: Map<Id, Onward>, journey: Id, on: Id) -> Bool {
   any after: Flight {
     is_to_fly(request.new_itinerary, request.flown, journey, after)
       and (journey == on
-        or (if onward.get(on) is some(trip) {
+        or (if onward.get(on) is some(trip) and trip.is_remembered {
           trip.journeys.has(journey)
         } else {
           continues(request.old_itinerary, request.new_itinerary, request.flown, journey, on)

@@ -1,10 +1,10 @@
 // Where an extra can go, from each flight and journey of the old itinerary.
-import ./itineraries { Change, Flight, is_shortfall_of }
+import ./itineraries { Change, Flight }
 import ./mapping { Pairing, are_upcoming, has_known_flights }
 import ./money { Shortfall }
 import ./names { Id }
+import ./onward { Onward }
 import ./rules { Rule, Scope, allows }
-import ./trips { Onward }
 
 pub type Prospect =
   // Its flight or its whole journey was flown.
@@ -79,12 +79,10 @@ pub spec fn is_drawn_from(
       change.journey == on
         and not change.is_finished()
         and not change.is_added()
-        and are_successors(journeys, change, onward, changes)
-        and if onward.get(on) is some(trip) {
-          shortfall is none and identical(free, trip.free)
-        } else {
-          is_shortfall_of(shortfall, change, changes) and free.is_empty()
-        }
+        and onward.get(on) is some(its)
+        and are_successors(journeys, change, its, changes)
+        and shortfall == its.shortfall
+        and identical(free, its.free)
     }
   }
 }
@@ -92,7 +90,7 @@ pub spec fn is_drawn_from(
 pub spec fn are_successors(
   journeys: [read Change],
   from: Change,
-  onward: Map<Id, Onward>,
+  onward: Onward,
   changes: [Change],
 ) -> Bool {
   every each in journeys { changes.has(each) and carries_on(each, from, onward) }
@@ -117,12 +115,10 @@ pub fn find_prospects(
     if change.is_added() { continue }
     if change.is_finished() {
       prospects[(:journey, change.journey)] = :delivered
-    } else if onward.get(change.journey) is some(trip) {
-      journeys = successors(change, onward, changes)
-      prospects[(:journey, change.journey)] = :all_of(journeys, none, trip.free)
     } else {
-      journeys = successors(change, onward, changes)
-      prospects[(:journey, change.journey)] = :all_of(journeys, change.shortfall(changes), Set())
+      its = onward.get(change.journey) else panic("each unfinished journey is on a trip")
+      journeys = successors(change, its, changes)
+      prospects[(:journey, change.journey)] = :all_of(journeys, its.shortfall, its.free)
     }
 
     for flight in change.flown {
@@ -140,7 +136,7 @@ pub fn find_prospects(
   prospects
 }
 
-fn successors(change: Change, onward: Map<Id, Onward>, changes: [Change]) -> List<read Change> {
+fn successors(change: Change, onward: Onward, changes: [Change]) -> List<read Change> {
   from changes
   claim are_successors(result, change, onward, changes)
 
@@ -152,17 +148,13 @@ fn successors(change: Change, onward: Map<Id, Onward>, changes: [Change]) -> Lis
   found
 }
 
-// Whether a journey's new flights carry on an old one's: it's the same one, continues it, or has a
-// flight of it. On a divided trip that arrives, `onward` says which continue it.
-pub fn carries_on(change: Change, from: Change, onward: Map<Id, Onward>) -> Bool {
-  continues = if onward.get(from.journey) is some(trip) {
-    trip.journeys.has(change.journey)
-  } else {
-    from.continued_by.has(change.journey)
-  }
-
+// Whether a journey's new flights carry on an old one's: it's the same one, their trip goes on to
+// it, or it has a flight of it.
+pub fn carries_on(change: Change, from: Change, onward: Onward) -> Bool {
   not change.after.is_empty()
-    and (change.journey == from.journey or continues or change.has_flight_of(from))
+    and (change.journey == from.journey
+      or onward.journeys.has(change.journey)
+      or change.has_flight_of(from))
 }
 
 pub fn Prospect.shortfall(self) -> Shortfall? {

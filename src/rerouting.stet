@@ -11,6 +11,7 @@ import ./itineraries { is_flown_in_order }
 import ./mapping { Pairing }
 import ./money
 import ./names
+import ./onward { find_onward }
 import ./passes
 import ./planning { line_up }
 import ./problems
@@ -23,8 +24,9 @@ import ./prospects { find_prospects }
 import ./purchases
 import ./refunds
 import ./reports
+import ./rosters { Roster }
 import ./rules
-import ./trips { Roster }
+import ./trips { find_trips }
 
 // What a Request is made of.
 pub type Id = names.Id
@@ -140,10 +142,9 @@ pub fn reroute(request: Request) -> Outcome fails Problem {
   // that stops short is refunded its dropped flights' share. `are_true`, below, says which do.
   claim if succeeds {
     compared = itineraries.compare(request.old_itinerary, request.new_itinerary, request.flown)
-    arriving =
-      trips.follow(request.roster(), compared, request.old_itinerary, request.new_itinerary).1
+    grouped = find_trips(request.roster(), compared, request.old_itinerary, request.new_itinerary).1
     prospects =
-      find_prospects(compared, mapping.pairings(compared, arriving), trips.onward(arriving))
+      find_prospects(compared, mapping.pairings(compared, grouped), find_onward(grouped, compared))
     are_used_rightly(request, prospects, request.all_accounts(), result.accounts)
       and are_all_repaid(request, prospects, request.all_accounts(), result.accounts)
   }
@@ -156,16 +157,15 @@ pub fn reroute(request: Request) -> Outcome fails Problem {
   // Each entry of `declined` takes one item off everything, and refunds all of it that isn't used.
   // All else that can still be delivered is kept, whatever is declined or given as a substitute.
   // The rest gets one if there's room, and only what's left is refunded. Where an extra can go is
-  // taken from the mapping and the divided trips, of which only `are_true` and the claim above are
-  // proved.
+  // taken from the mapping and the remembered trips, of which only `are_true` and the claim above
+  // are proved.
   claim if succeeds {
     compared = itineraries.compare(request.old_itinerary, request.new_itinerary, request.flown)
-    arriving =
-      trips.follow(request.roster(), compared, request.old_itinerary, request.new_itinerary).1
+    grouped = find_trips(request.roster(), compared, request.old_itinerary, request.new_itinerary).1
     prospects =
-      find_prospects(compared, mapping.pairings(compared, arriving), trips.onward(arriving))
+      find_prospects(compared, mapping.pairings(compared, grouped), find_onward(grouped, compared))
     before = request.all_accounts()
-    are_true(prospects, request, result.mapping, trips.onward(arriving))
+    are_true(prospects, request, result.mapping, find_onward(grouped, compared))
       and gain_nothing(request, prospects, before, result.accounts)
       and any declines: List<Decline> {
         are_named(declines, request.declined, before)
@@ -176,10 +176,10 @@ pub fn reroute(request: Request) -> Outcome fails Problem {
   }
 
   changes = itineraries.compare(request.old_itinerary, request.new_itinerary, request.flown)
-  (roster, divided) =
-    trips.follow(request.roster(), changes, request.old_itinerary, request.new_itinerary)
-  pairings = mapping.pairings(changes, divided)
-  onward = trips.onward(divided)
+  (roster, trips) =
+    find_trips(request.roster(), changes, request.old_itinerary, request.new_itinerary)
+  pairings = mapping.pairings(changes, trips)
+  onward = find_onward(trips, changes)
   prospects = find_prospects(changes, pairings, onward)
   opened = request.all_accounts()
   check_plannable(opened, prospects, request.rules)
@@ -193,7 +193,9 @@ pub fn reroute(request: Request) -> Outcome fails Problem {
     accounts,
   }
 
-  proof promises_are_kept(request, changes, pairings, onward, prospects, opened, plans, rerouted)
+  proof promises_are_kept(
+    request, changes, trips, pairings, onward, prospects, opened, plans, rerouted,
+  )
   rerouted
 }
 

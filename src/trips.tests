@@ -1,9 +1,35 @@
-// These tests reroute a trip that an overnight stop has divided.
+// These tests find what continues a journey, and reroute a trip that an overnight stop has divided.
 import json
 import ./accounts { Account }
-import ./bookings { booking, buying, buying_package, held, passes, refund, then }
+import ./bookings { booking, buying, buying_package, held, itinerary, passes, refund, then }
+import ./itineraries { compare }
 import ./rerouting { Request, reroute }
 import ./samples { route_d, route_n }
+
+const via_chicago = "AA1 JFK-ORD 120, AA2 ORD-LAX 240"
+const arrival = "b: UA4 DEN-LAX 140"
+
+// The journeys that continue "out", which was to go through Chicago.
+fn continuing_in(after: Str, flown: List<Id> = []) -> List<Id> {
+  (was, now) = (itinerary("{via_chicago}; canceled:"), itinerary(after))
+  changes = compare(was, now, flown)
+  find_trips(Roster(), changes, was, now).1.flat_map(trip => trip.days[1..].map(day => day.journey))
+}
+
+test "a journey is continued up to the first new one that ends at its destination" {
+  (short, denver) = ("AA1 JFK-ORD 120", "a: UA3 ORD-DEN 150")
+  expect continuing_in("{short}; {denver}; empty:; {arrival}; c: UA5 SFO-LAX 60")
+    == ["a", "empty", "b"]
+  expect continuing_in("{short}; {denver}; canceled:; {arrival}") == []
+  expect continuing_in("{short}; canceled: UA4 DEN-LAX 140") == []
+  expect continuing_in("{short}; past: UA6 ORD-LAX 240, UA7 LAX-SFO 60") == []
+}
+
+test "nothing continues a journey that still arrives, or that's listed after it" {
+  expect continuing_in("{via_chicago}; {arrival}") == []
+  expect continuing_in("out:; {arrival}", flown: ["AA1", "AA2"]) == []
+  expect continuing_in("{arrival}; out:") == []
+}
 
 const three_days = "AA7 JFK-BOS 60; mid: AA8 BOS-MAD 400; day2: AA9 MAD-FCO 140"
 const both = "1 x bag32, 1 x legroom"

@@ -31,7 +31,7 @@ pub spec fn continues(
 }
 
 // Whether `later` begins with new journeys up to the first that arrives, and this is one of those.
-spec fn is_on_the_way(journey: Id, later: [Journey], old_ids: [Id], destination: Code) -> Bool {
+pub spec fn is_on_the_way(journey: Id, later: [Journey], old_ids: [Id], destination: Code) -> Bool {
   any arrival in 0..later.size {
     any at in 0..=arrival { later[at].id == journey } and every at in 0..=arrival {
       not old_ids.has(later[at].id)
@@ -40,25 +40,13 @@ spec fn is_on_the_way(journey: Id, later: [Journey], old_ids: [Id], destination:
   }
 }
 
-// Whether the change has its journey's old flights, where it ends now, and what continues it.
+// Whether the change has its journey's old flights, and where it ends now.
 pub spec fn ends_rightly(change: Change, before: [Journey], after: [Journey], flown: [Id]) -> Bool {
   change.flown + change.before == flights_in(before, change.journey)
     and change.end() == end_of(before, after, flown, change.journey)
-    and every id: Id {
-      change.continued_by.has(id) == continues(before, after, flown, id, change.journey)
-    }
 }
 
-spec fn is_continued_by(ids: [Id], change: Change, later: [Journey], old_ids: [Id]) -> Bool {
-  every id: Id {
-    ids.has(id)
-      == (change.destination() is some(destination)
-        and change.end() != destination
-        and is_on_the_way(id, later, old_ids, destination))
-  }
-}
-
-spec fn are_listed_once(journeys: [Journey]) -> Bool {
+pub spec fn are_listed_once(journeys: [Journey]) -> Bool {
   every i in 0..journeys.size {
     every j in 0..i { journeys[i].id != journeys[j].id }
   }
@@ -66,7 +54,7 @@ spec fn are_listed_once(journeys: [Journey]) -> Bool {
 
 // Whether the change has just what the old itinerary says of its journey.
 spec fn is_untouched(change: Change, before: [Journey], flown: [Id]) -> Bool {
-  is_divided(change, before, flown) and change.after.is_empty() and change.continued_by.is_empty()
+  is_divided(change, before, flown) and change.after.is_empty()
 }
 
 spec fn is_divided(change: Change, before: [Journey], flown: [Id]) -> Bool {
@@ -91,29 +79,6 @@ proof fn end_is_right(
   claim change.end() == end_of(before, after, flown, change.journey)
 }
 
-proof fn listed_ends_rightly(
-  change: Change,
-  before: [Journey],
-  after: [Journey],
-  flown: [Id],
-  at: Int,
-  old_ids: [Id],
-) {
-  require are_listed_once(after), 0 <= at < after.size, after[at].id == change.journey
-  require every id: Id { old_ids.has(id) == before.any(journey => journey.id == id) }
-  require change.flown + change.before == flights_in(before, change.journey)
-  require change.end() == end_of(before, after, flown, change.journey)
-  require is_continued_by(change.continued_by, change, after[at + 1..], old_ids)
-  claim ends_rightly(change, before, after, flown)
-
-  if change.destination() is some(destination) {
-    prove every id: Id {
-      is_on_the_way(id, after[at + 1..], old_ids, destination)
-        == is_on_the_way(id, after[at + 1..], before.map(other => other.id), destination)
-    }
-  }
-}
-
 proof fn unlisted_ends_rightly(change: Change, before: [Journey], after: [Journey], flown: [Id]) {
   require is_untouched(change, before, flown)
   require every journey in after { journey.id != change.journey }
@@ -124,7 +89,6 @@ proof fn unlisted_ends_rightly(change: Change, before: [Journey], after: [Journe
 pub spec fn is_shortfall_of(shortfall: Shortfall?, change: Change, changes: [Change]) -> Bool {
   opaque
   listed = change.flown + change.before
-  if change.continued_by.size > 0 { return shortfall is none }
   stop = listed.find_last_where(flight => flight.to == change.end()) else return shortfall is none
   dropped = listed[max(stop + 1, change.flown.size)..].sum(
     flight => if is_booked_again(flight, changes) { 0 } else { flight.minutes }

@@ -14,6 +14,7 @@ import ../itineraries {
 import ../mapping { Pairing, is_kept, is_sound }
 import ../money { Shortfall }
 import ../names { Id }
+import ../onward { Onward, is_from_first_day, is_onward_of }
 import ../passes { BoardingPass, are_issued, is_pass_for }
 import ../planning {
   all_extend, are_sound, are_substituted, extends, is_fair, is_final, is_honored, line_up, planned,
@@ -37,11 +38,12 @@ import ../room { Room, are_fair, booked, most }
 import ../rules { Rule, Rules, Scope, Substitute, are_alike }
 import ../substitution { Spare, are_allowed, is_exhausted }
 import ../tallies { Kind, holders, is_held_as, items_among, items_on }
-import ../trips { Onward }
+import ../trips { Trip, carries_further, is_continued_rightly, is_later_day }
 
 pub proof fn promises_are_kept(
   request: Request,
   changes: [Change],
+  trips: [Trip],
   pairings: [Pairing],
   onward: Map<Id, Onward>,
   prospects: Prospects,
@@ -51,6 +53,7 @@ pub proof fn promises_are_kept(
 ) {
   require are_compared(request, changes), every pairing in pairings { is_sound(pairing, changes) }
   require is_mapping_of(pairings, outcome.mapping), all_end_rightly(request, changes)
+  require are_followed(request, changes, trips, onward)
   require every key, prospect in prospects {
     fits(prospect, key.0, changes)
       and is_drawn_from(prospect, key.0, key.1, changes, pairings, onward)
@@ -87,6 +90,7 @@ pub proof fn promises_are_kept(
 
   kept_are_left_alone(request, changes, pairings, outcome.mapping)
   honored_is_deliverable(request, changes, prospects, settled)
+  onward_is_true(request, changes, trips, onward)
   prove every key, prospect in prospects {
     is_true_prospect(prospect, key.0, key.1, request, outcome.mapping, onward)
   } by {
@@ -396,6 +400,77 @@ spec fn all_end_rightly(request: Request, changes: [Change]) -> Bool {
   }
 }
 
+spec fn are_followed(
+  request: Request,
+  changes: [Change],
+  trips: [Trip],
+  onward: Map<Id, Onward>,
+) -> Bool {
+  every id, each in onward { is_onward_of(each, id, trips, changes) } and every trip in trips {
+    trip.is_remembered
+      or is_continued_rightly(trip, changes, request.old_itinerary, request.new_itinerary)
+  }
+}
+
+// Unless its trip is remembered, the request says what continues a journey and what it loses.
+spec fn is_true_onward(onward: Onward, request: Request, on: Id) -> Bool {
+  if onward.is_remembered { return onward.shortfall is none }
+  onward.free.is_empty() and is_true_shortfall(onward.shortfall, request, on) and every id: Id {
+    onward.journeys.has(id)
+      == continues(request.old_itinerary, request.new_itinerary, request.flown, id, on)
+  }
+}
+
+proof fn onward_is_true(
+  request: Request,
+  changes: [Change],
+  trips: [Trip],
+  onward: Map<Id, Onward>,
+) {
+  require are_compared(request, changes), all_end_rightly(request, changes)
+  require are_followed(request, changes, trips, onward)
+  claim every id, each in onward { is_true_onward(each, request, id) }
+
+  prove every _, each in onward {
+    every trip in trips {
+      if not trip.is_remembered and is_from_first_day(each, trip, changes) {
+        is_true_onward(each, request, trip.days[0].journey)
+      }
+    }
+  } by {
+    first_day_is_true(request, changes, trip, each)
+  }
+}
+
+proof fn first_day_is_true(request: Request, changes: [Change], trip: Trip, onward: Onward) {
+  require are_compared(request, changes), all_end_rightly(request, changes)
+  require is_continued_rightly(trip, changes, request.old_itinerary, request.new_itinerary)
+  require is_from_first_day(onward, trip, changes)
+  claim is_true_onward(onward, request, trip.days[0].journey)
+
+  change = trip.days[0]
+  further_continues(change, request.old_itinerary, request.new_itinerary, request.flown)
+  if trip.days.get(1) is some(day) {
+    prove is_later_day(trip, day.journey)
+    continued_loses_nothing(request, day.journey, change.journey)
+  } else {
+    shortfall_is_true(request, changes, change, onward.shortfall)
+  }
+}
+
+proof fn further_continues(change: Change, before: [Journey], after: [Journey], flown: [Id]) {
+  require ends_rightly(change, before, after, flown)
+  claim every id: Id {
+    carries_further(id, change, before, after)
+      == continues(before, after, flown, id, change.journey)
+  }
+}
+
+proof fn continued_loses_nothing(request: Request, id: Id, on: Id) {
+  require continues(request.old_itinerary, request.new_itinerary, request.flown, id, on)
+  claim is_true_shortfall(none, request, on)
+}
+
 proof fn successors_are_true(
   request: Request,
   changes: [Change],
@@ -404,8 +479,8 @@ proof fn successors_are_true(
   journeys: [read Change],
 ) {
   require are_compared(request, changes), changes.has(from), not from.is_added()
-  require ends_rightly(from, request.old_itinerary, request.new_itinerary, request.flown)
-  require are_successors(journeys, from, onward, changes)
+  require onward.has(from.journey), is_true_onward(onward[from.journey], request, from.journey)
+  require are_successors(journeys, from, onward[from.journey], changes)
   claim are_all_successors(journeys, from.journey, request, onward)
 
   prove every flight: Flight {
@@ -420,7 +495,8 @@ proof fn successors_are_true(
   }
 
   prove every change in changes {
-    carries_on(change, from, onward) == is_successor(request, onward, change.journey, from.journey)
+    carries_on(change, from, onward[from.journey])
+      == is_successor(request, onward, change.journey, from.journey)
   } by {
     if change.after.first() is some(flight) {
       prove is_to_fly(request.new_itinerary, request.flown, change.journey, flight)
@@ -437,16 +513,16 @@ proof fn shortfall_is_true(
   require are_compared(request, changes), changes.has(change), not change.is_added()
   require ends_rightly(change, request.old_itinerary, request.new_itinerary, request.flown)
   require is_shortfall_of(shortfall, change, changes)
+  require every id: Id {
+    not continues(request.old_itinerary, request.new_itinerary, request.flown, id, change.journey)
+  }
+
   claim is_true_shortfall(shortfall, request, change.journey)
 
   prove every flight in change.flown { minutes_dropped(request, flight) == 0 }
   prove every flight in change.before {
     minutes_dropped(request, flight)
       == if is_booked_again(flight, changes) { 0 } else { flight.minutes }
-  }
-
-  if change.continued_by.first() is some(id) {
-    prove continues(request.old_itinerary, request.new_itinerary, request.flown, id, change.journey)
   }
 
   listed = change.flown + change.before
@@ -479,6 +555,7 @@ proof fn prospect_is_true(
 ) {
   require are_compared(request, changes), every pairing in pairings { is_sound(pairing, changes) }
   require is_mapping_of(pairings, listed), all_end_rightly(request, changes)
+  require every id, each in onward { is_true_onward(each, request, id) }
   require fits(prospect, scope, changes),
     is_drawn_from(prospect, scope, on, changes, pairings, onward)
   claim is_true_prospect(prospect, scope, on, request, listed, onward)
@@ -486,21 +563,15 @@ proof fn prospect_is_true(
   prove every pairing in pairings { not request.flown.has(pairing.flight.id) }
 
   kept_is_still_flown(request, changes, on)
-  if prospect is :all_of(journeys, shortfall, _) {
+  if prospect is :all_of(journeys, _, _) and onward.get(on) is some(its) {
     prove every change in changes {
       if change.journey == on
           and not change.is_added()
-          and are_successors(journeys, change, onward, changes) {
+          and are_successors(journeys, change, its, changes) {
         are_all_successors(journeys, on, request, onward)
-          and if is_shortfall_of(shortfall, change, changes) {
-            is_true_shortfall(shortfall, request, on)
-          }
       }
     } by {
       successors_are_true(request, changes, onward, change, journeys)
-      if is_shortfall_of(shortfall, change, changes) {
-        shortfall_is_true(request, changes, change, shortfall)
-      }
     }
   }
 }
