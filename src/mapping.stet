@@ -5,10 +5,10 @@ import ./names { Code, Id }
 import ./trips { Trip, is_made_of }
 
 // An old flight that wasn't flown, and what takes its place.
-pub type Pairing {
-  pub readonly flight: read Flight,
-  pub readonly replacements: List<read Flight>,
-  pub readonly departures: List<read Flight>,  // Those that an airport extra can go to, best first.
+pub data Pairing {
+  flight: read Flight,
+  replacements: List<read Flight>,
+  departures: List<read Flight>,  // Those that an airport extra can go to, best first.
 }
 
 type Route = List<read Flight>
@@ -104,13 +104,13 @@ spec fn are_among(flights: [read Flight], all: [read Flight]) -> Bool {
 }
 
 // Returns a Pairing for each old flight that wasn't flown, in order. Each of `trips` is one route.
-pub fn pairings(changes: [Change], trips: [Trip]) -> List<Pairing> {
+pub fn pair_flights(changes: [Change], take trips: List<Trip>) -> List<Pairing> {
   proved require every trip in trips { is_made_of(trip, changes) }
   claim every pairing in result { is_sound(pairing, changes) }
 
   kept = kept_flights(changes)
   var paired = Map<Id, Pairing>()
-  for trip in trips {
+  for trip in take trips {
     for pairing in take pair_up(trip, kept) { paired[pairing.flight.id] = pairing }
   }
 
@@ -171,7 +171,7 @@ fn old_bookings(changes: [Change]) -> Set<Booking> {
 }
 
 // Returns a Pairing for each of a trip's old flights that isn't kept.
-fn pair_up(trip: Trip, kept: Kept) -> List<Pairing> {
+fn pair_up(take trip: Trip, kept: Kept) -> List<Pairing> {
   from trip
   claim are_paired(result, trip.before, trip.after, kept)
 

@@ -18,13 +18,13 @@ fn owned(borrowed: [read Flight]) -> List<Flight> { borrowed.map(flight => copy 
 // For each old flight, the flights that replace it.
 fn replaced(before: Str, after: Str) -> List<Text> {
   changes = [change_of(before, after)]
-  pairings(changes, [alone(changes[0])]).map(pairing => ids(owned(pairing.replacements)))
+  pair_flights(changes, [alone(changes[0])]).map(pairing => ids(owned(pairing.replacements)))
 }
 
 // For each old flight, the flights that its lounge visit could move to.
 fn departures(before: Str, after: Str) -> List<Text> {
   changes = [change_of(before, after)]
-  pairings(changes, [alone(changes[0])]).map(pairing => ids(owned(pairing.departures)))
+  pair_flights(changes, [alone(changes[0])]).map(pairing => ids(owned(pairing.departures)))
 }
 
 test "a direct flight becomes connections, and the reverse" {
@@ -104,7 +104,7 @@ test "every old flight is mapped, and no two are split over the same flight" (
 ) {
   before = route("AA", old_hops)
   changes = [Change { journey: "out", flown: [], before, after: route("BA", new_hops) }]
-  found = pairings(changes, [alone(changes[0])])
+  found = pair_flights(changes, [alone(changes[0])])
   expect found.map(pairing => copy pairing.flight) == before
   for pairing in found.filter(each => each.replacements.size > 1) {
     expect found.count(other => other.replacements.any(flight => pairing.replacements.has(flight)))
@@ -115,7 +115,7 @@ test "every old flight is mapped, and no two are split over the same flight" (
 test "on the same route, each flight is replaced by its counterpart" (hops: List<Hop>) {
   after = route(each("AA", "BA"), hops)
   changes = [Change { journey: "out", flown: [], before: route("AA", hops), after }]
-  for at, pairing in pairings(changes, [alone(changes[0])]) {
+  for at, pairing in pair_flights(changes, [alone(changes[0])]) {
     expect owned(pairing.replacements) == [after[at]] and owned(pairing.departures) == [after[at]]
   }
 }
@@ -124,7 +124,7 @@ test "generated histories are mapped as the plain model allows" (seed: u64) {
   for request in histories.requests(seed) {
     changes = itineraries.compare(request.old_itinerary, request.new_itinerary, request.flown)
     (_, trips) = find_trips(request.roster(), changes, request.old_itinerary, request.new_itinerary)
-    found = pairings(changes, trips).map(pairing => plain_mapping.Pairing {
+    found = pair_flights(changes, trips).map(pairing => plain_mapping.Pairing {
       flight: pairing.flight,
       replaced_by: owned(pairing.replacements),
       visit_before: owned(pairing.departures),

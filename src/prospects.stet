@@ -10,9 +10,9 @@ pub type Prospect =
   // Its flight or its whole journey was flown.
   | delivered
   // It's divided among these flights.
-  | each_of(flights: [read Flight])
+  | each_of(flights: List<read Flight>)
   // It's one visit, before the first that has room. They may all leave from other airports.
-  | one_of(flights: [read Flight], is_elsewhere: Bool)
+  | one_of(flights: List<read Flight>, is_elsewhere: Bool)
   // It's divided among these journeys, and each share goes the whole way or not at all. If its own
   // stops short, that's only the rest, which is used if there are none. The share of each that's
   // `free` is 0.
@@ -101,13 +101,14 @@ pub spec fn are_successors(
 
 pub fn find_prospects(
   changes: [Change],
-  pairings: [Pairing],
+  take pairings: List<Pairing>,
   onward: Map<Id, Onward>,
 ) -> Prospects {
+  from changes, pairings
   proved require every pairing in pairings { has_known_flights(pairing, changes) }
   claim every key, prospect in result { fits(prospect, key.0, changes) }
   claim every key, prospect in result {
-    is_drawn_from(prospect, key.0, key.1, changes, pairings, onward)
+    is_drawn_from(prospect, key.0, key.1, changes, old pairings, onward)
   }
 
   var prospects = Prospects()
@@ -127,10 +128,10 @@ pub fn find_prospects(
     }
   }
 
-  for pairing in pairings {
-    prospects[(:flight, pairing.flight.id)] = :each_of(pairing.replacements)
-    is_elsewhere = pairing.departures.all(flight => flight.from != pairing.flight.from)
-    prospects[(:airport, pairing.flight.id)] = :one_of(pairing.departures, is_elsewhere)
+  for Pairing { flight, replacements, departures } in take pairings {
+    is_elsewhere = departures.all(each => each.from != flight.from)
+    prospects[(:flight, flight.id)] = :each_of(replacements)
+    prospects[(:airport, flight.id)] = :one_of(departures, is_elsewhere)
   }
 
   prospects

@@ -7,11 +7,9 @@ import ./accounts { is_first_settlement, is_itemized, is_opening, is_settlement,
 import ./checks { are_distinct, check_plannable }
 import ./declining { Decline, are_named }
 import ./fates { Plan }
-import ./itineraries { is_flown_in_order }
-import ./mapping { Pairing }
+import ./itineraries { Change, is_flown_in_order }
 import ./money
 import ./names
-import ./onward { find_onward }
 import ./passes
 import ./planning { line_up }
 import ./problems
@@ -20,13 +18,12 @@ import ./promises {
   can_all_be_delivered, gain_nothing, is_true_pass, keep_all_they_can, leaves_kept_alone,
 }
 import ./proofs/outcome { are_carried_out, are_refunded, promises_are_kept }
-import ./prospects { find_prospects }
 import ./purchases
 import ./refunds
 import ./reports
 import ./rosters { Roster }
 import ./rules
-import ./trips { find_trips }
+import ./surveys { Survey }
 
 // What a Request is made of.
 pub type Id = names.Id
@@ -141,10 +138,7 @@ pub fn reroute(request: Request) -> Outcome fails Problem {
   // Cents are marked as used for what was flown or a use that was reported, and only so. A journey
   // that stops short is refunded its dropped flights' share. `are_true`, below, says which do.
   claim if succeeds {
-    compared = itineraries.compare(request.old_itinerary, request.new_itinerary, request.flown)
-    grouped = find_trips(request.roster(), compared, request.old_itinerary, request.new_itinerary).1
-    prospects =
-      find_prospects(compared, mapping.pairings(compared, grouped), find_onward(grouped, compared))
+    prospects = Survey.of(request, request.changes()).prospects
     are_used_rightly(request, prospects, request.all_accounts(), result.accounts)
       and are_all_repaid(request, prospects, request.all_accounts(), result.accounts)
   }
@@ -160,12 +154,9 @@ pub fn reroute(request: Request) -> Outcome fails Problem {
   // taken from the mapping and the remembered trips, of which only `are_true` and the claim above
   // are proved.
   claim if succeeds {
-    compared = itineraries.compare(request.old_itinerary, request.new_itinerary, request.flown)
-    grouped = find_trips(request.roster(), compared, request.old_itinerary, request.new_itinerary).1
-    prospects =
-      find_prospects(compared, mapping.pairings(compared, grouped), find_onward(grouped, compared))
+    Survey { prospects, onward, .. } = Survey.of(request, request.changes())
     before = request.all_accounts()
-    are_true(prospects, request, result.mapping, find_onward(grouped, compared))
+    are_true(prospects, request, result.mapping, onward)
       and gain_nothing(request, prospects, before, result.accounts)
       and any declines: List<Decline> {
         are_named(declines, request.declined, before)
@@ -175,27 +166,21 @@ pub fn reroute(request: Request) -> Outcome fails Problem {
       }
   }
 
-  changes = itineraries.compare(request.old_itinerary, request.new_itinerary, request.flown)
-  (roster, trips) =
-    find_trips(request.roster(), changes, request.old_itinerary, request.new_itinerary)
-  pairings = mapping.pairings(changes, trips)
-  onward = find_onward(trips, changes)
-  prospects = find_prospects(changes, pairings, onward)
+  changes = request.changes()
+  Survey { roster, mapping, prospects, .. } = Survey.of(request, changes)
   opened = request.all_accounts()
   check_plannable(opened, prospects, request.rules)
   plans = planning.plan(opened, prospects, request.rules, request.used, request.declined)
   (accounts, refunds) = settle_all(opened, plans, roster)
   rerouted = Outcome {
-    mapping: pairings.map(Replacement.of),
+    mapping,
     boarding_passes: passes.issue(changes, accounts, request.rules),
     refund_cents: total(refunds),
     refunds,
     accounts,
   }
 
-  proof promises_are_kept(
-    request, changes, trips, pairings, onward, prospects, opened, plans, rerouted,
-  )
+  proof promises_are_kept(request, changes, prospects, opened, plans, rerouted)
   rerouted
 }
 
@@ -209,6 +194,10 @@ spec fn is_settled(request: Request, outcome: Outcome) -> Bool {
     and every i, purchase in request.purchases {
       is_first_settlement(purchase, outcome.accounts[earlier + i], outcome.refunds[earlier + i])
     }
+}
+
+fn Request.changes(self) -> List<Change> {
+  itineraries.compare(@old_itinerary, @new_itinerary, @flown)
 }
 
 fn Request.all_accounts(self) -> List<Account> {
@@ -260,11 +249,4 @@ fn total(refunds: [Refund]) -> Cents {
   }
 
   cents
-}
-
-fn Replacement.of(pairing: Pairing) -> Replacement {
-  Replacement {
-    flight: pairing.flight.id,
-    replaced_by: pairing.replacements.map(flight => flight.id),
-  }
 }

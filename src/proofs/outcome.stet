@@ -1,4 +1,4 @@
-// Lemmas that carry what's known of each stage of `reroute` over to its outcome.
+// Lemmas that carry what's known of the plans, the settlement and the passes over to the outcome.
 import ../accounts {
   Account, Portion, are_refunded_by, difference_on, holds_as_planned, is_carried_out,
   is_for_shortfall, is_one_of, is_refunded_by, is_unmixed, left_of, repays_as_planned, sends_as,
@@ -7,58 +7,40 @@ import ../accounts {
 import ../checks { are_single_visits, is_single_visit }
 import ../declining { Decline, are_named, is_declined, leave_uses }
 import ../fates { Part, Plan, closes, go_to, stand_in, uses_up }
-import ../itineraries {
-  Change, Flight, Journey, comes_from, continues, ends_rightly, has_unique_ids, is_booked_again,
-  is_shortfall_of, is_to_fly, lead_to, start_from,
-}
-import ../mapping { Pairing, is_kept, is_sound }
-import ../money { Shortfall }
+import ../itineraries { Change, Flight, Journey, has_unique_ids, lead_to }
 import ../names { Id }
-import ../onward { Onward, is_from_first_day, is_onward_of }
 import ../passes { BoardingPass, are_issued, is_pass_for }
 import ../planning {
   all_extend, are_sound, are_substituted, extends, is_fair, is_final, is_honored, line_up, planned,
   planned_among,
 }
 import ../promises {
-  are_all_given_back, is_given_back, is_for_decline, are_all_owed, are_all_repaid, are_all_worth_it,
-  is_worth_it, is_substituted_if_possible, are_all_successors, is_repaid, is_stranded,
-  is_true_shortfall, minutes_dropped, shortfall_on, are_true, are_used_rightly,
-  can_all_be_delivered, delivers, gain_nothing, gains_nothing, is_kept_if_possible, is_over,
-  is_owed, is_still_flown, is_successor, is_true_pass, is_true_prospect, is_used_rightly,
-  keep_all_they_can, leaves_kept_alone, left_on, shows_only_bought, shows_only_honored,
+  are_all_given_back, are_all_owed, are_all_repaid, are_all_worth_it, are_used_rightly,
+  can_all_be_delivered, delivers, gain_nothing, gains_nothing, is_for_decline, is_given_back,
+  is_kept_if_possible, is_over, is_owed, is_repaid, is_stranded, is_substituted_if_possible,
+  is_true_pass, is_used_rightly, is_worth_it, keep_all_they_can, left_on, shortfall_on,
+  shows_only_bought, shows_only_honored, was_flown,
 }
-import ../prospects {
-  Prospect, Prospects, are_successors, carries_on, fits, is_drawn_from, leads_to, takes,
-}
+import ../prospects { Prospect, Prospects, fits, leads_to, takes }
 import ../refunds { Refund, RefundLine }
 import ../reports { is_reported, match_reports }
-import ../rerouting { Outcome, Replacement, Request }
+import ../rerouting { Outcome, Request }
 import ../room { Room, are_fair, booked, most }
-import ../rules { Rule, Rules, Scope, Substitute, are_alike }
+import ../rules { Rule, Rules, Substitute, are_alike }
 import ../substitution { Spare, are_allowed, is_exhausted }
+import ../surveys { are_compared }
 import ../tallies { Kind, holders, is_held_as, items_among, items_on }
-import ../trips { Trip, carries_further, is_continued_rightly, is_later_day }
 
 pub proof fn promises_are_kept(
   request: Request,
   changes: [Change],
-  trips: [Trip],
-  pairings: [Pairing],
-  onward: Map<Id, Onward>,
   prospects: Prospects,
   opened: [Account],
   plans: [List<Plan>],
   outcome: Outcome,
 ) {
-  require are_compared(request, changes), every pairing in pairings { is_sound(pairing, changes) }
-  require is_mapping_of(pairings, outcome.mapping), all_end_rightly(request, changes)
-  require are_followed(request, changes, trips, onward)
-  require every key, prospect in prospects {
-    fits(prospect, key.0, changes)
-      and is_drawn_from(prospect, key.0, key.1, changes, pairings, onward)
-  }
-
+  require are_compared(request, changes), match_flown(prospects, request)
+  require every key, prospect in prospects { fits(prospect, key.0, changes) }
   require are_sound(plans, opened, prospects, request.rules, request.used, request.declined)
   require are_alike(request.rules), are_single_visits(opened, request.rules)
   require are_carried_out(opened, plans, outcome.accounts),
@@ -66,8 +48,6 @@ pub proof fn promises_are_kept(
   require are_issued(outcome.boarding_passes, changes, outcome.accounts, request.rules)
   claim can_all_be_delivered(request, outcome.accounts)
   claim every pass in outcome.boarding_passes { is_true_pass(pass, request, outcome.accounts) }
-  claim every each in outcome.mapping { leaves_kept_alone(each, request) }
-  claim are_true(prospects, request, outcome.mapping, onward)
   claim are_all_worth_it(request.rules, outcome.accounts)
   claim are_used_rightly(request, prospects, opened, outcome.accounts)
   claim are_all_repaid(request, prospects, opened, outcome.accounts)
@@ -88,14 +68,7 @@ pub proof fn promises_are_kept(
     held_as_planned(opened, plans, settled, kind, place)
   }
 
-  kept_are_left_alone(request, changes, pairings, outcome.mapping)
   honored_is_deliverable(request, changes, prospects, settled)
-  onward_is_true(request, changes, trips, onward)
-  prove every key, prospect in prospects {
-    is_true_prospect(prospect, key.0, key.1, request, outcome.mapping, onward)
-  } by {
-    prospect_is_true(request, changes, pairings, outcome.mapping, onward, prospect, key.0, key.1)
-  }
 
   prove every marks: List<List<Plan>> {
     every spare: Spare {
@@ -118,29 +91,27 @@ pub proof fn promises_are_kept(
       }
     }
   } by {
-    uses_are_right(
-      request, prospects, outcome.mapping, onward, opened, marks, declines, plans, settled,
-    )
-    declines_are_given_back(
-      request, prospects, outcome.mapping, onward, opened, marks, declines, plans, settled,
-    )
+    uses_are_right(request, prospects, opened, marks, declines, plans, settled)
+    declines_are_given_back(request, prospects, opened, marks, declines, plans, settled)
     plans_are_fair(
-      request, prospects, outcome.mapping, onward, opened, marks, declines, plans, spare, settled,
-      outcome.refunds,
+      request, prospects, opened, marks, declines, plans, spare, settled, outcome.refunds,
     )
-    nothing_is_gained(
-      request, prospects, outcome.mapping, onward, opened, marks, declines, plans, spare, settled,
-    )
+    nothing_is_gained(request, prospects, opened, marks, declines, plans, spare, settled)
     substitutes_are_worth_it(request.rules, prospects, opened, plans, spare, settled)
   }
 
   passes_are_true(request, changes, settled, outcome.boarding_passes)
 }
 
-spec fn is_mapping_of(pairings: [Pairing], listed: [Replacement]) -> Bool {
-  listed.size == pairings.size and every i, pairing in pairings {
-    listed[i].flight == pairing.flight.id
-      and listed[i].replaced_by == pairing.replacements.map(flight => flight.id)
+// Whether just what was flown is delivered, and each other prospect is of its scope's kind.
+spec fn match_flown(prospects: Prospects, request: Request) -> Bool {
+  every key, prospect in prospects {
+    (prospect is :delivered) == was_flown(request, key.0, key.1) and match prospect {
+      :delivered => true
+      :each_of(_) => key.0 == :flight
+      :one_of(_, _) => key.0 == :airport
+      :all_of(_, _, _) => key.0 == :journey
+    }
   }
 }
 
@@ -386,235 +357,16 @@ proof fn passes_are_true(
   }
 }
 
-spec fn are_compared(request: Request, changes: [Change]) -> Bool {
-  has_unique_ids(request.old_itinerary)
-    and has_unique_ids(request.new_itinerary)
-    and start_from(changes, request.old_itinerary, request.flown)
-    and lead_to(changes, request.new_itinerary, request.flown)
-    and every change in changes { comes_from(change, request.old_itinerary, request.flown) }
-}
-
-spec fn all_end_rightly(request: Request, changes: [Change]) -> Bool {
-  every change in changes {
-    ends_rightly(change, request.old_itinerary, request.new_itinerary, request.flown)
-  }
-}
-
-spec fn are_followed(
-  request: Request,
-  changes: [Change],
-  trips: [Trip],
-  onward: Map<Id, Onward>,
-) -> Bool {
-  every id, each in onward { is_onward_of(each, id, trips, changes) } and every trip in trips {
-    trip.is_remembered
-      or is_continued_rightly(trip, changes, request.old_itinerary, request.new_itinerary)
-  }
-}
-
-// Unless its trip is remembered, the request says what continues a journey and what it loses.
-spec fn is_true_onward(onward: Onward, request: Request, on: Id) -> Bool {
-  if onward.is_remembered { return onward.shortfall is none }
-  onward.free.is_empty() and is_true_shortfall(onward.shortfall, request, on) and every id: Id {
-    onward.journeys.has(id)
-      == continues(request.old_itinerary, request.new_itinerary, request.flown, id, on)
-  }
-}
-
-proof fn onward_is_true(
-  request: Request,
-  changes: [Change],
-  trips: [Trip],
-  onward: Map<Id, Onward>,
-) {
-  require are_compared(request, changes), all_end_rightly(request, changes)
-  require are_followed(request, changes, trips, onward)
-  claim every id, each in onward { is_true_onward(each, request, id) }
-
-  prove every _, each in onward {
-    every trip in trips {
-      if not trip.is_remembered and is_from_first_day(each, trip, changes) {
-        is_true_onward(each, request, trip.days[0].journey)
-      }
-    }
-  } by {
-    first_day_is_true(request, changes, trip, each)
-  }
-}
-
-proof fn first_day_is_true(request: Request, changes: [Change], trip: Trip, onward: Onward) {
-  require are_compared(request, changes), all_end_rightly(request, changes)
-  require is_continued_rightly(trip, changes, request.old_itinerary, request.new_itinerary)
-  require is_from_first_day(onward, trip, changes)
-  claim is_true_onward(onward, request, trip.days[0].journey)
-
-  change = trip.days[0]
-  further_continues(change, request.old_itinerary, request.new_itinerary, request.flown)
-  if trip.days.get(1) is some(day) {
-    prove is_later_day(trip, day.journey)
-    continued_loses_nothing(request, day.journey, change.journey)
-  } else {
-    shortfall_is_true(request, changes, change, onward.shortfall)
-  }
-}
-
-proof fn further_continues(change: Change, before: [Journey], after: [Journey], flown: [Id]) {
-  require ends_rightly(change, before, after, flown)
-  claim every id: Id {
-    carries_further(id, change, before, after)
-      == continues(before, after, flown, id, change.journey)
-  }
-}
-
-proof fn continued_loses_nothing(request: Request, id: Id, on: Id) {
-  require continues(request.old_itinerary, request.new_itinerary, request.flown, id, on)
-  claim is_true_shortfall(none, request, on)
-}
-
-proof fn successors_are_true(
-  request: Request,
-  changes: [Change],
-  onward: Map<Id, Onward>,
-  from: Change,
-  journeys: [read Change],
-) {
-  require are_compared(request, changes), changes.has(from), not from.is_added()
-  require onward.has(from.journey), is_true_onward(onward[from.journey], request, from.journey)
-  require are_successors(journeys, from, onward[from.journey], changes)
-  claim are_all_successors(journeys, from.journey, request, onward)
-
-  prove every flight: Flight {
-    from.before.has(flight) == is_to_fly(request.old_itinerary, request.flown, from.journey, flight)
-  }
-
-  prove every change in changes {
-    every flight: Flight {
-      change.after.has(flight)
-        == is_to_fly(request.new_itinerary, request.flown, change.journey, flight)
-    }
-  }
-
-  prove every change in changes {
-    carries_on(change, from, onward[from.journey])
-      == is_successor(request, onward, change.journey, from.journey)
-  } by {
-    if change.after.first() is some(flight) {
-      prove is_to_fly(request.new_itinerary, request.flown, change.journey, flight)
-    }
-  }
-}
-
-proof fn shortfall_is_true(
-  request: Request,
-  changes: [Change],
-  change: Change,
-  shortfall: Shortfall?,
-) {
-  require are_compared(request, changes), changes.has(change), not change.is_added()
-  require ends_rightly(change, request.old_itinerary, request.new_itinerary, request.flown)
-  require is_shortfall_of(shortfall, change, changes)
-  require every id: Id {
-    not continues(request.old_itinerary, request.new_itinerary, request.flown, id, change.journey)
-  }
-
-  claim is_true_shortfall(shortfall, request, change.journey)
-
-  prove every flight in change.flown { minutes_dropped(request, flight) == 0 }
-  prove every flight in change.before {
-    minutes_dropped(request, flight)
-      == if is_booked_again(flight, changes) { 0 } else { flight.minutes }
-  }
-
-  listed = change.flown + change.before
-  if listed.find_last_where(flight => flight.to == change.end()) is some(stop) {
-    start = max(stop + 1, change.flown.size)
-    prove every flight in listed[stop + 1..start] { minutes_dropped(request, flight) == 0 }
-    prove listed[stop + 1..start].sum(flight => minutes_dropped(request, flight)) == 0
-    prove listed[stop + 1..] == listed[stop + 1..start] + listed[start..]
-    prove every flight in listed[start..] { change.before.has(flight) }
-    prove listed[stop + 1..].sum(flight => minutes_dropped(request, flight))
-      == listed[start..].sum(flight => minutes_dropped(request, flight))
-    prove listed[start..].sum(flight => minutes_dropped(request, flight))
-      == listed[start..].sum(flight => if is_booked_again(flight, changes) {
-        0
-      } else {
-        flight.minutes
-      })
-  }
-}
-
-proof fn prospect_is_true(
-  request: Request,
-  changes: [Change],
-  pairings: [Pairing],
-  listed: [Replacement],
-  onward: Map<Id, Onward>,
-  prospect: Prospect,
-  scope: Scope,
-  on: Id,
-) {
-  require are_compared(request, changes), every pairing in pairings { is_sound(pairing, changes) }
-  require is_mapping_of(pairings, listed), all_end_rightly(request, changes)
-  require every id, each in onward { is_true_onward(each, request, id) }
-  require fits(prospect, scope, changes),
-    is_drawn_from(prospect, scope, on, changes, pairings, onward)
-  claim is_true_prospect(prospect, scope, on, request, listed, onward)
-
-  prove every pairing in pairings { not request.flown.has(pairing.flight.id) }
-
-  kept_is_still_flown(request, changes, on)
-  if prospect is :all_of(journeys, _, _) and onward.get(on) is some(its) {
-    prove every change in changes {
-      if change.journey == on
-          and not change.is_added()
-          and are_successors(journeys, change, its, changes) {
-        are_all_successors(journeys, on, request, onward)
-      }
-    } by {
-      successors_are_true(request, changes, onward, change, journeys)
-    }
-  }
-}
-
-proof fn kept_is_still_flown(request: Request, changes: [Change], id: Id) {
-  require are_compared(request, changes)
-  claim is_kept(id, changes) == (is_still_flown(request, id) and not request.flown.has(id))
-}
-
-proof fn kept_are_left_alone(
-  request: Request,
-  changes: [Change],
-  pairings: [Pairing],
-  listed: [Replacement],
-) {
-  require are_compared(request, changes), every pairing in pairings { is_sound(pairing, changes) }
-  require is_mapping_of(pairings, listed)
-  claim every each in listed { leaves_kept_alone(each, request) }
-
-  prove every id: Id {
-    is_kept(id, changes) == (is_still_flown(request, id) and not request.flown.has(id))
-  } by {
-    kept_is_still_flown(request, changes, id)
-  }
-
-  prove every pairing in pairings {
-    not request.flown.has(pairing.flight.id)
-      and every flight in pairing.replacements { not request.flown.has(flight.id) }
-  }
-}
-
 proof fn uses_are_right(
   request: Request,
   prospects: Prospects,
-  listed: [Replacement],
-  onward: Map<Id, Onward>,
   opened: [Account],
   marks: [List<Plan>],
   declines: [Decline],
   plans: [List<Plan>],
   settled: [Account],
 ) {
-  require are_true(prospects, request, listed, onward), are_carried_out(opened, plans, settled)
+  require match_flown(prospects, request), are_carried_out(opened, plans, settled)
   require match_reports(marks, opened, request.used),
     all_extend(plans, marks, declines, opened, prospects, request.rules)
   claim are_used_rightly(request, prospects, opened, settled)
@@ -633,8 +385,6 @@ proof fn uses_are_right(
     use_is_right(
       request,
       prospects,
-      listed,
-      onward,
       account.purchase,
       portion,
       marks[a][p],
@@ -648,8 +398,6 @@ proof fn uses_are_right(
 proof fn use_is_right(
   request: Request,
   prospects: Prospects,
-  listed: [Replacement],
-  onward: Map<Id, Onward>,
   purchase: Id,
   before: Portion,
   marked: Plan,
@@ -657,7 +405,7 @@ proof fn use_is_right(
   plan: Plan,
   after: Portion,
 ) {
-  require are_true(prospects, request, listed, onward), uses_as_planned(before, plan, after)
+  require match_flown(prospects, request), uses_as_planned(before, plan, after)
   require holds_as_planned(before, plan, after)
   require extends(plan, marked, declines_it, before, prospects, request.rules),
     repays_as_planned(before, plan, after)
@@ -671,10 +419,10 @@ proof fn use_is_right(
     before.held.get(on) is some(cents) and after.used_cents >= before.used_cents + cents
   }
 
-  spent_is_flown(request, prospects, listed, onward, before, marked, declines_it, plan)
+  spent_is_flown(request, prospects, before, marked, declines_it, plan)
   prove is_repaid(request, prospects, purchase, before, after) by {
     if declines_it {
-      declined_is_repaid(request, prospects, listed, onward, purchase, before, marked, plan, after)
+      declined_is_repaid(request, prospects, purchase, before, marked, plan, after)
     }
   }
 }
@@ -683,21 +431,19 @@ proof fn use_is_right(
 proof fn declined_is_repaid(
   request: Request,
   prospects: Prospects,
-  listed: [Replacement],
-  onward: Map<Id, Onward>,
   purchase: Id,
   before: Portion,
   marked: Plan,
   plan: Plan,
   after: Portion,
 ) {
-  require are_true(prospects, request, listed, onward),
+  require match_flown(prospects, request),
     extends(plan, marked, true, before, prospects, request.rules)
   require uses_as_planned(before, plan, after), holds_as_planned(before, plan, after)
   require every on, _ in marked { is_reported(request.used, purchase, before.extra, on) }
   claim is_repaid(request, prospects, purchase, before, after)
 
-  spent_is_flown(request, prospects, listed, onward, before, marked, true, plan)
+  spent_is_flown(request, prospects, before, marked, true, plan)
   held = before.held.entry_list()
   prove after.refunded_cents - before.refunded_cents
     == held.sum(each => each.value) - used_by(plan, held)
@@ -706,15 +452,13 @@ proof fn declined_is_repaid(
 proof fn declines_are_given_back(
   request: Request,
   prospects: Prospects,
-  listed: [Replacement],
-  onward: Map<Id, Onward>,
   opened: [Account],
   marks: [List<Plan>],
   declines: [Decline],
   plans: [List<Plan>],
   settled: [Account],
 ) {
-  require are_true(prospects, request, listed, onward), are_carried_out(opened, plans, settled)
+  require match_flown(prospects, request), are_carried_out(opened, plans, settled)
   require match_reports(marks, opened, request.used), leave_uses(declines, marks, opened)
   require all_extend(plans, marks, declines, opened, prospects, request.rules)
   claim are_all_given_back(request, prospects, declines, opened, settled)
@@ -734,8 +478,6 @@ proof fn declines_are_given_back(
     decline_is_given_back(
       request,
       prospects,
-      listed,
-      onward,
       opened[a].purchase,
       each.places,
       opened[a].portions[p],
@@ -749,8 +491,6 @@ proof fn declines_are_given_back(
 proof fn decline_is_given_back(
   request: Request,
   prospects: Prospects,
-  listed: [Replacement],
-  onward: Map<Id, Onward>,
   purchase: Id,
   places: Set<Id>,
   before: Portion,
@@ -758,7 +498,7 @@ proof fn decline_is_given_back(
   plan: Plan,
   after: Portion,
 ) {
-  require are_true(prospects, request, listed, onward),
+  require match_flown(prospects, request),
     extends(plan, marked, true, before, prospects, request.rules)
   require uses_as_planned(before, plan, after), holds_as_planned(before, plan, after)
   require every on, _ in marked { is_reported(request.used, purchase, before.extra, on) }
@@ -772,20 +512,18 @@ proof fn decline_is_given_back(
   prove every place: Id { not after.held.has(place) }
   prove after.held.is_empty()
 
-  spent_is_flown(request, prospects, listed, onward, before, marked, true, plan)
+  spent_is_flown(request, prospects, before, marked, true, plan)
 }
 
 proof fn spent_is_flown(
   request: Request,
   prospects: Prospects,
-  listed: [Replacement],
-  onward: Map<Id, Onward>,
   before: Portion,
   marked: Plan,
   declines_it: Bool,
   plan: Plan,
 ) {
-  require are_true(prospects, request, listed, onward),
+  require match_flown(prospects, request),
     extends(plan, marked, declines_it, before, prospects, request.rules)
   claim every each in before.held.entry_list() {
     uses_up(plan, each.key)
@@ -805,13 +543,11 @@ proof fn spent_is_flown(
 proof fn lines_are_declined(
   request: Request,
   prospects: Prospects,
-  listed: [Replacement],
-  onward: Map<Id, Onward>,
   portion: Portion,
   marked: Plan,
   plan: Plan,
 ) {
-  require are_true(prospects, request, listed, onward),
+  require match_flown(prospects, request),
     extends(plan, marked, true, portion, prospects, request.rules)
   claim every line: RefundLine {
     if is_refunded_by(line, portion, plan) {
@@ -831,8 +567,6 @@ spec fn agrees(room: Room, settled: [Account], prospect: Prospect, extra: Id, ha
 proof fn plans_are_fair(
   request: Request,
   prospects: Prospects,
-  listed: [Replacement],
-  onward: Map<Id, Onward>,
   opened: [Account],
   marks: [List<Plan>],
   declines: [Decline],
@@ -841,7 +575,7 @@ proof fn plans_are_fair(
   settled: [Account],
   refunds: [Refund],
 ) {
-  require are_true(prospects, request, listed, onward)
+  require match_flown(prospects, request)
   require are_carried_out(opened, plans, settled), are_refunded(opened, plans, refunds)
   require match_reports(marks, opened, request.used),
     all_extend(plans, marks, declines, opened, prospects, request.rules)
@@ -906,7 +640,7 @@ proof fn plans_are_fair(
         and prospects.get((found.per, on)) is some(its)
         and plans[a][p].get(on) is some(division) {
       if is_declined(declines, a, p) {
-        lines_are_declined(request, prospects, listed, onward, portion, marks[a][p], plans[a][p])
+        lines_are_declined(request, prospects, portion, marks[a][p], plans[a][p])
       } else if not uses_up(plans[a][p], on) {
         left = left_on(opened, request.used, declines, portion.extra, on)
         fair_is_kept(division.parts, its, room, found, left, settled[a].portions[p], settled)
@@ -1049,8 +783,6 @@ proof fn line_is_owed(
 proof fn nothing_is_gained(
   request: Request,
   prospects: Prospects,
-  listed: [Replacement],
-  onward: Map<Id, Onward>,
   opened: [Account],
   marks: [List<Plan>],
   declines: [Decline],
@@ -1058,7 +790,7 @@ proof fn nothing_is_gained(
   spare: Spare,
   settled: [Account],
 ) {
-  require are_true(prospects, request, listed, onward), are_carried_out(opened, plans, settled)
+  require match_flown(prospects, request), are_carried_out(opened, plans, settled)
   require all_extend(plans, marks, declines, opened, prospects, request.rules)
   require is_final(spare.room, plans, opened, prospects, request.rules, request.used, declines)
   require are_substituted(spare, plans, opened, prospects, request.rules)
@@ -1073,8 +805,6 @@ proof fn nothing_is_gained(
     portion_gains_nothing(
       request,
       prospects,
-      listed,
-      onward,
       portion,
       marks[a][p],
       is_declined(declines, a, p),
@@ -1088,8 +818,6 @@ proof fn nothing_is_gained(
 proof fn portion_gains_nothing(
   request: Request,
   prospects: Prospects,
-  listed: [Replacement],
-  onward: Map<Id, Onward>,
   portion: Portion,
   marked: Plan,
   declines_it: Bool,
@@ -1097,7 +825,7 @@ proof fn portion_gains_nothing(
   room: Room,
   later: Portion,
 ) {
-  require are_true(prospects, request, listed, onward), holds_as_planned(portion, plan, later)
+  require match_flown(prospects, request), holds_as_planned(portion, plan, later)
   require extends(plan, marked, declines_it, portion, prospects, request.rules),
     is_fair(plan, portion, room, prospects, request.rules)
   require is_single_visit(portion, request.rules),
