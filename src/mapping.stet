@@ -3,6 +3,7 @@ import diff
 import ./itineraries { Change, Flight }
 import ./names { Code, Id }
 import ./trips { Trip, is_made_of }
+import ./visits { Surroundings, departures_for, new_connections }
 
 // An old flight that wasn't flown, and what takes its place.
 pub data Pairing {
@@ -175,57 +176,18 @@ fn pair_up(take trip: Trip, kept: Kept) -> List<Pairing> {
   from trip
   claim are_paired(result, trip.before, trip.after, kept)
 
-  route = trip.after[..]
-  connections = new_connections(trip, route)
+  (flown, before, after) = (trip.flown[..], trip.before[..], trip.after[..])
+  old_route = flown + before
+  connections = new_connections(old_route, flown + after)
+  surroundings = Surroundings { old_route, to_fly: after, new_connections: connections }
   var found = List<Pairing>()
-  for run in take runs(trip.before, route, kept) {
-    invariant are_paired(found, trip.before, route, kept)
+  for run in take runs(before, after, kept) {
+    invariant are_paired(found, before, after, kept)
 
-    for stretch in take run.cut_at_airports() {
-      for pairing in take stretch.pairings(route) {
-        is_origin = trip.flown.is_empty() and pairing.flight.id == trip.before[0].id
-        others = if is_origin { route.first_items(1) } else { connections[..] }
-        found.push(pairing.falling_back_on(others))
-      }
-    }
+    for stretch in take run.cut_at_airports() { found.append(stretch.pairings(surroundings)) }
   }
 
   found
-}
-
-// The route's departures after its origin, from airports that the old route didn't leave from.
-fn new_connections(trip: Trip, route: [read Flight]) -> Route {
-  from route
-  claim every flight in result { route.has(flight) }
-
-  left_from = Set.of((trip.flown + trip.before).map(flight => flight.from))
-  start = if trip.flown.is_empty() { min(1, route.size) } else { 0 }
-  route[start..].filter(flight => not left_from.has(flight.from))
-}
-
-// A visit that can't stay at its airport tries `others` after its own stand-ins.
-fn Pairing.falling_back_on(take self, others: [read Flight]) -> Pairing {
-  from self, others
-  claim result.flight == @flight and result.replacements == @replacements
-  claim every flight in result.departures { @departures.has(flight) or others.has(flight) }
-
-  if @departures.any(flight => flight.from == @flight.from) { return self }
-
-  tried = Set.of(@departures.map(flight => flight.id[..]))
-  Pairing { ..self, departures: @departures + others.filter(flight => not tried.has(flight.id)) }
-}
-
-// An airport extra stays at its airport if the passenger still leaves from there. Otherwise it goes
-// to `stand_ins`, the new flights whose airports play the part that its own did.
-fn departures_for(airport: Code, take stand_ins: Route, route: [read Flight]) -> Route {
-  from stand_ins, route
-  claim every flight in result { stand_ins.has(flight) or route.has(flight) }
-
-  nearby = stand_ins.filter(flight => flight.from == airport)
-  if not nearby.is_empty() { return nearby }
-
-  elsewhere = route.filter(flight => flight.from == airport)
-  if elsewhere.is_empty() { stand_ins } else { elsewhere }
 }
 
 // What lies between the flights that are kept in their places.
@@ -292,17 +254,18 @@ fn stops(flights: [read Flight]) -> List<Stop> {
 
 // Pairs the flights by length, so that an extra for the long haul stays on the long haul. On the
 // side with fewer flights, the shortest is paired with all that are left over.
-fn Stretch.pairings(take self, route: [read Flight]) -> List<Pairing> {
+fn Stretch.pairings(take self, trip: Surroundings) -> List<Pairing> {
   claim every pairing in result {
     @before.has(pairing.flight)
       and every flight in pairing.replacements { @after.has(flight) }
-      and every flight in pairing.departures { @after.has(flight) or route.has(flight) }
+      and every flight in pairing.departures {
+        @after.has(flight) or trip.to_fly.has(flight) or trip.new_connections.has(flight)
+      }
   }
 
   old_ranks = ranks_by_length(@before)
   new_ranks = ranks_by_length(@after)
   last_rank = min(@before.size, @after.size) - 1
-  first_connection = min(1, @after.size)
 
   List.filled_by(@before.size, at => {
     var replacements = Route()
@@ -311,8 +274,7 @@ fn Stretch.pairings(take self, route: [read Flight]) -> List<Pairing> {
       if is_paired { replacements.push(flight) }
     }
 
-    stand_ins = if at == 0 { @after[..first_connection] } else { @after[first_connection..] }
-    departures = departures_for(@before[at].from, stand_ins, route)
+    departures = departures_for(@before[at], @before, @after, trip)
     Pairing { flight: @before[at], replacements, departures }
   })
 }
