@@ -128,6 +128,8 @@ pub fn Holdings.draw_on_pool(edit self, wanted: Cents) -> Cents {
   proved require has_no_strays(self)
   claim result <= wanted and is_released(old self, self, result)
 
+  if wanted == 0 { return 0 }
+
   var covered: Cents = 0
   for on in @held.keys() { covered += @release(on, wanted - covered) }
   covered

@@ -11,6 +11,8 @@ pub fn split(total: Cents, weights: [Int]) -> List<Cents> {
   claim every i in 0..weights.size { is_share(result[i], total, weights[i], weights.sum()) }
 
   if total == 0 { return List.filled(weights.size, 0) }
+  if weights.size == 1 { return [total] }
+
   shares = Amount.units(total).split_by_weights(weights) else panic("a weight is positive")
   shares.map(share => share.units)
 }

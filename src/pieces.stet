@@ -25,7 +25,10 @@ pub fn Piece.used_cents(self) -> Cents {
 pub fn cut(portion: Portion, plan: Plan) -> List<Piece> {
   claim are_cut_as_planned(result, portion, plan)
 
-  var pieces = List<Piece>()
+  var pieces = List<Piece>(), count = 0
+  for _, division in plan { count += division.parts.size }
+  pieces.reserve(count)
+
   spec var waiting = portion.differences  // Those of the shares that aren't cut yet.
   spec shares = portion.held.entry_list()
   for at in 0..portion.held.size {
