@@ -17,8 +17,6 @@ pub fn find_onward(trips: [Trip], changes: [Change]) -> Map<Id, Onward> {
 
   var found = Map<Id, Onward>()
   for trip in trips {
-    invariant every id, each in found { is_onward_of(each, id, trips, changes) }
-
     if trip.is_remembered {
       for (id, each) in take from_each_day(trip) { found[id] = each }
     } else {

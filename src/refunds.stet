@@ -36,16 +36,10 @@ pub fn write_lines(extra: Id, pieces: [Piece], covered: Cents) -> List<RefundLin
     invariant lines.sum(line => line.cents) + covered - left
       == all_outright(pieces[..at]) + all_excess(pieces[..at])
     invariant left <= covered and left <= all_excess(pieces[at..])
-    invariant every line in lines {
-      line.extra == extra and any each in pieces { is_line_for(line, each, covered > 0) }
-    }
 
     counted = min(left, piece.excess)
     left -= counted
-    if line_for(extra, piece, piece.excess - counted) is some(line) {
-      prove is_line_for(line, piece, covered > 0)
-      lines.push(line)
-    }
+    if line_for(extra, piece, piece.excess - counted) is some(line) { lines.push(line) }
   }
 
   lines

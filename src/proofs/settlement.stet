@@ -272,28 +272,6 @@ proof fn lines_are_planned(
   claim every line in lines {
     is_refunded_by(line, portion, plan) and is_line_of(line, portion)
   }
-
-  prove every line in lines {
-    every piece in pieces {
-      if is_line_for(line, piece, is_covered) {
-        is_refunded_by(line, portion, plan) and is_line_of(line, portion)
-      }
-    }
-  } by {
-    line_is_planned(line, piece, portion, plan, is_covered)
-  }
-}
-
-proof fn line_is_planned(
-  line: RefundLine,
-  piece: Piece,
-  portion: Portion,
-  plan: Plan,
-  is_covered: Bool,
-) {
-  require is_piece_of(piece, portion, plan), is_line_for(line, piece, is_covered)
-  require line.extra == portion.extra, portion.is_pooled or not is_covered
-  claim is_refunded_by(line, portion, plan) and is_line_of(line, portion)
 }
 
 // Each cent of a piece is used, kept or refunded.

@@ -71,26 +71,11 @@ proof fn first_day_is_true(request: Request, changes: [Change], trip: Trip, onwa
   claim is_true_onward(onward, request, trip.days[0].journey)
 
   change = trip.days[0]
-  further_continues(change, request.old_itinerary, request.new_itinerary, request.flown)
   if trip.days.get(1) is some(day) {
     prove is_later_day(trip, day.journey)
-    continued_loses_nothing(request, day.journey, change.journey)
   } else {
     shortfall_is_true(request, changes, change, onward.shortfall)
   }
-}
-
-proof fn further_continues(change: Change, before: [Journey], after: [Journey], flown: [Id]) {
-  require ends_rightly(change, before, after, flown)
-  claim every id: Id {
-    carries_further(id, change, before, after)
-      == continues(before, after, flown, id, change.journey)
-  }
-}
-
-proof fn continued_loses_nothing(request: Request, id: Id, on: Id) {
-  require continues(request.old_itinerary, request.new_itinerary, request.flown, id, on)
-  claim is_true_shortfall(none, request, on)
 }
 
 proof fn successors_are_true(

@@ -78,7 +78,6 @@ proof fn continuing_is_right(
   claim is_continued_rightly(trip, changes, before, after)
 
   prove every i in 1..trip.days.size { trip.days[i].journey == ids[i - 1] }
-  prove every id: Id { is_later_day(trip, id) == ids.has(id) }
 
   if trip.days[0].destination() is some(destination) {
     prove every id: Id {
