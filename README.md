@@ -103,7 +103,7 @@ If BA offers `preferred`, and flies a quarter of a journey on which legroom cost
     Refund: 12.00
       12.00 for legroom on BA4 (p): preferred is given instead
 
-In the outcome, the pass's entry has `instead_of`, and the refund's line has the reason `substituted` and the `substitute`. The item's account records its `substitutes`, and the `differences` that were refunded, so that a later rerouting doesn't refund them again. When a share is divided, they count first toward its parts that get a substitute. The item is then **pooled**, which its account records as `is_pooled`, and from then on they count toward any of its substitutes. JSON leaves these fields out when they're empty, and accounts without them still work.
+In the outcome, the pass's entry has `instead_of`, and the refund's line has the reason `substituted` and the `substitute`. The item's account records its `substitutes`, and the `differences` that were refunded, so that a later rerouting doesn't refund them again. When a share that has differences is divided, they count first toward its parts that get a substitute. The item is then **pooled**, which its account records as `is_pooled`, and from then on they count toward any of its substitutes. JSON leaves these fields out when they're empty, and accounts without them still work.
 
 ## Declining an extra
 
@@ -147,7 +147,7 @@ These affect what's on a pass:
 
 ## What's proved, and what's tested
 
-In short, the money, what counts as used or declined, and what the passes show are proved. It's also proved that an extra is kept wherever it can go and there's room. But where it can go is mostly only tested, since that comes from the mapping of flights and from the trips that the accounts remember. So are the choices among extras when room is scarce, which requests are accepted, and the command.
+In short, it's proved that the cents add up, that each refund has a true reason, and that the passes show just what's still held. It's also proved that an extra which wasn't used or declined is kept wherever it can go and there's room. Where it can go is mostly only tested, since that comes from the mapping of flights and from the trips that the accounts remember. The tests also cover the refund of every share that has no room, the choices among extras when room is scarce, which requests are accepted, and the command.
 
 The rest of this section gives the details. The following are proved of `reroute`, for every request that it accepts. The claims are at its top, in src/rerouting.stet, and most of their terms are in src/promises.stet and src/proofs/settlement.stet.
 

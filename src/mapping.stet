@@ -19,7 +19,7 @@ type Kept = Map<Id, read Flight>
 
 type Booking = (Id, Code, Code)  // A flight's id and route.
 
-// Old and new flights that cover the same part of a journey, and aren't kept. A side may be empty.
+// Old and new flights that cover the same part of a trip, and aren't kept. A side may be empty.
 data Stretch { before: Route, after: Route }
 
 // An airport on a route, and the position of the flight that comes after it.
@@ -105,6 +105,7 @@ spec fn are_among(flights: [read Flight], all: [read Flight]) -> Bool {
 }
 
 // Returns a Pairing for each old flight that wasn't flown, in order. Each of `trips` is one route.
+// The trips are taken, since the pairings couldn't outlive them if they were only lent.
 pub fn pair_flights(changes: [Change], take trips: List<Trip>) -> List<Pairing> {
   proved require every trip in trips { is_made_of(trip, changes) }
   claim every pairing in result { is_sound(pairing, changes) }
